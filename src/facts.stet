@@ -1,0 +1,117 @@
+// The fields of the form, the facts that they can hold, and when two facts conflict.
+import unicode
+
+pub table Field | label: Str {
+  // Not shown on the form. It keeps a building in the survey before anything is known about it.
+  listing       | "Listing"
+  damage        | "Damage"
+  access        | "Access"
+  use           | "Use"
+  location      | "Location"
+  address       | "Address"
+  notes         | "Notes"
+}
+
+// These go from the best to the worst.
+pub type Damage = undamaged | light | moderate | severe | collapsed
+
+pub type Access = open | restricted | blocked
+pub type Use = home | business | school | medical | civic | mixed | vacant | other
+
+pub type Degrees = Decimal(6)
+pub type Latitude = Degrees where -90 <= it <= 90
+pub type Longitude = Degrees where -180 <= it <= 180
+pub data Point { latitude: Latitude, longitude: Longitude }
+
+pub type Fact =
+  | listed
+  | damage(Damage)
+  | access(Access)
+  | use(Use)
+  | location(Point)
+  | address(Text)
+  | note(Text)
+  // Takes back earlier facts, and says nothing in their place.
+  | cleared(Field)
+
+pub fn Fact.field(self) -> Field {
+  match self {
+    :listed => :listing
+    :damage(_) => :damage
+    :access(_) => :access
+    :use(_) => :use
+    :location(_) => :location
+    :address(_) => :address
+    :note(_) => :notes
+    :cleared(field) => field
+  }
+}
+
+pub fn Fact.label(self) -> Text {
+  match self {
+    :listed => "listed"
+    :damage(damage) => damage.name
+    :access(access) => access.name
+    :use(use) => use.name
+    :location(point) => "{point.latitude}, {point.longitude}"
+    :address(text) | :note(text) => text
+    :cleared(_) => "(cleared)"
+  }
+}
+
+// Returns true if both facts can't be right. Notes add to each other, so they never conflict.
+pub fn conflict(first: Fact, second: Fact) -> Bool {
+  claim if first == second or first.field() != second.field() { not result }
+  claim if first is :cleared(_) or second is :cleared(_) or first is :note(_) { not result }
+  claim if first is :damage(_) and second is :damage(_) { result == (first != second) }
+
+  match (first, second) {
+    (:damage(a), :damage(b)) => a != b
+    (:access(a), :access(b)) => a != b
+    (:use(a), :use(b)) => a != b
+    (:location(a), :location(b)) => not a.is_near(b)
+    (:address(a), :address(b)) => a != b and match_key(a) != match_key(b)
+    else => false
+  }
+}
+
+// About 22 m of latitude. Two GPS readings of one building are never exactly the same.
+const gps_tolerance: Degrees = 0.0002
+
+fn Point.is_near(self, other: Point) -> Bool {
+  (@latitude - other.latitude).abs() <= gps_tolerance
+    and (@longitude - other.longitude).abs() <= gps_tolerance
+}
+
+// Reads a latitude and a longitude, as in "37.5753, 36.9228".
+pub fn parse_point(typed: Str) -> Point? {
+  spaced = typed.replace(",", " ")
+  [first, second] = spaced.words().list() else return none
+  Point {
+    latitude: try Latitude.of(try parse_degrees(first)),
+    longitude: try Longitude.of(try parse_degrees(second)),
+  }
+}
+
+// The point is required. Otherwise "37,57", which is one number with a decimal comma, would be read
+// as a place in another country.
+fn parse_degrees(word: Str) -> Degrees? {
+  if not word.has('.') { return none }
+  Degrees.from_float(try word.to_float(), :half_even)
+}
+
+// Returns the text with single spaces between its words, and none at its ends.
+pub fn tidy(typed: Str) -> Text {
+  var spaced = ""
+  for char in typed.chars {
+    spaced.push_char(if char.is_space() { ' ' } else { char })
+  }
+
+  spaced.words().list().join(" ")
+}
+
+// Texts have the same key if they differ only in case, in spacing or in how an accent was typed.
+pub fn match_key(text: Str) -> Text { unicode.name_key(tidy(text)) }
+
+// Laptops have to arrive at the same ID for a building, however it was typed on each.
+pub fn building_id(typed: Str) -> Text { unicode.nfc(unicode.upper(match_key(typed))) }

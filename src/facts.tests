@@ -1,0 +1,47 @@
+fn at(text: Str) -> Fact { :location(parse_point(text) else panic("that's a point")) }
+
+test "different choices conflict, and equal ones don't" {
+  expect conflict(:damage(:light), :damage(:severe))
+  expect conflict(:access(:open), :access(:blocked))
+  expect conflict(:use(:home), :use(:school))
+  expect not conflict(:use(:home), :use(:home))
+}
+
+test "addresses conflict unless they differ only in case or spacing" {
+  expect not conflict(:address("12 Rue Émile"), :address(" 12  rue e\u{301}mile"))
+  expect conflict(:address("12 Oak St"), :address("21 Oak St"))
+}
+
+test "GPS readings conflict only when they're far apart" {
+  expect not conflict(at("37.5753 36.9228"), at("37.5755 36.9226"))
+  expect conflict(at("37.5753 36.9228"), at("37.575501 36.9228"))
+  expect conflict(at("37.5753 36.9228"), at("37.5753 36.922599"))
+}
+
+test "it doesn't matter which fact comes first" (first: Fact, second: Fact) {
+  expect conflict(first, second) == conflict(second, first)
+}
+
+test "a point is read as a map or a phone shows it" {
+  expect at("-43.53205412345678,172.6362254").label() == "-43.532054, 172.636225"
+  expect at(" 90.0  -180.0 ").label() == "90.000000, -180.000000"
+}
+
+test "what isn't a point on Earth is refused" {
+  typed = each("", "37.5", "37,57", "37,5 36,9", "90.1 0.0", "0.0 -180.1", "1.0 2.0 3.0", "N.1 E.2")
+  expect parse_point(typed) is none
+  expect parse_point("1.0e999 0.0") is none
+}
+
+test "a point reads back from its label" (point: Point) {
+  expect parse_point(Fact.location(point).label()) == point
+}
+
+test "a building has one ID, however it's typed" {
+  expect building_id(each("b-12 süd", " B-12\u{a0} SU\u{308}D\t")) == "B-12 SÜD"
+  expect building_id(each("ışık 3", "IŞIK 3", "Işık 3")) == "IŞIK 3"
+}
+
+test "typing an ID as it's shown finds the same building" (typed: Text) {
+  expect building_id(building_id(typed)) == building_id(typed)
+}
