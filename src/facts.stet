@@ -1,4 +1,5 @@
 // The fields of the form, the facts that they can hold, and when two facts conflict.
+import json { Json }
 import unicode
 
 pub table Field | label: Str {
@@ -34,6 +35,8 @@ pub type Fact =
   // Takes back earlier facts, and says nothing in their place.
   | cleared(Field)
 
+pub Fact is Json
+
 pub fn Fact.field(self) -> Field {
   match self {
     :listed => :listing
@@ -56,6 +59,20 @@ pub fn Fact.label(self) -> Text {
     :location(point) => "{point.latitude}, {point.longitude}"
     :address(text) | :note(text) => text
     :cleared(_) => "(cleared)"
+  }
+}
+
+// Each fact has a key of its own. Ratings sort from the best to the worst.
+pub fn Fact.sort_key(self) -> (Int, Int, Int, Str) {
+  match self {
+    :listed => (0, 0, 0, "")
+    :damage(damage) => (1, Int(damage), 0, "")
+    :access(access) => (2, Int(access), 0, "")
+    :use(use) => (3, Int(use), 0, "")
+    :location(point) => (4, point.latitude.units, point.longitude.units, "")
+    :address(text) => (5, 0, 0, text[..])
+    :note(text) => (6, 0, 0, text[..])
+    :cleared(field) => (7, Int(field), 0, "")
   }
 }
 

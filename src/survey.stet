@@ -1,0 +1,62 @@
+// A survey is every observation that a laptop has made or imported.
+import ./observations { Observation }
+
+pub type Survey { pub readonly observations: List<Observation> }
+  // The order depends only on what's there, and not on how it arrived.
+  claim @observations.strictly_sorted((a, b) => a.sort_key() < b.sort_key())
+
+pub fn Survey.new() -> Survey { Survey { observations: [] } }
+
+pub fn Survey.merged(self, incoming: [Observation]) -> Survey {
+  // Nothing is lost, and nothing is made up.
+  claim every observation: Observation {
+    result.observations.has(observation)
+      == (@observations.has(observation) or incoming.has(observation))
+  }
+
+  var all = @observations + incoming
+  all.sort_by(observation => observation.sort_key())
+  prove all.sorted((a, b) => a.sort_key() < b.sort_key())
+  prove every a in all {
+    every b in all {
+      if a.sort_key() == b.sort_key() { a == b }
+    }
+  } by {
+    observations.keys_are_unique(a, b)
+  }
+
+  all.dedup()
+  prove all.sorted((a, b) => a.sort_key() < b.sort_key())
+  prove every i in 1..all.size { all[i - 1].sort_key() < all[i].sort_key() } by {
+    observations.keys_are_unique(all[i - 1], all[i])
+  }
+
+  Survey { observations: all }
+}
+
+// However two laptops came by the same observations, their surveys are the same.
+pub proof fn arrival_is_forgotten(first: Survey, second: Survey) {
+  require every observation: Observation {
+    first.observations.has(observation) == second.observations.has(observation)
+  }
+
+  claim identical(first, second)
+
+  same_members_sorted(
+    first.observations,
+    second.observations,
+    (a, b) => a.sort_key() < b.sort_key(),
+  )
+}
+
+pub proof fn order_of_imports_is_ignored(own: Survey, a: [Observation], b: [Observation]) {
+  claim identical(own.merged(a).merged(b), own.merged(b).merged(a))
+
+  arrival_is_forgotten(own.merged(a).merged(b), own.merged(b).merged(a))
+}
+
+pub proof fn second_import_is_ignored(own: Survey, file: [Observation]) {
+  claim identical(own.merged(file).merged(file), own.merged(file))
+
+  arrival_is_forgotten(own.merged(file).merged(file), own.merged(file))
+}
