@@ -1,4 +1,4 @@
-fn at(text: Str) -> Fact { :location(parse_point(text) else panic("that's a point")) }
+import ./helpers { at }
 
 test "different choices conflict, and equal ones don't" {
   expect conflict(:damage(:light), :damage(:severe))

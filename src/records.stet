@@ -1,0 +1,153 @@
+// Works out from a survey what's currently known about each building.
+import ./facts { Fact, Field, conflict }
+import ./observations { Id, Observation, Stamp }
+import ./survey { Survey }
+
+// `standing` has the observations that say something, and that nobody has replaced.
+pub data Record { building: Text, standing: List<Observation> }
+
+// This is the only way that an observation gives way to another. The clock has no part in it.
+pub spec fn is_replaced(earlier: Observation, all: [Observation]) -> Bool {
+  any later in all {
+    later.building == earlier.building
+      and later.fact.field() == earlier.fact.field()
+      and later.saw.has(earlier.id)
+  }
+}
+
+pub spec fn stands(observation: Observation, all: [Observation]) -> Bool {
+  all.has(observation) and observation.fact is not :cleared(_) and not is_replaced(observation, all)
+}
+
+// Returns the observations that none of the others had seen.
+fn unreplaced(all: [Observation]) -> List<Observation> {
+  claim every observation: Observation {
+    result.has(observation) == (all.has(observation) and not is_replaced(observation, all))
+  }
+
+  var seen = Set<(Text, Field, Id)>()
+  for at, later in all {
+    invariant every each: Observation {
+      seen.has((each.building, each.fact.field(), each.id)) == is_replaced(each, all[..at])
+    }
+
+    seen.extend(later.saw.map(id => (copy later.building, later.fact.field(), copy id)))
+  }
+
+  all.filter(each => not seen.has((each.building, each.fact.field(), each.id)))
+}
+
+// Returns a record for each building that anything stands for, in the order of their IDs.
+pub fn records_of(survey: Survey) -> List<Record> {
+  claim every observation in survey.observations {
+    if stands(observation, survey.observations) {
+      any record in result { record.building == observation.building }
+    }
+  }
+
+  claim every record in result {
+    every observation: Observation {
+      record.standing.has(observation)
+        == (observation.building == record.building and stands(observation, survey.observations))
+    }
+  }
+
+  unreplaced(survey.observations)
+    .filter(observation => observation.fact is not :cleared(_))
+    .group_by(observation => copy observation.building)
+    .map((building, standing) => Record { building, standing })
+}
+
+pub fn Record.in_field(self, field: Field) -> List<Observation> {
+  @standing.filter(observation => observation.fact.field() == field)
+}
+
+pub fn Record.is_disputed(self, field: Field) -> Bool {
+  claim result == any a in @standing {
+    any b in @standing { a.fact.field() == field and conflict(a.fact, b.fact) }
+  }
+
+  @standing.any(a => a.fact.field() == field and @standing.any(b => conflict(a.fact, b.fact)))
+}
+
+// Returns what the form and the exports give for a field: each side of a dispute, every note, or
+// else one of the facts that agree.
+pub fn Record.answers(self, field: Field) -> List<Fact> {
+  claim every fact in result {
+    fact.field() == field and any observation in @standing { observation.fact == fact }
+  }
+
+  claim result.is_empty() == every observation in @standing { observation.fact.field() != field }
+  claim every observation in @standing {
+    if observation.fact.field() == field and (field == :notes or @is_disputed(field)) {
+      result.has(observation.fact)
+    }
+  }
+
+  var answers = @in_field(field).map(observation => copy observation.fact)
+  answers.dedup()
+  if field != :notes and not @is_disputed(field) { answers.truncate(1) }
+  answers
+}
+
+// Two independent, differing damage ratings are both given, as a dispute.
+pub proof fn differing_ratings_stay(survey: Survey, first: Observation, second: Observation) {
+  require survey.observations.has(first), survey.observations.has(second)
+  require first.building == second.building
+  require first.fact is :damage(a) and second.fact is :damage(b) and a != b
+  require every later in survey.observations {
+    not later.saw.has(first.id) and not later.saw.has(second.id)
+  }
+
+  claim any record in records_of(survey) { record.building == first.building }
+  claim every record in records_of(survey) {
+    if record.building == first.building {
+      record.is_disputed(:damage)
+        and record.answers(:damage).has(first.fact)
+        and record.answers(:damage).has(second.fact)
+    }
+  }
+
+  prove stands(first, survey.observations) and stands(second, survey.observations)
+  prove conflict(first.fact, second.fact)
+  prove every record in records_of(survey) {
+    if record.building == first.building {
+      record.standing.has(first) and record.standing.has(second) and record.is_disputed(:damage)
+    }
+  }
+}
+
+// Returns an observation of this fact by someone who's looking at this survey. It replaces what
+// the survey has in that field, so it settles any dispute there. A note replaces nothing.
+pub fn observe(survey: Survey, building: Str, fact: Fact, stamp: Stamp) -> Observation {
+  claim result.building == building and result.fact == fact
+  claim every id: Id {
+    result.saw.has(id)
+      == (fact is not :note(_) and any shown in survey.observations {
+        shown.id == id
+          and shown.building == building
+          and shown.fact.field() == fact.field()
+          and not is_replaced(shown, survey.observations)
+      })
+  }
+
+  if fact is :note(_) { return Observation(building, fact, [], stamp) }
+  earlier = survey.observations.filter(
+    each => each.building == building and each.fact.field() == fact.field()
+  )
+  Observation(building, fact, unreplaced(earlier).map(shown => copy shown.id), stamp)
+}
+
+// After an entry, nothing older stands in its field, and no other field or building has changed.
+pub proof fn entry_replaces_its_field(
+  survey: Survey,
+  building: Str,
+  fact: Fact,
+  stamp: Stamp,
+  earlier: Observation,
+) {
+  require stands(earlier, survey.observations)
+
+  claim stands(earlier, survey.merged([observe(survey, building, fact, stamp)]).observations)
+    == (earlier.building != building or earlier.fact.field() != fact.field() or fact is :note(_))
+}
