@@ -1,5 +1,5 @@
 // Works out from a survey what's currently known about each building.
-import ./facts { Fact, Field, conflict }
+import ./facts { Damage, Fact, Field, conflict }
 import ./observations { Id, Observation, Stamp }
 import ./survey { Survey }
 
@@ -62,6 +62,16 @@ pub fn Record.in_field(self, field: Field) -> List<Observation> {
   @standing.filter(observation => observation.fact.field() == field)
 }
 
+pub fn Record.has(self, field: Field) -> Bool {
+  @standing.any(observation => observation.fact.field() == field)
+}
+
+pub fn Record.worst_damage(self) -> Damage? {
+  @standing
+    .filter_map(observation => if observation.fact is :damage(rating) { rating } else { none })
+    .max_by(rating => Int(rating))
+}
+
 pub fn Record.is_disputed(self, field: Field) -> Bool {
   claim result == any a in @standing {
     any b in @standing { a.fact.field() == field and conflict(a.fact, b.fact) }
@@ -69,6 +79,8 @@ pub fn Record.is_disputed(self, field: Field) -> Bool {
 
   @standing.any(a => a.fact.field() == field and @standing.any(b => conflict(a.fact, b.fact)))
 }
+
+pub fn Record.first_dispute(self) -> Field? { Field.all.first_where(field => @is_disputed(field)) }
 
 // Returns what the form and the exports give for a field: each side of a dispute, every note, or
 // else one of the facts that agree.
@@ -88,6 +100,10 @@ pub fn Record.answers(self, field: Field) -> List<Fact> {
   answers.dedup()
   if field != :notes and not @is_disputed(field) { answers.truncate(1) }
   answers
+}
+
+pub fn Record.answer_text(self, field: Field) -> Text {
+  @answers(field).map(fact => fact.label()).join(" / ")
 }
 
 // Two independent, differing damage ratings are both given, as a dispute.

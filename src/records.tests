@@ -6,7 +6,7 @@ fn by(author: Str, survey: Survey, fact: Fact) -> Survey { entered(survey, autho
 fn shown(survey: Survey, field: Field) -> Text {
   [record] = records_of(survey) else panic("there's one building")
   mark = if record.is_disputed(field) { "! " } else { "" }
-  mark + record.answers(field).map(fact => fact.label()).join(" / ")
+  mark + record.answer_text(field)
 }
 
 fn disputed() -> Survey {
