@@ -1,4 +1,5 @@
 // The state of the interface: the survey, the buildings that are listed, and what's open.
+import ./facts { Field }
 import ./records { Record, records_of }
 import ./revisits
 import ./survey { Survey }
@@ -20,6 +21,11 @@ fn Tab.includes(self, record: Record) -> Bool {
   }
 }
 
+// A dialog about a field is for the selected building.
+pub type Dialog = new_building | pick(Field) | write(Field) | remove
+
+pub type Notice = done(Text) | problem(Text)
+
 // The state is copied for each key, so its large parts are frozen.
 pub type App {
   pub readonly setup: Setup,
@@ -30,6 +36,10 @@ pub type App {
   // The position in `records` of each building that's listed.
   rows: Frozen<List<Size>> = Frozen.of([]),
   pub selected: Size = 0,
+  pub dialog: Dialog? = none,
+  // The text in the dialog's input.
+  pub typed: Text = "",
+  pub notice: Notice? = none,
 }
 
 pub fn App.new(setup: Setup, take survey: Survey) -> App {
@@ -45,6 +55,19 @@ pub fn App.selected_record(self) -> read Record? {
   if @selected < @rows.size { @record_at(@selected) } else { none }
 }
 
+pub fn App.open(edit self, dialog: Dialog, typed: Str = "") {
+  (@dialog, @typed, @notice) = (dialog, typed, none)
+}
+
+pub fn App.close(edit self) { (@dialog, @notice) = (none, none) }
+
+// A disputed field always opens with its observations, so nobody can type over them unseen.
+pub fn App.open_field(edit self, field: Field) {
+  record = @selected_record() else return
+  if record.is_disputed(field) or not field.choices().is_empty() { return @open(:pick(field)) }
+  @open(:write(field), if field == :notes { "" } else { record.answer_text(field) })
+}
+
 pub fn App.show_survey(edit self, take survey: Survey, selecting: Text?) {
   records = records_of(survey)
   @tab_titles = Tab.all.map(tab => "{tab.title} {records.count(record => tab.includes(record))}")
@@ -52,6 +75,8 @@ pub fn App.show_survey(edit self, take survey: Survey, selecting: Text?) {
   @survey = Frozen.of(survey)
   @list_rows(selecting)
 }
+
+pub fn App.select(edit self, building: Str) { @list_rows(building) }
 
 pub fn App.show_tab(edit self, tab: Tab) {
   @tab = tab

@@ -62,6 +62,16 @@ pub fn Fact.label(self) -> Text {
   }
 }
 
+// Returns the facts to choose from, or an empty list for a field that's typed.
+pub fn Field.choices(self) -> List<Fact> {
+  match self {
+    :damage => Damage.all.map(damage => Fact.damage(damage))
+    :access => Access.all.map(access => Fact.access(access))
+    :use => Use.all.map(use => Fact.use(use))
+    :listing | :location | :address | :notes => []
+  }
+}
+
 // Each fact has a key of its own. Ratings sort from the best to the worst.
 pub fn Fact.sort_key(self) -> (Int, Int, Int, Str) {
   match self {

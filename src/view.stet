@@ -2,6 +2,7 @@
 import extra/term_ui as ui
 import extra/tui { Run, Style }
 import ./app { App, Tab }
+import ./dialogs
 import ./facts { Damage, Field }
 import ./records { Record }
 import ./revisits
@@ -39,12 +40,35 @@ pub fn show(edit app: App) {
     if app.selected_record() is some(record) {
       ui.component(record.building, () => form(record))
     } else {
-      ui.panel("", width: :fill, padding: (1, 0), () => ui.text("No buildings to show."))
+      ui.panel(
+        "",
+        width: :fill,
+        padding: (1, 0),
+        () => ui.text("No buildings to show. Press n to add one."),
+      )
     }
   })
 
-  if ui.is_pressed(:char('q'), help: "quit") { ui.quit() }
+  match app.notice {
+    some(:done(message)) => ui.text(message, style: Style { color: :green })
+    some(:problem(message)) => ui.text(message, style: Style { color: :red, bold: true })
+    none => ui.label("")
+  }
+
+  shortcuts(edit app)
   ui.key_help()
+  dialogs.show(edit app)
+}
+
+fn shortcuts(edit app: App) {
+  for (key, field) in form_fields {
+    if ui.is_pressed(:char(key)) { app.open_field(field) }
+  }
+
+  has_building = app.selected_record() is not none
+  if ui.is_pressed(:char('n'), help: "new") { app.open(:new_building) }
+  if has_building and ui.is_pressed(:char('x'), help: "remove") { app.open(:remove) }
+  if ui.is_pressed(:char('q'), help: "quit") { ui.quit() }
 }
 
 fn header(edit app: App) {

@@ -2,11 +2,15 @@
 import system { FakeDisk }
 import ./app { Setup }
 import ./helpers { at, both, entered }
+import ./store
 import ./survey { Survey }
 
 with Fs, Disk, FileInfo, FileControl = FakeDisk.new()
 
 const down = "\x1b[B"
+const escape = "\x1b"
+const erase_line = "\x15"
+const clear_field = "\x18"
 const right = "\x1b[C"
 
 type Laptop { app: App, session: ui.Session }
@@ -20,6 +24,14 @@ fn Laptop.new(author: Str, survey: Survey = Survey()) -> Laptop {
 fn Laptop.press(edit self, keys: Str) -> ignorable Text {
   @session.send_keys(keys, uses_alt: false)
   @session.render((edit provider) => with ui.View = edit provider { show(edit @app) }).text()
+}
+
+// Returns a field of the selected building, as it is in the laptop's file.
+fn Laptop.saved(self, field: Field) -> Text {
+  selected = @app.selected_record() else panic("a building is selected")
+  saved = records.records_of(store.load(@app.setup.file))
+  saved.first_where(record => record.building == selected.building)?.answer_text(field)
+    else "unsaved"
 }
 
 // A-1 is complete, B-2 has disputes about its damage and address, and C-3 is only listed.
@@ -57,4 +69,69 @@ test "a screen of any size can be drawn" (columns: u8, rows: u8) {
   var laptop = Laptop("Cy", town())
   laptop.session.resize((Int(columns), Int(rows)))
   laptop.press(down)
+}
+
+test "a new building's form is filled in, and each entry is saved at once" {
+  var laptop = Laptop("Ann")
+  laptop.press("n b-7 \rd4")
+  expect laptop.saved(:damage) == "severe"
+  screen = laptop.press("a2u3l37.5, 36.9\rt4  Elm St\roGas\roDog\r")
+  expect form_fields.map(((_, field)) => laptop.saved(field))
+    == ["severe", "restricted", "school", "37.500000, 36.900000", "4 Elm St", "Dog / Gas"]
+  expect screen.contains("B-7") and screen.contains("To revisit 0")
+}
+
+test "an ID that's already listed goes to that building" {
+  var laptop = Laptop("Cy", town())
+  expect laptop.press("nb-2\r").contains("B-2 is already listed")
+  expect laptop.app.selected == 1 and laptop.app.survey.value == town()
+}
+
+test "Escape, a blank and an unchanged text record nothing" {
+  var laptop = Laptop("Cy", town())
+  laptop.press(
+    each("d{escape}", "n \r", "o\r", "l\r", "l{erase_line}\r", "tElm{escape}", "x{escape}")
+  )
+  expect laptop.app.dialog is none and laptop.app.survey.value == town()
+}
+
+test "a location that can't be read stays in the dialog, to be corrected" {
+  var laptop = Laptop("Ann")
+  expect laptop.press("nA\rl37.5\r").contains("isn't a latitude and a longitude")
+  laptop.press(" 36.9\r")
+  expect laptop.saved(:location) == "37.500000, 36.900000"
+}
+
+test "fields can be cleared, and a building removed" {
+  var laptop = Laptop("Cy", town())
+  laptop.press("d0l{clear_field}")
+  expect laptop.saved(:damage) == "" and laptop.saved(:location) == ""
+  expect not laptop.press("{down}xy").contains("To settle 1")
+  expect laptop.app.records.map(record => copy record.building) == ["A-1", "C-3"]
+
+  laptop.press("nB-2\r")
+  expect laptop.saved(:listing) == "listed" and laptop.saved(:notes) == ""
+}
+
+test "the form stays on a building that no longer belongs in the tab" {
+  var laptop = Laptop("Cy", town())
+  laptop.press("{right}{right}{down}d1a1u1l1.0 2.0\roDone\r")
+  expect laptop.app.selected_record()?.building == "C-3" and laptop.saved(:notes) == "Done"
+}
+
+test "an entry that can't be saved isn't shown as made, and can be tried again" {
+  var laptop = Laptop("Cy", town())
+  Fs.free_bytes = 0
+  expect laptop.press("oGas\r").contains("Not saved") and laptop.app.survey.value == town()
+  Fs.free_bytes = 1 << 20
+  laptop.press("\r")
+  expect laptop.saved(:notes) == "Gas"
+}
+
+test "an entry doesn't replace what another window saved unseen" {
+  var first = Laptop("Ann"), second = Laptop("Ann")
+  first.press("nA\r")
+  second.press("nB\r\x1b[A")
+  first.press("d2")
+  expect second.press("d4").contains("DISPUTED") and second.saved(:damage) == "light / severe"
 }

@@ -1,0 +1,103 @@
+// The dialogs that open over the main screen.
+import extra/term_ui as ui
+import extra/tui { Style }
+import ./app { App }
+import ./entries
+import ./facts { Fact, Field }
+import ./records { Record }
+
+const muted = Style { dim: true }
+const choice_keys: List<Char> = ['1', '2', '3', '4', '5', '6', '7', '8', '9']
+
+// Volunteers who read the same words are likelier to give the same answer.
+table meaning(fact: Fact) -> Str {
+  :damage(:undamaged)  => "nothing to see"
+  :damage(:light)      => "hairline cracks, fallen plaster"
+  :damage(:moderate)   => "cracks in many walls, fallen chimneys"
+  :damage(:severe)     => "failed walls or columns, or leaning"
+  :damage(:collapsed)  => "wholly or partly down"
+  :access(:open)       => "a vehicle can reach it"
+  :access(:restricted) => "on foot or with an escort only"
+  :access(:blocked)    => "it can't be reached"
+  else                 => ""
+}
+
+table hint(field: Field) -> Str {
+  :location => "Latitude and longitude, such as 37.5753, 36.9228"
+  :notes    => "A note to add to the others"
+  else      => ""
+}
+
+pub fn show(edit app: App) {
+  dialog = app.dialog else return
+  match dialog {
+    :new_building => new_building(edit app)
+    :pick(field) => pick(edit app, selected(app), field)
+    :write(field) => write(edit app, selected(app), field)
+    :remove => remove(edit app, selected(app))
+  }
+}
+
+fn selected(app: App) -> Record { app.selected_record() else panic("a building is selected") }
+
+// Draws a dialog that Escape closes.
+fn frame(edit app: App, name: Str, title: Str, contents: fn(edit App)) {
+  ui.dialog(name, title, width: :fixed(70), gap: 1, () => {
+    contents(edit app)
+    if ui.is_pressed(:escape, help: "close") { app.close() }
+    ui.key_help()
+  })
+}
+
+fn new_building(edit state: App) {
+  frame(edit state, "new", "New building", (edit app) => {
+    ui.text("Type the ID that every volunteer uses for it, such as its parcel number.")
+    if ui.text_input("id", edit app.typed) { entries.add_building(edit app) }
+  })
+}
+
+// No choice is selected in advance, so a stray Enter decides nothing.
+fn pick(edit state: App, record: Record, field: Field) {
+  frame(edit state, "pick", "{field.label} of {record.building}", (edit app) => {
+    if record.has(field) { ui.text("Now: {record.answer_text(field)}") }
+    choices = field.choices()
+    ui.column(
+      () => for number, fact in choices.first_items(choice_keys.size) {
+        ui.row(gap: 1, () => {
+          ui.label("{choice_keys[number]}", style: Style { color: :cyan, bold: true })
+          ui.label(fact.label().pad_end(10))
+          ui.label(meaning(fact), style: muted)
+        })
+
+        if ui.is_pressed(:char(choice_keys[number])) {
+          entries.enter(edit app, record.building, fact)
+        }
+      }
+    )
+
+    if record.has(field) and ui.is_pressed(:char('0'), help: "clear the field") {
+      entries.enter(edit app, record.building, :cleared(field))
+    }
+  })
+}
+
+fn write(edit state: App, record: Record, field: Field) {
+  frame(edit state, "write", "{field.label} of {record.building}", (edit app) => {
+    if ui.text_input("text", edit app.typed, placeholder: hint(field)) {
+      entries.enter_typed(edit app, record, field)
+    }
+
+    if record.has(field) and ui.is_pressed(:char('x'), mods: :ctrl, help: "clear the field") {
+      entries.enter(edit app, record.building, :cleared(field))
+    }
+  })
+}
+
+fn remove(edit state: App, record: Record) {
+  frame(edit state, "remove", "Remove {record.building}?", (edit app) => {
+    ui.text(
+      "This clears its whole form, on every laptop that imports your file. It's meant for an ID that was entered by mistake."
+    )
+    if ui.is_pressed(:char('y'), help: "remove") { entries.remove_building(edit app, record) }
+  })
+}

@@ -1,0 +1,67 @@
+// Makes the user's entries. Each is saved before it's shown, so there's never unsaved work.
+import time
+import ./app { App }
+import ./facts { Fact, Field }
+import ./observations { Stamp }
+import ./records { Record, observe }
+import ./store
+
+pub fn add_building(edit app: App) {
+  building = facts.building_id(app.typed)
+  if building.is_empty() { return app.close() }
+  if not app.records.any(record => record.building == building) {
+    return save(edit app, building, [:listed], "Added {building}.")
+  }
+
+  app.close()
+  app.select(building)
+  app.notice = :done("{building} is already listed, so here's its form.")
+}
+
+pub fn remove_building(edit app: App, record: Record) {
+  cleared = Field.all.filter(field => record.has(field)).map(field => Fact.cleared(field))
+  save(edit app, record.building, cleared, "Removed {record.building}.")
+}
+
+pub fn enter(edit app: App, building: Str, fact: Fact) {
+  save(edit app, building, [fact], "Saved the {fact.field().name} of {building}.")
+}
+
+// Text that's blank, or that was left as it was, isn't a new observation.
+pub fn enter_typed(edit app: App, record: Record, field: Field) {
+  text = facts.tidy(app.typed)
+  is_unchanged = not record.is_disputed(field) and text == record.answer_text(field)
+  if text.is_empty() or is_unchanged { return app.close() }
+
+  fact: Fact = match field {
+    :address => :address(text)
+    :notes => :note(text)
+    :location => :location(facts.parse_point(text) else {
+      app.notice = :problem("That isn't a latitude and a longitude, such as 37.5753, 36.9228.")
+      return
+    })
+    :listing | :damage | :access | :use => panic("that field isn't typed")
+  }
+
+  enter(edit app, record.building, fact)
+}
+
+// If the save fails, the dialog stays open, so that the user can try again.
+fn save(edit app: App, building: Str, entered: [Fact], confirmation: Str) {
+  stamp = Stamp {
+    author: app.setup.author,
+    clock: time.format(Moment.from_seconds(Clock.now().seconds())),
+    salt: u32(Random.below(1 << 32)),
+  }
+
+  // An entry has seen the survey that's on the screen, and not what the file may hold by now.
+  made = entered.map(fact => observe(app.survey.value, building, fact, stamp))
+  saved = store.add_to(app.setup.file, app.survey.merged(made)) catch e {
+    app.notice = :problem("Not saved in your file: {e}")
+    return
+  }
+
+  app.close()
+  app.show_survey(saved, building)
+  app.notice = :done(confirmation)
+}
