@@ -68,6 +68,19 @@ pub fn App.open_field(edit self, field: Field) {
   @open(:write(field), if field == :notes { "" } else { record.answer_text(field) })
 }
 
+// Opens the first dispute at or after the selected building, going round to the top.
+pub fn App.open_next_dispute(edit self) {
+  from = @selected_record()?.building else ""
+  disputed = @records.filter(record => Tab.to_settle.includes(record))
+  next = disputed.first_where(record => record.building >= from) else disputed.first() else {
+    @notice = :done("There's nothing to settle.")
+    return
+  }
+
+  @select(next.building)
+  @open_field(next.first_dispute() else panic("it has a dispute"))
+}
+
 pub fn App.show_survey(edit self, take survey: Survey, selecting: Text?) {
   records = records_of(survey)
   @tab_titles = Tab.all.map(tab => "{tab.title} {records.count(record => tab.includes(record))}")

@@ -1,10 +1,12 @@
 // The dialogs that open over the main screen.
 import extra/term_ui as ui
-import extra/tui { Style }
+import extra/tui { Run, Style }
 import ./app { App }
 import ./entries
 import ./facts { Fact, Field }
+import ./observations { Observation }
 import ./records { Record }
+import ./survey { Survey }
 
 const muted = Style { dim: true }
 const choice_keys: List<Char> = ['1', '2', '3', '4', '5', '6', '7', '8', '9']
@@ -58,9 +60,19 @@ fn new_building(edit state: App) {
 
 // No choice is selected in advance, so a stray Enter decides nothing.
 fn pick(edit state: App, record: Record, field: Field) {
-  frame(edit state, "pick", "{field.label} of {record.building}", (edit app) => {
-    if record.has(field) { ui.text("Now: {record.answer_text(field)}") }
-    choices = field.choices()
+  is_disputed = record.is_disputed(field)
+  is_typed = field.choices().is_empty()
+  title = if is_disputed { "Settle the {field.name}" } else { "{field.label}" }
+  frame(edit state, "pick", "{title} of {record.building}", (edit app) => {
+    if is_disputed {
+      ui.text("These were entered without seeing each other. Which is right?")
+    }
+
+    if record.has(field) {
+      ui.column(() => for each in record.in_field(field) { evidence(app.survey.value, each) })
+    }
+
+    choices = if is_typed { record.answers(field) } else { field.choices() }
     ui.column(
       () => for number, fact in choices.first_items(choice_keys.size) {
         ui.row(gap: 1, () => {
@@ -75,10 +87,24 @@ fn pick(edit state: App, record: Record, field: Field) {
       }
     )
 
+    if is_typed and ui.is_pressed(:char('t'), help: "type another") { app.open(:write(field)) }
     if record.has(field) and ui.is_pressed(:char('0'), help: "clear the field") {
       entries.enter(edit app, record.building, :cleared(field))
     }
   })
+}
+
+// Shows what someone observed, when their laptop thought it was, and what they'd seen before.
+fn evidence(survey: Survey, observation: Observation) {
+  stamp = observation.stamp
+  ui.styled_text([
+    Run { text: observation.fact.label(), style: Style { bold: true } },
+    Run { text: " · {stamp.author}" },
+    Run { text: " · laptop's clock {stamp.clock}", style: muted },
+  ])
+
+  seen = survey.seen_by(observation).map(each => "{each.fact.label()} ({each.stamp.author})")
+  if not seen.is_empty() { ui.text("  had seen {seen.join(", ")}", style: muted) }
 }
 
 fn write(edit state: App, record: Record, field: Field) {

@@ -56,7 +56,7 @@ pub fn show(edit app: App) {
   }
 
   shortcuts(edit app)
-  ui.key_help()
+  if app.dialog is none { ui.key_help() } else { ui.label("") }
   dialogs.show(edit app)
 }
 
@@ -67,6 +67,7 @@ fn shortcuts(edit app: App) {
 
   has_building = app.selected_record() is not none
   if ui.is_pressed(:char('n'), help: "new") { app.open(:new_building) }
+  if ui.is_pressed(:char('c'), help: "settle") { app.open_next_dispute() }
   if has_building and ui.is_pressed(:char('x'), help: "remove") { app.open(:remove) }
   if ui.is_pressed(:char('q'), help: "quit") { ui.quit() }
 }

@@ -135,3 +135,38 @@ test "an entry doesn't replace what another window saved unseen" {
   first.press("d2")
   expect second.press("d4").contains("DISPUTED") and second.saved(:damage) == "light / severe"
 }
+
+test "a coordinator sees both observations, and settles one dispute after another" {
+  var laptop = Laptop("Cy", town())
+  screen = laptop.press("c")
+  expect screen.contains("Settle the damage of B-2")
+    and screen.count("had seen moderate (Ann)") == 2
+  expect screen.contains("light · Ann · laptop's") and screen.contains("severe · Bo · laptop's")
+
+  expect laptop.press("4c").contains("Settle the address of B-2")
+  expect laptop.press("2c").contains("nothing to settle")
+  expect laptop.saved(:damage) == "severe" and laptop.saved(:address) == "21 Oak St"
+}
+
+test "a dispute can be settled by an answer that neither side gave" {
+  var laptop = Laptop("Cy", town())
+  laptop.press("c3ct12a Oak St\r")
+  expect laptop.saved(:damage) == "moderate" and laptop.saved(:address) == "12a Oak St"
+}
+
+test "a disputed field can't be edited without seeing the dispute" {
+  var laptop = Laptop("Cy", town())
+  expect laptop.press("{down}t").contains("Settle the address")
+  expect laptop.press("{escape}d").contains("Settle the damage")
+}
+
+test "Enter and Escape settle nothing" {
+  var laptop = Laptop("Cy", town())
+  laptop.press("c\r {escape}tt\r")
+  expect laptop.app.dialog is none and laptop.app.survey.value == town()
+}
+
+test "the search for a dispute goes round to the top" {
+  var laptop = Laptop("Cy", town())
+  expect laptop.press("{down}{down}c").contains("Settle the damage of B-2")
+}
