@@ -5,7 +5,7 @@ import ./revisits
 import ./survey { Survey }
 
 // What the command line gave.
-pub data Setup { author: Text, file: Path }
+pub data Setup { author: Text, file: Path, swap_folder: Path }
 
 pub table Tab | title: Str {
   buildings   | "All"
@@ -22,9 +22,12 @@ fn Tab.includes(self, record: Record) -> Bool {
 }
 
 // A dialog about a field is for the selected building.
-pub type Dialog = new_building | pick(Field) | write(Field) | remove
+pub type Dialog = new_building | pick(Field) | write(Field) | remove | sources
 
 pub type Notice = done(Text) | problem(Text)
+
+// A file in the swap folder, and what came of importing it.
+pub data Source { name: Text, outcome: Notice? = none }
 
 // The state is copied for each key, so its large parts are frozen.
 pub type App {
@@ -40,6 +43,8 @@ pub type App {
   // The text in the dialog's input.
   pub typed: Text = "",
   pub notice: Notice? = none,
+  pub sources: List<Source> = [],
+  pub selected_source: Size = 0,
 }
 
 pub fn App.new(setup: Setup, take survey: Survey) -> App {
@@ -70,7 +75,7 @@ pub fn App.open_field(edit self, field: Field) {
 
 // Opens the first dispute at or after the selected building, going round to the top.
 pub fn App.open_next_dispute(edit self) {
-  from = @selected_record()?.building else ""
+  from = @selected_building() else ""
   disputed = @records.filter(record => Tab.to_settle.includes(record))
   next = disputed.first_where(record => record.building >= from) else disputed.first() else {
     @notice = :done("There's nothing to settle.")
@@ -88,6 +93,8 @@ pub fn App.show_survey(edit self, take survey: Survey, selecting: Text?) {
   @survey = Frozen.of(survey)
   @list_rows(selecting)
 }
+
+pub fn App.selected_building(self) -> Text? { @selected_record()?.building }
 
 pub fn App.select(edit self, building: Str) { @list_rows(building) }
 

@@ -1,12 +1,13 @@
 // The dialogs that open over the main screen.
 import extra/term_ui as ui
 import extra/tui { Run, Style }
-import ./app { App }
+import ./app { App, Notice }
 import ./entries
 import ./facts { Fact, Field }
 import ./observations { Observation }
 import ./records { Record }
 import ./survey { Survey }
+import ./swap
 
 const muted = Style { dim: true }
 const choice_keys: List<Char> = ['1', '2', '3', '4', '5', '6', '7', '8', '9']
@@ -37,6 +38,14 @@ pub fn show(edit app: App) {
     :pick(field) => pick(edit app, selected(app), field)
     :write(field) => write(edit app, selected(app), field)
     :remove => remove(edit app, selected(app))
+    :sources => sources(edit app)
+  }
+}
+
+pub fn show_notice(notice: Notice) {
+  match notice {
+    :done(message) => ui.text(message, style: Style { color: :green })
+    :problem(message) => ui.text(message, style: Style { color: :red, bold: true })
   }
 }
 
@@ -125,5 +134,32 @@ fn remove(edit state: App, record: Record) {
       "This clears its whole form, on every laptop that imports your file. It's meant for an ID that was entered by mistake."
     )
     if ui.is_pressed(:char('y'), help: "remove") { entries.remove_building(edit app, record) }
+  })
+}
+
+fn sources(edit state: App) {
+  frame(edit state, "import", "Import reports", (edit app) => {
+    count = app.sources.size
+    app.selected_source = ui.list(
+      "files",
+      count,
+      app.selected_source,
+      height: :fixed(10),
+      position => {
+        source = app.sources[position]
+        ui.row(gap: 1, () => {
+          ui.label(source.name, width: :fixed(24))
+          ui.column(width: :fill, () => if source.outcome is some(outcome) { show_notice(outcome) })
+        })
+      },
+    )
+
+    if ui.is_pressed(:enter, help: "import this one") {
+      swap.import_files(edit app, [app.selected_source])
+    }
+
+    if ui.is_pressed(:char('a'), help: "import all") {
+      swap.import_files(edit app, List.filled_by(count, position => Size(position)))
+    }
   })
 }

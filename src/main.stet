@@ -1,4 +1,4 @@
-// damage-form FILE --name NAME
+// damage-form FILE --name NAME --swap FOLDER
 //
 // Shows the form until the user quits.
 import cli
@@ -14,10 +14,13 @@ import ./view
 // Records the damage to buildings in FILE, and merges it with other laptops' reports.
 data Options {
   file: cli.File,
-  name: Name,  // your name, which is kept with each entry that you make
+  name: Name,      // your name, which is kept with each entry that you make
+  swap: cli.File,  // where reports are imported from and shared to, such as a USB stick
 }
 
-Options is cli.Cli { file as "FILE", name as "--name NAME" }
+Options is cli.Cli {
+  file as "FILE", name as "--name NAME", swap as "--swap FOLDER"
+}
 
 type Name = Text where not it.is_blank(), "can't be blank"
 
@@ -41,7 +44,12 @@ fn run_on_screen(edit app: App) -> ui.Ending {
 
 fn main() -> u8 {
   options = cli.read<Options>("damage-form") catch e { return cli.report(e) }
-  setup = Setup { author: facts.tidy(options.name), file: options.file.path() }
+  setup = Setup {
+    author: facts.tidy(options.name),
+    file: options.file.path(),
+    swap_folder: options.swap.path(),
+  }
+
   survey = store.load(setup.file) catch e {
     return io.report(1, "damage-form: can't open {options.file}: {e}")
   }

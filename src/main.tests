@@ -3,7 +3,7 @@ import sockets { FakeSignals }
 import system { FakeDisk, FakeEnv, FakeLog, FakeStdin, FakeStdout }
 import unix { FakeTerminal }
 
-with Env = FakeEnv { vars: Map(), arguments: ["ann.json", "--name", "Ann"] },
+with Env = FakeEnv { vars: Map(), arguments: ["ann.json", "--name", "Ann", "--swap", "stick"] },
   Fs, Disk, FileInfo, FileControl = FakeDisk.new(),
   Log = FakeLog.new(),
   Signals = FakeSignals.new(),

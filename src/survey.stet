@@ -7,7 +7,7 @@ pub type Survey { pub readonly observations: List<Observation> }
 
 pub fn Survey.new() -> Survey { Survey { observations: [] } }
 
-pub fn Survey.merged(self, incoming: [Observation]) -> Survey {
+pub fn Survey.merged(take self, incoming: [Observation]) -> Survey {
   // Nothing is lost, and nothing is made up.
   claim every observation: Observation {
     result.observations.has(observation)

@@ -6,6 +6,7 @@ import ./dialogs
 import ./facts { Damage, Field }
 import ./records { Record }
 import ./revisits
+import ./swap
 
 const muted = Style { dim: true }
 const alarming = Style { color: :magenta, bold: true }
@@ -49,12 +50,7 @@ pub fn show(edit app: App) {
     }
   })
 
-  match app.notice {
-    some(:done(message)) => ui.text(message, style: Style { color: :green })
-    some(:problem(message)) => ui.text(message, style: Style { color: :red, bold: true })
-    none => ui.label("")
-  }
-
+  if app.notice is some(notice) { dialogs.show_notice(notice) } else { ui.label("") }
   shortcuts(edit app)
   if app.dialog is none { ui.key_help() } else { ui.label("") }
   dialogs.show(edit app)
@@ -68,6 +64,8 @@ fn shortcuts(edit app: App) {
   has_building = app.selected_record() is not none
   if ui.is_pressed(:char('n'), help: "new") { app.open(:new_building) }
   if ui.is_pressed(:char('c'), help: "settle") { app.open_next_dispute() }
+  if ui.is_pressed(:char('i'), help: "import") { swap.list_sources(edit app) }
+  if ui.is_pressed(:char('s'), help: "share") { swap.share(edit app) }
   if has_building and ui.is_pressed(:char('x'), help: "remove") { app.open(:remove) }
   if ui.is_pressed(:char('q'), help: "quit") { ui.quit() }
 }

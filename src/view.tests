@@ -1,4 +1,5 @@
 // A Session runs the view with no terminal.
+import io
 import system { FakeDisk }
 import ./app { Setup }
 import ./helpers { at, both, entered }
@@ -16,7 +17,7 @@ const right = "\x1b[C"
 type Laptop { app: App, session: ui.Session }
 
 fn Laptop.new(author: Str, survey: Survey = Survey()) -> Laptop {
-  setup = Setup { author, file: "./{author}.json" }
+  setup = Setup { author, file: "./{author}.json", swap_folder: "stick" }
   Laptop { app: App(setup, survey), session: ui.Session.new((80, 24)) }
 }
 
@@ -169,4 +170,65 @@ test "Enter and Escape settle nothing" {
 test "the search for a dispute goes round to the top" {
   var laptop = Laptop("Cy", town())
   expect laptop.press("{down}{down}c").contains("Settle the damage of B-2")
+}
+
+// Ann and Bo have each rated B-1, and shared their files.
+fn fill_stick() {
+  io.make_folders("stick")
+  for (author, keys) in [("Ann", "nB-1\rd2a1s"), ("Bo", "nb-1\rd4u1s")] {
+    var laptop = Laptop(author)
+    expect laptop.press(keys).contains("Shared")
+  }
+}
+
+test "imports fill in blanks quietly, and leave the disputes" {
+  fill_stick()
+  var base = Laptop("Cy")
+  screen = base.press("ia")
+  expect screen.count("3 new observations") == 2 and screen.contains("1 building to settle")
+  expect [Field.damage, :access, :use].map(field => base.saved(field))
+    == ["light / severe", "open", "home"]
+}
+
+test "importing in another order, or twice, gives the same file" {
+  fill_stick()
+  var first = Laptop("Cy"), second = Laptop("Di")
+  first.press("i\r{down}\r")
+  expect second.press("i{down}\r\x1b[A\ra").count("nothing new") == 2
+  expect io.read_text("Cy.json") == io.read_text("Di.json")
+}
+
+test "a damaged file is refused, and the others are still imported" {
+  fill_stick()
+  io.save("stick/ann.json", io.read_text("stick/ann.json").replace("light", "severe"))
+  for ignored in ["._bo.json", "photo.jpg"] { io.save("stick/{ignored}", "x") }
+  var base = Laptop("Cy")
+  screen = base.press("ia")
+  expect screen.contains("refused: an observation") and screen.contains("1 file refused")
+  expect base.app.sources.size == 2 and base.app.survey.value == store.load("Bo.json")
+}
+
+test "an import that can't be saved changes nothing" {
+  fill_stick()
+  Fs.free_bytes = 0
+  var base = Laptop("Cy")
+  screen = base.press("ia")
+  expect screen.contains("Not saved") and not screen.contains("new observations")
+  expect base.app.survey.value == Survey()
+}
+
+test "two volunteers with one name don't overwrite each other's copy" {
+  fill_stick()
+  var other_ann = Laptop("ANN", town())
+  other_ann.press("s")
+  expect store.load("stick/ann.json") == both(store.load("Ann.json"), town())
+  expect other_ann.app.survey.value == town()
+}
+
+test "a stick that's missing or empty is reported" {
+  var laptop = Laptop("Cy", town())
+  expect laptop.press("i").contains("Can't read the swap folder")
+  expect laptop.press("s").contains("Not shared") and not io.exists("stick")
+  io.make_folders("stick")
+  expect laptop.press("i").contains("no reports") and laptop.app.dialog is none
 }

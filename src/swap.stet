@@ -1,0 +1,90 @@
+// Imports other laptops' reports from the swap folder, and shares this one's there.
+import io
+import unicode
+import ./app { App, Notice, Source }
+import ./report
+import ./store
+
+pub fn list_sources(edit app: App) {
+  found = io.list(app.setup.swap_folder) catch e {
+    app.notice = :problem("Can't read the swap folder: {e}")
+    return
+  }
+
+  app.sources = found
+    .filter(entry => entry.stat.kind is :file and is_report_name(entry.name))
+    .map(entry => Source { name: entry.name })
+  app.selected_source = 0
+  if app.sources.is_empty() {
+    app.notice = :problem("There are no reports in the swap folder.")
+  } else {
+    app.open(:sources)
+  }
+}
+
+// A Mac leaves a hidden ._NAME.json beside each file on a stick.
+fn is_report_name(name: Str) -> Bool {
+  name.lower_ascii().ends_with(".json") and not name.starts_with(".")
+}
+
+// Imports the files at these positions in `app.sources`. One that's refused doesn't stop the
+// others.
+pub fn import_files(edit app: App, positions: [Size]) {
+  var merged = copy app.survey.value, sources = copy app.sources, refused = 0
+  for position in positions {
+    edit source = sources[position]
+    incoming = report.decode(io.read("{app.setup.swap_folder}/{source.name}")) catch e {
+      source.outcome = :problem("refused: {e}")
+      refused += 1
+      continue
+    }
+
+    size_before = merged.observations.size
+    merged = merged.merged(incoming)
+    source.outcome = :done(describe_news(merged.observations.size - size_before))
+  }
+
+  saved = store.add_to(app.setup.file, merged) catch e {
+    app.notice = :problem("Not saved in your file, so nothing was imported: {e}")
+    return
+  }
+
+  app.sources = sources
+  app.show_survey(saved, app.selected_building())
+  app.notice = summary(app, positions.size - refused, refused)
+}
+
+fn describe_news(count: Int) -> Text {
+  if count == 0 { "nothing new" } else { count.with_noun("new observation", "new observations") }
+}
+
+fn summary(app: App, imported: Int, refused: Int) -> Notice {
+  disputed = app.records.count(record => record.first_dispute() is not none)
+  message = "{imported.with_noun("file", "files")} imported, "
+    + "{disputed.with_noun("building", "buildings")} to settle."
+  if refused == 0 { return :done(message) }
+  :problem("{refused.with_noun("file", "files")} refused. {message}")
+}
+
+// The folder isn't created, because a stick that isn't plugged in would then seem to work.
+pub fn share(edit app: App) {
+  name = shared_name(app.setup.author)
+  _ = store.add_to("{app.setup.swap_folder}/{name}", app.survey.value) catch e {
+    app.notice = :problem("Not shared as {name}: {e}")
+    return
+  }
+
+  app.notice = :done("Shared as {name} in the swap folder.")
+}
+
+// Sticks don't allow every character in a name, and ignore case.
+fn shared_name(author: Str) -> Text {
+  var name = ""
+  for char in unicode.name_key(author).chars {
+    name.push_char(if unicode.is_letter(char) or unicode.is_digit(char) { char } else { '_' })
+  }
+
+  "{name}.json"
+}
+
+expect shared_name("../Zoë O'Neil 2") == "___zoë_o_neil_2.json"
