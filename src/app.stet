@@ -5,7 +5,7 @@ import ./revisits
 import ./survey { Survey }
 
 // What the command line gave.
-pub data Setup { author: Text, file: Path, swap_folder: Path }
+pub data Setup { author: Text, file: Path, swap_folder: Path, export_folder: Path }
 
 pub table Tab | title: Str {
   buildings   | "All"

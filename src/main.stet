@@ -1,4 +1,4 @@
-// damage-form FILE --name NAME --swap FOLDER
+// damage-form FILE --name NAME --swap FOLDER [--out FOLDER]
 //
 // Shows the form until the user quits.
 import cli
@@ -16,10 +16,11 @@ data Options {
   file: cli.File,
   name: Name,      // your name, which is kept with each entry that you make
   swap: cli.File,  // where reports are imported from and shared to, such as a USB stick
+  out: cli.File?,  // where the map and the revisit list are written (default: export)
 }
 
 Options is cli.Cli {
-  file as "FILE", name as "--name NAME", swap as "--swap FOLDER"
+  file as "FILE", name as "--name NAME", swap as "--swap FOLDER", out as "--out FOLDER"
 }
 
 type Name = Text where not it.is_blank(), "can't be blank"
@@ -48,6 +49,7 @@ fn main() -> u8 {
     author: facts.tidy(options.name),
     file: options.file.path(),
     swap_folder: options.swap.path(),
+    export_folder: if options.out is some(folder) { folder.path() } else { "export" },
   }
 
   survey = store.load(setup.file) catch e {

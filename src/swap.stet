@@ -1,7 +1,8 @@
-// Imports other laptops' reports from the swap folder, and shares this one's there.
+// Moves files in and out: other laptops' reports, this one's copy and the exports.
 import io
 import unicode
 import ./app { App, Notice, Source }
+import ./exports
 import ./report
 import ./store
 
@@ -88,3 +89,22 @@ fn shared_name(author: Str) -> Text {
 }
 
 expect shared_name("../Zoë O'Neil 2") == "___zoë_o_neil_2.json"
+
+pub fn export(edit app: App) {
+  folder = app.setup.export_folder
+  {
+    io.make_folders(folder)
+    save_export("{folder}/map.geojson", exports.map_records(app.records.value), app.setup.file)
+    save_export("{folder}/revisit.csv", exports.revisit_list(app.records.value), app.setup.file)
+  } catch e {
+    app.notice = :problem("The export didn't finish: {e}")
+    return
+  }
+
+  app.notice = :done("Wrote map.geojson and revisit.csv in {folder.display()}.")
+}
+
+fn save_export(path: Path, contents: Str, own_file: Path) {
+  if io.is_same_file(path, own_file) { fail io.error(path, :exists) }
+  io.save(path, contents)
+}

@@ -66,6 +66,7 @@ fn shortcuts(edit app: App) {
   if ui.is_pressed(:char('c'), help: "settle") { app.open_next_dispute() }
   if ui.is_pressed(:char('i'), help: "import") { swap.list_sources(edit app) }
   if ui.is_pressed(:char('s'), help: "share") { swap.share(edit app) }
+  if ui.is_pressed(:char('e'), help: "export") { swap.export(edit app) }
   if has_building and ui.is_pressed(:char('x'), help: "remove") { app.open(:remove) }
   if ui.is_pressed(:char('q'), help: "quit") { ui.quit() }
 }

@@ -17,7 +17,7 @@ const right = "\x1b[C"
 type Laptop { app: App, session: ui.Session }
 
 fn Laptop.new(author: Str, survey: Survey = Survey()) -> Laptop {
-  setup = Setup { author, file: "./{author}.json", swap_folder: "stick" }
+  setup = Setup { author, file: "./{author}.json", swap_folder: "stick", export_folder: "export" }
   Laptop { app: App(setup, survey), session: ui.Session.new((80, 24)) }
 }
 
@@ -231,4 +231,21 @@ test "a stick that's missing or empty is reported" {
   expect laptop.press("s").contains("Not shared") and not io.exists("stick")
   io.make_folders("stick")
   expect laptop.press("i").contains("no reports") and laptop.app.dialog is none
+}
+
+test "the exports have every building, whichever tab is showing" {
+  var laptop = Laptop("Cy", town())
+  expect laptop.press("{right}e").contains("Wrote map.geojson and revisit.csv")
+  expect io.read_text("export/map.geojson").count(`"Feature"`) == 3
+  expect io.read_text("export/revisit.csv").contains("DISPUTED: light / severe")
+
+  Fs.free_bytes = 0
+  expect laptop.press("e").contains("The export didn't finish")
+}
+
+test "an export never overwrites the laptop's own file" {
+  io.make_folders("export")
+  var laptop = Laptop("Cy")
+  laptop.app = App(Setup { ..laptop.app.setup, file: "export/map.geojson" }, Survey())
+  expect laptop.press("nA\rd2e").contains("didn't finish") and laptop.saved(:damage) == "light"
 }

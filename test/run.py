@@ -1,7 +1,47 @@
 #!/usr/bin/env python3
-"""Types into the built program, and checks what it draws and writes."""
+"""Two volunteers and a coordinator swap files with the built program."""
+import csv
+import json
+import os
+
 from laptop import Laptop
 
-ann = Laptop("ann.json", "--name", "Ann", "--swap", "stick")
-ann.press("", "No buildings")
+
+def start(name):
+    return Laptop(f"{name}.json", "--name", name, "--swap", "stick")
+
+
+def exported():
+    with open("export/map.geojson") as file:
+        features = json.load(file)["features"]
+    with open("export/revisit.csv", encoding="utf-8-sig", newline="") as file:
+        return features, list(csv.DictReader(file))
+
+
+ann = start("Ann")
+ann.press("nB-12\rd2a1s", "Not shared")
+os.mkdir("stick")  # It's plugged in while the program is running.
+ann.press("s", "Shared as ann.json")
 ann.quit()
+
+bo = start("Bo")
+bo.press("nb-12\rd4u3l-43.53, 172.63\r", "Saved the location")
+bo.process.kill()
+bo.process.wait()
+bo = start("Bo")
+bo.press("s", "Shared as bo.json")
+bo.quit()
+
+base = start("Cy")
+base.press("ia", "2 files imported, 1 building to settle")
+base.press("\x1be", "Wrote map.geojson")
+[feature], [revisit] = exported()
+assert feature["geometry"] == {"type": "Point", "coordinates": [172.63, -43.53]}, feature
+assert feature["properties"]["damage"] == "DISPUTED: light / severe", feature
+assert (revisit["latitude"], revisit["why"]) == ("-43.530000", "damage is disputed (light / severe)")
+
+base.press("c4ia", "0 buildings to settle")
+base.press("\x1be", "Wrote map.geojson")
+[feature], revisits = exported()
+assert feature["properties"]["damage"] == "severe" and revisits == [], feature
+base.quit()
