@@ -22,7 +22,7 @@ fn Tab.includes(self, record: Record) -> Bool {
 }
 
 // A dialog about a field is for the selected building.
-pub type Dialog = new_building | pick(Field) | write(Field) | remove | sources
+pub type Dialog = new_building | pick(Field) | write(Field) | remove | sources | find | history
 
 pub type Notice = done(Text) | problem(Text)
 
@@ -36,6 +36,8 @@ pub type App {
   pub readonly records: Frozen<List<Record>> = Frozen.of([]),
   pub readonly tab_titles: List<Text> = [],
   pub readonly tab: Tab = :buildings,
+  // Only buildings that have this in their ID or address are listed.
+  pub readonly search: Text = "",
   // The position in `records` of each building that's listed.
   rows: Frozen<List<Size>> = Frozen.of([]),
   pub selected: Size = 0,
@@ -104,14 +106,26 @@ pub fn App.show_tab(edit self, tab: Tab) {
   @list_rows(none)
 }
 
+pub fn App.find(edit self, typed: Str) {
+  @search = facts.tidy(typed)
+  @show_tab(@tab)
+}
+
+fn matches(record: Record, search_id: Str) -> Bool {
+  search_id.is_empty()
+    or record.building.contains(search_id)
+    or facts.building_id(record.answer_text(:address)).contains(search_id)
+}
+
 // The building to select is listed even if it no longer belongs in the tab. Otherwise an entry
 // could move the form to another building, which would get the next entry.
 fn App.list_rows(edit self, selecting: Text?) {
+  search_id = facts.building_id(@search)
   var rows = List<Size>()
   for position, record in @records.value {
     is_selected = selecting == some(record.building)
     if is_selected { @selected = rows.size }
-    if is_selected or @tab.includes(record) { rows.push(position) }
+    if is_selected or (@tab.includes(record) and matches(record, search_id)) { rows.push(position) }
   }
 
   @selected = min(@selected, max(rows.size - 1, 0))

@@ -6,7 +6,6 @@ import ./entries
 import ./facts { Fact, Field }
 import ./observations { Observation }
 import ./records { Record }
-import ./survey { Survey }
 import ./swap
 
 const muted = Style { dim: true }
@@ -39,6 +38,8 @@ pub fn show(edit app: App) {
     :write(field) => write(edit app, selected(app), field)
     :remove => remove(edit app, selected(app))
     :sources => sources(edit app)
+    :find => find(edit app)
+    :history => history(edit app, selected(app))
   }
 }
 
@@ -78,7 +79,9 @@ fn pick(edit state: App, record: Record, field: Field) {
     }
 
     if record.has(field) {
-      ui.column(() => for each in record.in_field(field) { evidence(app.survey.value, each) })
+      ui.column(
+        () => for each in record.in_field(field) { evidence(app.survey.observations, each) }
+      )
     }
 
     choices = if is_typed { record.answers(field) } else { field.choices() }
@@ -104,15 +107,21 @@ fn pick(edit state: App, record: Record, field: Field) {
 }
 
 // Shows what someone observed, when their laptop thought it was, and what they'd seen before.
-fn evidence(survey: Survey, observation: Observation) {
+fn evidence(all: [Observation], observation: Observation) {
   stamp = observation.stamp
+  is_replaced = all.any(later => later.saw.has(observation.id))
   ui.styled_text([
-    Run { text: observation.fact.label(), style: Style { bold: true } },
+    Run {
+      text: observation.fact.label(),
+      style: Style { bold: not is_replaced, strike: is_replaced },
+    },
     Run { text: " · {stamp.author}" },
     Run { text: " · laptop's clock {stamp.clock}", style: muted },
   ])
 
-  seen = survey.seen_by(observation).map(each => "{each.fact.label()} ({each.stamp.author})")
+  seen = all
+    .filter(each => observation.saw.has(each.id))
+    .map(each => "{each.fact.label()} ({each.stamp.author})")
   if not seen.is_empty() { ui.text("  had seen {seen.join(", ")}", style: muted) }
 }
 
@@ -160,6 +169,29 @@ fn sources(edit state: App) {
 
     if ui.is_pressed(:char('a'), help: "import all") {
       swap.import_files(edit app, List.filled_by(count, position => Size(position)))
+    }
+  })
+}
+
+fn find(edit state: App) {
+  frame(edit state, "find", "Find", (edit app) => {
+    if ui.text_input("search", edit app.typed, placeholder: "Part of an ID or an address") {
+      app.find(app.typed)
+      app.close()
+    }
+  })
+}
+
+fn history(edit state: App, record: Record) {
+  all = records.history(state.survey.value, record.building)
+  frame(edit state, "history", "History of {record.building}", (edit _) => {
+    for field in Field.all {
+      in_field = all.filter(each => each.fact.field() == field)
+      if in_field.is_empty() { continue }
+      ui.column(() => {
+        ui.label(field.label, style: Style { color: :cyan, bold: true })
+        for each in in_field { evidence(all, each) }
+      })
     }
   })
 }

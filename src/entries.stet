@@ -50,7 +50,7 @@ pub fn enter_typed(edit app: App, record: Record, field: Field) {
 fn save(edit app: App, building: Str, entered: [Fact], confirmation: Str) {
   stamp = Stamp {
     author: app.setup.author,
-    clock: time.format(Moment.from_seconds(Clock.now().seconds())),
+    clock: clock_text(Clock.now()),
     salt: u32(Random.below(1 << 32)),
   }
 
@@ -65,3 +65,10 @@ fn save(edit app: App, building: Str, entered: [Fact], confirmation: Str) {
   app.show_survey(saved, building)
   app.notice = :done(confirmation)
 }
+
+fn clock_text(now: Moment) -> Text {
+  full = time.format(now)
+  "{full[..10]} {full[11..16]} UTC"
+}
+
+expect clock_text(Moment.epoch() + 90m) == "1970-01-01 01:30 UTC"

@@ -133,6 +133,23 @@ pub proof fn differing_ratings_stay(survey: Survey, first: Observation, second: 
   }
 }
 
+// Returns all of a building's observations, each one ahead of those that it had seen.
+pub fn history(survey: Survey, building: Str) -> List<Observation> {
+  var left = survey.observations.filter(each => each.building == building)
+  var listed = List<Observation>()
+  while not left.is_empty() {
+    newest = unreplaced(left)
+    if newest.is_empty() {
+      panic("ids are hashes, so observations can't have seen each other")
+    }
+
+    left.retain(each => not newest.has(each))
+    listed.append(newest)
+  }
+
+  listed
+}
+
 // Returns an observation of this fact by someone who's looking at this survey. It replaces what
 // the survey has in that field, so it settles any dispute there. A note replaces nothing.
 pub fn observe(survey: Survey, building: Str, fact: Fact, stamp: Stamp) -> Observation {

@@ -34,11 +34,6 @@ pub fn Survey.merged(take self, incoming: [Observation]) -> Survey {
   Survey { observations: all }
 }
 
-// Returns the observations that this one replaced.
-pub fn Survey.seen_by(self, later: Observation) -> List<Observation> {
-  @observations.filter(each => each.building == later.building and later.saw.has(each.id))
-}
-
 // However two laptops came by the same observations, their surveys are the same.
 pub proof fn arrival_is_forgotten(first: Survey, second: Survey) {
   require every observation: Observation {

@@ -37,7 +37,13 @@ table damage_color(damage: Damage) -> tui.Color {
 pub fn show(edit app: App) {
   header(edit app)
   ui.row(height: :fill, () => {
-    ui.panel("Buildings", width: :percent(42), () => building_list(edit app))
+    title = if app.search.is_empty() {
+      "Buildings"
+    } else {
+      "Buildings with {app.search} (Esc: all)"
+    }
+
+    ui.panel(title, width: :percent(42), () => building_list(edit app))
     if app.selected_record() is some(record) {
       ui.component(record.building, () => form(record))
     } else {
@@ -64,9 +70,12 @@ fn shortcuts(edit app: App) {
   has_building = app.selected_record() is not none
   if ui.is_pressed(:char('n'), help: "new") { app.open(:new_building) }
   if ui.is_pressed(:char('c'), help: "settle") { app.open_next_dispute() }
+  if ui.is_pressed(:char('/'), help: "find") { app.open(:find) }
+  if not app.search.is_empty() and ui.is_pressed(:escape) { app.find("") }
   if ui.is_pressed(:char('i'), help: "import") { swap.list_sources(edit app) }
   if ui.is_pressed(:char('s'), help: "share") { swap.share(edit app) }
   if ui.is_pressed(:char('e'), help: "export") { swap.export(edit app) }
+  if has_building and ui.is_pressed(:char('h'), help: "edits") { app.open(:history) }
   if has_building and ui.is_pressed(:char('x'), help: "remove") { app.open(:remove) }
   if ui.is_pressed(:char('q'), help: "quit") { ui.quit() }
 }

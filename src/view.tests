@@ -249,3 +249,26 @@ test "an export never overwrites the laptop's own file" {
   laptop.app = App(Setup { ..laptop.app.setup, file: "export/map.geojson" }, Survey())
   expect laptop.press("nA\rd2e").contains("didn't finish") and laptop.saved(:damage) == "light"
 }
+
+fn Laptop.listed(self) -> List<Text> {
+  List.filled_by(@app.row_count(), row => copy @app.record_at(Size(row)).building)
+}
+
+test "buildings are found by part of an ID or an address" {
+  var laptop = Laptop("Cy", town())
+  laptop.press("/c-\r")
+  expect laptop.listed() == ["C-3"]
+  laptop.press("/21 OAK\r")
+  expect laptop.listed() == ["B-2"]
+  expect laptop.press("/zz\rdxh").contains("No buildings") and laptop.app.dialog is none
+  laptop.press(escape)
+  expect laptop.listed() == ["A-1", "B-2", "C-3"]
+}
+
+test "the history keeps the ratings that were replaced, newest first" {
+  var laptop = Laptop("Cy", town())
+  screen = laptop.press("c5h")
+  ratings = records.history(laptop.app.survey.value, "B-2").filter(each => each.fact is :damage(_))
+  expect ratings.map(each => each.fact.label()) == ["collapsed", "light", "severe", "moderate"]
+  expect screen.contains("had seen light (Ann), severe (Bo)")
+}
