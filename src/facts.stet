@@ -90,7 +90,11 @@ pub fn Fact.sort_key(self) -> (Int, Int, Int, Str) {
 pub fn conflict(first: Fact, second: Fact) -> Bool {
   claim if first == second or first.field() != second.field() { not result }
   claim if first is :cleared(_) or second is :cleared(_) or first is :note(_) { not result }
-  claim if first is :damage(_) and second is :damage(_) { result == (first != second) }
+  claim if (first, second) is (:damage(_), :damage(_))
+      | (:access(_), :access(_))
+      | (:use(_), :use(_)) {
+    result == (first != second)
+  }
 
   match (first, second) {
     (:damage(a), :damage(b)) => a != b

@@ -1,4 +1,6 @@
+import sim
 import system { FakeDisk }
+import tasks
 import ./helpers { both, entered }
 
 with Fs, Disk, FileInfo, FileControl = FakeDisk.new()
@@ -27,4 +29,17 @@ test "a power cut leaves the old survey or the new, and the new if the save retu
   Disk.restart(each(0..10))
   after = load("a.json")
   expect after == both(before, rated_by("Bo")) or (after == before and not was_saved)
+}
+
+test "windows that save at the same time lose nothing that they were told was saved" {
+  authors: List<Text> = ["Ann", "Bo", "Cy"]
+  were_saved = simulate(() => tasks.map(authors, author => {
+    _ = add_to("a.json", rated_by(author)) catch _ { return false }
+    true
+  }))
+
+  held = load("a.json")
+  for position, author in authors {
+    if were_saved[position] { expect both(held, rated_by(author)) == held }
+  }
 }

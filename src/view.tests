@@ -272,3 +272,19 @@ test "the history keeps the ratings that were replaced, newest first" {
   expect ratings.map(each => each.fact.label()) == ["collapsed", "light", "severe", "moderate"]
   expect screen.contains("had seen light (Ann), severe (Bo)")
 }
+
+test "whatever keys are pressed, the screen matches the file and nothing is lost" (
+  choices: List<u8>,
+) {
+  fill_stick()
+  var laptop = Laptop("Cy", store.add_to("Cy.json", town()))
+  laptop.press("")
+  for choice in choices.first_items(60) {
+    before = laptop.app.survey
+    events = laptop.session.active_events()
+    laptop.session.send_event(events[choice % events.size])
+    laptop.press("")
+    expect laptop.app.survey.value == store.load("Cy.json")
+    expect before.observations.all(observation => laptop.app.survey.observations.has(observation))
+  }
+}

@@ -45,3 +45,16 @@ base.press("\x1be", "Wrote map.geojson")
 [feature], revisits = exported()
 assert feature["properties"]["damage"] == "severe" and revisits == [], feature
 base.quit()
+
+# Two windows on one file type at the same time.
+windows = [start("Di"), start("Di")]
+for number in range(20):
+    for side, window in enumerate(windows):
+        window.press(f"n{side}-{number}\rd2", "")
+for window in windows:
+    window.quit()
+reopened = start("Di")
+reopened.press("", "All 40")
+reopened.quit()
+with open("Di.json") as file:
+    assert len(json.load(file)["observations"]) == 80
