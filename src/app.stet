@@ -75,6 +75,13 @@ pub fn App.open_field(edit self, field: Field) {
   @open(:write(field), if field == :notes { "" } else { record.answer_text(field) })
 }
 
+// Removing a building mustn't be a way to lose a dispute that nobody has looked at.
+pub fn App.open_removal(edit self) {
+  record = @selected_record() else return
+  if record.first_dispute() is none { return @open(:remove) }
+  @notice = :problem("Settle the disputes about {record.building} before you remove it.")
+}
+
 // Opens the first dispute at or after the selected building, going round to the top.
 pub fn App.open_next_dispute(edit self) {
   from = @selected_building() else ""

@@ -76,7 +76,7 @@ fn shortcuts(edit app: App) {
   if ui.is_pressed(:char('s'), help: "share") { swap.share(edit app) }
   if ui.is_pressed(:char('e'), help: "export") { swap.export(edit app) }
   if has_building and ui.is_pressed(:char('h'), help: "edits") { app.open(:history) }
-  if has_building and ui.is_pressed(:char('x'), help: "remove") { app.open(:remove) }
+  if has_building and ui.is_pressed(:char('x'), help: "remove") { app.open_removal() }
   if ui.is_pressed(:char('q'), help: "quit") { ui.quit() }
 }
 

@@ -107,7 +107,8 @@ test "fields can be cleared, and a building removed" {
   var laptop = Laptop("Cy", town())
   laptop.press("d0l{clear_field}")
   expect laptop.saved(:damage) == "" and laptop.saved(:location) == ""
-  expect not laptop.press("{down}xy").contains("To settle 1")
+  expect laptop.press("{down}xy").contains("Settle the disputes about B-2 before")
+  expect laptop.press("c2c1xy").contains("Removed B-2")
   expect laptop.app.records.map(record => copy record.building) == ["A-1", "C-3"]
 
   laptop.press("nB-2\r")
