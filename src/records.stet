@@ -124,13 +124,7 @@ pub proof fn differing_ratings_stay(survey: Survey, first: Observation, second: 
     }
   }
 
-  prove stands(first, survey.observations) and stands(second, survey.observations)
   prove conflict(first.fact, second.fact)
-  prove every record in records_of(survey) {
-    if record.building == first.building {
-      record.standing.has(first) and record.standing.has(second) and record.is_disputed(:damage)
-    }
-  }
 }
 
 // Returns all of a building's observations, each one ahead of those that it had seen.

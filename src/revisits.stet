@@ -27,7 +27,7 @@ pub fn is_needed(record: Record) -> Bool { not reasons(record).is_empty() }
 // Buildings whose damage is unknown or disputed come first, and then the worst damaged.
 pub fn in_order(records: [Record]) -> List<Record> {
   claim every record: Record {
-    result.has(record) == (records.has(record) and is_needed(record))
+    result.has(record) == (records.has(record) and not reasons(record).is_empty())
   }
 
   records.filter(record => is_needed(record)).sorted_by(record => urgency(record))

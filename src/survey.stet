@@ -16,6 +16,8 @@ pub fn Survey.merged(take self, incoming: [Observation]) -> Survey {
 
   var all = @observations + incoming
   all.sort_by(observation => observation.sort_key())
+
+  // Only equal observations tie, so once the repeats are gone, the order is strict.
   prove all.sorted((a, b) => a.sort_key() < b.sort_key())
   prove every a in all {
     every b in all {
