@@ -15,3 +15,20 @@
 5. What I enter replaces only what my laptop had already shown for that field of that building.
 6. Once the form shows an entry, it's on the disk, and no import, crash or second window loses it.
 7. A damaged file is refused whole, and changes nothing.
+
+## Other rules that a user would notice
+- IDs are shown in capitals. Case and repeated spaces don't matter, but punctuation does, so B-12 and B12 are two buildings.
+- Addresses that differ only in case or spacing agree. Locations agree if they're within 0.0002° (about 20 m) in both latitude and longitude. The exports then give the first in sorted order.
+- A location needs a decimal point in both numbers, and is rounded to six places.
+- On the map, a building with no location has no geometry, and one with a disputed location has a point for each side.
+- Notes add up and never conflict. They can be cleared together, but not edited.
+- Picking a choice again confirms it, as a new observation that can conflict. Text that's blank or left unchanged records nothing.
+- A disputed field always opens with its observations, and Enter alone never settles it. Any answer may settle it, even one that neither side gave. Two coordinators who decide differently make a new dispute.
+- Clearing a field or removing a building takes back only what that laptop had seen. Someone else's independent entry stays, with no dispute, and keeps the building listed.
+- A building with a dispute can't be removed. A removed building keeps its history, which shows again if its ID is added.
+- An entry or an import that can't be saved isn't made, and the form says so.
+- A second window on the same file shows the first one's entries after its own next entry or import.
+- Import offers the .json files directly in the swap folder, apart from hidden ones. A refused file doesn't stop the others. An import can't be undone.
+- Sharing adds to NAME.json in the swap folder, so two volunteers with one name don't overwrite each other. It fails if the folder is missing, or that file is damaged.
+- The program won't start on a damaged file of its own, and leaves it as it is. Start a new file and import the last shared copy.
+- The revisit list starts with buildings whose damage is missing or disputed, and then goes from the worst damage to the least.
