@@ -14,7 +14,7 @@
 4. I'm only asked about facts that really conflict. An update, a matching answer or a blank that someone else filled in is taken quietly.
 5. What I enter replaces only what my laptop had already shown for that field of that building.
 6. Once the form shows an entry, it's on the disk, and no import, crash or second window loses it.
-7. A damaged file is refused whole, and changes nothing.
+7. A damaged file is refused whole, and changes nothing. That includes one that has lost an observation, unless it's a report of version 1, which has no checksum (see README.md).
 
 ## Other rules that a user would notice
 - IDs are shown in capitals. Case and repeated spaces don't matter, but punctuation does, so B-12 and B12 are two buildings.

@@ -1,14 +1,17 @@
 // The format of a report file. A laptop's own file and the copies that are swapped are alike.
+import codec
 import json { Json }
+import sha256
 import ./observations { Observation }
 import ./survey { Survey }
 
-data Report { damage_form: Version, observations: List<Observation> }
+data Report { damage_form: Version, checksum: Text? = none, observations: List<Observation> }
 Report is Json { is_saved = true }
 
-type Version = Int where it == 1
+// Version 1 had no checksum. It's still read, since it may be the only copy of someone's work.
+type Version = Int where 1 <= it <= 2
 
-pub type Damaged = unreadable(Text) | altered | incomplete
+pub type Damaged = unreadable(Text) | altered | incomplete | wrong_checksum
 
 pub Damaged is Shown {
   fn text(self) -> Text {
@@ -16,12 +19,21 @@ pub Damaged is Shown {
       :unreadable(reason) => "it's cut short, or isn't a report ({reason})"
       :altered => "an observation in it has been altered"
       :incomplete => "observations are missing from it"
+      :wrong_checksum => "its checksum is wrong, so observations may be missing"
     }
   }
 }
 
 pub fn encode(survey: Survey) -> Text {
-  json.encode(Report { damage_form: 1, observations: survey.observations }) + "\n"
+  checksum = checksum_of(survey.observations)
+  json.encode(Report { damage_form: 2, checksum, observations: survey.observations }) + "\n"
+}
+
+// Each id covers its own observation, and this covers which ones there are. Saved files depend on
+// these exact bytes.
+fn checksum_of(observations: [Observation]) -> Text {
+  ids = observations.map(observation => observation.id[..]).join("")
+  codec.hex(sha256.sha256(ids)[..16])
 }
 
 pub fn decode(contents: [u8]) -> List<Observation> {
@@ -33,6 +45,9 @@ pub fn decode(contents: [u8]) -> List<Observation> {
   if not report.observations.all(observation => observation.saw.all(id => ids.has(id))) {
     fail Damaged.incomplete
   }
+
+  expected: Text? = if report.damage_form == 1 { none } else { checksum_of(report.observations) }
+  if report.checksum != expected { fail Damaged.wrong_checksum }
 
   report.observations
 }

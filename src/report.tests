@@ -1,5 +1,5 @@
 import ./facts { Fact }
-import ./helpers { at, entered }
+import ./helpers { at, both, entered }
 
 fn sample() -> Survey {
   entered(Survey(), "Ann", "B-1", [
@@ -21,11 +21,15 @@ test "a report that's cut short is refused" {
   for size in 0..whole.size { expect decode(whole[..size]) fails :unreadable(_) }
 }
 
+fn is_misread(contents: [u8]) -> Bool {
+  read_back = decode(contents) catch _ { return false }
+  read_back != sample().observations
+}
+
 test "a changed byte never changes what's read" (position: u16, byte: u8) {
   var contents = encode(sample()).into_bytes()
   contents[position % contents.size] = byte
-  read_back = decode(contents) catch _ { return }
-  expect read_back == sample().observations
+  expect not is_misread(contents)
 }
 
 test "a rating that was edited by hand is refused" {
@@ -37,11 +41,53 @@ test "a report without an observation that another had seen is refused" {
   expect decode(encode(Survey().merged(rest))) fails :incomplete
 }
 
+// Returns the report as it would be after someone had edited its list of observations.
+fn with_observations(contents: Str, observations: [Observation]) -> Text {
+  json.encode(Report { ..json.decode_saved<Report>(contents), observations })
+}
+
+test "a report that has lost one side of a dispute is refused" {
+  ann = entered(Survey(), "Ann", "B-12", [:damage(:light)])
+  shared = encode(both(ann, entered(Survey(), "Bo", "B-12", [:damage(:severe)])))
+  expect decode(with_observations(shared, ann.observations)) fails :wrong_checksum
+}
+
+test "a report that has lost any of its observations is refused" {
+  all = sample().observations
+  for kept in 0..(1 << all.size) - 1 {
+    rest = all.filter(each => ((kept >> (all.find(each) else 0)) & 1) == 1)
+    expect decode(with_observations(encode(sample()), rest)) fails :incomplete | :wrong_checksum
+  }
+}
+
+test "another observation can't take the place of one that's lost" {
+  var edited = copy sample().observations
+  note = edited.find_where(each => each.fact is :note(_)) else panic("there's a note")
+  edited[note] = each(edited[0], entered(Survey(), "Bo", "B-1", [:use(:home)]).observations[0])
+  expect decode(with_observations(encode(sample()), edited)) fails :wrong_checksum
+}
+
+test "a report can't do without its checksum" {
+  report = json.decode_saved<Report>(encode(sample()))
+  expect decode(json.encode(Report { ..report, checksum: none })) fails :wrong_checksum
+  expect decode(json.encode(Report { ..report, damage_form: 1 })) fails :wrong_checksum
+}
+
+test "a report of version 1 is still read, and is written again with a checksum" {
+  observations = `"observations":[{"id":"e9d90270fe347ed03c26e30eda5d1634","building":"B-12",`
+    + `"fact":{"damage":"severe"},"saw":[],`
+    + `"stamp":{"author":"Ann","clock":"2027-01-07 09:00 UTC","salt":0}}]}`
+  survey = entered(Survey(), "Ann", "B-12", [:damage(:severe)])
+  expect decode(`{"damage_form":1,` + observations) == survey.observations
+  expect encode(survey)
+    == `{"damage_form":2,"checksum":"eae5548a924eeeeaa3cd243243aa2f02",` + "{observations}\n"
+}
+
 test "other JSON, and a later version's report, are refused" {
   other = each(
     "\{}",
     "[]",
-    `{"damage_form":2,"observations":[]}`,
+    `{"damage_form":3,"observations":[]}`,
     `{"damage_form":1,"observations":[],"photos":[]}`,
   )
   expect decode(other) fails :unreadable(_)

@@ -13,11 +13,14 @@ from laptop import Laptop
 LAPTOPS, BUILDINGS = 20, 10_000
 
 
+def short_hash(text):
+    return hashlib.sha256(text.encode()).hexdigest()[:32]
+
+
 def observation(author, building, fact, saw=()):
     stamp = {"author": author, "clock": "2027-01-07 09:00 UTC", "salt": 1}
     content = json.dumps([building, fact, saw, *stamp.values()], separators=(",", ":"))
-    hashed = hashlib.sha256(content.encode()).hexdigest()[:32]
-    return {"id": hashed, "building": building, "fact": fact, "saw": saw, "stamp": stamp}
+    return {"id": short_hash(content), "building": building, "fact": fact, "saw": saw, "stamp": stamp}
 
 
 reports = [[] for _ in range(LAPTOPS)]
@@ -35,8 +38,9 @@ for number in range(BUILDINGS):
 
 os.mkdir("stick")
 for number, observations in enumerate(reports):
+    checksum = short_hash("".join(each["id"] for each in observations))
     with open(f"stick/v{number}.json", "w") as file:
-        json.dump({"damage_form": 1, "observations": observations}, file)
+        json.dump({"damage_form": 2, "checksum": checksum, "observations": observations}, file)
 
 
 def timed(title, keys, expected):

@@ -46,6 +46,20 @@ base.press("\x1be", "Wrote map.geojson")
 assert feature["properties"]["damage"] == "severe" and revisits == [], feature
 base.quit()
 
+# A shared file loses one side of a dispute, and is still valid JSON.
+bo = start("Bo")
+bo.press("i\r\x1bs", "Shared as bo.json")
+bo.quit()
+with open("stick/bo.json") as file:
+    report = json.load(file)
+report["observations"] = [each for each in report["observations"] if each["fact"] != {"damage": "severe"}]
+with open("stick/bo.json", "w") as file:
+    json.dump(report, file)
+ed = start("Ed")
+ed.press("ia", "1 file refused. 1 file imported")
+ed.press("\x1b", "Use not recorded")
+ed.quit()
+
 # Two windows on one file type at the same time.
 windows = [start("Di"), start("Di")]
 for number in range(20):
