@@ -8,7 +8,7 @@ import ./store
 
 pub fn add_building(edit app: App) {
   building = facts.building_id(app.typed)
-  if building.is_empty() { return app.close() }
+  if not facts.is_building_id(building) { return app.close() }
   if not app.records.any(record => record.building == building) {
     return save(edit app, building, [:listed], "Added {building}.")
   }

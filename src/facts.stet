@@ -146,3 +146,6 @@ pub fn match_key(text: Str) -> Text { unicode.name_key(tidy(text)) }
 
 // Laptops have to arrive at the same ID for a building, however it was typed on each.
 pub fn building_id(typed: Str) -> Text { unicode.nfc(unicode.upper(match_key(typed))) }
+
+// Returns true if the form could have made this ID.
+pub fn is_building_id(text: Str) -> Bool { not text.is_empty() and building_id(text) == text }

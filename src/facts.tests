@@ -45,3 +45,13 @@ test "a building has one ID, however it's typed" {
 test "typing an ID as it's shown finds the same building" (typed: Text) {
   expect building_id(building_id(typed)) == building_id(typed)
 }
+
+// A report is refused for any other ID, so the form has to write only those that it would read.
+test "every character with a case or an accent gives an ID that a report may hold" {
+  for code in 0x21..0x2200 {
+    char = Char.of(u32(code)) else continue
+    for accent in ["", "\u{301}", "\u{307}", "\u{345}"] {
+      expect is_building_id(building_id("b{char}{accent}"))
+    }
+  }
+}

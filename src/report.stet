@@ -2,6 +2,7 @@
 import codec
 import json { Json }
 import sha256
+import ./facts
 import ./observations { Observation }
 import ./survey { Survey }
 
@@ -11,7 +12,7 @@ Report is Json { is_saved = true }
 // Version 1 had no checksum. It's still read, since it may be the only copy of someone's work.
 type Version = Int where 1 <= it <= 2
 
-pub type Damaged = unreadable(Text) | altered | incomplete | wrong_checksum
+pub type Damaged = unreadable(Text) | altered | incomplete | wrong_checksum | bad_building(Text)
 
 pub Damaged is Shown {
   fn text(self) -> Text {
@@ -20,6 +21,7 @@ pub Damaged is Shown {
       :altered => "an observation in it has been altered"
       :incomplete => "observations are missing from it"
       :wrong_checksum => "its checksum is wrong, so observations may be missing"
+      :bad_building(id) => "\"{id}\" isn't an ID as the form writes them"
     }
   }
 }
@@ -40,14 +42,25 @@ pub fn decode(contents: [u8]) -> List<Observation> {
   report = json.decode_saved<Report>(contents) catch e { fail Damaged.unreadable("{e}") }
   if not report.observations.all(observation => observation.is_intact()) { fail Damaged.altered }
 
-  // With a link of the chain missing, an old observation would come back as a dispute.
-  ids = Set.of(report.observations.map(observation => copy observation.id))
-  if not report.observations.all(observation => observation.saw.all(id => ids.has(id))) {
-    fail Damaged.incomplete
+  // Otherwise b-1 and B-1 would be two buildings, and their ratings would never meet. The ID can't
+  // be corrected here, since it's part of the observation's hash.
+  for building in Set.of(report.observations.map(observation => copy observation.building)) {
+    if not facts.is_building_id(building) { fail Damaged.bad_building(building) }
   }
+
+  if not has_all_that_was_seen(report.observations) { fail Damaged.incomplete }
 
   expected: Text? = if report.damage_form == 1 { none } else { checksum_of(report.observations) }
   if report.checksum != expected { fail Damaged.wrong_checksum }
 
   report.observations
+}
+
+// With a link of the chain missing, an old observation would come back as a dispute. A link has to
+// stay in its own field, or the history would strike out an observation that still stands.
+fn has_all_that_was_seen(all: [Observation]) -> Bool {
+  places = Map.of(all, each => (copy each.id, (copy each.building, each.fact.field())))
+  all.all(
+    each => each.saw.all(id => places.get(id) == some((copy each.building, each.fact.field())))
+  )
 }

@@ -11,9 +11,33 @@ fn sample() -> Survey {
   ])
 }
 
-test "a report reads back as it was written" (author: Text, building: Text, entries: List<Fact>) {
-  survey = entered(Survey(), author, building, entries)
+test "a report reads back as it was written" (author: Text, typed: Text, entries: List<Fact>) {
+  survey = entered(Survey(), author, facts.building_id("B{typed}"), entries)
   expect decode(encode(survey)) == survey.observations
+}
+
+test "a report is read only if its IDs are as the form writes them" (building: Text, fact: Fact) {
+  survey = entered(Survey(), "Ann", building, [fact])
+  if building != "" and building == facts.building_id(building) {
+    expect decode(encode(survey)) == survey.observations
+  } else {
+    expect decode(encode(survey)) fails :bad_building(_)
+  }
+}
+
+test "another spelling of an ID can't hide a dispute" {
+  spelling = each("b-1", "B-1 ", " B-1", "B  1", "B\u{a0}1", "SU\u{308}D", "", " ")
+  ann = entered(Survey(), "Ann", spelling, [:damage(:light)])
+  report = encode(both(ann, entered(Survey(), "Bo", "B-1", [:damage(:severe)])))
+  expect decode(report) fails :bad_building(_)
+}
+
+test "an observation can't have seen one of another field or building" {
+  rated = entered(Survey(), "Ann", "B-1", [:damage(:severe)])
+  [rating] = rated.observations else panic("there's one entry")
+  (building, fact) = each(("B-1", Fact.use(:home)), ("B-2", Fact.damage(:light)))
+  stray = Observation(building, fact, [copy rating.id], rating.stamp)
+  expect decode(encode(rated.merged([stray]))) fails :incomplete
 }
 
 test "a report that's cut short is refused" {
