@@ -38,6 +38,15 @@ pub type Fact =
 pub Fact is Json
 
 pub fn Fact.field(self) -> Field {
+  // A field has only its own kind of fact, so an entry can't replace one of another kind.
+  claim (result == :listing) == (self is :listed | :cleared(:listing))
+  claim (result == :damage) == (self is :damage(_) | :cleared(:damage))
+  claim (result == :access) == (self is :access(_) | :cleared(:access))
+  claim (result == :use) == (self is :use(_) | :cleared(:use))
+  claim (result == :location) == (self is :location(_) | :cleared(:location))
+  claim (result == :address) == (self is :address(_) | :cleared(:address))
+  claim (result == :notes) == (self is :note(_) | :cleared(:notes))
+
   match self {
     :listed => :listing
     :damage(_) => :damage
@@ -64,6 +73,10 @@ pub fn Fact.label(self) -> Text {
 
 // Returns the facts to choose from, or an empty list for a field that's typed.
 pub fn Field.choices(self) -> List<Fact> {
+  claim every fact: Fact {
+    result.has(fact) == (fact.field() == self and fact is :damage(_) | :access(_) | :use(_))
+  }
+
   match self {
     :damage => Damage.all.map(damage => Fact.damage(damage))
     :access => Access.all.map(access => Fact.access(access))
@@ -96,6 +109,17 @@ pub fn conflict(first: Fact, second: Fact) -> Bool {
     result == (first != second)
   }
 
+  // The units are millionths of a degree, and longitudes meet at 180°.
+  claim if (first, second) is (:location(a), :location(b)) {
+    result
+      == ((a.latitude.units - b.latitude.units).abs() > 200
+        or 200 < (a.longitude.units - b.longitude.units).abs() < 360_000_000 - 200)
+  }
+
+  claim if (first, second) is (:address(a), :address(b)) {
+    result == (match_key(a) != match_key(b))
+  }
+
   match (first, second) {
     (:damage(a), :damage(b)) => a != b
     (:access(a), :access(b)) => a != b
@@ -108,10 +132,12 @@ pub fn conflict(first: Fact, second: Fact) -> Bool {
 
 // About 22 m of latitude. Two GPS readings of one building are never exactly the same.
 const gps_tolerance: Degrees = 0.0002
+const full_circle: Degrees = 360
 
 fn Point.is_near(self, other: Point) -> Bool {
+  east_west = (@longitude - other.longitude).abs()
   (@latitude - other.latitude).abs() <= gps_tolerance
-    and (@longitude - other.longitude).abs() <= gps_tolerance
+    and min(east_west, full_circle - east_west) <= gps_tolerance
 }
 
 // Reads a latitude and a longitude, as in "37.5753, 36.9228".

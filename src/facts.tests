@@ -18,6 +18,11 @@ test "GPS readings conflict only when they're far apart" {
   expect conflict(at("37.5753 36.9228"), at("37.5753 36.922599"))
 }
 
+test "GPS readings on either side of the 180th meridian can agree" {
+  expect not conflict(at("-16.8 179.9999"), at("-16.8 -179.9999"))
+  expect conflict(at("-16.8 179.9999"), at("-16.8 -179.999899"))
+}
+
 test "it doesn't matter which fact comes first" (first: Fact, second: Fact) {
   expect conflict(first, second) == conflict(second, first)
 }
