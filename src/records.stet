@@ -39,6 +39,13 @@ fn unreplaced(all: [Observation]) -> List<Observation> {
 
 // Returns a record for each building that anything stands for, in the order of their IDs.
 pub fn records_of(survey: Survey) -> List<Record> {
+  // No building has two records, and one that nothing stands for has none.
+  claim every i in 0..result.size {
+    every j in 0..i { result[j].building != result[i].building }
+  }
+
+  claim every record in result { not record.standing.is_empty() }
+
   claim every observation in survey.observations {
     if stands(observation, survey.observations) {
       any record in result { record.building == observation.building }
@@ -66,7 +73,28 @@ pub fn Record.has(self, field: Field) -> Bool {
   @standing.any(observation => observation.fact.field() == field)
 }
 
+spec fn severity(rating: Damage) -> Int {
+  match rating {
+    :undamaged => 0
+    :light => 1
+    :moderate => 2
+    :severe => 3
+    :collapsed => 4
+  }
+}
+
 pub fn Record.worst_damage(self) -> Damage? {
+  // It's a rating that somebody gave, and the map never makes a building look safer than another.
+  claim if result is some(worst) {
+    any each in @standing { each.fact == :damage(worst) }
+  }
+
+  claim every each in @standing {
+    if each.fact is :damage(rating) {
+      result is some(worst) and severity(rating) <= severity(worst)
+    }
+  }
+
   @standing
     .filter_map(observation => if observation.fact is :damage(rating) { rating } else { none })
     .max_by(rating => Int(rating))
@@ -80,7 +108,22 @@ pub fn Record.is_disputed(self, field: Field) -> Bool {
   @standing.any(a => a.fact.field() == field and @standing.any(b => conflict(a.fact, b.fact)))
 }
 
-pub fn Record.first_dispute(self) -> Field? { Field.all.first_where(field => @is_disputed(field)) }
+pub spec fn Record.has_conflict(self) -> Bool {
+  any a in @standing {
+    any b in @standing { conflict(a.fact, b.fact) }
+  }
+}
+
+pub fn Record.first_dispute(self) -> Field? {
+  claim (result is not none) == @has_conflict()
+  claim if result is some(first) {
+    @is_disputed(first) and every field: Field {
+      if @is_disputed(field) { Int(first) <= Int(field) }
+    }
+  }
+
+  Field.all.first_where(field => @is_disputed(field))
+}
 
 // Returns what the form and the exports give for a field: each side of a dispute, every note, or
 // else one of the facts that agree.

@@ -101,6 +101,8 @@ test "three laptops agree with a model that has no clocks" (steps: List<(Step, M
       for building in Building.all {
         expected = expected_answers(ratings, known[laptop], building)
         record = records.first_where(each => each.building == building.name)
+        expect records.count(each => each.building == building.name) == min(expected.size, 1)
+        expect record?.worst_damage().map(worst => Fact.damage(worst)) == expected.last()
         expect (record?.answers(:damage) else []) == expected
         expect (record?.is_disputed(:damage) else false) == (expected.size > 1)
       }
