@@ -3,7 +3,7 @@ import time
 import ./app { App }
 import ./facts { Fact, Field }
 import ./observations { Stamp }
-import ./records { Record, observe }
+import ./records { Record, with_entries }
 import ./store
 
 pub fn add_building(edit app: App) {
@@ -19,8 +19,7 @@ pub fn add_building(edit app: App) {
 }
 
 pub fn remove_building(edit app: App, record: Record) {
-  cleared = Field.all.filter(field => record.has(field)).map(field => Fact.cleared(field))
-  save(edit app, record.building, cleared, "Removed {record.building}.")
+  save(edit app, record.building, record.removal(), "Removed {record.building}.")
 }
 
 pub fn enter(edit app: App, building: Str, fact: Fact) {
@@ -55,8 +54,8 @@ fn save(edit app: App, building: Str, entered: [Fact], confirmation: Str) {
   }
 
   // An entry has seen the survey that's on the screen, and not what the file may hold by now.
-  made = entered.map(fact => observe(app.survey.value, building, fact, stamp))
-  saved = store.add_to(app.setup.file, app.survey.merged(made)) catch e {
+  edited = with_entries(app.survey.value, building, entered, stamp)
+  saved = store.add_to(app.setup.file, edited) catch e {
     app.notice = :problem("Not saved in your file: {e}")
     return
   }

@@ -221,3 +221,98 @@ pub proof fn entry_replaces_its_field(
   claim stands(earlier, survey.merged([observe(survey, building, fact, stamp)]).observations)
     == (earlier.building != building or earlier.fact.field() != fact.field() or fact is :note(_))
 }
+
+// Returns the survey after someone who's looking at it has entered these facts about a building.
+pub fn with_entries(survey: Survey, building: Str, entered: [Fact], stamp: Stamp) -> Survey {
+  survey.merged(entered.map(fact => observe(survey, building, fact, stamp)))
+}
+
+// The hash is what makes this true of an entry, so the proofs assume it.
+pub spec fn has_new_id(entry: Observation, all: [Observation]) -> Bool {
+  not entry.saw.has(entry.id) and every other in all { not other.saw.has(entry.id) }
+}
+
+// The entry itself then stands, and its building's record gives it as an answer.
+pub proof fn entry_stands(survey: Survey, building: Str, fact: Fact, stamp: Stamp, after: Survey) {
+  require fact is not :cleared(_)
+  require has_new_id(observe(survey, building, fact, stamp), survey.observations)
+  require after == with_entries(survey, building, [fact], stamp)
+
+  claim stands(observe(survey, building, fact, stamp), after.observations)
+  claim any record in records_of(after) { record.building == building }
+  claim every record in records_of(after) {
+    if record.building == building { record.answers(fact.field()).has(fact) }
+  }
+
+  entry = observe(survey, building, fact, stamp)
+  prove stands(entry, after.observations)
+  if fact is not :note(_) { entry_settles(survey, building, fact, stamp, after) }
+  prove every record in records_of(after) {
+    if record.building == building { record.answers(fact.field()).has(fact) }
+  } by {
+    prove record.standing.has(entry)
+    prove not record.answers(fact.field()).is_empty()
+    prove fact is :note(_) or record.answers(fact.field())[0] == fact
+  }
+}
+
+// Any entry settles its field, and leaves no other answer there. Clearing it leaves none at all.
+pub proof fn entry_settles(survey: Survey, building: Str, fact: Fact, stamp: Stamp, after: Survey) {
+  require fact is not :note(_)
+  require after == with_entries(survey, building, [fact], stamp)
+
+  claim every record in records_of(after) {
+    if record.building == building {
+      not record.is_disputed(fact.field()) and every answer in record.answers(fact.field()) {
+        answer == fact and fact is not :cleared(_)
+      }
+    }
+  }
+
+  entry = observe(survey, building, fact, stamp)
+  prove every each: Observation {
+    after.observations.has(each) == (survey.observations.has(each) or each == entry)
+  }
+
+  prove every each in after.observations {
+    if stands(each, after.observations)
+        and each.building == building
+        and each.fact.field() == fact.field() {
+      each == entry
+    }
+  }
+
+  prove every record in records_of(after) {
+    if record.building == building {
+      every each in record.standing {
+        if each.fact.field() == fact.field() { each.fact == fact and fact is not :cleared(_) }
+      }
+    }
+  }
+}
+
+// Returns the facts that take back all that stands for a building.
+pub fn Record.removal(self) -> List<Fact> {
+  claim every fact in result { fact is :cleared(_) }
+  claim every each in @standing { result.has(:cleared(each.fact.field())) }
+
+  Field.all.filter(field => @has(field)).map(field => Fact.cleared(field))
+}
+
+// A removed building has no record, and nothing changes for any other.
+pub proof fn removal_leaves_no_record(
+  survey: Survey,
+  removed: Record,
+  stamp: Stamp,
+  after: Survey,
+) {
+  require records_of(survey).has(removed)
+  require after == with_entries(survey, removed.building, removed.removal(), stamp)
+
+  claim every each: Observation {
+    stands(each, after.observations)
+      == (stands(each, survey.observations) and each.building != removed.building)
+  }
+
+  claim every record in records_of(after) { record.building != removed.building }
+}
