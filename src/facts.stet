@@ -99,6 +99,34 @@ pub fn Fact.sort_key(self) -> (Int, Int, Int, Str) {
   }
 }
 
+pub proof fn keys_are_unique(first: Fact, second: Fact) {
+  claim if first.sort_key() == second.sort_key() { first == second }
+}
+
+// Returns the facts in the order of their keys, without repeats.
+pub fn in_order(take all: List<Fact>) -> List<Fact> {
+  claim every fact: Fact { result.has(fact) == (old all).has(fact) }
+  claim result.strictly_sorted((a, b) => a.sort_key() < b.sort_key())
+
+  all.sort_by(fact => fact.sort_key())
+  prove all.sorted((a, b) => a.sort_key() < b.sort_key())
+  prove every a in all {
+    every b in all {
+      if a.sort_key() == b.sort_key() { a == b }
+    }
+  } by {
+    keys_are_unique(a, b)
+  }
+
+  all.dedup()
+  prove all.sorted((a, b) => a.sort_key() < b.sort_key())
+  prove every i in 1..all.size { all[i - 1].sort_key() < all[i].sort_key() } by {
+    keys_are_unique(all[i - 1], all[i])
+  }
+
+  all
+}
+
 // Returns true if both facts can't be right. Notes add to each other, so they never conflict.
 pub fn conflict(first: Fact, second: Fact) -> Bool {
   claim if first == second or first.field() != second.field() { not result }

@@ -139,8 +139,17 @@ pub fn Record.answers(self, field: Field) -> List<Fact> {
     }
   }
 
-  var answers = @in_field(field).map(observation => copy observation.fact)
-  answers.dedup()
+  // The order, and the choice among facts that agree, depend only on the facts themselves.
+  claim result.strictly_sorted((a, b) => a.sort_key() < b.sort_key())
+  claim if field != :notes and not @is_disputed(field) {
+    result.size <= 1 and every fact in result {
+      every each in @standing {
+        if each.fact.field() == field { fact.sort_key() <= each.fact.sort_key() }
+      }
+    }
+  }
+
+  var answers = facts.in_order(@in_field(field).map(observation => copy observation.fact))
   if field != :notes and not @is_disputed(field) { answers.truncate(1) }
   answers
 }

@@ -3,6 +3,7 @@ import io
 import system { FakeDisk }
 import ./app { Setup }
 import ./helpers { at, both, entered }
+import ./observations { Stamp }
 import ./store
 import ./survey { Survey }
 
@@ -154,6 +155,22 @@ test "a dispute can be settled by an answer that neither side gave" {
   var laptop = Laptop("Cy", town())
   laptop.press("c3ct12a Oak St\r")
   expect laptop.saved(:damage) == "moderate" and laptop.saved(:address) == "12a Oak St"
+}
+
+test "a number settles for the same answer whatever the clocks said" (clocks: [Moment; 3]) {
+  addresses: List<Text> = ["1 Ash St", "2 Elm St", "3 Oak St"]
+  var survey = Survey()
+  for number, address in addresses {
+    stamp = Stamp { author: "Ann", clock: "{clocks[number]}", salt: 0 }
+    survey = both(survey, records.with_entries(Survey(), "B-1", [:address(address)], stamp))
+  }
+
+  for number, address in addresses {
+    var laptop = Laptop("Cy{number}", survey)
+    expect laptop.press("c").contains("{number + 1} {address}")
+    laptop.press("{number + 1}")
+    expect laptop.saved(:address) == address
+  }
 }
 
 test "a disputed field can't be edited without seeing the dispute" {

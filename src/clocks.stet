@@ -1,0 +1,148 @@
+// Proves that a wrong clock decides nothing. A clock is part of an observation's id, and so of the
+// order of a survey, which is why that doesn't go without saying.
+import ./facts { Fact, Field }
+import ./observations { Observation }
+import ./records { Record, is_replaced, records_of, stands }
+import ./survey { Survey }
+
+// The two lists have the same entries, and each had seen the same others. Their clocks, ids, salts
+// and authors may all differ.
+pub spec fn are_same_entries(these: [Observation], those: [Observation]) -> Bool {
+  these.size == those.size and every i in 0..these.size {
+    these[i].building == those[i].building
+      and these[i].fact == those[i].fact
+      and every j in 0..these.size {
+        these[i].saw.has(these[j].id) == those[i].saw.has(those[j].id)
+      }
+  }
+}
+
+pub spec fn holds(survey: Survey, entries: [Observation]) -> Bool {
+  every each: Observation { survey.observations.has(each) == entries.has(each) }
+}
+
+// The same fact stands for the same building in the survey.
+spec fn has_twin(survey: Survey, each: Observation) -> Bool {
+  any twin in survey.observations {
+    twin.building == each.building and twin.fact == each.fact and stands(twin, survey.observations)
+  }
+}
+
+spec fn has_facts_of(record: Record, other: Record) -> Bool {
+  every theirs in other.standing {
+    any ours in record.standing { ours.fact == theirs.fact }
+  }
+}
+
+// Whatever the clocks said, the same buildings have records, with the same disputes, the same worst
+// damage and the same answers in the same order.
+pub proof fn clocks_decide_nothing(
+  first: Survey,
+  these: [Observation],
+  second: Survey,
+  those: [Observation],
+  record: Record,
+  field: Field,
+) {
+  require holds(first, these), holds(second, those), are_same_entries(these, those)
+  require records_of(first).has(record)
+
+  claim any other in records_of(second) { other.building == record.building }
+  claim every other in records_of(second) {
+    if other.building == record.building {
+      other.is_disputed(field) == record.is_disputed(field)
+        and other.answers(field) == record.answers(field)
+        and other.worst_damage() == record.worst_damage()
+    }
+  }
+
+  prove every each in record.standing { has_twin(second, each) } by {
+    twin_stands(first, these, second, those, each)
+  }
+
+  prove record.standing.has(record.standing[0])
+
+  prove every other in records_of(second) {
+    if other.building == record.building {
+      other.is_disputed(field) == record.is_disputed(field)
+        and other.answers(field) == record.answers(field)
+        and other.worst_damage() == record.worst_damage()
+    }
+  } by {
+    facts_carry_over(first, these, second, those, record, other)
+    facts_carry_over(second, those, first, these, other, record)
+    only_facts_matter(record, other, field)
+  }
+}
+
+proof fn facts_carry_over(
+  first: Survey,
+  these: [Observation],
+  second: Survey,
+  those: [Observation],
+  record: Record,
+  other: Record,
+) {
+  require holds(first, these), holds(second, those), are_same_entries(these, those)
+  require records_of(first).has(record), records_of(second).has(other)
+  require record.building == other.building
+
+  claim has_facts_of(other, record)
+
+  prove every each in record.standing {
+    any ours in other.standing { ours.fact == each.fact }
+  } by {
+    prove record.standing.has(each)
+    twin_stands(first, these, second, those, each)
+    prove every twin in second.observations {
+      if twin.building == each.building and stands(twin, second.observations) {
+        other.standing.has(twin)
+      }
+    }
+  }
+}
+
+proof fn twin_stands(
+  first: Survey,
+  these: [Observation],
+  second: Survey,
+  those: [Observation],
+  each: Observation,
+) {
+  require holds(first, these), holds(second, those), are_same_entries(these, those)
+  require stands(each, first.observations)
+
+  claim has_twin(second, each)
+
+  prove these.has(each)
+
+  if these.find_where(entry => entry == each) is some(i) {
+    prove every j in 0..these.size { first.observations.has(these[j]) }
+    prove not is_replaced(these[i], these)
+    prove not is_replaced(those[i], those)
+    prove every later in second.observations { those.has(later) }
+    prove stands(those[i], second.observations)
+  }
+}
+
+proof fn only_facts_matter(record: Record, other: Record, field: Field) {
+  require has_facts_of(record, other), has_facts_of(other, record)
+
+  claim other.is_disputed(field) == record.is_disputed(field)
+  claim other.answers(field) == record.answers(field)
+  claim other.worst_damage() == record.worst_damage()
+
+  prove other.is_disputed(field) == record.is_disputed(field)
+
+  if field == :notes or record.is_disputed(field) {
+    same_members_sorted(
+      other.answers(field),
+      record.answers(field),
+      (a, b) => a.sort_key() < b.sort_key(),
+    )
+  } else if other.answers(field).first() is some(a) and record.answers(field).first() is some(b) {
+    prove a.sort_key() <= b.sort_key()
+    prove b.sort_key() <= a.sort_key()
+    facts.keys_are_unique(a, b)
+  }
+}
