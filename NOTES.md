@@ -23,6 +23,7 @@
 - On the map, a building with no location has no geometry, and one with a disputed location has a point for each side.
 - Notes add up and never conflict. They can be cleared together, but not edited.
 - Picking a choice again confirms it, as a new observation that can conflict. Text that's blank or left unchanged records nothing.
+- A dispute names all of its sides first, and then who observed each. Every rating is in view on a screen of at least 50 by 12, but the observations may need scrolling.
 - A disputed field always opens with its observations, and Enter alone never settles it. Any answer may settle it, even one that neither side gave. Two coordinators who decide differently make a new dispute.
 - Clearing a field or removing a building takes back only what that laptop had seen. Someone else's independent entry stays, with no dispute, and keeps the building listed.
 - A building with a dispute can't be removed. A removed building keeps its history, which shows again if its ID is added.

@@ -9,6 +9,7 @@ import ./records { Record }
 import ./swap
 
 const muted = Style { dim: true }
+pub const alarming = Style { color: :magenta, bold: true }
 const choice_keys: List<Char> = ['1', '2', '3', '4', '5', '6', '7', '8', '9']
 
 // Volunteers who read the same words are likelier to give the same answer.
@@ -50,6 +51,11 @@ pub fn show_notice(notice: Notice) {
   }
 }
 
+// This goes above a dispute's observations, since many that agree could fill the screen.
+pub fn show_sides(record: Record, field: Field) {
+  ui.text("DISPUTED: {record.answer_text(field)}", style: alarming)
+}
+
 fn selected(app: App) -> Record { app.selected_record() else panic("a building is selected") }
 
 // Draws a dialog that Escape closes.
@@ -75,7 +81,10 @@ fn pick(edit state: App, record: Record, field: Field) {
   title = if is_disputed { "Settle the {field.name}" } else { "{field.label}" }
   frame(edit state, "pick", "{title} of {record.building}", (edit app) => {
     if is_disputed {
-      ui.text("These were entered without seeing each other. Which is right?")
+      ui.column(() => {
+        show_sides(record, field)
+        ui.text("These were entered without seeing each other. Which is right?")
+      })
     }
 
     if record.has(field) {

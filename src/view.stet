@@ -2,14 +2,13 @@
 import extra/term_ui as ui
 import extra/tui { Run, Style }
 import ./app { App, Tab }
-import ./dialogs
+import ./dialogs { alarming }
 import ./facts { Damage, Field }
 import ./records { Record }
 import ./revisits
 import ./swap
 
 const muted = Style { dim: true }
-const alarming = Style { color: :magenta, bold: true }
 
 // The fields of the form, each with the key that edits it.
 const form_fields: List<(Char, Field)> = [
@@ -133,7 +132,7 @@ fn form(record: Record) {
 
 fn field_contents(record: Record, field: Field) {
   if not record.has(field) { return ui.label("not recorded", style: muted) }
-  if record.is_disputed(field) { ui.label("DISPUTED", style: alarming) }
+  if record.is_disputed(field) { dialogs.show_sides(record, field) }
   for observation in record.in_field(field) {
     color: tui.Color = if observation.fact is :damage(damage) {
       damage_color(damage)

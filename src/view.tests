@@ -54,6 +54,51 @@ test "the form shows both sides of a dispute, and who saw what" {
   expect not screen.contains("moderate")
 }
 
+// Each rating is made on a laptop of its own.
+fn rated(ratings: [Damage], name: Str) -> Survey {
+  var survey = Survey()
+  for number, rating in ratings {
+    survey = both(survey, entered(Survey(), "{name} {number}", "B-1", [:damage(rating)]))
+  }
+
+  survey
+}
+
+test "many who agree don't push the one who differs off the screen" {
+  var laptop = Laptop("Cy", rated(List.filled(24, Damage.light) + [Damage.severe], "Ann"))
+  expect laptop.press("").contains("Damage   DISPUTED: light / severe")
+  settling = laptop.press("c")
+  expect settling.contains("Settle the damage") and settling.contains("DISPUTED: light / severe")
+}
+
+type Columns = Int where 50 <= it <= 250
+type Rows = Int where 12 <= it <= 70
+type Ratings = List<Damage> where 2 <= it.size <= 30
+
+test "every rating in a dispute is on the form, above the choices and in the exports" (
+  ratings: Ratings,
+  name_length: u8,
+  columns: Columns,
+  rows: Rows,
+) {
+  sides = Damage.all.filter(rating => ratings.has(rating))
+  var laptop = Laptop("Cy", rated(ratings, "N".repeat(name_length)))
+  laptop.session.resize((columns, rows))
+  form = laptop.press("")
+  expect Damage.all.filter(rating => form.contains(rating.name)) == sides
+  expect form.contains("DISPUTED") == (sides.size > 1)
+  if sides.size == 1 { return }
+
+  (heading, some(_)) = laptop.press("c").cut_text("These were") else panic("it asks which is right")
+  expect Damage.all.filter(rating => heading.contains(rating.name)) == sides
+
+  laptop.press("{escape}e")
+  for file in ["map.geojson", "revisit.csv"] {
+    exported = io.read_text("export/{file}")
+    expect exported.contains("DISPUTED: " + sides.map(rating => rating.name).join(" / "))
+  }
+}
+
 test "the tabs count and list the buildings to settle and to revisit" {
   var laptop = Laptop("Cy", town())
   expect laptop.app.tab_titles == ["All 3", "To settle 1", "To revisit 2"]
@@ -304,5 +349,29 @@ test "whatever keys are pressed, the screen matches the file and nothing is lost
     laptop.press("")
     expect laptop.app.survey.value == store.load("Cy.json")
     expect before.observations.all(observation => laptop.app.survey.observations.has(observation))
+  }
+}
+
+test "whatever keys are pressed, a disputed rating goes only while the dispute is shown" (
+  choices: List<u8>,
+) {
+  fill_stick()
+  var laptop = Laptop("Cy", town())
+  var screen = laptop.press(down)
+  for choice in choices.first_items(60) {
+    disputed = laptop.app.records.filter(record => record.is_disputed(:damage))
+    was_shown = copy screen
+    events = laptop.session.active_events()
+    laptop.session.send_event(events[choice % events.size])
+    screen = laptop.press("")
+    for before in disputed {
+      after = laptop.app.records.first_where(record => record.building == before.building)
+      if before.answers(:damage).all(rating => (after?.answers(:damage) else []).has(rating)) {
+        continue
+      }
+
+      expect was_shown.contains("Settle the damage of {before.building}")
+      expect was_shown.contains("DISPUTED: {before.answer_text(:damage)}")
+    }
   }
 }
