@@ -14,6 +14,8 @@ pub table Tab | title: Str {
 }
 
 fn Tab.includes(self, record: Record) -> Bool {
+  claim if self == :to_settle { result == record.has_conflict() }
+
   match self {
     :buildings => true
     :to_settle => record.first_dispute() is not none
@@ -48,6 +50,8 @@ pub type App {
   pub sources: List<Source> = [],
   pub selected_source: Size = 0,
 }
+  // The records that are shown and exported are never out of date.
+  claim @records.value == records_of(@survey.value)
 
 pub fn App.new(setup: Setup, take survey: Survey) -> App {
   var app = App { setup }
@@ -70,6 +74,10 @@ pub fn App.close(edit self) { (@dialog, @notice) = (none, none) }
 
 // A disputed field always opens with its observations, so nobody can type over them unseen.
 pub fn App.open_field(edit self, field: Field) {
+  claim if (old self).selected_record() is some(record) and record.is_disputed(field) {
+    @dialog == :pick(field) and @selected_record() == record
+  }
+
   record = @selected_record() else return
   if record.is_disputed(field) or not field.choices().is_empty() { return @open(:pick(field)) }
   @open(:write(field), if field == :notes { "" } else { record.answer_text(field) })
@@ -77,6 +85,10 @@ pub fn App.open_field(edit self, field: Field) {
 
 // Removing a building mustn't be a way to lose a dispute that nobody has looked at.
 pub fn App.open_removal(edit self) {
+  claim if @selected_record() is some(record) {
+    @dialog == if record.has_conflict() { old @dialog } else { some(Dialog.remove) }
+  }
+
   record = @selected_record() else return
   if record.first_dispute() is none { return @open(:remove) }
   @notice = :problem("Settle the disputes about {record.building} before you remove it.")
@@ -84,6 +96,14 @@ pub fn App.open_removal(edit self) {
 
 // Opens the first dispute at or after the selected building, going round to the top.
 pub fn App.open_next_dispute(edit self) {
+  claim if any record in @records.value { record.has_conflict() } {
+    @dialog is some(:pick(field))
+      and @selected_record() is some(record)
+      and record.is_disputed(field)
+  } else {
+    @dialog == old @dialog
+  }
+
   from = @selected_building() else ""
   disputed = @records.filter(record => Tab.to_settle.includes(record))
   next = disputed.first_where(record => record.building >= from) else disputed.first() else {
@@ -91,7 +111,9 @@ pub fn App.open_next_dispute(edit self) {
     return
   }
 
+  prove @records.has(next) and next.has_conflict()
   @select(next.building)
+  prove @selected_record() == next
   @open_field(next.first_dispute() else panic("it has a dispute"))
 }
 
@@ -105,7 +127,13 @@ pub fn App.show_survey(edit self, take survey: Survey, selecting: Text?) {
 
 pub fn App.selected_building(self) -> Text? { @selected_record()?.building }
 
-pub fn App.select(edit self, building: Str) { @list_rows(building) }
+pub fn App.select(edit self, building: Str) {
+  claim every record in @records.value {
+    if record.building == building { @selected_record() == record }
+  }
+
+  @list_rows(building)
+}
 
 pub fn App.show_tab(edit self, tab: Tab) {
   @tab = tab
@@ -127,6 +155,16 @@ fn matches(record: Record, search_id: Str) -> Bool {
 // The building to select is listed even if it no longer belongs in the tab. Otherwise an entry
 // could move the form to another building, which would get the next entry.
 fn App.list_rows(edit self, selecting: Text?) {
+  claim every position, record in @records.value {
+    @rows.has(position)
+      == (selecting == some(record.building)
+        or (@tab.includes(record) and matches(record, facts.building_id(@search))))
+  }
+
+  claim if any record in @records.value { selecting == some(record.building) } {
+    @selected < @rows.size and selecting == some(@records[@rows[@selected]].building)
+  }
+
   search_id = facts.building_id(@search)
   var rows = List<Size>()
   for position, record in @records.value {

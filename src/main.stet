@@ -9,6 +9,7 @@ import extra/term_ui as ui
 import ./app { App, Setup }
 import ./facts
 import ./store
+import ./swap
 import ./view
 
 // Records the damage to buildings in FILE, and merges it with other laptops' reports.
@@ -24,6 +25,15 @@ Options is cli.Cli {
 }
 
 type Name = Text where not it.is_blank(), "can't be blank"
+
+// Nothing is shown until it has been read from a file or saved in one.
+claim before App.show_survey(_, shown, _) {
+  (any store.load(_) returned loaded { loaded == shown })
+    or (any store.add_to(_, _) returned saved { saved == shown })
+}
+
+// A report is only ever added to, and the exports are the only other files that are written.
+claim never uses files except [files.read, store.add_to, swap.export]
 
 // How long the program has to finish after a signal such as SIGTERM.
 const time_to_stop = 5s
