@@ -1,9 +1,11 @@
 // A Session runs the view with no terminal.
 import io
+import json
 import system { FakeDisk }
 import ./app { Setup }
 import ./helpers { at, both, entered }
 import ./observations { Stamp }
+import ./report
 import ./store
 import ./survey { Survey }
 
@@ -269,6 +271,54 @@ test "a damaged file is refused, and the others are still imported" {
   screen = base.press("ia")
   expect screen.contains("refused: an observation") and screen.contains("1 file refused")
   expect base.app.sources.size == 2 and base.app.survey.value == store.load("Bo.json")
+}
+
+// Returns a report that has been damaged in one of the ways that are refused.
+fn damaged_report() -> Text {
+  ann = entered(Survey(), "Ann", "B-12", [:damage(:light)])
+  bo = entered(Survey(), "Bo", "B-12", [:damage(:severe)])
+  whole = report.encode(both(ann, bo))
+  each(
+    whole.replace("," + json.encode(bo.observations[0]), ""),
+    whole.replace("severe", "light"),
+    whole.replace("]}\n", ""),
+    report.encode(entered(ann, "Ann", "b-12", [:damage(:severe)])),
+    "",
+  )
+}
+
+test "no part of a damaged report is imported" {
+  io.make_folders("stick")
+  io.save("stick/ann.json", damaged_report())
+  var base = Laptop("Cy", store.add_to("Cy.json", town()))
+  own_file = io.read_text("Cy.json")
+  expect base.press("ia").contains("1 file refused. 0 files imported")
+  expect base.app.survey.value == town() and io.read_text("Cy.json") == own_file
+}
+
+test "saving or sharing doesn't write over a damaged report, which would hide the damage" {
+  damaged = damaged_report()
+  io.make_folders("stick")
+  io.save("stick/cy.json", damaged)
+  io.save("Cy.json", damaged)
+  var laptop = Laptop("Cy", town())
+  expect laptop.press("s").contains("Not shared") and laptop.press("d5").contains("Not saved")
+  expect io.read_text("stick/cy.json") == damaged and io.read_text("Cy.json") == damaged
+  expect laptop.app.survey.value == town()
+}
+
+test "whatever the form showed is still there after a power cut" {
+  fill_stick()
+  var laptop = Laptop("Cy", store.add_to("Cy.json", town()))
+  cut_after = each(0..=24)
+  Disk.power_loss_after = cut_after
+  laptop.press(each("d5", "c4", "xy", "ia"))
+  was_made = laptop.app.survey.value != town()
+  if cut_after == 0 or cut_after == 24 { expect was_made == (cut_after == 24) }
+
+  Disk.restart(each(0..3))
+  held = store.load("Cy.json")
+  expect both(held, laptop.app.survey.value) == held
 }
 
 test "an import that can't be saved changes nothing" {
