@@ -111,7 +111,6 @@ pub fn App.open_next_dispute(edit self) {
     return
   }
 
-  prove @records.has(next) and next.has_conflict()
   @select(next.building)
   prove @selected_record() == next
   @open_field(next.first_dispute() else panic("it has a dispute"))

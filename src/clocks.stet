@@ -92,7 +92,6 @@ proof fn facts_carry_over(
   prove every each in record.standing {
     any ours in other.standing { ours.fact == each.fact }
   } by {
-    prove record.standing.has(each)
     twin_stands(first, these, second, those, each)
     prove every twin in second.observations {
       if twin.building == each.building and stands(twin, second.observations) {
@@ -114,12 +113,8 @@ proof fn twin_stands(
 
   claim has_twin(second, each)
 
-  prove these.has(each)
-
   if these.find_where(entry => entry == each) is some(i) {
     prove every j in 0..these.size { first.observations.has(these[j]) }
-    prove not is_replaced(these[i], these)
-    prove not is_replaced(those[i], those)
     prove every later in second.observations { those.has(later) }
     prove stands(those[i], second.observations)
   }
@@ -141,8 +136,7 @@ proof fn only_facts_matter(record: Record, other: Record, field: Field) {
       (a, b) => a.sort_key() < b.sort_key(),
     )
   } else if other.answers(field).first() is some(a) and record.answers(field).first() is some(b) {
-    prove a.sort_key() <= b.sort_key()
-    prove b.sort_key() <= a.sort_key()
+    // Each record gives the first of the facts that agree, and only equal facts tie.
     facts.keys_are_unique(a, b)
   }
 }

@@ -109,17 +109,7 @@ pub fn in_order(take all: List<Fact>) -> List<Fact> {
   claim result.strictly_sorted((a, b) => a.sort_key() < b.sort_key())
 
   all.sort_by(fact => fact.sort_key())
-  prove all.sorted((a, b) => a.sort_key() < b.sort_key())
-  prove every a in all {
-    every b in all {
-      if a.sort_key() == b.sort_key() { a == b }
-    }
-  } by {
-    keys_are_unique(a, b)
-  }
-
   all.dedup()
-  prove all.sorted((a, b) => a.sort_key() < b.sort_key())
   prove every i in 1..all.size { all[i - 1].sort_key() < all[i].sort_key() } by {
     keys_are_unique(all[i - 1], all[i])
   }

@@ -259,8 +259,6 @@ pub proof fn entry_stands(survey: Survey, building: Str, fact: Fact, stamp: Stam
   prove every record in records_of(after) {
     if record.building == building { record.answers(fact.field()).has(fact) }
   } by {
-    prove record.standing.has(entry)
-    prove not record.answers(fact.field()).is_empty()
     prove fact is :note(_) or record.answers(fact.field())[0] == fact
   }
 }
