@@ -37,14 +37,40 @@ Type `n`, `b-12`, Enter, `d`, `4`, and import with `i`, `a`, Esc. The form shows
 - **A report of version 1** has no checksum. It's still read, and becomes version 2 when it's next written. Until then, an observation that's deleted from it is only noticed if another one had seen it. Builds that wrote version 1 refuse version 2, so update all the laptops together.
 
 ## What's proved
+The proofs cover the calls that return, so they don't rule out a panic.
+
+**Merging**
 - Merging loses no observation and makes none up. Laptops that hold the same observations have identical surveys, so the order of imports, or importing twice, makes no difference to the records.
-- An observation stays in its building's record exactly until an entry in the same field names it as seen. The clock has no part in that rule.
-- Two differing damage ratings of a building, which no entry has seen, are both in its record's answers, and the damage is marked as disputed.
-- A field is disputed exactly when two of its standing facts conflict. Damage, access and use conflict exactly when they differ. Equal facts, notes and cleared fields never do.
+- An observation stays in its building's record exactly until an entry in the same field names it as seen. Each kind of fact belongs to its own field.
+- A building has one record if anything stands for it, and otherwise none.
+- If two surveys have the same entries, and each entry had seen the same others, they have the same buildings, disputes, worst damage and answers, whatever the clocks said. A field's answers are in the same order too, and those are the numbered choices for settling an address or a location. That the same keys make the same entries under other clocks is only tested, as is the order of the buildings.
+
+**Disputes**
+- Two differing damage ratings of a building, which no entry has seen, are both in its record's answers, and the damage is marked as disputed. Drawing and exporting those answers is only tested.
+- A field is disputed exactly when two of its standing facts conflict. Damage, access and use conflict exactly when they differ, and locations when they're more than 0.0002° apart in latitude or longitude. Equal facts, notes and cleared fields never do. Addresses conflict exactly when they differ once case and spacing are evened out, and evening them out is only tested.
+- The worst damage is a rating that stands, and none that stands is worse. It's missing only if there's no rating.
+- "To settle" lists exactly the buildings that have a conflict and match the search, along with the one that was just selected or edited. Matching a search is only tested.
+- Asking for the next dispute opens a disputed field whenever there is one. Opening a disputed field gives the dialog for settling it, and asking to remove a building with a conflict opens nothing. Which keys do those, and which building comes next, are only tested.
+- The revisit list has exactly the buildings with a dispute or a missing damage, access, use or location. Its order is only tested.
+
+**Entries**
 - An entry replaces all that stood in its field of that building, and nothing else. A note replaces nothing.
-- The revisit list has exactly the buildings with a dispute or a missing damage, access, use or location.
+- The entry itself then stands, and is among its field's answers, unless it clears the field. This assumes that its id is new, which rests on the hash.
+- After any entry but a note, the field is undisputed and has no other answer. That's of the survey that the laptop had shown. The save may bring in another window's entry, which can make a new dispute.
+- Removing a building leaves it no record in that survey, and changes no other building.
+
+**Saving**
+- The records on show are always those of the survey on show, and that survey is always one that was read at the start or returned by a save that succeeded. A save returns every observation that it was given. That the file then holds them, along with what it held before, is only tested.
+- Only saving a report and exporting write any file.
+
+## What's checked whenever a report is read
+Each observation's id matches its contents, each building ID is one that the form would write, all that an observation had seen is there in its own field, and the checksum matches. The checks themselves are tested, and not proved.
 
 ## What's only tested
-The screens and keys, the text of the exports, reading and writing reports, and saving through power cuts and from several windows at once. So are which field a fact belongs to, when two addresses or locations agree, and how typed IDs are matched. Three laptops with random clocks are compared with a model that has none. That a new entry gets a new id rests on the hash, and each report's ids are checked whenever it's read.
+- The screens and keys. Disputes of up to 30 ratings are drawn on screens from 50 by 12 to 250 by 70. Random keys lose no observation, and drop a disputed rating only while its dispute is shown.
+- The text of the exports, and reading and writing reports.
+- Saving through power cuts, and from several windows at once.
+- How typed IDs and locations are read.
+- Three laptops with random clocks are compared with a model that has none, and with three whose clocks have stopped.
 
 With 10,000 buildings, importing 20 reports or saving an entry takes about a quarter of a second.
