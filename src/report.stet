@@ -2,7 +2,7 @@
 import codec
 import json { Json }
 import sha256
-import ./facts
+import ./facts { Field }
 import ./observations { Observation }
 import ./survey { Survey }
 
@@ -44,7 +44,8 @@ pub fn decode(contents: [u8]) -> List<Observation> {
 
   // Otherwise b-1 and B-1 would be two buildings, and their ratings would never meet. The ID can't
   // be corrected here, since it's part of the observation's hash.
-  for building in Set.of(report.observations.map(observation => copy observation.building)) {
+  for run in report.observations.chunks_by(observation => observation.building[..]) {
+    building = run[0].building
     if not facts.is_building_id(building) { fail Damaged.bad_building(building) }
   }
 
@@ -59,8 +60,11 @@ pub fn decode(contents: [u8]) -> List<Observation> {
 // With a link of the chain missing, an old observation would come back as a dispute. A link has to
 // stay in its own field, or the history would strike out an observation that still stands.
 fn has_all_that_was_seen(all: [Observation]) -> Bool {
-  places = Map.of(all, each => (copy each.id, (copy each.building, each.fact.field())))
-  all.all(
-    each => each.saw.all(id => places.get(id) == some((copy each.building, each.fact.field())))
-  )
+  seen = Set.of(all.flat_map(each => copy each.saw))
+  places = Map.of(all.filter(each => seen.has(each.id)), each => (copy each.id, place(each)))
+  all.all(each => each.saw.all(id => places.get(id) == some(place(each))))
+}
+
+fn place(observation: Observation) -> (Text, Field) {
+  (observation.building, observation.fact.field())
 }
