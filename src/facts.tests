@@ -12,6 +12,11 @@ test "addresses conflict unless they differ only in case or spacing" {
   expect conflict(:address("12 Oak St"), :address("21 Oak St"))
 }
 
+test "Turkish addresses that differ only in case agree" {
+  expect not conflict(:address("Işık Sokak 3"), :address("IŞIK SOKAK 3"))
+  expect not conflict(:address("İnönü Cd 4"), :address("inönü cd 4"))
+}
+
 test "GPS readings conflict only when they're far apart" {
   expect not conflict(at("37.5753 36.9228"), at("37.5755 36.9226"))
   expect conflict(at("37.5753 36.9228"), at("37.575501 36.9228"))

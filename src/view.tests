@@ -255,6 +255,15 @@ test "imports fill in blanks quietly, and leave the disputes" {
     == ["light / severe", "open", "home"]
 }
 
+test "ratings meet if an ID was typed in Turkish capitals, or pasted with an invisible mark" {
+  (anns_id, bos_id) = each(("İzmir-1", "izmir-1"), ("\u{200e}B-12", "B-12"))
+  io.make_folders("stick")
+  var ann = Laptop("Ann"), bo = Laptop("Bo")
+  ann.press("n\x1b[200~{anns_id}\x1b[201~\rd2s")
+  bo.press("n{bos_id}\rd4ia")
+  expect bo.saved(:damage) == "light / severe"
+}
+
 test "importing in another order, or twice, gives the same file" {
   fill_stick()
   var first = Laptop("Cy"), second = Laptop("Di")
