@@ -52,6 +52,64 @@ test "a building has one ID, however it's typed" {
   expect building_id(each("ışık 3", "IŞIK 3", "Işık 3")) == "IŞIK 3"
 }
 
+// Each row has the ways to type one thing, which is different from every other row's.
+const spellings: List<List<Text>> = [
+  ["i", "I", "ı", "İ", "I\u{307}", "i\u{307}"],
+  ["î", "Î", "i\u{302}"],
+  ["e", "E"],
+  ["é", "É", "e\u{301}", "E\u{301}"],
+  ["ė", "Ė", "E\u{307}"],
+  ["ş", "Ş", "s\u{327}"],
+  ["ß", "ẞ", "ss", "SS"],
+  ["σ", "ς", "Σ"],
+  ["д", "Д"],
+  ["町"],
+  ["1"],
+  ["-"],
+  ["a b", "A  B", "a\u{a0}b", "a\tB", "a\u{3000}b", "a \u{200b} b"],
+  ["ab", "AB"],
+]
+
+// These come along when text is copied from a chat, a spreadsheet or a web page.
+const invisibles: List<Text> = [
+  "",
+  "\u{200b}",
+  "\u{200e}",
+  "\u{200f}",
+  "\u{202a}",
+  "\u{2066}",
+  "\u{feff}",
+  "\u{ad}",
+]
+
+data Typing { row: u8, spelling: u8, invisible: u8 }
+
+fn spelled(typings: [Typing]) -> Text {
+  typings
+    .map(typing => {
+      row = spellings[typing.row % spellings.size]
+      invisibles[typing.invisible % invisibles.size] + row[typing.spelling % row.size]
+    })
+    .join("")
+}
+
+test "IDs and addresses match exactly when they read the same" (
+  pairs: List<(Typing, Typing)>,
+  free_at: u8?,
+) {
+  var anns = List<Typing>(), bos = List<Typing>(), read_the_same = true
+  for at, (ann, bo) in pairs {
+    // Bo types what Ann did, in his own way, apart from one place at most.
+    row = if free_at is some(free) and free % pairs.size == at { bo.row } else { ann.row }
+    if row % spellings.size != ann.row % spellings.size { read_the_same = false }
+    anns.push(ann)
+    bos.push(Typing { ..bo, row })
+  }
+
+  expect (building_id(spelled(anns)) == building_id(spelled(bos))) == read_the_same
+  expect conflict(:address(spelled(anns)), :address(spelled(bos))) != read_the_same
+}
+
 test "typing an ID as it's shown finds the same building" (typed: Text) {
   expect building_id(building_id(typed)) == building_id(typed)
 }
