@@ -17,8 +17,9 @@
 7. A damaged file is refused whole, and changes nothing. That includes one that has lost an observation, unless it's a report of version 1, which has no checksum (see README.md).
 
 ## Other rules that a user would notice
-- IDs are shown in capitals. Case and repeated spaces don't matter, but punctuation does, so B-12 and B12 are two buildings. A report that holds an ID in any other form, such as b-12 or an empty one, counts as damaged.
-- Addresses that differ only in case or spacing agree. Locations agree if they're within 0.0002° (about 20 m) in both latitude and longitude. The exports then give the first in sorted order.
+- IDs are shown in capitals. Case, repeated spaces and invisible characters don't matter, and i, ı, İ and I are one letter. Accents and punctuation do matter, so B-12 and B12 are two buildings. A report that holds an ID that the form never wrote, such as b-12 or an empty one, counts as damaged.
+- Buildings in an older report whose IDs match by that rule become one, and their differing facts are disputed. An ID there with nothing visible in it becomes (BLANK).
+- Addresses agree if they match as IDs would. Locations agree if they're within 0.0002° (about 20 m) in both latitude and longitude. The exports then give the first in sorted order.
 - A location needs a decimal point in both numbers, and is rounded to six places.
 - On the map, a building with no location has no geometry, and one with a disputed location has a point for each side.
 - Notes add up and never conflict. They can be cleared together, but not edited.

@@ -33,8 +33,8 @@ Type `n`, `b-12`, Enter, `d`, `4`, and import with `i`, `a`, Esc. The form shows
 ## Files
 - **map.geojson** has a feature for each building. A disputed field reads `DISPUTED: light / severe`, and `worst_damage` is always a single rating, to color a map by.
 - **revisit.csv** lists the buildings that have a dispute, or lack their damage, access, use or location, and says why.
-- **A report** is JSON: `{"damage_form":2,"checksum":"…","observations":[…]}`. An observation's `id` is the first 32 hex digits of the SHA-256 of the compact JSON `[building, fact, saw, author, clock, salt]`, where `saw` has the ids that it replaces, which are of the same field and building. `building` is an ID as the form shows it: not empty, in capitals, with single spaces between words and with composed accents (NFC). The `checksum` is the same hash of all the ids, in the file's order with nothing between them. Those show accidental damage, but not forgery.
-- **A report of version 1** has no checksum. It's still read, and becomes version 2 when it's next written. Until then, an observation that's deleted from it is only noticed if another one had seen it. Builds that wrote version 1 refuse version 2, so update all the laptops together.
+- **A report** is JSON: `{"damage_form":3,"checksum":"…","observations":[…]}`. An observation's `id` is the first 32 hex digits of the SHA-256 of the compact JSON `[building, fact, saw, author, clock, salt]`, where `saw` has the ids that it replaces, which are of the same field and building. `building` is an ID as the form shows it: not empty, in capitals, with single spaces between words, with composed accents (NFC), with I for İ and with no invisible characters. The `checksum` is the same hash of all the ids, in the file's order with nothing between them. Those show accidental damage, but not forgery.
+- **Reports of versions 1 and 2** are still read, and become version 3 when they're next written. Their IDs could hold İ and invisible characters, which are evened out as they're read. Version 1 has no checksum, so an observation that's deleted from it is only noticed if another one had seen it. Older builds refuse version 3, so update all the laptops together.
 
 ## What's proved
 The proofs cover the calls that return, so they don't rule out a panic.

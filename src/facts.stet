@@ -185,11 +185,24 @@ pub fn tidy(typed: Str) -> Text {
   spaced.words().list().join(" ")
 }
 
-// Texts have the same key if they differ only in case, in spacing or in how an accent was typed.
-pub fn match_key(text: Str) -> Text { unicode.name_key(tidy(text)) }
+const dot_above: Char = '\u{307}'
+
+// Texts have the same key if they differ only in case, in spacing, in invisible characters or in
+// how an accent was typed. The capital of i is İ in Turkish and I elsewhere, so those two have to
+// match.
+pub fn match_key(text: Str) -> Text {
+  visible = unicode.split_where(text, char => unicode.is_default_ignorable(char)).join("")
+  capitals = unicode.nfd(unicode.upper(unicode.name_key(tidy(visible))))
+  var key = ""
+  for char in capitals.chars {
+    if char != dot_above or not key.ends_with("I") { key.push_char(char) }
+  }
+
+  unicode.nfc(key)
+}
 
 // Laptops have to arrive at the same ID for a building, however it was typed on each.
-pub fn building_id(typed: Str) -> Text { unicode.nfc(unicode.upper(match_key(typed))) }
+pub fn building_id(typed: Str) -> Text { match_key(typed) }
 
 // Returns true if the form could have made this ID.
 pub fn is_building_id(text: Str) -> Bool { not text.is_empty() and building_id(text) == text }

@@ -4,13 +4,15 @@ import json { Json }
 import sha256
 import ./facts { Field }
 import ./observations { Observation }
+import ./old_ids
 import ./survey { Survey }
 
 data Report { damage_form: Version, checksum: Text? = none, observations: List<Observation> }
 Report is Json { is_saved = true }
 
-// Version 1 had no checksum. It's still read, since it may be the only copy of someone's work.
-type Version = Int where 1 <= it <= 2
+// Version 1 had no checksum, and versions 1 and 2 had another rule for IDs. They're still read,
+// since one may be the only copy of someone's work.
+type Version = Int where 1 <= it <= 3
 
 pub type Damaged = unreadable(Text) | altered | incomplete | wrong_checksum | bad_building(Text)
 
@@ -28,7 +30,7 @@ pub Damaged is Shown {
 
 pub fn encode(survey: Survey) -> Text {
   checksum = checksum_of(survey.observations)
-  json.encode(Report { damage_form: 2, checksum, observations: survey.observations }) + "\n"
+  json.encode(Report { damage_form: 3, checksum, observations: survey.observations }) + "\n"
 }
 
 // Each id covers its own observation, and this covers which ones there are. Saved files depend on
@@ -42,11 +44,12 @@ pub fn decode(contents: [u8]) -> List<Observation> {
   report = json.decode_saved<Report>(contents) catch e { fail Damaged.unreadable("{e}") }
   if not report.observations.all(observation => observation.is_intact()) { fail Damaged.altered }
 
-  // Otherwise b-1 and B-1 would be two buildings, and their ratings would never meet. The ID can't
-  // be corrected here, since it's part of the observation's hash.
+  // Otherwise b-1 and B-1 would be two buildings, and their ratings would never meet.
+  has_old_ids = report.damage_form < 3
   for run in report.observations.chunks_by(observation => observation.building[..]) {
     building = run[0].building
-    if not facts.is_building_id(building) { fail Damaged.bad_building(building) }
+    is_valid = if has_old_ids { old_ids.is_valid(building) } else { facts.is_building_id(building) }
+    if not is_valid { fail Damaged.bad_building(building) }
   }
 
   if not has_all_that_was_seen(report.observations) { fail Damaged.incomplete }
@@ -54,7 +57,7 @@ pub fn decode(contents: [u8]) -> List<Observation> {
   expected: Text? = if report.damage_form == 1 { none } else { checksum_of(report.observations) }
   if report.checksum != expected { fail Damaged.wrong_checksum }
 
-  report.observations
+  if has_old_ids { old_ids.upgraded(report.observations) } else { report.observations }
 }
 
 // With a link of the chain missing, an old observation would come back as a dispute. A link has to

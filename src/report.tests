@@ -1,5 +1,7 @@
 import ./facts { Fact }
 import ./helpers { at, both, entered }
+import ./observations { Stamp }
+import ./records
 
 fn sample() -> Survey {
   entered(Survey(), "Ann", "B-1", [
@@ -28,8 +30,39 @@ test "a report is read only if its IDs are as the form writes them" (building: T
 test "another spelling of an ID can't hide a dispute" {
   spelling = each("b-1", "B-1 ", " B-1", "B  1", "B\u{a0}1", "SU\u{308}D", "", " ")
   ann = entered(Survey(), "Ann", spelling, [:damage(:light)])
-  report = encode(both(ann, entered(Survey(), "Bo", "B-1", [:damage(:severe)])))
-  expect decode(report) fails :bad_building(_)
+  survey = both(ann, entered(Survey(), "Bo", "B-1", [:damage(:severe)]))
+  expect decode(each(encode(survey), as_version_2(survey))) fails :bad_building(_)
+}
+
+fn as_version_2(survey: Survey) -> Text {
+  json.encode(Report { ..json.decode_saved<Report>(encode(survey)), damage_form: 2 })
+}
+
+// Names each entry by its salt in place of its id, which depends on the order of what it saw.
+fn without_ids(survey: Survey) -> Map<u32, (Text, Fact, Stamp, Set<u32>)> {
+  salts = Map.of(survey.observations, each => (copy each.id, each.stamp.salt))
+  Map.of(survey.observations, each => {
+    saw = Set.of(each.saw.map(id => salts.get(id) else panic("what it saw is there")))
+    (each.stamp.salt, (copy each.building, copy each.fact, copy each.stamp, saw))
+  })
+}
+
+test "an old report reads as if its entries had been made under today's ID" (entries: List<Fact>) {
+  (old_id, building) =
+    each(("B-1", "B-1"), ("İZMIR-1", "IZMIR-1"), ("\u{200e}B-1", "B-1"), ("\u{200e}", "(BLANK)"))
+  upgraded = Survey().merged(decode(as_version_2(entered(Survey(), "Ann", old_id, entries))))
+  expect without_ids(upgraded) == without_ids(entered(Survey(), "Ann", building, entries))
+  expect decode(encode(upgraded)) == upgraded.observations
+}
+
+test "a building that an old report has twice becomes one, and only what stood is disputed" {
+  ann = entered(Survey(), "Ann", "İZMIR-1", [:damage(:undamaged)])
+  bo = entered(Survey(), "Bo", "İZMIR-1", [:damage(:moderate)])
+  settled = entered(both(ann, bo), "Cy", "İZMIR-1", [:damage(:light)])
+  all = entered(settled, "Di", "IZMIR-1", [:damage(:severe)])
+  upgraded = Survey().merged(decode(as_version_2(all))).merged(decode(as_version_2(ann)))
+  expect records.records_of(upgraded).map(record => record.answer_text(:damage))
+    == ["light / severe"]
 }
 
 test "an observation can't have seen one of another field or building" {
@@ -104,14 +137,14 @@ test "a report of version 1 is still read, and is written again with a checksum"
   survey = entered(Survey(), "Ann", "B-12", [:damage(:severe)])
   expect decode(`{"damage_form":1,` + observations) == survey.observations
   expect encode(survey)
-    == `{"damage_form":2,"checksum":"eae5548a924eeeeaa3cd243243aa2f02",` + "{observations}\n"
+    == `{"damage_form":3,"checksum":"eae5548a924eeeeaa3cd243243aa2f02",` + "{observations}\n"
 }
 
 test "other JSON, and a later version's report, are refused" {
   other = each(
     "\{}",
     "[]",
-    `{"damage_form":3,"observations":[]}`,
+    `{"damage_form":4,"observations":[]}`,
     `{"damage_form":1,"observations":[],"photos":[]}`,
   )
   expect decode(other) fails :unreadable(_)
