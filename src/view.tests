@@ -186,6 +186,17 @@ test "an entry doesn't replace what another window saved unseen" {
   expect second.press("d4").contains("DISPUTED") and second.saved(:damage) == "light / severe"
 }
 
+test "sharing and exporting include what another window has saved" {
+  io.make_folders("stick")
+  var first = Laptop("Ann")
+  first.press("nA\rd2")
+  var second = Laptop("Ann", store.load("Ann.json"))
+  second.press("d5e")
+  (key, file) = each(("s", "stick/ann.json"), ("e", "export/revisit.csv"))
+  first.press(key)
+  expect Fs.files[file].contains("collapsed")
+}
+
 test "a coordinator sees both observations, and settles one dispute after another" {
   var laptop = Laptop("Cy", town())
   screen = laptop.press("c")
