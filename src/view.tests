@@ -3,6 +3,7 @@ import io
 import json
 import system { FakeDisk }
 import ./app { Setup }
+import ./exports
 import ./helpers { at, both, entered }
 import ./observations { Stamp }
 import ./report
@@ -195,6 +196,18 @@ test "sharing and exporting include what another window has saved" {
   (key, file) = each(("s", "stick/ann.json"), ("e", "export/revisit.csv"))
   first.press(key)
   expect Fs.files[file].contains("collapsed")
+}
+
+test "whatever two windows have done, what leaves the laptop is all that its file holds" {
+  fill_stick()
+  var first = Laptop("Cy", store.add_to("Cy.json", town())), second = Laptop("Cy", town())
+  first.press(each("", "d1"))
+  second.press(each("", "d5", "a0", "nD-4\r", "oGas\r", "xy", "c1", "ia"))
+  held = store.load("Cy.json")
+  first.press(each("se", "es"))
+  expect store.load("stick/cy.json") == held
+  expect io.read_text("export/map.geojson") == exports.map_records(records.records_of(held))
+  expect io.read_text("export/revisit.csv") == exports.revisit_list(records.records_of(held))
 }
 
 test "a coordinator sees both observations, and settles one dispute after another" {
