@@ -67,15 +67,29 @@ fn summary(app: App, imported: Int, refused: Int) -> Notice {
   :problem("{refused.with_noun("file", "files")} refused. {message}")
 }
 
+// Takes in what another window has saved, and returns false if it can't. What's on show should go
+// out even then, since it may be the only good copy.
+fn catch_up(edit app: App) -> Bool {
+  saved = store.add_to(app.setup.file, app.survey.value) catch _ { return false }
+  app.show_survey(saved, app.selected_building())
+  true
+}
+
+fn sent(message: Str, is_current: Bool) -> Notice {
+  if is_current { return :done(message) }
+  :problem("{message} Your own file can't be used, so another window's entries may be missing.")
+}
+
 // The folder isn't created, because a stick that isn't plugged in would then seem to work.
 pub fn share(edit app: App) {
+  is_current = catch_up(edit app)
   name = shared_name(app.setup.author)
   _ = store.add_to("{app.setup.swap_folder}/{name}", app.survey.value) catch e {
     app.notice = :problem("Not shared as {name}: {e}")
     return
   }
 
-  app.notice = :done("Shared as {name} in the swap folder.")
+  app.notice = sent("Shared as {name} in the swap folder.", is_current)
 }
 
 // Sticks don't allow every character in a name, and ignore case.
@@ -91,6 +105,7 @@ fn shared_name(author: Str) -> Text {
 expect shared_name("../Zoë O'Neil 2") == "___zoë_o_neil_2.json"
 
 pub fn export(edit app: App) {
+  is_current = catch_up(edit app)
   folder = app.setup.export_folder
   {
     io.make_folders(folder)
@@ -101,7 +116,7 @@ pub fn export(edit app: App) {
     return
   }
 
-  app.notice = :done("Wrote map.geojson and revisit.csv in {folder.display()}.")
+  app.notice = sent("Wrote map.geojson and revisit.csv in {folder.display()}.", is_current)
 }
 
 fn save_export(path: Path, contents: Str, own_file: Path) {

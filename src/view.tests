@@ -210,6 +210,18 @@ test "whatever two windows have done, what leaves the laptop is all that its fil
   expect io.read_text("export/revisit.csv") == exports.revisit_list(records.records_of(held))
 }
 
+test "what's on show still goes out, with a warning, if the laptop's file is damaged" {
+  io.make_folders("stick")
+  io.save("Cy.json", "shopping list")
+  var laptop = Laptop("Cy", town())
+  for key in ["s", "e"] {
+    expect laptop.press(key).contains("Your own file can't be used")
+  }
+
+  expect store.load("stick/cy.json") == town() and io.read_text("Cy.json") == "shopping list"
+  expect io.read_text("export/revisit.csv").contains("DISPUTED: light / severe")
+}
+
 test "a coordinator sees both observations, and settles one dispute after another" {
   var laptop = Laptop("Cy", town())
   screen = laptop.press("c")
