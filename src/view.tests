@@ -145,6 +145,14 @@ test "Escape, a blank and an unchanged text record nothing" {
   expect laptop.app.dialog is none and laptop.app.survey.value == town()
 }
 
+test "a note that repeats someone else's stays when they take theirs back" {
+  ann = entered(Survey(), "Ann", "A", [:listed, :note("Gas leak")])
+  var bo = Laptop("Bo", ann)
+  bo.press("oGas leak\r")
+  _ = store.add_to("Bo.json", entered(ann, "Ann", "A", [:cleared(:notes)]))
+  expect bo.saved(:notes) == "Gas leak"
+}
+
 test "a location that can't be read stays in the dialog, to be corrected" {
   var laptop = Laptop("Ann")
   expect laptop.press("nA\rl37.5\r").contains("isn't a latitude and a longitude")
