@@ -153,6 +153,28 @@ test "a note that repeats someone else's stays when they take theirs back" {
   expect bo.saved(:notes) == "Gas leak"
 }
 
+test "whatever a field held, what's picked or typed is saved in my name unless the dialog offered it" {
+  entries: List<(Text, facts.Fact)> = [
+    ("d2", :damage(:light)),
+    ("a1", :access(:open)),
+    ("u1", :use(:home)),
+    ("l{erase_line}1.500000, 2.500000\r", at("1.5 2.5")),
+    ("t{erase_line}Elm\r", :address("Elm")),
+    ("t{erase_line}Oak\r", :address("Oak")),
+    ("oDog\r", :note("Dog")),
+    ("oGas\r", :note("Gas")),
+    ("oDog / Gas\r", :note("Dog / Gas")),
+  ]
+  held = entries[..each(0..=entries.size)].map(((_, fact)) => copy fact)
+  (keys, fact) = each(entries)
+  var bo = Laptop("Bo", entered(Survey(), "Ann", "A", [facts.Fact.listed] + held))
+  bo.press(keys[..1])
+  was_offered = bo.app.typed == fact.label()
+  bo.press(keys[1..])
+  bos = store.load("Bo.json").observations.filter(each => each.stamp.author == "Bo")
+  expect bos.map(each => copy each.fact) == if was_offered { [] } else { [fact] }
+}
+
 test "a location that can't be read stays in the dialog, to be corrected" {
   var laptop = Laptop("Ann")
   expect laptop.press("nA\rl37.5\r").contains("isn't a latitude and a longitude")
