@@ -80,7 +80,12 @@ pub fn App.open_field(edit self, field: Field) {
 
   record = @selected_record() else return
   if record.is_disputed(field) or not field.choices().is_empty() { return @open(:pick(field)) }
-  @open(:write(field), if field == :notes { "" } else { record.answer_text(field) })
+  @open(:write(field), offered_text(record, field))
+}
+
+// Returns the text that a field's input starts with.
+pub fn offered_text(record: Record, field: Field) -> Text {
+  if field == :notes or record.is_disputed(field) { "" } else { record.answer_text(field) }
 }
 
 // Removing a building mustn't be a way to lose a dispute that nobody has looked at.

@@ -1,6 +1,6 @@
 // Makes the user's entries. Each is saved before it's shown, so there's never unsaved work.
 import time
-import ./app { App }
+import ./app { App, offered_text }
 import ./facts { Fact, Field }
 import ./observations { Stamp }
 import ./records { Record, with_entries }
@@ -29,8 +29,7 @@ pub fn enter(edit app: App, building: Str, fact: Fact) {
 // Text that's blank, or that was left as it was, isn't a new observation.
 pub fn enter_typed(edit app: App, record: Record, field: Field) {
   text = facts.tidy(app.typed)
-  is_unchanged = not record.is_disputed(field) and text == record.answer_text(field)
-  if text.is_empty() or is_unchanged { return app.close() }
+  if text.is_empty() or text == offered_text(record, field) { return app.close() }
 
   fact: Fact = match field {
     :address => :address(text)
