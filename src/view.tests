@@ -209,6 +209,12 @@ test "an entry that can't be saved isn't shown as made, and can be tried again" 
   expect laptop.saved(:notes) == "Gas"
 }
 
+test "a tall dialog doesn't hide that a decision wasn't saved" {
+  var laptop = Laptop("Cy", rated(List.filled(8, Damage.light) + [Damage.severe], "Ann"))
+  Fs.free_bytes = 0
+  expect laptop.press("c4").contains("Not saved")
+}
+
 test "an entry doesn't replace what another window saved unseen" {
   var first = Laptop("Ann"), second = Laptop("Ann")
   first.press("nA\r")
