@@ -215,6 +215,20 @@ test "a tall dialog doesn't hide that a decision wasn't saved" {
   expect laptop.press("c4").contains("Not saved")
 }
 
+fn without_spaces(text: Str) -> Text { text.words().list().join("") }
+
+test "the whole of a problem is shown once, whatever is open and however it's scrolled" {
+  fill_stick()
+  var laptop =
+    Laptop("Cy", both(town(), rated(List.filled(20, Damage.light) + [Damage.severe], "Ann")))
+  laptop.session.resize(each((50, 12), (80, 24), (250, 12)))
+  Fs.free_bytes = 0
+  screen =
+    laptop.press(each("nZ\r", "u2", "c4", "c\x1b[6~4", "oGas\r", "lx\r", "xy", "ia", "s", "e"))
+  some(:problem(message)) = laptop.app.notice else panic("it didn't work")
+  expect without_spaces(screen).count(without_spaces(message)) == 1
+}
+
 test "an entry doesn't replace what another window saved unseen" {
   var first = Laptop("Ann"), second = Laptop("Ann")
   first.press("nA\r")
