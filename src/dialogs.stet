@@ -42,6 +42,11 @@ pub fn show(edit app: App) {
     :find => find(edit app)
     :history => history(edit app, selected(app))
   }
+
+  // This goes on top, since a dialog may fill the screen.
+  if app.dialog is not none and app.notice is some(notice) {
+    ui.overlay(:bottom_left, width: :fill, () => show_notice(notice))
+  }
 }
 
 pub fn show_notice(notice: Notice) {

@@ -55,7 +55,12 @@ pub fn show(edit app: App) {
     }
   })
 
-  if app.notice is some(notice) { dialogs.show_notice(notice) } else { ui.label("") }
+  if app.dialog is none and app.notice is some(notice) {
+    dialogs.show_notice(notice)
+  } else {
+    ui.label("")
+  }
+
   shortcuts(edit app)
   if app.dialog is none { ui.key_help() } else { ui.label("") }
   dialogs.show(edit app)
