@@ -306,6 +306,24 @@ test "a number settles for the same answer whatever the clocks said" (clocks: [M
   }
 }
 
+test "choices that differ only at their ends can be told apart" {
+  street = "Yeni Mahalle, Mustafa Kemal Atatürk Bulvarı, Güneş Sitesi, Blok No"
+  ann = entered(Survey(), "Ann", "A", [:address("{street} 12")])
+  var laptop = Laptop("Cy", both(ann, entered(Survey(), "Bo", "A", [:address("{street} 21")])))
+  laptop.session.resize((each(50, 80), 70))
+  (_, some(choices)) = laptop.press("c").cut_text("1 Yeni") else panic("there's a first choice")
+  (first, some(second)) = choices.cut_text("2 Yeni") else panic("there's a second choice")
+  expect first.contains(" 12") and second.contains(" 21")
+
+  io.make_folders("stick")
+  for surname in ["garcia", "lopez"] {
+    io.save("stick/maria_del_carmen_fernandez_{surname}.json", "")
+  }
+
+  files = laptop.press("{escape}i")
+  expect files.contains("garcia") and files.contains("lopez")
+}
+
 test "a disputed field can't be edited without seeing the dispute" {
   var laptop = Laptop("Cy", town())
   expect laptop.press("{down}t").contains("Settle the address")
