@@ -103,8 +103,12 @@ fn pick(edit state: App, record: Record, field: Field) {
       () => for number, fact in choices.first_items(choice_keys.size) {
         ui.row(gap: 1, () => {
           ui.label("{choice_keys[number]}", style: Style { color: :cyan, bold: true })
-          ui.label(fact.label().pad_end(10))
-          ui.label(meaning(fact), style: muted)
+          if is_typed {
+            ui.text(fact.label(), width: :fill)
+          } else {
+            ui.label(fact.label().pad_end(10))
+            ui.label(meaning(fact), style: muted)
+          }
         })
 
         if ui.is_pressed(:char(choice_keys[number])) {
@@ -171,7 +175,7 @@ fn sources(edit state: App) {
       position => {
         source = app.sources[position]
         ui.row(gap: 1, () => {
-          ui.label(source.name, width: :fixed(24))
+          ui.text(source.name, width: :fixed(24))
           ui.column(width: :fill, () => if source.outcome is some(outcome) { show_notice(outcome) })
         })
       },
