@@ -1,4 +1,5 @@
 // A Session runs the view with no terminal.
+import file_details
 import io
 import json
 import system { FakeDisk }
@@ -384,6 +385,16 @@ test "a damaged file is refused, and the others are still imported" {
   screen = base.press("ia")
   expect screen.contains("refused: an observation") and screen.contains("1 file refused")
   expect base.app.sources.size == 2 and base.app.survey.value == store.load("Bo.json")
+}
+
+test "a report that's reached through a link is imported" {
+  fill_stick()
+  io.make_folders("stick/monday")
+  io.rename("stick/bo.json", "stick/monday/bo.json")
+  file_details.make_symlink("monday/bo.json", "stick/bo.json")
+  var base = Laptop("Cy")
+  base.press("ia")
+  expect base.saved(:damage) == "light / severe"
 }
 
 // Returns a report that has been damaged in one of the ways that are refused.
