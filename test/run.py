@@ -3,6 +3,7 @@
 import csv
 import json
 import os
+import shutil
 
 from laptop import Laptop
 
@@ -59,6 +60,16 @@ ed = start("Ed")
 ed.press("ia", "1 file refused. 1 file imported")
 ed.press("\x1b", "Use not recorded")
 ed.quit()
+
+# Every link is imported or refused, wherever it leads. Only the built program has its limits.
+os.makedirs("links/monday")
+shutil.copy("Ann.json", "links/monday")
+for number, target in enumerate(["monday/Ann.json", "../Ann.json", "missing", "monday", "4.json"]):
+    os.symlink(target, f"links/{number}.json")
+flo = Laptop("Flo.json", "--name", "Flo", "--swap", "links")
+flo.press("ia", "4 files refused. 1 file imported")
+flo.press("\x1b", "light · Ann")
+flo.quit()
 
 # Two windows on one file type at the same time.
 windows = [start("Di"), start("Di")]
