@@ -30,7 +30,7 @@
 - A building with a dispute can't be removed. A removed building keeps its history, which shows again if its ID is added.
 - An entry or an import that can't be saved isn't made, and the form says so.
 - A second window on the same file shows the first one's entries after its own next entry, import, share or export. If that file can't be used, sharing and exporting send what's on show, with a warning.
-- Import offers the .json files directly in the swap folder, apart from hidden ones. A refused file doesn't stop the others. An import can't be undone.
+- Import offers the .json files directly in the swap folder, apart from hidden ones. A link is followed within that folder, and refused if it leads out. A refused file doesn't stop the others. An import can't be undone.
 - Sharing adds to NAME.json in the swap folder, so two volunteers with one name don't overwrite each other. It fails if the folder is missing, or that file is damaged.
 - The program won't start on a damaged file of its own, and leaves it as it is. Start a new file and import the last shared copy.
 - The revisit list starts with buildings whose damage is missing or disputed, and then goes from the worst damage to the least.

@@ -13,7 +13,7 @@ pub fn list_sources(edit app: App) {
   }
 
   app.sources = found
-    .filter(entry => entry.stat.kind is :file and is_report_name(entry.name))
+    .filter(entry => entry.stat.kind is :file | :link and is_report_name(entry.name))
     .map(entry => Source { name: entry.name })
   app.selected_source = 0
   if app.sources.is_empty() {
