@@ -210,6 +210,13 @@ test "an entry that can't be saved isn't shown as made, and can be tried again" 
   expect laptop.saved(:notes) == "Gas"
 }
 
+test "an entry that reached the file isn't called unsaved" {
+  var laptop = Laptop("Cy", store.add_to("Cy.json", town()))
+  Disk.syncs_before_failure = 1
+  screen = laptop.press("d5")
+  expect laptop.saved(:damage) == "collapsed" and not screen.contains("Not saved")
+}
+
 test "a tall dialog doesn't hide that a decision wasn't saved" {
   var laptop = Laptop("Cy", rated(List.filled(8, Damage.light) + [Damage.severe], "Ann"))
   Fs.free_bytes = 0
