@@ -217,6 +217,20 @@ test "an entry that reached the file isn't called unsaved" {
   expect laptop.saved(:damage) == "collapsed" and not screen.contains("Not saved")
 }
 
+test "wherever the disk fails, what the form says of a file is true" {
+  fill_stick()
+  var laptop = Laptop("Cy", store.add_to("Cy.json", town()))
+  (keys, path) = each(("d5", "Cy.json"), ("ia", "Cy.json"), ("s", "stick/cy.json"))
+  before = copy Fs.files.get(path)
+  Disk.failing_changes = [each(0..12)]
+  laptop.press(keys)
+  has_changed = Fs.files.get(path) != before
+  match laptop.app.notice else panic("it says what happened") {
+    :done(_) => expect has_changed
+    :problem(message) => if message.starts_with("Not ") { expect not has_changed }
+  }
+}
+
 test "a tall dialog doesn't hide that a decision wasn't saved" {
   var laptop = Laptop("Cy", rated(List.filled(8, Damage.light) + [Damage.severe], "Ann"))
   Fs.free_bytes = 0
