@@ -28,7 +28,7 @@
 - A disputed field always opens with its observations, and Enter alone never settles it. Any answer may settle it, even one that neither side gave. Two coordinators who decide differently make a new dispute.
 - Clearing a field or removing a building takes back only what that laptop had seen. Someone else's independent entry stays, with no dispute, and keeps the building listed.
 - A building with a dispute can't be removed. A removed building keeps its history, which shows again if its ID is added.
-- An entry or an import that can't be saved isn't made, and the form says so.
+- An entry or an import that can't be saved isn't made, and the form says so. If the disk fails but the file reads back with the change in it, the form says that it may not be kept. Trying again is safe.
 - A second window on the same file shows the first one's entries after its own next entry, import, share or export. If that file can't be used, sharing and exporting send what's on show, with a warning.
 - Import offers the .json files directly in the swap folder, apart from hidden ones. A link is followed within that folder, and refused if it leads out. A refused file doesn't stop the others. An import can't be undone.
 - Sharing adds to NAME.json in the swap folder, so two volunteers with one name don't overwrite each other. It fails if the folder is missing, or that file is damaged.

@@ -55,7 +55,8 @@ fn save(edit app: App, building: Str, entered: [Fact], confirmation: Str) {
   // An entry has seen the survey that's on the screen, and not what the file may hold by now.
   edited = with_entries(app.survey.value, building, entered, stamp)
   saved = store.add_to(app.setup.file, edited) catch e {
-    app.notice = :problem("Not saved in your file: {e}")
+    app.notice =
+      :problem(if e is store.Unconfirmed(_) { "{e}" } else { "Not saved in your file: {e}" })
     return
   }
 

@@ -46,7 +46,13 @@ pub fn import_files(edit app: App, positions: [Size]) {
   }
 
   saved = store.add_to(app.setup.file, merged) catch e {
-    app.notice = :problem("Not saved in your file, so nothing was imported: {e}")
+    app.notice = :problem(
+      if e is store.Unconfirmed(_) {
+        "{e}"
+      } else {
+        "Not saved in your file, so nothing was imported: {e}"
+      }
+    )
     return
   }
 
@@ -85,7 +91,8 @@ pub fn share(edit app: App) {
   is_current = catch_up(edit app)
   name = shared_name(app.setup.author)
   _ = store.add_to("{app.setup.swap_folder}/{name}", app.survey.value) catch e {
-    app.notice = :problem("Not shared as {name}: {e}")
+    app.notice =
+      :problem(if e is store.Unconfirmed(_) { "{e}" } else { "Not shared as {name}: {e}" })
     return
   }
 

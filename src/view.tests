@@ -215,6 +215,9 @@ test "an entry that reached the file isn't called unsaved" {
   Disk.syncs_before_failure = 1
   screen = laptop.press("d5")
   expect laptop.saved(:damage) == "collapsed" and not screen.contains("Not saved")
+  expect screen.contains("may not be kept. Try again.")
+  Disk.syncs_before_failure = none
+  expect laptop.press("5").contains("Saved") and laptop.saved(:damage) == "collapsed"
 }
 
 test "wherever the disk fails, what the form says of a file is true" {
