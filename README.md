@@ -37,7 +37,7 @@ Type `n`, `b-12`, Enter, `d`, `4`, and import with `i`, `a`, Esc. The form shows
 - **Reports of versions 1 and 2** are still read, and become version 3 when they're next written. Their IDs could hold İ and invisible characters, which are evened out as they're read. Version 1 has no checksum, so an observation that's deleted from it is only noticed if another one had seen it. Older builds refuse version 3, so update all the laptops together.
 
 ## What's proved
-The proofs cover the calls that return, so they don't rule out a panic.
+The proofs cover the calls that return, so they don't rule out a panic. They start from observations that have already been entered or read, and take two buildings to be the same only if their IDs are equal.
 
 **Merging**
 - Merging loses no observation and makes none up. Laptops that hold the same observations have identical surveys, so the order of imports, or importing twice, makes no difference to the records.
@@ -47,11 +47,11 @@ The proofs cover the calls that return, so they don't rule out a panic.
 
 **Disputes**
 - Two differing damage ratings of a building, which no entry has seen, are both in its record's answers, and the damage is marked as disputed. Drawing and exporting those answers is only tested.
-- A field is disputed exactly when two of its standing facts conflict. Damage, access and use conflict exactly when they differ, and locations when they're more than 0.0002° apart in latitude or longitude. Equal facts, notes and cleared fields never do. Addresses conflict exactly when they differ once case and spacing are evened out, and evening them out is only tested.
+- A field is disputed exactly when two of its standing facts conflict. Damage, access and use conflict exactly when they differ, and locations when they're more than 0.0002° apart in latitude or longitude. Equal facts, notes and cleared fields never do. Addresses conflict exactly when they differ once case, spacing and invisible characters are evened out, and evening them out is only tested.
 - The worst damage is a rating that stands, and none that stands is worse. It's missing only if there's no rating.
 - "To settle" lists exactly the buildings that have a conflict and match the search, along with the one that was just selected or edited. Matching a search is only tested.
 - Asking for the next dispute opens a disputed field whenever there is one. Opening a disputed field gives the dialog for settling it, and asking to remove a building with a conflict opens nothing. Which keys do those, and which building comes next, are only tested.
-- The revisit list has exactly the buildings with a dispute or a missing damage, access, use or location. Its order is only tested.
+- The revisit list has exactly the buildings with a dispute or a missing damage, access, use or location. Its order, writing it to revisit.csv and the "To revisit" tab are only tested.
 
 **Entries**
 - An entry replaces all that stood in its field of that building, and nothing else. A note replaces nothing.
@@ -60,17 +60,17 @@ The proofs cover the calls that return, so they don't rule out a panic.
 - Removing a building leaves it no record in that survey, and changes no other building.
 
 **Saving**
-- The records on show are always those of the survey on show, and that survey is always one that was read at the start or returned by a save that succeeded. A save returns every observation that it was given. That the file then holds them, along with what it held before, is only tested.
+- The records on show are always those of the survey on show, and that survey is always one that was read at the start or returned by a save that succeeded. A save returns every observation that it was given. It's only tested that the file then holds them along with what it held before, and that the survey on show is the latest one that this window saved.
 - Only saving a report and exporting write any file.
 
 ## What's checked whenever a report is read
-Each observation's id matches its contents, each building ID is one that the form would write, all that an observation had seen is there in its own field, and the checksum matches. The checks themselves are tested, and not proved.
+Each observation's id matches its contents, each building ID is one that the form would write in that version, all that an observation had seen is there in its own field, and the checksum matches. The checks themselves are tested, and not proved.
 
 ## What's only tested
 - The screens and keys. Disputes of up to 30 ratings are drawn on screens from 50 by 12 to 250 by 70. Random keys lose no observation, and drop a disputed rating only while its dispute is shown.
-- The text of the exports, and reading and writing reports.
-- Saving through power cuts, and from several windows at once.
-- How typed IDs and locations are read.
+- The text of the exports, and finding, reading, upgrading and writing reports.
+- Saving through power cuts and disk failures, and from several windows at once. Sharing and exporting include another window's entries.
+- How typed IDs and locations are read, and that two spellings of an ID are one building.
 - Three laptops with random clocks are compared with a model that has none, and with three whose clocks have stopped.
 
-With 10,000 buildings, importing 20 reports or saving an entry takes about a quarter of a second.
+With 10,000 buildings, importing 20 reports or saving an entry takes about a quarter of a second. If each of the 20 holds all the buildings, the import takes two seconds.
