@@ -2,6 +2,8 @@
 
 ## Open questions about the spec
 - **How do two laptops know that they mean the same building?** The spec doesn't say. The team agrees on an ID for each building, such as a parcel number. Two IDs are never joined by guessing from an address or a position.
+- **May İ and I name different buildings?** It's assumed not, since a typed i could be either. A team with both an I block and an İ block needs other IDs for them, before it opens older reports in this build.
+- **Should clearing a rating conflict with someone else's independent one?** It doesn't, so a removal can end a dispute that its author never saw. REVIEWS.md has the case, and other choices for the owner.
 - **Does "use" mean what a building is for, or whether it may be used?** It's taken as what it's for. The form doesn't declare a building safe.
 - **Which scales?** None is given, so README.md lists the ones chosen for damage, access and use.
 - **Who is a coordinator?** Anyone at a laptop may settle a conflict, and their name is kept with the decision. There are no accounts.

@@ -1,0 +1,26 @@
+# Reviews
+
+## 2027-01-07: independent review
+I read the claims and their callers, and ran the built program on a terminal. I tried a stick that's swapped while in use, links, pipes and odd file names, two windows, pasted and Turkish text, small screens, the mouse under a dialog, 1,000 edits of one field and 20 whole copies of 10,000 buildings. Failing disks and far-off clocks were tried in simulation. I found no fault in the merge itself.
+
+### Bugs, worst first
+All are fixed.
+
+1. **A dispute was missed.** Ann rates İzmir-1 light, and Bo rates izmir-1 severe. Case shouldn't matter, but they were two buildings. So were B-12 and a B-12 that was pasted with an invisible mark. Işık Sokak and IŞIK SOKAK should agree, and were disputed.
+2. **Old records went out.** One window saves "collapsed", and another on the same file shares and exports. Both should have the saved rating. They reported success, and gave "light".
+3. **A note was lost.** Bo adds "Gas leak", as Ann had, and then Ann clears hers. Bo's should stay, but it had never been saved.
+4. **A report was skipped.** A link named bo.json in the swap folder should be imported or refused. "Import all" left it out without a word.
+5. **A failed save was hidden.** Settle a dispute of nine observations at 80 by 24, on a full disk. The form should say that it wasn't saved, but the dialog covered the message.
+6. **Two choices looked the same.** Long addresses that differ in their last word were both cut off before it. So were long file names.
+7. **"Not saved" could be false.** If the disk failed on the last step of a save, the entry was in the file all the same.
+
+### For the owner to decide
+Each was tried, and is left as it is.
+
+- **A removal can end a dispute that its author never saw.** Ann says severe, Bo says light, and the base shows both. Di has only Ann's file, and removes the building. After importing Di's file, the base shows light, with nothing to settle or revisit. The alternative is to dispute a clearing that meets an independent rating.
+- **A version 1 report that has lost an observation is imported quietly.** Once every laptop is updated, version 1 could be refused.
+- **One damaged observation locks a laptop's own file,** as does an ID such as b-1 that an early build imported. Entries that weren't shared can't be recovered in the form. The alternative is a command that salvages the intact ones.
+- **A damaged NAME.json on the stick blocks sharing** until someone deletes it by hand. The form could share under another name.
+- **Locations agree within 0.0002°,** which is only 10 m from east to west at 64° north. Measuring in meters would ask less often there.
+- **revisit.csv writes IDs such as MAR12 as they are,** and a spreadsheet may read those as dates. Preventing that puts a ' before every ID that has a digit.
+- **The list cuts IDs short,** to 12 characters at 80 columns and to one at 50. The form's title has more room.
