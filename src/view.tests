@@ -573,3 +573,80 @@ test "whatever keys are pressed, a disputed rating goes only while the dispute i
     }
   }
 }
+
+// Ann rates B-12 severe, and Di imports that and presses these keys. Both share.
+fn clear_anns_rating(keys: Str) {
+  io.make_folders("stick")
+  var ann = Laptop("Ann"), di = Laptop("Di")
+  expect ann.press("nB-12\rd4s").contains("Shared")
+  expect di.press("ia{escape}{keys}s").contains("Shared")
+}
+
+// Bo has imported nothing.
+fn bo_rates(key: Str) {
+  var bo = Laptop("Bo")
+  expect bo.press("nB-12\rd{key}s").contains("Shared")
+}
+
+// Imports the files at these positions on the stick, one after another.
+fn Laptop.import_each(edit self, positions: [Int]) {
+  for position in positions { @press("i{down.repeat(position)}\r{escape}") }
+}
+
+test "a clearing doesn't end a dispute that its author never saw" {
+  clear_anns_rating(each("xy", "d0"))
+  bo_rates("2")
+  var base = Laptop("Cy")
+  base.import_each(each([0, 1, 2], [0, 2, 1], [1, 0, 2], [1, 2, 0], [2, 0, 1], [2, 1, 0]))
+  expect base.app.tab_titles == ["All 1", "To settle 1", "To revisit 1"]
+
+  form = without_spaces(base.press("e"))
+  expect form.contains("light·Bo") and form.contains("severe·Ann") and form.contains("clearedbyDi")
+  map = io.read_text("export/map.geojson")
+  expect map.contains(`"damage":"DISPUTED: light / severe","worst_damage":"severe"`)
+  expect io.read_text("export/revisit.csv").contains("damage is disputed (light / severe)")
+  expect base.press("xy").contains("Settle the disputes about B-12 before")
+
+  (_, some(dialog)) = base.press("c").cut_text("Which is right?") else panic("it asks")
+  expect dialog.contains("severe · Ann") and dialog.count("cleared by Di") == 1
+}
+
+test "a dispute with a cleared rating stays settled, by a rating or by clearing the field" {
+  clear_anns_rating("xy")
+  bo_rates("2")
+  (key, damage) = each(("2", "light"), ("0", ""))
+  var base = Laptop("Cy")
+  expect base.press("ia{escape}c").contains("Settle the damage of B-12")
+  for keys in [key, "ia{escape}"] {
+    base.press("{keys}e")
+    expect base.saved(:damage) == damage and base.app.tab_titles[1] == "To settle 0"
+    expect io.read_text("export/revisit.csv").contains("damage is missing") == (damage == "")
+  }
+}
+
+test "a cleared rating is quiet if nobody differs" {
+  clear_anns_rating("xy")
+  var base = Laptop("Cy")
+  expect base.press("ia{escape}").contains("No buildings")
+  bo_rates("4")
+  screen = base.press("ia{escape}")
+  expect base.saved(:damage) == "severe" and screen.contains("To settle 0")
+  expect not screen.contains("Ann")
+}
+
+test "a rating that comes after a clearing replaces what was cleared" {
+  (key, damage) = each(("3", "light / moderate"), ("2", "light"))
+  clear_anns_rating("xynB-12\rd{key}")
+  bo_rates("2")
+  var base = Laptop("Cy")
+  expect base.press("ia{escape}").contains("DISPUTED") == (damage != "light")
+  expect base.saved(:damage) == damage
+}
+
+test "I can take back my own rating for good" {
+  io.make_folders("stick")
+  var ann = Laptop("Ann"), base = Laptop("Cy")
+  ann.press("nB-12\rd4xys")
+  bo_rates("2")
+  expect base.press("ia{escape}").contains("To settle 0") and base.saved(:damage) == "light"
+}
