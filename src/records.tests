@@ -62,33 +62,55 @@ test "clearing takes back only what it had seen" {
 
 type Laptop = Int where 0 <= it <= 2
 type Building = north | south
-type Step = rate(Laptop, Building, facts.Damage?) | copy_to(Laptop, Laptop)
+type Person = ann | ipek | bo
+data Name { person: Person, is_in_capitals: Bool }
+type Step = rate(Laptop, Name, Building, facts.Damage?) | copy_to(Laptop, Laptop)
 
-// The model numbers the ratings, and keeps with each one all that its laptop knew at the time.
-data Rating { building: Building, damage: facts.Damage?, knew: Set<Int> }
-
-fn expected_answers(ratings: [Rating], known: Set<Int>, building: Building) -> List<Fact> {
-  latest = known.filter(n => not known.any(other => ratings[other].knew.has(n)))
-  facts.Damage.all
-    .filter(
-      damage => latest.any(n => ratings[n].building == building and ratings[n].damage == damage)
-    )
-    .map(damage => Fact.damage(damage))
+table spelled(person: Person, is_in_capitals: Bool) -> Str {
+  :ann  | false => "Ann Lee"
+  :ann  | true  => " ANN \u{a0}LEE"
+  :ipek | false => "ipek"
+  :ipek | true  => "İPEK"
+  :bo   | false => "Bo"
+  :bo   | true  => "BO"
 }
 
-test "three laptops agree with a model that has no clocks" (steps: List<(Step, Moment)>) {
+// The model numbers the ratings, and keeps with each one all that its laptop knew at the time. One
+// with no damage is a clearing.
+data Rating { building: Building, person: Person, damage: facts.Damage?, knew: Set<Int> }
+
+fn expected_answers(ratings: [Rating], known: Set<Int>, building: Building) -> List<Fact> {
+  var standing = List<facts.Damage>(), set_aside = List<facts.Damage>()
+  for n in known {
+    rating = ratings[n]
+    damage = rating.damage else continue
+    if rating.building != building { continue }
+    later = known.map(other => copy ratings[other]).filter(other => other.knew.has(n))
+    if later.is_empty() {
+      standing.push(damage)
+    } else if later.all(other => other.damage is none and other.person != rating.person) {
+      set_aside.push(damage)
+    }
+  }
+
+  sides = standing + set_aside.filter(damage => standing.any(other => other != damage))
+  facts.Damage.all.filter(damage => sides.has(damage)).map(damage => Fact.damage(damage))
+}
+
+fn compare_with_model(steps: [(Step, Moment)]) {
   var surveys = List.filled(3, Survey()), known = List.filled(3, Set<Int>())
   var ratings = List<Rating>()
   for (step, clock) in steps {
     match step {
-      :rate(laptop, building, damage) => {
+      :rate(laptop, name, building, damage) => {
         fact: Fact = if damage is some(rating) { :damage(rating) } else { :cleared(:damage) }
-        stamp = Stamp { author: "Ann", clock: "{clock}", salt: u32(ratings.size) }
+        author = spelled(name.person, name.is_in_capitals)
+        stamp = Stamp { author, clock: "{clock}", salt: u32(ratings.size) }
         surveys[laptop] =
           surveys[laptop].merged([observe(surveys[laptop], building.name, fact, stamp)])
         knew = known[laptop].filter(n => ratings[n].building == building)
         known[laptop].add(ratings.size)
-        ratings.push(Rating { building, damage, knew })
+        ratings.push(Rating { building, person: name.person, damage, knew })
       }
       :copy_to(from, to) => {
         surveys[to] = both(surveys[to], surveys[from])
@@ -108,4 +130,22 @@ test "three laptops agree with a model that has no clocks" (steps: List<(Step, M
       }
     }
   }
+}
+
+test "three laptops agree with a model that has no clocks" (steps: List<(Step, Moment)>) {
+  compare_with_model(steps)
+}
+
+// Random steps seldom put several clearings in a row, so this tries them all.
+test "whoever follows a rating with whatever entries, it meets an independent one as in the model" {
+  ann = Name { person: :ann, is_in_capitals: false }
+  var steps: List<Step> = [:rate(0, ann, :north, :severe), :copy_to(0, 1)]
+  for _ in 0..each(1..=3) {
+    name = Name { person: each(Person.ann, Person.ipek), is_in_capitals: true }
+    steps.push(:rate(each(0, 1), name, :north, each(none, some(facts.Damage.moderate))))
+  }
+
+  steps.push(:rate(2, Name { ..ann, person: :bo }, :north, each(facts.Damage.light, :severe)))
+  steps.append([:copy_to(0, 2), :copy_to(1, 2)])
+  compare_with_model(steps.map(step => (step, Moment.epoch())))
 }
