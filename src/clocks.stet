@@ -29,8 +29,8 @@ spec fn has_twin(survey: Survey, each: Observation) -> Bool {
 }
 
 spec fn has_facts_of(record: Record, other: Record) -> Bool {
-  every theirs in other.standing {
-    any ours in record.standing { ours.fact == theirs.fact }
+  every theirs in other.shown {
+    any ours in record.shown { ours.fact == theirs.fact }
   }
 }
 
@@ -56,11 +56,11 @@ pub proof fn clocks_decide_nothing(
     }
   }
 
-  prove every each in record.standing { has_twin(second, each) } by {
+  prove every each in record.shown { has_twin(second, each) } by {
     twin_stands(first, these, second, those, each)
   }
 
-  prove record.standing.has(record.standing[0])
+  prove record.shown.has(record.shown[0])
 
   prove every other in records_of(second) {
     if other.building == record.building {
@@ -89,13 +89,13 @@ proof fn facts_carry_over(
 
   claim has_facts_of(other, record)
 
-  prove every each in record.standing {
-    any ours in other.standing { ours.fact == each.fact }
+  prove every each in record.shown {
+    any ours in other.shown { ours.fact == each.fact }
   } by {
     twin_stands(first, these, second, those, each)
     prove every twin in second.observations {
       if twin.building == each.building and stands(twin, second.observations) {
-        other.standing.has(twin)
+        other.shown.has(twin)
       }
     }
   }

@@ -41,7 +41,7 @@ fn outcome(entries: [(Entry, Text)]) -> List<Text> {
 
   all = records_of(both(both(surveys[0], surveys[1]), surveys[2]))
   shown = all.map(record => {
-    seen = record.standing.map(each => "{each.fact.label()} ({each.stamp.author})")
+    seen = record.shown.map(each => "{each.fact.label()} ({each.stamp.author})")
     "{record.building} {seen} {Field.all.map(field => record.answer_text(field))}"
   })
 

@@ -3,8 +3,8 @@ import ./facts { Damage, Fact, Field, conflict }
 import ./observations { Id, Observation, Stamp }
 import ./survey { Survey }
 
-// `standing` has the observations that say something, and that nobody has replaced.
-pub data Record { building: Text, standing: List<Observation> }
+// `shown` has the observations that say something, and that nobody has replaced.
+pub data Record { building: Text, shown: List<Observation> }
 
 // This is the only way that an observation gives way to another. The clock has no part in it.
 pub spec fn is_replaced(earlier: Observation, all: [Observation]) -> Bool {
@@ -44,7 +44,7 @@ pub fn records_of(survey: Survey) -> List<Record> {
     every j in 0..i { result[j].building != result[i].building }
   }
 
-  claim every record in result { not record.standing.is_empty() }
+  claim every record in result { not record.shown.is_empty() }
 
   claim every observation in survey.observations {
     if stands(observation, survey.observations) {
@@ -54,7 +54,7 @@ pub fn records_of(survey: Survey) -> List<Record> {
 
   claim every record in result {
     every observation: Observation {
-      record.standing.has(observation)
+      record.shown.has(observation)
         == (observation.building == record.building and stands(observation, survey.observations))
     }
   }
@@ -62,15 +62,15 @@ pub fn records_of(survey: Survey) -> List<Record> {
   unreplaced(survey.observations)
     .filter(observation => observation.fact is not :cleared(_))
     .group_by(observation => copy observation.building)
-    .map((building, standing) => Record { building, standing })
+    .map((building, standing) => Record { building, shown: standing })
 }
 
 pub fn Record.in_field(self, field: Field) -> List<Observation> {
-  @standing.filter(observation => observation.fact.field() == field)
+  @shown.filter(observation => observation.fact.field() == field)
 }
 
 pub fn Record.has(self, field: Field) -> Bool {
-  @standing.any(observation => observation.fact.field() == field)
+  @shown.any(observation => observation.fact.field() == field)
 }
 
 spec fn severity(rating: Damage) -> Int {
@@ -86,31 +86,31 @@ spec fn severity(rating: Damage) -> Int {
 pub fn Record.worst_damage(self) -> Damage? {
   // It's a rating that somebody gave, and the map never makes a building look safer than another.
   claim if result is some(worst) {
-    any each in @standing { each.fact == :damage(worst) }
+    any each in @shown { each.fact == :damage(worst) }
   }
 
-  claim every each in @standing {
+  claim every each in @shown {
     if each.fact is :damage(rating) {
       result is some(worst) and severity(rating) <= severity(worst)
     }
   }
 
-  @standing
+  @shown
     .filter_map(observation => if observation.fact is :damage(rating) { rating } else { none })
     .max_by(rating => Int(rating))
 }
 
 pub fn Record.is_disputed(self, field: Field) -> Bool {
-  claim result == any a in @standing {
-    any b in @standing { a.fact.field() == field and conflict(a.fact, b.fact) }
+  claim result == any a in @shown {
+    any b in @shown { a.fact.field() == field and conflict(a.fact, b.fact) }
   }
 
-  @standing.any(a => a.fact.field() == field and @standing.any(b => conflict(a.fact, b.fact)))
+  @shown.any(a => a.fact.field() == field and @shown.any(b => conflict(a.fact, b.fact)))
 }
 
 pub spec fn Record.has_conflict(self) -> Bool {
-  any a in @standing {
-    any b in @standing { conflict(a.fact, b.fact) }
+  any a in @shown {
+    any b in @shown { conflict(a.fact, b.fact) }
   }
 }
 
@@ -129,11 +129,11 @@ pub fn Record.first_dispute(self) -> Field? {
 // else one of the facts that agree.
 pub fn Record.answers(self, field: Field) -> List<Fact> {
   claim every fact in result {
-    fact.field() == field and any observation in @standing { observation.fact == fact }
+    fact.field() == field and any observation in @shown { observation.fact == fact }
   }
 
-  claim result.is_empty() == every observation in @standing { observation.fact.field() != field }
-  claim every observation in @standing {
+  claim result.is_empty() == every observation in @shown { observation.fact.field() != field }
+  claim every observation in @shown {
     if observation.fact.field() == field and (field == :notes or @is_disputed(field)) {
       result.has(observation.fact)
     }
@@ -143,7 +143,7 @@ pub fn Record.answers(self, field: Field) -> List<Fact> {
   claim result.strictly_sorted((a, b) => a.sort_key() < b.sort_key())
   claim if field != :notes and not @is_disputed(field) {
     result.size <= 1 and every fact in result {
-      every each in @standing {
+      every each in @shown {
         if each.fact.field() == field { fact.sort_key() <= each.fact.sort_key() }
       }
     }
@@ -291,7 +291,7 @@ pub proof fn entry_settles(survey: Survey, building: Str, fact: Fact, stamp: Sta
 
   prove every record in records_of(after) {
     if record.building == building {
-      every each in record.standing {
+      every each in record.shown {
         if each.fact.field() == fact.field() { each.fact == fact and fact is not :cleared(_) }
       }
     }
@@ -301,7 +301,7 @@ pub proof fn entry_settles(survey: Survey, building: Str, fact: Fact, stamp: Sta
 // Returns the facts that take back all that stands for a building.
 pub fn Record.removal(self) -> List<Fact> {
   claim every fact in result { fact is :cleared(_) }
-  claim every each in @standing { result.has(:cleared(each.fact.field())) }
+  claim every each in @shown { result.has(:cleared(each.fact.field())) }
 
   Field.all.filter(field => @has(field)).map(field => Fact.cleared(field))
 }

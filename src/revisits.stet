@@ -14,7 +14,7 @@ pub fn reasons(record: Record) -> List<Reason> {
   claim every field: Field {
     result.has(:missing(field))
       == (field is :damage | :access | :use | :location
-        and every observation in record.standing { observation.fact.field() != field })
+        and every observation in record.shown { observation.fact.field() != field })
   }
 
   disputed = Field.all.filter(field => record.is_disputed(field))
