@@ -3,7 +3,6 @@
 ## Open questions about the spec
 - **How do two laptops know that they mean the same building?** The spec doesn't say. The team agrees on an ID for each building, such as a parcel number. Two IDs are never joined by guessing from an address or a position.
 - **May İ and I name different buildings?** It's assumed not, since a typed i could be either. A team with both an I block and an İ block needs other IDs for them, before it opens older reports in this build.
-- **Should clearing a rating conflict with someone else's independent one?** It doesn't, so a removal can end a dispute that its author never saw. REVIEWS.md has the case, and other choices for the owner.
 - **Does "use" mean what a building is for, or whether it may be used?** It's taken as what it's for. The form doesn't declare a building safe.
 - **Which scales?** None is given, so README.md lists the ones chosen for damage, access and use.
 - **Who is a coordinator?** Anyone at a laptop may settle a conflict, and their name is kept with the decision. There are no accounts.
@@ -11,10 +10,10 @@
 
 ## Rules that must always hold
 1. Importing the same files in any order, or twice, gives the same records.
-2. Two independent, differing damage ratings both stay visible until someone settles them, on the screen and in the exports.
+2. Two independent, differing damage ratings both stay visible until someone settles them, on the screen and in the exports. They never become one quiet answer because of someone else's clearing that had seen only one of them. If every rating has been cleared, the damage is blank.
 3. A wrong laptop clock never decides a conflict.
 4. I'm only asked about facts that really conflict. An update, a matching answer or a blank that someone else filled in is taken quietly.
-5. What I enter replaces only what my laptop had already shown for that field of that building.
+5. What I enter replaces only what my laptop had already shown for that field of that building, and the entries before that, cleared ones included.
 6. Once the form shows an entry, it's on the disk, and no import, crash or second window loses it.
 7. A damaged file is refused whole, and changes nothing. That includes one that has lost an observation, unless it's a report of version 1, which has no checksum (see README.md).
 
@@ -28,7 +27,9 @@
 - Picking a choice again confirms it, as a new observation that can conflict. Text that's blank or left unchanged records nothing.
 - A dispute names all of its sides first, and then who observed each. Every rating is in view on a screen of at least 50 by 12, but the observations may need scrolling.
 - A disputed field always opens with its observations, and Enter alone never settles it. Any answer may settle it, even one that neither side gave. Two coordinators who decide differently make a new dispute.
-- Clearing a field or removing a building takes back only what that laptop had seen. Someone else's independent entry stays, with no dispute, and keeps the building listed.
+- Clearing a field or removing a building takes back only what that laptop had seen. Someone else's independent entry stays, and keeps the building listed. Only in the damage can that make a dispute, as README.md says.
+- Names match as IDs do, so Ann Lee and ANN  LEE are one volunteer, but AnnLee is another.
+- A rating that's set aside is shown only while a differing one stands. It then names everyone whose clearing follows it, and isn't struck out in the history.
 - A building with a dispute can't be removed. A removed building keeps its history, which shows again if its ID is added.
 - An entry or an import that can't be saved isn't made, and the form says so. If the disk fails but the file reads back with the change in it, the form says that it may not be kept. Trying again is safe.
 - A second window on the same file shows the first one's entries after its own next entry, import, share or export. If that file can't be used, sharing and exporting send what's on show, with a warning.

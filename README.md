@@ -30,6 +30,13 @@ To see a dispute, run the command above and type `n`, `B-12`, Enter, `d`, `2`, `
 
 Type `n`, `b-12`, Enter, `d`, `4`, and import with `i`, `a`, Esc. The form shows both ratings, and `c` asks which is right.
 
+## Clearing a rating
+Clearing the damage and removing the building follow one rule, in old reports too. An entry *follows* a rating if it had seen it, directly or through other entries.
+
+- A rating is gone for good once another rating follows it, or a clearing in its own author's name does. Names match whatever their case or spacing, so two volunteers with one name count as one here.
+- A rating that only other people's clearings follow is set aside. Whenever a differing rating stands, the two are an ordinary dispute, and the form and the settle dialog say who cleared it.
+- If no rating stands, the damage is blank, and a removed building stays removed.
+
 ## Files
 - **map.geojson** has a feature for each building. A disputed field reads `DISPUTED: light / severe`, and `worst_damage` is always a single rating, to color a map by.
 - **revisit.csv** lists the buildings that have a dispute, or lack their damage, access, use or location, and says why.

@@ -2,6 +2,7 @@
 import extra/term_ui as ui
 import extra/tui { Run, Style }
 import ./app { App, Notice }
+import ./clearings
 import ./entries
 import ./facts { Fact, Field }
 import ./observations { Observation }
@@ -61,6 +62,13 @@ pub fn show_sides(record: Record, field: Field) {
   ui.text("DISPUTED: {record.answer_text(field)}", style: alarming)
 }
 
+pub fn show_who_cleared(all: [Observation], record: Record, shown: Observation) {
+  // Only such a side can have been cleared, and looking takes a pass over the survey.
+  if shown.fact is not :damage(_) or not record.is_disputed(:damage) { return }
+  names = clearings.cleared_by(shown, all)
+  if not names.is_empty() { ui.text("  cleared by {names.join(", ")}") }
+}
+
 fn selected(app: App) -> Record { app.selected_record() else panic("a building is selected") }
 
 // Draws a dialog that Escape closes.
@@ -94,7 +102,7 @@ fn pick(edit state: App, record: Record, field: Field) {
 
     if record.has(field) {
       ui.column(
-        () => for each in record.in_field(field) { evidence(app.survey.observations, each) }
+        () => for each in record.in_field(field) { evidence(app.survey.observations, record, each) }
       )
     }
 
@@ -125,9 +133,10 @@ fn pick(edit state: App, record: Record, field: Field) {
 }
 
 // Shows what someone observed, when their laptop thought it was, and what they'd seen before.
-fn evidence(all: [Observation], observation: Observation) {
+fn evidence(all: [Observation], record: Record, observation: Observation) {
   stamp = observation.stamp
-  is_replaced = all.any(later => later.saw.has(observation.id))
+  is_shown = record.shown.has(observation)
+  is_replaced = not is_shown and all.any(later => later.saw.has(observation.id))
   ui.styled_text([
     Run {
       text: observation.fact.label(),
@@ -141,6 +150,7 @@ fn evidence(all: [Observation], observation: Observation) {
     .filter(each => observation.saw.has(each.id))
     .map(each => "{each.fact.label()} ({each.stamp.author})")
   if not seen.is_empty() { ui.text("  had seen {seen.join(", ")}", style: muted) }
+  if is_shown { show_who_cleared(all, record, observation) }
 }
 
 fn write(edit state: App, record: Record, field: Field) {
@@ -208,7 +218,7 @@ fn history(edit state: App, record: Record) {
       if in_field.is_empty() { continue }
       ui.column(() => {
         ui.label(field.label, style: Style { color: :cyan, bold: true })
-        for each in in_field { evidence(all, each) }
+        for each in in_field { evidence(all, record, each) }
       })
     }
   })

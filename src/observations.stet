@@ -35,6 +35,15 @@ pub fn Observation.new(building: Str, fact: Fact, saw: [Id], stamp: Stamp) -> Ob
 
 pub fn Observation.is_intact(self) -> Bool { @id == @content_hash() }
 
+pub fn Observation.had_seen(self, earlier: Observation) -> Bool {
+  @saw.has(earlier.id) and @building == earlier.building and @fact.field() == earlier.fact.field()
+}
+
+// There are no accounts, so two volunteers with one name count as one.
+pub fn Observation.has_author_of(self, other: Observation) -> Bool {
+  facts.match_key(@stamp.author) == facts.match_key(other.stamp.author)
+}
+
 // Saved files depend on these exact bytes.
 fn Observation.content_hash(self) -> Id {
   content = json.encode((@building, @fact, @saw, @stamp.author, @stamp.clock, @stamp.salt))

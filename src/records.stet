@@ -1,22 +1,28 @@
 // Works out from a survey what's currently known about each building.
+import ./clearings { is_set_aside }
 import ./facts { Damage, Fact, Field, conflict }
 import ./observations { Id, Observation, Stamp }
 import ./survey { Survey }
 
-// `shown` has the observations that say something, and that nobody has replaced.
+// `shown` has the observations that stand, and any cleared rating that one of those differs from.
 pub data Record { building: Text, shown: List<Observation> }
 
 // This is the only way that an observation gives way to another. The clock has no part in it.
 pub spec fn is_replaced(earlier: Observation, all: [Observation]) -> Bool {
-  any later in all {
-    later.building == earlier.building
-      and later.fact.field() == earlier.fact.field()
-      and later.saw.has(earlier.id)
-  }
+  any later in all { later.had_seen(earlier) }
 }
 
 pub spec fn stands(observation: Observation, all: [Observation]) -> Bool {
   all.has(observation) and observation.fact is not :cleared(_) and not is_replaced(observation, all)
+}
+
+pub spec fn is_shown(observation: Observation, all: [Observation]) -> Bool {
+  stands(observation, all)
+    or (is_set_aside(observation, all) and any other in all {
+      stands(other, all)
+        and other.building == observation.building
+        and conflict(observation.fact, other.fact)
+    })
 }
 
 // Returns the observations that none of the others had seen.
@@ -55,14 +61,16 @@ pub fn records_of(survey: Survey) -> List<Record> {
   claim every record in result {
     every observation: Observation {
       record.shown.has(observation)
-        == (observation.building == record.building and stands(observation, survey.observations))
+        == (observation.building == record.building and is_shown(observation, survey.observations))
     }
   }
 
-  unreplaced(survey.observations)
-    .filter(observation => observation.fact is not :cleared(_))
+  standing =
+    unreplaced(survey.observations).filter(observation => observation.fact is not :cleared(_))
+  contested = clearings.contested(survey.observations, standing)
+  (standing + contested)
     .group_by(observation => copy observation.building)
-    .map((building, standing) => Record { building, shown: standing })
+    .map((building, shown) => Record { building, shown })
 }
 
 pub fn Record.in_field(self, field: Field) -> List<Observation> {

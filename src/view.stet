@@ -4,6 +4,7 @@ import extra/tui { Run, Style }
 import ./app { App, Tab }
 import ./dialogs { alarming }
 import ./facts { Damage, Field }
+import ./observations { Observation }
 import ./records { Record }
 import ./revisits
 import ./swap
@@ -44,7 +45,7 @@ pub fn show(edit app: App) {
 
     ui.panel(title, width: :percent(42), () => building_list(edit app))
     if app.selected_record() is some(record) {
-      ui.component(record.building, () => form(record))
+      ui.component(record.building, () => form(app.survey.observations, record))
     } else {
       ui.panel(
         "",
@@ -121,13 +122,13 @@ fn building_list(edit app: App) {
   )
 }
 
-fn form(record: Record) {
+fn form(all: [Observation], record: Record) {
   ui.panel(record.building, width: :fill, padding: (1, 0), () => ui.scroll("form", () => {
     for (key, field) in form_fields {
       ui.row(gap: 1, () => {
         ui.label("{key}", style: Style { color: :cyan, bold: true })
         ui.label(field.label, width: :fixed(8))
-        ui.column(width: :fill, () => field_contents(record, field))
+        ui.column(width: :fill, () => field_contents(all, record, field))
       })
 
       ui.label("")
@@ -135,7 +136,7 @@ fn form(record: Record) {
   }))
 }
 
-fn field_contents(record: Record, field: Field) {
+fn field_contents(all: [Observation], record: Record, field: Field) {
   if not record.has(field) { return ui.label("not recorded", style: muted) }
   if record.is_disputed(field) { dialogs.show_sides(record, field) }
   for observation in record.in_field(field) {
@@ -149,5 +150,6 @@ fn field_contents(record: Record, field: Field) {
       Run { text: observation.fact.label(), style: Style { color } },
       Run { text: " · {observation.stamp.author}", style: muted },
     ])
+    dialogs.show_who_cleared(all, record, observation)
   }
 }

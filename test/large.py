@@ -1,5 +1,5 @@
 #!/usr/bin/env python3
-"""A city's survey: 20 laptops, 10,000 buildings and 62,000 observations.
+"""A city's survey: 20 laptops, 10,000 buildings and 64,000 observations.
 
 The reports are written here, from the format that README.md gives.
 """
@@ -35,6 +35,11 @@ for number in range(BUILDINGS):
     if number % 10 == 1:
         update = observation(f"V{other}", building, {"damage": "severe"}, [made[0]["id"]])
         reports[other] += [made[0], update]
+    if number % 10 == 2:
+        third = (number + 2) % LAPTOPS
+        clearing = observation(f"V{other}", building, {"cleared": "damage"}, [made[0]["id"]])
+        reports[other] += [made[0], clearing]
+        reports[third].append(observation(f"V{third}", building, {"damage": "severe"}))
 
 os.mkdir("stick")
 for number, observations in enumerate(reports):
@@ -50,10 +55,11 @@ def timed(title, keys, expected):
 
 
 base = Laptop("base.json", "--name", "Cy", "--swap", "stick")
-timed("import", "ia", "20 files imported, 1,000 buildings to settle")
+timed("import", "ia", "20 files imported, 2,000 buildings to settle")
 timed("open a dispute", "\x1bc", "Settle the damage of P-00000")
-timed("settle it", "4", "To settle 999")
-timed("find", "/9999 oak\r", "P-09999")
+timed("settle it", "4", "To settle 1999")
+timed("open a dispute with a cleared rating", "c", "cleared by V3")
+timed("find", "\x1b/9999 oak\r", "P-09999")
 timed("share", "s", "Shared as cy.json")
 timed("export", "e", "Wrote map.geojson")
 base.quit()
@@ -61,4 +67,4 @@ base.quit()
 with open("export/map.geojson") as file:
     assert len(json.load(file)["features"]) == BUILDINGS
 with open("export/revisit.csv") as file:
-    assert len(file.readlines()) == 1 + 999
+    assert len(file.readlines()) == 1 + 1999
