@@ -48,13 +48,14 @@ The proofs cover the calls that return, so they don't rule out a panic. They sta
 
 **Merging**
 - Merging loses no observation and makes none up. Laptops that hold the same observations have identical surveys, so the order of imports, or importing twice, makes no difference to the records.
-- An observation stays in its building's record exactly until an entry in the same field names it as seen. Each kind of fact belongs to its own field.
+- An observation *stands* until an entry in the same field names it as seen. A building's record has exactly what stands, and the ratings that are set aside while a differing one stands. Matching the names of their authors is only tested. Each kind of fact belongs to its own field.
 - A building has one record if anything stands for it, and otherwise none.
-- If two surveys have the same entries, and each entry had seen the same others, they have the same buildings, disputes, worst damage and answers, whatever the clocks said. A field's answers are in the same order too, and those are the numbered choices for settling an address or a location. That the same keys make the same entries under other clocks is only tested, as is the order of the buildings.
+- If two surveys have the same entries by the same authors, and each entry had seen the same others, they have the same buildings, disputes, worst damage and answers, whatever the clocks said. A field's answers are in the same order too, and those are the numbered choices for settling an address or a location. That the same keys make the same entries under other clocks is only tested, as is the order of the buildings.
 
 **Disputes**
 - Two differing damage ratings of a building, which no entry has seen, are both in its record's answers, and the damage is marked as disputed. Drawing and exporting those answers is only tested.
-- A field is disputed exactly when two of its standing facts conflict. Damage, access and use conflict exactly when they differ, and locations when they're more than 0.0002° apart in latitude or longitude. Equal facts, notes and cleared fields never do. Addresses conflict exactly when they differ once case, spacing and invisible characters are evened out, and evening them out is only tested.
+- If nothing but other people's clearings follows two differing ratings, the damage is disputed or blank, and never one quiet answer. While either stands, both are among the answers. Saying who cleared one is only tested.
+- A field is disputed exactly when two of the facts in its record conflict. Damage, access and use conflict exactly when they differ, and locations when they're more than 0.0002° apart in latitude or longitude. Equal facts, notes and cleared fields never do. Addresses conflict exactly when they differ once case, spacing and invisible characters are evened out, and evening them out is only tested.
 - The worst damage is a rating that stands, and none that stands is worse. It's missing only if there's no rating.
 - "To settle" lists exactly the buildings that have a conflict and match the search, along with the one that was just selected or edited. Matching a search is only tested.
 - Asking for the next dispute opens a disputed field whenever there is one. Opening a disputed field gives the dialog for settling it, and asking to remove a building with a conflict opens nothing. Which keys do those, and which building comes next, are only tested.
@@ -63,7 +64,7 @@ The proofs cover the calls that return, so they don't rule out a panic. They sta
 **Entries**
 - An entry replaces all that stood in its field of that building, and nothing else. A note replaces nothing.
 - The entry itself then stands, and is among its field's answers, unless it clears the field. This assumes that its id is new, which rests on the hash.
-- After any entry but a note, the field is undisputed and has no other answer. That's of the survey that the laptop had shown. The save may bring in another window's entry, which can make a new dispute.
+- After any entry but a note, the field is undisputed and has no other answer. That's of the survey that the laptop had shown. The save may bring in another window's entry, which can make a new dispute. For a rating, this assumes that no entry follows itself, which rests on the hash too.
 - Removing a building leaves it no record in that survey, and changes no other building.
 
 **Saving**
@@ -78,6 +79,6 @@ Each observation's id matches its contents, each building ID is one that the for
 - The text of the exports, and finding, reading, upgrading and writing reports.
 - Saving through power cuts and disk failures, and from several windows at once. Sharing and exporting include another window's entries.
 - How typed IDs and locations are read, and that two spellings of an ID are one building.
-- Three laptops with random clocks are compared with a model that has none, and with three whose clocks have stopped.
+- Three laptops with random clocks and authors are compared with a model that has none, and with three whose clocks have stopped.
 
 With 10,000 buildings, importing 20 reports or saving an entry takes about a quarter of a second. If each of the 20 holds all the buildings, the import takes two seconds.

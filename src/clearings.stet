@@ -1,36 +1,12 @@
 // What a clearing does to a damage rating. Only its own author's takes it back for good. Anyone
 // else's sets it aside, and it's a side of a dispute again whenever a differing rating stands.
-import ./facts { conflict, match_key }
+import ./facts { match_key }
+import ./lineage { follows }
 import ./observations { Observation }
-
-pub spec data Steps { count: Int }
-
-// The later one had seen the earlier, directly or through other entries.
-pub spec fn follows(later: Observation, earlier: Observation, all: [Observation]) -> Bool {
-  any steps: Steps { follows_through(later, earlier, all, steps.count) }
-}
-
-pub spec fn follows_through(
-  later: Observation,
-  earlier: Observation,
-  all: [Observation],
-  count: Int,
-) -> Bool {
-  decreases max(count, 0)
-
-  all.has(later)
-    and if count <= 0 {
-      later.had_seen(earlier)
-    } else {
-      any between in all {
-        later.had_seen(between) and follows_through(between, earlier, all, count - 1)
-      }
-    }
-}
 
 // No rating follows it, and no clearing in its own author's name.
 pub spec fn survives(rating: Observation, all: [Observation]) -> Bool {
-  all.has(rating) and rating.fact is :damage(_) and every later in all {
+  every later in all {
     if follows(later, rating, all) {
       later.fact == :cleared(:damage) and not later.has_author_of(rating)
     }
@@ -42,15 +18,47 @@ pub spec fn is_set_aside(rating: Observation, all: [Observation]) -> Bool {
 }
 
 // Returns the clearings that have set this rating aside. There are none if it stands or is gone.
-fn clearings_of(rating: Observation, all: [Observation]) -> List<Observation> {
+pub fn clearings_of(rating: Observation, all: [Observation]) -> List<Observation> {
+  claim result.is_empty() != is_set_aside(rating, all)
+  claim every later: Observation {
+    result.has(later) == (is_set_aside(rating, all) and follows(later, rating, all))
+  }
+
   var found = all.filter(later => later.had_seen(rating)), done = 0
+  prove every later in found { follows(later, rating, all) } by {
+    lineage.follows_directly(later, rating, all)
+  }
+
   while done < found.size {
+    invariant 0 <= done <= found.size
+    invariant every later in found { all.has(later) and follows(later, rating, all) }
+    invariant every later in all {
+      if later.had_seen(rating) { found.has(later) }
+    }
+
+    invariant found.is_empty() or any later in all { later.had_seen(rating) }
+    invariant every i in 0..done {
+      found[i].fact == :cleared(:damage) and not found[i].has_author_of(rating)
+    }
+
+    invariant every i in 0..done {
+      every later in all {
+        if later.had_seen(found[i]) { found.has(later) }
+      }
+    }
+
     next = found[done]
-    if next.fact is not :cleared(_) or next.has_author_of(rating) { return [] }
-    found.append(all.filter(later => later.had_seen(next) and not found.has(later)))
+    if next.fact != :cleared(:damage) or next.has_author_of(rating) { return [] }
+    more = all.filter(later => later.had_seen(next) and not found.has(later))
+    prove every later in more { follows(later, rating, all) } by {
+      lineage.follows_indirectly(later, next, rating, all)
+    }
+
+    found.append(more)
     done += 1
   }
 
+  proof lineage.has_every_follower(found, rating, all)
   found
 }
 
@@ -60,25 +68,4 @@ pub fn cleared_by(rating: Observation, all: [Observation]) -> List<Text> {
   names.sort_by(name => (match_key(name), copy name))
   names.dedup_by(name => match_key(name))
   names
-}
-
-// Returns the ratings that are set aside, and that differ from one of those that stand.
-pub fn contested(all: [Observation], standing: [Observation]) -> List<Observation> {
-  cleared =
-    Set.of(all.filter(each => each.fact == :cleared(:damage)).map(each => copy each.building))
-  entries = damage_entries(all, cleared)
-  var found = List<Observation>()
-  for building, ratings in damage_entries(standing, cleared) {
-    of_building = entries.get(building) else panic("what stands is in the survey")
-    differing = of_building.filter(each => ratings.any(other => conflict(each.fact, other.fact)))
-    found.append(differing.filter(rating => not clearings_of(rating, of_building).is_empty()))
-  }
-
-  found
-}
-
-fn damage_entries(all: [Observation], buildings: Set<Text>) -> Map<Text, List<Observation>> {
-  all
-    .filter(each => each.fact.field() == :damage and buildings.has(each.building))
-    .group_by(each => copy each.building)
 }

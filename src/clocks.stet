@@ -1,16 +1,19 @@
 // Proves that a wrong clock decides nothing. A clock is part of an observation's id, and so of the
 // order of a survey, which is why that doesn't go without saying.
+import ./clearings { is_set_aside, survives }
 import ./facts { Fact, Field }
+import ./lineage { follows, follows_through }
 import ./observations { Observation }
-import ./records { Record, is_replaced, records_of, stands }
+import ./records { Record, is_contested, is_replaced, is_shown, records_of, stands }
 import ./survey { Survey }
 
-// The two lists have the same entries, and each had seen the same others. Their clocks, ids, salts
-// and authors may all differ.
+// The two lists have the same entries, and each had seen the same others and has the same author.
+// Their clocks, ids and salts may all differ.
 pub spec fn are_same_entries(these: [Observation], those: [Observation]) -> Bool {
   these.size == those.size and every i in 0..these.size {
     these[i].building == those[i].building
       and these[i].fact == those[i].fact
+      and these[i].stamp.author == those[i].stamp.author
       and every j in 0..these.size {
         these[i].saw.has(these[j].id) == those[i].saw.has(those[j].id)
       }
@@ -21,10 +24,12 @@ pub spec fn holds(survey: Survey, entries: [Observation]) -> Bool {
   every each: Observation { survey.observations.has(each) == entries.has(each) }
 }
 
-// The same fact stands for the same building in the survey.
+// The same fact is shown for the same building in the survey.
 spec fn has_twin(survey: Survey, each: Observation) -> Bool {
   any twin in survey.observations {
-    twin.building == each.building and twin.fact == each.fact and stands(twin, survey.observations)
+    twin.building == each.building
+      and twin.fact == each.fact
+      and is_shown(twin, survey.observations)
   }
 }
 
@@ -57,7 +62,7 @@ pub proof fn clocks_decide_nothing(
   }
 
   prove every each in record.shown { has_twin(second, each) } by {
-    twin_stands(first, these, second, those, each)
+    twin_is_shown(first, these, second, those, each)
   }
 
   prove record.shown.has(record.shown[0])
@@ -92,11 +97,40 @@ proof fn facts_carry_over(
   prove every each in record.shown {
     any ours in other.shown { ours.fact == each.fact }
   } by {
-    twin_stands(first, these, second, those, each)
+    twin_is_shown(first, these, second, those, each)
     prove every twin in second.observations {
-      if twin.building == each.building and stands(twin, second.observations) {
+      if twin.building == each.building and is_shown(twin, second.observations) {
         other.shown.has(twin)
       }
+    }
+  }
+}
+
+proof fn twin_is_shown(
+  first: Survey,
+  these: [Observation],
+  second: Survey,
+  those: [Observation],
+  each: Observation,
+) {
+  require holds(first, these), holds(second, those), are_same_entries(these, those)
+  require is_shown(each, first.observations)
+
+  claim has_twin(second, each)
+
+  if these.find_where(entry => entry == each) is some(i) {
+    prove second.observations.has(those[i])
+    if stands(each, first.observations) {
+      twin_stands(first, these, second, those, i)
+    } else {
+      twin_is_set_aside(first, these, second, those, i)
+      prove every j in 0..these.size {
+        if stands(these[j], first.observations) { stands(those[j], second.observations) }
+      } by {
+        twin_stands(first, these, second, those, j)
+      }
+
+      prove is_contested(those[i], second.observations)
     }
   }
 }
@@ -106,17 +140,87 @@ proof fn twin_stands(
   these: [Observation],
   second: Survey,
   those: [Observation],
-  each: Observation,
+  i: Int,
 ) {
   require holds(first, these), holds(second, those), are_same_entries(these, those)
-  require stands(each, first.observations)
+  require 0 <= i < these.size, stands(these[i], first.observations)
 
-  claim has_twin(second, each)
+  claim stands(those[i], second.observations)
 
-  if these.find_where(entry => entry == each) is some(i) {
-    prove every j in 0..these.size { first.observations.has(these[j]) }
-    prove every later in second.observations { those.has(later) }
-    prove stands(those[i], second.observations)
+  prove every j in 0..these.size { first.observations.has(these[j]) }
+  prove every later in second.observations { those.has(later) }
+}
+
+proof fn twin_is_set_aside(
+  first: Survey,
+  these: [Observation],
+  second: Survey,
+  those: [Observation],
+  i: Int,
+) {
+  require holds(first, these), holds(second, those), are_same_entries(these, those)
+  require 0 <= i < these.size, is_set_aside(these[i], first.observations)
+
+  claim is_set_aside(those[i], second.observations)
+
+  prove every j in 0..these.size { second.observations.has(those[j]) }
+  prove every later in first.observations { these.has(later) }
+  prove every later in second.observations { those.has(later) }
+  prove every j in 0..these.size { these[j].had_seen(these[i]) == those[j].had_seen(those[i]) }
+  prove any later in second.observations { later.had_seen(those[i]) }
+  prove every j in 0..these.size {
+    every steps: lineage.Steps {
+      if follows_through(those[j], those[i], second.observations, steps.count) {
+        follows(these[j], these[i], first.observations)
+      }
+    }
+  } by {
+    twin_follows(first, these, second, those, i, j, steps.count)
+  }
+
+  prove every j in 0..these.size {
+    if follows(those[j], those[i], second.observations) {
+      those[j].fact == :cleared(:damage) and not those[j].has_author_of(those[i])
+    }
+  } by {
+    prove follows(these[j], these[i], first.observations)
+    prove not these[j].has_author_of(these[i])
+  }
+
+  prove survives(those[i], second.observations)
+}
+
+proof fn twin_follows(
+  first: Survey,
+  these: [Observation],
+  second: Survey,
+  those: [Observation],
+  i: Int,
+  j: Int,
+  count: Int,
+) {
+  require holds(first, these), holds(second, those), are_same_entries(these, those)
+  require 0 <= i < these.size, 0 <= j < these.size
+  require follows_through(those[j], those[i], second.observations, count)
+  decreases max(count, 0)
+
+  claim follows(these[j], these[i], first.observations)
+
+  prove first.observations.has(these[j])
+
+  if count <= 0 {
+    lineage.follows_directly(these[j], these[i], first.observations)
+  } else {
+    prove every between in second.observations { those.has(between) }
+    prove every k in 0..these.size {
+      if those[j].had_seen(those[k])
+          and follows_through(those[k], those[i], second.observations, count - 1) {
+        follows(these[j], these[i], first.observations)
+      }
+    } by {
+      twin_follows(first, these, second, those, i, k, count - 1)
+      lineage.follows_indirectly(these[j], these[k], these[i], first.observations)
+    }
   }
 }
 

@@ -1,13 +1,14 @@
 // Works out from a survey what's currently known about each building.
-import ./clearings { is_set_aside }
+import ./clearings { clearings_of, is_set_aside, survives }
 import ./facts { Damage, Fact, Field, conflict }
+import ./lineage { follows, has_no_loops }
 import ./observations { Id, Observation, Stamp }
 import ./survey { Survey }
 
 // `shown` has the observations that stand, and any cleared rating that one of those differs from.
 pub data Record { building: Text, shown: List<Observation> }
 
-// This is the only way that an observation gives way to another. The clock has no part in it.
+// This is the only way that an observation stops standing. The clock has no part in it.
 pub spec fn is_replaced(earlier: Observation, all: [Observation]) -> Bool {
   any later in all { later.had_seen(earlier) }
 }
@@ -16,13 +17,15 @@ pub spec fn stands(observation: Observation, all: [Observation]) -> Bool {
   all.has(observation) and observation.fact is not :cleared(_) and not is_replaced(observation, all)
 }
 
+// A rating that's set aside is contested while a differing one stands.
+pub spec fn is_contested(rating: Observation, all: [Observation]) -> Bool {
+  all.has(rating) and rating.fact is :damage(_) and is_set_aside(rating, all) and any other in all {
+    stands(other, all) and other.building == rating.building and conflict(rating.fact, other.fact)
+  }
+}
+
 pub spec fn is_shown(observation: Observation, all: [Observation]) -> Bool {
-  stands(observation, all)
-    or (is_set_aside(observation, all) and any other in all {
-      stands(other, all)
-        and other.building == observation.building
-        and conflict(observation.fact, other.fact)
-    })
+  stands(observation, all) or is_contested(observation, all)
 }
 
 // Returns the observations that none of the others had seen.
@@ -41,6 +44,88 @@ fn unreplaced(all: [Observation]) -> List<Observation> {
   }
 
   all.filter(each => not seen.has((each.building, each.fact.field(), each.id)))
+}
+
+fn contested(all: [Observation]) -> List<Observation> {
+  claim every each: Observation { result.has(each) == is_contested(each, all) }
+
+  // Few buildings have had their damage cleared, so it's much quicker to look at only those.
+  cleared =
+    Set.of(all.filter(each => each.fact == :cleared(:damage)).map(each => copy each.building))
+  groups = all
+    .filter(each => each.fact.field() == :damage and cleared.has(each.building))
+    .group_by(each => copy each.building)
+  var found = List<Observation>()
+  for building, entries in groups {
+    invariant every each: Observation {
+      found.has(each)
+        == (is_contested(each, all) and groups.has(each.building) and not _rest.has(each.building))
+    }
+
+    prove every each: Observation {
+      entries.has(each)
+        == (all.has(each) and each.building == building and each.fact.field() == :damage)
+    }
+
+    prove every each: Observation {
+      is_contested(each, entries) == (is_contested(each, all) and each.building == building)
+    } by {
+      contested_in_its_field(each, building, entries, all)
+    }
+
+    found.append(contested_among(entries))
+  }
+
+  prove every each: Observation {
+    if is_contested(each, all) { groups.has(each.building) }
+  } by {
+    prove every later in all {
+      if later.had_seen(each) {
+        later.fact == :cleared(:damage) and cleared.has(each.building)
+      }
+    } by {
+      lineage.follows_directly(later, each, all)
+    }
+  }
+
+  found
+}
+
+fn contested_among(all: [Observation]) -> List<Observation> {
+  claim every each: Observation { result.has(each) == is_contested(each, all) }
+
+  current = unreplaced(all).filter(each => each.fact is not :cleared(_))
+  prove every other: Observation { current.has(other) == stands(other, all) }
+  all.filter(
+    each => each.fact is :damage(_)
+      and current.any(other => other.building == each.building and conflict(each.fact, other.fact))
+      and not clearings_of(each, all).is_empty()
+  )
+}
+
+proof fn contested_in_its_field(
+  rating: Observation,
+  building: Str,
+  entries: [Observation],
+  all: [Observation],
+) {
+  require every each: Observation {
+    entries.has(each)
+      == (all.has(each) and each.building == building and each.fact.field() == :damage)
+  }
+
+  claim is_contested(rating, entries) == (is_contested(rating, all) and rating.building == building)
+
+  if rating.building == building and rating.fact is :damage(_) {
+    lineage.field_is_enough(rating, entries, all)
+    prove every later: Observation {
+      if follows(later, rating, entries) { entries.has(later) }
+    }
+
+    prove survives(rating, entries) == survives(rating, all)
+    prove is_set_aside(rating, entries) == is_set_aside(rating, all)
+    prove every other in entries { stands(other, entries) == stands(other, all) }
+  }
 }
 
 // Returns a record for each building that anything stands for, in the order of their IDs.
@@ -67,8 +152,7 @@ pub fn records_of(survey: Survey) -> List<Record> {
 
   standing =
     unreplaced(survey.observations).filter(observation => observation.fact is not :cleared(_))
-  contested = clearings.contested(survey.observations, standing)
-  (standing + contested)
+  (standing + contested(survey.observations))
     .group_by(observation => copy observation.building)
     .map((building, shown) => Record { building, shown })
 }
@@ -187,6 +271,43 @@ pub proof fn differing_ratings_stay(survey: Survey, first: Observation, second: 
   prove conflict(first.fact, second.fact)
 }
 
+// Other people's clearings never leave one quiet answer in place of two differing ratings. While
+// either of them stands, both are given.
+pub proof fn clearings_settle_nothing(
+  survey: Survey,
+  first: Observation,
+  second: Observation,
+  record: Record,
+) {
+  require survey.observations.has(first), survey.observations.has(second)
+  require first.fact is :damage(a) and second.fact is :damage(b) and a != b
+  require survives(first, survey.observations), survives(second, survey.observations)
+  require records_of(survey).has(record)
+  require first.building == record.building, second.building == record.building
+
+  claim record.is_disputed(:damage) or not record.has(:damage)
+  claim if stands(first, survey.observations) {
+    record.answers(:damage).has(first.fact) and record.answers(:damage).has(second.fact)
+  }
+
+  prove every other in survey.observations {
+    if stands(other, survey.observations)
+        and other.building == record.building
+        and other.fact is :damage(_) {
+      record.is_disputed(:damage)
+    }
+  } by {
+    rival = if other.fact == first.fact { second } else { first }
+    prove conflict(rival.fact, other.fact)
+    prove is_shown(rival, survey.observations)
+    prove record.shown.has(rival) and record.shown.has(other)
+  }
+
+  prove if stands(first, survey.observations) { record.shown.has(second) } by {
+    prove conflict(second.fact, first.fact)
+  }
+}
+
 // Returns all of a building's observations, each one ahead of those that it had seen.
 pub fn history(survey: Survey, building: Str) -> List<Observation> {
   var left = survey.observations.filter(each => each.building == building)
@@ -263,17 +384,21 @@ pub proof fn entry_stands(survey: Survey, building: Str, fact: Fact, stamp: Stam
 
   entry = observe(survey, building, fact, stamp)
   prove stands(entry, after.observations)
-  if fact is not :note(_) { entry_settles(survey, building, fact, stamp, after) }
+  if fact is not :note(_) | :damage(_) { entry_settles(survey, building, fact, stamp, after) }
   prove every record in records_of(after) {
     if record.building == building { record.answers(fact.field()).has(fact) }
   } by {
-    prove fact is :note(_) or record.answers(fact.field())[0] == fact
+    prove record.shown.has(entry)
+    prove fact is :note(_)
+      or record.is_disputed(fact.field())
+      or record.answers(fact.field())[0] == fact
   }
 }
 
 // Any entry settles its field, and leaves no other answer there. Clearing it leaves none at all.
 pub proof fn entry_settles(survey: Survey, building: Str, fact: Fact, stamp: Stamp, after: Survey) {
   require fact is not :note(_)
+  require if fact is :damage(_) { has_no_loops(survey.observations) }
   require after == with_entries(survey, building, [fact], stamp)
 
   claim every record in records_of(after) {
@@ -297,12 +422,57 @@ pub proof fn entry_settles(survey: Survey, building: Str, fact: Fact, stamp: Sta
     }
   }
 
+  prove every each in after.observations {
+    if each.building == building and fact.field() == :damage {
+      not is_contested(each, after.observations)
+    }
+  } by {
+    if fact is :damage(_) and each.fact is :damage(_) and each != entry {
+      rating_follows_the_rest(survey, building, fact, stamp, after, each)
+    }
+  }
+
   prove every record in records_of(after) {
     if record.building == building {
       every each in record.shown {
         if each.fact.field() == fact.field() { each.fact == fact and fact is not :cleared(_) }
       }
     }
+  }
+}
+
+proof fn rating_follows_the_rest(
+  survey: Survey,
+  building: Str,
+  fact: Fact,
+  stamp: Stamp,
+  after: Survey,
+  earlier: Observation,
+) {
+  require fact is :damage(_), has_no_loops(survey.observations)
+  require after == with_entries(survey, building, [fact], stamp)
+  require survey.observations.has(earlier), earlier.building == building, earlier.fact is :damage(_)
+
+  claim follows(observe(survey, building, fact, stamp), earlier, after.observations)
+
+  entry = observe(survey, building, fact, stamp)
+  all = survey.observations
+  prove after.observations.has(entry)
+  if all.first_where(each => each.had_seen(earlier)) is some(next) {
+    lineage.follows_directly(next, earlier, all)
+    lineage.ends_in_the_latest(earlier, next, all)
+    lineage.follows_in_more(earlier, all, after.observations)
+    prove every latest in all {
+      if follows(latest, earlier, all)
+          and lineage.is_same_field(latest, earlier)
+          and not is_replaced(latest, all) {
+        follows(entry, earlier, after.observations)
+      }
+    } by {
+      lineage.follows_indirectly(entry, latest, earlier, after.observations)
+    }
+  } else {
+    lineage.follows_directly(entry, earlier, after.observations)
   }
 }
 
