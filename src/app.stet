@@ -172,6 +172,14 @@ fn App.list_rows(edit self, selecting: Text?) {
   search_id = facts.building_id(@search)
   var rows = List<Size>()
   for position, record in @records.value {
+    // The prover doesn't always find this by itself.
+    invariant every at, each in @records.value {
+      rows.has(at)
+        == (at < position
+          and (selecting == some(each.building)
+            or (@tab.includes(each) and matches(each, search_id))))
+    }
+
     is_selected = selecting == some(record.building)
     if is_selected { @selected = rows.size }
     if is_selected or (@tab.includes(record) and matches(record, search_id)) { rows.push(position) }
