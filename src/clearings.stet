@@ -30,11 +30,7 @@ pub fn clearings_of(rating: Observation, all: [Observation]) -> List<Observation
   }
 
   while done < found.size {
-    invariant 0 <= done <= found.size
     invariant every later in found { all.has(later) and follows(later, rating, all) }
-    invariant every later in all {
-      if later.had_seen(rating) { found.has(later) }
-    }
 
     invariant found.is_empty() or any later in all { later.had_seen(rating) }
     invariant every i in 0..done {

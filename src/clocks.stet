@@ -65,8 +65,6 @@ pub proof fn clocks_decide_nothing(
     twin_is_shown(first, these, second, those, each)
   }
 
-  prove record.shown.has(record.shown[0])
-
   prove every other in records_of(second) {
     if other.building == record.building {
       other.is_disputed(field) == record.is_disputed(field)
@@ -126,8 +124,6 @@ proof fn twin_is_shown(
       twin_is_set_aside(first, these, second, those, i)
       prove every j in 0..these.size {
         if stands(these[j], first.observations) { stands(those[j], second.observations) }
-      } by {
-        twin_stands(first, these, second, those, j)
       }
 
       prove is_contested(those[i], second.observations)
@@ -165,9 +161,6 @@ proof fn twin_is_set_aside(
 
   prove every j in 0..these.size { second.observations.has(those[j]) }
   prove every later in first.observations { these.has(later) }
-  prove every later in second.observations { those.has(later) }
-  prove every j in 0..these.size { these[j].had_seen(these[i]) == those[j].had_seen(those[i]) }
-  prove any later in second.observations { later.had_seen(those[i]) }
   prove every j in 0..these.size {
     every steps: lineage.Steps {
       if follows_through(those[j], those[i], second.observations, steps.count) {
@@ -177,17 +170,6 @@ proof fn twin_is_set_aside(
   } by {
     twin_follows(first, these, second, those, i, j, steps.count)
   }
-
-  prove every j in 0..these.size {
-    if follows(those[j], those[i], second.observations) {
-      those[j].fact == :cleared(:damage) and not those[j].has_author_of(those[i])
-    }
-  } by {
-    prove follows(these[j], these[i], first.observations)
-    prove not these[j].has_author_of(these[i])
-  }
-
-  prove survives(those[i], second.observations)
 }
 
 proof fn twin_follows(
@@ -205,8 +187,6 @@ proof fn twin_follows(
   decreases max(count, 0)
 
   claim follows(these[j], these[i], first.observations)
-
-  prove first.observations.has(these[j])
 
   if count <= 0 {
     lineage.follows_directly(these[j], these[i], first.observations)

@@ -47,8 +47,6 @@ proof fn follows_by_steps(
 pub proof fn follows_directly(later: Observation, earlier: Observation, all: [Observation]) {
   require all.has(later), later.had_seen(earlier)
   claim follows(later, earlier, all)
-
-  follows_by_steps(later, earlier, all, Steps { count: 0 })
 }
 
 pub proof fn follows_indirectly(
@@ -123,8 +121,6 @@ pub proof fn followers_are_closed(earlier: Observation, all: [Observation]) {
 
   prove every later in all {
     if later.had_seen(earlier) { follows(later, earlier, all) }
-  } by {
-    follows_directly(later, earlier, all)
   }
 
   prove every later in all {
@@ -177,10 +173,11 @@ pub proof fn ends_in_the_latest(earlier: Observation, next: Observation, all: [O
   }
 
   if all.first_where(each => each.had_seen(next)) is some(later) {
-    follows_directly(later, next, all)
     follows_indirectly(later, next, earlier, all)
     followers_are_closed(next, all)
     has_every_follower(followers(next, all), later, all)
+
+    // With no loops, the later one follows `next` but not itself, so this comes to an end.
     prove all.count(each => follows(each, later, all)) < all.count(each => follows(each, next, all))
     ends_in_the_latest(earlier, later, all)
   }

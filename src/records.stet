@@ -76,6 +76,7 @@ fn contested(all: [Observation]) -> List<Observation> {
     found.append(contested_among(entries))
   }
 
+  // Whatever had seen a rating that's set aside is a clearing, so no building was missed.
   prove every each: Observation {
     if is_contested(each, all) { groups.has(each.building) }
   } by {
@@ -118,12 +119,7 @@ proof fn contested_in_its_field(
 
   if rating.building == building and rating.fact is :damage(_) {
     lineage.field_is_enough(rating, entries, all)
-    prove every later: Observation {
-      if follows(later, rating, entries) { entries.has(later) }
-    }
 
-    prove survives(rating, entries) == survives(rating, all)
-    prove is_set_aside(rating, entries) == is_set_aside(rating, all)
     prove every other in entries { stands(other, entries) == stands(other, all) }
   }
 }
@@ -300,7 +296,6 @@ pub proof fn clearings_settle_nothing(
     rival = if other.fact == first.fact { second } else { first }
     prove conflict(rival.fact, other.fact)
     prove is_shown(rival, survey.observations)
-    prove record.shown.has(rival) and record.shown.has(other)
   }
 
   prove if stands(first, survey.observations) { record.shown.has(second) } by {
@@ -457,7 +452,6 @@ proof fn rating_follows_the_rest(
 
   entry = observe(survey, building, fact, stamp)
   all = survey.observations
-  prove after.observations.has(entry)
   if all.first_where(each => each.had_seen(earlier)) is some(next) {
     lineage.follows_directly(next, earlier, all)
     lineage.ends_in_the_latest(earlier, next, all)
@@ -471,8 +465,6 @@ proof fn rating_follows_the_rest(
     } by {
       lineage.follows_indirectly(entry, latest, earlier, after.observations)
     }
-  } else {
-    lineage.follows_directly(entry, earlier, after.observations)
   }
 }
 
