@@ -650,3 +650,30 @@ test "I can take back my own rating for good" {
   bo_rates("2")
   expect base.press("ia{escape}").contains("To settle 0") and base.saved(:damage) == "light"
 }
+
+fn Laptop.message(self) -> Text {
+  match @app.notice else panic("it says what happened") {
+    :done(message) | :problem(message) => message
+  }
+}
+
+test "a damaged copy on the stick doesn't stop me from handing in my work" {
+  io.make_folders("stick")
+  var ann = Laptop("Ann"), bo = Laptop("Bo")
+  ann.press("nB-12\rd4s")
+  cut_short = io.read_text("stick/ann.json")[..100]
+  io.save("stick/ann.json", cut_short)
+  for keys in ["s", "nB-13\rs"] {
+    ann.press(keys)
+    expect ann.message()
+      == "Shared as ann-2.json in the swap folder. ann.json is damaged, and was left as it is."
+  }
+
+  expect io.read_text("stick/ann.json") == cut_short and not io.exists("stick/ann-3.json")
+  expect bo.press("ia").contains("1 file refused. 1 file imported")
+  expect bo.listed() == ["B-12", "B-13"] and bo.app.survey.value == ann.app.survey.value
+
+  io.save("stick/ann-2.json", cut_short)
+  expect ann.press("s").contains("Shared as ann-3.json")
+  expect store.load("stick/ann-3.json") == ann.app.survey.value
+}
