@@ -2,7 +2,9 @@
 import file_details
 import io
 import json
+import sim
 import system { FakeDisk }
+import tasks
 import ./app { Setup }
 import ./exports
 import ./helpers { at, both, entered }
@@ -676,4 +678,63 @@ test "a damaged copy on the stick doesn't stop me from handing in my work" {
   io.save("stick/ann-2.json", cut_short)
   expect ann.press("s").contains("Shared as ann-3.json")
   expect store.load("stick/ann-3.json") == ann.app.survey.value
+}
+
+type CopyState = missing | sound | damaged
+
+test "whatever is on the stick, a share adds to the first usable copy and changes no other" {
+  io.make_folders("stick")
+  damaged = damaged_report()
+  theirs = entered(Survey(), "CY", "Z-9", [:damage(:light)])
+  names: List<Text> = ["cy.json", "cy-2.json", "cy-3.json", "cy-4.json"]
+  states = [each(CopyState.all), each(CopyState.all), each(CopyState.all), CopyState.missing]
+  for at, name in names {
+    if states[at] == :sound { io.save("stick/{name}", report.encode(theirs)) }
+    if states[at] == :damaged { io.save("stick/{name}", damaged) }
+  }
+
+  before = copy Fs.files
+  var laptop = Laptop("Cy", town())
+  laptop.press("s")
+  usable = states.find_where(state => state != :damaged) else panic("the last is missing")
+  expect laptop.message().starts_with("Shared as {names[usable]} ")
+  expect store.load("stick/{names[usable]}")
+    == if states[usable] == :sound { both(town(), theirs) } else { town() }
+  for at, name in names {
+    expect laptop.message().contains(name) == (at <= usable)
+    if at != usable {
+      expect Fs.files.get("stick/{name}") == before.get("stick/{name}")
+    }
+  }
+}
+
+test "a failing disk isn't taken for a damaged copy, and a share that's confirmed is whole" {
+  io.make_folders("stick")
+  io.save("stick/cy.json", "cut short")
+  var laptop = Laptop("Cy", store.add_to("Cy.json", town()))
+  failing = each(0..=24)
+  Disk.failing_changes = [failing]
+  laptop.press("s")
+  expect Fs.files["stick/cy.json"] == "cut short" and not Fs.files.has("stick/cy-3.json")
+  if failing == 24 { expect laptop.message().starts_with("Shared") }
+  if laptop.message().starts_with("Shared") { expect store.load("stick/cy-2.json") == town() }
+  if laptop.message().starts_with("Not ") { expect not Fs.files.has("stick/cy-2.json") }
+}
+
+test "namesakes who share past a damaged copy at the same time lose nothing" {
+  io.make_folders("stick")
+  io.save("stick/ann.json", "cut short")
+  authors: List<Text> = ["Ann", "ANN"]
+  laptops = simulate(() => tasks.map(authors, author => {
+    var laptop = Laptop(author, entered(Survey(), author, "B-1", [:damage(:light)]))
+    swap.share(edit laptop.app)
+    laptop
+  }))
+
+  expect Fs.files["stick/ann.json"] == "cut short" and not Fs.files.has("stick/ann-3.json")
+  for laptop in laptops {
+    if not laptop.message().starts_with("Shared as ann-2.json") { continue }
+    held = store.load("stick/ann-2.json")
+    expect both(held, laptop.app.survey.value) == held
+  }
 }
