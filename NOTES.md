@@ -16,6 +16,7 @@
 5. What I enter replaces only what my laptop had already shown for that field of that building, and the entries before that, cleared ones included.
 6. Once the form shows an entry, it's on the disk, and no import, crash or second window loses it.
 7. A damaged file is refused whole, and changes nothing. That includes one that has lost an observation, unless it's a report of version 1, which has no checksum (see README.md).
+8. Sharing never changes a damaged file, and when it says that it shared, the file that it names holds all of my entries.
 
 ## Other rules that a user would notice
 - IDs are shown in capitals. Case, repeated spaces and invisible characters don't matter, and i, ı, İ and I are one letter. Accents and punctuation do matter, so B-12 and B12 are two buildings. A report that holds an ID that the form never wrote, such as b-12 or an empty one, counts as damaged.
@@ -34,6 +35,6 @@
 - An entry or an import that can't be saved isn't made, and the form says so. If the disk fails but the file reads back with the change in it, the form says that it may not be kept. Trying again is safe.
 - A second window on the same file shows the first one's entries after its own next entry, import, share or export. If that file can't be used, sharing and exporting send what's on show, with a warning.
 - Import offers the .json files directly in the swap folder, apart from hidden ones. A link is followed within that folder, and refused if it leads out. A refused file doesn't stop the others. An import can't be undone.
-- Sharing adds to NAME.json in the swap folder, so two volunteers with one name don't overwrite each other. It fails if the folder is missing, or that file is damaged.
+- Sharing adds to NAME.json in the swap folder, so two volunteers with one name don't overwrite each other. If that file is damaged, or is of a later version, it adds to the first of NAME-2.json, NAME-3.json and so on that's missing or sound, and names them all. It fails if the folder is missing or the disk fails.
 - The program won't start on a damaged file of its own, and leaves it as it is. Start a new file and import the last shared copy.
 - The revisit list starts with buildings whose damage is missing or disputed, and then goes from the worst damage to the least.

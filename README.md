@@ -40,6 +40,7 @@ Clearing the damage and removing the building follow one rule, in old reports to
 ## Files
 - **map.geojson** has a feature for each building. A disputed field reads `DISPUTED: light / severe`, and `worst_damage` is always a single rating, to color a map by.
 - **revisit.csv** lists the buildings that have a dispute, or lack their damage, access, use or location, and says why.
+- **ann.json in the swap folder** is Ann's shared copy. If it's damaged, it's left as it is, and she shares to the first of ann-2.json, ann-3.json and so on that's missing or sound.
 - **A report** is JSON: `{"damage_form":3,"checksum":"…","observations":[…]}`. An observation's `id` is the first 32 hex digits of the SHA-256 of the compact JSON `[building, fact, saw, author, clock, salt]`, where `saw` has the ids that it replaces, which are of the same field and building. `building` is an ID as the form shows it: not empty, in capitals, with single spaces between words, with composed accents (NFC), with I for İ and with no invisible characters. The `checksum` is the same hash of all the ids, in the file's order with nothing between them. Those show accidental damage, but not forgery.
 - **Reports of versions 1 and 2** are still read, and become version 3 when they're next written. Their IDs could hold İ and invisible characters, which are evened out as they're read. Version 1 has no checksum, so an observation that's deleted from it is only noticed if another one had seen it. Older builds refuse version 3, so update all the laptops together.
 
@@ -78,6 +79,7 @@ Each observation's id matches its contents, each building ID is one that the for
 - The screens and keys. Disputes of up to 30 ratings are drawn on screens from 50 by 12 to 250 by 70. Random keys lose no observation, and drop a disputed rating only while its dispute is shown.
 - The text of the exports, and finding, reading, upgrading and writing reports.
 - Saving through power cuts and disk failures, and from several windows at once. Sharing and exporting include another window's entries.
+- That sharing leaves a damaged copy alone, and writes all of the entries to the file that it names.
 - How typed IDs and locations are read, and that two spellings of an ID are one building.
 - Three laptops with random clocks and authors are compared with a model that has none, and with three whose clocks have stopped.
 

@@ -89,27 +89,47 @@ fn sent(message: Str, is_current: Bool) -> Notice {
 // The folder isn't created, because a stick that isn't plugged in would then seem to work.
 pub fn share(edit app: App) {
   is_current = catch_up(edit app)
-  name = shared_name(app.setup.author)
-  _ = store.add_to("{app.setup.swap_folder}/{name}", app.survey.value) catch e {
-    app.notice =
-      :problem(if e is store.Unconfirmed(_) { "{e}" } else { "Not shared as {name}: {e}" })
+  var damaged = List<Text>()
+  loop {
+    name = shared_name(app.setup.author, damaged.size + 1)
+    _ = store.add_to("{app.setup.swap_folder}/{name}", app.survey.value) catch e {
+      if e is report.Damaged(_) {
+        damaged.push(name)
+        continue
+      }
+
+      app.notice =
+        :problem(if e is store.Unconfirmed(_) { "{e}" } else { "Not shared as {name}: {e}" })
+      return
+    }
+
+    app.notice = sent("Shared as {name} in the swap folder.{left_alone(damaged)}", is_current)
     return
   }
+}
 
-  app.notice = sent("Shared as {name} in the swap folder.", is_current)
+fn left_alone(damaged: [Text]) -> Text {
+  match damaged {
+    [] => ""
+    [name] => " {name} is damaged, and was left as it is."
+    else => " {damaged.join(", ")} are damaged, and were left as they are."
+  }
 }
 
 // Sticks don't allow every character in a name, and ignore case.
-fn shared_name(author: Str) -> Text {
+fn shared_name(author: Str, number: Int) -> Text {
   var name = ""
   for char in unicode.name_key(author).chars {
     name.push_char(if unicode.is_letter(char) or unicode.is_digit(char) { char } else { '_' })
   }
 
-  "{name}.json"
+  if number == 1 { "{name}.json" } else { "{name}-{number}.json" }
 }
 
-expect shared_name("../Zoë O'Neil 2") == "___zoë_o_neil_2.json"
+expect shared_name("../Zoë O'Neil 2", 1) == "___zoë_o_neil_2.json"
+
+// A spare copy never takes another volunteer's name.
+expect shared_name("Ann", 2) != shared_name("Ann-2", 1)
 
 pub fn export(edit app: App) {
   is_current = catch_up(edit app)

@@ -452,7 +452,8 @@ test "saving or sharing doesn't write over a damaged report, which would hide th
   io.save("stick/cy.json", damaged)
   io.save("Cy.json", damaged)
   var laptop = Laptop("Cy", town())
-  expect laptop.press("s").contains("Not shared") and laptop.press("d5").contains("Not saved")
+  expect laptop.press("s").contains("Shared as cy-2.json")
+    and laptop.press("d5").contains("Not saved")
   expect io.read_text("stick/cy.json") == damaged and io.read_text("Cy.json") == damaged
   expect laptop.app.survey.value == town()
 }

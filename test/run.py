@@ -61,6 +61,13 @@ ed.press("ia", "1 file refused. 1 file imported")
 ed.press("\x1b", "Use not recorded")
 ed.quit()
 
+# Bo can still hand in his work.
+bo = start("Bo")
+bo.press("s", "Shared as bo-2.json in the swap folder. bo.json is damaged")
+bo.quit()
+with open("stick/bo.json") as damaged, open("stick/bo-2.json") as spare, open("Bo.json") as own:
+    assert json.load(damaged) == report and spare.read() == own.read()
+
 # Every link is imported or refused, wherever it leads. Only the built program has its limits.
 os.makedirs("links/monday")
 shutil.copy("Ann.json", "links/monday")
