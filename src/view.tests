@@ -739,3 +739,19 @@ test "namesakes who share past a damaged copy at the same time lose nothing" {
     expect both(held, laptop.app.survey.value) == held
   }
 }
+
+// Returns the rows of the list, below its heading.
+fn list_rows(screen: Str) -> List<Text> {
+  rows = screen.lines().filter_map(line => line.split_text("│").get(1))
+  rows[1..].map(row => copy row.replace("┃", "").trim()).filter(row => not row.is_empty())
+}
+
+test "the list tells apart IDs that differ only at their ends" {
+  var laptop = Laptop("Ann")
+  wide = list_rows(laptop.press("nPARCEL-2027-000123\rnPARCEL-2027-000124\rnB-12\r"))
+  expect wide.map(row => copy row.cut(' ').0)
+    == ["B-12", "PARCEL-2027-000123", "PARCEL-2027-000124"]
+  laptop.session.resize((50, 12))
+  narrow = list_rows(laptop.press(""))
+  expect narrow.map(row => copy row.cut(' ').0) == ["B-12", "PAR…000123", "PAR…000124"]
+}
