@@ -755,3 +755,58 @@ test "the list tells apart IDs that differ only at their ends" {
   narrow = list_rows(laptop.press(""))
   expect narrow.map(row => copy row.cut(' ').0) == ["B-12", "PAR…000123", "PAR…000124"]
 }
+
+// Some letters take two columns, and an accent may be a code of its own.
+type Letter = digit(Digit) | hyphen | accented | wide
+type Letters = List<Letter> where 1 <= it.size <= 45
+type Digit = Int where 0 <= it <= 9
+
+fn letter_text(letter: Letter) -> Text {
+  match letter {
+    :digit(digit) => "{digit}"
+    :hyphen => "-"
+    :accented => "Q\u{303}"
+    :wide => "町"
+  }
+}
+
+// The building sorts ahead of the others, which are enough to make the list scroll.
+fn check_first_row(letters: [Letter], dispute: Field?, columns: Columns, rows: Rows) {
+  typed = letters.map(letter => letter_text(letter))
+  id = typed.join("")
+  var survey = entered(Survey(), "Ann", id, [:damage(:light), :access(:open), :address("Elm")])
+  rivals: List<facts.Fact> = [:damage(:severe), :access(:blocked), :address("Oak")]
+  survey = both(survey, entered(Survey(), "Bo", id, rivals.filter(fact => fact.field() == dispute)))
+  for number in 0..8 { survey = entered(survey, "Ann", "雨{number}", [:listed]) }
+
+  var laptop = Laptop("Cy", survey)
+  laptop.session.resize((columns, rows))
+  screen = laptop.press("")
+  (row, some(_)) = list_rows(screen).join(" ").cut_text("雨0") else panic("the next is in view")
+  expect row.contains("settle") == (dispute is not none)
+
+  // What's left of the row is its ID, which has no small letters.
+  shown = row.words().filter(word => word.upper_ascii() == word).join("")
+  if letters.size <= if columns >= 80 { 20 } else { 10 } { expect shown == id }
+  if shown != id {
+    (start, some(end)) = shown.cut_text("…") else panic("it shows where the ID was cut")
+    expect not start.is_empty() and id.starts_with(start) and id.ends_with(end)
+    expect end.ends_with(typed.last_items(6).join(""))
+  }
+
+  // The form's title has it too.
+  expect screen.lines()[1].contains("{typed.last_items(6).join("")} ")
+}
+
+test "a row has its whole ID or both of its ends, and shows a dispute, on any screen" (
+  letters: Letters,
+  columns: Columns,
+  rows: Rows,
+) {
+  check_first_row(letters, each(none, some(Field.damage), some(Field.address)), columns, rows)
+}
+
+test "IDs at the limits are shown on the smallest screens that allow them" {
+  letters = List.filled(each(1, 10, 11, 20, 21, 45), each(Letter.digit(7), :accented, :wide))
+  check_first_row(letters, each(none, some(Field.access)), each(50, 59, 60, 79, 80), 12)
+}
