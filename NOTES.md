@@ -27,6 +27,7 @@
 - Notes add up and never conflict. They can be cleared together, but not edited.
 - Picking a choice again confirms it, as a new observation that can conflict. Text that's blank or left unchanged records nothing.
 - A dispute names all of its sides first, and then who observed each. Every rating is in view on a screen of at least 50 by 12, but the observations may need scrolling.
+- The list shows IDs of up to 20 characters whole from 80 columns, and of up to 10 from 50. To make room, it takes width from the form, and then drops its Damage column. "To do" always says which buildings to settle. An ID that doesn't fit there, or in the form's title, loses its middle and keeps at least its last six characters. One of wide characters, such as 町, may take two lines.
 - A disputed field always opens with its observations, and Enter alone never settles it. Any answer may settle it, even one that neither side gave. Two coordinators who decide differently make a new dispute.
 - Clearing a field or removing a building takes back only what that laptop had seen. Someone else's independent entry stays, and keeps the building listed. Only in the damage can that make a dispute, as README.md says.
 - Names match as IDs do, so Ann Lee and ANN  LEE are one volunteer, but AnnLee is another.

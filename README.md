@@ -76,7 +76,7 @@ The proofs cover the calls that return, so they don't rule out a panic. They sta
 Each observation's id matches its contents, each building ID is one that the form would write in that version, all that an observation had seen is there in its own field, and the checksum matches. The checks themselves are tested, and not proved.
 
 ## What's only tested
-- The screens and keys. Disputes of up to 30 ratings are drawn on screens from 50 by 12 to 250 by 70. Random keys lose no observation, and drop a disputed rating only while its dispute is shown.
+- The screens and keys. Disputes of up to 30 ratings, and IDs of up to 45 characters, are drawn on screens from 50 by 12 to 250 by 70. Random keys lose no observation, and drop a disputed rating only while its dispute is shown.
 - The text of the exports, and finding, reading, upgrading and writing reports.
 - Saving through power cuts and disk failures, and from several windows at once. Sharing and exporting include another window's entries.
 - That sharing leaves a damaged copy alone, and writes all of the entries to the file that it names.

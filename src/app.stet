@@ -1,5 +1,6 @@
 // The state of the interface: the survey, the buildings that are listed, and what's open.
 import ./facts { Field }
+import ./layout
 import ./records { Record, records_of }
 import ./revisits
 import ./survey { Survey }
@@ -37,6 +38,8 @@ pub type App {
   pub readonly survey: Frozen<Survey> = Frozen.of(Survey()),
   pub readonly records: Frozen<List<Record>> = Frozen.of([]),
   pub readonly tab_titles: List<Text> = [],
+  // The room that the list would like for its IDs. It's the same in every tab.
+  pub readonly wanted_id_width: Size = 0,
   pub readonly tab: Tab = :buildings,
   // Only buildings that have this in their ID or address are listed.
   pub readonly search: Text = "",
@@ -124,6 +127,7 @@ pub fn App.open_next_dispute(edit self) {
 pub fn App.show_survey(edit self, take survey: Survey, selecting: Text?) {
   records = records_of(survey)
   @tab_titles = Tab.all.map(tab => "{tab.title} {records.count(record => tab.includes(record))}")
+  @wanted_id_width = records.map(record => layout.wanted_width(record.building)).max() else 0
   @records = Frozen.of(records)
   @survey = Frozen.of(survey)
   @list_rows(selecting)

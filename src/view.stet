@@ -4,6 +4,7 @@ import extra/tui { Run, Style }
 import ./app { App, Tab }
 import ./dialogs { alarming }
 import ./facts { Damage, Field }
+import ./layout { Layout }
 import ./observations { Observation }
 import ./records { Record }
 import ./revisits
@@ -21,11 +22,11 @@ const form_fields: List<(Char, Field)> = [
   ('o', :notes),
 ]
 
-const list_columns = [
-  ui.TableColumn { title: "ID" },
-  ui.TableColumn { title: "Damage", width: :fixed(9) },
-  ui.TableColumn { title: "To do", width: :fixed(7) },
-]
+table ListColumn | title: Str | width: ui.Length {
+  id             | "ID"       | :fill
+  damage         | "Damage"   | :fixed(layout.damage_width)
+  to_do          | "To do"    | :fixed(layout.to_do_width)
+}
 
 table damage_color(damage: Damage) -> tui.Color {
   :undamaged or :light  => :green
@@ -36,25 +37,7 @@ table damage_color(damage: Damage) -> tui.Color {
 // This runs again after every key, so it changes the state only inside a handler.
 pub fn show(edit app: App) {
   header(edit app)
-  ui.row(height: :fill, () => {
-    title = if app.search.is_empty() {
-      "Buildings"
-    } else {
-      "Buildings with {app.search} (Esc: all)"
-    }
-
-    ui.panel(title, width: :percent(42), () => building_list(edit app))
-    if app.selected_record() is some(record) {
-      ui.component(record.building, () => form(app.survey.observations, record))
-    } else {
-      ui.panel(
-        "",
-        width: :fill,
-        padding: (1, 0),
-        () => ui.text("No buildings to show. Press n to add one."),
-      )
-    }
-  })
+  ui.with_size((columns, _) => list_and_form(edit app, Layout(columns, app.wanted_id_width)))
 
   if app.dialog is none and app.notice is some(notice) {
     dialogs.show_notice(notice)
@@ -101,29 +84,53 @@ fn header(edit app: App) {
   if chosen != Int(app.tab) { app.show_tab(Tab.all[chosen]) }
 }
 
-fn building_list(edit app: App) {
+fn list_and_form(edit app: App, widths: Layout) {
+  ui.row(height: :fill, () => {
+    title = if app.search.is_empty() {
+      "Buildings"
+    } else {
+      "Buildings with {app.search} (Esc: all)"
+    }
+
+    ui.panel(title, width: :fixed(widths.list_width), () => building_list(edit app, widths))
+    if app.selected_record() is some(record) {
+      form_title = layout.fitted(record.building, widths.title_width)
+      ui.component(record.building, () => form(form_title, app.survey.observations, record))
+    } else {
+      ui.panel(
+        "",
+        width: :fill,
+        padding: (1, 0),
+        () => ui.text("No buildings to show. Press n to add one."),
+      )
+    }
+  })
+}
+
+fn building_list(edit app: App, widths: Layout) {
+  columns = ListColumn.all.filter(column => column != :damage or widths.has_damage_column)
   app.selected = ui.table_list(
     "buildings",
-    list_columns,
+    columns.map(column => ui.TableColumn { title: column.title, width: column.width }),
     app.row_count(),
     app.selected,
     (row, column) => {
       record = app.record_at(row)
-      match column {
-        0 => ui.label(record.building)
-        1 if record.is_disputed(:damage) => ui.label("disputed", style: alarming)
-        1 => if record.worst_damage() is some(damage) {
+      match columns[column] {
+        :id => ui.text(layout.fitted(record.building, widths.id_width))
+        :damage if record.is_disputed(:damage) => ui.label("disputed", style: alarming)
+        :damage => if record.worst_damage() is some(damage) {
           ui.label(damage.name, style: Style { color: damage_color(damage) })
         }
-        _ if record.first_dispute() is not none => ui.label("settle", style: alarming)
-        else => ui.label(if revisits.is_needed(record) { "revisit" } else { "" })
+        :to_do if record.first_dispute() is not none => ui.label("settle", style: alarming)
+        :to_do => ui.label(if revisits.is_needed(record) { "revisit" } else { "" })
       }
     },
   )
 }
 
-fn form(all: [Observation], record: Record) {
-  ui.panel(record.building, width: :fill, padding: (1, 0), () => ui.scroll("form", () => {
+fn form(title: Str, all: [Observation], record: Record) {
+  ui.panel(title, width: :fill, padding: (1, 0), () => ui.scroll("form", () => {
     for (key, field) in form_fields {
       ui.row(gap: 1, () => {
         ui.label("{key}", style: Style { color: :cyan, bold: true })

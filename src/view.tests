@@ -810,3 +810,12 @@ test "IDs at the limits are shown on the smallest screens that allow them" {
   letters = List.filled(each(1, 10, 11, 20, 21, 45), each(Letter.digit(7), :accented, :wide))
   check_first_row(letters, each(none, some(Field.access)), each(50, 59, 60, 79, 80), 12)
 }
+
+test "on a narrow screen, the form scrolls to who cleared a rating" {
+  clear_anns_rating("xy")
+  bo_rates("2")
+  var base = Laptop("Cy")
+  base.session.resize((50, 12))
+  expect base.press("ia{escape}nNORTH LOT 7A BLOCK 9\r\x1b[A").contains("│NOR…LOCK 9 revisit")
+  expect base.press("\t{down}{down}").contains(" Di ")
+}
