@@ -60,7 +60,7 @@ The proofs cover the calls that return, so they don't rule out a panic. They sta
 - The worst damage is a rating that stands, and none that stands is worse. It's missing only if there's no rating.
 - "To settle" lists exactly the buildings that have a conflict and match the search, along with the one that was just selected or edited. Matching a search is only tested.
 - Asking for the next dispute opens a disputed field whenever there is one. Opening a disputed field gives the dialog for settling it, and asking to remove a building with a conflict opens nothing. Which keys do those, and which building comes next, are only tested.
-- The revisit list has exactly the buildings with a dispute or a missing damage, access, use or location. Its order, writing it to revisit.csv and the "To revisit" tab are only tested.
+- The revisit list has exactly the buildings with a dispute or a missing damage, access, use or location. The "To revisit" tab lists those of them that match the search, along with the one that was just selected or edited. The tab's count, the list's order and writing it to revisit.csv are only tested.
 
 **Entries**
 - An entry replaces all that stood in its field of that building, and nothing else. A note replaces nothing.

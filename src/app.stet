@@ -17,6 +17,9 @@ pub table Tab | title: Str {
 fn Tab.includes(self, record: Record) -> Bool {
   claim if self == :to_settle { result == record.has_conflict() }
 
+  // These are the buildings that `revisits.in_order` gives for revisit.csv.
+  claim if self == :to_revisit { result == not revisits.reasons(record).is_empty() }
+
   match self {
     :buildings => true
     :to_settle => record.first_dispute() is not none

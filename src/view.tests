@@ -1,4 +1,5 @@
 // A Session runs the view with no terminal.
+import csv
 import file_details
 import io
 import json
@@ -818,4 +819,55 @@ test "on a narrow screen, the form scrolls to who cleared a rating" {
   base.session.resize((50, 12))
   expect base.press("ia{escape}nNORTH LOT 7A BLOCK 9\r\x1b[A").contains("│NOR…LOCK 9 revisit")
   expect base.press("\t{down}{down}").contains(" Di ")
+}
+
+fn required_facts() -> List<facts.Fact> {
+  [:damage(:light), :access(:open), :use(:home), at("1.5 2.5")]
+}
+
+// Checks the tab's title, the tab's rows and revisit.csv against these buildings.
+fn check_revisits(survey: Survey, expected: [Text]) {
+  var laptop = Laptop("Cy", survey)
+  expect laptop.press("e{right}{right}").contains("To revisit {expected.size} ")
+  expect laptop.listed() == expected
+  rows = csv.rows(io.read_text("export/revisit.csv"), ',').list()
+
+  // The file has 'E-5, since a spreadsheet could read E-5 as a number.
+  expect rows[1..].map(row => copy csv.unescape_formula(row[0])).sorted() == expected
+}
+
+test "each reason alone puts a building in the tab to revisit, and in revisit.csv" {
+  var survey = Survey()
+  lacks: List<(Text, Field?)> = [
+    ("A-1", none),
+    ("B-2", :location),
+    ("C-3", :damage),
+    ("D-4", :access),
+    ("E-5", :use),
+    ("F-6", none),
+  ]
+  for (building, missing) in lacks {
+    survey =
+      entered(survey, "Ann", building, required_facts().filter(fact => fact.field() != missing))
+  }
+
+  survey = entered(survey, "Ann", "F-6", [:address("12 Oak St")])
+  survey = both(survey, entered(Survey(), "Bo", "F-6", [:address("21 Oak St")]))
+  check_revisits(survey, ["B-2", "C-3", "D-4", "E-5", "F-6"])
+}
+
+test "whatever a building lacks or has in dispute, the tab and revisit.csv agree on it" {
+  rivals: List<facts.Fact> = [
+    :damage(:severe),
+    :access(:blocked),
+    :use(:school),
+    at("3.5 4.5"),
+    :address("Oak"),
+  ]
+  rival = each(rivals + [facts.Fact.note("Dog")])
+  known = required_facts().filter(_ => each(true, false)) + [facts.Fact.address("Elm")]
+  survey = both(entered(Survey(), "Ann", "A", known), entered(Survey(), "Bo", "A", [rival]))
+  is_disputed = known.any(fact => fact.field() == rival.field())
+  is_complete = required_facts().all(fact => known.has(fact) or fact.field() == rival.field())
+  check_revisits(survey, if is_disputed or not is_complete { ["A"] } else { [] })
 }
