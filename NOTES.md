@@ -1,12 +1,8 @@
 # Notes
 
 ## Open questions about the spec
-- **How do two laptops know that they mean the same building?** The spec doesn't say. The team agrees on an ID for each building, such as a parcel number. Two IDs are never joined by guessing from an address or a position.
-- **May İ and I name different buildings?** It's assumed not, since a typed i could be either. A team with both an I block and an İ block needs other IDs for them, before it opens older reports in this build.
-- **Does "use" mean what a building is for, or whether it may be used?** It's taken as what it's for. The form doesn't declare a building safe.
-- **Which scales?** None is given, so README.md lists the ones chosen for damage, access and use.
-- **Who is a coordinator?** Anyone at a laptop may settle a conflict, and their name is kept with the decision. There are no accounts.
-- **What needs a revisit?** A building that has an unsettled conflict, or lacks its damage, access, use or location.
+- **May "To revisit" keep the building that's being edited?** It must have the same buildings as revisit.csv, and its count always does. But a building that was just completed or selected keeps its row, with nothing under "To do", so that the next key can't go to another building. That's assumed to be wanted.
+- **Should two clearings, of one rating each, leave a dispute?** If Di clears Ann's severe and Ed clears Bo's light, no rating stands, so the damage is blank though nobody compared the two. If both removed the building, it isn't listed to revisit either.
 
 ## Rules that must always hold
 1. Importing the same files in any order, or twice, gives the same records.
@@ -19,6 +15,10 @@
 8. Sharing never changes a damaged file, and when it says that it shared, the file that it names holds all of my entries.
 
 ## Other rules that a user would notice
+- The team agrees on an ID for each building, such as a parcel number. Two IDs are never joined by guessing from an address or a position.
+- "Use" is what a building is for, and the scales for damage, access and use are those in README.md.
+- Anyone at a laptop may settle a dispute, and their name is kept with the decision.
+- A building needs a revisit if it has a dispute, or lacks its damage, access, use or location. With no search, the "To revisit" tab and its count have the same buildings as revisit.csv, apart from the row in the first question above.
 - IDs are shown in capitals. Case, repeated spaces and invisible characters don't matter, and i, ı, İ and I are one letter. Accents and punctuation do matter, so B-12 and B12 are two buildings. A report that holds an ID that the form never wrote, such as b-12 or an empty one, counts as damaged.
 - Buildings in an older report whose IDs match by that rule become one, and their differing facts are disputed. An ID there with nothing visible in it becomes (BLANK).
 - Addresses agree if they match as IDs would. Locations agree if they're within 0.0002° (about 20 m) in both latitude and longitude. The exports then give the first in sorted order.
@@ -31,11 +31,11 @@
 - A disputed field always opens with its observations, and Enter alone never settles it. Any answer may settle it, even one that neither side gave. Two coordinators who decide differently make a new dispute.
 - Clearing a field or removing a building takes back only what that laptop had seen. Someone else's independent entry stays, and keeps the building listed. Only in the damage can that make a dispute, as README.md says.
 - Names match as IDs do, so Ann Lee and ANN  LEE are one volunteer, but AnnLee is another.
-- A rating that's set aside is shown only while a differing one stands. It then names everyone whose clearing follows it, and isn't struck out in the history.
+- A rating that's set aside is shown only while a differing one stands. It then names everyone whose clearing follows it, and isn't struck out in the history. While the damage is blank, there's nothing to clear, even for that rating's author.
 - A building with a dispute can't be removed. A removed building keeps its history, which shows again if its ID is added.
-- An entry or an import that can't be saved isn't made, and the form says so. If the disk fails but the file reads back with the change in it, the form says that it may not be kept. Trying again is safe.
+- An entry or an import that can't be saved isn't made, and the form says so. If the disk fails but the file reads back with the change in it, the form says that it may not be kept. If it can't even be read back, "Not saved" may be wrong. Trying again is safe.
 - A second window on the same file shows the first one's entries after its own next entry, import, share or export. If that file can't be used, sharing and exporting send what's on show, with a warning.
 - Import offers the .json files directly in the swap folder, apart from hidden ones. A link is followed within that folder, and refused if it leads out. A refused file doesn't stop the others. An import can't be undone.
 - Sharing adds to NAME.json in the swap folder, so two volunteers with one name don't overwrite each other. If that file is damaged, or is of a later version, it adds to the first of NAME-2.json, NAME-3.json and so on that's missing or sound, and names them all. It fails if the folder is missing or the disk fails.
-- The program won't start on a damaged file of its own, and leaves it as it is. Start a new file and import the last shared copy.
+- The program won't start on a damaged file of its own, and leaves it as it is, with no salvage. Start a new file and import the last shared copy.
 - The revisit list starts with buildings whose damage is missing or disputed, and then goes from the worst damage to the least.

@@ -44,6 +44,17 @@ Clearing the damage and removing the building follow one rule, in old reports to
 - **A report** is JSON: `{"damage_form":3,"checksum":"…","observations":[…]}`. An observation's `id` is the first 32 hex digits of the SHA-256 of the compact JSON `[building, fact, saw, author, clock, salt]`, where `saw` has the ids that it replaces, which are of the same field and building. `building` is an ID as the form shows it: not empty, in capitals, with single spaces between words, with composed accents (NFC), with I for İ and with no invisible characters. The `checksum` is the same hash of all the ids, in the file's order with nothing between them. Those show accidental damage, but not forgery.
 - **Reports of versions 1 and 2** are still read, and become version 3 when they're next written. Their IDs could hold İ and invisible characters, which are evened out as they're read. Version 1 has no checksum, so an observation that's deleted from it is only noticed if another one had seen it. Older builds refuse version 3, so update all the laptops together.
 
+## Limits
+- The team has to agree on each building's ID, since two IDs are never joined. İ and I are one letter, so they can't tell two buildings apart.
+- "Use" is what a building is for. The form doesn't say whether one is safe, and its scales are fixed.
+- There are no accounts. Anyone may settle a dispute, under any name.
+- Only a dispute, or a missing damage, access, use or location, calls for a revisit.
+- A report of version 1 is still read, though it may have lost an observation unnoticed.
+- A laptop's own damaged file is refused, and nothing is salvaged from it. Start a new file and import the last shared copy. Entries that weren't shared have to be made again.
+- Locations agree within 0.0002°, which is 22 m from north to south, but only 10 m from east to west at 64° north.
+- revisit.csv writes an ID such as MAR12 as it is, and a spreadsheet may read that as a date. One that could be read as a formula or be changed as a number, such as E-5, gets a ' in front.
+- If a failing disk can't even be read back, "Not saved" may be wrong. Trying again is safe.
+
 ## What's proved
 The proofs cover the calls that return, so they don't rule out a panic. They start from observations that have already been entered or read, and take two buildings to be the same only if their IDs are equal.
 

@@ -15,12 +15,4 @@ All are fixed.
 7. **"Not saved" could be false.** If the disk failed on the last step of a save, the entry was in the file all the same.
 
 ### For the owner to decide
-Each was tried, and is left as it is.
-
-- **A removal can end a dispute that its author never saw.** Ann says severe, Bo says light, and the base shows both. Di has only Ann's file, and removes the building. After importing Di's file, the base shows light, with nothing to settle or revisit. The alternative is to dispute a clearing that meets an independent rating.
-- **A version 1 report that has lost an observation is imported quietly.** Once every laptop is updated, version 1 could be refused.
-- **One damaged observation locks a laptop's own file,** as does an ID such as b-1 that an early build imported. Entries that weren't shared can't be recovered in the form. The alternative is a command that salvages the intact ones.
-- **A damaged NAME.json on the stick blocks sharing** until someone deletes it by hand. The form could share under another name.
-- **Locations agree within 0.0002°,** which is only 10 m from east to west at 64° north. Measuring in meters would ask less often there.
-- **revisit.csv writes IDs such as MAR12 as they are,** and a spreadsheet may read those as dates. Preventing that puts a ' before every ID that has a digit.
-- **The list cuts IDs short,** to 12 characters at 80 columns and to one at 50. The form's title has more room.
+The owner has decided all seven questions. A removal no longer ends a dispute unseen, a damaged copy no longer blocks sharing, and the list no longer cuts off the end of an ID. The rest stay as they were, and README.md gives them under "Limits".
