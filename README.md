@@ -68,7 +68,7 @@ The proofs cover the calls that return, so they don't rule out a panic. They sta
 - Two differing damage ratings of a building, which no entry has seen, are both in its record's answers, and the damage is marked as disputed. Drawing and exporting those answers is only tested.
 - If nothing but other people's clearings follows two differing ratings, the damage is disputed or blank, and never one quiet answer. While either stands, both are among the answers. Saying who cleared one is only tested.
 - A field is disputed exactly when two of the facts in its record conflict. Damage, access and use conflict exactly when they differ, and locations when they're more than 0.0002° apart in latitude or longitude. Equal facts, notes and cleared fields never do. Addresses conflict exactly when they differ once case, spacing and invisible characters are evened out, and evening them out is only tested.
-- The worst damage is a rating that stands, and none that stands is worse. It's missing only if there's no rating.
+- The worst damage is a rating in the building's record, and none there is worse. It's missing only if the record has no rating.
 - "To settle" lists exactly the buildings that have a conflict and match the search, along with the one that was just selected or edited. Matching a search is only tested.
 - Asking for the next dispute opens a disputed field whenever there is one. Opening a disputed field gives the dialog for settling it, and asking to remove a building with a conflict opens nothing. Which keys do those, and which building comes next, are only tested.
 - The revisit list has exactly the buildings with a dispute or a missing damage, access, use or location. The "To revisit" tab lists those of them that match the search, along with the one that was just selected or edited. The tab's count, the list's order and writing it to revisit.csv are only tested.
@@ -77,7 +77,7 @@ The proofs cover the calls that return, so they don't rule out a panic. They sta
 - An entry replaces all that stood in its field of that building, and nothing else. A note replaces nothing.
 - The entry itself then stands, and is among its field's answers, unless it clears the field. This assumes that its id is new, which rests on the hash.
 - After any entry but a note, the field is undisputed and has no other answer. That's of the survey that the laptop had shown. The save may bring in another window's entry, which can make a new dispute. For a rating, this assumes that no entry follows itself, which rests on the hash too.
-- Removing a building leaves it no record in that survey, and changes no other building.
+- Removing a building leaves it no record in that survey, and changes nothing that stands for any other.
 
 **Saving**
 - The records on show are always those of the survey on show, and that survey is always one that was read at the start or returned by a save that succeeded. A save returns every observation that it was given. It's only tested that the file then holds them along with what it held before, and that the survey on show is the latest one that this window saved.

@@ -72,6 +72,7 @@ pub proof fn clocks_decide_nothing(
         and other.worst_damage() == record.worst_damage()
     }
   } by {
+    // Each record has all of the other's facts.
     facts_carry_over(first, these, second, those, record, other)
     facts_carry_over(second, those, first, these, other, record)
     only_facts_matter(record, other, field)

@@ -111,6 +111,7 @@ pub fn in_order(take all: List<Fact>) -> List<Fact> {
   all.sort_by(fact => fact.sort_key())
   all.dedup()
   prove every i in 1..all.size { all[i - 1].sort_key() < all[i].sort_key() } by {
+    // Only equal facts tie, and the repeats are gone.
     keys_are_unique(all[i - 1], all[i])
   }
 

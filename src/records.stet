@@ -76,10 +76,10 @@ fn contested(all: [Observation]) -> List<Observation> {
     found.append(contested_among(entries))
   }
 
-  // Whatever had seen a rating that's set aside is a clearing, so no building was missed.
   prove every each: Observation {
     if is_contested(each, all) { groups.has(each.building) }
   } by {
+    // Whatever had seen a rating that's set aside is a clearing, so no building was missed.
     prove every later in all {
       if later.had_seen(each) {
         later.fact == :cleared(:damage) and cleared.has(each.building)
@@ -92,14 +92,15 @@ fn contested(all: [Observation]) -> List<Observation> {
   found
 }
 
+// This is slow on a long list, so it's given one building's damage at a time.
 fn contested_among(all: [Observation]) -> List<Observation> {
   claim every each: Observation { result.has(each) == is_contested(each, all) }
 
-  current = unreplaced(all).filter(each => each.fact is not :cleared(_))
-  prove every other: Observation { current.has(other) == stands(other, all) }
+  standing = unreplaced(all).filter(each => each.fact is not :cleared(_))
+  prove every other: Observation { standing.has(other) == stands(other, all) }
   all.filter(
     each => each.fact is :damage(_)
-      and current.any(other => other.building == each.building and conflict(each.fact, other.fact))
+      and standing.any(other => other.building == each.building and conflict(each.fact, other.fact))
       and not clearings_of(each, all).is_empty()
   )
 }
@@ -468,7 +469,7 @@ proof fn rating_follows_the_rest(
   }
 }
 
-// Returns the facts that take back all that stands for a building.
+// Returns the facts that clear every field of a building.
 pub fn Record.removal(self) -> List<Fact> {
   claim every fact in result { fact is :cleared(_) }
   claim every each in @shown { result.has(:cleared(each.fact.field())) }
