@@ -1,35 +1,38 @@
 # Notes
 
 ## Open questions about the spec
-- **May "To revisit" keep the building that's being edited?** It must have the same buildings as revisit.csv, and its count always does. But a building that was just completed or selected keeps its row, with nothing under "To do", so that the next key can't go to another building. That's assumed to be wanted.
-- **Should two clearings, of one rating each, leave a dispute?** If Di clears Ann's severe and Ed clears Bo's light, no rating stands, so the damage is blank though nobody compared the two. If both removed the building, it isn't listed to revisit either.
+- **Should an entry made on a joined building apply again if the IDs are joined again?** Case 4 of the ticket says that it does. But if someone replaced that entry while the IDs were apart, they hadn't seen the other ID's facts. It's assumed that those facts then still stand after the second join, and may be disputed.
 
 ## Rules that must always hold
-1. Importing the same files in any order, or twice, gives the same records.
-2. Two independent, differing damage ratings both stay visible until someone settles them, on the screen and in the exports. They never become one quiet answer because of someone else's clearing that had seen only one of them. If every rating has been cleared, the damage is blank.
-3. A wrong laptop clock never decides a conflict.
+1. Importing the same files in any order, or twice, gives the same buildings, IDs and records.
+2. Two independent, differing damage ratings both stay visible until someone settles them, on the screen and in the exports, whatever is joined or separated. They never become one quiet answer because of someone else's clearing that had seen only one of them. If every rating has been cleared, the damage is blank.
+3. A wrong laptop clock never decides a conflict, or which IDs are one building.
 4. I'm only asked about facts that really conflict. An update, a matching answer or a blank that someone else filled in is taken quietly.
-5. What I enter replaces only what my laptop had already shown for that field of that building, and the entries before that, cleared ones included.
+5. What I enter replaces only what my laptop had already shown for that field of that building, under all its IDs, and the entries before that, cleared ones included.
 6. Once the form shows an entry, it's on the disk, and no import, crash or second window loses it.
 7. A damaged file is refused whole, and changes nothing. That includes one that has lost an observation, unless it's a report of version 1, which has no checksum (see README.md).
 8. Sharing never changes a damaged file, and when it says that it shared, the file that it names holds all of my entries.
+9. A wrong join can always be undone. Once its IDs are apart, nothing entered on the joined building hides what was entered on each alone.
 
 ## Other rules that a user would notice
-- The team agrees on an ID for each building, such as a parcel number. Two IDs are never joined by guessing from an address or a position.
+- The team agrees on an ID for each building, such as a parcel number. Two IDs are joined only by someone's decision, and never by guessing.
 - "Use" is what a building is for, and the scales for damage, access and use are those in README.md.
 - Anyone at a laptop may settle a dispute, and their name is kept with the decision.
-- A building needs a revisit if it has a dispute, or lacks its damage, access, use or location. With no search, the "To revisit" tab and its count have the same buildings as revisit.csv, apart from the row in the first question above.
-- IDs are shown in capitals. Case, repeated spaces and invisible characters don't matter, and i, ı, İ and I are one letter. Accents and punctuation do matter, so B-12 and B12 are two buildings. A report that holds an ID that the form never wrote, such as b-12 or an empty one, counts as damaged.
+- A building needs a revisit if it has a dispute, or lacks its damage, access, use or location. With no search, the "To revisit" tab and its count have the same buildings as revisit.csv, apart from the building being edited.
+- The building that's being edited, or was just selected, keeps its row in every tab, Duplicates included, so that the next key can't go to another building. The tab's count leaves it out.
+- IDs are shown in capitals. Case, repeated spaces and invisible characters don't matter, and i, ı, İ and I are one letter. Accents and punctuation do matter, so B-12 and B12 are two buildings until someone joins them. A report that holds an ID that the form never wrote, such as b-12 or an empty one, counts as damaged.
+- Wherever IDs are sorted, their numbers go by value, so B-2 comes before B-12. IDs that tie, such as B-012 and B-12, go by their characters.
 - Buildings in an older report whose IDs match by that rule become one, and their differing facts are disputed. An ID there with nothing visible in it becomes (BLANK).
 - Addresses agree if they match as IDs would. Locations agree if they're within 0.0002° (about 20 m) in both latitude and longitude. The exports then give the first in sorted order.
 - A location needs a decimal point in both numbers, and is rounded to six places.
 - On the map, a building with no location has no geometry, and one with a disputed location has a point for each side.
 - Notes add up and never conflict. They can be cleared together, but not edited.
 - Picking a choice again confirms it, as a new observation that can conflict. Text that's blank or left unchanged records nothing.
-- A dispute names all of its sides first, and then who observed each. Every rating is in view on a screen of at least 50 by 12, but the observations may need scrolling.
+- A dispute names all of its sides first, and then who observed each. Every rating is in view on a screen of at least 50 by 12, but the observations may need scrolling. From 80 by 24, the settle dialog keeps a rating's choices and keys in view.
 - The list shows IDs of up to 20 characters whole from 80 columns, and of up to 10 from 50. To make room, it takes width from the form, and then drops its Damage column. "To do" always says which buildings to settle. An ID that doesn't fit there, or in the form's title, loses its middle and keeps at least its last six characters. One of wide characters, such as 町, may take two lines.
 - A disputed field always opens with its observations, and Enter alone never settles it. Any answer may settle it, even one that neither side gave. Two coordinators who decide differently make a new dispute.
 - Clearing a field or removing a building takes back only what that laptop had seen. Someone else's independent entry stays, and keeps the building listed. Only in the damage can that make a dispute, as README.md says.
+- Two clearings, of one rating each, leave the damage blank, with no dispute.
 - Names match as IDs do, so Ann Lee and ANN  LEE are one volunteer, but AnnLee is another.
 - A rating that's set aside is shown only while a differing one stands. It then names everyone whose clearing follows it, and isn't struck out in the history. While the damage is blank, there's nothing to clear, even for that rating's author.
 - A building with a dispute can't be removed. A removed building keeps its history, which shows again if its ID is added.
@@ -39,3 +42,13 @@
 - Sharing adds to NAME.json in the swap folder, so two volunteers with one name don't overwrite each other. If that file is damaged, or is of a later version, it adds to the first of NAME-2.json, NAME-3.json and so on that's missing or sound, and names them all. It fails if the folder is missing or the disk fails.
 - The program won't start on a damaged file of its own, and leaves it as it is, with no salvage. Start a new file and import the last shared copy.
 - The revisit list starts with buildings whose damage is missing or disputed, and then goes from the worst damage to the least.
+
+### Joining IDs
+- Two listed buildings are likely twins, unless marked different, if any of their IDs have the same letters and numbers in order, ignoring spaces, punctuation, symbols and leading zeros. They also are if any of their addresses agree, unless both have locations and none of those agree. A likely twin isn't a dispute or a reason to revisit.
+- A decision joins two buildings, marks them different, or separates all the IDs of a joined one, which marks each different from the rest. Enter alone decides nothing. A decision is saved, shared and shown in the history like any entry, but never lists a building by itself.
+- A decision covers every ID of both buildings, and replaces the decisions that its laptop had seen that say otherwise. Joining two of three IDs that were separated leaves the third marked different from both.
+- Joins chain. A joined building goes by the ID that was kept, and if independent joins kept different IDs, by the first of those in list order. It's found by any of its IDs, and adding any of them lists it again after a removal.
+- A joined building has the observations of all its IDs, whenever they arrive. Joining settles nothing: facts that conflict are an ordinary dispute, even from one author, and ratings that were set aside count.
+- An entry on a joined building, removal included, replaces what was shown under all its IDs. If any of those IDs come apart, it stays with the ID that the building went by, and replaces only other such entries there. What it had replaced stands again.
+- If joins connect two IDs that are also marked different, all the connected IDs stay apart, and each one that's listed has its identity disputed. Settling joins or separates them all. Until then they can't be removed or joined to another, though another can be marked different from them.
+- A report that holds a decision is of version 4, which older builds refuse. Any other is still written as version 3.
