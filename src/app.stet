@@ -1,5 +1,6 @@
 // The state of the interface: the survey, the buildings that are listed, and what's open.
 import ./facts { Field }
+import ./ids
 import ./layout
 import ./records { Record, records_of }
 import ./revisits
@@ -115,12 +116,13 @@ pub fn App.open_next_dispute(edit self) {
     @dialog == old @dialog
   }
 
-  from = @selected_building() else ""
+  from = ids.sort_key(@selected_building() else "")
   disputed = @records.filter(record => Tab.to_settle.includes(record))
-  next = disputed.first_where(record => record.building >= from) else disputed.first() else {
-    @notice = :done("There's nothing to settle.")
-    return
-  }
+  next = disputed.first_where(record => ids.sort_key(record.building) >= from)
+    else disputed.first() else {
+      @notice = :done("There's nothing to settle.")
+      return
+    }
 
   @select(next.building)
   prove @selected_record() == next

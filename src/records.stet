@@ -1,6 +1,7 @@
 // Works out from a survey what's currently known about each building.
 import ./clearings { clearings_of, is_set_aside, survives }
 import ./facts { Damage, Fact, Field, conflict }
+import ./ids
 import ./lineage { follows, has_no_loops }
 import ./observations { Id, Observation, Stamp }
 import ./survey { Survey }
@@ -149,9 +150,11 @@ pub fn records_of(survey: Survey) -> List<Record> {
 
   standing =
     unreplaced(survey.observations).filter(observation => observation.fact is not :cleared(_))
-  (standing + contested(survey.observations))
+  var all = (standing + contested(survey.observations))
     .group_by(observation => copy observation.building)
     .map((building, shown) => Record { building, shown })
+  all.sort_by(record => ids.sort_key(record.building))
+  all
 }
 
 pub fn Record.in_field(self, field: Field) -> List<Observation> {

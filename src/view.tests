@@ -871,3 +871,20 @@ test "whatever a building lacks or has in dispute, the tab and revisit.csv agree
   is_complete = required_facts().all(fact => known.has(fact) or fact.field() == rival.field())
   check_revisits(survey, if is_disputed or not is_complete { ["A"] } else { [] })
 }
+
+test "the list, the exports and the search for a dispute go by the numbers in IDs" {
+  ordered: List<Text> = ["B-2", "B-12", "B-100"]
+  var survey = Survey()
+  for id in ordered {
+    survey = entered(survey, "Ann", id, [:damage(:light)])
+    survey = both(survey, entered(Survey(), "Bo", id, [:damage(:severe)]))
+  }
+
+  var laptop = Laptop("Cy", survey)
+  expect laptop.press("e{down}c").contains("Settle the damage of B-12")
+  expect laptop.listed() == ordered
+  expect csv.rows(io.read_text("export/revisit.csv"), ',').map(row => copy row[0])[1..] == ordered
+  map = io.read_text("export/map.geojson")
+  expect ordered.sorted_by(id => map.find_bytes("\"{id}\"") else panic("it's there")) == ordered
+  expect laptop.press("2c").contains("Settle the damage of B-100")
+}
