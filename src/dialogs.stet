@@ -13,6 +13,9 @@ const muted = Style { dim: true }
 pub const alarming = Style { color: :magenta, bold: true }
 const choice_keys: List<Char> = ['1', '2', '3', '4', '5', '6', '7', '8', '9']
 
+// In this many, the longest scale leaves four rows for the observations.
+const roomy_rows = 20
+
 // Volunteers who read the same words are likelier to give the same answer.
 table meaning(fact: Fact) -> Str {
   :damage(:undamaged)  => "nothing to see"
@@ -32,11 +35,12 @@ table hint(field: Field) -> Str {
   else      => ""
 }
 
-pub fn show(edit app: App) {
+// `rows` is the height of the screen.
+pub fn show(edit app: App, rows: Size) {
   dialog = app.dialog else return
   match dialog {
     :new_building => new_building(edit app)
-    :pick(field) => pick(edit app, selected(app), field)
+    :pick(field) => pick(edit app, selected(app), field, rows)
     :write(field) => write(edit app, selected(app), field)
     :remove => remove(edit app, selected(app))
     :sources => sources(edit app)
@@ -80,6 +84,12 @@ fn frame(edit app: App, name: Str, title: Str, contents: fn(edit App)) {
   })
 }
 
+// If there's room, this part scrolls by itself, and the choices below it stay in view. Otherwise
+// the whole dialog scrolls.
+fn above_choices(has_room: Bool, contents: fn()) {
+  if has_room { ui.scroll("observations", contents) } else { ui.column(contents) }
+}
+
 fn new_building(edit state: App) {
   frame(edit state, "new", "New building", (edit app) => {
     ui.text("Type the ID that every volunteer uses for it, such as its parcel number.")
@@ -88,7 +98,7 @@ fn new_building(edit state: App) {
 }
 
 // No choice is selected in advance, so a stray Enter decides nothing.
-fn pick(edit state: App, record: Record, field: Field) {
+fn pick(edit state: App, record: Record, field: Field, rows: Size) {
   is_disputed = record.is_disputed(field)
   is_typed = field.choices().is_empty()
   title = if is_disputed { "Settle the {field.name}" } else { "{field.label}" }
@@ -101,9 +111,9 @@ fn pick(edit state: App, record: Record, field: Field) {
     }
 
     if record.has(field) {
-      ui.column(
-        () => for each in record.in_field(field) { evidence(app.survey.observations, record, each) }
-      )
+      above_choices(not is_typed and rows >= roomy_rows, () => {
+        for each in record.in_field(field) { evidence(app.survey.observations, record, each) }
+      })
     }
 
     choices = if is_typed { record.answers(field) } else { field.choices() }

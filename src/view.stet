@@ -36,8 +36,12 @@ table damage_color(damage: Damage) -> tui.Color {
 
 // This runs again after every key, so it changes the state only inside a handler.
 pub fn show(edit app: App) {
+  ui.with_size((columns, rows) => screen(edit app, columns, rows))
+}
+
+fn screen(edit app: App, columns: Size, rows: Size) {
   header(edit app)
-  ui.with_size((columns, _) => list_and_form(edit app, Layout(columns, app.wanted_id_width)))
+  list_and_form(edit app, Layout(columns, app.wanted_id_width))
 
   if app.dialog is none and app.notice is some(notice) {
     dialogs.show_notice(notice)
@@ -47,7 +51,7 @@ pub fn show(edit app: App) {
 
   shortcuts(edit app)
   if app.dialog is none { ui.key_help() } else { ui.label("") }
-  dialogs.show(edit app)
+  dialogs.show(edit app, rows)
 }
 
 fn shortcuts(edit app: App) {

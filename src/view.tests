@@ -78,6 +78,20 @@ test "many who agree don't push the one who differs off the screen" {
   expect settling.contains("Settle the damage") and settling.contains("DISPUTED: light / severe")
 }
 
+test "at 80 by 24, a rating's choices and keys stay in view while its observations scroll" {
+  var laptop =
+    Laptop("Cy", rated(List.filled(each(1, 25, 60), Damage.light) + [Damage.severe], "Ann"))
+  for keys in ["c", down.repeat(60)] {
+    screen = laptop.press(keys)
+    for number, rating in Damage.all { expect screen.contains("{number + 1} {rating.name}") }
+    expect screen.contains("0 clear the field") and screen.contains("escape close")
+    expect screen.contains("DISPUTED: light / severe")
+  }
+
+  (_, some(observations)) = laptop.press("").cut_text("Which is right?") else panic("it asks")
+  expect observations.contains("│ severe · Ann")
+}
+
 type Columns = Int where 50 <= it <= 250
 type Rows = Int where 12 <= it <= 70
 type Ratings = List<Damage> where 2 <= it.size <= 30
