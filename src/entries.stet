@@ -38,7 +38,7 @@ pub fn enter_typed(edit app: App, record: Record, field: Field) {
       app.notice = :problem("That isn't a latitude and a longitude, such as 37.5753, 36.9228.")
       return
     })
-    :listing | :damage | :access | :use => panic("that field isn't typed")
+    :listing | :identity | :damage | :access | :use => panic("that field isn't typed")
   }
 
   enter(edit app, record.building, fact)

@@ -5,6 +5,8 @@ import unicode
 pub table Field | label: Str {
   // Not shown on the form. It keeps a building in the survey before anything is known about it.
   listing       | "Listing"
+  // It has the decisions about which IDs are one building.
+  identity      | "Identity"
   damage        | "Damage"
   access        | "Access"
   use           | "Use"
@@ -24,6 +26,11 @@ pub type Latitude = Degrees where -90 <= it <= 90
 pub type Longitude = Degrees where -180 <= it <= 180
 pub data Point { latitude: Latitude, longitude: Longitude }
 
+// These IDs are one building, which goes by the one that's kept.
+pub data Join { kept: Text, others: List<Text> }
+
+pub fn Join.has(self, id: Str) -> Bool { @kept == id or @others.has(id) }
+
 pub type Fact =
   | listed
   | damage(Damage)
@@ -34,12 +41,16 @@ pub type Fact =
   | note(Text)
   // Takes back earlier facts, and says nothing in their place.
   | cleared(Field)
+  | joined(Join)
+  // Each side has the IDs of a building, which is different from all the others.
+  | different(List<List<Text>>)
 
 pub Fact is Json
 
 pub fn Fact.field(self) -> Field {
   // A field has only its own kind of fact, so an entry can't replace one of another kind.
   claim (result == :listing) == (self is :listed | :cleared(:listing))
+  claim (result == :identity) == (self is :joined(_) | :different(_) | :cleared(:identity))
   claim (result == :damage) == (self is :damage(_) | :cleared(:damage))
   claim (result == :access) == (self is :access(_) | :cleared(:access))
   claim (result == :use) == (self is :use(_) | :cleared(:use))
@@ -56,6 +67,19 @@ pub fn Fact.field(self) -> Field {
     :address(_) => :address
     :note(_) => :notes
     :cleared(field) => field
+    :joined(_) | :different(_) => :identity
+  }
+}
+
+// Only a finding is shown on a building's form, and keeps it listed.
+pub fn Fact.is_finding(self) -> Bool { self is not :cleared(_) | :joined(_) | :different(_) }
+
+// Returns the IDs that a decision is about. Other facts have none.
+pub fn Fact.ids(self) -> List<Text> {
+  match self {
+    :joined(join) => [copy join.kept] + join.others
+    :different(sides) => sides.join([])
+    else => []
   }
 }
 
@@ -68,6 +92,8 @@ pub fn Fact.label(self) -> Text {
     :location(point) => "{point.latitude}, {point.longitude}"
     :address(text) | :note(text) => text
     :cleared(_) => "(cleared)"
+    :joined(join) => "joined {@ids().join(", ")}, keeping {join.kept}"
+    :different(sides) => "marked different: {sides.map(side => side.join(" / ")).join(", ")}"
   }
 }
 
@@ -81,21 +107,23 @@ pub fn Field.choices(self) -> List<Fact> {
     :damage => Damage.all.map(damage => Fact.damage(damage))
     :access => Access.all.map(access => Fact.access(access))
     :use => Use.all.map(use => Fact.use(use))
-    :listing | :location | :address | :notes => []
+    :listing | :identity | :location | :address | :notes => []
   }
 }
 
 // Each fact has a key of its own. Ratings sort from the best to the worst.
-pub fn Fact.sort_key(self) -> (Int, Int, Int, Str) {
+pub fn Fact.sort_key(self) -> (Int, Int, Int, Str, [Text], [List<Text>]) {
   match self {
-    :listed => (0, 0, 0, "")
-    :damage(damage) => (1, Int(damage), 0, "")
-    :access(access) => (2, Int(access), 0, "")
-    :use(use) => (3, Int(use), 0, "")
-    :location(point) => (4, point.latitude.units, point.longitude.units, "")
-    :address(text) => (5, 0, 0, text[..])
-    :note(text) => (6, 0, 0, text[..])
-    :cleared(field) => (7, Int(field), 0, "")
+    :listed => (0, 0, 0, "", [], [])
+    :damage(damage) => (1, Int(damage), 0, "", [], [])
+    :access(access) => (2, Int(access), 0, "", [], [])
+    :use(use) => (3, Int(use), 0, "", [], [])
+    :location(point) => (4, point.latitude.units, point.longitude.units, "", [], [])
+    :address(text) => (5, 0, 0, text[..], [], [])
+    :note(text) => (6, 0, 0, text[..], [], [])
+    :cleared(field) => (7, Int(field), 0, "", [], [])
+    :joined(join) => (8, 0, 0, join.kept[..], join.others[..], [])
+    :different(sides) => (9, 0, 0, "", [], sides[..])
   }
 }
 

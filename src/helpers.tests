@@ -1,6 +1,6 @@
-import ./facts { Fact }
+import ./facts { Fact, Join }
 import ./observations { Stamp }
-import ./records { observe }
+import ./records { with_entries }
 import ./survey { Survey }
 
 // Returns the survey after someone has entered these facts in it, one after another.
@@ -8,10 +8,19 @@ pub fn entered(survey: Survey, author: Str, building: Str, entries: [Fact]) -> S
   var edited = copy survey
   for fact in entries {
     stamp = Stamp { author, clock: "2027-01-07 09:00 UTC", salt: u32(edited.observations.size) }
-    edited = edited.merged([observe(edited, building, fact, stamp)])
+    edited = with_entries(edited, building, [fact], stamp)
   }
 
   edited
+}
+
+// These return the survey after a decision about the IDs. A join keeps the first.
+pub fn joined(survey: Survey, author: Str, ids: [Text]) -> Survey {
+  entered(survey, author, ids[0], [:joined(Join { kept: ids[0], others: ids[1..] })])
+}
+
+pub fn separated(survey: Survey, author: Str, ids: [Text]) -> Survey {
+  entered(survey, author, ids[0], [:different(ids.map(id => List.filled(1, id)))])
 }
 
 pub fn both(first: Survey, second: Survey) -> Survey { first.merged(second.observations) }

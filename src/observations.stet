@@ -35,6 +35,8 @@ pub fn Observation.new(building: Str, fact: Fact, saw: [Id], stamp: Stamp) -> Ob
 
 pub fn Observation.is_intact(self) -> Bool { @id == @content_hash() }
 
+pub fn Observation.is_decision(self) -> Bool { @fact.field() == :identity }
+
 pub fn Observation.had_seen(self, earlier: Observation) -> Bool {
   @saw.has(earlier.id) and @building == earlier.building and @fact.field() == earlier.fact.field()
 }
@@ -52,7 +54,9 @@ fn Observation.content_hash(self) -> Id {
 
 // An order for listing observations, which is the same on every laptop. It doesn't say which one is
 // newer.
-pub fn Observation.sort_key(self) -> (Str, (Int, Int, Int, Str), Str, Str, [Id], Str, u32) {
+pub fn Observation.sort_key(
+  self,
+) -> (Str, (Int, Int, Int, Str, [Text], [List<Text>]), Str, Str, [Id], Str, u32) {
   (
     @building[..],
     @fact.sort_key(),

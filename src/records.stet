@@ -1,5 +1,6 @@
 // Works out from a survey what's currently known about each building.
 import ./clearings { clearings_of, is_set_aside, survives }
+import ./decisions
 import ./facts { Damage, Fact, Field, conflict }
 import ./ids
 import ./lineage { follows, has_no_loops }
@@ -15,7 +16,7 @@ pub spec fn is_replaced(earlier: Observation, all: [Observation]) -> Bool {
 }
 
 pub spec fn stands(observation: Observation, all: [Observation]) -> Bool {
-  all.has(observation) and observation.fact is not :cleared(_) and not is_replaced(observation, all)
+  all.has(observation) and observation.fact.is_finding() and not is_replaced(observation, all)
 }
 
 // A rating that's set aside is contested while a differing one stands.
@@ -97,7 +98,7 @@ fn contested(all: [Observation]) -> List<Observation> {
 fn contested_among(all: [Observation]) -> List<Observation> {
   claim every each: Observation { result.has(each) == is_contested(each, all) }
 
-  standing = unreplaced(all).filter(each => each.fact is not :cleared(_))
+  standing = unreplaced(all).filter(each => each.fact.is_finding())
   prove every other: Observation { standing.has(other) == stands(other, all) }
   all.filter(
     each => each.fact is :damage(_)
@@ -148,8 +149,7 @@ pub fn records_of(survey: Survey) -> List<Record> {
     }
   }
 
-  standing =
-    unreplaced(survey.observations).filter(observation => observation.fact is not :cleared(_))
+  standing = unreplaced(survey.observations).filter(observation => observation.fact.is_finding())
   var all = (standing + contested(survey.observations))
     .group_by(observation => copy observation.building)
     .map((building, shown) => Record { building, shown })
@@ -345,6 +345,12 @@ pub fn observe(survey: Survey, building: Str, fact: Fact, stamp: Stamp) -> Obser
   Observation(building, fact, unreplaced(earlier).map(shown => copy shown.id), stamp)
 }
 
+// Returns a decision by someone who's looking at this survey, and at one of the IDs in it.
+pub fn decide(survey: Survey, building: Str, decided: Fact, stamp: Stamp) -> Observation {
+  saw = decisions.contradicted(survey.observations, decided).map(each => copy each.id)
+  Observation(building, decided, saw, stamp)
+}
+
 // After an entry, nothing older stands in its field, and no other field or building has changed.
 pub proof fn entry_replaces_its_field(
   survey: Survey,
@@ -361,7 +367,11 @@ pub proof fn entry_replaces_its_field(
 
 // Returns the survey after someone who's looking at it has entered these facts about a building.
 pub fn with_entries(survey: Survey, building: Str, entered: [Fact], stamp: Stamp) -> Survey {
-  survey.merged(entered.map(fact => observe(survey, building, fact, stamp)))
+  survey.merged(entered.map(fact => if fact.field() == :identity {
+    decide(survey, building, fact, stamp)
+  } else {
+    observe(survey, building, fact, stamp)
+  }))
 }
 
 // The hash is what makes this true of an entry, so the proofs assume it.

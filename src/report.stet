@@ -11,10 +11,16 @@ data Report { damage_form: Version, checksum: Text? = none, observations: List<O
 Report is Json { is_saved = true }
 
 // Version 1 had no checksum, and versions 1 and 2 had another rule for IDs. They're still read,
-// since one may be the only copy of someone's work.
-type Version = Int where 1 <= it <= 3
+// since one may be the only copy of someone's work. Version 4 has decisions about identity.
+type Version = Int where 1 <= it <= 4
 
-pub type Damaged = unreadable(Text) | altered | incomplete | wrong_checksum | bad_building(Text)
+pub type Damaged =
+  | unreadable(Text)
+  | altered
+  | incomplete
+  | wrong_checksum
+  | bad_building(Text)
+  | bad_decision
 
 pub Damaged is Shown {
   fn text(self) -> Text {
@@ -24,13 +30,20 @@ pub Damaged is Shown {
       :incomplete => "observations are missing from it"
       :wrong_checksum => "its checksum is wrong, so observations may be missing"
       :bad_building(id) => "\"{id}\" isn't an ID as the form writes them"
+      :bad_decision => "a decision in it isn't one that the form would write"
     }
   }
 }
 
 pub fn encode(survey: Survey) -> Text {
   checksum = checksum_of(survey.observations)
-  json.encode(Report { damage_form: 3, checksum, observations: survey.observations }) + "\n"
+  damage_form = version_for(survey.observations)
+  json.encode(Report { damage_form, checksum, observations: survey.observations }) + "\n"
+}
+
+// An older build can read a report for as long as it has nothing new in it.
+fn version_for(observations: [Observation]) -> Version {
+  if observations.any(each => each.is_decision()) { 4 } else { 3 }
 }
 
 // Each id covers its own observation, and this covers which ones there are. Saved files depend on
@@ -52,6 +65,12 @@ pub fn decode(contents: [u8]) -> List<Observation> {
     if not is_valid { fail Damaged.bad_building(building) }
   }
 
+  for each in report.observations {
+    if each.is_decision() and (report.damage_form < 4 or not is_valid_decision(each)) {
+      fail Damaged.bad_decision
+    }
+  }
+
   if not has_all_that_was_seen(report.observations) { fail Damaged.incomplete }
 
   expected: Text? = if report.damage_form == 1 { none } else { checksum_of(report.observations) }
@@ -60,12 +79,29 @@ pub fn decode(contents: [u8]) -> List<Observation> {
   if has_old_ids { old_ids.upgraded(report.observations) } else { report.observations }
 }
 
+fn is_valid_decision(decision: Observation) -> Bool {
+  ids = decision.fact.ids()
+  if decision.fact is :different(sides) and (sides.size < 2 or sides.has([])) { return false }
+  ids.has(decision.building) and are_several_ids(ids)
+}
+
+fn are_several_ids(ids: [Text]) -> Bool {
+  ids.size >= 2 and Set.of(ids).size == ids.size and ids.all(id => facts.is_building_id(id))
+}
+
 // With a link of the chain missing, an old observation would come back as a dispute. A link has to
 // stay in its own field, or the history would strike out an observation that still stands.
 fn has_all_that_was_seen(all: [Observation]) -> Bool {
   seen = Set.of(all.flat_map(each => copy each.saw))
   places = Map.of(all.filter(each => seen.has(each.id)), each => (copy each.id, place(each)))
-  all.all(each => each.saw.all(id => places.get(id) == some(place(each))))
+  all.all(
+    each => each.saw.all(id => places.get(id) is some(earlier) and may_have_seen(each, earlier))
+  )
+}
+
+fn may_have_seen(later: Observation, earlier: (Text, Field)) -> Bool {
+  (building, field) = earlier
+  field == later.fact.field() and (later.is_decision() or building == later.building)
 }
 
 fn place(observation: Observation) -> (Text, Field) {

@@ -1,5 +1,5 @@
-import ./facts { Fact }
-import ./helpers { at, both, entered }
+import ./facts { Fact, Join }
+import ./helpers { at, both, entered, joined, separated }
 import ./observations { Stamp }
 import ./records
 
@@ -13,12 +13,15 @@ fn sample() -> Survey {
   ])
 }
 
-test "a report reads back as it was written" (author: Text, typed: Text, entries: List<Fact>) {
+// A decision has IDs inside it, so those have tests of their own.
+type Entry = Fact where it.field() != :identity
+
+test "a report reads back as it was written" (author: Text, typed: Text, entries: List<Entry>) {
   survey = entered(Survey(), author, facts.building_id("B{typed}"), entries)
   expect decode(encode(survey)) == survey.observations
 }
 
-test "a report is read only if its IDs are as the form writes them" (building: Text, fact: Fact) {
+test "a report is read only if its IDs are as the form writes them" (building: Text, fact: Entry) {
   survey = entered(Survey(), "Ann", building, [fact])
   if building != "" and building == facts.building_id(building) {
     expect decode(encode(survey)) == survey.observations
@@ -47,7 +50,7 @@ fn without_ids(survey: Survey) -> Map<u32, (Text, Fact, Stamp, Set<u32>)> {
   })
 }
 
-test "an old report reads as if its entries had been made under today's ID" (entries: List<Fact>) {
+test "an old report reads as if its entries had been made under today's ID" (entries: List<Entry>) {
   (old_id, building) =
     each(("B-1", "B-1"), ("İZMIR-1", "IZMIR-1"), ("\u{200e}B-1", "B-1"), ("\u{200e}", "(BLANK)"))
   upgraded = Survey().merged(decode(as_version_2(entered(Survey(), "Ann", old_id, entries))))
@@ -71,6 +74,35 @@ test "an observation can't have seen one of another field or building" {
   (building, fact) = each(("B-1", Fact.use(:home)), ("B-2", Fact.damage(:light)))
   stray = Observation(building, fact, [copy rating.id], rating.stamp)
   expect decode(encode(rated.merged([stray]))) fails :incomplete
+}
+
+test "a report with decisions reads back, and has a version that older builds refuse" {
+  survey = separated(joined(sample(), "Cy", ["B1", "B-1"]), "Cy", ["B-1", "B1"])
+  expect decode(encode(survey)) == survey.observations
+  expect encode(survey).starts_with(`{"damage_form":4,`)
+  older = encode(survey).replace(`"damage_form":4`, `"damage_form":` + each("2", "3"))
+  expect decode(older) fails :bad_decision
+}
+
+test "a decision that the form wouldn't write is refused" {
+  wrong: List<Fact> = [
+    :cleared(:identity),
+    :joined(Join { kept: "B-1", others: [] }),
+    :joined(Join { kept: "B-1", others: ["B-1"] }),
+    :joined(Join { kept: "B-1", others: ["b1"] }),
+    :joined(Join { kept: "B-2", others: ["B2"] }),
+    :different([["B-1", "B1"]]),
+    :different([["B-1", "B1"], []]),
+    :different([["B-1"], [""]]),
+    :different([["B-1"], ["B1", "B-1"]]),
+  ]
+  expect decode(encode(entered(sample(), "Cy", "B-1", [each(wrong)]))) fails :bad_decision
+}
+
+test "a report can't do without a decision that another had seen" {
+  survey = separated(joined(Survey(), "Cy", ["B1", "B-1"]), "Cy", ["B-1", "B1"])
+  rest = survey.observations.filter(each => each.fact is :different(_))
+  expect decode(encode(Survey().merged(rest))) fails :incomplete
 }
 
 test "a report that's cut short is refused" {
@@ -144,7 +176,7 @@ test "other JSON, and a later version's report, are refused" {
   other = each(
     "\{}",
     "[]",
-    `{"damage_form":4,"observations":[]}`,
+    `{"damage_form":5,"observations":[]}`,
     `{"damage_form":1,"observations":[],"photos":[]}`,
   )
   expect decode(other) fails :unreadable(_)

@@ -5,8 +5,8 @@ import ./records { Record }
 pub type Reason = disputed(Field) | missing(Field)
 
 table is_required(field: Field) -> Bool {
-  :damage or :access or :use or :location => true
-  :listing or :address or :notes          => false
+  :damage or :access or :use or :location     => true
+  :listing or :identity or :address or :notes => false
 }
 
 pub fn reasons(record: Record) -> List<Reason> {
