@@ -37,3 +37,5 @@ pub fn sort_key(id: Str) -> (List<Int>, Text) {
 
   (key, id)
 }
+
+pub fn in_order(all: [Text]) -> List<Text> { all.sorted_by(id => sort_key(id)) }
