@@ -1,6 +1,7 @@
 // The state of the interface: the survey, the buildings that are listed, and what's open.
 import ./facts { Field }
 import ./ids
+import ./joins { Joins, joins_of }
 import ./layout
 import ./records { Record, records_of }
 import ./revisits
@@ -41,11 +42,12 @@ pub type App {
   pub readonly setup: Setup,
   pub readonly survey: Frozen<Survey> = Frozen.of(Survey()),
   pub readonly records: Frozen<List<Record>> = Frozen.of([]),
+  pub readonly joins: Frozen<Joins> = Frozen.of(joins_of(Survey())),
   pub readonly tab_titles: List<Text> = [],
   // The room that the list would like for its IDs. It's the same in every tab.
   pub readonly wanted_id_width: Size = 0,
   pub readonly tab: Tab = :buildings,
-  // Only buildings that have this in their ID or address are listed.
+  // Only buildings that have this in an ID or their address are listed.
   pub readonly search: Text = "",
   // The position in `records` of each building that's listed.
   rows: Frozen<List<Size>> = Frozen.of([]),
@@ -134,8 +136,11 @@ pub fn App.show_survey(edit self, take survey: Survey, selecting: Text?) {
   @tab_titles = Tab.all.map(tab => "{tab.title} {records.count(record => tab.includes(record))}")
   @wanted_id_width = records.map(record => layout.wanted_width(record.building)).max() else 0
   @records = Frozen.of(records)
+  @joins = Frozen.of(joins_of(survey))
   @survey = Frozen.of(survey)
-  @list_rows(selecting)
+
+  // A join may have given the building another ID.
+  @list_rows(selecting.map(building => @joins.name(building)))
 }
 
 pub fn App.selected_building(self) -> Text? { @selected_record()?.building }
@@ -161,7 +166,7 @@ pub fn App.find(edit self, typed: Str) {
 
 fn matches(record: Record, search_id: Str) -> Bool {
   search_id.is_empty()
-    or record.building.contains(search_id)
+    or record.ids().any(id => id.contains(search_id))
     or facts.building_id(record.answer_text(:address)).contains(search_id)
 }
 

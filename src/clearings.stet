@@ -1,66 +1,67 @@
 // What a clearing does to a damage rating. Only its own author's takes it back for good. Anyone
 // else's sets it aside, and it's a side of a dispute again whenever a differing rating stands.
 import ./facts { match_key }
+import ./joins { Joins }
 import ./lineage { follows }
 import ./observations { Observation }
 
 // No rating follows it, and no clearing in its own author's name.
-pub spec fn survives(rating: Observation, all: [Observation]) -> Bool {
+pub spec fn survives(rating: Observation, all: [Observation], joins: Joins) -> Bool {
   every later in all {
-    if follows(later, rating, all) {
+    if follows(later, rating, all, joins) {
       later.fact == :cleared(:damage) and not later.has_author_of(rating)
     }
   }
 }
 
-pub spec fn is_set_aside(rating: Observation, all: [Observation]) -> Bool {
-  survives(rating, all) and any later in all { later.had_seen(rating) }
+pub spec fn is_set_aside(rating: Observation, all: [Observation], joins: Joins) -> Bool {
+  survives(rating, all, joins) and any later in all { joins.replaces(later, rating) }
 }
 
 // Returns the clearings that have set this rating aside. There are none if it stands or is gone.
-pub fn clearings_of(rating: Observation, all: [Observation]) -> List<Observation> {
-  claim result.is_empty() != is_set_aside(rating, all)
+pub fn clearings_of(rating: Observation, all: [Observation], joins: Joins) -> List<Observation> {
+  claim result.is_empty() != is_set_aside(rating, all, joins)
   claim every later: Observation {
-    result.has(later) == (is_set_aside(rating, all) and follows(later, rating, all))
+    result.has(later) == (is_set_aside(rating, all, joins) and follows(later, rating, all, joins))
   }
 
-  var found = all.filter(later => later.had_seen(rating)), done = 0
-  prove every later in found { follows(later, rating, all) } by {
-    lineage.follows_directly(later, rating, all)
+  var found = all.filter(later => joins.replaces(later, rating)), done = 0
+  prove every later in found { follows(later, rating, all, joins) } by {
+    lineage.follows_directly(later, rating, all, joins)
   }
 
   while done < found.size {
-    invariant every later in found { all.has(later) and follows(later, rating, all) }
+    invariant every later in found { all.has(later) and follows(later, rating, all, joins) }
 
-    invariant found.is_empty() or any later in all { later.had_seen(rating) }
+    invariant found.is_empty() or any later in all { joins.replaces(later, rating) }
     invariant every i in 0..done {
       found[i].fact == :cleared(:damage) and not found[i].has_author_of(rating)
     }
 
     invariant every i in 0..done {
       every later in all {
-        if later.had_seen(found[i]) { found.has(later) }
+        if joins.replaces(later, found[i]) { found.has(later) }
       }
     }
 
     next = found[done]
     if next.fact != :cleared(:damage) or next.has_author_of(rating) { return [] }
-    more = all.filter(later => later.had_seen(next) and not found.has(later))
-    prove every later in more { follows(later, rating, all) } by {
-      lineage.follows_indirectly(later, next, rating, all)
+    more = all.filter(later => joins.replaces(later, next) and not found.has(later))
+    prove every later in more { follows(later, rating, all, joins) } by {
+      lineage.follows_indirectly(later, next, rating, all, joins)
     }
 
     found.append(more)
     done += 1
   }
 
-  proof lineage.has_every_follower(found, rating, all)
+  proof lineage.has_every_follower(found, rating, all, joins)
   found
 }
 
 // Returns the names of those who have set this rating aside.
-pub fn cleared_by(rating: Observation, all: [Observation]) -> List<Text> {
-  var names = clearings_of(rating, all).map(clearing => copy clearing.stamp.author)
+pub fn cleared_by(rating: Observation, all: [Observation], joins: Joins) -> List<Text> {
+  var names = clearings_of(rating, all, joins).map(clearing => copy clearing.stamp.author)
   names.sort_by(name => (match_key(name), copy name))
   names.dedup_by(name => match_key(name))
   names

@@ -2,6 +2,7 @@
 // order of a survey, which is why that doesn't go without saying.
 import ./clearings { is_set_aside, survives }
 import ./facts { Fact, Field }
+import ./joins { joins_of }
 import ./lineage { follows, follows_through }
 import ./observations { Observation }
 import ./records { Record, is_contested, is_replaced, is_shown, records_of, stands }
@@ -12,6 +13,7 @@ import ./survey { Survey }
 pub spec fn are_same_entries(these: [Observation], those: [Observation]) -> Bool {
   these.size == those.size and every i in 0..these.size {
     these[i].building == those[i].building
+      and these[i].other_ids == those[i].other_ids
       and these[i].fact == those[i].fact
       and these[i].stamp.author == those[i].stamp.author
       and every j in 0..these.size {
@@ -29,7 +31,7 @@ spec fn has_twin(survey: Survey, each: Observation) -> Bool {
   any twin in survey.observations {
     twin.building == each.building
       and twin.fact == each.fact
-      and is_shown(twin, survey.observations)
+      and is_shown(twin, survey.observations, joins_of(survey))
   }
 }
 
@@ -98,7 +100,7 @@ proof fn facts_carry_over(
   } by {
     twin_is_shown(first, these, second, those, each)
     prove every twin in second.observations {
-      if twin.building == each.building and is_shown(twin, second.observations) {
+      if twin.building == each.building and is_shown(twin, second.observations, joins_of(second)) {
         other.shown.has(twin)
       }
     }
@@ -113,21 +115,23 @@ proof fn twin_is_shown(
   each: Observation,
 ) {
   require holds(first, these), holds(second, those), are_same_entries(these, those)
-  require is_shown(each, first.observations)
+  require is_shown(each, first.observations, joins_of(first))
 
   claim has_twin(second, each)
 
   if these.find_where(entry => entry == each) is some(i) {
     prove second.observations.has(those[i])
-    if stands(each, first.observations) {
+    if stands(each, first.observations, joins_of(first)) {
       twin_stands(first, these, second, those, i)
     } else {
       twin_is_set_aside(first, these, second, those, i)
       prove every j in 0..these.size {
-        if stands(these[j], first.observations) { stands(those[j], second.observations) }
+        if stands(these[j], first.observations, joins_of(first)) {
+          stands(those[j], second.observations, joins_of(second))
+        }
       }
 
-      prove is_contested(those[i], second.observations)
+      prove is_contested(those[i], second.observations, joins_of(second))
     }
   }
 }
@@ -140,9 +144,9 @@ proof fn twin_stands(
   i: Int,
 ) {
   require holds(first, these), holds(second, those), are_same_entries(these, those)
-  require 0 <= i < these.size, stands(these[i], first.observations)
+  require 0 <= i < these.size, stands(these[i], first.observations, joins_of(first))
 
-  claim stands(those[i], second.observations)
+  claim stands(those[i], second.observations, joins_of(second))
 
   prove every j in 0..these.size { first.observations.has(these[j]) }
   prove every later in second.observations { those.has(later) }
@@ -156,16 +160,16 @@ proof fn twin_is_set_aside(
   i: Int,
 ) {
   require holds(first, these), holds(second, those), are_same_entries(these, those)
-  require 0 <= i < these.size, is_set_aside(these[i], first.observations)
+  require 0 <= i < these.size, is_set_aside(these[i], first.observations, joins_of(first))
 
-  claim is_set_aside(those[i], second.observations)
+  claim is_set_aside(those[i], second.observations, joins_of(second))
 
   prove every j in 0..these.size { second.observations.has(those[j]) }
   prove every later in first.observations { these.has(later) }
   prove every j in 0..these.size {
     every steps: lineage.Steps {
-      if follows_through(those[j], those[i], second.observations, steps.count) {
-        follows(these[j], these[i], first.observations)
+      if follows_through(those[j], those[i], second.observations, steps.count, joins_of(second)) {
+        follows(these[j], these[i], first.observations, joins_of(first))
       }
     }
   } by {
@@ -184,23 +188,29 @@ proof fn twin_follows(
 ) {
   require holds(first, these), holds(second, those), are_same_entries(these, those)
   require 0 <= i < these.size, 0 <= j < these.size
-  require follows_through(those[j], those[i], second.observations, count)
+  require follows_through(those[j], those[i], second.observations, count, joins_of(second))
   decreases max(count, 0)
 
-  claim follows(these[j], these[i], first.observations)
+  claim follows(these[j], these[i], first.observations, joins_of(first))
 
   if count <= 0 {
-    lineage.follows_directly(these[j], these[i], first.observations)
+    lineage.follows_directly(these[j], these[i], first.observations, joins_of(first))
   } else {
     prove every between in second.observations { those.has(between) }
     prove every k in 0..these.size {
-      if those[j].had_seen(those[k])
-          and follows_through(those[k], those[i], second.observations, count - 1) {
-        follows(these[j], these[i], first.observations)
+      if joins_of(second).replaces(those[j], those[k])
+          and follows_through(
+            those[k],
+            those[i],
+            second.observations,
+            count - 1,
+            joins_of(second),
+          ) {
+        follows(these[j], these[i], first.observations, joins_of(first))
       }
     } by {
       twin_follows(first, these, second, those, i, k, count - 1)
-      lineage.follows_indirectly(these[j], these[k], these[i], first.observations)
+      lineage.follows_indirectly(these[j], these[k], these[i], first.observations, joins_of(first))
     }
   }
 }

@@ -5,6 +5,7 @@ import ./app { App, Notice }
 import ./clearings
 import ./entries
 import ./facts { Fact, Field }
+import ./joins { Joins }
 import ./observations { Observation }
 import ./records { Record }
 import ./swap
@@ -66,10 +67,10 @@ pub fn show_sides(record: Record, field: Field) {
   ui.text("DISPUTED: {record.answer_text(field)}", style: alarming)
 }
 
-pub fn show_who_cleared(all: [Observation], record: Record, shown: Observation) {
+pub fn show_who_cleared(all: [Observation], joins: Joins, record: Record, shown: Observation) {
   // Only such a side can have been cleared, and looking takes a pass over the survey.
   if shown.fact is not :damage(_) or not record.is_disputed(:damage) { return }
-  names = clearings.cleared_by(shown, all)
+  names = clearings.cleared_by(shown, all, joins)
   if not names.is_empty() { ui.text("  cleared by {names.join(", ")}") }
 }
 
@@ -112,7 +113,9 @@ fn pick(edit state: App, record: Record, field: Field, rows: Size) {
 
     if record.has(field) {
       above_choices(not is_typed and rows >= roomy_rows, () => {
-        for each in record.in_field(field) { evidence(app.survey.observations, record, each) }
+        for each in record.in_field(field) {
+          evidence(app.survey.observations, app.joins.value, record, each)
+        }
       })
     }
 
@@ -143,10 +146,10 @@ fn pick(edit state: App, record: Record, field: Field, rows: Size) {
 }
 
 // Shows what someone observed, when their laptop thought it was, and what they'd seen before.
-fn evidence(all: [Observation], record: Record, observation: Observation) {
+fn evidence(all: [Observation], joins: Joins, record: Record, observation: Observation) {
   stamp = observation.stamp
   is_shown = record.shown.has(observation)
-  is_replaced = not is_shown and all.any(later => later.saw.has(observation.id))
+  is_replaced = not is_shown and all.any(later => joins.replaces(later, observation))
   ui.styled_text([
     Run {
       text: observation.fact.label(),
@@ -156,11 +159,20 @@ fn evidence(all: [Observation], record: Record, observation: Observation) {
     Run { text: " · laptop's clock {stamp.clock}", style: muted },
   ])
 
+  if not observation.other_ids.is_empty() {
+    ui.text(
+      "  on {observation.building}, joined with {observation.other_ids.join(", ")}",
+      style: muted,
+    )
+  } else if not record.other_ids.is_empty() {
+    ui.text("  on {observation.building}", style: muted)
+  }
+
   seen = all
     .filter(each => observation.saw.has(each.id))
     .map(each => "{each.fact.label()} ({each.stamp.author})")
   if not seen.is_empty() { ui.text("  had seen {seen.join(", ")}", style: muted) }
-  if is_shown { show_who_cleared(all, record, observation) }
+  if is_shown { show_who_cleared(all, joins, record, observation) }
 }
 
 fn write(edit state: App, record: Record, field: Field) {
@@ -222,13 +234,13 @@ fn find(edit state: App) {
 
 fn history(edit state: App, record: Record) {
   all = records.history(state.survey.value, record.building)
-  frame(edit state, "history", "History of {record.building}", (edit _) => {
+  frame(edit state, "history", "History of {record.building}", (edit app) => {
     for field in Field.all {
       in_field = all.filter(each => each.fact.field() == field)
       if in_field.is_empty() { continue }
       ui.column(() => {
         ui.label(field.label, style: Style { color: :cyan, bold: true })
-        for each in in_field { evidence(all, record, each) }
+        for each in in_field { evidence(all, app.joins.value, record, each) }
       })
     }
   })

@@ -7,15 +7,17 @@ import ./records { Record, with_entries }
 import ./store
 
 pub fn add_building(edit app: App) {
-  building = facts.building_id(app.typed)
-  if not facts.is_building_id(building) { return app.close() }
+  id = facts.building_id(app.typed)
+  if not facts.is_building_id(id) { return app.close() }
+  building = app.joins.name(id)
+  described = if building == id { id } else { "{id} (joined to {building})" }
   if not app.records.any(record => record.building == building) {
-    return save(edit app, building, [:listed], "Added {building}.")
+    return save(edit app, building, [:listed], "Added {described}.")
   }
 
   app.close()
   app.select(building)
-  app.notice = :done("{building} is already listed, so here's its form.")
+  app.notice = :done("{described} is already listed, so here's its form.")
 }
 
 pub fn remove_building(edit app: App, record: Record) {

@@ -26,6 +26,7 @@ Geometry is Json {
 
 data Properties {
   building: Text,
+  also_known_as: List<Text>,
   address: Text?,
   damage: Text?,
   // This is always one rating, so a map can be colored by it while the damage is disputed.
@@ -54,6 +55,7 @@ fn feature(record: Record) -> Feature {
     },
     properties: Properties {
       building: record.building,
+      also_known_as: record.other_ids,
       address: cell(record, :address),
       damage: cell(record, :damage),
       worst_damage: record.worst_damage(),
@@ -70,6 +72,7 @@ pub fn revisit_list(records: [Record]) -> Text {
   var out = csv.Writer.for_people(',', [:words, :words])
   out.write_row([
     "building", "address", "latitude", "longitude", "damage", "access", "why", "notes",
+    "also_known_as",
   ])
   for record in revisits.in_order(records) {
     (latitude, longitude) = match points(record) {
@@ -86,6 +89,7 @@ pub fn revisit_list(records: [Record]) -> Text {
       cell(record, :access) else "",
       revisits.reasons(record).map(reason => explain(record, reason)).join("; "),
       cell(record, :notes) else "",
+      record.other_ids.join(" / "),
     ])
   }
 

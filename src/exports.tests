@@ -19,15 +19,18 @@ test "the map has every building, and both sides of a dispute" {
   expect map_records(sample()[..3]).lines() == [
     `{"type":"FeatureCollection","features":[`,
     `{"type":"Feature","geometry":{"type":"Point","coordinates":[172.600000,-43.500000]},`
-      + `"properties":{"building":"A","address":null,"damage":"light","worst_damage":"light",`
+      + `"properties":{"building":"A","also_known_as":[],`
+      + `"address":null,"damage":"light","worst_damage":"light",`
       + `"access":"open","use":"home","notes":null,"disputed":[],"revisit":false}},`,
     `{"type":"Feature","geometry":{"type":"MultiPoint",`
       + `"coordinates":[[2.000000,1.000000],[2.500000,1.500000]]},`
-      + `"properties":{"building":"B","address":null,"damage":"DISPUTED: light / severe",`
+      + `"properties":{"building":"B","also_known_as":[],`
+      + `"address":null,"damage":"DISPUTED: light / severe",`
       + `"worst_damage":"severe","access":"open","use":"school","notes":null,`
       + `"disputed":["damage","location"],"revisit":true}},`,
     `{"type":"Feature","geometry":null,`
-      + `"properties":{"building":"C","address":null,"damage":null,"worst_damage":null,`
+      + `"properties":{"building":"C","also_known_as":[],`
+      + `"address":null,"damage":null,"worst_damage":null,`
       + `"access":null,"use":null,"notes":null,"disputed":[],"revisit":true}}`,
     "]}",
   ]
@@ -37,12 +40,12 @@ test "the revisit list says why, with uncertain damage first and then the worst"
   list = revisit_list(sample())
   expect list.starts_with("\u{feff}")
   expect csv.rows(list, ',').map(row => row.join("|")) == [
-    "building|address|latitude|longitude|damage|access|why|notes",
+    "building|address|latitude|longitude|damage|access|why|notes|also_known_as",
     "B||||DISPUTED: light / severe|open|damage is disputed (light / severe); "
-      + "location is disputed (1.000000, 2.000000 / 1.500000, 2.500000)|",
-    "C||||||damage is missing; access is missing; use is missing; location is missing|",
-    "E||||collapsed||access is missing; use is missing; location is missing|'=1+1",
-    "D|1, Süd St|-1.000000|-2.000000|light||access is missing; use is missing|",
+      + "location is disputed (1.000000, 2.000000 / 1.500000, 2.500000)||",
+    "C||||||damage is missing; access is missing; use is missing; location is missing||",
+    "E||||collapsed||access is missing; use is missing; location is missing|'=1+1|",
+    "D|1, Süd St|-1.000000|-2.000000|light||access is missing; use is missing||",
   ]
 }
 

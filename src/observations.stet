@@ -16,19 +16,30 @@ pub data Stamp {
   salt: u32,
 }
 
-pub data Observation is Json {
+pub data Observation {
   // A hash of the other fields. So laptops need no numbers of their own, damage to a file shows,
   // and no two observations can each claim to have seen the other.
   id: Id,
   building: Text,
   fact: Fact,
-  // The observations of this field that were current on the author's laptop.
+  // The observations of this field that were current on the author's laptop, and any older ones
+  // that a separation could bring back.
   saw: List<Id>,
   stamp: Stamp,
+  // The other IDs of the building, if it was a joined one on the author's laptop.
+  other_ids: List<Text> = [],
 }
 
-pub fn Observation.new(building: Str, fact: Fact, saw: [Id], stamp: Stamp) -> Observation {
-  var observation = Observation { id: "", building, fact, saw, stamp }
+pub Observation is Json { omits_defaults = true }
+
+pub fn Observation.new(
+  building: Str,
+  fact: Fact,
+  saw: [Id],
+  stamp: Stamp,
+  other_ids: [Text] = [],
+) -> Observation {
+  var observation = Observation { id: "", building, fact, saw, stamp, other_ids }
   observation.id = observation.content_hash()
   observation
 }
@@ -37,9 +48,7 @@ pub fn Observation.is_intact(self) -> Bool { @id == @content_hash() }
 
 pub fn Observation.is_decision(self) -> Bool { @fact.field() == :identity }
 
-pub fn Observation.had_seen(self, earlier: Observation) -> Bool {
-  @saw.has(earlier.id) and @building == earlier.building and @fact.field() == earlier.fact.field()
-}
+pub fn Observation.was_made_on(self, id: Str) -> Bool { @building == id or @other_ids.has(id) }
 
 // There are no accounts, so two volunteers with one name count as one.
 pub fn Observation.has_author_of(self, other: Observation) -> Bool {
@@ -48,7 +57,12 @@ pub fn Observation.has_author_of(self, other: Observation) -> Bool {
 
 // Saved files depend on these exact bytes.
 fn Observation.content_hash(self) -> Id {
-  content = json.encode((@building, @fact, @saw, @stamp.author, @stamp.clock, @stamp.salt))
+  content = if @other_ids.is_empty() {
+    json.encode((@building, @fact, @saw, @stamp.author, @stamp.clock, @stamp.salt))
+  } else {
+    json.encode((@building, @fact, @saw, @stamp.author, @stamp.clock, @stamp.salt, @other_ids))
+  }
+
   codec.hex(sha256.sha256(content)[..16])
 }
 
@@ -56,7 +70,7 @@ fn Observation.content_hash(self) -> Id {
 // newer.
 pub fn Observation.sort_key(
   self,
-) -> (Str, (Int, Int, Int, Str, [Text], [List<Text>]), Str, Str, [Id], Str, u32) {
+) -> (Str, (Int, Int, Int, Str, [Text], [List<Text>]), Str, Str, [Id], Str, u32, [Text]) {
   (
     @building[..],
     @fact.sort_key(),
@@ -65,6 +79,7 @@ pub fn Observation.sort_key(
     @saw[..],
     @stamp.clock[..],
     @stamp.salt,
+    @other_ids[..],
   )
 }
 

@@ -2,92 +2,116 @@
 import ./clearings { clearings_of, is_set_aside, survives }
 import ./decisions
 import ./facts { Damage, Fact, Field, conflict }
+import ./identities { identities_of }
 import ./ids
+import ./joins { Joins, joins_of }
 import ./lineage { follows, has_no_loops }
 import ./observations { Id, Observation, Stamp }
 import ./survey { Survey }
 
 // `shown` has the observations that stand, and any cleared rating that one of those differs from.
-pub data Record { building: Text, shown: List<Observation> }
+pub data Record { building: Text, other_ids: List<Text>, shown: List<Observation> }
 
 // This is the only way that an observation stops standing. The clock has no part in it.
-pub spec fn is_replaced(earlier: Observation, all: [Observation]) -> Bool {
-  any later in all { later.had_seen(earlier) }
+pub spec fn is_replaced(earlier: Observation, all: [Observation], joins: Joins) -> Bool {
+  any later in all { joins.replaces(later, earlier) }
 }
 
-pub spec fn stands(observation: Observation, all: [Observation]) -> Bool {
-  all.has(observation) and observation.fact.is_finding() and not is_replaced(observation, all)
+pub spec fn stands(observation: Observation, all: [Observation], joins: Joins) -> Bool {
+  all.has(observation)
+    and observation.fact.is_finding()
+    and not is_replaced(observation, all, joins)
 }
 
 // A rating that's set aside is contested while a differing one stands.
-pub spec fn is_contested(rating: Observation, all: [Observation]) -> Bool {
-  all.has(rating) and rating.fact is :damage(_) and is_set_aside(rating, all) and any other in all {
-    stands(other, all) and other.building == rating.building and conflict(rating.fact, other.fact)
-  }
+pub spec fn is_contested(rating: Observation, all: [Observation], joins: Joins) -> Bool {
+  all.has(rating)
+    and rating.fact is :damage(_)
+    and is_set_aside(rating, all, joins)
+    and any other in all {
+      stands(other, all, joins)
+        and joins.building_of(other) == joins.building_of(rating)
+        and conflict(rating.fact, other.fact)
+    }
 }
 
-pub spec fn is_shown(observation: Observation, all: [Observation]) -> Bool {
-  stands(observation, all) or is_contested(observation, all)
+pub spec fn is_shown(observation: Observation, all: [Observation], joins: Joins) -> Bool {
+  stands(observation, all, joins) or is_contested(observation, all, joins)
 }
 
-// Returns the observations that none of the others had seen.
-fn unreplaced(all: [Observation]) -> List<Observation> {
+// Returns the observations that none of the others replaces.
+fn unreplaced(all: [Observation], joins: Joins) -> List<Observation> {
   claim every observation: Observation {
-    result.has(observation) == (all.has(observation) and not is_replaced(observation, all))
+    result.has(observation) == (all.has(observation) and not is_replaced(observation, all, joins))
   }
 
-  var seen = Set<(Text, Field, Id)>()
+  // One set is by the ID that a building goes by now, and the other by the one in the entry.
+  var seen = Set<(Text, Field, Id)>(), seen_by_lapsed = Set<(Text, Field, Id)>()
   for at, later in all {
     invariant every each: Observation {
-      seen.has((each.building, each.fact.field(), each.id)) == is_replaced(each, all[..at])
+      is_replaced(each, all[..at], joins)
+        == (seen.has((joins.building_of(each), each.fact.field(), each.id))
+          or (joins.has_lapsed(each)
+            and seen_by_lapsed.has((each.building, each.fact.field(), each.id))))
     }
 
-    seen.extend(later.saw.map(id => (copy later.building, later.fact.field(), copy id)))
+    if joins.has_lapsed(later) {
+      seen_by_lapsed.extend(later.saw.map(id => (copy later.building, later.fact.field(), copy id)))
+    } else {
+      seen.extend(later.saw.map(id => (joins.building_of(later), later.fact.field(), copy id)))
+    }
   }
 
-  all.filter(each => not seen.has((each.building, each.fact.field(), each.id)))
+  all.filter(
+    each => not seen.has((joins.building_of(each), each.fact.field(), each.id))
+      and not (joins.has_lapsed(each)
+        and seen_by_lapsed.has((each.building, each.fact.field(), each.id)))
+  )
 }
 
-fn contested(all: [Observation]) -> List<Observation> {
-  claim every each: Observation { result.has(each) == is_contested(each, all) }
+fn contested(all: [Observation], joins: Joins) -> List<Observation> {
+  claim every each: Observation { result.has(each) == is_contested(each, all, joins) }
 
   // Few buildings have had their damage cleared, so it's much quicker to look at only those.
   cleared =
-    Set.of(all.filter(each => each.fact == :cleared(:damage)).map(each => copy each.building))
+    Set.of(all.filter(each => each.fact == :cleared(:damage)).map(each => joins.building_of(each)))
   groups = all
-    .filter(each => each.fact.field() == :damage and cleared.has(each.building))
-    .group_by(each => copy each.building)
+    .filter(each => each.fact.field() == :damage and cleared.has(joins.building_of(each)))
+    .group_by(each => joins.building_of(each))
   var found = List<Observation>()
   for building, entries in groups {
     invariant every each: Observation {
       found.has(each)
-        == (is_contested(each, all) and groups.has(each.building) and not _rest.has(each.building))
+        == (is_contested(each, all, joins)
+          and groups.has(joins.building_of(each))
+          and not _rest.has(joins.building_of(each)))
     }
 
     prove every each: Observation {
       entries.has(each)
-        == (all.has(each) and each.building == building and each.fact.field() == :damage)
+        == (all.has(each) and joins.building_of(each) == building and each.fact.field() == :damage)
     }
 
     prove every each: Observation {
-      is_contested(each, entries) == (is_contested(each, all) and each.building == building)
+      is_contested(each, entries, joins)
+        == (is_contested(each, all, joins) and joins.building_of(each) == building)
     } by {
-      contested_in_its_field(each, building, entries, all)
+      contested_in_its_field(each, building, entries, all, joins)
     }
 
-    found.append(contested_among(entries))
+    found.append(contested_among(entries, joins))
   }
 
   prove every each: Observation {
-    if is_contested(each, all) { groups.has(each.building) }
+    if is_contested(each, all, joins) { groups.has(joins.building_of(each)) }
   } by {
     // Whatever had seen a rating that's set aside is a clearing, so no building was missed.
     prove every later in all {
-      if later.had_seen(each) {
-        later.fact == :cleared(:damage) and cleared.has(each.building)
+      if joins.replaces(later, each) {
+        later.fact == :cleared(:damage) and cleared.has(joins.building_of(each))
       }
     } by {
-      lineage.follows_directly(later, each, all)
+      lineage.follows_directly(later, each, all, joins)
     }
   }
 
@@ -95,15 +119,18 @@ fn contested(all: [Observation]) -> List<Observation> {
 }
 
 // This is slow on a long list, so it's given one building's damage at a time.
-fn contested_among(all: [Observation]) -> List<Observation> {
-  claim every each: Observation { result.has(each) == is_contested(each, all) }
+fn contested_among(all: [Observation], joins: Joins) -> List<Observation> {
+  claim every each: Observation { result.has(each) == is_contested(each, all, joins) }
 
-  standing = unreplaced(all).filter(each => each.fact.is_finding())
-  prove every other: Observation { standing.has(other) == stands(other, all) }
+  standing = unreplaced(all, joins).filter(each => each.fact.is_finding())
+  prove every other: Observation { standing.has(other) == stands(other, all, joins) }
   all.filter(
     each => each.fact is :damage(_)
-      and standing.any(other => other.building == each.building and conflict(each.fact, other.fact))
-      and not clearings_of(each, all).is_empty()
+      and standing.any(
+        other => joins.building_of(other) == joins.building_of(each)
+          and conflict(each.fact, other.fact)
+      )
+      and not clearings_of(each, all, joins).is_empty()
   )
 }
 
@@ -112,23 +139,27 @@ proof fn contested_in_its_field(
   building: Str,
   entries: [Observation],
   all: [Observation],
+  joins: Joins,
 ) {
   require every each: Observation {
     entries.has(each)
-      == (all.has(each) and each.building == building and each.fact.field() == :damage)
+      == (all.has(each) and joins.building_of(each) == building and each.fact.field() == :damage)
   }
 
-  claim is_contested(rating, entries) == (is_contested(rating, all) and rating.building == building)
+  claim is_contested(rating, entries, joins)
+    == (is_contested(rating, all, joins) and joins.building_of(rating) == building)
 
-  if rating.building == building and rating.fact is :damage(_) {
-    lineage.field_is_enough(rating, entries, all)
+  if joins.building_of(rating) == building and rating.fact is :damage(_) {
+    lineage.field_is_enough(rating, entries, all, joins)
 
-    prove every other in entries { stands(other, entries) == stands(other, all) }
+    prove every other in entries { stands(other, entries, joins) == stands(other, all, joins) }
   }
 }
 
 // Returns a record for each building that anything stands for, in the order of their IDs.
 pub fn records_of(survey: Survey) -> List<Record> {
+  spec now = joins_of(survey)
+
   // No building has two records, and one that nothing stands for has none.
   claim every i in 0..result.size {
     every j in 0..i { result[j].building != result[i].building }
@@ -137,25 +168,40 @@ pub fn records_of(survey: Survey) -> List<Record> {
   claim every record in result { not record.shown.is_empty() }
 
   claim every observation in survey.observations {
-    if stands(observation, survey.observations) {
-      any record in result { record.building == observation.building }
+    if stands(observation, survey.observations, now) {
+      any record in result { record.building == now.building_of(observation) }
     }
   }
 
   claim every record in result {
     every observation: Observation {
       record.shown.has(observation)
-        == (observation.building == record.building and is_shown(observation, survey.observations))
+        == (now.building_of(observation) == record.building
+          and is_shown(observation, survey.observations, now))
     }
   }
 
-  standing = unreplaced(survey.observations).filter(observation => observation.fact.is_finding())
-  var all = (standing + contested(survey.observations))
-    .group_by(observation => copy observation.building)
-    .map((building, shown) => Record { building, shown })
+  claim every record in result {
+    record.other_ids == now.identities.other_ids(record.building)
+  }
+
+  joins = joins_of(survey)
+  standing =
+    unreplaced(survey.observations, joins).filter(observation => observation.fact.is_finding())
+  var all = (standing + contested(survey.observations, joins))
+    .group_by(observation => joins.building_of(observation))
+    .map((building, shown) => Record {
+      building,
+      other_ids: joins.identities.other_ids(building),
+      shown,
+    })
+
   all.sort_by(record => ids.sort_key(record.building))
   all
 }
+
+// Returns all of the building's IDs, starting with the one that it goes by.
+pub fn Record.ids(self) -> List<Text> { [copy @building] + @other_ids }
 
 pub fn Record.in_field(self, field: Field) -> List<Observation> {
   @shown.filter(observation => observation.fact.field() == field)
@@ -252,16 +298,18 @@ pub fn Record.answer_text(self, field: Field) -> Text {
 
 // Two independent, differing damage ratings are both given, as a dispute.
 pub proof fn differing_ratings_stay(survey: Survey, first: Observation, second: Observation) {
+  spec joins = joins_of(survey)
+
   require survey.observations.has(first), survey.observations.has(second)
-  require first.building == second.building
+  require joins.building_of(first) == joins.building_of(second)
   require first.fact is :damage(a) and second.fact is :damage(b) and a != b
   require every later in survey.observations {
     not later.saw.has(first.id) and not later.saw.has(second.id)
   }
 
-  claim any record in records_of(survey) { record.building == first.building }
+  claim any record in records_of(survey) { record.building == joins.building_of(first) }
   claim every record in records_of(survey) {
-    if record.building == first.building {
+    if record.building == joins.building_of(first) {
       record.is_disputed(:damage)
         and record.answers(:damage).has(first.fact)
         and record.answers(:damage).has(second.fact)
@@ -279,70 +327,94 @@ pub proof fn clearings_settle_nothing(
   second: Observation,
   record: Record,
 ) {
+  spec joins = joins_of(survey)
+
   require survey.observations.has(first), survey.observations.has(second)
   require first.fact is :damage(a) and second.fact is :damage(b) and a != b
-  require survives(first, survey.observations), survives(second, survey.observations)
+  require survives(first, survey.observations, joins), survives(second, survey.observations, joins)
   require records_of(survey).has(record)
-  require first.building == record.building, second.building == record.building
+  require joins.building_of(first) == record.building, joins.building_of(second) == record.building
 
   claim record.is_disputed(:damage) or not record.has(:damage)
-  claim if stands(first, survey.observations) {
+  claim if stands(first, survey.observations, joins) {
     record.answers(:damage).has(first.fact) and record.answers(:damage).has(second.fact)
   }
 
   prove every other in survey.observations {
-    if stands(other, survey.observations)
-        and other.building == record.building
+    if stands(other, survey.observations, joins)
+        and joins.building_of(other) == record.building
         and other.fact is :damage(_) {
       record.is_disputed(:damage)
     }
   } by {
     rival = if other.fact == first.fact { second } else { first }
     prove conflict(rival.fact, other.fact)
-    prove is_shown(rival, survey.observations)
+    prove is_shown(rival, survey.observations, joins)
   }
 
-  prove if stands(first, survey.observations) { record.shown.has(second) } by {
+  prove if stands(first, survey.observations, joins) { record.shown.has(second) } by {
     prove conflict(second.fact, first.fact)
   }
 }
 
-// Returns all of a building's observations, each one ahead of those that it had seen.
+// Returns all of a building's observations, and the decisions about its IDs, each one ahead of
+// those that it had seen.
 pub fn history(survey: Survey, building: Str) -> List<Observation> {
-  var left = survey.observations.filter(each => each.building == building)
+  identities = identities_of(survey.observations)
+  var left = survey.observations.filter(
+    each => identities.name(each.building) == building
+      or each.fact.ids().any(id => identities.name(id) == building)
+  )
   var listed = List<Observation>()
   while not left.is_empty() {
-    newest = unreplaced(left)
+    seen = Set.of(left.flat_map(each => copy each.saw))
+    newest = left.filter(each => not seen.has(each.id))
     if newest.is_empty() {
       panic("ids are hashes, so observations can't have seen each other")
     }
 
-    left.retain(each => not newest.has(each))
+    left.retain(each => seen.has(each.id))
     listed.append(newest)
   }
 
   listed
 }
 
+// Neither entry was made on a joined building, so no later decision can come between them.
+spec fn is_replaced_for_good(earlier: Observation, all: [Observation], joins: Joins) -> Bool {
+  earlier.other_ids.is_empty() and any later in all {
+    later.other_ids.is_empty() and joins.replaces(later, earlier)
+  }
+}
+
 // Returns an observation of this fact by someone who's looking at this survey. It replaces what
-// the survey has in that field, so it settles any dispute there. A note replaces nothing.
+// the survey has in that field, under all of the building's IDs, so it settles any dispute there. A
+// note replaces nothing.
 pub fn observe(survey: Survey, building: Str, fact: Fact, stamp: Stamp) -> Observation {
-  claim result.building == building and result.fact == fact
+  spec now = joins_of(survey)
+  claim result.building == now.name(building) and result.fact == fact
+  claim result.other_ids == now.identities.other_ids(building)
   claim every id: Id {
     result.saw.has(id)
       == (fact is not :note(_) and any shown in survey.observations {
         shown.id == id
-          and shown.building == building
+          and now.building_of(shown) == now.name(building)
           and shown.fact.field() == fact.field()
-          and not is_replaced(shown, survey.observations)
+          and not is_replaced_for_good(shown, survey.observations, now)
       })
   }
 
-  if fact is :note(_) { return Observation(building, fact, [], stamp) }
+  joins = joins_of(survey)
+  (name, other_ids) = (joins.name(building), joins.identities.other_ids(building))
+  if fact is :note(_) { return Observation(name, fact, [], stamp, other_ids) }
   earlier = survey.observations.filter(
-    each => each.building == building and each.fact.field() == fact.field()
+    each => each.fact.field() == fact.field() and joins.building_of(each) == name
   )
-  Observation(building, fact, unreplaced(earlier).map(shown => copy shown.id), stamp)
+
+  // An entry on a joined building may lapse, and so isn't relied on as a link to older ones.
+  seen = Set.of(earlier.filter(each => each.other_ids.is_empty()).flat_map(each => copy each.saw))
+  saw = earlier.filter(each => not (each.other_ids.is_empty() and seen.has(each.id)))
+  Observation(name, fact, saw.map(each => copy each.id), stamp, other_ids)
 }
 
 // Returns a decision by someone who's looking at this survey, and at one of the IDs in it.
@@ -357,12 +429,16 @@ pub proof fn entry_replaces_its_field(
   building: Str,
   fact: Fact,
   stamp: Stamp,
+  after: Survey,
   earlier: Observation,
 ) {
-  require stands(earlier, survey.observations)
+  require is_entry(survey, building, [fact], stamp, after)
+  require stands(earlier, survey.observations, joins_of(survey))
 
-  claim stands(earlier, survey.merged([observe(survey, building, fact, stamp)]).observations)
-    == (earlier.building != building or earlier.fact.field() != fact.field() or fact is :note(_))
+  claim stands(earlier, after.observations, joins_of(after))
+    == (joins_of(survey).building_of(earlier) != building
+      or earlier.fact.field() != fact.field()
+      or fact is :note(_))
 }
 
 // Returns the survey after someone who's looking at it has entered these facts about a building.
@@ -379,20 +455,39 @@ pub spec fn has_new_id(entry: Observation, all: [Observation]) -> Bool {
   not entry.saw.has(entry.id) and every other in all { not other.saw.has(entry.id) }
 }
 
+// The second survey is the first with these entries, on the building that goes by this ID.
+pub spec fn is_entry(
+  survey: Survey,
+  building: Str,
+  entered: [Fact],
+  stamp: Stamp,
+  after: Survey,
+) -> Bool {
+  after == with_entries(survey, building, entered, stamp)
+    and joins_of(survey).name(building) == building
+    and every fact in entered {
+      fact.field() != :identity
+        and (joins_of(survey).identities.other_ids(building).is_empty()
+          or has_new_id(observe(survey, building, fact, stamp), survey.observations))
+    }
+}
+
 // The entry itself then stands, and its building's record gives it as an answer.
 pub proof fn entry_stands(survey: Survey, building: Str, fact: Fact, stamp: Stamp, after: Survey) {
+  spec joins = joins_of(after)
+
   require fact is not :cleared(_)
   require has_new_id(observe(survey, building, fact, stamp), survey.observations)
-  require after == with_entries(survey, building, [fact], stamp)
+  require is_entry(survey, building, [fact], stamp, after)
 
-  claim stands(observe(survey, building, fact, stamp), after.observations)
+  claim stands(observe(survey, building, fact, stamp), after.observations, joins)
   claim any record in records_of(after) { record.building == building }
   claim every record in records_of(after) {
     if record.building == building { record.answers(fact.field()).has(fact) }
   }
 
   entry = observe(survey, building, fact, stamp)
-  prove stands(entry, after.observations)
+  prove stands(entry, after.observations, joins)
   if fact is not :note(_) | :damage(_) { entry_settles(survey, building, fact, stamp, after) }
   prove every record in records_of(after) {
     if record.building == building { record.answers(fact.field()).has(fact) }
@@ -406,9 +501,11 @@ pub proof fn entry_stands(survey: Survey, building: Str, fact: Fact, stamp: Stam
 
 // Any entry settles its field, and leaves no other answer there. Clearing it leaves none at all.
 pub proof fn entry_settles(survey: Survey, building: Str, fact: Fact, stamp: Stamp, after: Survey) {
+  spec joins = joins_of(after)
+
   require fact is not :note(_)
-  require if fact is :damage(_) { has_no_loops(survey.observations) }
-  require after == with_entries(survey, building, [fact], stamp)
+  require if fact is :damage(_) { has_no_loops(survey.observations, joins) }
+  require is_entry(survey, building, [fact], stamp, after)
 
   claim every record in records_of(after) {
     if record.building == building {
@@ -424,16 +521,16 @@ pub proof fn entry_settles(survey: Survey, building: Str, fact: Fact, stamp: Sta
   }
 
   prove every each in after.observations {
-    if stands(each, after.observations)
-        and each.building == building
+    if stands(each, after.observations, joins)
+        and joins.building_of(each) == building
         and each.fact.field() == fact.field() {
       each == entry
     }
   }
 
   prove every each in after.observations {
-    if each.building == building and fact.field() == :damage {
-      not is_contested(each, after.observations)
+    if joins.building_of(each) == building and fact.field() == :damage {
+      not is_contested(each, after.observations, joins)
     }
   } by {
     if fact is :damage(_) and each.fact is :damage(_) and each != entry {
@@ -458,26 +555,30 @@ proof fn rating_follows_the_rest(
   after: Survey,
   earlier: Observation,
 ) {
-  require fact is :damage(_), has_no_loops(survey.observations)
-  require after == with_entries(survey, building, [fact], stamp)
-  require survey.observations.has(earlier), earlier.building == building, earlier.fact is :damage(_)
+  spec joins = joins_of(after)
 
-  claim follows(observe(survey, building, fact, stamp), earlier, after.observations)
+  require fact is :damage(_), has_no_loops(survey.observations, joins)
+  require is_entry(survey, building, [fact], stamp, after)
+  require survey.observations.has(earlier),
+    joins.building_of(earlier) == building,
+    earlier.fact is :damage(_)
+
+  claim follows(observe(survey, building, fact, stamp), earlier, after.observations, joins)
 
   entry = observe(survey, building, fact, stamp)
   all = survey.observations
-  if all.first_where(each => each.had_seen(earlier)) is some(next) {
-    lineage.follows_directly(next, earlier, all)
-    lineage.ends_in_the_latest(earlier, next, all)
-    lineage.follows_in_more(earlier, all, after.observations)
+  if all.first_where(each => joins.replaces(each, earlier)) is some(next) {
+    lineage.follows_directly(next, earlier, all, joins)
+    lineage.ends_in_the_latest(earlier, next, all, joins)
+    lineage.follows_in_more(earlier, all, after.observations, joins)
     prove every latest in all {
-      if follows(latest, earlier, all)
-          and lineage.is_same_field(latest, earlier)
-          and not is_replaced(latest, all) {
-        follows(entry, earlier, after.observations)
+      if follows(latest, earlier, all, joins)
+          and lineage.is_same_field(latest, earlier, joins)
+          and not is_replaced(latest, all, joins) {
+        follows(entry, earlier, after.observations, joins)
       }
     } by {
-      lineage.follows_indirectly(entry, latest, earlier, after.observations)
+      lineage.follows_indirectly(entry, latest, earlier, after.observations, joins)
     }
   }
 }
@@ -498,11 +599,12 @@ pub proof fn removal_leaves_no_record(
   after: Survey,
 ) {
   require records_of(survey).has(removed)
-  require after == with_entries(survey, removed.building, removed.removal(), stamp)
+  require is_entry(survey, removed.building, removed.removal(), stamp, after)
 
   claim every each: Observation {
-    stands(each, after.observations)
-      == (stands(each, survey.observations) and each.building != removed.building)
+    stands(each, after.observations, joins_of(after))
+      == (stands(each, survey.observations, joins_of(survey))
+        and joins_of(survey).building_of(each) != removed.building)
   }
 
   claim every record in records_of(after) { record.building != removed.building }

@@ -30,7 +30,7 @@ pub Damaged is Shown {
       :incomplete => "observations are missing from it"
       :wrong_checksum => "its checksum is wrong, so observations may be missing"
       :bad_building(id) => "\"{id}\" isn't an ID as the form writes them"
-      :bad_decision => "a decision in it isn't one that the form would write"
+      :bad_decision => "it joins or separates IDs in a way that the form never would"
     }
   }
 }
@@ -43,7 +43,7 @@ pub fn encode(survey: Survey) -> Text {
 
 // An older build can read a report for as long as it has nothing new in it.
 fn version_for(observations: [Observation]) -> Version {
-  if observations.any(each => each.is_decision()) { 4 } else { 3 }
+  if observations.any(each => is_about_identity(each)) { 4 } else { 3 }
 }
 
 // Each id covers its own observation, and this covers which ones there are. Saved files depend on
@@ -66,7 +66,7 @@ pub fn decode(contents: [u8]) -> List<Observation> {
   }
 
   for each in report.observations {
-    if each.is_decision() and (report.damage_form < 4 or not is_valid_decision(each)) {
+    if is_about_identity(each) and (report.damage_form < 4 or not has_valid_ids(each)) {
       fail Damaged.bad_decision
     }
   }
@@ -79,10 +79,18 @@ pub fn decode(contents: [u8]) -> List<Observation> {
   if has_old_ids { old_ids.upgraded(report.observations) } else { report.observations }
 }
 
-fn is_valid_decision(decision: Observation) -> Bool {
-  ids = decision.fact.ids()
-  if decision.fact is :different(sides) and (sides.size < 2 or sides.has([])) { return false }
-  ids.has(decision.building) and are_several_ids(ids)
+fn is_about_identity(observation: Observation) -> Bool {
+  observation.is_decision() or not observation.other_ids.is_empty()
+}
+
+fn has_valid_ids(observation: Observation) -> Bool {
+  if not observation.is_decision() {
+    return are_several_ids([copy observation.building] + observation.other_ids)
+  }
+
+  ids = observation.fact.ids()
+  if observation.fact is :different(sides) and (sides.size < 2 or sides.has([])) { return false }
+  observation.other_ids.is_empty() and ids.has(observation.building) and are_several_ids(ids)
 }
 
 fn are_several_ids(ids: [Text]) -> Bool {
@@ -101,7 +109,7 @@ fn has_all_that_was_seen(all: [Observation]) -> Bool {
 
 fn may_have_seen(later: Observation, earlier: (Text, Field)) -> Bool {
   (building, field) = earlier
-  field == later.fact.field() and (later.is_decision() or building == later.building)
+  field == later.fact.field() and (later.is_decision() or later.was_made_on(building))
 }
 
 fn place(observation: Observation) -> (Text, Field) {

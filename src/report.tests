@@ -77,7 +77,8 @@ test "an observation can't have seen one of another field or building" {
 }
 
 test "a report with decisions reads back, and has a version that older builds refuse" {
-  survey = separated(joined(sample(), "Cy", ["B1", "B-1"]), "Cy", ["B-1", "B1"])
+  rated = entered(joined(sample(), "Cy", ["B1", "B-1"]), "Cy", "B1", [:damage(:light)])
+  survey = separated(rated, "Cy", ["B-1", "B1"])
   expect decode(encode(survey)) == survey.observations
   expect encode(survey).starts_with(`{"damage_form":4,`)
   older = encode(survey).replace(`"damage_form":4`, `"damage_form":` + each("2", "3"))
@@ -97,6 +98,12 @@ test "a decision that the form wouldn't write is refused" {
     :different([["B-1"], ["B1", "B-1"]]),
   ]
   expect decode(encode(entered(sample(), "Cy", "B-1", [each(wrong)]))) fails :bad_decision
+}
+
+test "an entry's other IDs are checked as its own is" {
+  wrong: List<List<Text>> = [["b1"], [""], ["B-1"], ["B1", "B1"]]
+  stray = Observation("B-1", :listed, [], sample().observations[0].stamp, each(wrong))
+  expect decode(encode(sample().merged([stray]))) fails :bad_decision
 }
 
 test "a report can't do without a decision that another had seen" {

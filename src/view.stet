@@ -5,7 +5,6 @@ import ./app { App, Tab }
 import ./dialogs { alarming }
 import ./facts { Damage, Field }
 import ./layout { Layout }
-import ./observations { Observation }
 import ./records { Record }
 import ./revisits
 import ./swap
@@ -99,7 +98,7 @@ fn list_and_form(edit app: App, widths: Layout) {
     ui.panel(title, width: :fixed(widths.list_width), () => building_list(edit app, widths))
     if app.selected_record() is some(record) {
       form_title = layout.fitted(record.building, widths.title_width)
-      ui.component(record.building, () => form(form_title, app.survey.observations, record))
+      ui.component(record.building, () => form(form_title, app, record))
     } else {
       ui.panel(
         "",
@@ -133,21 +132,23 @@ fn building_list(edit app: App, widths: Layout) {
   )
 }
 
-fn form(title: Str, all: [Observation], record: Record) {
+fn form(title: Str, app: App, record: Record) {
   ui.panel(title, width: :fill, padding: (1, 0), () => ui.scroll("form", () => {
     for (key, field) in form_fields {
       ui.row(gap: 1, () => {
         ui.label("{key}", style: Style { color: :cyan, bold: true })
         ui.label(field.label, width: :fixed(8))
-        ui.column(width: :fill, () => field_contents(all, record, field))
+        ui.column(width: :fill, () => field_contents(app, record, field))
       })
 
       ui.label("")
     }
+
+    if not record.other_ids.is_empty() { ui.text("Also known as {record.other_ids.join(", ")}") }
   }))
 }
 
-fn field_contents(all: [Observation], record: Record, field: Field) {
+fn field_contents(app: App, record: Record, field: Field) {
   if not record.has(field) { return ui.label("not recorded", style: muted) }
   if record.is_disputed(field) { dialogs.show_sides(record, field) }
   for observation in record.in_field(field) {
@@ -161,6 +162,6 @@ fn field_contents(all: [Observation], record: Record, field: Field) {
       Run { text: observation.fact.label(), style: Style { color } },
       Run { text: " · {observation.stamp.author}", style: muted },
     ])
-    dialogs.show_who_cleared(all, record, observation)
+    dialogs.show_who_cleared(app.survey.observations, app.joins.value, record, observation)
   }
 }
