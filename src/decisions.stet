@@ -71,3 +71,18 @@ pub fn contradicted(all: [Observation], decided: Fact) -> List<Observation> {
   marks = standing_marks(all).filter(mark => mark.pairs.any(apart => has_both(decided, apart)))
   joins + marks.map(mark => copy mark.decision)
 }
+
+// Returns the standing decisions that join some of these IDs, or mark two of them different.
+pub fn in_dispute(all: [Observation], ids: [Text]) -> List<Observation> {
+  joins = standing_joins(all).filter(each => ids.has(each.building))
+  marks = standing_marks(all)
+    .filter(mark => mark.pairs.any(apart => ids.has(apart.0) and ids.has(apart.1)))
+  joins + marks.map(mark => copy mark.decision)
+}
+
+// Returns true if nothing of this decision stands any longer.
+pub fn is_replaced(decision: Observation, all: [Observation]) -> Bool {
+  later = all.filter(each => each.saw.has(decision.id))
+  not later.is_empty()
+    and marked_by(decision.fact).all(apart => later.any(each => has_both(each.fact, apart)))
+}

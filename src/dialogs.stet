@@ -3,8 +3,10 @@ import extra/term_ui as ui
 import extra/tui { Run, Style }
 import ./app { App, Notice }
 import ./clearings
+import ./decisions
 import ./entries
 import ./facts { Fact, Field }
+import ./identity_dialogs
 import ./joins { Joins }
 import ./observations { Observation }
 import ./records { Record }
@@ -12,7 +14,7 @@ import ./swap
 
 const muted = Style { dim: true }
 pub const alarming = Style { color: :magenta, bold: true }
-const choice_keys: List<Char> = ['1', '2', '3', '4', '5', '6', '7', '8', '9']
+pub const choice_keys: List<Char> = ['1', '2', '3', '4', '5', '6', '7', '8', '9']
 
 // In this many, the longest scale leaves four rows for the observations.
 const roomy_rows = 20
@@ -39,9 +41,12 @@ table hint(field: Field) -> Str {
 // `rows` is the height of the screen.
 pub fn show(edit app: App, rows: Size) {
   dialog = app.dialog else return
+  has_room = rows >= roomy_rows
   match dialog {
     :new_building => new_building(edit app)
-    :pick(field) => pick(edit app, selected(app), field, rows)
+    :pick(:identity) => identity_dialogs.settle(edit app, selected(app), has_room)
+    :pick(field) => pick(edit app, selected(app), field, has_room)
+    :write(:identity) => identity_dialogs.type_kept_id(edit app, selected(app))
     :write(field) => write(edit app, selected(app), field)
     :remove => remove(edit app, selected(app))
     :sources => sources(edit app)
@@ -77,7 +82,7 @@ pub fn show_who_cleared(all: [Observation], joins: Joins, record: Record, shown:
 fn selected(app: App) -> Record { app.selected_record() else panic("a building is selected") }
 
 // Draws a dialog that Escape closes.
-fn frame(edit app: App, name: Str, title: Str, contents: fn(edit App)) {
+pub fn frame(edit app: App, name: Str, title: Str, contents: fn(edit App)) {
   ui.dialog(name, title, width: :fixed(70), gap: 1, () => {
     contents(edit app)
     if ui.is_pressed(:escape, help: "close") { app.close() }
@@ -87,8 +92,18 @@ fn frame(edit app: App, name: Str, title: Str, contents: fn(edit App)) {
 
 // If there's room, this part scrolls by itself, and the choices below it stay in view. Otherwise
 // the whole dialog scrolls.
-fn above_choices(has_room: Bool, contents: fn()) {
+pub fn above_choices(has_room: Bool, contents: fn()) {
   if has_room { ui.scroll("observations", contents) } else { ui.column(contents) }
+}
+
+// Shows a choice beside its key, and returns true if that's pressed.
+pub fn is_chosen(key: Char, text: Str) -> Bool {
+  ui.row(gap: 1, () => {
+    ui.label("{key}", style: Style { color: :cyan, bold: true })
+    ui.text(text, width: :fill)
+  })
+
+  ui.is_pressed(:char(key))
 }
 
 fn new_building(edit state: App) {
@@ -99,7 +114,7 @@ fn new_building(edit state: App) {
 }
 
 // No choice is selected in advance, so a stray Enter decides nothing.
-fn pick(edit state: App, record: Record, field: Field, rows: Size) {
+fn pick(edit state: App, record: Record, field: Field, has_room: Bool) {
   is_disputed = record.is_disputed(field)
   is_typed = field.choices().is_empty()
   title = if is_disputed { "Settle the {field.name}" } else { "{field.label}" }
@@ -112,7 +127,7 @@ fn pick(edit state: App, record: Record, field: Field, rows: Size) {
     }
 
     if record.has(field) {
-      above_choices(not is_typed and rows >= roomy_rows, () => {
+      above_choices(has_room and not is_typed, () => {
         for each in record.in_field(field) {
           evidence(app.survey.observations, app.joins.value, record, each)
         }
@@ -147,24 +162,20 @@ fn pick(edit state: App, record: Record, field: Field, rows: Size) {
 
 // Shows what someone observed, when their laptop thought it was, and what they'd seen before.
 fn evidence(all: [Observation], joins: Joins, record: Record, observation: Observation) {
-  stamp = observation.stamp
   is_shown = record.shown.has(observation)
-  is_replaced = not is_shown and all.any(later => joins.replaces(later, observation))
-  ui.styled_text([
-    Run {
-      text: observation.fact.label(),
-      style: Style { bold: not is_replaced, strike: is_replaced },
-    },
-    Run { text: " · {stamp.author}" },
-    Run { text: " · laptop's clock {stamp.clock}", style: muted },
-  ])
+  is_replaced = if observation.is_decision() {
+    decisions.is_replaced(observation, all)
+  } else {
+    not is_shown and all.any(later => joins.replaces(later, observation))
+  }
 
+  show_stamped(observation, is_replaced)
   if not observation.other_ids.is_empty() {
     ui.text(
       "  on {observation.building}, joined with {observation.other_ids.join(", ")}",
       style: muted,
     )
-  } else if not record.other_ids.is_empty() {
+  } else if not record.other_ids.is_empty() and not observation.is_decision() {
     ui.text("  on {observation.building}", style: muted)
   }
 
@@ -173,6 +184,17 @@ fn evidence(all: [Observation], joins: Joins, record: Record, observation: Obser
     .map(each => "{each.fact.label()} ({each.stamp.author})")
   if not seen.is_empty() { ui.text("  had seen {seen.join(", ")}", style: muted) }
   if is_shown { show_who_cleared(all, joins, record, observation) }
+}
+
+pub fn show_stamped(observation: Observation, is_replaced: Bool) {
+  ui.styled_text([
+    Run {
+      text: observation.fact.label(),
+      style: Style { bold: not is_replaced, strike: is_replaced },
+    },
+    Run { text: " · {observation.stamp.author}" },
+    Run { text: " · laptop's clock {observation.stamp.clock}", style: muted },
+  ])
 }
 
 fn write(edit state: App, record: Record, field: Field) {

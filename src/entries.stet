@@ -1,7 +1,8 @@
 // Makes the user's entries. Each is saved before it's shown, so there's never unsaved work.
 import time
 import ./app { App, offered_text }
-import ./facts { Fact, Field }
+import ./facts { Fact, Field, Join }
+import ./ids
 import ./observations { Stamp }
 import ./records { Record, with_entries }
 import ./store
@@ -26,6 +27,16 @@ pub fn remove_building(edit app: App, record: Record) {
 
 pub fn enter(edit app: App, building: Str, fact: Fact) {
   save(edit app, building, [fact], "Saved the {fact.field().name} of {building}.")
+}
+
+pub fn join(edit app: App, kept: Str, all: [Text]) {
+  others = ids.in_order(all.filter(id => id != kept))
+  save(edit app, kept, [:joined(Join { kept, others })], "Joined {others.join(", ")} to {kept}.")
+}
+
+pub fn separate(edit app: App, building: Str, all: [Text]) {
+  sides = all.map(id => List.filled(1, id))
+  save(edit app, building, [:different(sides)], "Separated {all.join(", ")}.")
 }
 
 // Text that's blank, or that was left as it was, isn't a new observation.

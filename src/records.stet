@@ -9,8 +9,15 @@ import ./lineage { follows, has_no_loops }
 import ./observations { Id, Observation, Stamp }
 import ./survey { Survey }
 
-// `shown` has the observations that stand, and any cleared rating that one of those differs from.
-pub data Record { building: Text, other_ids: List<Text>, shown: List<Observation> }
+pub data Record {
+  // The ID that it goes by.
+  building: Text,
+  other_ids: List<Text>,
+  // If its identity is disputed, all the IDs in that dispute.
+  disputed_ids: List<Text>,
+  // The observations that stand, and any cleared rating that one of those differs from.
+  shown: List<Observation>,
+}
 
 // This is the only way that an observation stops standing. The clock has no part in it.
 pub spec fn is_replaced(earlier: Observation, all: [Observation], joins: Joins) -> Bool {
@@ -183,6 +190,7 @@ pub fn records_of(survey: Survey) -> List<Record> {
 
   claim every record in result {
     record.other_ids == now.identities.other_ids(record.building)
+      and record.disputed_ids == now.identities.disputed_ids(record.building)
   }
 
   joins = joins_of(survey)
@@ -193,6 +201,7 @@ pub fn records_of(survey: Survey) -> List<Record> {
     .map((building, shown) => Record {
       building,
       other_ids: joins.identities.other_ids(building),
+      disputed_ids: joins.identities.disputed_ids(building),
       shown,
     })
 
@@ -239,15 +248,21 @@ pub fn Record.worst_damage(self) -> Damage? {
 }
 
 pub fn Record.is_disputed(self, field: Field) -> Bool {
-  claim result == any a in @shown {
-    any b in @shown { a.fact.field() == field and conflict(a.fact, b.fact) }
-  }
+  claim result
+    == if field == :identity {
+      not @disputed_ids.is_empty()
+    } else {
+      any a in @shown {
+        any b in @shown { a.fact.field() == field and conflict(a.fact, b.fact) }
+      }
+    }
 
+  if field == :identity { return not @disputed_ids.is_empty() }
   @shown.any(a => a.fact.field() == field and @shown.any(b => conflict(a.fact, b.fact)))
 }
 
 pub spec fn Record.has_conflict(self) -> Bool {
-  any a in @shown {
+  not @disputed_ids.is_empty() or any a in @shown {
     any b in @shown { conflict(a.fact, b.fact) }
   }
 }
@@ -293,6 +308,7 @@ pub fn Record.answers(self, field: Field) -> List<Fact> {
 }
 
 pub fn Record.answer_text(self, field: Field) -> Text {
+  if field == :identity { return @disputed_ids.join(" / ") }
   @answers(field).map(fact => fact.label()).join(" / ")
 }
 

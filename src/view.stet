@@ -135,17 +135,28 @@ fn building_list(edit app: App, widths: Layout) {
 fn form(title: Str, app: App, record: Record) {
   ui.panel(title, width: :fill, padding: (1, 0), () => ui.scroll("form", () => {
     for (key, field) in form_fields {
-      ui.row(gap: 1, () => {
-        ui.label("{key}", style: Style { color: :cyan, bold: true })
-        ui.label(field.label, width: :fixed(8))
-        ui.column(width: :fill, () => field_contents(app, record, field))
-      })
-
-      ui.label("")
+      form_row(key, field, () => field_contents(app, record, field))
     }
 
-    if not record.other_ids.is_empty() { ui.text("Also known as {record.other_ids.join(", ")}") }
+    if record.is_disputed(:identity) or not record.other_ids.is_empty() {
+      form_row('j', :identity, () => identity(record))
+    }
   }))
+}
+
+fn form_row(key: Char, field: Field, contents: fn()) {
+  ui.row(gap: 1, () => {
+    ui.label("{key}", style: Style { color: :cyan, bold: true })
+    ui.label(field.label, width: :fixed(8))
+    ui.column(width: :fill, contents)
+  })
+
+  ui.label("")
+}
+
+fn identity(record: Record) {
+  if record.is_disputed(:identity) { dialogs.show_sides(record, :identity) }
+  if not record.other_ids.is_empty() { ui.text("also known as {record.other_ids.join(", ")}") }
 }
 
 fn field_contents(app: App, record: Record, field: Field) {

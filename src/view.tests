@@ -8,7 +8,7 @@ import system { FakeDisk }
 import tasks
 import ./app { Setup }
 import ./exports
-import ./helpers { at, both, entered }
+import ./helpers { at, both, entered, joined, separated }
 import ./observations { Stamp }
 import ./report
 import ./store
@@ -901,4 +901,77 @@ test "the list, the exports and the search for a dispute go by the numbers in ID
   map = io.read_text("export/map.geojson")
   expect ordered.sorted_by(id => map.find_bytes("\"{id}\"") else panic("it's there")) == ordered
   expect laptop.press("2c").contains("Settle the damage of B-100")
+}
+
+// Ann and Bo each rate the same house, under IDs of their own, and share.
+fn rate_twins() {
+  io.make_folders("stick")
+  for (author, keys) in [("Ann", "nB-12\rd2a1s"), ("Bo", "nB12\rd5u1s")] {
+    var laptop = Laptop(author)
+    expect laptop.press(keys).contains("Shared")
+  }
+}
+
+// Returns each building's IDs and whatever its form has, with a ! in front of what's disputed.
+fn Laptop.forms(self) -> List<Text> {
+  @app.records.map(record => {
+    fields = Field.all.filter(field => field != :listing and record.answer_text(field) != "")
+    answers = fields.map(
+      field => (if record.is_disputed(field) { "!" } else { "" }) + record.answer_text(field)
+    )
+    "{record.ids().join(" = ")}: {answers.join(", ")}"
+  })
+}
+
+// The base has joined the twins, and Cy has marked them different.
+fn disagree() {
+  rate_twins()
+  twins = both(store.load("Ann.json"), store.load("Bo.json"))
+  _ = store.add_to("stick/base.json", joined(twins, "Base", ["B-12", "B12"]))
+  _ = store.add_to("stick/cy.json", separated(twins, "Cy", ["B-12", "B12"]))
+}
+
+test "a join and a mark that didn't see each other keep the IDs apart, and in dispute" {
+  disagree()
+  var left: List<Int> = [0, 1, 2, 3], laptop = Laptop("Ed")
+  while not left.is_empty() { laptop.import_each([left.remove(each(0..left.size))]) }
+  expect laptop.forms() == ["B-12: !B-12 / B12, light, open", "B12: !B-12 / B12, collapsed, home"]
+
+  screen = laptop.press("e")
+  expect screen.contains("To settle 2") and screen.contains("Identity DISPUTED: B-12 / B12")
+  expect io.read_text("export/map.geojson").count(`"disputed":["identity"]`) == 2
+  expect io.read_text("export/revisit.csv").count("identity is disputed (B-12 / B12)") == 2
+  expect laptop.press("xy").contains("Settle the disputes about")
+
+  settling = laptop.press("c")
+  expect settling.contains("joined B-12, B12, keeping B-12 · Base")
+  expect settling.contains("marked different: B-12, B12 · Cy")
+}
+
+test "a disputed identity stays settled, whether it's joined or separated" {
+  disagree()
+  outcomes: List<(Text, List<Text>)> = [
+    ("1", ["B-12 = B12: !light / collapsed, open, home"]),
+    ("2", ["B12 = B-12: !light / collapsed, open, home"]),
+    ("0", ["B-12: light, open", "B12: collapsed, home"]),
+    ("\r {escape}", ["B-12: !B-12 / B12, light, open", "B12: !B-12 / B12, collapsed, home"]),
+  ]
+  (keys, forms) = each(outcomes)
+  var laptop = Laptop("Ed")
+  laptop.press("ia{escape}c{keys}")
+  expect laptop.forms() == forms
+  laptop.press("ia{escape}")
+  expect laptop.forms() == forms
+}
+
+test "any of a dispute's IDs can be kept, however many it has" {
+  all = List.filled_by(12, number => "K-{number + 1}")
+  listed = entered(Survey(), "Ann", "K-3", [:listed])
+  var laptop = Laptop("Ed", both(joined(listed, "Bo", all), separated(listed, "Cy", all[..2])))
+  screen = laptop.press("c")
+  expect laptop.listed() == ["K-3"] and screen.contains("type the ID to keep")
+  expect screen.contains("· Bo") and screen.contains("· Cy")
+  expect laptop.press("tK-13\r").contains("K-13 isn't one of the IDs")
+  laptop.press("{erase_line}k-11\r")
+  expect laptop.listed() == ["K-11"] and laptop.app.records[0].other_ids.size == 11
 }
