@@ -1,11 +1,13 @@
 // The state of the interface: the survey, the buildings that are listed, and what's open.
 import ./facts { Field }
+import ./identities
 import ./ids
 import ./joins { Joins, joins_of }
 import ./layout
 import ./records { Record, records_of }
 import ./revisits
 import ./survey { Survey }
+import ./twins { Twins }
 
 // What the command line gave.
 pub data Setup { author: Text, file: Path, swap_folder: Path, export_folder: Path }
@@ -14,9 +16,10 @@ pub table Tab | title: Str {
   buildings   | "All"
   to_settle   | "To settle"
   to_revisit  | "To revisit"
+  duplicates  | "Duplicates"
 }
 
-fn Tab.includes(self, record: Record) -> Bool {
+fn Tab.includes(self, record: Record, with_twins: Set<Text>) -> Bool {
   claim if self == :to_settle { result == record.has_conflict() }
 
   // These are the buildings that `revisits.in_order` gives for revisit.csv.
@@ -26,6 +29,7 @@ fn Tab.includes(self, record: Record) -> Bool {
     :buildings => true
     :to_settle => record.first_dispute() is not none
     :to_revisit => revisits.is_needed(record)
+    :duplicates => with_twins.has(record.building)
   }
 }
 
@@ -43,6 +47,9 @@ pub type App {
   pub readonly survey: Frozen<Survey> = Frozen.of(Survey()),
   pub readonly records: Frozen<List<Record>> = Frozen.of([]),
   pub readonly joins: Frozen<Joins> = Frozen.of(joins_of(Survey())),
+  twins: Frozen<Twins> = Frozen.of(Twins([], identities.identities_of([]))),
+  // The buildings that have a likely twin.
+  with_twins: Frozen<Set<Text>> = Frozen.of(Set()),
   pub readonly tab_titles: List<Text> = [],
   // The room that the list would like for its IDs. It's the same in every tab.
   pub readonly wanted_id_width: Size = 0,
@@ -73,6 +80,11 @@ pub fn App.record_at(self, row: Size) -> read Record { @records[@rows[row]] }
 
 pub fn App.selected_record(self) -> read Record? {
   if @selected < @rows.size { @record_at(@selected) } else { none }
+}
+
+// Returns the IDs of the selected building's likely twins, in list order.
+pub fn App.selected_twins(self) -> List<Text> {
+  @twins.of(@rows[@selected]).map(position => copy @records[position].building)
 }
 
 pub fn App.open(edit self, dialog: Dialog, typed: Str = "") {
@@ -119,7 +131,7 @@ pub fn App.open_next_dispute(edit self) {
   }
 
   from = ids.sort_key(@selected_building() else "")
-  disputed = @records.filter(record => Tab.to_settle.includes(record))
+  disputed = @records.filter(record => Tab.to_settle.includes(record, @with_twins.value))
   next = disputed.first_where(record => ids.sort_key(record.building) >= from)
     else disputed.first() else {
       @notice = :done("There's nothing to settle.")
@@ -133,10 +145,18 @@ pub fn App.open_next_dispute(edit self) {
 
 pub fn App.show_survey(edit self, take survey: Survey, selecting: Text?) {
   records = records_of(survey)
-  @tab_titles = Tab.all.map(tab => "{tab.title} {records.count(record => tab.includes(record))}")
+  @joins = Frozen.of(joins_of(survey))
+  @twins = Frozen.of(Twins(records, @joins.identities))
+  var with_twins = Set<Text>()
+  for position, record in records {
+    if @twins.has_any(position) { with_twins.add(record.building) }
+  }
+
+  @tab_titles =
+    Tab.all.map(tab => "{tab.title} {records.count(record => tab.includes(record, with_twins))}")
+  @with_twins = Frozen.of(with_twins)
   @wanted_id_width = records.map(record => layout.wanted_width(record.building)).max() else 0
   @records = Frozen.of(records)
-  @joins = Frozen.of(joins_of(survey))
   @survey = Frozen.of(survey)
 
   // A join may have given the building another ID.
@@ -176,7 +196,8 @@ fn App.list_rows(edit self, selecting: Text?) {
   claim every position, record in @records.value {
     @rows.has(position)
       == (selecting == some(record.building)
-        or (@tab.includes(record) and matches(record, facts.building_id(@search))))
+        or (@tab.includes(record, @with_twins.value)
+          and matches(record, facts.building_id(@search))))
   }
 
   claim if any record in @records.value { selecting == some(record.building) } {
@@ -191,12 +212,14 @@ fn App.list_rows(edit self, selecting: Text?) {
       rows.has(at)
         == (at < position
           and (selecting == some(each.building)
-            or (@tab.includes(each) and matches(each, search_id))))
+            or (@tab.includes(each, @with_twins.value) and matches(each, search_id))))
     }
 
     is_selected = selecting == some(record.building)
     if is_selected { @selected = rows.size }
-    if is_selected or (@tab.includes(record) and matches(record, search_id)) { rows.push(position) }
+    if is_selected or (@tab.includes(record, @with_twins.value) and matches(record, search_id)) {
+      rows.push(position)
+    }
   }
 
   @selected = min(@selected, max(rows.size - 1, 0))

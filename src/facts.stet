@@ -178,10 +178,10 @@ pub fn conflict(first: Fact, second: Fact) -> Bool {
 }
 
 // About 22 m of latitude. Two GPS readings of one building are never exactly the same.
-const gps_tolerance: Degrees = 0.0002
-const full_circle: Degrees = 360
+pub const gps_tolerance: Degrees = 0.0002
+pub const full_circle: Degrees = 360
 
-fn Point.is_near(self, other: Point) -> Bool {
+pub fn Point.is_near(self, other: Point) -> Bool {
   east_west = (@longitude - other.longitude).abs()
   (@latitude - other.latitude).abs() <= gps_tolerance
     and min(east_west, full_circle - east_west) <= gps_tolerance

@@ -1,4 +1,4 @@
-// The order of building IDs, which goes by the values of the numbers in them.
+// Reads the numbers in building IDs, to sort the IDs and to tell which look alike.
 import unicode
 
 // A number is its digits, without leading zeros, so it can be of any length.
@@ -39,3 +39,18 @@ pub fn sort_key(id: Str) -> (List<Int>, Text) {
 }
 
 pub fn in_order(all: [Text]) -> List<Text> { all.sorted_by(id => sort_key(id)) }
+
+// IDs give the same text if they differ only in spaces, punctuation and leading zeros.
+pub fn letters_and_numbers(id: Str) -> Text {
+  var text = ""
+  for part in parts(id) {
+    match part {
+      :number(digits) => text.add("({digits})")
+      :other(char) => if not char.is_space() and not unicode.is_punctuation_or_symbol(char) {
+        text.push_char(char)
+      }
+    }
+  }
+
+  text
+}

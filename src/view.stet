@@ -138,8 +138,9 @@ fn form(title: Str, app: App, record: Record) {
       form_row(key, field, () => field_contents(app, record, field))
     }
 
-    if record.is_disputed(:identity) or not record.other_ids.is_empty() {
-      form_row('j', :identity, () => identity(record))
+    twins = app.selected_twins()
+    if record.is_disputed(:identity) or not record.other_ids.is_empty() or not twins.is_empty() {
+      form_row('j', :identity, () => identity(record, twins))
     }
   }))
 }
@@ -154,9 +155,10 @@ fn form_row(key: Char, field: Field, contents: fn()) {
   ui.label("")
 }
 
-fn identity(record: Record) {
+fn identity(record: Record, twins: [Text]) {
   if record.is_disputed(:identity) { dialogs.show_sides(record, :identity) }
   if not record.other_ids.is_empty() { ui.text("also known as {record.other_ids.join(", ")}") }
+  if not twins.is_empty() { ui.text("may be the same as {twins.join(", ")}") }
 }
 
 fn field_contents(app: App, record: Record, field: Field) {

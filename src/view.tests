@@ -122,7 +122,7 @@ test "every rating in a dispute is on the form, above the choices and in the exp
 
 test "the tabs count and list the buildings to settle and to revisit" {
   var laptop = Laptop("Cy", town())
-  expect laptop.app.tab_titles == ["All 3", "To settle 1", "To revisit 2"]
+  expect laptop.app.tab_titles == ["All 3", "To settle 1", "To revisit 2", "Duplicates 0"]
   to_settle = laptop.press(right)
   expect to_settle.contains("B-2")
     and not to_settle.contains("A-1")
@@ -616,7 +616,7 @@ test "a clearing doesn't end a dispute that its author never saw" {
   bo_rates("2")
   var base = Laptop("Cy")
   base.import_each(each([0, 1, 2], [0, 2, 1], [1, 0, 2], [1, 2, 0], [2, 0, 1], [2, 1, 0]))
-  expect base.app.tab_titles == ["All 1", "To settle 1", "To revisit 1"]
+  expect base.app.tab_titles == ["All 1", "To settle 1", "To revisit 1", "Duplicates 0"]
 
   form = without_spaces(base.press("e"))
   expect form.contains("light·Bo") and form.contains("severe·Ann") and form.contains("clearedbyDi")
@@ -974,4 +974,31 @@ test "any of a dispute's IDs can be kept, however many it has" {
   expect laptop.press("tK-13\r").contains("K-13 isn't one of the IDs")
   laptop.press("{erase_line}k-11\r")
   expect laptop.listed() == ["K-11"] and laptop.app.records[0].other_ids.size == 11
+}
+
+// Five of these buildings have a likely twin.
+fn with_lookalikes() -> Laptop {
+  var laptop = Laptop("Ann")
+  laptop.press("nB-12\rnB12\rnB 012\rnB-1-2\rnC-1\rt12 Oak St\rnC-2\rt12 OAK st\r")
+  laptop.press("nD-1\rt3 Elm St\rl37.500000, 36.900000\rnD-2\rt3 Elm St\rl37.500201, 36.900000\r")
+  laptop.press("nF-1\rl37.500000, 36.900000\r")
+  laptop
+}
+
+test "the buildings with a likely twin are listed and counted, and the form names the twins" {
+  var laptop = with_lookalikes()
+  screen = laptop.press(right.repeat(3))
+  expect screen.contains("Duplicates 5") and screen.contains("To settle 0")
+  expect laptop.listed() == ["B 012", "B-12", "B12", "C-1", "C-2"]
+  expect screen.contains("may be the same as B-12, B12")
+
+  // C-1 keeps its row while it's being edited.
+  expect laptop.press("{down.repeat(3)}t{erase_line}Ash\r").contains("Duplicates 3")
+  expect laptop.listed() == ["B 012", "B-12", "B12", "C-1"]
+}
+
+test "a likely twin is no reason to revisit" {
+  survey = entered(entered(Survey(), "Ann", "B-1", required_facts()), "Ann", "B1", required_facts())
+  expect Laptop("Cy", survey).app.tab_titles
+    == ["All 2", "To settle 0", "To revisit 0", "Duplicates 2"]
 }
