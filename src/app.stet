@@ -34,7 +34,17 @@ fn Tab.includes(self, record: Record, with_twins: Set<Text>) -> Bool {
 }
 
 // A dialog about a field is for the selected building.
-pub type Dialog = new_building | pick(Field) | write(Field) | remove | sources | find | history
+pub type Dialog =
+  | new_building
+  | pick(Field)
+  | write(Field)
+  // This has the ID of the other building, if one has been chosen.
+  | compare(Text?)
+  | type_other_id
+  | remove
+  | sources
+  | find
+  | history
 
 pub type Notice = done(Text) | problem(Text)
 
@@ -78,6 +88,12 @@ pub fn App.new(setup: Setup, take survey: Survey) -> App {
 pub fn App.row_count(self) -> Size { @rows.size }
 pub fn App.record_at(self, row: Size) -> read Record { @records[@rows[row]] }
 
+// Returns the listed building that has this ID, whether or not it goes by it.
+pub fn App.record_of(self, id: Str) -> read Record? {
+  building = @joins.name(id)
+  @records.first_where(record => record.building == building)
+}
+
 pub fn App.selected_record(self) -> read Record? {
   if @selected < @rows.size { @record_at(@selected) } else { none }
 }
@@ -107,6 +123,13 @@ pub fn App.open_field(edit self, field: Field) {
 // Returns the text that a field's input starts with.
 pub fn offered_text(record: Record, field: Field) -> Text {
   if field == :notes or record.is_disputed(field) { "" } else { record.answer_text(field) }
+}
+
+// A building whose identity is disputed can't be joined to another, so this opens its dispute.
+pub fn App.open_comparison(edit self) {
+  record = @selected_record() else return
+  if record.is_disputed(:identity) { return @open_field(:identity) }
+  @open(:compare(@selected_twins().first()))
 }
 
 // Removing a building mustn't be a way to lose a dispute that nobody has looked at.

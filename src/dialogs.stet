@@ -12,7 +12,7 @@ import ./observations { Observation }
 import ./records { Record }
 import ./swap
 
-const muted = Style { dim: true }
+pub const muted = Style { dim: true }
 pub const alarming = Style { color: :magenta, bold: true }
 pub const choice_keys: List<Char> = ['1', '2', '3', '4', '5', '6', '7', '8', '9']
 
@@ -48,6 +48,8 @@ pub fn show(edit app: App, rows: Size) {
     :pick(field) => pick(edit app, selected(app), field, has_room)
     :write(:identity) => identity_dialogs.type_kept_id(edit app, selected(app))
     :write(field) => write(edit app, selected(app), field)
+    :compare(other) => identity_dialogs.compare(edit app, selected(app), other, has_room)
+    :type_other_id => identity_dialogs.type_other_id(edit app, selected(app))
     :remove => remove(edit app, selected(app))
     :sources => sources(edit app)
     :find => find(edit app)

@@ -12,7 +12,7 @@ pub fn add_building(edit app: App) {
   if not facts.is_building_id(id) { return app.close() }
   building = app.joins.name(id)
   described = if building == id { id } else { "{id} (joined to {building})" }
-  if not app.records.any(record => record.building == building) {
+  if app.record_of(id) is none {
     return save(edit app, building, [:listed], "Added {described}.")
   }
 
@@ -32,6 +32,20 @@ pub fn enter(edit app: App, building: Str, fact: Fact) {
 pub fn join(edit app: App, kept: Str, all: [Text]) {
   others = ids.in_order(all.filter(id => id != kept))
   save(edit app, kept, [:joined(Join { kept, others })], "Joined {others.join(", ")} to {kept}.")
+  if app.dialog is none and app.record_of(kept) is none {
+    app.notice =
+      :done("Joined them. {kept} was removed when they were last joined, so it isn't listed.")
+  }
+}
+
+pub fn mark_different(edit app: App, record: Record, other: Record) {
+  fact = Fact.different([record.ids(), other.ids()])
+  save(
+    edit app,
+    record.building,
+    [fact],
+    "Marked {record.building} and {other.building} different.",
+  )
 }
 
 pub fn separate(edit app: App, building: Str, all: [Text]) {

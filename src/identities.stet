@@ -69,6 +69,7 @@ pub fn Identities.disputed_ids(self, id: Str) -> List<Text> {
   if @disputed.has(leader) { @groups.get(leader) else [] } else { [] }
 }
 
-pub fn Identities.are_marked(self, first: Str, second: Str) -> Bool {
-  @marks.has(decisions.pair(first, second))
+// Returns true if any of these IDs is marked different from any of those.
+pub fn Identities.are_marked(self, these: [Text], those: [Text]) -> Bool {
+  these.any(first => those.any(second => @marks.has(decisions.pair(first, second))))
 }

@@ -28,5 +28,5 @@ test "a mark between two connected IDs keeps them all apart" {
 test "a mark between a joined building and another is no dispute" {
   identities = identities_of(separated(chain(), "Cy", ["K-2", "K-1"]).observations)
   expect identities.name("K-2") == "K-9" and identities.disputed_ids("K-1").is_empty()
-  expect identities.are_marked("K-1", "K-2") and identities.are_marked("K-2", "K-1")
+  expect identities.are_marked(["K-1"], ["K-2"]) and identities.are_marked(["K-2"], ["K-1"])
 }

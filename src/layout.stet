@@ -41,6 +41,21 @@ pub fn Layout.new(columns: Size, wanted_id_width: Size) -> Layout {
   }
 }
 
+// The arrows and the gaps beside the tabs, and the spaces around each title.
+const header_trim = 4
+const tab_trim = 3
+
+// The tabs that don't fit lose their titles, from the last, so that the others keep their counts.
+pub fn fitted_tabs(titles: [Text], chosen: Size, columns: Size) -> List<Text> {
+  var shown = copy titles
+  for at in reverse 0..shown.size {
+    width = header_trim + shown.sum(title => title.char_count() + tab_trim)
+    if width > columns and at != chosen { shown[at] = "…" }
+  }
+
+  shown
+}
+
 // An ID that doesn't fit loses its middle, since IDs in a series differ at their ends.
 pub fn fitted(id: Str, width: Size) -> Text {
   characters = unicode.graphemes(id).list()

@@ -44,7 +44,7 @@ fn Twins.search(self, position: Size, enough: Size) -> Set<Size> {
         continue
       }
 
-      if own.ids.any(a => other.ids.any(b => @identities.are_marked(a, b))) { continue }
+      if @identities.are_marked(own.ids, other.ids) { continue }
       found.add(candidate)
       if found.size == enough { return found }
     }

@@ -39,7 +39,7 @@ pub fn show(edit app: App) {
 }
 
 fn screen(edit app: App, columns: Size, rows: Size) {
-  header(edit app)
+  header(edit app, columns)
   list_and_form(edit app, Layout(columns, app.wanted_id_width))
 
   if app.dialog is none and app.notice is some(notice) {
@@ -58,6 +58,8 @@ fn shortcuts(edit app: App) {
     if ui.is_pressed(:char(key)) { app.open_field(field) }
   }
 
+  if ui.is_pressed(:char('j')) { app.open_comparison() }
+
   has_building = app.selected_record() is not none
   if ui.is_pressed(:char('n'), help: "new") { app.open(:new_building) }
   if ui.is_pressed(:char('c'), help: "settle") { app.open_next_dispute() }
@@ -71,11 +73,16 @@ fn shortcuts(edit app: App) {
   if ui.is_pressed(:char('q'), help: "quit") { ui.quit() }
 }
 
-fn header(edit app: App) {
+fn header(edit app: App, columns: Size) {
   var chosen = Size(Int(app.tab))
   ui.row(gap: 1, () => {
     ui.label("←→", style: muted)
-    ui.tabs("tabs", app.tab_titles, edit chosen, takes_focus: false)
+    ui.tabs(
+      "tabs",
+      layout.fitted_tabs(app.tab_titles, chosen, columns),
+      edit chosen,
+      takes_focus: false,
+    )
     ui.label(
       "Damage form · {app.setup.author}",
       style: Style { bold: true },
@@ -138,10 +145,7 @@ fn form(title: Str, app: App, record: Record) {
       form_row(key, field, () => field_contents(app, record, field))
     }
 
-    twins = app.selected_twins()
-    if record.is_disputed(:identity) or not record.other_ids.is_empty() or not twins.is_empty() {
-      form_row('j', :identity, () => identity(record, twins))
-    }
+    form_row('j', :identity, () => identity(record, app.selected_twins()))
   }))
 }
 
@@ -159,6 +163,9 @@ fn identity(record: Record, twins: [Text]) {
   if record.is_disputed(:identity) { dialogs.show_sides(record, :identity) }
   if not record.other_ids.is_empty() { ui.text("also known as {record.other_ids.join(", ")}") }
   if not twins.is_empty() { ui.text("may be the same as {twins.join(", ")}") }
+  if twins.is_empty() and record.other_ids.is_empty() and not record.is_disputed(:identity) {
+    ui.label("no likely twin", style: muted)
+  }
 }
 
 fn field_contents(app: App, record: Record, field: Field) {

@@ -21,6 +21,7 @@ const escape = "\x1b"
 const erase_line = "\x15"
 const clear_field = "\x18"
 const right = "\x1b[C"
+const left = "\x1b[D"
 
 type Laptop { app: App, session: ui.Session }
 
@@ -581,10 +582,8 @@ test "whatever keys are pressed, a disputed rating goes only while the dispute i
     laptop.session.send_event(events[choice % events.size])
     screen = laptop.press("")
     for before in disputed {
-      after = laptop.app.records.first_where(record => record.building == before.building)
-      if before.answers(:damage).all(rating => (after?.answers(:damage) else []).has(rating)) {
-        continue
-      }
+      after = before.ids().flat_map(id => laptop.app.record_of(id)?.answers(:damage) else [])
+      if before.answers(:damage).all(rating => after.has(rating)) { continue }
 
       expect was_shown.contains("Settle the damage of {before.building}")
       expect was_shown.contains("DISPUTED: {before.answer_text(:damage)}")
@@ -903,13 +902,17 @@ test "the list, the exports and the search for a dispute go by the numbers in ID
   expect laptop.press("2c").contains("Settle the damage of B-100")
 }
 
-// Ann and Bo each rate the same house, under IDs of their own, and share.
-fn rate_twins() {
+// Ann and Bo each rate the same house, under IDs of their own. The base joins them, and all share.
+fn join_twins() -> Laptop {
   io.make_folders("stick")
   for (author, keys) in [("Ann", "nB-12\rd2a1s"), ("Bo", "nB12\rd5u1s")] {
     var laptop = Laptop(author)
     expect laptop.press(keys).contains("Shared")
   }
+
+  var base = Laptop("Base")
+  expect base.press("ia{escape}j1s").contains("Shared")
+  base
 }
 
 // Returns each building's IDs and whatever its form has, with a ! in front of what's disputed.
@@ -925,16 +928,16 @@ fn Laptop.forms(self) -> List<Text> {
 
 // The base has joined the twins, and Cy has marked them different.
 fn disagree() {
-  rate_twins()
-  twins = both(store.load("Ann.json"), store.load("Bo.json"))
-  _ = store.add_to("stick/base.json", joined(twins, "Base", ["B-12", "B12"]))
-  _ = store.add_to("stick/cy.json", separated(twins, "Cy", ["B-12", "B12"]))
+  _ = join_twins()
+  var cy = Laptop("Cy")
+  cy.import_each([0, 2])
+  expect cy.press("j3s").contains("Shared")
 }
 
 test "a join and a mark that didn't see each other keep the IDs apart, and in dispute" {
   disagree()
-  var left: List<Int> = [0, 1, 2, 3], laptop = Laptop("Ed")
-  while not left.is_empty() { laptop.import_each([left.remove(each(0..left.size))]) }
+  var files: List<Int> = [0, 1, 2, 3], laptop = Laptop("Ed")
+  while not files.is_empty() { laptop.import_each([files.remove(each(0..files.size))]) }
   expect laptop.forms() == ["B-12: !B-12 / B12, light, open", "B12: !B-12 / B12, collapsed, home"]
 
   screen = laptop.press("e")
@@ -943,7 +946,7 @@ test "a join and a mark that didn't see each other keep the IDs apart, and in di
   expect io.read_text("export/revisit.csv").count("identity is disputed (B-12 / B12)") == 2
   expect laptop.press("xy").contains("Settle the disputes about")
 
-  settling = laptop.press("c")
+  settling = laptop.press(each("c", "j"))
   expect settling.contains("joined B-12, B12, keeping B-12 · Base")
   expect settling.contains("marked different: B-12, B12 · Cy")
 }
@@ -1001,4 +1004,190 @@ test "a likely twin is no reason to revisit" {
   survey = entered(entered(Survey(), "Ann", "B-1", required_facts()), "Ann", "B1", required_facts())
   expect Laptop("Cy", survey).app.tab_titles
     == ["All 2", "To settle 0", "To revisit 0", "Duplicates 2"]
+}
+
+test "the tab that's chosen keeps its count on a narrow screen, and so does To settle" {
+  var laptop = with_lookalikes()
+  laptop.session.resize((each(50..=60), 12))
+  for title in copy laptop.app.tab_titles {
+    screen = laptop.press("")
+    expect screen.contains(title) and screen.contains("To settle 0")
+    laptop.press(right)
+  }
+}
+
+test "two buildings that are marked different aren't twins, on any laptop" {
+  io.make_folders("stick")
+  var ann = with_lookalikes(), bo = Laptop("Bo")
+  expect ann.press("nC-1\rj").contains("Is C-2 the same building?")
+  expect ann.press("3s").contains("Duplicates 3")
+    and bo.press("ia{escape}").contains("Duplicates 3")
+  expect ann.press("jtc-2\r").contains("They've been marked different")
+  expect ann.press("{escape}nD-2\rl{erase_line}37.500200, 36.900000\r").contains("Duplicates 5")
+}
+
+test "j compares a building with each of its twins, or with a listed ID, and Enter decides nothing" {
+  var laptop = with_lookalikes()
+  before = laptop.app.survey
+  expect laptop.press("j").contains("It has no likely twin")
+  expect laptop.press("123\r0tZ-9\r").contains("Z-9 isn't listed")
+  expect laptop.press("{erase_line}f-1\r").contains("F-1 is this building")
+  screen = laptop.press("{erase_line}d-1\r\r ")
+  expect screen.contains("Is D-1 the same building?") and screen.contains("3 Elm St")
+
+  expect laptop.press("{escape}nB12\rj").contains("Is B 012 the same")
+  expect laptop.press(right).contains("Is B-12 the same building? It's likely twin 2 of 2.")
+  expect laptop.press("{right}{left}\r0").contains("Is B-12 the same")
+  expect laptop.app.survey.value == before.value
+
+  expect laptop.press("2").contains("Joined B12 to B-12.")
+  expect laptop.app.selected_building() == "B-12"
+}
+
+test "a joined building has one row, form, feature and row to revisit, and is found by either ID" {
+  var base = join_twins()
+  screen = base.press("e")
+  expect base.forms() == ["B-12 = B12: !light / collapsed, open, home"]
+    and base.listed() == ["B-12"]
+  expect screen.contains("also known as B12") and screen.contains("Duplicates 0")
+  map = io.read_text("export/map.geojson")
+  expect map.count(`"Feature"`) == 1 and map.contains(`"building":"B-12","also_known_as":["B12"]`)
+  expect map.contains(`"DISPUTED: light / collapsed","worst_damage":"collapsed"`)
+  expect map.contains(`"access":"open","use":"home"`)
+  [_, row] = csv.rows(io.read_text("export/revisit.csv"), ',').list() else panic("it has one row")
+  expect row[0] == "B-12" and row.last() == "B12"
+
+  expect base.press("nb12\r").contains("B12 (joined to B-12) is already listed")
+  expect base.press("xy").contains("Settle the disputes about B-12 before")
+  base.press("/b12\r")
+  expect base.listed() == ["B-12"]
+  history = base.press("h")
+  expect history.contains("joined B-12, B12, keeping B-12 · Base") and history.contains("· Bo")
+}
+
+test "a removal under one ID doesn't end a joined building's dispute" {
+  var base = join_twins(), di = Laptop("Di")
+  di.import_each([2])
+  expect di.press("xys").contains("Shared")
+  expect base.press("ia{escape}").contains("cleared by Di")
+  expect base.saved(:damage) == "light / collapsed"
+}
+
+test "a joined building takes in what's entered later under any of its IDs" {
+  var base = join_twins(), bo = Laptop("Bo", store.load("Bo.json"))
+  base.press("c5")
+  bo.press("a3s")
+  base.press("ia{escape}")
+  expect base.forms() == ["B-12 = B12: collapsed, !open / blocked, home"]
+  bo.press("d4s")
+  base.press("ia{escape}")
+  expect base.forms() == ["B-12 = B12: !severe / collapsed, !open / blocked, home"]
+}
+
+test "the form stays on a building when an import gives it another ID" {
+  _ = join_twins()
+  var bo = Laptop("Bo", store.load("Bo.json"))
+  bo.press("nB-13\rnA-1\rnB12\ria{escape}")
+  expect bo.app.selected_building() == "B-12"
+}
+
+test "a wrong join is undone, and can be made again" {
+  var base = join_twins()
+  expect base.press("c3d4j0").contains("Duplicates 0")
+  expect base.forms() == ["B-12: !light / severe, open", "B12: collapsed, home"]
+  base.press("jtB12\r2")
+  expect base.forms() == ["B12 = B-12: severe, open, home"]
+}
+
+test "a separation that had seen the join leaves nothing to settle" {
+  var base = join_twins(), cy = Laptop("Cy")
+  cy.press("ia{escape}j0s")
+  expect base.press("ia{escape}").contains("To settle 0")
+  expect base.forms() == ["B-12: light, open", "B12: collapsed, home"]
+}
+
+test "removing a joined building takes all its IDs off the list, until they're separated" {
+  var base = join_twins()
+  expect base.press("c2xy").contains("No buildings")
+  base.press("nB12\r")
+  expect base.forms() == ["B-12 = B12: "]
+  base.press("j0")
+  expect base.forms() == ["B-12: light, open", "B12: collapsed, home"]
+}
+
+test "joining again says so if it brings back a removal" {
+  var base = join_twins(), cy = Laptop("Cy")
+  cy.press("ia{escape}j0s")
+  base.press("c2xyia{escape}jtB12\r1")
+  expect base.listed().is_empty() and base.message().contains("B-12 was removed")
+}
+
+test "independent joins chain, and a mark across the chain disputes all of it" {
+  io.make_folders("stick")
+  ids: List<Text> = ["K-2", "K-9", "K-10"]
+  var survey = Survey()
+  for id in ids { survey = entered(survey, "Ann", id, [:damage(:light)]) }
+  for (author, keys) in [("A", "jtK-9\r2s"), ("B", "{down}jtK-10\r2s"), ("C", "jtK-10\r3s")] {
+    var laptop = Laptop(author, survey)
+    expect laptop.listed() == ids and laptop.press(keys).contains("Shared")
+  }
+
+  var base = Laptop("Base")
+  base.import_each(each([0, 1], [1, 0]))
+  base.press("e")
+  expect base.forms() == ["K-9 = K-2 = K-10: light"]
+  expect io.read_text("export/map.geojson").contains(`"also_known_as":["K-2","K-10"]`)
+  expect csv.rows(io.read_text("export/revisit.csv"), ',').list()[1].last() == "K-2 / K-10"
+
+  base.import_each([2])
+  expect base.forms() == ids.map(id => "{id}: !K-2 / K-9 / K-10, light")
+}
+
+test "a building can't be joined to one whose identity is disputed, but can be marked different" {
+  disagree()
+  var laptop = Laptop("Ed")
+  laptop.press("ia{escape}nB 12\r")
+  before = laptop.app.survey
+  expect laptop.press("j12").contains("Settle the identity of B-12 before you join it.")
+  expect laptop.app.survey.value == before.value
+  expect laptop.press("3").contains("Marked B 12 and B-12 different.")
+}
+
+test "at 80 by 24, j shows its choices and keys however much there is to compare" {
+  var survey = Survey()
+  for number in 0..40 {
+    survey = entered(survey, "Ann", "U-{number}", [:address("unknown"), :note("Gas. ".repeat(200))])
+  }
+
+  var laptop = Laptop("Cy", survey)
+  screen = laptop.press("j1j")
+  for text in [
+    "1 Join", "2 Join", "3 Mark", "0 Separate", "next twin", "type an ID", "escape close",
+  ] {
+    expect screen.contains(text)
+  }
+}
+
+test "a decision that can't be saved isn't made, and can be tried again" {
+  var laptop = with_lookalikes()
+  Fs.free_bytes = 0
+  expect laptop.press("nC-1\rj1").contains("Not saved") and laptop.listed().size == 9
+  Fs.free_bytes = 1 << 20
+  expect laptop.press("1").contains("Joined C-2 to C-1.") and laptop.listed().size == 8
+}
+
+test "two windows that decide differently at the same time make a dispute, and lose nothing" {
+  survey = store.add_to("Cy.json", both(town(), entered(Survey(), "Bo", "A1", [:damage(:severe)])))
+  choices: List<Text> = ["j1", "j3"]
+  messages = simulate(() => tasks.map(choices, keys => {
+    var laptop = Laptop("Cy", survey)
+    laptop.press(keys)
+    laptop.message()
+  }))
+
+  held = store.load("Cy.json")
+  expect both(held, survey) == held
+  if messages == ["Joined A1 to A-1.", "Marked A-1 and A1 different."] {
+    expect records.records_of(held).count(record => record.is_disputed(:identity)) == 2
+  }
 }
