@@ -1,13 +1,16 @@
-import ./facts { Fact }
+import ./exports
+import ./facts { Damage, Fact, Join }
 import ./helpers { both, entered, joined, separated }
-import ./records { records_of }
+import ./observations { Stamp }
+import ./records { Record, records_of, with_entries }
+import ./report
 
 // Returns each building's IDs and its damage.
 fn ratings(survey: Survey) -> List<Text> {
   records_of(survey).map(record => "{record.ids().join(" ")}: {record.answer_text(:damage)}")
 }
 
-fn rated(survey: Survey, author: Str, building: Str, damage: facts.Damage) -> Survey {
+fn rated(survey: Survey, author: Str, building: Str, damage: Damage) -> Survey {
   entered(survey, author, building, [:damage(damage)])
 }
 
@@ -51,4 +54,213 @@ test "entries on a joined building replace each other, whatever it went by in be
 
   expect ratings(separated(survey, "Cy", ["A", "B"]))
     == ["A: light / moderate", "B: undamaged / collapsed"]
+}
+
+// These are in list order.
+const all_ids: List<Text> = ["K-2", "K-9", "K-10", "K-11"]
+
+type Laptop = Int where 0 <= it <= 2
+type Choice = Int where 0 <= it <= 3
+type Author = ann | bo
+
+// A rating with no damage is a clearing. A join keeps the first building's ID.
+type Action = rate(Author, Damage?) | join(Choice) | mark(Choice) | separate
+
+// What's done to a building on a laptop, which may first import another's file.
+data Step { laptop: Laptop, imports: Laptop?, id: Choice, action: Action }
+
+// The model numbers the entries, and keeps with each one all that its laptop knew at the time.
+data Entry { went_by: Text, ids: Set<Text>, fact: Fact, author: Author, knew: Set<Int> }
+
+// What one laptop knows.
+data Model { entries: Map<Int, Entry> }
+
+fn Model.later(self, number: Int) -> List<Entry> {
+  @entries.values().filter(entry => entry.knew.has(number))
+}
+
+fn keeps_apart(fact: Fact, first: Str, second: Str) -> Bool {
+  fact is :different(sides)
+    and sides.any(side => side.has(first) and not side.has(second))
+    and sides.any(side => side.has(second))
+}
+
+fn Model.joins(self) -> List<Entry> {
+  standing = @entries.filter(
+    (number, join) => join.fact is :joined(_)
+      and not @later(number).any(
+        later => (later.fact is :joined(_)
+            and later.ids.has_all(join.ids)
+            and later.went_by != join.went_by)
+          or join.ids.any(a => join.ids.any(b => keeps_apart(later.fact, a, b)))
+      )
+  )
+  standing.values()
+}
+
+fn Model.are_marked(self, first: Str, second: Str) -> Bool {
+  @entries.any(
+    (number, mark) => keeps_apart(mark.fact, first, second)
+      and not @later(number)
+        .any(later => later.fact is :joined(_) and later.ids.has(first) and later.ids.has(second))
+  )
+}
+
+fn Model.connected(self, id: Str) -> List<Text> {
+  var found = Set.of([Text(id)])
+  joins = @joins()
+  for _ in all_ids {
+    for join in joins {
+      if join.ids.has_any(found) { found.add_all(join.ids) }
+    }
+  }
+
+  all_ids.filter(each => found.has(each))
+}
+
+// Returns the building that has this ID, without its observations.
+fn Model.building(self, id: Str) -> Record {
+  connected = @connected(id)
+  if connected.any(a => connected.any(b => @are_marked(a, b))) {
+    return Record { building: id, other_ids: [], disputed_ids: connected, shown: [] }
+  }
+
+  building = connected.first_where(each => @joins().any(join => join.went_by == each)) else id
+  Record {
+    building,
+    other_ids: connected.filter(each => each != building),
+    disputed_ids: [],
+    shown: [],
+  }
+}
+
+// The entries that are given are those of the building that has these IDs.
+fn is_in_force(number: Int, own: Model, ids: Set<Text>) -> Bool {
+  entry = own.entries[number]
+  ids.has_all(entry.ids)
+    and own.later(number).all(
+      later => later.ids.has_all(entry.ids)
+        or not (ids.has_all(later.ids) and later.ids.has(entry.went_by))
+    )
+}
+
+fn Model.ratings(self, ids: Set<Text>) -> List<Fact> {
+  own = Model {
+    entries: @entries.filter((_, each) => each.fact.field() == :damage and ids.has(each.went_by)),
+  }
+
+  var standing = List<Fact>(), set_aside = List<Fact>()
+  for number, rating in own.entries {
+    if rating.fact is not :damage(_) { continue }
+    after = own.entries.filter(
+      (other, later) => later.knew.has(number)
+        and later.ids.has(rating.went_by)
+        and (is_in_force(other, own, ids)
+          or (not is_in_force(number, own, ids) and later.went_by == rating.went_by))
+    )
+    if after.is_empty() {
+      standing.push(rating.fact)
+    } else if after.all((_, later) => later.fact is :cleared(_) and later.author != rating.author) {
+      set_aside.push(rating.fact)
+    }
+  }
+
+  facts.in_order(standing + set_aside.filter(fact => standing.any(other => other != fact)))
+}
+
+// Returns what the form would save, or none if it doesn't offer that.
+fn offered(model: Model, own: Record, action: Action) -> Fact? {
+  is_disputed = not own.disputed_ids.is_empty()
+  ids = if is_disputed { copy own.disputed_ids } else { own.ids() }
+  match action {
+    :rate(_, some(damage)) => :damage(damage)
+    :rate(_, none) => :cleared(:damage)
+    :separate => if ids.size > 1 { :different(ids.map(id => List.filled(1, id))) } else { none }
+    :join(_) if is_disputed =>
+      :joined(Join { kept: own.building, others: ids.filter(id => id != own.building) })
+    :join(choice) | :mark(choice) => {
+      other = model.building(all_ids[choice])
+      if is_disputed or other == own { return none }
+      if action is :mark(_) { return :different([ids, other.ids()]) }
+      if not other.disputed_ids.is_empty() { return none }
+      :joined(Join { kept: own.building, others: own.other_ids + other.ids() })
+    }
+  }
+}
+
+fn compare(survey: Survey, model: Model) {
+  expected = all_ids
+    .map(id => model.building(id))
+    .filter(building => not model.ratings(Set.of(building.ids())).is_empty())
+  records = records_of(survey)
+  expect records.map(record => copy record.building)
+    == all_ids.filter(id => expected.any(each => each.building == id))
+  for record in records {
+    expect Record { ..record, shown: [] } == model.building(record.building)
+    expect record.answers(:damage) == model.ratings(Set.of(record.ids()))
+  }
+}
+
+// Checks each laptop against the model as it goes, and returns what the base would export.
+fn play(steps: [(Step, Moment)]) -> Text {
+  var surveys = List.filled(3, Survey()), models = List.filled(3, Model { entries: Map() })
+  for number, (step, clock) in steps {
+    var survey = both(surveys[step.laptop], surveys[step.imports else step.laptop])
+    var model = copy models[step.laptop]
+    for known, entry in models[step.imports else step.laptop].entries {
+      model.entries[known] = entry
+    }
+
+    compare(survey, model)
+
+    own = model.building(all_ids[step.id])
+    if offered(model, own, step.action) is some(fact) {
+      author: Author = if step.action is :rate(name, _) { name } else { :ann }
+      stamp = Stamp { author: author.name, clock: "{clock}", salt: u32(number) }
+      survey = with_entries(survey, own.building, [fact], stamp)
+      ids = Set.of(own.ids() + fact.ids())
+      model.entries[number] = Entry {
+        went_by: own.building,
+        ids,
+        fact,
+        author,
+        knew: Set.of(model.entries.keys()),
+      }
+
+      compare(survey, model)
+    }
+
+    (surveys[step.laptop], models[step.laptop]) = (survey, model)
+  }
+
+  all = both(both(surveys[0], surveys[1]), surveys[2])
+  expect report.decode(report.encode(all)) == all.observations
+  exports.map_records(records_of(all)) + exports.revisit_list(records_of(all))
+}
+
+type Steps = List<(Step, Moment)> where it.size <= 30
+
+test "three laptops that join and separate agree with a model, whatever their clocks said" (
+  steps: Steps,
+) {
+  expect play(steps) == play(steps.map(((step, _)) => (step, Moment.epoch())))
+}
+
+// Random steps seldom join, separate and join again with entries in between, so this does.
+test "whatever is entered around two joins and separations, the laptops agree with the model" (
+  ratings: [(Laptop, Laptop?, Choice, Author, Damage?); 16],
+  decided: [(Laptop, Laptop?, Choice, Choice); 4],
+) {
+  var steps = List<Step>()
+  for at, (laptop, imports, id, author, damage) in ratings {
+    steps.push(Step { laptop: laptop % 2, imports, id: id % 3, action: :rate(author, damage) })
+    if at % 3 == 2 and decided.get(at / 3) is some((decider, from, first, second)) {
+      action: Action = if at % 2 == 0 { :join((first + 1 + second % 2) % 3) } else { :separate }
+      for own in 0..if action == :separate { 3 } else { 1 } {
+        steps.push(Step { laptop: decider % 2, imports: from, id: (first + own) % 3, action })
+      }
+    }
+  }
+
+  _ = play(steps.map(step => (step, Moment.epoch())))
 }
