@@ -42,6 +42,11 @@ class Laptop:
         os.write(self.terminal, (keys + REDRAW).encode())
         self.wait_for(expected)
 
+    def timed(self, title, keys, expected):
+        start = time.monotonic()
+        self.press(keys, expected)
+        print(f"{title}: {time.monotonic() - start:.2f} s")
+
     def quit(self):
         os.write(self.terminal, b"q")
         try:

@@ -1,27 +1,12 @@
 #!/usr/bin/env python3
-"""A city's survey: 20 laptops, 10,000 buildings and 64,000 observations.
-
-The reports are written here, from the format that README.md gives.
-"""
-import hashlib
+"""A city's survey: 20 laptops, 10,000 buildings and 64,000 observations."""
 import json
 import os
-import time
 
 from laptop import Laptop
+from reports import observation, write_report
 
 LAPTOPS, BUILDINGS = 20, 10_000
-
-
-def short_hash(text):
-    return hashlib.sha256(text.encode()).hexdigest()[:32]
-
-
-def observation(author, building, fact, saw=()):
-    stamp = {"author": author, "clock": "2027-01-07 09:00 UTC", "salt": 1}
-    content = json.dumps([building, fact, saw, *stamp.values()], separators=(",", ":"))
-    return {"id": short_hash(content), "building": building, "fact": fact, "saw": saw, "stamp": stamp}
-
 
 reports = [[] for _ in range(LAPTOPS)]
 for number in range(BUILDINGS):
@@ -43,25 +28,16 @@ for number in range(BUILDINGS):
 
 os.mkdir("stick")
 for number, observations in enumerate(reports):
-    checksum = short_hash("".join(each["id"] for each in observations))
-    with open(f"stick/v{number}.json", "w") as file:
-        json.dump({"damage_form": 2, "checksum": checksum, "observations": observations}, file)
-
-
-def timed(title, keys, expected):
-    start = time.monotonic()
-    base.press(keys, expected)
-    print(f"{title}: {time.monotonic() - start:.2f} s")
-
+    write_report(f"stick/v{number}.json", 2, observations)
 
 base = Laptop("base.json", "--name", "Cy", "--swap", "stick")
-timed("import", "ia", "20 files imported, 2,000 buildings to settle")
-timed("open a dispute", "\x1bc", "Settle the damage of P-00000")
-timed("settle it", "4", "To settle 1999")
-timed("open a dispute with a cleared rating", "c", "cleared by V3")
-timed("find", "\x1b/9999 oak\r", "P-09999")
-timed("share", "s", "Shared as cy.json")
-timed("export", "e", "Wrote map.geojson")
+base.timed("import", "ia", "20 files imported, 2,000 buildings to settle")
+base.timed("open a dispute", "\x1bc", "Settle the damage of P-00000")
+base.timed("settle it", "4", "To settle 1999")
+base.timed("open a dispute with a cleared rating", "c", "cleared by V3")
+base.timed("find", "\x1b/9999 oak\r", "P-09999")
+base.timed("share", "s", "Shared as cy.json")
+base.timed("export", "e", "Wrote map.geojson")
 base.quit()
 
 with open("export/map.geojson") as file:
