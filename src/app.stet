@@ -183,7 +183,7 @@ pub fn App.show_survey(edit self, take survey: Survey, selecting: Text?) {
   @survey = Frozen.of(survey)
 
   // A join may have given the building another ID.
-  @list_rows(selecting.map(building => @joins.name(building)))
+  @list_rows(selecting.map(building => copy @joins.name(building)))
 }
 
 pub fn App.selected_building(self) -> Text? { @selected_record()?.building }

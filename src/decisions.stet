@@ -1,30 +1,10 @@
 // Which decisions about identity still stand. A join is replaced whole, but a mark only for the
 // pairs of IDs that a later join has, since that says nothing of the others.
-import ./facts { Fact, Join }
-import ./observations { Observation }
+import ./facts { Fact }
+import ./observations { Id, Observation }
 
-// Two IDs, the one whose characters sort first ahead of the other.
+// Two IDs. A mark is kept in both orders.
 pub type Pair = (Text, Text)
-
-pub fn pair(first: Str, second: Str) -> Pair {
-  if first <= second { (first, second) } else { (second, first) }
-}
-
-// Returns the pairs of IDs that this fact marks different.
-pub fn marked_by(fact: Fact) -> List<Pair> {
-  :different(sides) = fact else return []
-  var pairs = List<Pair>(), earlier = List<Text>()
-  for side in sides {
-    for id in side { pairs.append(earlier.map(other => pair(other, id))) }
-    earlier.extend(side)
-  }
-
-  pairs
-}
-
-pub fn has_both(fact: Fact, marked: Pair) -> Bool {
-  fact is :joined(join) and join.has(marked.0) and join.has(marked.1)
-}
 
 pub spec fn join_stands(decision: Observation, all: [Observation]) -> Bool {
   all.has(decision)
@@ -32,57 +12,109 @@ pub spec fn join_stands(decision: Observation, all: [Observation]) -> Bool {
     and every later in all { not (later.is_decision() and later.saw.has(decision.id)) }
 }
 
-pub spec fn mark_stands(decision: Observation, marked: Pair, all: [Observation]) -> Bool {
-  all.has(decision) and marked_by(decision.fact).has(marked) and every later in all {
-    not (later.saw.has(decision.id) and has_both(later.fact, marked))
-  }
+pub spec fn mark_stands(decision: Observation, pair: Pair, all: [Observation]) -> Bool {
+  decision.fact.keeps_apart(pair.0, pair.1)
+    and every later in all { not lifts(later, decision, pair) }
 }
 
-pub fn standing_joins(all: [Observation]) -> List<Observation> {
+fn lifts(later: Observation, mark: Observation, pair: Pair) -> Bool {
+  later.saw.has(mark.id) and later.fact is :joined(join) and join.has(pair.0) and join.has(pair.1)
+}
+
+fn standing_joins(all: [Observation]) -> List<Observation> {
   claim every each: Observation { result.has(each) == join_stands(each, all) }
 
-  decisions = all.filter(each => each.is_decision())
-  seen = Set.of(decisions.flat_map(each => copy each.saw))
-  decisions.filter(each => each.fact is :joined(_) and not seen.has(each.id))
+  var seen = Set<Id>()
+  for at, later in all {
+    invariant every id: Id {
+      seen.has(id) == any each in all[..at] { each.is_decision() and each.saw.has(id) }
+    }
+
+    if later.is_decision() { seen.extend(later.saw) }
+  }
+
+  all.filter(each => each.fact is :joined(_) and not seen.has(each.id))
 }
 
-// A decision, and the pairs that it still marks different.
-pub data Mark { decision: Observation, pairs: List<Pair> }
+// Only these can lift a mark, and there are few.
+fn rejoins_in(all: [Observation]) -> List<Observation> {
+  all.filter(each => each.fact is :joined(_) and not each.saw.is_empty())
+}
 
-pub fn standing_marks(all: [Observation]) -> List<Mark> {
-  rejoins = all.filter(each => each.fact is :joined(_) and not each.saw.is_empty())
-  all.filter(each => each.fact is :different(_)).map(decision => {
-    later = rejoins.filter(each => each.saw.has(decision.id))
-    pairs =
-      marked_by(decision.fact).filter(marked => not later.any(each => has_both(each.fact, marked)))
-    Mark { decision, pairs }
-  })
+// Returns the pairs that this decision still marks different.
+fn still_marked(decision: Observation, rejoins: [Observation]) -> List<Pair> {
+  claim every pair: Pair { result.has(pair) == mark_stands(decision, pair, rejoins) }
+
+  if decision.fact is not :different(_) | :separated(_) { return [] }
+  ids = decision.fact.ids()
+  later = rejoins.filter(each => each.saw.has(decision.id))
+  ids
+    .flat_map(first => ids.map(second => (copy first, copy second)))
+    .filter(
+      pair => decision.fact.keeps_apart(pair.0, pair.1)
+        and not later.any(each => lifts(each, decision, pair))
+    )
+}
+
+// These two return what stands without its stamps, and sorted, so that no clock can affect it.
+pub fn joins_in(all: [Observation]) -> List<Fact> {
+  claim every fact: Fact {
+    result.has(fact) == any each in all { each.fact == fact and join_stands(each, all) }
+  }
+
+  claim result.strictly_sorted((a, b) => a.sort_key() < b.sort_key())
+
+  facts.in_order(standing_joins(all).map(each => copy each.fact))
+}
+
+pub fn marks_in(all: [Observation]) -> List<Pair> {
+  claim every pair: Pair {
+    result.has(pair) == any each in all { mark_stands(each, pair, all) }
+  }
+
+  claim result.strictly_sorted((a, b) => a < b)
+
+  rejoins = rejoins_in(all)
+  var pairs = List<Pair>()
+  for at, decision in all {
+    invariant every pair: Pair {
+      pairs.has(pair) == any each in all[..at] { mark_stands(each, pair, all) }
+    }
+
+    pairs.append(still_marked(decision, rejoins))
+  }
+
+  pairs.sort()
+  pairs.dedup()
+  pairs
+}
+
+// Returns the decisions that still mark two of these IDs different.
+fn marks_among(all: [Observation], ids: [Text]) -> List<Observation> {
+  rejoins = rejoins_in(all)
+  all.filter(each => still_marked(each, rejoins).any(pair => ids.has(pair.0) and ids.has(pair.1)))
 }
 
 // Returns the standing decisions that say otherwise than this new one. A join that kept another ID
 // does, so that the ID that's kept now wins.
 pub fn contradicted(all: [Observation], decided: Fact) -> List<Observation> {
-  joins = standing_joins(all).filter(each => match (decided, each.fact) {
-    (:joined(ours), :joined(theirs)) => theirs.kept != ours.kept and ours.has(theirs.kept)
-    (:different(sides), :joined(theirs)) => sides.count(side => side.any(id => theirs.has(id))) > 1
-    else => false
+  joins = standing_joins(all)
+  :joined(join) = decided else return joins.filter(each => {
+    ids = each.fact.ids()
+    ids.any(first => ids.any(second => decided.keeps_apart(first, second)))
   })
 
-  marks = standing_marks(all).filter(mark => mark.pairs.any(apart => has_both(decided, apart)))
-  joins + marks.map(mark => copy mark.decision)
+  joins.filter(each => each.building != join.kept and join.has(each.building))
+    + marks_among(all, decided.ids())
 }
 
 // Returns the standing decisions that join some of these IDs, or mark two of them different.
 pub fn in_dispute(all: [Observation], ids: [Text]) -> List<Observation> {
-  joins = standing_joins(all).filter(each => ids.has(each.building))
-  marks = standing_marks(all)
-    .filter(mark => mark.pairs.any(apart => ids.has(apart.0) and ids.has(apart.1)))
-  joins + marks.map(mark => copy mark.decision)
+  standing_joins(all).filter(each => ids.has(each.building)) + marks_among(all, ids)
 }
 
 // Returns true if nothing of this decision stands any longer.
 pub fn is_replaced(decision: Observation, all: [Observation]) -> Bool {
-  later = all.filter(each => each.saw.has(decision.id))
-  not later.is_empty()
-    and marked_by(decision.fact).all(apart => later.any(each => has_both(each.fact, apart)))
+  all.any(later => later.saw.has(decision.id))
+    and still_marked(decision, rejoins_in(all)).is_empty()
 }

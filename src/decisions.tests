@@ -5,7 +5,7 @@ import ./survey { Survey }
 // Returns who made the joins that stand, and the pairs that are still marked different.
 fn standing(survey: Survey) -> (List<Text>, List<Pair>) {
   joins = standing_joins(survey.observations).map(each => copy each.stamp.author)
-  (joins.sorted(), standing_marks(survey.observations).flat_map(mark => copy mark.pairs).sorted())
+  (joins.sorted(), marks_in(survey.observations).filter(pair => pair.0 < pair.1))
 }
 
 test "a decision replaces those that it had seen, if they say otherwise" {

@@ -1,7 +1,7 @@
 // Makes the user's entries. Each is saved before it's shown, so there's never unsaved work.
 import time
 import ./app { App, offered_text }
-import ./facts { Fact, Field, Join }
+import ./facts { Fact, Field, Join, Sides }
 import ./ids
 import ./observations { Stamp }
 import ./records { Record, with_entries }
@@ -10,7 +10,7 @@ import ./store
 pub fn add_building(edit app: App) {
   id = facts.building_id(app.typed)
   if not facts.is_building_id(id) { return app.close() }
-  building = app.joins.name(id)
+  building = Text(app.joins.name(id))
   described = if building == id { id } else { "{id} (joined to {building})" }
   if app.record_of(id) is none {
     return save(edit app, building, [:listed], "Added {described}.")
@@ -39,7 +39,7 @@ pub fn join(edit app: App, kept: Str, all: [Text]) {
 }
 
 pub fn mark_different(edit app: App, record: Record, other: Record) {
-  fact = Fact.different([record.ids(), other.ids()])
+  fact = Fact.different(Sides { these: record.ids(), those: other.ids() })
   save(
     edit app,
     record.building,
@@ -49,8 +49,7 @@ pub fn mark_different(edit app: App, record: Record, other: Record) {
 }
 
 pub fn separate(edit app: App, building: Str, all: [Text]) {
-  sides = all.map(id => List.filled(1, id))
-  save(edit app, building, [:different(sides)], "Separated {all.join(", ")}.")
+  save(edit app, building, [:separated(all)], "Separated {all.join(", ")}.")
 }
 
 // Text that's blank, or that was left as it was, isn't a new observation.

@@ -1,7 +1,7 @@
 import ./facts { Fact }
 import ./helpers { at, both, entered }
 import ./observations { Stamp }
-import ./records { observe, records_of }
+import ./records { records_of, with_entries }
 import ./survey { Survey }
 
 // A is complete, B is disputed, C is only listed, and D and E lack some facts.
@@ -63,7 +63,7 @@ fn exported(entries: [Entry], has_stopped_clocks: Bool) -> Text {
     own = if entry.imports_first { both(surveys[0], surveys[1]) } else { surveys[entry.laptop] }
     clock = if has_stopped_clocks { Moment.epoch() } else { entry.clock }
     stamp = Stamp { author: "Ann", clock: "{clock}", salt: u32(number) }
-    surveys[entry.laptop] = own.merged([observe(own, "A", entry.fact, stamp)])
+    surveys[entry.laptop] = with_entries(own, "A", [entry.fact], stamp)
   }
 
   all = records_of(both(surveys[0], surveys[1]))

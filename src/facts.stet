@@ -31,6 +31,9 @@ pub data Join { kept: Text, others: List<Text> }
 
 pub fn Join.has(self, id: Str) -> Bool { @kept == id or @others.has(id) }
 
+// The IDs of two buildings.
+pub data Sides { these: List<Text>, those: List<Text> }
+
 pub type Fact =
   | listed
   | damage(Damage)
@@ -42,15 +45,17 @@ pub type Fact =
   // Takes back earlier facts, and says nothing in their place.
   | cleared(Field)
   | joined(Join)
-  // Each side has the IDs of a building, which is different from all the others.
-  | different(List<List<Text>>)
+  | different(Sides)
+  // Each of these IDs is different from all the rest.
+  | separated(List<Text>)
 
 pub Fact is Json
 
 pub fn Fact.field(self) -> Field {
   // A field has only its own kind of fact, so an entry can't replace one of another kind.
   claim (result == :listing) == (self is :listed | :cleared(:listing))
-  claim (result == :identity) == (self is :joined(_) | :different(_) | :cleared(:identity))
+  claim (result == :identity)
+    == (self is :joined(_) | :different(_) | :separated(_) | :cleared(:identity))
   claim (result == :damage) == (self is :damage(_) | :cleared(:damage))
   claim (result == :access) == (self is :access(_) | :cleared(:access))
   claim (result == :use) == (self is :use(_) | :cleared(:use))
@@ -67,19 +72,30 @@ pub fn Fact.field(self) -> Field {
     :address(_) => :address
     :note(_) => :notes
     :cleared(field) => field
-    :joined(_) | :different(_) => :identity
+    :joined(_) | :different(_) | :separated(_) => :identity
   }
 }
 
 // Only a finding is shown on a building's form, and keeps it listed.
-pub fn Fact.is_finding(self) -> Bool { self is not :cleared(_) | :joined(_) | :different(_) }
+pub fn Fact.is_finding(self) -> Bool { self is not :cleared(_) and @field() != :identity }
 
 // Returns the IDs that a decision is about. Other facts have none.
 pub fn Fact.ids(self) -> List<Text> {
   match self {
     :joined(join) => [copy join.kept] + join.others
-    :different(sides) => sides.join([])
+    :different(sides) => sides.these + sides.those
+    :separated(ids) => ids
     else => []
+  }
+}
+
+// Returns true if this fact marks the two IDs different.
+pub fn Fact.keeps_apart(self, first: Str, second: Str) -> Bool {
+  match self {
+    :different(sides) => (sides.these.has(first) and sides.those.has(second))
+      or (sides.those.has(first) and sides.these.has(second))
+    :separated(ids) => first != second and ids.has(first) and ids.has(second)
+    else => false
   }
 }
 
@@ -93,7 +109,8 @@ pub fn Fact.label(self) -> Text {
     :address(text) | :note(text) => text
     :cleared(_) => "(cleared)"
     :joined(join) => "joined {@ids().join(", ")}, keeping {join.kept}"
-    :different(sides) => "marked different: {sides.map(side => side.join(" / ")).join(", ")}"
+    :different(sides) => "marked {sides.these.join(", ")} different from {sides.those.join(", ")}"
+    :separated(ids) => "separated {ids.join(", ")}"
   }
 }
 
@@ -112,7 +129,7 @@ pub fn Field.choices(self) -> List<Fact> {
 }
 
 // Each fact has a key of its own. Ratings sort from the best to the worst.
-pub fn Fact.sort_key(self) -> (Int, Int, Int, Str, [Text], [List<Text>]) {
+pub fn Fact.sort_key(self) -> (Int, Int, Int, Str, [Text], [Text]) {
   match self {
     :listed => (0, 0, 0, "", [], [])
     :damage(damage) => (1, Int(damage), 0, "", [], [])
@@ -123,7 +140,8 @@ pub fn Fact.sort_key(self) -> (Int, Int, Int, Str, [Text], [List<Text>]) {
     :note(text) => (6, 0, 0, text[..], [], [])
     :cleared(field) => (7, Int(field), 0, "", [], [])
     :joined(join) => (8, 0, 0, join.kept[..], join.others[..], [])
-    :different(sides) => (9, 0, 0, "", [], sides[..])
+    :different(sides) => (9, 0, 0, "", sides.these[..], sides.those[..])
+    :separated(ids) => (10, 0, 0, "", ids[..], [])
   }
 }
 

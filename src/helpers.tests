@@ -20,7 +20,7 @@ pub fn joined(survey: Survey, author: Str, ids: [Text]) -> Survey {
 }
 
 pub fn separated(survey: Survey, author: Str, ids: [Text]) -> Survey {
-  entered(survey, author, ids[0], [:different(ids.map(id => List.filled(1, id)))])
+  entered(survey, author, ids[0], [:separated(ids)])
 }
 
 pub fn both(first: Survey, second: Survey) -> Survey { first.merged(second.observations) }

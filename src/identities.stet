@@ -16,21 +16,21 @@ pub type Identities {
 }
 
 pub fn identities_of(all: [Observation]) -> Identities {
-  joins = decisions.standing_joins(all).map(each => copy each.fact)
-  marks = decisions.standing_marks(all).flat_map(mark => copy mark.pairs)
-  Identities(joins, marks)
+  Identities(decisions.joins_in(all), decisions.marks_in(all))
 }
 
 fn Identities.new(joins: [Fact], marks: [Pair]) -> Identities {
   leaders = leaders_of(joins)
-  groups = ids.in_order(leaders.keys()).group_by(id => leader_in(leaders, id))
+  groups = ids.in_order(leaders.keys()).group_by(id => Text(leader_in(leaders, id)))
   disputed = marks
     .filter(marked => leader_in(leaders, marked.0) == leader_in(leaders, marked.1))
-    .map(marked => leader_in(leaders, marked.0))
+    .map(marked => Text(leader_in(leaders, marked.0)))
   Identities { leaders, groups, disputed: Set.of(disputed), marks: Set.of(marks) }
 }
 
-fn leader_in(leaders: Map<Text, Text>, id: Str) -> Text { leaders.get(id) else id }
+fn leader_in(leaders: Map<Text, Text>, id: Str) -> Str {
+  if leaders.get(id) is some(leader) { leader[..] } else { id }
+}
 
 fn leaders_of(joins: [Fact]) -> Map<Text, Text> {
   // A set's root is its smallest number, so the IDs that were kept are numbered first.
@@ -51,7 +51,7 @@ fn leaders_of(joins: [Fact]) -> Map<Text, Text> {
 }
 
 // Returns the ID that the building with this one goes by.
-pub fn Identities.name(self, id: Str) -> Text {
+pub fn Identities.name(self, id: Str) -> Str {
   leader = leader_in(@leaders, id)
   if @disputed.has(leader) { id } else { leader }
 }
@@ -71,5 +71,5 @@ pub fn Identities.disputed_ids(self, id: Str) -> List<Text> {
 
 // Returns true if any of these IDs is marked different from any of those.
 pub fn Identities.are_marked(self, these: [Text], those: [Text]) -> Bool {
-  these.any(first => those.any(second => @marks.has(decisions.pair(first, second))))
+  these.any(first => those.any(second => @marks.has((first, second))))
 }

@@ -37,10 +37,10 @@ pub fn joins_of(survey: Survey) -> Joins {
   all = survey.observations
   identities = identities_of(all)
   on_joined = all.filter(each => not each.other_ids.is_empty())
-  buildings = Set.of(on_joined.map(each => identities.name(each.building)))
+  buildings = Set.of(on_joined.map(each => copy identities.name(each.building)))
   updates = all
     .filter(each => not each.saw.is_empty() and buildings.has(identities.name(each.building)))
-    .group_by(each => identities.name(each.building))
+    .group_by(each => copy identities.name(each.building))
   lapsed = on_joined.filter(entry => {
     later = updates.get(identities.name(entry.building)) else []
     not is_whole(entry, identities) or later.any(each => is_split_by(entry, each, identities))
@@ -53,10 +53,10 @@ pub fn Joins.has_lapsed(self, entry: Observation) -> Bool {
   not entry.other_ids.is_empty() and @lapsed.has(entry)
 }
 
-pub fn Joins.name(self, id: Str) -> Text { @identities.name(id) }
+pub fn Joins.name(self, id: Str) -> Str { @identities.name(id) }
 
 // Returns the ID that the entry's building goes by now.
-pub fn Joins.building_of(self, entry: Observation) -> Text { @name(entry.building) }
+pub fn Joins.building_of(self, entry: Observation) -> Str { @name(entry.building) }
 
 // Entries that have lapsed stay with the ID that their building went by, and replace only each
 // other.

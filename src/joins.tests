@@ -1,5 +1,5 @@
 import ./exports
-import ./facts { Damage, Fact, Join }
+import ./facts { Damage, Fact, Join, Sides }
 import ./helpers { both, entered, joined, separated }
 import ./observations { Stamp }
 import ./records { Record, records_of, with_entries }
@@ -80,8 +80,13 @@ fn Model.later(self, number: Int) -> List<Entry> {
 }
 
 fn keeps_apart(fact: Fact, first: Str, second: Str) -> Bool {
-  fact is :different(sides)
-    and sides.any(side => side.has(first) and not side.has(second))
+  sides: List<List<Text>> = match fact {
+    :different(two) => [two.these, two.those]
+    :separated(ids) => ids.map(id => List.filled(1, id))
+    else => []
+  }
+
+  sides.any(side => side.has(first) and not side.has(second))
     and sides.any(side => side.has(second))
 }
 
@@ -175,13 +180,13 @@ fn offered(model: Model, own: Record, action: Action) -> Fact? {
   match action {
     :rate(_, some(damage)) => :damage(damage)
     :rate(_, none) => :cleared(:damage)
-    :separate => if ids.size > 1 { :different(ids.map(id => List.filled(1, id))) } else { none }
+    :separate => if ids.size > 1 { :separated(ids) } else { none }
     :join(_) if is_disputed =>
       :joined(Join { kept: own.building, others: ids.filter(id => id != own.building) })
     :join(choice) | :mark(choice) => {
       other = model.building(all_ids[choice])
       if is_disputed or other == own { return none }
-      if action is :mark(_) { return :different([ids, other.ids()]) }
+      if action is :mark(_) { return :different(Sides { these: ids, those: other.ids() }) }
       if not other.disputed_ids.is_empty() { return none }
       :joined(Join { kept: own.building, others: own.other_ids + other.ids() })
     }

@@ -70,7 +70,7 @@ fn Observation.content_hash(self) -> Id {
 // newer.
 pub fn Observation.sort_key(
   self,
-) -> (Str, (Int, Int, Int, Str, [Text], [List<Text>]), Str, Str, [Id], Str, u32, [Text]) {
+) -> (Str, (Int, Int, Int, Str, [Text], [Text]), Str, Str, [Id], Str, u32, [Text]) {
   (
     @building[..],
     @fact.sort_key(),

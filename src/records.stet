@@ -65,7 +65,7 @@ fn unreplaced(all: [Observation], joins: Joins) -> List<Observation> {
     if joins.has_lapsed(later) {
       seen_by_lapsed.extend(later.saw.map(id => (copy later.building, later.fact.field(), copy id)))
     } else {
-      seen.extend(later.saw.map(id => (joins.building_of(later), later.fact.field(), copy id)))
+      seen.extend(later.saw.map(id => (copy joins.building_of(later), later.fact.field(), copy id)))
     }
   }
 
@@ -80,11 +80,12 @@ fn contested(all: [Observation], joins: Joins) -> List<Observation> {
   claim every each: Observation { result.has(each) == is_contested(each, all, joins) }
 
   // Few buildings have had their damage cleared, so it's much quicker to look at only those.
-  cleared =
-    Set.of(all.filter(each => each.fact == :cleared(:damage)).map(each => joins.building_of(each)))
+  cleared = Set.of(
+    all.filter(each => each.fact == :cleared(:damage)).map(each => copy joins.building_of(each))
+  )
   groups = all
     .filter(each => each.fact.field() == :damage and cleared.has(joins.building_of(each)))
-    .group_by(each => joins.building_of(each))
+    .group_by(each => copy joins.building_of(each))
   var found = List<Observation>()
   for building, entries in groups {
     invariant every each: Observation {
@@ -197,7 +198,7 @@ pub fn records_of(survey: Survey) -> List<Record> {
   standing =
     unreplaced(survey.observations, joins).filter(observation => observation.fact.is_finding())
   var all = (standing + contested(survey.observations, joins))
-    .group_by(observation => joins.building_of(observation))
+    .group_by(observation => copy joins.building_of(observation))
     .map((building, shown) => Record {
       building,
       other_ids: joins.identities.other_ids(building),
@@ -406,35 +407,51 @@ spec fn is_replaced_for_good(earlier: Observation, all: [Observation], joins: Jo
 // Returns an observation of this fact by someone who's looking at this survey. It replaces what
 // the survey has in that field, under all of the building's IDs, so it settles any dispute there. A
 // note replaces nothing.
-pub fn observe(survey: Survey, building: Str, fact: Fact, stamp: Stamp) -> Observation {
-  spec now = joins_of(survey)
-  claim result.building == now.name(building) and result.fact == fact
-  claim result.other_ids == now.identities.other_ids(building)
+fn observe(survey: Survey, joins: Joins, building: Str, fact: Fact, stamp: Stamp) -> Observation {
+  claim result.building == building and result.fact == fact
+  claim result.other_ids == joins.identities.other_ids(building)
   claim every id: Id {
     result.saw.has(id)
       == (fact is not :note(_) and any shown in survey.observations {
         shown.id == id
-          and now.building_of(shown) == now.name(building)
+          and joins.building_of(shown) == building
           and shown.fact.field() == fact.field()
-          and not is_replaced_for_good(shown, survey.observations, now)
+          and not is_replaced_for_good(shown, survey.observations, joins)
       })
   }
 
-  joins = joins_of(survey)
-  (name, other_ids) = (joins.name(building), joins.identities.other_ids(building))
-  if fact is :note(_) { return Observation(name, fact, [], stamp, other_ids) }
-  earlier = survey.observations.filter(
-    each => each.fact.field() == fact.field() and joins.building_of(each) == name
-  )
+  saw = if fact is :note(_) {
+    []
+  } else {
+    to_replace(survey.observations, joins, building, fact.field())
+  }
 
-  // An entry on a joined building may lapse, and so isn't relied on as a link to older ones.
-  seen = Set.of(earlier.filter(each => each.other_ids.is_empty()).flat_map(each => copy each.saw))
-  saw = earlier.filter(each => not (each.other_ids.is_empty() and seen.has(each.id)))
-  Observation(name, fact, saw.map(each => copy each.id), stamp, other_ids)
+  Observation(
+    building,
+    fact,
+    saw.map(each => copy each.id),
+    stamp,
+    joins.identities.other_ids(building),
+  )
+}
+
+// An entry on a joined building may lapse, and so isn't relied on as a link to older ones.
+fn to_replace(all: [Observation], joins: Joins, building: Str, field: Field) -> List<Observation> {
+  claim every each: Observation {
+    result.has(each)
+      == (all.has(each)
+        and joins.building_of(each) == building
+        and each.fact.field() == field
+        and not is_replaced_for_good(each, all, joins))
+  }
+
+  earlier = all.filter(each => each.fact.field() == field and joins.building_of(each) == building)
+  alone = earlier.filter(each => each.other_ids.is_empty())
+  unreplaced(alone, joins) + earlier.filter(each => not each.other_ids.is_empty())
 }
 
 // Returns a decision by someone who's looking at this survey, and at one of the IDs in it.
-pub fn decide(survey: Survey, building: Str, decided: Fact, stamp: Stamp) -> Observation {
+fn decide(survey: Survey, building: Str, decided: Fact, stamp: Stamp) -> Observation {
   saw = decisions.contradicted(survey.observations, decided).map(each => copy each.id)
   Observation(building, decided, saw, stamp)
 }
@@ -459,10 +476,11 @@ pub proof fn entry_replaces_its_field(
 
 // Returns the survey after someone who's looking at it has entered these facts about a building.
 pub fn with_entries(survey: Survey, building: Str, entered: [Fact], stamp: Stamp) -> Survey {
+  joins = joins_of(survey)
   survey.merged(entered.map(fact => if fact.field() == :identity {
     decide(survey, building, fact, stamp)
   } else {
-    observe(survey, building, fact, stamp)
+    observe(survey, joins, joins.name(building), fact, stamp)
   }))
 }
 
@@ -484,7 +502,10 @@ pub spec fn is_entry(
     and every fact in entered {
       fact.field() != :identity
         and (joins_of(survey).identities.other_ids(building).is_empty()
-          or has_new_id(observe(survey, building, fact, stamp), survey.observations))
+          or has_new_id(
+            observe(survey, joins_of(survey), building, fact, stamp),
+            survey.observations,
+          ))
     }
 }
 
@@ -493,16 +514,16 @@ pub proof fn entry_stands(survey: Survey, building: Str, fact: Fact, stamp: Stam
   spec joins = joins_of(after)
 
   require fact is not :cleared(_)
-  require has_new_id(observe(survey, building, fact, stamp), survey.observations)
+  require has_new_id(observe(survey, joins_of(survey), building, fact, stamp), survey.observations)
   require is_entry(survey, building, [fact], stamp, after)
 
-  claim stands(observe(survey, building, fact, stamp), after.observations, joins)
+  claim stands(observe(survey, joins_of(survey), building, fact, stamp), after.observations, joins)
   claim any record in records_of(after) { record.building == building }
   claim every record in records_of(after) {
     if record.building == building { record.answers(fact.field()).has(fact) }
   }
 
-  entry = observe(survey, building, fact, stamp)
+  entry = observe(survey, joins_of(survey), building, fact, stamp)
   prove stands(entry, after.observations, joins)
   if fact is not :note(_) | :damage(_) { entry_settles(survey, building, fact, stamp, after) }
   prove every record in records_of(after) {
@@ -531,7 +552,7 @@ pub proof fn entry_settles(survey: Survey, building: Str, fact: Fact, stamp: Sta
     }
   }
 
-  entry = observe(survey, building, fact, stamp)
+  entry = observe(survey, joins_of(survey), building, fact, stamp)
   prove every each: Observation {
     after.observations.has(each) == (survey.observations.has(each) or each == entry)
   }
@@ -579,9 +600,14 @@ proof fn rating_follows_the_rest(
     joins.building_of(earlier) == building,
     earlier.fact is :damage(_)
 
-  claim follows(observe(survey, building, fact, stamp), earlier, after.observations, joins)
+  claim follows(
+    observe(survey, joins_of(survey), building, fact, stamp),
+    earlier,
+    after.observations,
+    joins,
+  )
 
-  entry = observe(survey, building, fact, stamp)
+  entry = observe(survey, joins_of(survey), building, fact, stamp)
   all = survey.observations
   if all.first_where(each => joins.replaces(each, earlier)) is some(next) {
     lineage.follows_directly(next, earlier, all, joins)

@@ -106,8 +106,7 @@ fn compare_with_model(steps: [(Step, Moment)]) {
         fact: Fact = if damage is some(rating) { :damage(rating) } else { :cleared(:damage) }
         author = spelled(name.person, name.is_in_capitals)
         stamp = Stamp { author, clock: "{clock}", salt: u32(ratings.size) }
-        surveys[laptop] =
-          surveys[laptop].merged([observe(surveys[laptop], building.name, fact, stamp)])
+        surveys[laptop] = with_entries(surveys[laptop], building.name, [fact], stamp)
         knew = known[laptop].filter(n => ratings[n].building == building)
         known[laptop].add(ratings.size)
         ratings.push(Rating { building, person: name.person, damage, knew })

@@ -89,8 +89,13 @@ fn has_valid_ids(observation: Observation) -> Bool {
   }
 
   ids = observation.fact.ids()
-  if observation.fact is :different(sides) and (sides.size < 2 or sides.has([])) { return false }
-  observation.other_ids.is_empty() and ids.has(observation.building) and are_several_ids(ids)
+  is_in_its_place = match observation.fact {
+    :joined(join) => join.kept == observation.building
+    :different(sides) => sides.these.has(observation.building) and not sides.those.is_empty()
+    else => ids.has(observation.building)
+  }
+
+  is_in_its_place and observation.other_ids.is_empty() and are_several_ids(ids)
 }
 
 fn are_several_ids(ids: [Text]) -> Bool {

@@ -1,4 +1,4 @@
-import ./facts { Fact, Join }
+import ./facts { Fact, Join, Sides }
 import ./helpers { at, both, entered, joined, separated }
 import ./observations { Stamp }
 import ./records
@@ -92,10 +92,13 @@ test "a decision that the form wouldn't write is refused" {
     :joined(Join { kept: "B-1", others: ["B-1"] }),
     :joined(Join { kept: "B-1", others: ["b1"] }),
     :joined(Join { kept: "B-2", others: ["B2"] }),
-    :different([["B-1", "B1"]]),
-    :different([["B-1", "B1"], []]),
-    :different([["B-1"], [""]]),
-    :different([["B-1"], ["B1", "B-1"]]),
+    :joined(Join { kept: "B1", others: ["B-1"] }),
+    :different(Sides { these: ["B-1", "B1"], those: [] }),
+    :different(Sides { these: [], those: ["B-1", "B1"] }),
+    :different(Sides { these: ["B-1"], those: [""] }),
+    :different(Sides { these: ["B-1"], those: ["B1", "B-1"] }),
+    :separated(["B-1"]),
+    :separated(["B-2", "B2"]),
   ]
   expect decode(encode(entered(sample(), "Cy", "B-1", [each(wrong)]))) fails :bad_decision
 }
@@ -108,7 +111,7 @@ test "an entry's other IDs are checked as its own is" {
 
 test "a report can't do without a decision that another had seen" {
   survey = separated(joined(Survey(), "Cy", ["B1", "B-1"]), "Cy", ["B-1", "B1"])
-  rest = survey.observations.filter(each => each.fact is :different(_))
+  rest = survey.observations.filter(each => each.fact is :separated(_))
   expect decode(encode(Survey().merged(rest))) fails :incomplete
 }
 

@@ -52,7 +52,7 @@ fn any_agree(first: Record, second: Record, field: facts.Field) -> Bool {
 
 fn are_twins(survey: Survey, first: Record, second: Record) -> Bool {
   is_marked = survey.observations.any(
-    each => each.fact is :different(_)
+    each => each.fact is :separated(_)
       and first.ids().any(id => each.fact.ids().has(id))
       and second.ids().any(id => each.fact.ids().has(id))
   )

@@ -948,7 +948,7 @@ test "a join and a mark that didn't see each other keep the IDs apart, and in di
 
   settling = laptop.press(each("c", "j"))
   expect settling.contains("joined B-12, B12, keeping B-12 · Base")
-  expect settling.contains("marked different: B-12, B12 · Cy")
+  expect settling.contains("marked B-12 different from B12 · Cy")
 }
 
 test "a disputed identity stays settled, whether it's joined or separated" {

@@ -51,7 +51,7 @@ for text in ["1 undamaged", "5 collapsed", "0 clear the field escape close"]:
     base.press("", text)
 base.timed("find a joined building", "\x1b/b1000\r", "also known as B1000")
 base.timed("separate it", "j0", "To settle 3")
-base.timed("show its history", "h", "marked different: B-1000, B1000")
+base.timed("show its history", "h", "separated B-1000, B1000")
 base.timed("export", "\x1be", "Wrote map.geojson")
 base.quit()
 
