@@ -55,7 +55,7 @@ pub data Source { name: Text, outcome: Notice? = none }
 pub type App {
   pub readonly setup: Setup,
   pub readonly survey: Frozen<Survey> = Frozen.of(Survey()),
-  pub readonly records: Frozen<List<Record>> = Frozen.of([]),
+  pub readonly records: Frozen<List<Record>> = Frozen.of(records_of(Survey())),
   pub readonly joins: Frozen<Joins> = Frozen.of(joins_of(Survey())),
   twins: Frozen<Twins> = Frozen.of(Twins([], identities.identities_of([]))),
   // The buildings that have a likely twin.
@@ -127,6 +127,10 @@ pub fn offered_text(record: Record, field: Field) -> Text {
 
 // A building whose identity is disputed can't be joined to another, so this opens its dispute.
 pub fn App.open_comparison(edit self) {
+  claim if (old self).selected_record() is some(record) and record.is_disputed(:identity) {
+    @dialog == :pick(:identity)
+  }
+
   record = @selected_record() else return
   if record.is_disputed(:identity) { return @open_field(:identity) }
   @open(:compare(@selected_twins().first()))

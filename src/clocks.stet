@@ -1,8 +1,10 @@
 // Proves that a wrong clock decides nothing. A clock is part of an observation's id, and so of the
 // order of a survey, which is why that doesn't go without saying.
 import ./clearings { is_set_aside, survives }
+import ./decisions { Pair, has_join, has_mark, join_stands, mark_stands }
 import ./facts { Fact, Field }
-import ./joins { joins_of }
+import ./identities { Identities }
+import ./joins { Joins, is_split_by, joins_of, lapses }
 import ./lineage { follows, follows_through }
 import ./observations { Observation }
 import ./records { Record, is_contested, is_replaced, is_shown, records_of, stands }
@@ -27,11 +29,34 @@ pub spec fn holds(survey: Survey, entries: [Observation]) -> Bool {
 }
 
 // The same fact is shown for the same building in the survey.
-spec fn has_twin(survey: Survey, each: Observation) -> Bool {
+spec fn has_twin(survey: Survey, joins: Joins, each: Observation) -> Bool {
   any twin in survey.observations {
     twin.building == each.building
       and twin.fact == each.fact
-      and is_shown(twin, survey.observations, joins_of(survey))
+      and is_shown(twin, survey.observations, joins)
+  }
+}
+
+// The same IDs are one building, and the same entries replace each other.
+spec fn have_same_effect(
+  these: [Observation],
+  ours: Joins,
+  those: [Observation],
+  theirs: Joins,
+) -> Bool {
+  identical(ours.identities, theirs.identities)
+    and these.size == those.size
+    and every i in 0..these.size {
+      every j in 0..these.size {
+        ours.replaces(these[i], these[j]) == theirs.replaces(those[i], those[j])
+      }
+    }
+}
+
+spec fn has_what_is_shown(record: Record, survey: Survey, joins: Joins) -> Bool {
+  every each: Observation {
+    record.shown.has(each)
+      == (joins.building_of(each) == record.building and is_shown(each, survey.observations, joins))
   }
 }
 
@@ -41,8 +66,8 @@ spec fn has_facts_of(record: Record, other: Record) -> Bool {
   }
 }
 
-// Whatever the clocks said, the same buildings have records, with the same disputes, the same worst
-// damage and the same answers in the same order.
+// Whatever the clocks said, the same buildings have records, with the same IDs, the same disputes,
+// the same worst damage and the same answers in the same order.
 pub proof fn clocks_decide_nothing(
   first: Survey,
   these: [Observation],
@@ -51,10 +76,19 @@ pub proof fn clocks_decide_nothing(
   record: Record,
   field: Field,
 ) {
+  spec ours = joins_of(first)
+  spec theirs = joins_of(second)
+
   require holds(first, these), holds(second, those), are_same_entries(these, those)
   require records_of(first).has(record)
 
   claim any other in records_of(second) { other.building == record.building }
+  claim every other in records_of(second) {
+    if other.building == record.building {
+      other.other_ids == record.other_ids and other.disputed_ids == record.disputed_ids
+    }
+  }
+
   claim every other in records_of(second) {
     if other.building == record.building {
       other.is_disputed(field) == record.is_disputed(field)
@@ -63,8 +97,15 @@ pub proof fn clocks_decide_nothing(
     }
   }
 
-  prove every each in record.shown { has_twin(second, each) } by {
-    twin_is_shown(first, these, second, those, each)
+  joins_agree(first, these, second, those)
+  prove has_what_is_shown(record, first, ours)
+  prove every other in records_of(second) { has_what_is_shown(other, second, theirs) }
+
+  // Something stands for the building in the second survey too.
+  prove record.shown.has(record.shown[0])
+  twin_is_shown(first, these, ours, second, those, theirs, record.shown[0])
+  prove any twin in second.observations {
+    stands(twin, second.observations, theirs) and theirs.building_of(twin) == record.building
   }
 
   prove every other in records_of(second) {
@@ -75,32 +116,110 @@ pub proof fn clocks_decide_nothing(
     }
   } by {
     // Each record has all of the other's facts.
-    facts_carry_over(first, these, second, those, record, other)
-    facts_carry_over(second, those, first, these, other, record)
+    facts_carry_over(first, these, ours, second, those, theirs, record, other)
+    facts_carry_over(second, those, theirs, first, these, ours, other, record)
     only_facts_matter(record, other, field)
+  }
+}
+
+proof fn joins_agree(first: Survey, these: [Observation], second: Survey, those: [Observation]) {
+  spec ours = joins_of(first)
+  spec theirs = joins_of(second)
+
+  require holds(first, these), holds(second, those), are_same_entries(these, those)
+
+  claim have_same_effect(these, ours, those, theirs)
+
+  decisions_carry_over(first, these, second, those)
+  decisions_carry_over(second, those, first, these)
+  identities.only_decisions_matter(first.observations, second.observations)
+  prove identical(ours.identities, theirs.identities)
+  prove every i in 0..these.size { ours.has_lapsed(these[i]) == theirs.has_lapsed(those[i]) } by {
+    twin_lapses(first, these, second, those, i, ours.identities)
+    twin_lapses(second, those, first, these, i, ours.identities)
+  }
+}
+
+proof fn decisions_carry_over(
+  first: Survey,
+  these: [Observation],
+  second: Survey,
+  those: [Observation],
+) {
+  require holds(first, these), holds(second, those), are_same_entries(these, those)
+
+  claim every fact: Fact {
+    if has_join(first.observations, fact) { has_join(second.observations, fact) }
+  }
+
+  claim every pair: Pair {
+    if has_mark(first.observations, pair) { has_mark(second.observations, pair) }
+  }
+
+  prove every j in 0..these.size {
+    first.observations.has(these[j]) and second.observations.has(those[j])
+  }
+
+  prove every each in first.observations { these.has(each) }
+  prove every each in second.observations { those.has(each) }
+  prove every i in 0..these.size {
+    if join_stands(these[i], first.observations) { join_stands(those[i], second.observations) }
+  }
+
+  prove every i in 0..these.size {
+    every pair: Pair {
+      if mark_stands(these[i], pair, first.observations) {
+        mark_stands(those[i], pair, second.observations)
+      }
+    }
+  }
+}
+
+proof fn twin_lapses(
+  first: Survey,
+  these: [Observation],
+  second: Survey,
+  those: [Observation],
+  i: Int,
+  names: Identities,
+) {
+  require holds(first, these), holds(second, those), are_same_entries(these, those)
+  require 0 <= i < these.size
+
+  claim if lapses(these[i], first.observations, names) {
+    lapses(those[i], second.observations, names)
+  }
+
+  prove every j in 0..these.size { second.observations.has(those[j]) }
+  prove every later in first.observations { these.has(later) }
+  prove every j in 0..these.size {
+    if is_split_by(these[i], these[j], names) { is_split_by(those[i], those[j], names) }
   }
 }
 
 proof fn facts_carry_over(
   first: Survey,
   these: [Observation],
+  ours: Joins,
   second: Survey,
   those: [Observation],
+  theirs: Joins,
   record: Record,
   other: Record,
 ) {
   require holds(first, these), holds(second, those), are_same_entries(these, those)
-  require records_of(first).has(record), records_of(second).has(other)
+  require have_same_effect(these, ours, those, theirs)
+  require has_what_is_shown(record, first, ours), has_what_is_shown(other, second, theirs)
   require record.building == other.building
 
   claim has_facts_of(other, record)
 
   prove every each in record.shown {
-    any ours in other.shown { ours.fact == each.fact }
+    any twin in other.shown { twin.fact == each.fact }
   } by {
-    twin_is_shown(first, these, second, those, each)
+    twin_is_shown(first, these, ours, second, those, theirs, each)
     prove every twin in second.observations {
-      if twin.building == each.building and is_shown(twin, second.observations, joins_of(second)) {
+      if twin.building == each.building and is_shown(twin, second.observations, theirs) {
         other.shown.has(twin)
       }
     }
@@ -110,28 +229,35 @@ proof fn facts_carry_over(
 proof fn twin_is_shown(
   first: Survey,
   these: [Observation],
+  ours: Joins,
   second: Survey,
   those: [Observation],
+  theirs: Joins,
   each: Observation,
 ) {
   require holds(first, these), holds(second, those), are_same_entries(these, those)
-  require is_shown(each, first.observations, joins_of(first))
+  require have_same_effect(these, ours, those, theirs)
+  require is_shown(each, first.observations, ours)
 
-  claim has_twin(second, each)
+  claim has_twin(second, theirs, each)
 
   if these.find_where(entry => entry == each) is some(i) {
     prove second.observations.has(those[i])
-    if stands(each, first.observations, joins_of(first)) {
-      twin_stands(first, these, second, those, i)
+    if stands(each, first.observations, ours) {
+      twin_stands(first, these, ours, second, those, theirs, i)
     } else {
-      twin_is_set_aside(first, these, second, those, i)
+      twin_is_set_aside(first, these, ours, second, those, theirs, i)
       prove every j in 0..these.size {
-        if stands(these[j], first.observations, joins_of(first)) {
-          stands(those[j], second.observations, joins_of(second))
+        if stands(these[j], first.observations, ours) {
+          stands(those[j], second.observations, theirs)
         }
+      } by {
+        twin_stands(first, these, ours, second, those, theirs, j)
       }
 
-      prove is_contested(those[i], second.observations, joins_of(second))
+      prove every j in 0..these.size { ours.building_of(these[j]) == theirs.building_of(those[j]) }
+      prove every other in first.observations { these.has(other) }
+      prove is_contested(those[i], second.observations, theirs)
     }
   }
 }
@@ -139,14 +265,17 @@ proof fn twin_is_shown(
 proof fn twin_stands(
   first: Survey,
   these: [Observation],
+  ours: Joins,
   second: Survey,
   those: [Observation],
+  theirs: Joins,
   i: Int,
 ) {
   require holds(first, these), holds(second, those), are_same_entries(these, those)
-  require 0 <= i < these.size, stands(these[i], first.observations, joins_of(first))
+  require have_same_effect(these, ours, those, theirs)
+  require 0 <= i < these.size, stands(these[i], first.observations, ours)
 
-  claim stands(those[i], second.observations, joins_of(second))
+  claim stands(those[i], second.observations, theirs)
 
   prove every j in 0..these.size { first.observations.has(these[j]) }
   prove every later in second.observations { those.has(later) }
@@ -155,68 +284,69 @@ proof fn twin_stands(
 proof fn twin_is_set_aside(
   first: Survey,
   these: [Observation],
+  ours: Joins,
   second: Survey,
   those: [Observation],
+  theirs: Joins,
   i: Int,
 ) {
   require holds(first, these), holds(second, those), are_same_entries(these, those)
-  require 0 <= i < these.size, is_set_aside(these[i], first.observations, joins_of(first))
+  require have_same_effect(these, ours, those, theirs)
+  require 0 <= i < these.size, is_set_aside(these[i], first.observations, ours)
 
-  claim is_set_aside(those[i], second.observations, joins_of(second))
+  claim is_set_aside(those[i], second.observations, theirs)
 
   prove every j in 0..these.size { second.observations.has(those[j]) }
   prove every later in first.observations { these.has(later) }
   prove every j in 0..these.size {
     every steps: lineage.Steps {
-      if follows_through(those[j], those[i], second.observations, steps.count, joins_of(second)) {
-        follows(these[j], these[i], first.observations, joins_of(first))
+      if follows_through(those[j], those[i], second.observations, steps.count, theirs) {
+        follows(these[j], these[i], first.observations, ours)
       }
     }
   } by {
-    twin_follows(first, these, second, those, i, j, steps.count)
+    twin_follows(first, these, ours, second, those, theirs, i, j, steps.count)
   }
 }
 
 proof fn twin_follows(
   first: Survey,
   these: [Observation],
+  ours: Joins,
   second: Survey,
   those: [Observation],
+  theirs: Joins,
   i: Int,
   j: Int,
   count: Int,
 ) {
   require holds(first, these), holds(second, those), are_same_entries(these, those)
+  require have_same_effect(these, ours, those, theirs)
   require 0 <= i < these.size, 0 <= j < these.size
-  require follows_through(those[j], those[i], second.observations, count, joins_of(second))
+  require follows_through(those[j], those[i], second.observations, count, theirs)
   decreases max(count, 0)
 
-  claim follows(these[j], these[i], first.observations, joins_of(first))
+  claim follows(these[j], these[i], first.observations, ours)
 
   if count <= 0 {
-    lineage.follows_directly(these[j], these[i], first.observations, joins_of(first))
+    lineage.follows_directly(these[j], these[i], first.observations, ours)
   } else {
     prove every between in second.observations { those.has(between) }
     prove every k in 0..these.size {
-      if joins_of(second).replaces(those[j], those[k])
-          and follows_through(
-            those[k],
-            those[i],
-            second.observations,
-            count - 1,
-            joins_of(second),
-          ) {
-        follows(these[j], these[i], first.observations, joins_of(first))
+      if theirs.replaces(those[j], those[k])
+          and follows_through(those[k], those[i], second.observations, count - 1, theirs) {
+        follows(these[j], these[i], first.observations, ours)
       }
     } by {
-      twin_follows(first, these, second, those, i, k, count - 1)
-      lineage.follows_indirectly(these[j], these[k], these[i], first.observations, joins_of(first))
+      twin_follows(first, these, ours, second, those, theirs, i, k, count - 1)
+      lineage.follows_indirectly(these[j], these[k], these[i], first.observations, ours)
     }
   }
 }
 
 proof fn only_facts_matter(record: Record, other: Record, field: Field) {
   require has_facts_of(record, other), has_facts_of(other, record)
+  require record.disputed_ids == other.disputed_ids
 
   claim other.is_disputed(field) == record.is_disputed(field)
   claim other.answers(field) == record.answers(field)
@@ -225,6 +355,8 @@ proof fn only_facts_matter(record: Record, other: Record, field: Field) {
   prove other.is_disputed(field) == record.is_disputed(field)
 
   if field == :notes or record.is_disputed(field) {
+    prove every fact in record.answers(field) { other.answers(field).has(fact) }
+    prove every fact in other.answers(field) { record.answers(field).has(fact) }
     same_members_sorted(
       other.answers(field),
       record.answers(field),

@@ -17,6 +17,14 @@ pub spec fn mark_stands(decision: Observation, pair: Pair, all: [Observation]) -
     and every later in all { not lifts(later, decision, pair) }
 }
 
+pub spec fn has_join(all: [Observation], fact: Fact) -> Bool {
+  any each in all { each.fact == fact and join_stands(each, all) }
+}
+
+pub spec fn has_mark(all: [Observation], pair: Pair) -> Bool {
+  any each in all { mark_stands(each, pair, all) }
+}
+
 fn lifts(later: Observation, mark: Observation, pair: Pair) -> Bool {
   later.saw.has(mark.id) and later.fact is :joined(join) and join.has(pair.0) and join.has(pair.1)
 }
@@ -45,22 +53,39 @@ fn rejoins_in(all: [Observation]) -> List<Observation> {
 fn still_marked(decision: Observation, rejoins: [Observation]) -> List<Pair> {
   claim every pair: Pair { result.has(pair) == mark_stands(decision, pair, rejoins) }
 
-  if decision.fact is not :different(_) | :separated(_) { return [] }
-  ids = decision.fact.ids()
-  later = rejoins.filter(each => each.saw.has(decision.id))
-  ids
-    .flat_map(first => ids.map(second => (copy first, copy second)))
-    .filter(
-      pair => decision.fact.keeps_apart(pair.0, pair.1)
-        and not later.any(each => lifts(each, decision, pair))
-    )
+  marked_by(decision.fact).filter(pair => not rejoins.any(later => lifts(later, decision, pair)))
+}
+
+fn marked_by(fact: Fact) -> List<Pair> {
+  claim every pair: Pair { result.has(pair) == fact.keeps_apart(pair.0, pair.1) }
+
+  match fact {
+    :different(sides) => pairs_of(sides.these, sides.those) + pairs_of(sides.those, sides.these)
+    :separated(ids) => pairs_of(ids, ids).filter(pair => pair.0 != pair.1)
+    else => []
+  }
+}
+
+fn pairs_of(firsts: [Text], seconds: [Text]) -> List<Pair> {
+  claim every pair: Pair {
+    result.has(pair) == (firsts.has(pair.0) and seconds.has(pair.1))
+  }
+
+  var pairs = List<Pair>()
+  for at, first in firsts {
+    invariant every pair: Pair {
+      pairs.has(pair) == (firsts[..at].has(pair.0) and seconds.has(pair.1))
+    }
+
+    pairs.append(seconds.map(second => (copy first, copy second)))
+  }
+
+  pairs
 }
 
 // These two return what stands without its stamps, and sorted, so that no clock can affect it.
 pub fn joins_in(all: [Observation]) -> List<Fact> {
-  claim every fact: Fact {
-    result.has(fact) == any each in all { each.fact == fact and join_stands(each, all) }
-  }
+  claim every fact: Fact { result.has(fact) == has_join(all, fact) }
 
   claim result.strictly_sorted((a, b) => a.sort_key() < b.sort_key())
 
@@ -68,9 +93,7 @@ pub fn joins_in(all: [Observation]) -> List<Fact> {
 }
 
 pub fn marks_in(all: [Observation]) -> List<Pair> {
-  claim every pair: Pair {
-    result.has(pair) == any each in all { mark_stands(each, pair, all) }
-  }
+  claim every pair: Pair { result.has(pair) == has_mark(all, pair) }
 
   claim result.strictly_sorted((a, b) => a < b)
 

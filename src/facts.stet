@@ -155,13 +155,23 @@ pub fn in_order(take all: List<Fact>) -> List<Fact> {
   claim result.strictly_sorted((a, b) => a.sort_key() < b.sort_key())
 
   all.sort_by(fact => fact.sort_key())
+  prove all.sorted((a, b) => a.sort_key() < b.sort_key())
   all.dedup()
+  prove all.sorted((a, b) => a.sort_key() < b.sort_key())
+  proof order_is_strict(all)
+  all
+}
+
+proof fn order_is_strict(all: [Fact]) {
+  require all.sorted((a, b) => a.sort_key() < b.sort_key())
+  require every i in 1..all.size { all[i - 1] != all[i] }
+
+  claim all.strictly_sorted((a, b) => a.sort_key() < b.sort_key())
+
   prove every i in 1..all.size { all[i - 1].sort_key() < all[i].sort_key() } by {
     // Only equal facts tie, and the repeats are gone.
     keys_are_unique(all[i - 1], all[i])
   }
-
-  all
 }
 
 // Returns true if both facts can't be right. Notes add to each other, so they never conflict.

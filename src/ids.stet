@@ -38,7 +38,11 @@ pub fn sort_key(id: Str) -> (List<Int>, Text) {
   (key, id)
 }
 
-pub fn in_order(all: [Text]) -> List<Text> { all.sorted_by(id => sort_key(id)) }
+pub fn in_order(all: [Text]) -> List<Text> {
+  claim every id: Text { result.has(id) == all.has(id) }
+
+  all.sorted_by(id => sort_key(id))
+}
 
 // IDs give the same text if they differ only in spaces, punctuation and leading zeros.
 pub fn letters_and_numbers(id: Str) -> Text {

@@ -1,6 +1,7 @@
 // What joins do to entries: which building each belongs to, and which others it replaces.
+import ./decisions
 import ./identities { Identities, identities_of }
-import ./observations { Observation }
+import ./observations { Id, Observation }
 import ./survey { Survey }
 
 pub type Joins {
@@ -34,19 +35,55 @@ pub fn joins_of(survey: Survey) -> Joins {
       == (survey.observations.has(each) and lapses(each, survey.observations, result.identities))
   }
 
-  all = survey.observations
-  identities = identities_of(all)
-  on_joined = all.filter(each => not each.other_ids.is_empty())
-  buildings = Set.of(on_joined.map(each => copy identities.name(each.building)))
-  updates = all
-    .filter(each => not each.saw.is_empty() and buildings.has(identities.name(each.building)))
-    .group_by(each => copy identities.name(each.building))
-  lapsed = on_joined.filter(entry => {
-    later = updates.get(identities.name(entry.building)) else []
-    not is_whole(entry, identities) or later.any(each => is_split_by(entry, each, identities))
-  })
+  identities = identities_of(survey.observations)
+  Joins { lapsed: Set.of(lapsed_in(survey.observations, identities)), identities }
+}
 
-  Joins { identities, lapsed: Set.of(lapsed) }
+fn lapsed_in(all: [Observation], identities: Identities) -> List<Observation> {
+  claim every each: Observation {
+    result.has(each) == (all.has(each) and lapses(each, all, identities))
+  }
+
+  // Only the entries that name one of these can split it.
+  on_joined = all.filter(each => not each.other_ids.is_empty())
+  by_id = on_joined.group_by(each => copy each.id)
+  var lapsed = on_joined.filter(each => not is_whole(each, identities))
+  for at, later in all {
+    invariant every each: Observation {
+      lapsed.has(each) == (all.has(each) and lapses(each, all[..at], identities))
+    }
+
+    lapsed.append(split_by(later, by_id, identities))
+  }
+
+  lapsed
+}
+
+fn split_by(
+  later: Observation,
+  by_id: Map<Id, List<Observation>>,
+  identities: Identities,
+) -> List<Observation> {
+  claim every each: Observation {
+    result.has(each)
+      == (is_split_by(each, later, identities)
+        and any id in later.saw { by_id.has(id) and by_id[id].has(each) })
+  }
+
+  var split = List<Observation>()
+  for at, id in later.saw {
+    invariant every each: Observation {
+      split.has(each)
+        == (is_split_by(each, later, identities)
+          and any seen in later.saw[..at] { by_id.has(seen) and by_id[seen].has(each) })
+    }
+
+    if by_id.get(id) is some(named) {
+      split.append(named.filter(each => is_split_by(each, later, identities)))
+    }
+  }
+
+  split
 }
 
 pub fn Joins.has_lapsed(self, entry: Observation) -> Bool {
@@ -68,4 +105,58 @@ pub fn Joins.replaces(self, later: Observation, earlier: Observation) -> Bool {
     } else {
       @building_of(later) == @building_of(earlier)
     }
+}
+
+// It's an entry on a building as this survey has it. If that's a joined one, no other entry names
+// it, which rests on the hash.
+pub spec fn fits(entry: Observation, survey: Survey, joins: Joins) -> Bool {
+  not entry.is_decision()
+    and joins.name(entry.building) == entry.building
+    and every id: Text {
+      entry.other_ids.has(id) == (id != entry.building and joins.name(id) == entry.building)
+    }
+    and (entry.other_ids.is_empty()
+      or every other in survey.observations { not other.saw.has(entry.id) })
+}
+
+// Entries join and separate nothing. None of them lapses, or makes another lapse.
+pub proof fn entries_change_no_join(survey: Survey, after: Survey) {
+  spec was = joins_of(survey)
+  spec now = joins_of(after)
+
+  require every each in survey.observations { after.observations.has(each) }
+  require every each in after.observations {
+    survey.observations.has(each) or fits(each, survey, was)
+  }
+
+  claim identical(now.identities, was.identities)
+  claim every each: Observation { now.has_lapsed(each) == was.has_lapsed(each) }
+
+  prove every each: Observation {
+    decisions.join_stands(each, after.observations)
+      == decisions.join_stands(each, survey.observations)
+  }
+
+  prove every each in after.observations {
+    every pair: decisions.Pair {
+      decisions.mark_stands(each, pair, after.observations)
+        == (survey.observations.has(each)
+          and decisions.mark_stands(each, pair, survey.observations))
+    }
+  }
+
+  identities.only_decisions_matter(survey.observations, after.observations)
+  prove identical(now.identities, was.identities)
+
+  prove every entry: Observation {
+    if fits(entry, survey, was) { is_whole(entry, was.identities) }
+  }
+
+  prove every entry: Observation {
+    every each: Observation {
+      if fits(entry, survey, was) and is_whole(each, was.identities) {
+        not is_split_by(each, entry, was.identities)
+      }
+    }
+  }
 }

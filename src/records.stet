@@ -83,9 +83,10 @@ fn contested(all: [Observation], joins: Joins) -> List<Observation> {
   cleared = Set.of(
     all.filter(each => each.fact == :cleared(:damage)).map(each => copy joins.building_of(each))
   )
-  groups = all
-    .filter(each => each.fact.field() == :damage and cleared.has(joins.building_of(each)))
-    .group_by(each => copy joins.building_of(each))
+  groups = by_building(
+    all.filter(each => each.fact.field() == :damage and cleared.has(joins.building_of(each))),
+    joins,
+  )
   var found = List<Observation>()
   for building, entries in groups {
     invariant every each: Observation {
@@ -195,18 +196,59 @@ pub fn records_of(survey: Survey) -> List<Record> {
   }
 
   joins = joins_of(survey)
-  standing =
-    unreplaced(survey.observations, joins).filter(observation => observation.fact.is_finding())
-  var all = (standing + contested(survey.observations, joins))
-    .group_by(observation => copy joins.building_of(observation))
-    .map((building, shown) => Record {
-      building,
-      other_ids: joins.identities.other_ids(building),
-      disputed_ids: joins.identities.disputed_ids(building),
-      shown,
-    })
+  in_order(gathered(shown_in(survey.observations, joins), joins))
+}
+
+fn shown_in(all: [Observation], joins: Joins) -> List<Observation> {
+  claim every each: Observation { result.has(each) == is_shown(each, all, joins) }
+
+  var shown = unreplaced(all, joins)
+  shown.retain(each => each.fact.is_finding())
+  shown.append(contested(all, joins))
+  shown
+}
+
+fn by_building(all: [Observation], joins: Joins) -> Map<Text, List<Observation>> {
+  claim every each in all { result.has(joins.building_of(each)) }
+  claim every building, group in result {
+    not group.is_empty() and every each: Observation {
+      group.has(each) == (all.has(each) and joins.building_of(each) == building)
+    }
+  }
+
+  all.group_by(each => copy joins.building_of(each))
+}
+
+fn gathered(all: [Observation], joins: Joins) -> List<Record> {
+  claim result.all_distinct(record => record.building)
+  claim every each in all {
+    any record in result { record.building == joins.building_of(each) }
+  }
+
+  claim every record in result {
+    not record.shown.is_empty()
+      and record.other_ids == joins.identities.other_ids(record.building)
+      and record.disputed_ids == joins.identities.disputed_ids(record.building)
+      and every each: Observation {
+        record.shown.has(each) == (all.has(each) and joins.building_of(each) == record.building)
+      }
+  }
+
+  by_building(all, joins).map((building, shown) => Record {
+    building,
+    other_ids: joins.identities.other_ids(building),
+    disputed_ids: joins.identities.disputed_ids(building),
+    shown,
+  })
+}
+
+fn in_order(take all: List<Record>) -> List<Record> {
+  claim every record: Record { result.has(record) == (old all).has(record) }
+  claim result.all_distinct(record => record.building)
+    == (old all).all_distinct(record => record.building)
 
   all.sort_by(record => ids.sort_key(record.building))
+  proof permutation_distinct(all, old all, record => record.building)
   all
 }
 
@@ -369,9 +411,82 @@ pub proof fn clearings_settle_nothing(
     prove is_shown(rival, survey.observations, joins)
   }
 
-  prove if stands(first, survey.observations, joins) { record.shown.has(second) } by {
-    prove conflict(second.fact, first.fact)
+  // A rating is shown only if one stands.
+  prove every each in record.shown {
+    if each.fact.field() == :damage { record.is_disputed(:damage) }
+  } by {
+    prove is_shown(each, survey.observations, joins) and joins.building_of(each) == record.building
+    prove any other in survey.observations {
+      stands(other, survey.observations, joins)
+        and joins.building_of(other) == record.building
+        and other.fact is :damage(_)
+    }
   }
+
+  prove if stands(first, survey.observations, joins) {
+    record.shown.has(second) and record.shown.has(first) and record.is_disputed(:damage)
+  } by {
+    prove conflict(second.fact, first.fact)
+    prove is_shown(second, survey.observations, joins)
+  }
+}
+
+// Whatever is joined or separated, a rating that no entry has seen is given for its building.
+pub proof fn unseen_rating_stays(survey: Survey, rating: Observation) {
+  spec joins = joins_of(survey)
+
+  require survey.observations.has(rating), rating.fact is :damage(_)
+  require every later in survey.observations { not later.saw.has(rating.id) }
+
+  claim any record in records_of(survey) { record.building == joins.building_of(rating) }
+  claim every record in records_of(survey) {
+    if record.building == joins.building_of(rating) { record.answers(:damage).has(rating.fact) }
+  }
+
+  prove stands(rating, survey.observations, joins)
+  prove every record in records_of(survey) {
+    if record.building == joins.building_of(rating) { record.answers(:damage).has(rating.fact) }
+  } by {
+    prove record.shown.has(rating)
+    prove record.is_disputed(:damage) or record.answers(:damage)[0] == rating.fact
+  }
+}
+
+// After a separation, what was entered on one ID alone is shown, whatever was entered over it while
+// the IDs were joined.
+pub proof fn wrong_join_is_undone(
+  survey: Survey,
+  separation: Observation,
+  apart: [Text],
+  alone: Observation,
+) {
+  spec joins = joins_of(survey)
+
+  require survey.observations.has(separation), separation.fact == :separated(apart)
+  require every later in survey.observations { not later.saw.has(separation.id) }
+  require survey.observations.has(alone), alone.fact.is_finding(), alone.other_ids.is_empty()
+  require every later in survey.observations {
+    if later.saw.has(alone.id) {
+      apart.has(later.building)
+        and any id in later.other_ids { id != later.building and apart.has(id) }
+    }
+  }
+
+  claim any record in records_of(survey) { record.shown.has(alone) }
+
+  prove every first in apart {
+    every second in apart {
+      if first != second { joins.name(first) != joins.name(second) }
+    }
+  } by {
+    prove decisions.mark_stands(separation, (first, second), survey.observations)
+  }
+
+  prove every later in survey.observations {
+    if later.saw.has(alone.id) { joins.has_lapsed(later) }
+  }
+
+  prove stands(alone, survey.observations, joins)
 }
 
 // Returns all of a building's observations, and the decisions about its IDs, each one ahead of
@@ -404,35 +519,37 @@ spec fn is_replaced_for_good(earlier: Observation, all: [Observation], joins: Jo
   }
 }
 
-// Returns an observation of this fact by someone who's looking at this survey. It replaces what
-// the survey has in that field, under all of the building's IDs, so it settles any dispute there. A
-// note replaces nothing.
-fn observe(survey: Survey, joins: Joins, building: Str, fact: Fact, stamp: Stamp) -> Observation {
-  claim result.building == building and result.fact == fact
-  claim result.other_ids == joins.identities.other_ids(building)
-  claim every id: Id {
-    result.saw.has(id)
-      == (fact is not :note(_) and any shown in survey.observations {
-        shown.id == id
-          and joins.building_of(shown) == building
-          and shown.fact.field() == fact.field()
-          and not is_replaced_for_good(shown, survey.observations, joins)
-      })
-  }
+// The entry is on all of the building's IDs, and names what the survey has in that field under any
+// of them. A note names nothing.
+spec fn is_entry(entry: Observation, building: Str, all: [Observation], joins: Joins) -> Bool {
+  entry.building == building
+    and every id: Text {
+      entry.other_ids.has(id) == (id != building and joins.name(id) == building)
+    }
+    and every id: Id {
+      entry.saw.has(id)
+        == (entry.fact is not :note(_) and any shown in all {
+          shown.id == id
+            and joins.building_of(shown) == building
+            and shown.fact.field() == entry.fact.field()
+            and not is_replaced_for_good(shown, all, joins)
+        })
+    }
+}
 
+// Returns an observation of this fact by someone who's looking at this survey. It replaces what
+// the survey has in that field, so it settles any dispute there.
+fn observe(survey: Survey, joins: Joins, id: Str, fact: Fact, stamp: Stamp) -> Observation {
+  claim result.fact == fact and is_entry(result, joins.name(id), survey.observations, joins)
+
+  building = joins.name(id)
   saw = if fact is :note(_) {
     []
   } else {
     to_replace(survey.observations, joins, building, fact.field())
   }
 
-  Observation(
-    building,
-    fact,
-    saw.map(each => copy each.id),
-    stamp,
-    joins.identities.other_ids(building),
-  )
+  Observation(building, fact, saw.map(each => copy each.id), stamp, joins.identities.other_ids(id))
 }
 
 // An entry on a joined building may lapse, and so isn't relied on as a link to older ones.
@@ -452,8 +569,89 @@ fn to_replace(all: [Observation], joins: Joins, building: Str, field: Field) -> 
 
 // Returns a decision by someone who's looking at this survey, and at one of the IDs in it.
 fn decide(survey: Survey, building: Str, decided: Fact, stamp: Stamp) -> Observation {
+  claim result.fact == decided
+
   saw = decisions.contradicted(survey.observations, decided).map(each => copy each.id)
   Observation(building, decided, saw, stamp)
+}
+
+fn entries_for(survey: Survey, building: Str, entered: [Fact], stamp: Stamp) -> List<Observation> {
+  spec now = joins_of(survey)
+  claim result.size == entered.size
+  claim every i, entry in result {
+    entry.fact == entered[i]
+      and (entry.is_decision() or is_entry(entry, now.name(building), survey.observations, now))
+  }
+
+  joins = joins_of(survey)
+  entered.map(fact => if fact.field() == :identity {
+    decide(survey, building, fact, stamp)
+  } else {
+    observe(survey, joins, building, fact, stamp)
+  })
+}
+
+// Returns the survey after someone who's looking at it has entered these facts about a building.
+pub fn with_entries(survey: Survey, building: Str, entered: [Fact], stamp: Stamp) -> Survey {
+  survey.merged(entries_for(survey, building, entered, stamp))
+}
+
+// The hash is what makes this true of an entry, so the proofs assume it.
+pub spec fn has_new_id(entry: Observation, all: [Observation]) -> Bool {
+  not entry.saw.has(entry.id) and every other in all { not other.saw.has(entry.id) }
+}
+
+// It isn't a decision. If it's on a joined building, its id is new.
+spec fn is_ordinary(entry: Observation, all: [Observation]) -> Bool {
+  not entry.is_decision() and (entry.other_ids.is_empty() or has_new_id(entry, all))
+}
+
+// The second list is the first with these entries, which are all in force on this building.
+spec fn are_added(
+  made: [Observation],
+  building: Str,
+  all: [Observation],
+  more: [Observation],
+  joins: Joins,
+) -> Bool {
+  joins.name(building) == building
+    and every each: Observation { more.has(each) == (all.has(each) or made.has(each)) }
+    and every entry in made {
+      is_entry(entry, building, all, joins) and not joins.has_lapsed(entry)
+    }
+}
+
+proof fn entries_are_added(survey: Survey, building: Str, made: [Observation], after: Survey) {
+  spec was = joins_of(survey)
+  spec now = joins_of(after)
+
+  require was.name(building) == building
+  require every entry in made {
+    is_ordinary(entry, survey.observations) and is_entry(entry, building, survey.observations, was)
+  }
+
+  require after == survey.merged(made)
+
+  claim are_added(made, building, survey.observations, after.observations, now)
+  claim every each: Observation {
+    now.building_of(each) == was.building_of(each)
+      and stands(each, survey.observations, now) == stands(each, survey.observations, was)
+  }
+
+  prove every entry in made { joins.fits(entry, survey, was) }
+  joins.entries_change_no_join(survey, after)
+  prove every id: Text { now.name(id) == was.name(id) }
+  prove every later: Observation {
+    every earlier: Observation { now.replaces(later, earlier) == was.replaces(later, earlier) }
+  }
+
+  prove every each: Observation {
+    is_replaced_for_good(each, survey.observations, now)
+      == is_replaced_for_good(each, survey.observations, was)
+  }
+
+  prove every entry in made { is_entry(entry, building, survey.observations, now) }
+  prove every entry in made { not was.has_lapsed(entry) }
 }
 
 // After an entry, nothing older stands in its field, and no other field or building has changed.
@@ -462,70 +660,81 @@ pub proof fn entry_replaces_its_field(
   building: Str,
   fact: Fact,
   stamp: Stamp,
-  after: Survey,
+  entry: Observation,
   earlier: Observation,
 ) {
-  require is_entry(survey, building, [fact], stamp, after)
-  require stands(earlier, survey.observations, joins_of(survey))
+  spec was = joins_of(survey)
+  spec after = survey.merged([entry])
+
+  require was.name(building) == building, stands(earlier, survey.observations, was)
+  require entries_for(survey, building, [fact], stamp) == [entry],
+    is_ordinary(entry, survey.observations)
 
   claim stands(earlier, after.observations, joins_of(after))
-    == (joins_of(survey).building_of(earlier) != building
+    == (was.building_of(earlier) != building
       or earlier.fact.field() != fact.field()
       or fact is :note(_))
+
+  entries_are_added(survey, building, [entry], after)
+  only_its_field_is_replaced(
+    entry,
+    building,
+    survey.observations,
+    after.observations,
+    joins_of(after),
+    earlier,
+  )
 }
 
-// Returns the survey after someone who's looking at it has entered these facts about a building.
-pub fn with_entries(survey: Survey, building: Str, entered: [Fact], stamp: Stamp) -> Survey {
-  joins = joins_of(survey)
-  survey.merged(entered.map(fact => if fact.field() == :identity {
-    decide(survey, building, fact, stamp)
-  } else {
-    observe(survey, joins, joins.name(building), fact, stamp)
-  }))
-}
-
-// The hash is what makes this true of an entry, so the proofs assume it.
-pub spec fn has_new_id(entry: Observation, all: [Observation]) -> Bool {
-  not entry.saw.has(entry.id) and every other in all { not other.saw.has(entry.id) }
-}
-
-// The second survey is the first with these entries, on the building that goes by this ID.
-pub spec fn is_entry(
-  survey: Survey,
+proof fn only_its_field_is_replaced(
+  entry: Observation,
   building: Str,
-  entered: [Fact],
-  stamp: Stamp,
-  after: Survey,
-) -> Bool {
-  after == with_entries(survey, building, entered, stamp)
-    and joins_of(survey).name(building) == building
-    and every fact in entered {
-      fact.field() != :identity
-        and (joins_of(survey).identities.other_ids(building).is_empty()
-          or has_new_id(
-            observe(survey, joins_of(survey), building, fact, stamp),
-            survey.observations,
-          ))
-    }
+  all: [Observation],
+  more: [Observation],
+  joins: Joins,
+  earlier: Observation,
+) {
+  require are_added([entry], building, all, more, joins), stands(earlier, all, joins)
+
+  claim stands(earlier, more, joins)
+    == (joins.building_of(earlier) != building
+      or earlier.fact.field() != entry.fact.field()
+      or entry.fact is :note(_))
+
+  prove not is_replaced_for_good(earlier, all, joins)
+  prove stands(earlier, more, joins) == not joins.replaces(entry, earlier)
 }
 
 // The entry itself then stands, and its building's record gives it as an answer.
-pub proof fn entry_stands(survey: Survey, building: Str, fact: Fact, stamp: Stamp, after: Survey) {
-  spec joins = joins_of(after)
+pub proof fn entry_stands(
+  survey: Survey,
+  building: Str,
+  fact: Fact,
+  stamp: Stamp,
+  entry: Observation,
+  after: Survey,
+) {
+  spec now = joins_of(after)
 
-  require fact is not :cleared(_)
-  require has_new_id(observe(survey, joins_of(survey), building, fact, stamp), survey.observations)
-  require is_entry(survey, building, [fact], stamp, after)
+  require fact.is_finding(), joins_of(survey).name(building) == building
+  require entries_for(survey, building, [fact], stamp) == [entry],
+    has_new_id(entry, survey.observations)
+  require after == survey.merged([entry])
 
-  claim stands(observe(survey, joins_of(survey), building, fact, stamp), after.observations, joins)
+  claim stands(entry, after.observations, now)
   claim any record in records_of(after) { record.building == building }
   claim every record in records_of(after) {
     if record.building == building { record.answers(fact.field()).has(fact) }
   }
 
-  entry = observe(survey, joins_of(survey), building, fact, stamp)
-  prove stands(entry, after.observations, joins)
-  if fact is not :note(_) | :damage(_) { entry_settles(survey, building, fact, stamp, after) }
+  entries_are_added(survey, building, [entry], after)
+  prove now.building_of(entry) == building
+  prove every later in after.observations { not later.saw.has(entry.id) }
+  prove stands(entry, after.observations, now)
+  if fact is not :note(_) | :damage(_) {
+    entry_settles(survey, building, fact, stamp, entry, after)
+  }
+
   prove every record in records_of(after) {
     if record.building == building { record.answers(fact.field()).has(fact) }
   } by {
@@ -537,12 +746,21 @@ pub proof fn entry_stands(survey: Survey, building: Str, fact: Fact, stamp: Stam
 }
 
 // Any entry settles its field, and leaves no other answer there. Clearing it leaves none at all.
-pub proof fn entry_settles(survey: Survey, building: Str, fact: Fact, stamp: Stamp, after: Survey) {
-  spec joins = joins_of(after)
+pub proof fn entry_settles(
+  survey: Survey,
+  building: Str,
+  fact: Fact,
+  stamp: Stamp,
+  entry: Observation,
+  after: Survey,
+) {
+  spec now = joins_of(after)
 
-  require fact is not :note(_)
-  require if fact is :damage(_) { has_no_loops(survey.observations, joins) }
-  require is_entry(survey, building, [fact], stamp, after)
+  require fact is not :note(_), joins_of(survey).name(building) == building
+  require if fact is :damage(_) { has_no_loops(survey.observations, now) }
+  require entries_for(survey, building, [fact], stamp) == [entry],
+    is_ordinary(entry, survey.observations)
+  require after == survey.merged([entry])
 
   claim every record in records_of(after) {
     if record.building == building {
@@ -552,29 +770,8 @@ pub proof fn entry_settles(survey: Survey, building: Str, fact: Fact, stamp: Sta
     }
   }
 
-  entry = observe(survey, joins_of(survey), building, fact, stamp)
-  prove every each: Observation {
-    after.observations.has(each) == (survey.observations.has(each) or each == entry)
-  }
-
-  prove every each in after.observations {
-    if stands(each, after.observations, joins)
-        and joins.building_of(each) == building
-        and each.fact.field() == fact.field() {
-      each == entry
-    }
-  }
-
-  prove every each in after.observations {
-    if joins.building_of(each) == building and fact.field() == :damage {
-      not is_contested(each, after.observations, joins)
-    }
-  } by {
-    if fact is :damage(_) and each.fact is :damage(_) and each != entry {
-      rating_follows_the_rest(survey, building, fact, stamp, after, each)
-    }
-  }
-
+  entries_are_added(survey, building, [entry], after)
+  only_the_entry_is_shown(entry, building, survey.observations, after.observations, now)
   prove every record in records_of(after) {
     if record.building == building {
       every each in record.shown {
@@ -584,44 +781,79 @@ pub proof fn entry_settles(survey: Survey, building: Str, fact: Fact, stamp: Sta
   }
 }
 
-proof fn rating_follows_the_rest(
-  survey: Survey,
+proof fn only_the_entry_is_shown(
+  entry: Observation,
   building: Str,
-  fact: Fact,
-  stamp: Stamp,
-  after: Survey,
+  all: [Observation],
+  more: [Observation],
+  joins: Joins,
+) {
+  require are_added([entry], building, all, more, joins), entry.fact is not :note(_)
+  require if entry.fact is :damage(_) { has_no_loops(all, joins) }
+
+  claim every each: Observation {
+    if is_shown(each, more, joins)
+        and joins.building_of(each) == building
+        and each.fact.field() == entry.fact.field() {
+      each == entry and entry.fact is not :cleared(_)
+    }
+  }
+
+  prove every each in more {
+    if stands(each, more, joins)
+        and joins.building_of(each) == building
+        and each.fact.field() == entry.fact.field() {
+      each == entry
+    }
+  }
+
+  prove every each in more {
+    if joins.building_of(each) == building and entry.fact.field() == :damage {
+      not is_contested(each, more, joins)
+    }
+  } by {
+    if entry.fact is :damage(_) and each.fact is :damage(_) and each != entry {
+      rating_follows_the_rest(entry, building, all, more, joins, each)
+    }
+  }
+}
+
+proof fn rating_follows_the_rest(
+  entry: Observation,
+  building: Str,
+  all: [Observation],
+  more: [Observation],
+  joins: Joins,
   earlier: Observation,
 ) {
-  spec joins = joins_of(after)
+  require are_added([entry], building, all, more, joins),
+    entry.fact is :damage(_),
+    has_no_loops(all, joins)
+  require all.has(earlier), joins.building_of(earlier) == building, earlier.fact is :damage(_)
 
-  require fact is :damage(_), has_no_loops(survey.observations, joins)
-  require is_entry(survey, building, [fact], stamp, after)
-  require survey.observations.has(earlier),
-    joins.building_of(earlier) == building,
-    earlier.fact is :damage(_)
+  claim follows(entry, earlier, more, joins)
 
-  claim follows(
-    observe(survey, joins_of(survey), building, fact, stamp),
-    earlier,
-    after.observations,
-    joins,
-  )
+  prove every latest in all {
+    if lineage.is_same_field(latest, earlier, joins) and not is_replaced(latest, all, joins) {
+      joins.replaces(entry, latest)
+    }
+  }
 
-  entry = observe(survey, joins_of(survey), building, fact, stamp)
-  all = survey.observations
   if all.first_where(each => joins.replaces(each, earlier)) is some(next) {
     lineage.follows_directly(next, earlier, all, joins)
     lineage.ends_in_the_latest(earlier, next, all, joins)
-    lineage.follows_in_more(earlier, all, after.observations, joins)
+    lineage.follows_in_more(earlier, all, more, joins)
     prove every latest in all {
       if follows(latest, earlier, all, joins)
           and lineage.is_same_field(latest, earlier, joins)
           and not is_replaced(latest, all, joins) {
-        follows(entry, earlier, after.observations, joins)
+        follows(entry, earlier, more, joins)
       }
     } by {
-      lineage.follows_indirectly(entry, latest, earlier, after.observations, joins)
+      lineage.follows_indirectly(entry, latest, earlier, more, joins)
     }
+  } else {
+    lineage.follows_directly(entry, earlier, more, joins)
   }
 }
 
@@ -638,16 +870,75 @@ pub proof fn removal_leaves_no_record(
   survey: Survey,
   removed: Record,
   stamp: Stamp,
+  made: [Observation],
   after: Survey,
 ) {
+  spec was = joins_of(survey)
+  spec now = joins_of(after)
+
   require records_of(survey).has(removed)
-  require is_entry(survey, removed.building, removed.removal(), stamp, after)
+  require made == entries_for(survey, removed.building, removed.removal(), stamp)
+  require every entry in made { is_ordinary(entry, survey.observations) }
+  require after == survey.merged(made)
 
   claim every each: Observation {
-    stands(each, after.observations, joins_of(after))
-      == (stands(each, survey.observations, joins_of(survey))
-        and joins_of(survey).building_of(each) != removed.building)
+    stands(each, after.observations, now)
+      == (stands(each, survey.observations, was) and was.building_of(each) != removed.building)
   }
 
   claim every record in records_of(after) { record.building != removed.building }
+
+  identities.names_are_kept(was.identities, removed.shown[0].building)
+  prove was.name(removed.building) == removed.building
+  entries_are_added(survey, removed.building, made, after)
+  prove every entry in made { entry.fact is :cleared(_) }
+  prove every each in removed.shown {
+    any entry in made { entry.fact.field() == each.fact.field() }
+  }
+
+  clearings_leave_nothing(made, removed.building, survey.observations, after.observations, now)
+  prove every record in records_of(after) { record.building != removed.building } by {
+    prove record.shown.has(record.shown[0])
+  }
+}
+
+proof fn clearings_leave_nothing(
+  made: [Observation],
+  building: Str,
+  all: [Observation],
+  more: [Observation],
+  joins: Joins,
+) {
+  require are_added(made, building, all, more, joins)
+  require every entry in made { entry.fact is :cleared(_) }
+  require every each in all {
+    if stands(each, all, joins) and joins.building_of(each) == building {
+      any entry in made { entry.fact.field() == each.fact.field() }
+    }
+  }
+
+  claim every each: Observation {
+    stands(each, more, joins) == (stands(each, all, joins) and joins.building_of(each) != building)
+  }
+
+  claim every each: Observation {
+    if is_shown(each, more, joins) { joins.building_of(each) != building }
+  }
+
+  prove every each in all {
+    if stands(each, all, joins) and joins.building_of(each) == building {
+      is_replaced(each, more, joins)
+    }
+  } by {
+    prove not is_replaced_for_good(each, all, joins)
+    prove every entry in made {
+      if entry.fact.field() == each.fact.field() { joins.replaces(entry, each) }
+    }
+  }
+
+  prove every entry in made {
+    every each: Observation {
+      if joins.replaces(entry, each) { joins.building_of(each) == building }
+    }
+  }
 }

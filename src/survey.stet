@@ -15,6 +15,19 @@ pub fn Survey.merged(take self, incoming: [Observation]) -> Survey {
   }
 
   var all = @observations + incoming
+
+  // The keys are too large for the prover to see by itself that they can be sorted.
+  prove every a in all {
+    every b in all {
+      every c in all {
+        if a.sort_key() < b.sort_key() {
+          not (b.sort_key() < a.sort_key())
+            and (a.sort_key() < c.sort_key() or c.sort_key() < b.sort_key())
+        }
+      }
+    }
+  }
+
   all.sort_by(observation => observation.sort_key())
 
   // Only equal observations tie, so once the repeats are gone, the order is strict.
@@ -29,11 +42,19 @@ pub fn Survey.merged(take self, incoming: [Observation]) -> Survey {
 
   all.dedup()
   prove all.sorted((a, b) => a.sort_key() < b.sort_key())
+  proof order_is_strict(all)
+  Survey { observations: all }
+}
+
+proof fn order_is_strict(all: [Observation]) {
+  require all.sorted((a, b) => a.sort_key() < b.sort_key())
+  require every i in 1..all.size { all[i - 1] != all[i] }
+
+  claim all.strictly_sorted((a, b) => a.sort_key() < b.sort_key())
+
   prove every i in 1..all.size { all[i - 1].sort_key() < all[i].sort_key() } by {
     observations.keys_are_unique(all[i - 1], all[i])
   }
-
-  Survey { observations: all }
 }
 
 // However two laptops came by the same observations, their surveys are the same.
