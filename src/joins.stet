@@ -97,7 +97,7 @@ pub fn Joins.building_of(self, entry: Observation) -> Str { @name(entry.building
 
 // Entries that have lapsed stay with the ID that their building went by, and replace only each
 // other.
-pub fn Joins.replaces(self, later: Observation, earlier: Observation) -> Bool {
+pub inline fn Joins.replaces(self, later: Observation, earlier: Observation) -> Bool {
   later.saw.has(earlier.id)
     and later.fact.field() == earlier.fact.field()
     and if @has_lapsed(later) {

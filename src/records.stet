@@ -234,12 +234,15 @@ fn gathered(all: [Observation], joins: Joins) -> List<Record> {
       }
   }
 
-  by_building(all, joins).map((building, shown) => Record {
-    building,
-    other_ids: joins.identities.other_ids(building),
-    disputed_ids: joins.identities.disputed_ids(building),
-    shown,
-  })
+  var groups = by_building(all, joins)
+  var records = List<Record>()
+  for building, shown in take groups {
+    other_ids = joins.identities.other_ids(building)
+    disputed_ids = joins.identities.disputed_ids(building)
+    records.push(Record { building, other_ids, disputed_ids, shown })
+  }
+
+  records
 }
 
 fn in_order(take all: List<Record>) -> List<Record> {
