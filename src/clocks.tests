@@ -1,7 +1,7 @@
+import ./edits { with_entries }
 import ./exports
 import ./helpers { at, both }
 import ./observations { Stamp }
-import ./records { with_entries }
 
 // There are few of each, so that entries often meet. Some of the facts agree without being equal.
 type Laptop = Int where 0 <= it <= 2

@@ -1,10 +1,11 @@
 // Makes the user's entries. Each is saved before it's shown, so there's never unsaved work.
 import time
 import ./app { App, offered_text }
+import ./edits { with_entries }
 import ./facts { Fact, Field, Join, Sides }
 import ./ids
 import ./observations { Stamp }
-import ./records { Record, with_entries }
+import ./records { Record }
 import ./store
 
 pub fn add_building(edit app: App) {

@@ -1,7 +1,8 @@
+import ./edits { with_entries }
 import ./facts { Fact }
 import ./helpers { at, both, entered }
 import ./observations { Stamp }
-import ./records { records_of, with_entries }
+import ./records { records_of }
 import ./survey { Survey }
 
 // A is complete, B is disputed, C is only listed, and D and E lack some facts.

@@ -1,6 +1,6 @@
+import ./edits { with_entries }
 import ./facts { Fact, Join }
 import ./observations { Stamp }
-import ./records { with_entries }
 import ./survey { Survey }
 
 // Returns the survey after someone has entered these facts in it, one after another.

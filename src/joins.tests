@@ -1,8 +1,9 @@
+import ./edits { with_entries }
 import ./exports
 import ./facts { Damage, Fact, Join, Sides }
 import ./helpers { both, entered, joined, separated }
 import ./observations { Stamp }
-import ./records { Record, records_of, with_entries }
+import ./records { Record, records_of }
 import ./report
 
 // Returns each building's IDs and its damage.

@@ -5,8 +5,8 @@ import ./facts { Damage, Fact, Field, conflict }
 import ./identities { identities_of }
 import ./ids
 import ./joins { Joins, joins_of }
-import ./lineage { follows, has_no_loops }
-import ./observations { Id, Observation, Stamp }
+import ./lineage
+import ./observations { Id, Observation }
 import ./survey { Survey }
 
 pub data Record {
@@ -47,7 +47,7 @@ pub spec fn is_shown(observation: Observation, all: [Observation], joins: Joins)
 }
 
 // Returns the observations that none of the others replaces.
-fn unreplaced(all: [Observation], joins: Joins) -> List<Observation> {
+pub fn unreplaced(all: [Observation], joins: Joins) -> List<Observation> {
   claim every observation: Observation {
     result.has(observation) == (all.has(observation) and not is_replaced(observation, all, joins))
   }
@@ -515,433 +515,10 @@ pub fn history(survey: Survey, building: Str) -> List<Observation> {
   listed
 }
 
-// Neither entry was made on a joined building, so no later decision can come between them.
-spec fn is_replaced_for_good(earlier: Observation, all: [Observation], joins: Joins) -> Bool {
-  earlier.other_ids.is_empty() and any later in all {
-    later.other_ids.is_empty() and joins.replaces(later, earlier)
-  }
-}
-
-// The entry is on all of the building's IDs, and names what the survey has in that field under any
-// of them. A note names nothing.
-spec fn is_entry(entry: Observation, building: Str, all: [Observation], joins: Joins) -> Bool {
-  entry.building == building
-    and every id: Text {
-      entry.other_ids.has(id) == (id != building and joins.name(id) == building)
-    }
-    and every id: Id {
-      entry.saw.has(id)
-        == (entry.fact is not :note(_) and any shown in all {
-          shown.id == id
-            and joins.building_of(shown) == building
-            and shown.fact.field() == entry.fact.field()
-            and not is_replaced_for_good(shown, all, joins)
-        })
-    }
-}
-
-// Returns an observation of this fact by someone who's looking at this survey. It replaces what
-// the survey has in that field, so it settles any dispute there.
-fn observe(survey: Survey, joins: Joins, id: Str, fact: Fact, stamp: Stamp) -> Observation {
-  claim result.fact == fact and is_entry(result, joins.name(id), survey.observations, joins)
-
-  building = joins.name(id)
-  saw = if fact is :note(_) {
-    []
-  } else {
-    to_replace(survey.observations, joins, building, fact.field())
-  }
-
-  Observation(building, fact, saw.map(each => copy each.id), stamp, joins.identities.other_ids(id))
-}
-
-// An entry on a joined building may lapse, and so isn't relied on as a link to older ones.
-fn to_replace(all: [Observation], joins: Joins, building: Str, field: Field) -> List<Observation> {
-  claim every each: Observation {
-    result.has(each)
-      == (all.has(each)
-        and joins.building_of(each) == building
-        and each.fact.field() == field
-        and not is_replaced_for_good(each, all, joins))
-  }
-
-  earlier = all.filter(each => each.fact.field() == field and joins.building_of(each) == building)
-  alone = earlier.filter(each => each.other_ids.is_empty())
-  unreplaced(alone, joins) + earlier.filter(each => not each.other_ids.is_empty())
-}
-
-// Returns a decision by someone who's looking at this survey, and at one of the IDs in it.
-fn decide(survey: Survey, building: Str, decided: Fact, stamp: Stamp) -> Observation {
-  claim result.fact == decided
-
-  saw = decisions.contradicted(survey.observations, decided).map(each => copy each.id)
-  Observation(building, decided, saw, stamp)
-}
-
-fn entries_for(survey: Survey, building: Str, entered: [Fact], stamp: Stamp) -> List<Observation> {
-  spec now = joins_of(survey)
-  claim result.size == entered.size
-  claim every i, entry in result {
-    entry.fact == entered[i]
-      and (entry.is_decision() or is_entry(entry, now.name(building), survey.observations, now))
-  }
-
-  joins = joins_of(survey)
-  entered.map(fact => if fact.field() == :identity {
-    decide(survey, building, fact, stamp)
-  } else {
-    observe(survey, joins, building, fact, stamp)
-  })
-}
-
-// Returns the survey after someone who's looking at it has entered these facts about a building.
-pub fn with_entries(survey: Survey, building: Str, entered: [Fact], stamp: Stamp) -> Survey {
-  survey.merged(entries_for(survey, building, entered, stamp))
-}
-
-// The hash is what makes this true of an entry, so the proofs assume it.
-pub spec fn has_new_id(entry: Observation, all: [Observation]) -> Bool {
-  not entry.saw.has(entry.id) and every other in all { not other.saw.has(entry.id) }
-}
-
-// It isn't a decision. If it's on a joined building, its id is new.
-spec fn is_ordinary(entry: Observation, all: [Observation]) -> Bool {
-  not entry.is_decision() and (entry.other_ids.is_empty() or has_new_id(entry, all))
-}
-
-// The second list is the first with these entries, which are all in force on this building.
-spec fn are_added(
-  made: [Observation],
-  building: Str,
-  all: [Observation],
-  more: [Observation],
-  joins: Joins,
-) -> Bool {
-  joins.name(building) == building
-    and every each: Observation { more.has(each) == (all.has(each) or made.has(each)) }
-    and every entry in made {
-      is_entry(entry, building, all, joins) and not joins.has_lapsed(entry)
-    }
-}
-
-proof fn entries_are_added(survey: Survey, building: Str, made: [Observation], after: Survey) {
-  spec was = joins_of(survey)
-  spec now = joins_of(after)
-
-  require was.name(building) == building
-  require every entry in made {
-    is_ordinary(entry, survey.observations) and is_entry(entry, building, survey.observations, was)
-  }
-
-  require after == survey.merged(made)
-
-  claim are_added(made, building, survey.observations, after.observations, now)
-  claim every each: Observation {
-    now.building_of(each) == was.building_of(each)
-      and stands(each, survey.observations, now) == stands(each, survey.observations, was)
-  }
-
-  prove every entry in made { joins.fits(entry, survey, was) }
-  joins.entries_change_no_join(survey, after)
-  prove every id: Text { now.name(id) == was.name(id) }
-  prove every later: Observation {
-    every earlier: Observation { now.replaces(later, earlier) == was.replaces(later, earlier) }
-  }
-
-  prove every each: Observation {
-    is_replaced_for_good(each, survey.observations, now)
-      == is_replaced_for_good(each, survey.observations, was)
-  }
-
-  prove every entry in made { is_entry(entry, building, survey.observations, now) }
-  prove every entry in made { not was.has_lapsed(entry) }
-}
-
-// After an entry, nothing older stands in its field, and no other field or building has changed.
-pub proof fn entry_replaces_its_field(
-  survey: Survey,
-  building: Str,
-  fact: Fact,
-  stamp: Stamp,
-  entry: Observation,
-  earlier: Observation,
-) {
-  spec was = joins_of(survey)
-  spec after = survey.merged([entry])
-
-  require was.name(building) == building, stands(earlier, survey.observations, was)
-  require entries_for(survey, building, [fact], stamp) == [entry],
-    is_ordinary(entry, survey.observations)
-
-  claim stands(earlier, after.observations, joins_of(after))
-    == (was.building_of(earlier) != building
-      or earlier.fact.field() != fact.field()
-      or fact is :note(_))
-
-  entries_are_added(survey, building, [entry], after)
-  only_its_field_is_replaced(
-    entry,
-    building,
-    survey.observations,
-    after.observations,
-    joins_of(after),
-    earlier,
-  )
-}
-
-proof fn only_its_field_is_replaced(
-  entry: Observation,
-  building: Str,
-  all: [Observation],
-  more: [Observation],
-  joins: Joins,
-  earlier: Observation,
-) {
-  require are_added([entry], building, all, more, joins), stands(earlier, all, joins)
-
-  claim stands(earlier, more, joins)
-    == (joins.building_of(earlier) != building
-      or earlier.fact.field() != entry.fact.field()
-      or entry.fact is :note(_))
-
-  prove not is_replaced_for_good(earlier, all, joins)
-  prove stands(earlier, more, joins) == not joins.replaces(entry, earlier)
-}
-
-// The entry itself then stands, and its building's record gives it as an answer.
-pub proof fn entry_stands(
-  survey: Survey,
-  building: Str,
-  fact: Fact,
-  stamp: Stamp,
-  entry: Observation,
-  after: Survey,
-) {
-  spec now = joins_of(after)
-
-  require fact.is_finding(), joins_of(survey).name(building) == building
-  require entries_for(survey, building, [fact], stamp) == [entry],
-    has_new_id(entry, survey.observations)
-  require after == survey.merged([entry])
-
-  claim stands(entry, after.observations, now)
-  claim any record in records_of(after) { record.building == building }
-  claim every record in records_of(after) {
-    if record.building == building { record.answers(fact.field()).has(fact) }
-  }
-
-  entries_are_added(survey, building, [entry], after)
-  prove now.building_of(entry) == building
-  prove every later in after.observations { not later.saw.has(entry.id) }
-  prove stands(entry, after.observations, now)
-  if fact is not :note(_) | :damage(_) {
-    entry_settles(survey, building, fact, stamp, entry, after)
-  }
-
-  prove every record in records_of(after) {
-    if record.building == building { record.answers(fact.field()).has(fact) }
-  } by {
-    prove record.shown.has(entry)
-    prove fact is :note(_)
-      or record.is_disputed(fact.field())
-      or record.answers(fact.field())[0] == fact
-  }
-}
-
-// Any entry settles its field, and leaves no other answer there. Clearing it leaves none at all.
-pub proof fn entry_settles(
-  survey: Survey,
-  building: Str,
-  fact: Fact,
-  stamp: Stamp,
-  entry: Observation,
-  after: Survey,
-) {
-  spec now = joins_of(after)
-
-  require fact is not :note(_), joins_of(survey).name(building) == building
-  require if fact is :damage(_) { has_no_loops(survey.observations, now) }
-  require entries_for(survey, building, [fact], stamp) == [entry],
-    is_ordinary(entry, survey.observations)
-  require after == survey.merged([entry])
-
-  claim every record in records_of(after) {
-    if record.building == building {
-      not record.is_disputed(fact.field()) and every answer in record.answers(fact.field()) {
-        answer == fact and fact is not :cleared(_)
-      }
-    }
-  }
-
-  entries_are_added(survey, building, [entry], after)
-  only_the_entry_is_shown(entry, building, survey.observations, after.observations, now)
-  prove every record in records_of(after) {
-    if record.building == building {
-      every each in record.shown {
-        if each.fact.field() == fact.field() { each.fact == fact and fact is not :cleared(_) }
-      }
-    }
-  }
-}
-
-proof fn only_the_entry_is_shown(
-  entry: Observation,
-  building: Str,
-  all: [Observation],
-  more: [Observation],
-  joins: Joins,
-) {
-  require are_added([entry], building, all, more, joins), entry.fact is not :note(_)
-  require if entry.fact is :damage(_) { has_no_loops(all, joins) }
-
-  claim every each: Observation {
-    if is_shown(each, more, joins)
-        and joins.building_of(each) == building
-        and each.fact.field() == entry.fact.field() {
-      each == entry and entry.fact is not :cleared(_)
-    }
-  }
-
-  prove every each in more {
-    if stands(each, more, joins)
-        and joins.building_of(each) == building
-        and each.fact.field() == entry.fact.field() {
-      each == entry
-    }
-  }
-
-  prove every each in more {
-    if joins.building_of(each) == building and entry.fact.field() == :damage {
-      not is_contested(each, more, joins)
-    }
-  } by {
-    if entry.fact is :damage(_) and each.fact is :damage(_) and each != entry {
-      rating_follows_the_rest(entry, building, all, more, joins, each)
-    }
-  }
-}
-
-proof fn rating_follows_the_rest(
-  entry: Observation,
-  building: Str,
-  all: [Observation],
-  more: [Observation],
-  joins: Joins,
-  earlier: Observation,
-) {
-  require are_added([entry], building, all, more, joins),
-    entry.fact is :damage(_),
-    has_no_loops(all, joins)
-  require all.has(earlier), joins.building_of(earlier) == building, earlier.fact is :damage(_)
-
-  claim follows(entry, earlier, more, joins)
-
-  prove every latest in all {
-    if lineage.is_same_field(latest, earlier, joins) and not is_replaced(latest, all, joins) {
-      joins.replaces(entry, latest)
-    }
-  }
-
-  if all.first_where(each => joins.replaces(each, earlier)) is some(next) {
-    lineage.follows_directly(next, earlier, all, joins)
-    lineage.ends_in_the_latest(earlier, next, all, joins)
-    lineage.follows_in_more(earlier, all, more, joins)
-    prove every latest in all {
-      if follows(latest, earlier, all, joins)
-          and lineage.is_same_field(latest, earlier, joins)
-          and not is_replaced(latest, all, joins) {
-        follows(entry, earlier, more, joins)
-      }
-    } by {
-      lineage.follows_indirectly(entry, latest, earlier, more, joins)
-    }
-  } else {
-    lineage.follows_directly(entry, earlier, more, joins)
-  }
-}
-
 // Returns the facts that clear every field of a building.
 pub fn Record.removal(self) -> List<Fact> {
   claim every fact in result { fact is :cleared(_) }
   claim every each in @shown { result.has(:cleared(each.fact.field())) }
 
   Field.all.filter(field => @has(field)).map(field => Fact.cleared(field))
-}
-
-// A removed building has no record, and nothing changes for any other.
-pub proof fn removal_leaves_no_record(
-  survey: Survey,
-  removed: Record,
-  stamp: Stamp,
-  made: [Observation],
-  after: Survey,
-) {
-  spec was = joins_of(survey)
-  spec now = joins_of(after)
-
-  require records_of(survey).has(removed)
-  require made == entries_for(survey, removed.building, removed.removal(), stamp)
-  require every entry in made { is_ordinary(entry, survey.observations) }
-  require after == survey.merged(made)
-
-  claim every each: Observation {
-    stands(each, after.observations, now)
-      == (stands(each, survey.observations, was) and was.building_of(each) != removed.building)
-  }
-
-  claim every record in records_of(after) { record.building != removed.building }
-
-  identities.names_are_kept(was.identities, removed.shown[0].building)
-  prove was.name(removed.building) == removed.building
-  entries_are_added(survey, removed.building, made, after)
-  prove every entry in made { entry.fact is :cleared(_) }
-  prove every each in removed.shown {
-    any entry in made { entry.fact.field() == each.fact.field() }
-  }
-
-  clearings_leave_nothing(made, removed.building, survey.observations, after.observations, now)
-  prove every record in records_of(after) { record.building != removed.building } by {
-    prove record.shown.has(record.shown[0])
-  }
-}
-
-proof fn clearings_leave_nothing(
-  made: [Observation],
-  building: Str,
-  all: [Observation],
-  more: [Observation],
-  joins: Joins,
-) {
-  require are_added(made, building, all, more, joins)
-  require every entry in made { entry.fact is :cleared(_) }
-  require every each in all {
-    if stands(each, all, joins) and joins.building_of(each) == building {
-      any entry in made { entry.fact.field() == each.fact.field() }
-    }
-  }
-
-  claim every each: Observation {
-    stands(each, more, joins) == (stands(each, all, joins) and joins.building_of(each) != building)
-  }
-
-  claim every each: Observation {
-    if is_shown(each, more, joins) { joins.building_of(each) != building }
-  }
-
-  prove every each in all {
-    if stands(each, all, joins) and joins.building_of(each) == building {
-      is_replaced(each, more, joins)
-    }
-  } by {
-    prove not is_replaced_for_good(each, all, joins)
-    prove every entry in made {
-      if entry.fact.field() == each.fact.field() { joins.replaces(entry, each) }
-    }
-  }
-
-  prove every entry in made {
-    every each: Observation {
-      if joins.replaces(entry, each) { joins.building_of(each) == building }
-    }
-  }
 }

@@ -1,3 +1,4 @@
+import ./edits { with_entries }
 import ./helpers { at, both, entered }
 
 fn by(author: Str, survey: Survey, fact: Fact) -> Survey { entered(survey, author, "B-1", [fact]) }
@@ -105,7 +106,7 @@ fn compare_with_model(steps: [(Step, Moment)]) {
       :rate(laptop, name, building, damage) => {
         fact: Fact = if damage is some(rating) { :damage(rating) } else { :cleared(:damage) }
         author = spelled(name.person, name.is_in_capitals)
-        stamp = Stamp { author, clock: "{clock}", salt: u32(ratings.size) }
+        stamp = observations.Stamp { author, clock: "{clock}", salt: u32(ratings.size) }
         surveys[laptop] = with_entries(surveys[laptop], building.name, [fact], stamp)
         knew = known[laptop].filter(n => ratings[n].building == building)
         known[laptop].add(ratings.size)

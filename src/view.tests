@@ -7,6 +7,7 @@ import sim
 import system { FakeDisk }
 import tasks
 import ./app { Setup }
+import ./edits { with_entries }
 import ./exports
 import ./helpers { at, both, entered, joined, separated }
 import ./observations { Stamp }
@@ -338,7 +339,7 @@ test "a number settles for the same answer whatever the clocks said" (clocks: [M
   var survey = Survey()
   for number, address in addresses {
     stamp = Stamp { author: "Ann", clock: "{clocks[number]}", salt: 0 }
-    survey = both(survey, records.with_entries(Survey(), "B-1", [:address(address)], stamp))
+    survey = both(survey, with_entries(Survey(), "B-1", [:address(address)], stamp))
   }
 
   for number, address in addresses {
