@@ -26,9 +26,7 @@ pub fn clearings_of(rating: Observation, all: [Observation], joins: Joins) -> Li
   }
 
   var found = all.filter(later => joins.replaces(later, rating)), done = 0
-  prove every later in found { follows(later, rating, all, joins) } by {
-    lineage.follows_directly(later, rating, all, joins)
-  }
+  prove every later in found { follows(later, rating, all, joins) }
 
   while done < found.size {
     invariant every later in found { all.has(later) and follows(later, rating, all, joins) }

@@ -98,8 +98,6 @@ pub proof fn clocks_decide_nothing(
   }
 
   joins_agree(first, these, second, those)
-  prove has_what_is_shown(record, first, ours)
-  prove every other in records_of(second) { has_what_is_shown(other, second, theirs) }
 
   // Something stands for the building in the second survey too.
   prove record.shown.has(record.shown[0])
@@ -133,7 +131,6 @@ proof fn joins_agree(first: Survey, these: [Observation], second: Survey, those:
   decisions_carry_over(first, these, second, those)
   decisions_carry_over(second, those, first, these)
   identities.only_decisions_matter(first.observations, second.observations)
-  prove identical(ours.identities, theirs.identities)
   prove every i in 0..these.size { ours.has_lapsed(these[i]) == theirs.has_lapsed(those[i]) } by {
     twin_lapses(first, these, second, those, i, ours.identities)
     twin_lapses(second, those, first, these, i, ours.identities)
@@ -160,7 +157,6 @@ proof fn decisions_carry_over(
     first.observations.has(these[j]) and second.observations.has(those[j])
   }
 
-  prove every each in first.observations { these.has(each) }
   prove every each in second.observations { those.has(each) }
   prove every i in 0..these.size {
     if join_stands(these[i], first.observations) { join_stands(those[i], second.observations) }
@@ -218,11 +214,6 @@ proof fn facts_carry_over(
     any twin in other.shown { twin.fact == each.fact }
   } by {
     twin_is_shown(first, these, ours, second, those, theirs, each)
-    prove every twin in second.observations {
-      if twin.building == each.building and is_shown(twin, second.observations, theirs) {
-        other.shown.has(twin)
-      }
-    }
   }
 }
 
@@ -278,7 +269,6 @@ proof fn twin_stands(
   claim stands(those[i], second.observations, theirs)
 
   prove every j in 0..these.size { first.observations.has(these[j]) }
-  prove every later in second.observations { those.has(later) }
 }
 
 proof fn twin_is_set_aside(
@@ -329,6 +319,7 @@ proof fn twin_follows(
   claim follows(these[j], these[i], first.observations, ours)
 
   if count <= 0 {
+    // This is the base of the induction.
     lineage.follows_directly(these[j], these[i], first.observations, ours)
   } else {
     prove every between in second.observations { those.has(between) }

@@ -72,11 +72,7 @@ fn pairs_of(firsts: [Text], seconds: [Text]) -> List<Pair> {
   }
 
   var pairs = List<Pair>()
-  for at, first in firsts {
-    invariant every pair: Pair {
-      pairs.has(pair) == (firsts[..at].has(pair.0) and seconds.has(pair.1))
-    }
-
+  for first in firsts {
     pairs.append(seconds.map(second => (copy first, copy second)))
   }
 

@@ -197,7 +197,6 @@ proof fn only_its_field_is_replaced(
       or earlier.fact.field() != entry.fact.field()
       or entry.fact is :note(_))
 
-  prove not is_replaced_for_good(earlier, all, joins)
   prove stands(earlier, more, joins) == not joins.replaces(entry, earlier)
 }
 
@@ -336,7 +335,6 @@ proof fn rating_follows_the_rest(
   }
 
   if all.first_where(each => joins.replaces(each, earlier)) is some(next) {
-    lineage.follows_directly(next, earlier, all, joins)
     lineage.ends_in_the_latest(earlier, next, all, joins)
     lineage.follows_in_more(earlier, all, more, joins)
     prove every latest in all {
@@ -348,8 +346,6 @@ proof fn rating_follows_the_rest(
     } by {
       lineage.follows_indirectly(entry, latest, earlier, more, joins)
     }
-  } else {
-    lineage.follows_directly(entry, earlier, more, joins)
   }
 }
 

@@ -136,6 +136,7 @@ fn roots_of(links: [(Size, Size)], count: Size) -> List<Size> {
 
   var sets = graph.UnionFind()
   for at, (first, second) in links {
+    // A root is its own root, which is why a leader leads itself.
     invariant every k: Size {
       0 <= sets.smallest_in_set(k) <= k
         and sets.smallest_in_set(sets.smallest_in_set(k)) == sets.smallest_in_set(k)

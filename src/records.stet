@@ -251,7 +251,6 @@ fn in_order(take all: List<Record>) -> List<Record> {
     == (old all).all_distinct(record => record.building)
 
   all.sort_by(record => ids.sort_key(record.building))
-  proof permutation_distinct(all, old all, record => record.building)
   all
 }
 

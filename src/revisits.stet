@@ -20,6 +20,10 @@ pub fn reasons(record: Record) -> List<Reason> {
   disputed = Field.all.filter(field => record.is_disputed(field))
   prove every field: Field { disputed.has(field) == record.is_disputed(field) }
   missing = Field.all.filter(field => is_required(field) and not record.has(field))
+  prove every field: Field {
+    missing.has(field) == (is_required(field) and not record.has(field))
+  }
+
   disputed.map(field => Reason.disputed(field)) + missing.map(field => Reason.missing(field))
 }
 
