@@ -28,7 +28,8 @@ pub fn Survey.merged(take self, incoming: [Observation]) -> Survey {
     }
   }
 
-  all.sort_by(observation => observation.sort_key())
+  // Most of it is in order already, so this is quicker than `sort_by`, which would store every key.
+  all.sort_with((a, b) => a.sort_key() < b.sort_key())
 
   // Only equal observations tie, so once the repeats are gone, the order is strict.
   prove all.sorted((a, b) => a.sort_key() < b.sort_key())
