@@ -28,8 +28,9 @@
 - On the map, a building with no location has no geometry, and one with a disputed location has a point for each side.
 - Notes add up and never conflict. They can be cleared together, but not edited.
 - Picking a choice again confirms it, as a new observation that can conflict. Text that's blank or left unchanged records nothing.
-- A dispute names all of its sides first, and then who observed each. Every rating is in view on a screen of at least 50 by 12, but the observations may need scrolling. From 80 by 24, the settle dialog keeps a rating's choices and keys in view.
+- A dispute names all of its sides first, and then who observed each. Every rating is in view on a screen of at least 50 by 12, but the observations may need scrolling. From 80 by 24, the settle dialog keeps a rating's choices and keys in view, and so does `j`. The arrows then scroll what's above them.
 - The list shows IDs of up to 20 characters whole from 80 columns, and of up to 10 from 50. To make room, it takes width from the form, and then drops its Damage column. "To do" always says which buildings to settle. An ID that doesn't fit there, or in the form's title, loses its middle and keeps at least its last six characters. One of wide characters, such as 町, may take two lines.
+- If the tabs don't all fit, those that aren't chosen are cut to "…", from the last.
 - A disputed field always opens with its observations, and Enter alone never settles it. Any answer may settle it, even one that neither side gave. Two coordinators who decide differently make a new dispute.
 - Clearing a field or removing a building takes back only what that laptop had seen. Someone else's independent entry stays, and keeps the building listed. Only in the damage can that make a dispute, as README.md says.
 - Two clearings, of one rating each, leave the damage blank, with no dispute.
@@ -49,6 +50,6 @@
 - A decision covers every ID of both buildings, and replaces the decisions that its laptop had seen that say otherwise. Joining two of three IDs that were separated leaves the third marked different from both.
 - Joins chain. A joined building goes by the ID that was kept, and if independent joins kept different IDs, by the first of those in list order. It's found by any of its IDs, and adding any of them lists it again after a removal.
 - A joined building has the observations of all its IDs, whenever they arrive. Joining settles nothing: facts that conflict are an ordinary dispute, even from one author, and ratings that were set aside count.
-- An entry on a joined building, removal included, replaces what was shown under all its IDs. If any of those IDs come apart, it stays with the ID that the building went by, and replaces only other such entries there. What it had replaced stands again.
+- An entry on a joined building, removal included, replaces what was shown under all its IDs. If any of those IDs come apart, it stays with the ID that the building went by, and replaces only other such entries there. What it had replaced stands again. If they're joined again, it applies again, as the open question says. That includes a removal, and the form says so if the building then isn't listed.
 - If joins connect two IDs that are also marked different, all the connected IDs stay apart, and each one that's listed has its identity disputed. Settling joins or separates them all. Until then they can't be removed or joined to another, though another can be marked different from them.
-- A report that holds a decision is of version 4, which older builds refuse. Any other is still written as version 3.
+- A report is written as version 3 until it holds a decision, so older builds can read it until then.

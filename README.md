@@ -13,13 +13,14 @@ ann.json is this laptop's file, and each entry is saved there as it's made. `--s
 | Key | What it does |
 |-|-|
 | ↑ ↓ | Choose a building. Tab moves to its form, to scroll a long one |
-| ← → | List all buildings, those to settle or those to revisit |
+| ← → | List all buildings, those to settle, those to revisit or likely duplicates |
 | `n` | Add a building, by the ID that the team agreed on |
 | `d` | Damage: undamaged, light, moderate, severe or collapsed |
 | `a` | Access: open, restricted or blocked |
 | `u` | Use: home, business, school, medical, civic, mixed, vacant or other |
 | `l` `t` `o` | Type the location or the address, or add a note |
 | `c` | Settle the next dispute |
+| `j` | Compare the building with another, to join them or mark them different, or separate its IDs |
 | `i` `s` | Import reports from the swap folder, or share yours there |
 | `e` | Export map.geojson and revisit.csv |
 | `/` `h` `x` `q` | Find a building, show its edits, remove it, quit |
@@ -37,15 +38,30 @@ Clearing the damage and removing the building follow one rule, in old reports to
 - A rating that only other people's clearings follow is set aside. Whenever a differing rating stands, the two are an ordinary dispute, and the form and the settle dialog say who cleared it.
 - If no rating stands, the damage is blank, and a removed building stays removed.
 
+## Two IDs for one building
+Duplicates lists the buildings with a likely twin: one whose ID differs only in spaces, punctuation and leading zeros, or whose address agrees, unless their locations don't. `j` compares the selected building with a twin. There, ← → choose another twin, and `t` takes any listed ID.
+
+| Key | What it decides |
+|-|-|
+| `1` `2` | Join them, keeping this building's ID or the other's |
+| `3` | Mark them different |
+| `0` | Separate all the IDs of a joined building, which marks them different |
+
+- A joined building has the observations of all its IDs, and facts that conflict are an ordinary dispute.
+- A wrong join is undone by separating. What was entered on the joined building stays with the ID that it went by, and what that had replaced stands again. If they're joined again, the entry replaces it again, unless the entry was itself replaced while they were apart.
+- If joins connect two IDs that someone else marked different, all the connected IDs stay apart, with their identity disputed. `c` or `j` shows who decided what, and joins or separates them all.
+
 ## Files
-- **map.geojson** has a feature for each building. A disputed field reads `DISPUTED: light / severe`, and `worst_damage` is always a single rating, to color a map by.
-- **revisit.csv** lists the buildings that have a dispute, or lack their damage, access, use or location, and says why.
+- **map.geojson** has a feature for each building. A disputed field reads `DISPUTED: light / severe`, and `worst_damage` is always a single rating, to color a map by. `also_known_as` lists a joined building's other IDs, and `disputed` may have `identity`.
+- **revisit.csv** lists the buildings that have a dispute, or lack their damage, access, use or location, and says why. Its last column is `also_known_as`.
 - **ann.json in the swap folder** is Ann's shared copy. If it's damaged, it's left as it is, and she shares to the first of ann-2.json, ann-3.json and so on that's missing or sound.
 - **A report** is JSON: `{"damage_form":3,"checksum":"…","observations":[…]}`. An observation's `id` is the first 32 hex digits of the SHA-256 of the compact JSON `[building, fact, saw, author, clock, salt]`, where `saw` has the ids that it replaces, which are of the same field and building. `building` is an ID as the form shows it: not empty, in capitals, with single spaces between words, with composed accents (NFC), with I for İ and with no invisible characters. The `checksum` is the same hash of all the ids, in the file's order with nothing between them. Those show accidental damage, but not forgery.
-- **Reports of versions 1 and 2** are still read, and become version 3 when they're next written. Their IDs could hold İ and invisible characters, which are evened out as they're read. Version 1 has no checksum, so an observation that's deleted from it is only noticed if another one had seen it. Older builds refuse version 3, so update all the laptops together.
+- **A report with decisions** is of version 4, which older builds refuse. A decision is an observation whose fact is `{"joined":{"kept":"B-12","others":["B12"]}}`, `{"different":{"these":["B-12"],"those":["B12"]}}` or `{"separated":["B-12","B12"]}`. Its `building` is the kept ID, one of `these` or one of those separated, and its `saw` has the decisions that it replaces. An entry on a joined building has `other_ids`, which is also hashed, after the salt, and its `saw` may be of any of its IDs.
+- **Reports of versions 1 and 2** are still read, and become version 3 when they're next written. Their IDs could hold İ and invisible characters, which are evened out as they're read. Version 1 has no checksum, so an observation that's deleted from it is only noticed if another one had seen it. Older builds refuse later versions, so update all the laptops together.
 
 ## Limits
-- The team has to agree on each building's ID, since two IDs are never joined. İ and I are one letter, so they can't tell two buildings apart.
+- Two IDs for one building stay apart until someone joins them, and nothing points them out unless their IDs or addresses match. İ and I are one letter, so they can't tell two buildings apart.
+- Separating takes all of a building's IDs apart. To take out just one, join the others again.
 - "Use" is what a building is for. The form doesn't say whether one is safe, and its scales are fixed.
 - There are no accounts. Anyone may settle a dispute, under any name.
 - Only a dispute, or a missing damage, access, use or location, calls for a revisit.
@@ -56,25 +72,32 @@ Clearing the damage and removing the building follow one rule, in old reports to
 - If a failing disk can't even be read back, "Not saved" may be wrong. Trying again is safe.
 
 ## What's proved
-The proofs cover the calls that return, so they don't rule out a panic. They start from observations that have already been entered or read, and take two buildings to be the same only if their IDs are equal.
+The proofs cover the calls that return, so they don't rule out a panic. They start from observations that have already been entered or read, and take two IDs to be one building only if they're equal or have been joined.
 
 **Merging**
 - Merging loses no observation and makes none up. Laptops that hold the same observations have identical surveys, so the order of imports, or importing twice, makes no difference to the records.
-- An observation *stands* until an entry in the same field names it as seen. A building's record has exactly what stands, and the ratings that are set aside while a differing one stands. Matching the names of their authors is only tested. Each kind of fact belongs to its own field.
+- An observation *stands* until an entry in the same field of its building names it as seen. An entry whose IDs have come apart counts only against other such entries. A building's record has exactly what stands under all its IDs, apart from decisions, and the ratings that are set aside while a differing one stands. Matching the names of their authors is only tested. Each kind of fact belongs to its own field.
 - A building has one record if anything stands for it, and otherwise none.
-- If two surveys have the same entries by the same authors, and each entry had seen the same others, they have the same buildings, disputes, worst damage and answers, whatever the clocks said. A field's answers are in the same order too, and those are the numbered choices for settling an address or a location. That the same keys make the same entries under other clocks is only tested, as is the order of the buildings.
+- If two surveys have the same entries by the same authors, and each entry had seen the same others, they have the same buildings, IDs, disputes, worst damage and answers, whatever the clocks said. A field's answers are in the same order too, and those are the numbered choices for settling an address or a location. That the same keys make the same entries under other clocks is only tested, as is the order of the buildings.
+
+**Joining**
+- Two IDs that are marked different are never one building. The IDs of a join that stands are one building, or else are in a dispute about identity. It's only tested that no other IDs are joined or disputed, which ID is kept, and which decisions a new one replaces.
+- After a separation that no decision has replaced, an entry that was made on one ID alone is in a record, if all that had seen it were entered while those IDs were joined.
+- Whatever is joined or separated, a rating that no entry has seen is among its building's answers.
 
 **Disputes**
-- Two differing damage ratings of a building, which no entry has seen, are both in its record's answers, and the damage is marked as disputed. Drawing and exporting those answers is only tested.
+- Two differing damage ratings of a building, under any of its IDs, which no entry has seen, are both in its record's answers, and the damage is marked as disputed. Drawing and exporting those answers is only tested.
 - If nothing but other people's clearings follows two differing ratings, the damage is disputed or blank, and never one quiet answer. While either stands, both are among the answers. Saying who cleared one is only tested.
-- A field is disputed exactly when two of the facts in its record conflict. Damage, access and use conflict exactly when they differ, and locations when they're more than 0.0002° apart in latitude or longitude. Equal facts, notes and cleared fields never do. Addresses conflict exactly when they differ once case, spacing and invisible characters are evened out, and evening them out is only tested.
+- A field of the form, other than the identity, is disputed exactly when two of the facts in its record conflict. Damage, access and use conflict exactly when they differ, and locations when they're more than 0.0002° apart in latitude or longitude. Equal facts, notes and cleared fields never do. Addresses conflict exactly when they differ once case, spacing and invisible characters are evened out, and evening them out is only tested.
 - The worst damage is a rating in the building's record, and none there is worse. It's missing only if the record has no rating.
-- "To settle" lists exactly the buildings that have a conflict and match the search, along with the one that was just selected or edited. Matching a search is only tested.
-- Asking for the next dispute opens a disputed field whenever there is one. Opening a disputed field gives the dialog for settling it, and asking to remove a building with a conflict opens nothing. Which keys do those, and which building comes next, are only tested.
+- "To settle" lists exactly the buildings that have a conflict or a disputed identity and match the search, along with the one that was just selected or edited. Matching a search is only tested.
+- Asking for the next dispute opens a disputed field whenever there is one. Opening a disputed field gives the dialog for settling it, and asking to remove a building with a conflict or a disputed identity opens nothing. Asking to compare one whose identity is disputed opens that dispute. Which keys do those, and which building comes next, are only tested.
 - The revisit list has exactly the buildings with a dispute or a missing damage, access, use or location. The "To revisit" tab lists those of them that match the search, along with the one that was just selected or edited. The tab's count, the list's order and writing it to revisit.csv are only tested.
 
 **Entries**
-- An entry replaces all that stood in its field of that building, and nothing else. A note replaces nothing.
+
+These leave out decisions. On a joined building, they all assume that the entry's id is new, which rests on the hash.
+- An entry replaces all that stood in its field of that building, under all its IDs, and nothing else. A note replaces nothing.
 - The entry itself then stands, and is among its field's answers, unless it clears the field. This assumes that its id is new, which rests on the hash.
 - After any entry but a note, the field is undisputed and has no other answer. That's of the survey that the laptop had shown. The save may bring in another window's entry, which can make a new dispute. For a rating, this assumes that no entry follows itself, which rests on the hash too.
 - Removing a building leaves it no record in that survey, and changes nothing that stands for any other.
@@ -84,14 +107,15 @@ The proofs cover the calls that return, so they don't rule out a panic. They sta
 - Only saving a report and exporting write any file.
 
 ## What's checked whenever a report is read
-Each observation's id matches its contents, each building ID is one that the form would write in that version, all that an observation had seen is there in its own field, and the checksum matches. The checks themselves are tested, and not proved.
+Each observation's id matches its contents, each building ID is one that the form would write in that version, each decision is about two or more different IDs, all that an observation had seen is there in its own field, and the checksum matches. The checks themselves are tested, and not proved.
 
 ## What's only tested
 - The screens and keys. Disputes of up to 30 ratings, and IDs of up to 45 characters, are drawn on screens from 50 by 12 to 250 by 70. Random keys lose no observation, and drop a disputed rating only while its dispute is shown.
 - The text of the exports, and finding, reading, upgrading and writing reports.
 - Saving through power cuts and disk failures, and from several windows at once. Sharing and exporting include another window's entries.
 - That sharing leaves a damaged copy alone, and writes all of the entries to the file that it names.
-- How typed IDs and locations are read, and that two spellings of an ID are one building.
-- Three laptops with random clocks and authors are compared with a model that has none, and with three whose clocks have stopped.
+- How typed IDs and locations are read, that two spellings of an ID are one building, and the order of IDs.
+- Finding twins, which is compared with trying every pair, and that no building is joined to one whose identity is disputed.
+- Three laptops with random clocks and authors are compared with a model that has none, and with three whose clocks have stopped. Another model has them join, mark and separate IDs between their ratings.
 
-With 10,000 buildings, importing 20 reports or saving an entry takes about a quarter of a second. If each of the 20 holds all the buildings, the import takes two seconds.
+With 10,000 buildings, importing 20 reports or saving an entry takes about a third of a second, also if 1,000 share an address and 1,000 pairs are joined. If each of the 20 holds all the buildings, the import takes three seconds.
