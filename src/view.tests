@@ -8,6 +8,7 @@ import system { FakeDisk }
 import tasks
 import ./app { Setup }
 import ./edits { with_entries }
+import ./entries
 import ./exports
 import ./helpers { at, both, entered, joined, separated }
 import ./observations { Stamp }
@@ -1179,16 +1180,20 @@ test "a decision that can't be saved isn't made, and can be tried again" {
 
 test "two windows that decide differently at the same time make a dispute, and lose nothing" {
   survey = store.add_to("Cy.json", both(town(), entered(Survey(), "Bo", "A1", [:damage(:severe)])))
-  choices: List<Text> = ["j1", "j3"]
-  messages = simulate(() => tasks.map(choices, keys => {
+  messages = simulate(() => tasks.map([true, false], is_joining => {
     var laptop = Laptop("Cy", survey)
-    laptop.press(keys)
+    if is_joining {
+      entries.join(edit laptop.app, "A-1", ["A-1", "A1"])
+    } else {
+      entries.separate(edit laptop.app, "A-1", ["A-1", "A1"])
+    }
+
     laptop.message()
   }))
 
   held = store.load("Cy.json")
   expect both(held, survey) == held
-  if messages == ["Joined A1 to A-1.", "Marked A-1 and A1 different."] {
+  if messages == ["Joined A1 to A-1.", "Separated A-1, A1."] {
     expect records.records_of(held).count(record => record.is_disputed(:identity)) == 2
   }
 }
