@@ -18,13 +18,11 @@ pub fn reasons(record: Record) -> List<Reason> {
   }
 
   disputed = Field.all.filter(field => record.is_disputed(field))
-  prove every field: Field { disputed.has(field) == record.is_disputed(field) }
   missing = Field.all.filter(field => is_required(field) and not record.has(field))
-  prove every field: Field {
-    missing.has(field) == (is_required(field) and not record.has(field))
-  }
-
-  disputed.map(field => Reason.disputed(field)) + missing.map(field => Reason.missing(field))
+  all = disputed.map(field => Reason.disputed(field)) + missing.map(field => Reason.missing(field))
+  prove every field: Field { all.has(:disputed(field)) == disputed.has(field) }
+  prove every field: Field { all.has(:missing(field)) == missing.has(field) }
+  all
 }
 
 pub fn is_needed(record: Record) -> Bool { not reasons(record).is_empty() }
