@@ -76,7 +76,7 @@ The proofs cover the calls that return, so they don't rule out a panic. They sta
 
 **Merging**
 - Merging loses no observation and makes none up. Laptops that hold the same observations have identical surveys, so the order of imports, or importing twice, makes no difference to the records.
-- An observation *stands* until an entry in the same field of its building names it as seen. An entry whose IDs have come apart counts only against other such entries. A building's record has exactly what stands under all its IDs, apart from decisions, and the ratings that are set aside while a differing one stands. Matching the names of their authors is only tested. Each kind of fact belongs to its own field.
+- An observation *stands* until an entry in the same field of its building names it as seen. An entry on a joined building counts only against other such entries while its IDs are apart, or once it has been replaced while they were. A building's record has exactly what stands under all its IDs, apart from decisions, and the ratings that are set aside while a differing one stands. Matching the names of their authors is only tested. Each kind of fact belongs to its own field.
 - A building has one record if anything stands for it, and otherwise none.
 - If two surveys have the same entries by the same authors, and each entry had seen the same others, they have the same buildings, IDs, disputes, worst damage and answers, whatever the clocks said. A field's answers are in the same order too, and those are the numbered choices for settling an address or a location. That the same keys make the same entries under other clocks is only tested, as is the order of the buildings.
 
