@@ -1,7 +1,8 @@
 # Notes
 
 ## Open questions about the spec
-- **Should an entry made on a joined building apply again if the IDs are joined again?** Case 4 of the ticket says that it does. But if someone replaced that entry while the IDs were apart, they hadn't seen the other ID's facts. It's assumed that those facts then still stand after the second join, and may be disputed.
+- **What should `z` do if another entry in the same field has come in since mine?** The ticket says that `z` works after an import, and that the field goes back to what it had. But `z` opens no dialog, so that could end a dispute, or replace someone's answer, unseen. It's assumed that rules 2 and 5 come first: the other entry stays, and `z` does nothing if it would take a rating out of a dispute, even my own.
+- **Should undoing a settlement bring the dispute back?** It's assumed so, since that's what the field had. The undo is under my name, so all the sides then are, and only the history says who first observed each.
 
 ## Rules that must always hold
 1. Importing the same files in any order, or twice, gives the same buildings, IDs and records.
@@ -13,6 +14,8 @@
 7. A damaged file is refused whole, and changes nothing. That includes one that has lost an observation, unless it's a report of version 1, which has no checksum (see README.md).
 8. Sharing never changes a damaged file, and when it says that it shared, the file that it names holds all of my entries.
 9. A wrong join can always be undone. Once its IDs are apart, nothing entered on the joined building hides what was entered on each alone.
+10. `z` never changes another field or another building, and takes nothing out of the history.
+11. On the main screen, `z` always says what it did, or why it did nothing.
 
 ## Other rules that a user would notice
 - The team agrees on an ID for each building, such as a parcel number. Two IDs are joined only by someone's decision, and never by guessing.
@@ -50,6 +53,15 @@
 - A decision covers every ID of both buildings, and replaces the decisions that its laptop had seen that say otherwise. Joining two of three IDs that were separated leaves the third marked different from both.
 - Joins chain. A joined building goes by the ID that was kept, and if independent joins kept different IDs, by the first of those in list order. It's found by any of its IDs, and adding any of them lists it again after a removal.
 - A joined building has the observations of all its IDs, whenever they arrive. Joining settles nothing: facts that conflict are an ordinary dispute, even from one author, and ratings that were set aside count.
-- An entry on a joined building, removal included, replaces what was shown under all its IDs. If any of those IDs come apart, it stays with the ID that the building went by, and replaces only other such entries there. What it had replaced stands again. If they're joined again, it applies again, as the open question says. That includes a removal, and the form says so if the building then isn't listed.
+- An entry on a joined building, removal included, replaces what was shown under all its IDs. If any of those IDs come apart, it stays with the ID that the building went by, and replaces only other such entries there. What it had replaced stands again. If they're joined again, it applies again, unless it was replaced while they were apart. That includes a removal, and the form says so if the building then isn't listed.
 - If joins connect two IDs that are also marked different, all the connected IDs stay apart, and each one that's listed has its identity disputed. Settling joins or separates them all. Until then they can't be removed or joined to another, though another can be marked different from them.
 - A report is written as version 3 until it holds a decision, so older builds can read it until then.
+
+### Undoing
+- On the main screen, `z` undoes my last entry in this window, if that set or cleared a damage, access, use, location or address. The message for an entry that can be undone ends "Press z to undo."
+- There's one step, and no redo. At the start, after an undo or after any other kind of entry, there's nothing to undo. Nothing else uses up the step, not even a save that failed or may not be kept.
+- The undo is an entry in my name of the answer that the field had just before, or a clearing if it had none. If the field was disputed, it enters every side. Of answers that agreed, it enters the one that the exports gave.
+- It selects the building, whatever the tab or search, unless it can't be saved. If that leaves nothing to keep the building listed, it says so.
+- The undo has seen only my entry and what that had seen, and is on the same IDs, whatever has been imported, joined or separated since. So an entry that came in meanwhile stays, and may be disputed. If the field then differs from what it had, `z` says what it has now.
+- If the undo would take a rating out of a dispute, `z` only selects the building, and says to settle it.
+- An undone rating still follows the ratings before it, so one that was set aside under a blank is gone for good.
