@@ -1,6 +1,5 @@
-import ./edits { with_entries }
 import ./exports
-import ./helpers { at, both }
+import ./helpers { at, both, with_entries }
 import ./observations { Stamp }
 
 // There are few of each, so that entries often meet. Some of the facts agree without being equal.

@@ -71,7 +71,13 @@ fn decide(survey: Survey, building: Str, decided: Fact, stamp: Stamp) -> Observa
   Observation(building, decided, saw, stamp)
 }
 
-fn entries_for(survey: Survey, building: Str, entered: [Fact], stamp: Stamp) -> List<Observation> {
+// Returns the entries of these facts about a building, by someone who's looking at this survey.
+pub fn entries_for(
+  survey: Survey,
+  building: Str,
+  entered: [Fact],
+  stamp: Stamp,
+) -> List<Observation> {
   spec now = joins_of(survey)
   claim result.size == entered.size
   claim every i, entry in result {
@@ -85,11 +91,6 @@ fn entries_for(survey: Survey, building: Str, entered: [Fact], stamp: Stamp) -> 
   } else {
     observe(survey, joins, building, fact, stamp)
   })
-}
-
-// Returns the survey after someone who's looking at it has entered these facts about a building.
-pub fn with_entries(survey: Survey, building: Str, entered: [Fact], stamp: Stamp) -> Survey {
-  survey.merged(entries_for(survey, building, entered, stamp))
 }
 
 // The hash is what makes this true of an entry, so the proofs assume it.

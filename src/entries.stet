@@ -1,10 +1,11 @@
-// Makes the user's entries. Each is saved before it's shown, so there's never unsaved work.
+// Makes the user's entries. Each is saved before it's shown, so there's never unsaved work. An
+// entry has seen the survey that's on the screen, and not what the file may hold by now.
 import time
 import ./app { App, offered_text }
-import ./edits { with_entries }
+import ./edits { entries_for }
 import ./facts { Fact, Field, Join, Sides }
 import ./ids
-import ./observations { Stamp }
+import ./observations { Observation, Stamp }
 import ./records { Record }
 import ./store
 
@@ -71,25 +72,30 @@ pub fn enter_typed(edit app: App, record: Record, field: Field) {
   enter(edit app, record.building, fact)
 }
 
-// If the save fails, the dialog stays open, so that the user can try again.
 fn save(edit app: App, building: Str, entered: [Fact], confirmation: Str) {
-  stamp = Stamp {
-    author: app.setup.author,
-    clock: clock_text(Clock.now()),
-    salt: u32(Random.below(1 << 32)),
-  }
+  made = entries_for(app.survey.value, building, entered, new_stamp(app))
+  if save_and_show(edit app, building, made) { app.notice = :done(confirmation) }
+}
 
-  // An entry has seen the survey that's on the screen, and not what the file may hold by now.
-  edited = with_entries(app.survey.value, building, entered, stamp)
-  saved = store.add_to(app.setup.file, edited) catch e {
+// Returns false if the save fails. The dialog then stays open, so that the user can try again.
+fn save_and_show(edit app: App, building: Str, made: [Observation]) -> Bool {
+  saved = store.add_to(app.setup.file, app.survey.merged(made)) catch e {
     app.notice =
       :problem(if e is store.Unconfirmed(_) { "{e}" } else { "Not saved in your file: {e}" })
-    return
+    return false
   }
 
   app.close()
   app.show_survey(saved, building)
-  app.notice = :done(confirmation)
+  true
+}
+
+fn new_stamp(app: App) -> Stamp {
+  Stamp {
+    author: app.setup.author,
+    clock: clock_text(Clock.now()),
+    salt: u32(Random.below(1 << 32)),
+  }
 }
 
 fn clock_text(now: Moment) -> Text {

@@ -1,6 +1,5 @@
-import ./edits { with_entries }
 import ./facts { Fact }
-import ./helpers { at, both, entered }
+import ./helpers { at, both, entered, with_entries }
 import ./observations { Stamp }
 import ./records { records_of }
 import ./survey { Survey }

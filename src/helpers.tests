@@ -1,7 +1,12 @@
-import ./edits { with_entries }
+import ./edits { entries_for }
 import ./facts { Fact, Join }
 import ./observations { Stamp }
 import ./survey { Survey }
+
+// Returns the survey after someone who's looking at it has entered these facts about a building.
+pub fn with_entries(survey: Survey, building: Str, entered: [Fact], stamp: Stamp) -> Survey {
+  survey.merged(entries_for(survey, building, entered, stamp))
+}
 
 // Returns the survey after someone has entered these facts in it, one after another.
 pub fn entered(survey: Survey, author: Str, building: Str, entries: [Fact]) -> Survey {

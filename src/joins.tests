@@ -1,7 +1,6 @@
-import ./edits { with_entries }
 import ./exports
 import ./facts { Damage, Fact, Join, Sides }
-import ./helpers { both, entered, joined, separated }
+import ./helpers { both, entered, joined, separated, with_entries }
 import ./observations { Stamp }
 import ./records { Record, records_of }
 import ./report

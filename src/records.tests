@@ -1,5 +1,4 @@
-import ./edits { with_entries }
-import ./helpers { at, both, entered }
+import ./helpers { at, both, entered, with_entries }
 
 fn by(author: Str, survey: Survey, fact: Fact) -> Survey { entered(survey, author, "B-1", [fact]) }
 

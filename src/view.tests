@@ -7,10 +7,9 @@ import sim
 import system { FakeDisk }
 import tasks
 import ./app { Setup }
-import ./edits { with_entries }
 import ./entries
 import ./exports
-import ./helpers { at, both, entered, joined, separated }
+import ./helpers { at, both, entered, joined, separated, with_entries }
 import ./observations { Stamp }
 import ./report
 import ./store
