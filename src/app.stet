@@ -1,5 +1,5 @@
 // The state of the interface: the survey, the buildings that are listed, and what's open.
-import ./facts { Field }
+import ./facts { Fact, Field }
 import ./identities
 import ./ids
 import ./joins { Joins, joins_of }
@@ -8,6 +8,7 @@ import ./records { Record, records_of }
 import ./revisits
 import ./survey { Survey }
 import ./twins { Twins }
+import ./undo { Undo }
 
 // What the command line gave.
 pub data Setup { author: Text, file: Path, swap_folder: Path, export_folder: Path }
@@ -75,6 +76,8 @@ pub type App {
   pub notice: Notice? = none,
   pub sources: List<Source> = [],
   pub selected_source: Size = 0,
+  // This window's last entry, if it's of a kind that can be undone.
+  pub undo: Undo? = none,
 }
   // The records that are shown and exported are never out of date.
   claim @records.value == records_of(@survey.value)
@@ -92,6 +95,11 @@ pub fn App.record_at(self, row: Size) -> read Record { @records[@rows[row]] }
 pub fn App.record_of(self, id: Str) -> read Record? {
   building = @joins.name(id)
   @records.first_where(record => record.building == building)
+}
+
+// A building that isn't listed has no answers.
+pub fn App.answers(self, id: Str, field: Field) -> List<Fact> {
+  @record_of(id)?.answers(field) else []
 }
 
 pub fn App.selected_record(self) -> read Record? {

@@ -8,6 +8,7 @@ import ./ids
 import ./observations { Observation, Stamp }
 import ./records { Record }
 import ./store
+import ./undo { Undo, can_undo }
 
 pub fn add_building(edit app: App) {
   id = facts.building_id(app.typed)
@@ -28,7 +29,34 @@ pub fn remove_building(edit app: App, record: Record) {
 }
 
 pub fn enter(edit app: App, building: Str, fact: Fact) {
-  save(edit app, building, [fact], "Saved the {fact.field().name} of {building}.")
+  field = fact.field()
+  confirmation = "Saved the {field.name} of {building}."
+  if not can_undo(field) { return save(edit app, building, [fact], confirmation) }
+
+  made = entries_for(app.survey.value, building, [fact], new_stamp(app))
+  step = Undo { entry: made[0], previous: app.answers(building, field) }
+  if not save_and_show(edit app, building, made) { return }
+  app.notice = :done("{confirmation} Press z to undo.")
+  app.undo = step
+}
+
+pub fn undo_last(edit app: App) {
+  step = app.undo else {
+    app.notice = :done("Nothing to undo.")
+    return
+  }
+
+  if not save_and_show(edit app, step.entry.building, step.entries(new_stamp(app))) { return }
+  app.notice = :done(undo_message(app, step))
+}
+
+fn undo_message(app: App, step: Undo) -> Text {
+  building = app.joins.name(step.entry.building)
+  "Put the {step.field().name} of {building} back to {in_words(step.previous)}."
+}
+
+fn in_words(answers: [Fact]) -> Text {
+  if answers.is_empty() { "blank" } else { answers.map(fact => fact.label()).join(" / ") }
 }
 
 pub fn join(edit app: App, kept: Str, all: [Text]) {
@@ -87,6 +115,7 @@ fn save_and_show(edit app: App, building: Str, made: [Observation]) -> Bool {
 
   app.close()
   app.show_survey(saved, building)
+  app.undo = none
   true
 }
 

@@ -3,6 +3,7 @@ import extra/term_ui as ui
 import extra/tui { Run, Style }
 import ./app { App, Tab }
 import ./dialogs { alarming }
+import ./entries
 import ./facts { Damage, Field }
 import ./layout { Layout }
 import ./records { Record }
@@ -59,6 +60,7 @@ fn shortcuts(edit app: App) {
   }
 
   if ui.is_pressed(:char('j')) { app.open_comparison() }
+  if ui.is_pressed(:char('z')) { entries.undo_last(edit app) }
 
   has_building = app.selected_record() is not none
   if ui.is_pressed(:char('n'), help: "new") { app.open(:new_building) }

@@ -7,7 +7,6 @@ import sim
 import system { FakeDisk }
 import tasks
 import ./app { Setup }
-import ./entries
 import ./exports
 import ./helpers { at, both, entered, joined, separated, with_entries }
 import ./observations { Stamp }
@@ -1195,4 +1194,123 @@ test "two windows that decide differently at the same time make a dispute, and l
   if messages == ["Joined A1 to A-1.", "Separated A-1, A1."] {
     expect records.records_of(held).count(record => record.is_disputed(:identity)) == 2
   }
+}
+
+fn Laptop.struck_out(edit self) -> List<Text> {
+  frame = @session.render((edit provider) => with ui.View = edit provider { show(edit @app) })
+  frame.runs().flat_map(row => row.filter(run => run.style.strike)).map(run => copy run.text)
+}
+
+test "z puts a rating back, once, and not after a restart" {
+  var ann = Laptop("Ann")
+  expect ann.press("z").contains("Nothing to undo.")
+  expect ann.press("nB-12\rd4d2").contains("Saved the damage of B-12. Press z to undo.")
+  form = ann.press("z")
+  expect ann.message() == "Put the damage of B-12 back to severe."
+  expect form.contains("severe · Ann")
+    and form.contains("To settle 0")
+    and not form.contains("light")
+  ann.press("e")
+  expect io.read_text("export/map.geojson").contains(`"damage":"severe"`)
+  expect ann.press("h").contains("light · Ann") and ann.struck_out() == ["light", "severe"]
+  expect ann.press("{escape}z").contains("Nothing to undo.") and ann.saved(:damage) == "severe"
+
+  ann.press("d3")
+  var restarted = Laptop("Ann", store.load("Ann.json"))
+  expect restarted.press("z").contains("Nothing to undo.")
+    and restarted.saved(:damage) == "moderate"
+}
+
+test "z brings back a blank, a cleared address and a location that was barely moved" {
+  var ann = Laptop("Ann")
+  ann.press("nB-1\rt12 Oak St\rl37.500000, 36.900000\ra3e")
+  expect not io.read_text("export/revisit.csv").contains("access is missing")
+  expect ann.press("z").contains("Put the access of B-1 back to blank.")
+  ann.press("e")
+  expect io.read_text("export/revisit.csv").contains("access is missing")
+
+  expect ann.press("t{clear_field}").contains("Press z to undo.") and ann.saved(:address) == ""
+  expect ann.press("z").contains("Put the address of B-1 back to 12 Oak St.")
+  expect ann.saved(:address) == "12 Oak St"
+  expect ann.press("l{erase_line}37.500100, 36.900000\r").contains("37.500100")
+  expect not ann.press("z").contains("37.500100") and ann.saved(:location) == "37.500000, 36.900000"
+}
+
+test "an undo is shared as an entry in my name" {
+  io.make_folders("stick")
+  var ann = Laptop("Ann"), bo = Laptop("Bo"), cy = Laptop("Cy")
+  bo.press("nB-12\ru1s")
+  ann.press("ia{escape}u3s")
+  expect cy.press("ia{escape}").contains("school · Ann")
+  for form in [ann.press("zs"), bo.press("ia{escape}"), cy.press("ia{escape}")] {
+    expect form.contains("home · Ann") and form.contains("To settle 0")
+    expect not form.contains("school") and not form.contains("home · Bo")
+  }
+}
+
+test "z selects its building after anything that isn't an entry, whatever the tab or search" {
+  io.make_folders("stick")
+  io.save("stick/bo.json", report.encode(entered(Survey(), "Bo", "D-4", [:use(:home)])))
+  var ann = Laptop("Ann")
+  ann.press("nC-7\rtElm\rnB-1\rd2d5/C-7\ria{escape}ed{escape}")
+  expect ann.app.selected_building() == "C-7"
+  ann.press(each("", right, "s", "t\r", "o\r", "nD-4\r", "lx\r{escape}", "x{escape}", "j{escape}"))
+  expect ann.press("z").contains("light · Ann") and ann.app.selected_building() == "B-1"
+  expect ann.forms() == ["B-1: light", "C-7: Elm", "D-4: home"]
+}
+
+test "there's nothing to undo after any other kind of entry" {
+  var ann = Laptop("Ann")
+  ann.press("nC-7\rnC7\rj1nD-4\rnB-1\roGas\rd2")
+  rated = ann.app.survey
+  ann.press(
+    each(
+      "oby the plaza\r",
+      "o{clear_field}",
+      "nB-2\r",
+      "nD-4\rxy",
+      "jtD-4\r3",
+      "jtD-4\r1",
+      "nC7\rj0",
+    )
+  )
+  before = ann.app.survey
+  expect before.value != rated.value and not ann.message().contains("undo")
+  expect ann.press("z").contains("Nothing to undo.") and store.load("Ann.json") == before.value
+  expect ann.app.answers("B-1", :damage) == [:damage(:light)]
+}
+
+test "in a dialog, z is a letter or does nothing" {
+  fill_stick()
+  var laptop = Laptop("Cy", town())
+  laptop.press("d5")
+  before = laptop.app.survey
+  for key in ["n", "t", "l", "o", "/", "d", "a", "u", "c", "j", "i", "h", "x"] {
+    laptop.press("nA-1\r{key}z")
+    expect laptop.app.dialog is not none and laptop.app.notice is none
+    expect laptop.app.typed.ends_with("z") == "ntlo/".contains(key)
+    expect laptop.app.survey.value == before.value
+    laptop.press(escape)
+  }
+
+  laptop.press("oby the plaza\r")
+  expect laptop.saved(:notes) == "by the plaza" and laptop.saved(:damage) == "collapsed"
+}
+
+test "z brings back what a joined building had under its other ID" {
+  var base = Laptop("Base")
+  base.press("nB12\ru1nB-12\rj1u3")
+  expect base.press("z").contains("Put the use of B-12 back to home.")
+  expect base.forms() == ["B-12 = B12: home"] and base.saved(:use) == "home"
+}
+
+test "an undo that can't be saved isn't made, and no failed save uses it up" {
+  var ann = Laptop("Ann")
+  ann.press("nB-1\rd4d2")
+  Fs.free_bytes = 0
+  expect ann.press(each("z", "d5", "a1", "oGas\r", "nB-2\r", "xy")).contains("Not saved")
+  expect ann.press(escape).contains("light · Ann") and ann.saved(:damage) == "light"
+  Fs.free_bytes = 1 << 20
+  expect ann.press("z").contains("Put the damage of B-1 back to severe.")
+  expect ann.saved(:damage) == "severe"
 }
