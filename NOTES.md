@@ -64,4 +64,5 @@
 - It selects the building, whatever the tab or search, unless it can't be saved. If that leaves nothing to keep the building listed, it says so.
 - The undo has seen only my entry and what that had seen, and is on the same IDs, whatever has been imported, joined or separated since. So an entry that came in meanwhile stays, and may be disputed. If the field then differs from what it had, `z` says what it has now.
 - If the undo would take a rating out of a dispute, `z` only selects the building, and says to settle it.
+- An undo on a joined building is an entry on it. If its IDs come apart, what was put back stays with the ID that it went by, even if it was first entered on another.
 - An undone rating still follows the ratings before it, so one that was set aside under a blank is gone for good.

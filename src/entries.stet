@@ -33,11 +33,15 @@ pub fn enter(edit app: App, building: Str, fact: Fact) {
   confirmation = "Saved the {field.name} of {building}."
   if not can_undo(field) { return save(edit app, building, [fact], confirmation) }
 
-  made = entries_for(app.survey.value, building, [fact], new_stamp(app))
+  stamp = new_stamp(app)
+  made = entries_for(app.survey.value, building, [fact], stamp)
   step = Undo { entry: made[0], previous: app.answers(building, field) }
   if not save_and_show(edit app, building, made) { return }
-  app.notice = :done("{confirmation} Press z to undo.")
   app.undo = step
+
+  // The save may have brought in another window's rating.
+  hint = if must_settle(app, step, stamp) { "" } else { " Press z to undo." }
+  app.notice = :done(confirmation + hint)
 }
 
 pub fn undo_last(edit app: App) {
@@ -46,13 +50,33 @@ pub fn undo_last(edit app: App) {
     return
   }
 
-  if not save_and_show(edit app, step.entry.building, step.entries(new_stamp(app))) { return }
-  app.notice = :done(undo_message(app, step))
+  building = Text(app.joins.building_of(step.entry))
+  stamp = new_stamp(app)
+  if must_settle(app, step, stamp) {
+    app.select(building)
+    app.notice =
+      :problem("Not undone, since the damage of {building} is now disputed. Press d to settle it.")
+  } else if save_and_show(edit app, building, step.entries(stamp)) {
+    app.notice = :done(undo_message(app, building, step))
+  }
 }
 
-fn undo_message(app: App, step: Undo) -> Text {
-  building = app.joins.name(step.entry.building)
-  "Put the {step.field().name} of {building} back to {in_words(step.previous)}."
+fn must_settle(app: App, step: Undo, stamp: Stamp) -> Bool {
+  app.record_of(step.entry.building) is some(record)
+    and step.drops_a_disputed_rating(record, app.survey.value, stamp)
+}
+
+fn undo_message(app: App, building: Str, step: Undo) -> Text {
+  subject = "{step.field().name} of {building}"
+  answers = app.answers(building, step.field())
+  done = if answers == step.previous {
+    "Put the {subject} back to {in_words(answers)}."
+  } else {
+    "Undid your entry, but kept what has come in since. The {subject} is now {in_words(answers)}."
+  }
+
+  record = app.record_of(building) else return "{done} It has nothing else, so it isn't listed."
+  if record.is_disputed(step.field()) { "{done} It's disputed." } else { done }
 }
 
 fn in_words(answers: [Fact]) -> Text {

@@ -1,6 +1,8 @@
 // Takes back an entry, by entering again what its field had before.
 import ./facts { Fact, Field }
 import ./observations { Observation, Stamp }
+import ./records { Record, records_of }
+import ./survey { Survey }
 
 // `previous` has the answers that the entry's field had just before it.
 pub data Undo { entry: Observation, previous: List<Fact> }
@@ -20,4 +22,15 @@ pub fn Undo.entries(self, stamp: Stamp) -> List<Observation> {
   saw = [copy @entry.id] + if @entry.other_ids.is_empty() { [] } else { @entry.saw }
   restored: List<Fact> = if @previous.is_empty() { [:cleared(@field())] } else { @previous }
   restored.map(fact => Observation(@entry.building, fact, saw, stamp, @entry.other_ids))
+}
+
+// Undoing shows no dispute, so it mustn't be a way to take a rating out of one. The record is that
+// of the entry's building in this survey.
+pub fn Undo.drops_a_disputed_rating(self, record: Record, survey: Survey, stamp: Stamp) -> Bool {
+  if @field() != :damage or not record.is_disputed(:damage) { return false }
+  ratings = record.answers(:damage)
+  not records_of(survey.merged(@entries(stamp))).any(
+    after => after.building == record.building
+      and ratings.all(rating => after.answers(:damage).has(rating))
+  )
 }

@@ -1314,3 +1314,144 @@ test "an undo that can't be saved isn't made, and no failed save uses it up" {
   expect ann.press("z").contains("Put the damage of B-1 back to severe.")
   expect ann.saved(:damage) == "severe"
 }
+
+test "undoing a settlement brings back every side of the dispute" {
+  var laptop = Laptop("Cy", town())
+  before = laptop.forms()
+  (keys, restored) = each(
+    ("c2", "damage of B-2 back to light / severe"),
+    ("c3", "damage of B-2 back to light / severe"),
+    ("c0", "damage of B-2 back to light / severe"),
+    ("nB-2\rt2", "address of B-2 back to 12 Oak St / 21 Oak St"),
+  )
+  laptop.press("{keys}z")
+  expect laptop.message() == "Put the {restored}. It's disputed." and laptop.forms() == before
+  expect laptop.press("c4c1c").contains("nothing to settle")
+}
+
+test "undoing a settlement brings back a side that someone had cleared" {
+  clear_anns_rating("xy")
+  bo_rates("2")
+  var base = Laptop("Cy")
+  base.press("ia{escape}c{each(0..=5)}z")
+  expect base.saved(:damage) == "light / severe"
+}
+
+test "z takes no rating out of a dispute that has come in since, and shows the dispute" {
+  io.make_folders("stick")
+  bo_rates(each("4", "5"))
+  var ann = Laptop("Ann")
+  ann.press("nC-7\rnB-12\r{each("", "d4")}d2ia{escape}/C-7\r")
+  before = ann.app.survey
+  expect ann.press(each("z", "zz")).contains("DISPUTED: light / ")
+  expect ann.message()
+    == "Not undone, since the damage of B-12 is now disputed. Press d to settle it."
+  expect store.load("Ann.json") == before.value
+}
+
+test "z works on a disputed field if no rating leaves the dispute" {
+  io.make_folders("stick")
+  bo_rates("2")
+  var di = Laptop("Di", entered(Survey(), "Ann", "B-12", [:damage(:severe)]))
+  expect di.press("d0ia{escape}").contains("cleared by Di")
+  expect di.press("z").contains("severe · Di") and di.saved(:damage) == "light / severe"
+  expect di.press("a1z").contains("Put the access of B-12 back to blank.")
+}
+
+test "z keeps an entry that has come in since, and says what the field has now" {
+  io.make_folders("stick")
+  (anns, bos, now) = each(
+    ("a3", "nB-1\ra1", "access of B-1 is now open."),
+    ("a2a3", "nB-1\ra1", "access of B-1 is now open / restricted. It's disputed."),
+    ("d4d2", "nB-1\rd2", "damage of B-1 is now light / severe. It's disputed."),
+    ("d4d2", "ia\x1bd5", "damage of B-1 is now severe / collapsed. It's disputed."),
+    ("d2", "ia\x1bd5", "damage of B-1 is now collapsed."),
+  )
+  var ann = Laptop("Ann"), bo = Laptop("Bo")
+  ann.press("nB-1\r{anns}s")
+  bo.press("{bos}s")
+  ann.press("ia{escape}z")
+  expect ann.message() == "Undid your entry, but kept what has come in since. The {now}"
+}
+
+test "each window undoes its own entry, and isn't offered an undo that would be refused" {
+  var first = Laptop("Cy", town()), second = Laptop("Cy", town())
+  first.press("d5")
+  second.press("d4")
+  expect second.message() == "Saved the damage of A-1."
+  first.press("a3")
+  second.press("u3")
+  expect first.press("ez").contains("Put the access of A-1 back to open.")
+  expect first.saved(:use) == "school"
+  expect second.press("z").contains("Put the use of A-1 back to home.")
+}
+
+test "z lists a building again, or says that it's no longer listed" {
+  io.make_folders("stick")
+  var ann = Laptop("Ann"), bo = Laptop("Bo")
+  ann.press("nB-1\rsd4")
+  bo.press("ia{escape}xys")
+  ann.press("ia{escape}")
+  if each(true, false) {
+    expect ann.press("d0").contains("No buildings") and ann.press("z").contains("severe · Ann")
+  } else {
+    expect ann.press("z").contains("No buildings")
+    expect ann.message()
+      == "Put the damage of B-1 back to blank. It has nothing else, so it isn't listed."
+  }
+}
+
+test "z follows its building into a join, and leaves the other ID's facts" {
+  var base = join_twins(), bo = Laptop("Bo", store.load("Bo.json"))
+  bo.press("nA-1\rnB12\ra3ia{escape}nA-1\rz")
+  expect bo.app.selected_building() == "B-12" and bo.message().ends_with("B-12 is now open.")
+  bo.press("s")
+  base.press("ia{escape}nB12\rj0")
+  expect base.forms() == ["A-1: ", "B-12: light, open", "B12: collapsed, home"]
+}
+
+test "an undo on a joined building hides nothing once its IDs are apart" {
+  var base = join_twins(), cy = Laptop("Cy")
+  cy.press("ia{escape}j0s")
+  outcomes: List<(Text, Text)> = [
+    ("u3zia{escape}", "light, open, home"),
+    ("u3ia{escape}z", "light, open, home"),
+    ("c3zia{escape}", "!light / collapsed, open"),
+    // The separation has put this rating in a dispute, so it isn't undone.
+    ("c3ia{escape}z", "!light / moderate, open"),
+  ]
+  (keys, form) = each(outcomes)
+  base.press(keys)
+  expect base.forms() == ["B-12: {form}", "B12: collapsed, home"]
+}
+
+test "an undo that may not have been kept can be tried again" {
+  var ann = Laptop("Ann")
+  ann.press("nB-1\rd4d2")
+  Disk.syncs_before_failure = 1
+  expect ann.press("z").contains("may not be kept. Try again.")
+  Disk.syncs_before_failure = none
+  expect ann.press("z").contains("back to severe.") and ann.saved(:damage) == "severe"
+}
+
+test "an undo and another window's rating at the same time both stay" {
+  var undoing = Laptop("Cy", town())
+  undoing.press("d3")
+  shown = copy undoing.app
+  notices = simulate(() => tasks.map([true, false], is_undoing => {
+    var app = copy shown
+    if is_undoing {
+      entries.undo_last(edit app)
+    } else {
+      entries.enter(edit app, "A-1", :damage(:collapsed))
+    }
+
+    app.notice
+  }))
+
+  held = store.load("Cy.json")
+  expect both(held, shown.survey.value) == held
+  for at, rating in ["light", "collapsed"] {
+    if notices[at] is some(:done(_)) { expect undoing.saved(:damage).contains(rating) }
+  }
+}
