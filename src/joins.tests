@@ -1,9 +1,11 @@
+import ./edits { entries_for }
 import ./exports
 import ./facts { Damage, Fact, Join, Sides }
-import ./helpers { both, entered, joined, separated, with_entries }
+import ./helpers { both, entered, joined, separated }
 import ./observations { Stamp }
 import ./records { Record, records_of }
 import ./report
+import ./undo { Undo }
 
 // Returns each building's IDs and its damage.
 fn ratings(survey: Survey) -> List<Text> {
@@ -63,8 +65,9 @@ type Laptop = Int where 0 <= it <= 2
 type Choice = Int where 0 <= it <= 3
 type Author = ann | bo
 
-// A rating with no damage is a clearing. A join keeps the first building's ID.
-type Action = rate(Author, Damage?) | join(Choice) | mark(Choice) | separate
+// A rating with no damage is a clearing. A join keeps the first building's ID. An undo is of the
+// laptop's last entry, whatever the building.
+type Action = rate(Author, Damage?) | join(Choice) | mark(Choice) | separate | undo
 
 // What's done to a building on a laptop, which may first import another's file.
 data Step { laptop: Laptop, imports: Laptop?, id: Choice, action: Action }
@@ -180,6 +183,7 @@ fn offered(model: Model, own: Record, action: Action) -> Fact? {
   match action {
     :rate(_, some(damage)) => :damage(damage)
     :rate(_, none) => :cleared(:damage)
+    :undo => none
     :separate => if ids.size > 1 { :separated(ids) } else { none }
     :join(_) if is_disputed =>
       :joined(Join { kept: own.building, others: ids.filter(id => id != own.building) })
@@ -206,10 +210,42 @@ fn compare(survey: Survey, model: Model) {
   }
 }
 
+// A laptop's last rating or clearing, with its number in the model and the model's ratings before
+// it.
+data LastEntry { undo: Undo, number: Int, previous: List<Fact> }
+
+// The old ratings are entered again, by someone who knew only the last entry and what came before.
+// Returns false if that would take a rating out of a dispute.
+fn Model.undo(edit self, last: LastEntry, first_number: Int) -> Bool {
+  undone = copy @entries[last.number]
+  restored: List<Fact> = if last.previous.is_empty() { [:cleared(:damage)] } else { last.previous }
+  var after = copy self
+  for at, fact in restored {
+    after.entries[first_number + at] = Entry {
+      ..undone,
+      fact,
+      knew: undone.knew.union(Set.of([last.number])),
+    }
+  }
+
+  ids = Set.of(@building(undone.went_by).ids())
+  sides = @ratings(ids)
+  if sides.size > 1 and sides.any(side => not after.ratings(ids).has(side)) { return false }
+  self = after
+  true
+}
+
+fn record_of(survey: Survey, id: Str) -> Record? {
+  records_of(survey).first_where(record => record.ids().has(id))
+}
+
 // Checks each laptop against the model as it goes, and returns what the base would export.
 fn play(steps: [(Step, Moment)]) -> Text {
   var surveys = List.filled(3, Survey()), models = List.filled(3, Model { entries: Map() })
-  for number, (step, clock) in steps {
+  var last_entries: List<LastEntry?> = [none, none, none]
+  for at, (step, clock) in steps {
+    // An undo may enter every rating.
+    number = at * Damage.all.size
     var survey = both(surveys[step.laptop], surveys[step.imports else step.laptop])
     var model = copy models[step.laptop]
     for known, entry in models[step.imports else step.laptop].entries {
@@ -222,8 +258,16 @@ fn play(steps: [(Step, Moment)]) -> Text {
     if offered(model, own, step.action) is some(fact) {
       author: Author = if step.action is :rate(name, _) { name } else { :ann }
       stamp = Stamp { author: author.name, clock: "{clock}", salt: u32(number) }
-      survey = with_entries(survey, own.building, [fact], stamp)
+      made = entries_for(survey, own.building, [fact], stamp)
       ids = Set.of(own.ids() + fact.ids())
+      last_entries[step.laptop] = if fact.field() == :damage {
+        previous = record_of(survey, own.building)?.answers(:damage) else []
+        LastEntry { undo: Undo { entry: made[0], previous }, number, previous: model.ratings(ids) }
+      } else {
+        none
+      }
+
+      survey = survey.merged(made)
       model.entries[number] = Entry {
         went_by: own.building,
         ids,
@@ -233,6 +277,17 @@ fn play(steps: [(Step, Moment)]) -> Text {
       }
 
       compare(survey, model)
+    } else if step.action == :undo and last_entries[step.laptop] is some(last) {
+      stamp = Stamp { ..last.undo.entry.stamp, clock: "{clock}", salt: u32(number) }
+      is_refused = record_of(survey, last.undo.entry.building) is some(record)
+        and last.undo.drops_a_disputed_rating(record, survey, stamp)
+      is_undone = model.undo(last, number)
+      expect is_refused != is_undone
+      if is_undone {
+        survey = survey.merged(last.undo.entries(stamp))
+        last_entries[step.laptop] = none
+        compare(survey, model)
+      }
     }
 
     (surveys[step.laptop], models[step.laptop]) = (survey, model)
@@ -255,6 +310,7 @@ test "three laptops that join and separate agree with a model, whatever their cl
 test "whatever is entered around two joins and separations, the laptops agree with the model" (
   ratings: [(Laptop, Laptop?, Choice, Author, Damage?); 16],
   decided: [(Laptop, Laptop?, Choice, Choice); 4],
+  undone: [(Laptop, Laptop?)?; 16],
 ) {
   var steps = List<Step>()
   for at, (laptop, imports, id, author, damage) in ratings {
@@ -265,7 +321,12 @@ test "whatever is entered around two joins and separations, the laptops agree wi
         steps.push(Step { laptop: decider % 2, imports: from, id: (first + own) % 3, action })
       }
     }
+
+    if undone[at] is some((undoer, from)) {
+      steps.push(Step { laptop: undoer % 2, imports: from, id: 0, action: :undo })
+    }
   }
 
   _ = play(steps.map(step => (step, Moment.epoch())))
+  _ = play(steps.filter(step => step.action != :undo).map(step => (step, Moment.epoch())))
 }

@@ -1455,3 +1455,44 @@ test "an undo and another window's rating at the same time both stay" {
     if notices[at] is some(:done(_)) { expect undoing.saved(:damage).contains(rating) }
   }
 }
+
+// Returns every field that has an answer, by its building and name.
+fn Laptop.fields(self) -> Map<(Text, Field), Text> {
+  var found = Map<(Text, Field), Text>()
+  for record in @app.records.value {
+    for field in Field.all { found[(record.building, field)] = record.answer_text(field) }
+  }
+
+  found.filter((_, answer) => not answer.is_empty())
+}
+
+const moves: List<Text> = [
+  "d2", "d4", "d0", "a1", "a3", "a0", "u1", "l\x151.5 2.5\r", "l\x151.5001 2.5\r", "l\x18",
+  "t\x15Elm\r", "t\x18", "oGas\r", "c1", "xy", "j1", "j0", "nA-1\r", "nA1\r", "nB-2\r", "z",
+]
+
+type Moves = List<(Bool, u8, Bool)> where it.size <= 15
+
+test "whatever two laptops have done, z straight after an entry leaves every form as it was" (
+  played: Moves,
+  slip: u8,
+) {
+  io.make_folders("stick")
+  var ann = Laptop("Ann", town()), bo = Laptop("Bo", town())
+  for (is_ann, move, swaps) in played {
+    edit laptop = if is_ann { ann } else { bo }
+    laptop.press(moves[move % moves.size] + escape + if swaps { "sia{escape}" } else { "" })
+  }
+
+  ann.press("ia{escape}n{["A-1", "A1", "B-2"][slip % 3]}\r")
+  fields = ann.fields()
+  for keys in moves.filter(keys => "dault".has(keys[0])) {
+    before = ann.app.survey
+    ann.press(keys + escape)
+    slipped = ann.app.survey
+    if slipped.value == before.value { continue }
+    ann.press("z")
+    expect ann.message().starts_with("Put the ") and ann.fields() == fields
+    expect both(ann.app.survey.value, slipped.value) == store.load("Ann.json")
+  }
+}
