@@ -179,6 +179,8 @@ pub fn App.open_next_dispute(edit self) {
 }
 
 pub fn App.show_survey(edit self, take survey: Survey, selecting: Text?) {
+  claim identical(@survey.value, old survey)
+
   records = records_of(survey)
   @joins = Frozen.of(joins_of(survey))
   @twins = Frozen.of(Twins(records, @joins.identities))

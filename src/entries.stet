@@ -45,6 +45,13 @@ pub fn enter(edit app: App, building: Str, fact: Fact) {
 }
 
 pub fn undo_last(edit app: App) {
+  claim app.notice is not none
+  claim every each in (old app).survey.observations { app.survey.observations.has(each) }
+
+  // There's one step, and only an undo that's saved uses it up.
+  claim if (old app).undo is none { store.add_to never called }
+  claim app.undo == if store.add_to returned _ { none } else { (old app).undo }
+
   step = app.undo else {
     app.notice = :done("Nothing to undo.")
     return
@@ -131,6 +138,8 @@ fn save(edit app: App, building: Str, entered: [Fact], confirmation: Str) {
 
 // Returns false if the save fails. The dialog then stays open, so that the user can try again.
 fn save_and_show(edit app: App, building: Str, made: [Observation]) -> Bool {
+  claim every each in (old app).survey.observations { app.survey.observations.has(each) }
+
   saved = store.add_to(app.setup.file, app.survey.merged(made)) catch e {
     app.notice =
       :problem(if e is store.Unconfirmed(_) { "{e}" } else { "Not saved in your file: {e}" })

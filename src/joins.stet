@@ -119,18 +119,14 @@ pub spec fn fits(entry: Observation, survey: Survey, joins: Joins) -> Bool {
       or every other in survey.observations { not other.saw.has(entry.id) })
 }
 
-// Entries join and separate nothing. None of them lapses, or makes another lapse.
-pub proof fn entries_change_no_join(survey: Survey, after: Survey) {
-  spec was = joins_of(survey)
-  spec now = joins_of(after)
-
+// Entries that aren't decisions join and separate nothing.
+pub proof fn identities_stay(survey: Survey, after: Survey) {
   require every each in survey.observations { after.observations.has(each) }
   require every each in after.observations {
-    survey.observations.has(each) or fits(each, survey, was)
+    survey.observations.has(each) or not each.is_decision()
   }
 
-  claim identical(now.identities, was.identities)
-  claim every each: Observation { now.has_lapsed(each) == was.has_lapsed(each) }
+  claim identical(identities_of(after.observations), identities_of(survey.observations))
 
   prove every each: Observation {
     decisions.join_stands(each, after.observations)
@@ -146,6 +142,22 @@ pub proof fn entries_change_no_join(survey: Survey, after: Survey) {
   }
 
   identities.only_decisions_matter(survey.observations, after.observations)
+}
+
+// No entry that fits lapses, or makes another lapse.
+pub proof fn entries_change_no_join(survey: Survey, after: Survey) {
+  spec was = joins_of(survey)
+  spec now = joins_of(after)
+
+  require every each in survey.observations { after.observations.has(each) }
+  require every each in after.observations {
+    survey.observations.has(each) or fits(each, survey, was)
+  }
+
+  claim identical(now.identities, was.identities)
+  claim every each: Observation { now.has_lapsed(each) == was.has_lapsed(each) }
+
+  identities_stay(survey, after)
   prove identical(now.identities, was.identities)
 
   prove every entry: Observation {
