@@ -58,6 +58,15 @@ test "entries on a joined building replace each other, whatever it went by in be
     == ["A: light / moderate", "B: undamaged / collapsed"]
 }
 
+test "an undo applies after a second join, even if its entry was replaced while the IDs were apart" {
+  stamp = Stamp { author: "Cy", clock: "", salt: 0 }
+  made = entries_for(settled(), "A", [:damage(:moderate)], stamp)
+  slipped = settled().merged(made)
+  undone = slipped.merged(Undo { entry: made[0], previous: [:damage(:severe)] }.entries(stamp))
+  apart = rated(separated(slipped, "Di", ["A", "B"]), "Di", "A", :severe)
+  expect ratings(both(undone, joined(apart, "Di", ["A", "B"]))) == ["A B: severe"]
+}
+
 // These are in list order.
 const all_ids: List<Text> = ["K-2", "K-9", "K-10", "K-11"]
 

@@ -50,9 +50,15 @@ base.timed("open a dispute", "c", "DISPUTED: light / severe")
 for text in ["1 undamaged", "5 collapsed", "0 clear the field escape close"]:
     base.press("", text)
 base.timed("find a joined building", "\x1b/b1000\r", "also known as B1000")
+base.press("u3", "Press z to undo.")
+base.timed("undo an entry on it", "z", "Put the use of B-1000 back to home.")
 base.timed("separate it", "j0", "To settle 3")
 base.timed("show its history", "h", "separated B-1000, B1000")
 base.timed("export", "\x1be", "Wrote map.geojson")
+base.press("d5", "Press z to undo.")
+write_report("stick/ann.json", 3, [observation("Ed", "B-1000", {"damage": "severe"})])
+base.press("ia", "1 file imported")
+base.timed("refuse an undo", "\x1bz", "Not undone, since the damage of B-1000 is now disputed.")
 base.quit()
 
 with open("export/map.geojson") as file:

@@ -30,6 +30,7 @@ bo.press("nb-12\rd4u3l-43.53, 172.63\r", "Saved the location")
 bo.process.kill()
 bo.process.wait()
 bo = start("Bo")
+bo.press("z", "Nothing to undo.")
 bo.press("s", "Shared as bo.json")
 bo.quit()
 
