@@ -19,6 +19,7 @@ ann.json is this laptop's file, and each entry is saved there as it's made. `--s
 | `a` | Access: open, restricted or blocked |
 | `u` | Use: home, business, school, medical, civic, mixed, vacant or other |
 | `l` `t` `o` | Type the location or the address, or add a note |
+| `z` | Undo your last entry, if it set or cleared a damage, access, use, location or address |
 | `c` | Settle the next dispute |
 | `j` | Compare the building with another, to join them or mark them different, or separate its IDs |
 | `i` `s` | Import reports from the swap folder, or share yours there |
@@ -30,6 +31,13 @@ To see a dispute, run the command above and type `n`, `B-12`, Enter, `d`, `2`, `
     tmp/main bo.json --name Bo --swap stick
 
 Type `n`, `b-12`, Enter, `d`, `4`, and import with `i`, `a`, Esc. The form shows both ratings, and `c` asks which is right.
+
+## Undoing a slip
+`z` puts the field of your last entry in this window back to what it had, and selects that building. The undo is an entry under your name, so the slip stays in the history. There's one step, and no redo.
+
+- Undoing a settlement brings back every side of the dispute, under your name.
+- An entry in that field that has come in since yours, by an import or from another window, stays. `z` then says what the field has now.
+- If your rating has since become a side of a dispute, `z` won't take that side away. It shows the building, and `d` settles it.
 
 ## Clearing a rating
 Clearing the damage and removing the building follow one rule, in old reports too. An entry *follows* a rating if it had seen it, directly or through other entries.
@@ -102,6 +110,13 @@ These leave out decisions. On a joined building, they all assume that the entry'
 - After any entry but a note, the field is undisputed and has no other answer. That's of the survey that the laptop had shown. The save may bring in another window's entry, which can make a new dispute. For a rating, this assumes that no entry follows itself, which rests on the hash too.
 - Removing a building leaves it no record in that survey, and changes nothing that stands for any other.
 
+**Undoing**
+
+These hold whatever has been imported, joined or separated since the entry. They assume that its id is its own and that the undo's is new, which rests on the hash.
+- An undo changes nothing that stands in another field or building, and joins and separates nothing. In its own field, it replaces nothing but the entry and what that had seen.
+- The entry then no longer stands, and each answer that was remembered for the undo does. It's only tested that the right entry and answers are remembered, that the form then shows just those, and that no rating leaves a dispute.
+- Asking to undo takes no observation out of the survey on show, and always leaves a message. It saves nothing if there's nothing to undo, and uses up the step exactly when its save succeeds. The key and the message's words are only tested.
+
 **Saving**
 - The records on show are always those of the survey on show, and that survey is always one that was read at the start or returned by a save that succeeded. A save returns every observation that it was given. It's only tested that the file then holds them along with what it held before, and that the survey on show is the latest one that this window saved.
 - Only saving a report and exporting write any file.
@@ -116,6 +131,6 @@ Each observation's id matches its contents, each building ID is one that the for
 - That sharing leaves a damaged copy alone, and writes all of the entries to the file that it names.
 - How typed IDs and locations are read, that two spellings of an ID are one building, and the order of IDs.
 - Finding twins, which is compared with trying every pair, and that no building is joined to one whose identity is disputed.
-- Three laptops with random clocks and authors are compared with a model that has none, and with three whose clocks have stopped. Another model has them join, mark and separate IDs between their ratings.
+- Three laptops with random clocks and authors are compared with a model that has none, and with three whose clocks have stopped. Another model has them join, mark and separate IDs between their ratings, and undo those ratings.
 
-With 10,000 buildings, importing 20 reports or saving an entry takes about a third of a second, also if 1,000 share an address and 1,000 pairs are joined. If each of the 20 holds all the buildings, the import takes three seconds.
+With 10,000 buildings, importing 20 reports, saving an entry or undoing one takes about a third of a second, also if 1,000 share an address and 1,000 pairs are joined. If each of the 20 holds all the buildings, the import takes three seconds.
