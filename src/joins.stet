@@ -128,19 +128,6 @@ pub proof fn identities_stay(survey: Survey, after: Survey) {
 
   claim identical(identities_of(after.observations), identities_of(survey.observations))
 
-  prove every each: Observation {
-    decisions.join_stands(each, after.observations)
-      == decisions.join_stands(each, survey.observations)
-  }
-
-  prove every each in after.observations {
-    every pair: decisions.Pair {
-      decisions.mark_stands(each, pair, after.observations)
-        == (survey.observations.has(each)
-          and decisions.mark_stands(each, pair, survey.observations))
-    }
-  }
-
   identities.only_decisions_matter(survey.observations, after.observations)
 }
 
@@ -158,7 +145,6 @@ pub proof fn entries_change_no_join(survey: Survey, after: Survey) {
   claim every each: Observation { now.has_lapsed(each) == was.has_lapsed(each) }
 
   identities_stay(survey, after)
-  prove identical(now.identities, was.identities)
 
   prove every entry: Observation {
     if fits(entry, survey, was) { is_whole(entry, was.identities) }

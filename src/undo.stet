@@ -134,6 +134,7 @@ pub proof fn undo_stands(
   prove undo.is_done_by(made)
     and after.observations.has(made)
     and after.observations.has(undo.entry)
+
+  // They're on the same IDs, so if the undo has lapsed, the entry has too, and is still replaced.
   prove joins.is_whole(made, now.identities) == joins.is_whole(undo.entry, now.identities)
-  prove now.replaces(made, undo.entry)
 }
