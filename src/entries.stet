@@ -35,6 +35,8 @@ pub fn enter(edit app: App, building: Str, fact: Fact) {
 
   stamp = new_stamp(app)
   made = entries_for(app.survey.value, building, [fact], stamp)
+
+  // allow(slow-guard): it looks only at the answers of one field.
   step = Undo { entry: made[0], previous: app.answers(building, field) }
   if not save_and_show(edit app, building, made) { return }
   app.undo = step
