@@ -80,17 +80,25 @@ Duplicates lists the buildings with a likely twin: one whose ID differs only in 
 - If a failing disk can't even be read back, "Not saved" may be wrong. Trying again is safe.
 
 ## What's proved
-The proofs cover the calls that return, so they don't rule out a panic. They start from observations that have already been entered or read, and take two IDs to be one building only if they're equal or have been joined.
+An *observation* is one entry, and a *survey* is all the observations that a laptop holds. A building's *record* is what its form shows, and a field's *answers* are what the exports give for it.
+
+These limits apply throughout:
+- The proofs don't rule out a panic.
+- They start from observations that have already been entered or read, and take two IDs to be one building only if they're equal or have been joined.
+- They're about the survey that one window has. Another window may have saved more, such as a dispute that this one doesn't show yet.
+- They say what a merge, an entry or an undo does. It's only tested that each key asks for the right one, on the right building, and saves it.
 
 **Merging**
 - Merging loses no observation and makes none up. Laptops that hold the same observations have identical surveys, so the order of imports, or importing twice, makes no difference to the records.
-- An observation *stands* until an entry in the same field of its building names it as seen. An entry on a joined building counts only against other such entries while its IDs are apart, or once it has been replaced while they were. A building's record has exactly what stands under all its IDs, apart from decisions, and the ratings that are set aside while a differing one stands. Matching the names of their authors is only tested. Each kind of fact belongs to its own field.
+- An observation *stands* until it's replaced by an entry that had seen it, in the same field of its building. Clearings and decisions don't count as standing. Each kind of fact belongs to its own field.
 - A building has one record if anything stands for it, and otherwise none.
-- If two surveys have the same entries by the same authors, and each entry had seen the same others, they have the same buildings, IDs, disputes, worst damage and answers, whatever the clocks said. A field's answers are in the same order too, and those are the numbered choices for settling an address or a location. That the same keys make the same entries under other clocks is only tested, as is the order of the buildings.
+- A record has exactly what stands under all the building's IDs, and any set-aside rating that differs from one that stands. Matching the authors' names, which decides whether a rating is set aside or gone, is only tested.
+- Clocks decide nothing. Take the same entries by the same authors, each having seen the same others. Whatever the clocks said, they give the same buildings, IDs, disputes and worst damage, and the same answers in the same order. That the same keys make the same entries under other clocks is only tested, as is the order of the buildings.
 
 **Joining**
-- Two IDs that are marked different are never one building. The IDs of a join that stands are one building, or else are in a dispute about identity. It's only tested that no other IDs are joined or disputed, which ID is kept, and which decisions a new one replaces.
-- After a separation that no decision has replaced, an entry that was made on one ID alone is in a record, if all that had seen it were entered while those IDs were joined.
+- Two IDs that are marked different are never one building, until a join replaces that mark. The IDs of a join that no decision has replaced are one building, or else are in a dispute about identity. It's only tested that no other IDs are joined or disputed, which ID is kept, and which decisions a new one replaces.
+- Separating brings back an entry that was made on one ID alone, if it was replaced only while those IDs were joined. That lasts until a decision replaces the separation.
+- While its IDs are apart, an entry on a joined building replaces only other such entries. If it's replaced meanwhile, it doesn't apply again when they're joined again. That's proved only if what replaced it was entered on one ID alone, or on IDs that are still joined. Otherwise it can apply again and hide a rating (see REVIEWS.md).
 - Whatever is joined or separated, a rating that no entry has seen is among its building's answers.
 
 **Disputes**
@@ -98,24 +106,26 @@ The proofs cover the calls that return, so they don't rule out a panic. They sta
 - If nothing but other people's clearings follows two differing ratings, the damage is disputed or blank, and never one quiet answer. While either stands, both are among the answers. Saying who cleared one is only tested.
 - A field of the form, other than the identity, is disputed exactly when two of the facts in its record conflict. Damage, access and use conflict exactly when they differ, and locations when they're more than 0.0002° apart in latitude or longitude. Equal facts, notes and cleared fields never do. Addresses conflict exactly when they differ once case, spacing and invisible characters are evened out, and evening them out is only tested.
 - The worst damage is a rating in the building's record, and none there is worse. It's missing only if the record has no rating.
-- "To settle" lists exactly the buildings that have a conflict or a disputed identity and match the search, along with the one that was just selected or edited. Matching a search is only tested.
 - Asking for the next dispute opens a disputed field whenever there is one. Opening a disputed field gives the dialog for settling it, and asking to remove a building with a conflict or a disputed identity opens nothing. Asking to compare one whose identity is disputed opens that dispute. Which keys do those, and which building comes next, are only tested.
-- The revisit list has exactly the buildings with a dispute or a missing damage, access, use or location. The "To revisit" tab lists those of them that match the search, along with the one that was just selected or edited. The tab's count, the list's order and writing it to revisit.csv are only tested.
+- The revisit list has exactly the buildings with a dispute or a missing damage, access, use or location. Its order, and writing it to revisit.csv, are only tested.
+- Of the buildings that match the search, "To settle" lists exactly those with a conflict or a disputed identity, and "To revisit" those on the revisit list. Each also lists the building that was just selected or edited, but only while that has a record. Matching a search and the tabs' counts are only tested.
 
 **Entries**
 
-These leave out decisions. On a joined building, they all assume that the entry's id is new, which rests on the hash.
+These leave out decisions. They, and the proofs about undoing, trust the hash: each entry has an id of its own, and no entry follows itself.
 - An entry replaces all that stood in its field of that building, under all its IDs, and nothing else. A note replaces nothing.
-- The entry itself then stands, and is among its field's answers, unless it clears the field. This assumes that its id is new, which rests on the hash.
-- After any entry but a note, the field is undisputed and has no other answer. That's of the survey that the laptop had shown. The save may bring in another window's entry, which can make a new dispute. For a rating, this assumes that no entry follows itself, which rests on the hash too.
-- Removing a building leaves it no record in that survey, and changes nothing that stands for any other.
+- The entry itself then stands, and is among its field's answers, unless it clears the field.
+- After any entry but a note, the field is undisputed and has no other answer.
+- Removing a building leaves it no record, and changes nothing that stands for any other.
 
 **Undoing**
 
-These hold whatever has been imported, joined or separated since the entry. They assume that its id is its own and that the undo's is new, which rests on the hash.
+These hold whatever has been imported, joined or separated since the entry.
 - An undo changes nothing that stands in another field or building, and joins and separates nothing. In its own field, it replaces nothing but the entry and what that had seen.
-- The entry then no longer stands, and each answer that was remembered for the undo does. It's only tested that the right entry and answers are remembered, that the form then shows just those, and that no rating leaves a dispute.
-- Asking to undo takes no observation out of the survey on show, and always leaves a message. It saves nothing if there's nothing to undo, and uses up the step exactly when its save succeeds. The key and the message's words are only tested.
+- The entry then no longer stands, and each answer that's put back does. It's only tested that those are your last entry and the answers from just before it, and that the form then shows just those.
+- Asking to undo takes nothing out of the history. It saves nothing if there's nothing to undo, and uses up the step exactly when its save succeeds.
+- A message is always on show afterwards. It's only tested that it says what `z` did.
+- When `z` goes ahead and when it refuses is only tested. It should never take a rating out of a dispute, but it can if only another window has that dispute (see REVIEWS.md).
 
 **Saving**
 - The records on show are always those of the survey on show, and that survey is always one that was read at the start or returned by a save that succeeded. A save returns every observation that it was given. It's only tested that the file then holds them along with what it held before, and that the survey on show is the latest one that this window saved.
