@@ -2,7 +2,9 @@
 import sockets { FakeSignals }
 import system { FakeDisk, FakeEnv, FakeLog, FakeStdin, FakeStdout }
 import unix { FakeTerminal }
+import ./helpers { entered }
 import ./records { Record, records_of }
+import ./survey { Survey }
 
 with Env = FakeEnv { vars: Map(), arguments: ["ann.json", "--name", "Ann", "--swap", "stick"] },
   Fs, Disk, FileInfo, FileControl = FakeDisk.new(),
@@ -47,6 +49,7 @@ test "a file that isn't a report is left alone" {
 
 const alt = "\x1b"
 const escape = "\x1b"
+const down = "\x1b[B"
 const home = "\x1b[H"
 
 // Runs the program, with a pause after each group of keys, and returns the records that it saved.
@@ -75,4 +78,44 @@ test "correcting a typo with Alt changes only the text" {
 test "Alt-B leaves the dialogs of n and / open, and Esc alone closes them" {
   saved = type_in(["nB-1\r", "{each("n", "/")}{alt}b", "d5", escape, "u1"])
   expect saved.map(record => record.answer_text(:damage) + record.answer_text(:use)) == ["home"]
+}
+
+// Returns every way that a terminal sends a key with Alt.
+fn keys_with_alt() -> List<Text> {
+  var all = List.filled_by(128, code => "{alt}{Char(u8(code))}")
+  all.push("{alt}ş")
+
+  // The arrows, End, Home and Shift-Tab, and then Insert, Delete, Page Up and Page Down.
+  for letter in "ABCDFHZ".chars { all.append(["\x1b[1;3{letter}", "{alt}\x1b[{letter}"]) }
+  for number in [2, 3, 5, 6] { all.append(["\x1b[{number};3~", "{alt}\x1b[{number}~"]) }
+  all
+}
+
+test "wherever a key is pressed with Alt, the keys after it do what they would have done" {
+  // These are the keys before it, the keys after it, and what they enter.
+  places: List<(Text, Text, Text)> = [
+    ("", "d5", "B: collapsed"),
+    ("d", "5", "B: collapsed"),
+    ("t", "Oak\r", "B: Oak"),
+    ("o", "exit\r", "B: exit"),
+    ("n", "D\r", "D: listed"),
+    ("/", "C\rd5", "C: collapsed"),
+    ("j", "tA\r3", "B: marked B different from A"),
+    ("jt", "A\r3", "B: marked B different from A"),
+    ("jtA\r", "3", "B: marked B different from A"),
+    ("x", "d5", ""),
+    ("h", "d5", ""),
+    ("i", "d5", ""),
+  ]
+  (before, after, expected) = each(places)
+  var listed = Survey()
+  for id in ["A", "B", "C"] { listed = entered(listed, "Bo", id, [:listed]) }
+  io.make_folders("stick")
+  _ = store.add_to("ann.json", listed)
+  _ = store.add_to("stick/bo.json", entered(listed, "Bo", "E", [:listed]))
+
+  _ = type_in([down + before, each(keys_with_alt()), after, escape])
+  added = store.load("ann.json").observations.filter(each => not listed.observations.has(each))
+  expect added.map(each => "{each.building}: {each.fact.label()}").join(", ") == expected
+  expect Fs.files.keys().sorted() == ["ann.json", "stick/bo.json"]
 }
