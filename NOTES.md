@@ -16,6 +16,7 @@
 9. A wrong join can always be undone. Once its IDs are apart, nothing entered on the joined building hides what was entered on each alone.
 10. `z` never changes another field or another building, and takes nothing out of the history.
 11. On the main screen, `z` always says what it did, or why it did nothing.
+12. What I type goes only to the field and the building that I chose. A key with Alt never closes a dialog or gives a command.
 
 ## Other rules that a user would notice
 - The team agrees on an ID for each building, such as a parcel number. Two IDs are joined only by someone's decision, and never by guessing.

@@ -26,6 +26,8 @@ ann.json is this laptop's file, and each entry is saved there as it's made. `--s
 | `e` | Export map.geojson and revisit.csv |
 | `/` `h` `x` `q` | Find a building, show its edits, remove it, quit |
 
+Esc closes a dialog, and Page Down scrolls a tall one. A key with Alt edits the text or does nothing. A terminal sends Alt as Esc, so Esc and a second key within 50 ms, or while the form is busy, are taken as Alt, and the dialog stays open.
+
 To see a dispute, run the command above and type `n`, `B-12`, Enter, `d`, `2`, `s`, `q`. Then be a second volunteer:
 
     tmp/main bo.json --name Bo --swap stick

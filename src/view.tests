@@ -17,11 +17,13 @@ import ./survey { Survey }
 with Fs, Disk, FileInfo, FileControl = FakeDisk.new()
 
 const down = "\x1b[B"
-const escape = "\x1b"
 const erase_line = "\x15"
 const clear_field = "\x18"
 const right = "\x1b[C"
 const left = "\x1b[D"
+
+// A bare Esc would be read as Alt with the next key, so this is how kitty sends it.
+const escape = "\x1b[27u"
 
 type Laptop { app: App, session: ui.Session }
 
@@ -32,7 +34,7 @@ fn Laptop.new(author: Str, survey: Survey = Survey()) -> Laptop {
 
 // Types the keys, and returns the text on the screen.
 fn Laptop.press(edit self, keys: Str) -> ignorable Text {
-  @session.send_keys(keys, uses_alt: false)
+  @session.send_keys(keys)
   @session.render((edit provider) => with ui.View = edit provider { show(edit @app) }).text()
 }
 
@@ -1364,8 +1366,8 @@ test "z keeps an entry that has come in since, and says what the field has now" 
     ("a3", "nB-1\ra1", "access of B-1 is now open."),
     ("a2a3", "nB-1\ra1", "access of B-1 is now open / restricted. It's disputed."),
     ("d4d2", "nB-1\rd2", "damage of B-1 is now light / severe. It's disputed."),
-    ("d4d2", "ia\x1bd5", "damage of B-1 is now severe / collapsed. It's disputed."),
-    ("d2", "ia\x1bd5", "damage of B-1 is now collapsed."),
+    ("d4d2", "ia{escape}d5", "damage of B-1 is now severe / collapsed. It's disputed."),
+    ("d2", "ia{escape}d5", "damage of B-1 is now collapsed."),
   )
   var ann = Laptop("Ann"), bo = Laptop("Bo")
   ann.press("nB-1\r{anns}s")

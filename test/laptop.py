@@ -42,6 +42,11 @@ class Laptop:
         os.write(self.terminal, (keys + REDRAW).encode())
         self.wait_for(expected)
 
+    def close_dialog(self):
+        # A key that came straight after Esc would be read as Alt with that key.
+        os.write(self.terminal, b"\x1b")
+        self.wait_for("q quit")
+
     def timed(self, title, keys, expected):
         start = time.monotonic()
         self.press(keys, expected)

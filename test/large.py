@@ -32,12 +32,14 @@ for number, observations in enumerate(reports):
 
 base = Laptop("base.json", "--name", "Cy", "--swap", "stick")
 base.timed("import", "ia", "20 files imported, 2,000 buildings to settle")
-base.timed("open a dispute", "\x1bc", "Settle the damage of P-00000")
+base.close_dialog()
+base.timed("open a dispute", "c", "Settle the damage of P-00000")
 base.timed("settle it", "2", "To settle 1999")
 base.timed("undo that", "z", "Put the damage of P-00000 back to light / severe.")
 base.timed("settle it again", "c4", "To settle 1999")
 base.timed("open a dispute with a cleared rating", "c", "cleared by V3")
-base.timed("find", "\x1b/9999 oak\r", "P-09999")
+base.close_dialog()
+base.timed("find", "/9999 oak\r", "P-09999")
 base.timed("share", "s", "Shared as cy.json")
 base.timed("export", "e", "Wrote map.geojson")
 base.quit()

@@ -39,7 +39,8 @@ write_report("stick/ann.json", 4, observations)
 
 base = Laptop("base.json", "--name", "Cy", "--swap", "stick")
 base.timed("import", "ia", "1 file imported, 1 building to settle")
-base.press("\x1b", "All 9000 To settle 1 To revisit 1000 Duplicates 1000")
+base.close_dialog()
+base.press("", "All 9000 To settle 1 To revisit 1000 Duplicates 1000")
 base.timed("save an entry", "d4", "Saved the damage of A-1")
 base.timed("open j", "j", "likely twin 1 of 999")
 for text in ["1 Join them, keeping A-1", "3 Mark them different", "type an ID escape close"]:
@@ -49,16 +50,19 @@ base.timed("join two", "j1", "Joined A-3 to A-1")
 base.timed("open a dispute", "c", "DISPUTED: light / severe")
 for text in ["1 undamaged", "5 collapsed", "0 clear the field escape close"]:
     base.press("", text)
-base.timed("find a joined building", "\x1b/b1000\r", "also known as B1000")
+base.close_dialog()
+base.timed("find a joined building", "/b1000\r", "also known as B1000")
 base.press("u3", "Press z to undo.")
 base.timed("undo an entry on it", "z", "Put the use of B-1000 back to home.")
 base.timed("separate it", "j0", "To settle 3")
 base.timed("show its history", "h", "separated B-1000, B1000")
-base.timed("export", "\x1be", "Wrote map.geojson")
+base.close_dialog()
+base.timed("export", "e", "Wrote map.geojson")
 base.press("d5", "Press z to undo.")
 write_report("stick/ann.json", 3, [observation("Ed", "B-1000", {"damage": "severe"})])
 base.press("ia", "1 file imported")
-base.timed("refuse an undo", "\x1bz", "Not undone, since the damage of B-1000 is now disputed.")
+base.close_dialog()
+base.timed("refuse an undo", "z", "Not undone, since the damage of B-1000 is now disputed.")
 base.quit()
 
 with open("export/map.geojson") as file:

@@ -36,21 +36,25 @@ bo.quit()
 
 base = start("Cy")
 base.press("ia", "2 files imported, 1 building to settle")
-base.press("\x1be", "Wrote map.geojson")
+base.close_dialog()
+base.press("e", "Wrote map.geojson")
 [feature], [revisit] = exported()
 assert feature["geometry"] == {"type": "Point", "coordinates": [172.63, -43.53]}, feature
 assert feature["properties"]["damage"] == "DISPUTED: light / severe", feature
 assert (revisit["latitude"], revisit["why"]) == ("-43.530000", "damage is disputed (light / severe)")
 
 base.press("c4ia", "0 buildings to settle")
-base.press("\x1be", "Wrote map.geojson")
+base.close_dialog()
+base.press("e", "Wrote map.geojson")
 [feature], revisits = exported()
 assert feature["properties"]["damage"] == "severe" and revisits == [], feature
 base.quit()
 
 # A shared file loses one side of a dispute, and is still valid JSON.
 bo = start("Bo")
-bo.press("i\r\x1bs", "Shared as bo.json")
+bo.press("i\r", "1 file imported")
+bo.close_dialog()
+bo.press("s", "Shared as bo.json")
 bo.quit()
 with open("stick/bo.json") as file:
     report = json.load(file)
@@ -59,7 +63,8 @@ with open("stick/bo.json", "w") as file:
     json.dump(report, file)
 ed = start("Ed")
 ed.press("ia", "1 file refused. 1 file imported")
-ed.press("\x1b", "Use not recorded")
+ed.close_dialog()
+ed.press("", "Use not recorded")
 ed.quit()
 
 # Bo can still hand in his work.
@@ -76,7 +81,8 @@ for number, target in enumerate(["monday/Ann.json", "../Ann.json", "missing", "m
     os.symlink(target, f"links/{number}.json")
 flo = Laptop("Flo.json", "--name", "Flo", "--swap", "links")
 flo.press("ia", "4 files refused. 1 file imported")
-flo.press("\x1b", "light · Ann")
+flo.close_dialog()
+flo.press("", "light · Ann")
 flo.quit()
 
 # Two windows on one file type at the same time.
