@@ -16,6 +16,7 @@ import ./survey { Survey }
 
 with Fs, Disk, FileInfo, FileControl = FakeDisk.new()
 
+const up = "\x1b[A"
 const down = "\x1b[B"
 const erase_line = "\x15"
 const clear_field = "\x18"
@@ -1497,4 +1498,42 @@ test "whatever two laptops have done, z straight after an entry leaves every for
     expect ann.message().starts_with("Put the ") and ann.fields() == fields
     expect both(ann.app.survey.value, slipped.value) == store.load("Ann.json")
   }
+}
+
+// Exports, and returns each building on the map with its damage.
+fn Laptop.map(edit self) -> List<Text> {
+  expect @press("e").contains("Wrote map.geojson")
+  exported = json.parse(io.read("export/map.geojson"))
+  exported.at("features").items().map(feature => {
+    properties = feature.at("properties")
+    "{properties.at("building").text()}: {properties.at("damage").opt_text() else "missing"}"
+  })
+}
+
+// Ann has added B-1 and B-2, and has B-1 selected. Bo has removed it, and shared that.
+fn before_bos_removal() -> Laptop {
+  io.make_folders("stick")
+  var ann = Laptop("Ann"), bo = Laptop("Bo")
+  ann.press("nB-1\rnB-2\rd1s{up}")
+  expect bo.press("ia{escape}xys").contains("Shared")
+  ann
+}
+
+test "a building that's no longer listed stays selected, and gets the next rating" {
+  var ann = before_bos_removal()
+  screen = ann.press(each("d4ia{escape}d0", "ia{escape}"))
+  expect ann.app.selected_building() == "B-1" and ann.listed() == ["B-1", "B-2"]
+  expect screen.contains("no longer listed") and screen.count("not recorded") == form_fields.size
+  expect ann.app.tab_titles == ["All 1", "To settle 0", "To revisit 1", "Duplicates 0"]
+  expect ann.map() == ["B-2: undamaged"]
+  expect not io.read_text("export/revisit.csv").contains("B-1")
+
+  expect not ann.press("d5").contains("no longer listed")
+  expect ann.map() == ["B-1: collapsed", "B-2: undamaged"]
+}
+
+test "the building that was found stays selected when the search ends" {
+  var ann = Laptop("Ann")
+  ann.press("nB-77\rnB-1\r/B-77\r{each(escape, "/\r")}d5")
+  expect ann.listed() == ["B-1", "B-77"] and ann.map() == ["B-1: missing", "B-77: collapsed"]
 }
