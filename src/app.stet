@@ -180,6 +180,7 @@ pub fn App.open_next_dispute(edit self) {
 
 pub fn App.show_survey(edit self, take survey: Survey, selecting: Text?) {
   claim identical(@survey.value, old survey)
+  claim if selecting is some(id) { @selected_building() == some(@joins.name(id)) }
 
   records = records_of(survey)
   @joins = Frozen.of(joins_of(survey))

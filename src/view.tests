@@ -1537,3 +1537,32 @@ test "the building that was found stays selected when the search ends" {
   ann.press("nB-77\rnB-1\r/B-77\r{each(escape, "/\r")}d5")
   expect ann.listed() == ["B-1", "B-77"] and ann.map() == ["B-1: missing", "B-77: collapsed"]
 }
+
+// None of these keys asks for another building.
+const keys_that_stay: List<Text> = [
+  "d2", "d0", "a0", "u0", "l\x18", "t\x18", "o\x18", "oGas\r", "j1", "j2", "j3", "j0", "jtC-3\r2",
+  "ia", "s", "e", "h", "", "/", "/\r", "n", "x",
+]
+
+// What Bo or Ann's second window does, where Ann then looks, and what she presses there.
+data Turn { is_bo: Bool, removes: Bool, move: u8, look: u8?, keys: u8 }
+type Turns = List<Turn> where it.size <= 12
+
+test "whatever others do, the form stays on the building that I chose" (turns: Turns) {
+  io.make_folders("stick")
+  var ann = Laptop("Ann", town()), window = Laptop("Ann", town()), bo = Laptop("Bo", town())
+  looks: List<Text> = [up, down, right, "/B\r", "/C\r", "nA1\r", "nC-3\r"]
+  for turn in turns {
+    if turn.look is some(look) { ann.press(looks[look % looks.size]) }
+    chosen = ann.app.selected_building() else continue
+    edit other = if turn.is_bo { bo } else { window }
+    move = if turn.removes { "xy" } else { moves[turn.move % moves.size][..] }
+    other.press("sia{escape}n{chosen}\r{move}{escape}s")
+
+    ann.press(keys_that_stay[turn.keys % keys_that_stay.size] + escape)
+    building = Text(ann.app.joins.name(chosen))
+    expect ann.press("d").lower_ascii().contains("damage of {building.lower_ascii()} ")
+    expect ann.press(escape).contains("no longer listed") == (ann.app.record_of(chosen) is none)
+    expect ann.listed()[ann.app.selected] == building
+  }
+}
