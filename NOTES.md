@@ -24,6 +24,8 @@
 - Anyone at a laptop may settle a dispute, and their name is kept with the decision.
 - A building needs a revisit if it has a dispute, or lacks its damage, access, use or location. With no search, the "To revisit" tab and its count have the same buildings as revisit.csv, apart from the building being edited.
 - The building that's being edited, or was just selected, keeps its row in every tab, Duplicates included, so that the next key can't go to another building. The tab's count leaves it out.
+- If anything but my own `x` in this window unlists the selected building, it keeps its row, with a blank form that says so, until I move away. Counts and exports leave it out. `x` does nothing there, and the other keys work as usual.
+- Changing tabs or starting a search selects the first row. Ending a search, with Esc or by finding a blank, keeps the selection.
 - IDs are shown in capitals. Case, repeated spaces and invisible characters don't matter, and i, ı, İ and I are one letter. Accents and punctuation do matter, so B-12 and B12 are two buildings until someone joins them. A report that holds an ID that the form never wrote, such as b-12 or an empty one, counts as damaged.
 - Wherever IDs are sorted, their numbers go by value, so B-2 comes before B-12. IDs that tie, such as B-012 and B-12, go by their characters.
 - Buildings in an older report whose IDs match by that rule become one, and their differing facts are disputed. An ID there with nothing visible in it becomes (BLANK).

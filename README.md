@@ -28,6 +28,8 @@ ann.json is this laptop's file, and each entry is saved there as it's made. `--s
 
 Esc closes a dialog, and Page Down scrolls a tall one. A key with Alt edits the text or does nothing. A terminal sends Alt as Esc, so Esc and a second key within 50 ms, or while the form is busy, are taken as Alt, and the dialog stays open.
 
+If an import or an entry leaves the selected building with nothing to list it, it keeps its row until you move away, with a blank form that says it's no longer listed. Counts and exports leave it out. Your own `x` takes the row away at once.
+
 To see a dispute, run the command above and type `n`, `B-12`, Enter, `d`, `2`, `s`, `q`. Then be a second volunteer:
 
     tmp/main bo.json --name Bo --swap stick

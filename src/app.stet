@@ -69,7 +69,9 @@ pub type App {
   pub readonly search: Text = "",
   // The position in `records` of each building that's listed.
   rows: Frozen<List<Size>> = Frozen.of([]),
-  pub selected: Size = 0,
+  // The blank form of the selected building, if it's no longer listed. It has an extra row.
+  unlisted: Record? = none,
+  pub readonly selected: Size = 0,
   pub dialog: Dialog? = none,
   // The text in the dialog's input.
   pub typed: Text = "",
@@ -88,8 +90,18 @@ pub fn App.new(setup: Setup, take survey: Survey) -> App {
   app
 }
 
-pub fn App.row_count(self) -> Size { @rows.size }
-pub fn App.record_at(self, row: Size) -> read Record { @records[@rows[row]] }
+pub fn App.row_count(self) -> Size {
+  @rows.size + if @unlisted is none { 0 } else { 1 }
+}
+
+pub fn App.record_at(self, row: Size) -> read Record {
+  if @unlisted is some(blank) {
+    if row == @selected { return blank }
+    if row > @selected { return @records[@rows[row - 1]] }
+  }
+
+  @records[@rows[row]]
+}
 
 // Returns the listed building that has this ID, whether or not it goes by it.
 pub fn App.record_of(self, id: Str) -> read Record? {
@@ -103,11 +115,12 @@ pub fn App.answers(self, id: Str, field: Field) -> List<Fact> {
 }
 
 pub fn App.selected_record(self) -> read Record? {
-  if @selected < @rows.size { @record_at(@selected) } else { none }
+  if @unlisted is not none or @selected < @rows.size { @record_at(@selected) } else { none }
 }
 
 // Returns the IDs of the selected building's likely twins, in list order.
 pub fn App.selected_twins(self) -> List<Text> {
+  if @unlisted is not none { return [] }
   @twins.of(@rows[@selected]).map(position => copy @records[position].building)
 }
 
@@ -211,15 +224,27 @@ pub fn App.select(edit self, building: Str) {
   @list_rows(building)
 }
 
+pub fn App.move_to(edit self, row: Size) {
+  if row == @selected { return }
+  @selected = if @unlisted is not none and row > @selected { row - 1 } else { row }
+  @unlisted = none
+}
+
+// If the selected building is no longer listed, this gives its row to the next one.
+pub fn App.drop_unlisted(edit self) {
+  if @unlisted is not none { @list_rows(none) }
+}
+
 pub fn App.show_tab(edit self, tab: Tab) {
   @tab = tab
   @selected = 0
   @list_rows(none)
 }
 
+// A blank ends the search, and keeps the selection.
 pub fn App.find(edit self, typed: Str) {
   @search = facts.tidy(typed)
-  @show_tab(@tab)
+  if @search.is_empty() { @list_rows(@selected_building()) } else { @show_tab(@tab) }
 }
 
 fn matches(record: Record, search_id: Str) -> Bool {
@@ -228,8 +253,8 @@ fn matches(record: Record, search_id: Str) -> Bool {
     or facts.building_id(record.answer_text(:address)).contains(search_id)
 }
 
-// The building to select is listed even if it no longer belongs in the tab. Otherwise an entry
-// could move the form to another building, which would get the next entry.
+// The building to select has a row even if it no longer belongs in the tab, or has no record.
+// Otherwise the form would move to another building, which would get the next entry.
 fn App.list_rows(edit self, selecting: Text?) {
   claim every position, record in @records.value {
     @rows.has(position)
@@ -241,6 +266,10 @@ fn App.list_rows(edit self, selecting: Text?) {
   claim if any record in @records.value { selecting == some(record.building) } {
     @selected < @rows.size and selecting == some(@records[@rows[@selected]].building)
   }
+
+  claim if selecting is not none { @selected_building() == selecting }
+  claim (@unlisted is none)
+    == (selecting is none or any record in @records.value { selecting == some(record.building) })
 
   search_id = facts.building_id(@search)
   var rows = List<Size>()
@@ -260,6 +289,14 @@ fn App.list_rows(edit self, selecting: Text?) {
     }
   }
 
-  @selected = min(@selected, max(rows.size - 1, 0))
+  if selecting is some(building) and not @records.any(record => record.building == building) {
+    @unlisted = records.blank(building, @joins.value)
+    key = ids.sort_key(building)
+    @selected = rows.partition_point(position => ids.sort_key(@records[position].building) < key)
+  } else {
+    @unlisted = none
+    @selected = min(@selected, max(rows.size - 1, 0))
+  }
+
   @rows = Frozen.of(rows)
 }

@@ -26,6 +26,7 @@ pub fn add_building(edit app: App) {
 
 pub fn remove_building(edit app: App, record: Record) {
   save(edit app, record.building, record.removal(), "Removed {record.building}.")
+  app.drop_unlisted()
 }
 
 pub fn enter(edit app: App, building: Str, fact: Fact) {

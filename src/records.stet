@@ -254,6 +254,18 @@ fn in_order(take all: List<Record>) -> List<Record> {
   all
 }
 
+// Returns the form of a building that nothing stands for.
+pub fn blank(building: Str, joins: Joins) -> Record {
+  Record {
+    building,
+    other_ids: joins.identities.other_ids(building),
+    disputed_ids: joins.identities.disputed_ids(building),
+    shown: [],
+  }
+}
+
+pub fn Record.is_listed(self) -> Bool { not @shown.is_empty() }
+
 // Returns all of the building's IDs, starting with the one that it goes by.
 pub fn Record.ids(self) -> List<Text> { [copy @building] + @other_ids }
 

@@ -63,6 +63,7 @@ fn shortcuts(edit app: App) {
   if ui.is_pressed(:char('z')) { entries.undo_last(edit app) }
 
   has_building = app.selected_record() is not none
+  is_listed = app.selected_record()?.is_listed() else false
   if ui.is_pressed(:char('n'), help: "new") { app.open(:new_building) }
   if ui.is_pressed(:char('c'), help: "settle") { app.open_next_dispute() }
   if ui.is_pressed(:char('/'), help: "find") { app.open(:find) }
@@ -71,7 +72,7 @@ fn shortcuts(edit app: App) {
   if ui.is_pressed(:char('s'), help: "share") { swap.share(edit app) }
   if ui.is_pressed(:char('e'), help: "export") { swap.export(edit app) }
   if has_building and ui.is_pressed(:char('h'), help: "edits") { app.open(:history) }
-  if has_building and ui.is_pressed(:char('x'), help: "remove") { app.open_removal() }
+  if is_listed and ui.is_pressed(:char('x'), help: "remove") { app.open_removal() }
   if ui.is_pressed(:char('q'), help: "quit") { ui.quit() }
 }
 
@@ -121,7 +122,7 @@ fn list_and_form(edit app: App, widths: Layout) {
 
 fn building_list(edit app: App, widths: Layout) {
   columns = ListColumn.all.filter(column => column != :damage or widths.has_damage_column)
-  app.selected = ui.table_list(
+  chosen = ui.table_list(
     "buildings",
     columns.map(column => ui.TableColumn { title: column.title, width: column.width }),
     app.row_count(),
@@ -134,15 +135,21 @@ fn building_list(edit app: App, widths: Layout) {
         :damage => if record.worst_damage() is some(damage) {
           ui.label(damage.name, style: Style { color: damage_color(damage) })
         }
+        :to_do if not record.is_listed() => {}
         :to_do if record.first_dispute() is not none => ui.label("settle", style: alarming)
         :to_do => ui.label(if revisits.is_needed(record) { "revisit" } else { "" })
       }
     },
   )
+  app.move_to(chosen)
 }
 
 fn form(title: Str, app: App, record: Record) {
   ui.panel(title, width: :fill, padding: (1, 0), () => ui.scroll("form", () => {
+    if not record.is_listed() {
+      ui.text("It's no longer listed. Any entry lists it again.", style: alarming)
+    }
+
     for (key, field) in form_fields {
       form_row(key, field, () => field_contents(app, record, field))
     }

@@ -1121,8 +1121,10 @@ test "removing a joined building takes all its IDs off the list, until they're s
 test "joining again says so if it brings back a removal" {
   var base = join_twins(), cy = Laptop("Cy")
   cy.press("ia{escape}j0s")
-  base.press("c2xyia{escape}jtB12\r1")
-  expect base.listed().is_empty() and base.message().contains("B-12 was removed")
+  expect base.press("c2xyia{escape}jtB12\r1").contains("no longer listed")
+  expect base.listed() == ["B-12"]
+    and base.forms().is_empty()
+    and base.message().contains("B-12 was removed")
 }
 
 test "independent joins chain, and a mark across the chain disputes all of it" {
@@ -1396,9 +1398,9 @@ test "z lists a building again, or says that it's no longer listed" {
   bo.press("ia{escape}xys")
   ann.press("ia{escape}")
   if each(true, false) {
-    expect ann.press("d0").contains("No buildings") and ann.press("z").contains("severe · Ann")
+    expect ann.press("d0").contains("no longer listed") and ann.press("z").contains("severe · Ann")
   } else {
-    expect ann.press("z").contains("No buildings")
+    expect ann.press("z").contains("no longer listed") and ann.forms().is_empty()
     expect ann.message()
       == "Put the damage of B-1 back to blank. It has nothing else, so it isn't listed."
   }
@@ -1530,6 +1532,35 @@ test "a building that's no longer listed stays selected, and gets the next ratin
 
   expect not ann.press("d5").contains("no longer listed")
   expect ann.map() == ["B-1: collapsed", "B-2: undamaged"]
+}
+
+test "an unlisted building keeps its place in the list until I move away" {
+  var ann = before_bos_removal()
+  screen = ann.press("nA-1\rnB-10\rnB-1\ria{escape}")
+  expect list_rows(screen).map(row => without_spaces(row))
+    == ["A-1revisit", "B-1", "B-2undamagedrevisit", "B-10revisit"]
+
+  end = "\x1b[F"
+  leavings: List<(Text, Text)> = [
+    (up, "A-1"),
+    (down, "B-2"),
+    (end, "B-10"),
+    (right + left, "A-1"),
+    ("/-\r", "A-1"),
+    ("nB-10\r", "B-10"),
+  ]
+  (keys, next) = each(leavings)
+  expect not ann.press(keys).contains("no longer listed")
+  expect ann.listed() == ["A-1", "B-2", "B-10"] and ann.app.selected_building() == next
+}
+
+test "an unlisted building has a history but nothing to remove, and my own x leaves no row" {
+  var ann = before_bos_removal()
+  expect ann.press("ia{escape}h").contains("(cleared) · Bo")
+  ann.session.resize((50, 12))
+  expect ann.press("{escape}x{up}").contains("no longer listed") and ann.app.dialog is none
+  ann.press("nB-1\rxy")
+  expect ann.listed() == ["B-2"] and ann.app.selected_building() == "B-2"
 }
 
 test "the building that was found stays selected when the search ends" {
