@@ -1127,6 +1127,13 @@ test "joining again says so if it brings back a removal" {
     and base.message().contains("B-12 was removed")
 }
 
+test "joining again doesn't bring back an entry that was replaced during another join" {
+  var ann = Laptop("Ann")
+  ann.press("nB\rd5nC\rnA\rjtB\r1d{each("2", "0")}j0jtC\r1d1j0jtB\r1")
+  expect ann.map() == ["A: DISPUTED: undamaged / collapsed", "C: missing"]
+  expect io.read_text("export/map.geojson").contains(`"worst_damage":"collapsed"`)
+}
+
 test "independent joins chain, and a mark across the chain disputes all of it" {
   io.make_folders("stick")
   ids: List<Text> = ["K-2", "K-9", "K-10"]
