@@ -151,13 +151,14 @@ fn Model.building(self, id: Str) -> Record {
   }
 }
 
-// The entries that are given are those of the building that has these IDs.
-fn is_in_force(number: Int, own: Model, ids: Set<Text>) -> Bool {
-  entry = own.entries[number]
+// All the entry's IDs are among these, and nobody replaced it while any of them were apart.
+fn Model.is_in_force(self, number: Int, ids: Set<Text>) -> Bool {
+  entry = @entries[number]
   ids.has_all(entry.ids)
-    and own.later(number).all(
-      later => later.ids.has_all(entry.ids)
-        or not (ids.has_all(later.ids) and later.ids.has(entry.went_by))
+    and not @later(number).any(
+      later => later.fact.field() == :damage
+        and later.ids.has(entry.went_by)
+        and not later.ids.has_all(entry.ids)
     )
 }
 
@@ -172,8 +173,8 @@ fn Model.ratings(self, ids: Set<Text>) -> List<Fact> {
     after = own.entries.filter(
       (other, later) => later.knew.has(number)
         and later.ids.has(rating.went_by)
-        and (is_in_force(other, own, ids)
-          or (not is_in_force(number, own, ids) and later.went_by == rating.went_by))
+        and (@is_in_force(other, ids)
+          or (not @is_in_force(number, ids) and later.went_by == rating.went_by))
     )
     if after.is_empty() {
       standing.push(rating.fact)
@@ -338,4 +339,20 @@ test "whatever is entered around two joins and separations, the laptops agree wi
 
   _ = play(steps.map(step => (step, Moment.epoch())))
   _ = play(steps.filter(step => step.action != :undo).map(step => (step, Moment.epoch())))
+}
+
+test "whichever pairs are joined in turn, and whichever ID is kept, a laptop agrees with the model" {
+  var actions: List<(Choice, Action)> = [(1, :rate(:bo, :collapsed))]
+  pairs: List<(Choice, Choice)> = [(0, 1), (1, 0), (0, 2), (2, 0), (1, 2), (2, 1)]
+  for rating in [Damage.light, :undamaged] {
+    (kept, other) = each(pairs)
+    actions.push((kept, :join(other)))
+    actions.push((kept, :rate(:ann, each(none, some(rating)))))
+    actions.push((kept, :separate))
+  }
+
+  (kept, other) = each(pairs)
+  actions.push((kept, :join(other)))
+  steps = actions.map(((id, action)) => Step { laptop: 0, imports: none, id, action })
+  _ = play(steps.map(step => (step, Moment.epoch())))
 }
