@@ -17,6 +17,7 @@
 10. `z` never changes another field or another building, and takes nothing out of the history.
 11. On the main screen, `z` always says what it did, or why it did nothing.
 12. What I type goes only to the field and the building that I chose. A key with Alt never closes a dialog or gives a command.
+13. No rating is hidden by an entry that has itself been replaced while its IDs were apart.
 
 ## Other rules that a user would notice
 - The team agrees on an ID for each building, such as a parcel number. Two IDs are joined only by someone's decision, and never by guessing.
@@ -56,7 +57,7 @@
 - A decision covers every ID of both buildings, and replaces the decisions that its laptop had seen that say otherwise. Joining two of three IDs that were separated leaves the third marked different from both.
 - Joins chain. A joined building goes by the ID that was kept, and if independent joins kept different IDs, by the first of those in list order. It's found by any of its IDs, and adding any of them lists it again after a removal.
 - A joined building has the observations of all its IDs, whenever they arrive. Joining settles nothing: facts that conflict are an ordinary dispute, even from one author, and ratings that were set aside count.
-- An entry on a joined building, removal included, replaces what was shown under all its IDs. If any of those IDs come apart, it stays with the ID that the building went by, and replaces only other such entries there. What it had replaced stands again. If they're joined again, it applies again, unless it was replaced while they were apart. That includes a removal, and the form says so if the building then isn't listed.
+- An entry on a joined building, removal included, replaces what was shown under all its IDs. If any of those IDs come apart, it stays with the ID that the building went by, and replaces only other such entries there. What it had replaced stands again. If they're joined again, it applies again, unless it was replaced while they were apart, even by an entry on another join that has since been separated. Applying again includes a removal, and the form says so if the building then isn't listed.
 - If joins connect two IDs that are also marked different, all the connected IDs stay apart, and each one that's listed has its identity disputed. Settling joins or separates them all. Until then they can't be removed or joined to another, though another can be marked different from them.
 - A report is written as version 3 until it holds a decision, so older builds can read it until then.
 

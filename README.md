@@ -102,7 +102,7 @@ These limits apply throughout:
 **Joining**
 - Two IDs that are marked different are never one building, until a join replaces that mark. The IDs of a join that no decision has replaced are one building, or else are in a dispute about identity. It's only tested that no other IDs are joined or disputed, which ID is kept, and which decisions a new one replaces.
 - Separating brings back an entry that was made on one ID alone, if it was replaced only while those IDs were joined. That lasts until a decision replaces the separation.
-- While its IDs are apart, an entry on a joined building replaces only other such entries. If it's replaced meanwhile, it doesn't apply again when they're joined again. That's proved only if what replaced it was entered on one ID alone, or on IDs that are still joined. Otherwise it can apply again and hide a rating (see REVIEWS.md).
+- While its IDs are apart, an entry on a joined building replaces only other such entries. If it's replaced meanwhile, it never again hides what was entered on one ID alone, whatever is joined or separated afterwards.
 - Whatever is joined or separated, a rating that no entry has seen is among its building's answers.
 
 **Disputes**

@@ -189,7 +189,7 @@ proof fn twin_lapses(
   prove every j in 0..these.size { second.observations.has(those[j]) }
   prove every later in first.observations { these.has(later) }
   prove every j in 0..these.size {
-    if is_split_by(these[i], these[j], names) { is_split_by(those[i], those[j], names) }
+    if is_split_by(these[i], these[j]) { is_split_by(those[i], those[j]) }
   }
 }
 

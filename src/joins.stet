@@ -16,16 +16,16 @@ pub fn is_whole(entry: Observation, identities: Identities) -> Bool {
 }
 
 // The later entry replaced this one while its IDs were apart, and so hadn't seen the facts of them
-// all. Those would be lost unseen if this one hid them again after another join.
-pub fn is_split_by(entry: Observation, later: Observation, identities: Identities) -> Bool {
+// all. Those would be lost unseen if this one hid them again after another join. That stays true
+// whatever becomes of the later entry's own IDs.
+pub fn is_split_by(entry: Observation, later: Observation) -> Bool {
   later.saw.has(entry.id)
-    and identities.name(later.building) == identities.name(entry.building)
-    and is_whole(later, identities)
+    and later.was_made_on(entry.building)
     and not entry.other_ids.all(id => later.was_made_on(id))
 }
 
 pub spec fn lapses(entry: Observation, all: [Observation], identities: Identities) -> Bool {
-  not is_whole(entry, identities) or any later in all { is_split_by(entry, later, identities) }
+  not is_whole(entry, identities) or any later in all { is_split_by(entry, later) }
 }
 
 pub fn joins_of(survey: Survey) -> Joins {
@@ -53,20 +53,16 @@ fn lapsed_in(all: [Observation], identities: Identities) -> List<Observation> {
       lapsed.has(each) == (all.has(each) and lapses(each, all[..at], identities))
     }
 
-    lapsed.append(split_by(later, by_id, identities))
+    lapsed.append(split_by(later, by_id))
   }
 
   lapsed
 }
 
-fn split_by(
-  later: Observation,
-  by_id: Map<Id, List<Observation>>,
-  identities: Identities,
-) -> List<Observation> {
+fn split_by(later: Observation, by_id: Map<Id, List<Observation>>) -> List<Observation> {
   claim every each: Observation {
     result.has(each)
-      == (is_split_by(each, later, identities)
+      == (is_split_by(each, later)
         and any id in later.saw { by_id.has(id) and by_id[id].has(each) })
   }
 
@@ -74,13 +70,11 @@ fn split_by(
   for at, id in later.saw {
     invariant every each: Observation {
       split.has(each)
-        == (is_split_by(each, later, identities)
+        == (is_split_by(each, later)
           and any seen in later.saw[..at] { by_id.has(seen) and by_id[seen].has(each) })
     }
 
-    if by_id.get(id) is some(named) {
-      split.append(named.filter(each => is_split_by(each, later, identities)))
-    }
+    if by_id.get(id) is some(named) { split.append(named.filter(each => is_split_by(each, later))) }
   }
 
   split
@@ -153,7 +147,7 @@ pub proof fn entries_change_no_join(survey: Survey, after: Survey) {
   prove every entry: Observation {
     every each: Observation {
       if fits(entry, survey, was) and is_whole(each, was.identities) {
-        not is_split_by(each, entry, was.identities)
+        not is_split_by(each, entry)
       }
     }
   }

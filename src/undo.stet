@@ -75,8 +75,8 @@ pub proof fn undo_changes_no_join(undo: Undo, stamp: Stamp, survey: Survey, afte
   prove identical(now.identities, was.identities)
   prove every made: Observation {
     every each in survey.observations {
-      if undo.is_done_by(made) and joins.is_split_by(each, made, was.identities) {
-        joins.is_split_by(each, undo.entry, was.identities)
+      if undo.is_done_by(made) and joins.is_split_by(each, made) {
+        joins.is_split_by(each, undo.entry)
       }
     }
   }
