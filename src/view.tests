@@ -1248,16 +1248,52 @@ test "z brings back a blank, a cleared address and a location that was barely mo
   expect not ann.press("z").contains("37.500100") and ann.saved(:location) == "37.500000, 36.900000"
 }
 
-test "an undo is shared as an entry in my name" {
+test "what z brings back has its own author on every laptop, and can be updated quietly" {
   io.make_folders("stick")
   var ann = Laptop("Ann"), bo = Laptop("Bo"), cy = Laptop("Cy")
   bo.press("nB-12\ru1s")
   ann.press("ia{escape}u3s")
   expect cy.press("ia{escape}").contains("school · Ann")
-  for form in [ann.press("zs"), bo.press("ia{escape}"), cy.press("ia{escape}")] {
-    expect form.contains("home · Ann") and form.contains("To settle 0")
-    expect not form.contains("school") and not form.contains("home · Bo")
+  bo.press("{each("", "ia{escape}")}u2")
+  for form in [ann.press("zs"), cy.press("ia{escape}")] {
+    expect form.contains("home · Bo") and form.contains("To settle 0")
+    expect not form.contains("school") and not form.contains("home · Ann")
   }
+
+  for form in [bo.press("sia{escape}"), ann.press("ia{escape}"), cy.press("ia{escape}")] {
+    expect form.contains("business · Bo") and form.contains("To settle 0")
+    expect not form.contains("home")
+  }
+}
+
+test "an undone slip neither takes over a rating nor buries one that was set aside" {
+  io.make_folders("stick")
+  bo_rates("4")
+  var ann = Laptop("Ann"), cy = Laptop("Cy")
+  ann.press("ia{escape}")
+  if each(true, false) {
+    expect ann.press("d1z").contains("severe · Bo")
+    expect ann.press("h").contains("(undone) · Ann") and ann.struck_out() == ["undamaged"]
+    ann.press("{escape}d0s")
+  } else {
+    ann.press("d0d1zs")
+  }
+
+  form = cy.press("nB-12\rd2ia{escape}")
+  expect form.contains("severe · Bo") and form.contains("cleared by Ann")
+  expect cy.map() == ["B-12: DISPUTED: light / severe"]
+}
+
+test "a slip that's undone on a joined building leaves each rating with its own ID" {
+  (anns_keys, anns_rating) = each(("d2", "light"), ("", "missing"))
+  io.make_folders("stick")
+  var ann = Laptop("Ann"), bo = Laptop("Bo"), cy = Laptop("Cy")
+  ann.press("nB-12\r{anns_keys}s")
+  bo.press("nB12\rd5s")
+  form = cy.press("ia{escape}j1d1z")
+  expect form.contains("collapsed · Bo") and form.contains("light · Ann") == (anns_keys != "")
+  expect cy.press("j0").contains("To settle 0")
+  expect cy.map() == ["B-12: {anns_rating}", "B12: collapsed"]
 }
 
 test "z selects its building after anything that isn't an entry, whatever the tab or search" {
