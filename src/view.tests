@@ -1534,7 +1534,7 @@ test "whatever two laptops have done, z straight after an entry leaves every for
 
   ann.press("ia{escape}n{["A-1", "A1", "B-2"][slip % 3]}\r")
   fields = ann.fields()
-  for keys in moves.filter(keys => "dault".has(keys[0])) {
+  for keys in slips {
     before = ann.app.survey
     ann.press(keys + escape)
     slipped = ann.app.survey
@@ -1610,6 +1610,64 @@ test "the building that was found stays selected when the search ends" {
   var ann = Laptop("Ann")
   ann.press("nB-77\rnB-1\r/B-77\r{each(escape, "/\r")}d5")
   expect ann.listed() == ["B-1", "B-77"] and ann.map() == ["B-1: missing", "B-77: collapsed"]
+}
+
+type Volunteer = ann | bo | cy
+
+// A volunteer goes to a building and may make a slip there, which they may share before they undo
+// it. Then they make a move, and may swap files.
+data Visit { by: Volunteer, id: u8, slip: u8?, shares_slip: Bool, move: u8, swaps: Bool }
+
+// Returns what the laptop shows after each visit, with every entry's author and ID, and last what
+// a base would show.
+fn shown_after(visits: [Visit]) -> List<List<Text>> {
+  for file in ["stick", "ann.json", "bo.json", "cy.json", "base.json"] {
+    io.remove_tree("./{file}")
+  }
+
+  io.make_folders("stick")
+  start = entered(town(), "Bo", "A1", [:damage(:collapsed), :use(:school)])
+  var laptops = Volunteer.all.map(volunteer => Laptop(volunteer.name, start))
+  var shown = List<List<Text>>()
+  for visit in visits {
+    edit laptop = laptops[Int(visit.by)]
+    laptop.press("n{["A-1", "A1", "B-2"][visit.id % 3]}\r")
+
+    // The salts are generated here, so it's the clock that tells a repeated entry from the first.
+    _ = tasks.sleep(1m)
+    if visit.slip is some(slip) {
+      laptop.press(slips[slip % slips.size])
+      if laptop.app.dialog is none and laptop.press("").contains("Press z to undo.") {
+        laptop.press(if visit.shares_slip { "szs" } else { "z" })
+      }
+    }
+
+    _ = tasks.sleep(1m)
+    laptop.press(escape + if visit.shares_slip { "s" } else { "" })
+    move = later_moves[visit.move % later_moves.size]
+    laptop.press(move + escape + if visit.swaps { "sia{escape}" } else { "" })
+    shown.push(laptop.shown())
+  }
+
+  for edit laptop in laptops { laptop.press("s") }
+  var base = Laptop("base")
+  base.press("ia")
+  shown + [base.shown()]
+}
+
+fn Laptop.shown(self) -> List<Text> {
+  @forms() + @app.records.flat_map(
+    record => record.shown.map(each => "{each.building}: {each.fact.label()} · {each.stamp.author}")
+  )
+}
+
+const slips: List<Text> = moves.filter(keys => "dault".has(keys[0]))
+const later_moves: List<Text> = slips + ["d0", "d5", "c1", "xy", "j1", "j2", "j0"]
+
+test "whatever three laptops do afterwards, slips that were undone at once change nothing" (
+  visits: [Visit; 10],
+) {
+  expect shown_after(visits) == shown_after(visits.map(visit => Visit { ..visit, slip: none }))
 }
 
 // None of these keys asks for another building.
