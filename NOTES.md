@@ -1,8 +1,8 @@
 # Notes
 
 ## Open questions about the spec
-- **What should `z` do if another entry in the same field has come in since mine?** The ticket says that `z` works after an import, and that the field goes back to what it had. But `z` opens no dialog, so that could end a dispute, or replace someone's answer, unseen. It's assumed that rules 2 and 5 come first: the other entry stays, and `z` does nothing if it would take a rating out of a dispute, even my own.
-- **Should undoing a settlement bring the dispute back?** It's assumed so, since that's what the field had. The undo is under my name, so all the sides then are, and only the history says who first observed each.
+- **Should a removal cover what an undo brings back?** Ann clears a field by mistake, and Bo imports that and removes the building before her undo reaches him. Without the slip, he'd have cleared that field too. It's assumed that rule 5 comes first, so what comes back lists the building again.
+- **May undoing let an entry on a joined building apply again?** If only a slip replaced it while its IDs were apart, it applies again once they're joined, and replaces the ratings that it had seen. It's assumed so, since that's the map without the slip, and `z` still refuses if that would end a dispute.
 
 ## Rules that must always hold
 1. Importing the same files in any order, or twice, gives the same buildings, IDs and records.
@@ -14,10 +14,12 @@
 7. A damaged file is refused whole, and changes nothing. That includes one that has lost an observation, unless it's a report of version 1, which has no checksum (see README.md).
 8. Sharing never changes a damaged file, and when it says that it shared, the file that it names holds all of my entries.
 9. A wrong join can always be undone. Once its IDs are apart, nothing entered on the joined building hides what was entered on each alone.
-10. `z` never changes another field or another building, and takes nothing out of the history.
+10. `z` never changes another field, or a building other than those that the entry was made on, and takes nothing out of the history.
 11. On the main screen, `z` always says what it did, or why it did nothing.
 12. What I type goes only to the field and the building that I chose. A key with Alt never closes a dialog or gives a command.
-13. No rating is hidden by an entry that has itself been replaced while its IDs were apart.
+13. No rating is hidden by an undo, or by an entry that has itself been replaced while its IDs were apart.
+14. An entry that `z` undoes straight away changes no map afterwards.
+15. An entry that has come in since mine stays, and `z` won't take a rating out of a dispute.
 
 ## Other rules that a user would notice
 - The team agrees on an ID for each building, such as a parcel number. Two IDs are joined only by someone's decision, and never by guessing.
@@ -59,14 +61,13 @@
 - A joined building has the observations of all its IDs, whenever they arrive. Joining settles nothing: facts that conflict are an ordinary dispute, even from one author, and ratings that were set aside count.
 - An entry on a joined building, removal included, replaces what was shown under all its IDs. If any of those IDs come apart, it stays with the ID that the building went by, and replaces only other such entries there. What it had replaced stands again. If they're joined again, it applies again, unless it was replaced while they were apart, even by an entry on another join that has since been separated. Applying again includes a removal, and the form says so if the building then isn't listed.
 - If joins connect two IDs that are also marked different, all the connected IDs stay apart, and each one that's listed has its identity disputed. Settling joins or separates them all. Until then they can't be removed or joined to another, though another can be marked different from them.
-- A report is written as version 3 until it holds a decision, so older builds can read it until then.
+- A report is written as version 3 until it holds a decision or an undo, so older builds can read it until then.
 
 ### Undoing
 - On the main screen, `z` undoes my last entry in this window, if that set or cleared a damage, access, use, location or address. The message for an entry that can be undone ends "Press z to undo."
 - There's one step, and no redo. At the start, after an undo or after any other kind of entry, there's nothing to undo. Nothing else uses up the step, not even a save that failed or may not be kept.
-- The undo is an entry in my name of the answer that the field had just before, or a clearing if it had none. If the field was disputed, it enters every side. Of answers that agreed, it enters the one that the exports gave.
+- After `z`, every laptop's records are as if the slip had never been made, through later clearings, imports, joins and separations too. What comes back has its own author and ID, and a rating that was set aside is set aside again. Undoing a settlement brings the dispute back, with its own authors.
 - It selects the building, whatever the tab or search, unless it can't be saved. If that leaves nothing to keep the building listed, it says so.
-- The undo has seen only my entry and what that had seen, and is on the same IDs, whatever has been imported, joined or separated since. So an entry that came in meanwhile stays, and may be disputed. If the field then differs from what it had, `z` says what it has now.
-- If the undo would take a rating out of a dispute, `z` only selects the building, and says to settle it.
-- An undo on a joined building is an entry on it. If its IDs come apart, what was put back stays with the ID that it went by, even if it was first entered on another.
-- An undone rating still follows the ratings before it, so one that was set aside under a blank is gone for good.
+- An entry that had seen the slip replaces what came before the slip. An independent one meets what comes back, and may be disputed. If the field then differs from what it had, `z` says what it has now.
+- If the undo would take a rating out of a dispute, even my own, `z` only selects that building, and says to settle it.
+- An undo that an older build wrote is an ordinary entry of the old answer, in the name of whoever pressed `z`.

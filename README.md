@@ -37,9 +37,9 @@ To see a dispute, run the command above and type `n`, `B-12`, Enter, `d`, `2`, `
 Type `n`, `b-12`, Enter, `d`, `4`, and import with `i`, `a`, Esc. The form shows both ratings, and `c` asks which is right.
 
 ## Undoing a slip
-`z` puts the field of your last entry in this window back to what it had, and selects that building. The undo is an entry under your name, so the slip stays in the history. There's one step, and no redo.
+`z` takes back your last entry in this window, and selects that building. On every laptop that gets the undo, the records are as if the slip had never been made. The history keeps the slip, struck out, and says who undid it. There's one step, and no redo.
 
-- Undoing a settlement brings back every side of the dispute, under your name.
+- What comes back has its own author and ID, and a rating that was set aside is set aside again. Undoing a settlement brings back every side of the dispute.
 - An entry in that field that has come in since yours, by an import or from another window, stays. `z` then says what the field has now.
 - If your rating has since become a side of a dispute, `z` won't take that side away. It shows the building, and `d` settles it.
 
@@ -69,6 +69,7 @@ Duplicates lists the buildings with a likely twin: one whose ID differs only in 
 - **ann.json in the swap folder** is Ann's shared copy. If it's damaged, it's left as it is, and she shares to the first of ann-2.json, ann-3.json and so on that's missing or sound.
 - **A report** is JSON: `{"damage_form":3,"checksum":"…","observations":[…]}`. An observation's `id` is the first 32 hex digits of the SHA-256 of the compact JSON `[building, fact, saw, author, clock, salt]`, where `saw` has the ids that it replaces, which are of the same field and building. `building` is an ID as the form shows it: not empty, in capitals, with single spaces between words, with composed accents (NFC), with I for İ and with no invisible characters. The `checksum` is the same hash of all the ids, in the file's order with nothing between them. Those show accidental damage, but not forgery.
 - **A report with decisions** is of version 4, which older builds refuse. A decision is an observation whose fact is `{"joined":{"kept":"B-12","others":["B12"]}}`, `{"different":{"these":["B-12"],"those":["B12"]}}` or `{"separated":["B-12","B12"]}`. Its `building` is the kept ID, one of `these` or one of those separated, and its `saw` has the decisions that it replaces. An entry on a joined building has `other_ids`, which is also hashed, after the salt, and its `saw` may be of any of its IDs.
+- **A report with an undo** is of version 5, which older builds refuse. An undo is an observation such as `{"undone":"damage"}`, on the slip's IDs. Its `saw` has the slip first. Unless the building was a joined one, the rest are the older entries on that ID alone, which any entry that had seen the slip replaces. Older builds wrote an undo as an ordinary entry, and it's still read as one.
 - **Reports of versions 1 and 2** are still read, and become version 3 when they're next written. Their IDs could hold İ and invisible characters, which are evened out as they're read. Version 1 has no checksum, so an observation that's deleted from it is only noticed if another one had seen it. Older builds refuse later versions, so update all the laptops together.
 
 ## Limits
@@ -90,6 +91,7 @@ These limits apply throughout:
 - The proofs don't rule out a panic.
 - They start from observations that have already been entered or read, and take two IDs to be one building only if they're equal or have been joined.
 - They're about the survey that one window has. Another window may have saved more, such as a dispute that this one doesn't show yet.
+- An entry that has been undone doesn't count below, and nor does its undo: neither stands, or has seen anything.
 - They say what a merge, an entry or an undo does. It's only tested that each key asks for the right one, on the right building, and saves it.
 
 **Merging**
@@ -97,13 +99,13 @@ These limits apply throughout:
 - An observation *stands* until it's replaced by an entry that had seen it, in the same field of its building. Clearings and decisions don't count as standing. Each kind of fact belongs to its own field.
 - A building has one record if anything stands for it, and otherwise none.
 - A record has exactly what stands under all the building's IDs, and any set-aside rating that differs from one that stands. Matching the authors' names, which decides whether a rating is set aside or gone, is only tested.
-- Clocks decide nothing. Take the same entries by the same authors, each having seen the same others. Whatever the clocks said, they give the same buildings, IDs, disputes and worst damage, and the same answers in the same order. That the same keys make the same entries under other clocks is only tested, as is the order of the buildings.
+- Clocks decide nothing. Take the same entries by the same authors, each having seen or undone the same others. Whatever the clocks said, they give the same buildings, IDs, disputes and worst damage, and the same answers in the same order. That the same keys make the same entries under other clocks is only tested, as is the order of the buildings.
 
 **Joining**
 - Two IDs that are marked different are never one building, until a join replaces that mark. The IDs of a join that no decision has replaced are one building, or else are in a dispute about identity. It's only tested that no other IDs are joined or disputed, which ID is kept, and which decisions a new one replaces.
 - Separating brings back an entry that was made on one ID alone, if it was replaced only while those IDs were joined. That lasts until a decision replaces the separation.
 - While its IDs are apart, an entry on a joined building replaces only other such entries. If it's replaced meanwhile, it never again hides what was entered on one ID alone, whatever is joined or separated afterwards.
-- Whatever is joined or separated, a rating that no entry has seen is among its building's answers.
+- Whatever is joined, separated or undone, a rating that no entry has seen is among its building's answers.
 
 **Disputes**
 - Two differing damage ratings of a building, under any of its IDs, which no entry has seen, are both in its record's answers, and the damage is marked as disputed. Drawing and exporting those answers is only tested.
@@ -125,8 +127,8 @@ These leave out decisions. They, and the proofs about undoing, trust the hash: e
 **Undoing**
 
 These hold whatever has been imported, joined or separated since the entry.
-- An undo changes nothing that stands in another field or building, and joins and separates nothing. In its own field, it replaces nothing but the entry and what that had seen.
-- The entry then no longer stands, and each answer that's put back does. It's only tested that those are your last entry and the answers from just before it, and that the form then shows just those.
+- An undo changes nothing that stands in another field, or in a building with none of the entry's IDs, and joins and separates nothing. In its own field, it leaves all but the entry and what came before it, unless it lets an entry on a joined building apply again.
+- The entry is never shown again, and neither it nor its undo replaces anything. It's only tested that it's your last entry, and that someone's entry on top of it replaces just what came before.
 - Asking to undo takes nothing out of the history. It saves nothing if there's nothing to undo, and uses up the step exactly when its save succeeds.
 - A message is always on show afterwards. It's only tested that it says what `z` did.
 - When `z` goes ahead and when it refuses is only tested. It should never take a rating out of a dispute, but it can if only another window has that dispute (see REVIEWS.md).
@@ -136,7 +138,7 @@ These hold whatever has been imported, joined or separated since the entry.
 - Only saving a report and exporting write any file.
 
 ## What's checked whenever a report is read
-Each observation's id matches its contents, each building ID is one that the form would write in that version, each decision is about two or more different IDs, all that an observation had seen is there in its own field, and the checksum matches. The checks themselves are tested, and not proved.
+Each observation's id matches its contents, each building ID is one that the form would write in that version, each decision is about two or more different IDs, each undo names a slip in a field that `z` undoes, all that an observation had seen is there in its own field, and the checksum matches. The checks themselves are tested, and not proved.
 
 ## What's only tested
 - The screens and keys. Disputes of up to 30 ratings, and IDs of up to 45 characters, are drawn on screens from 50 by 12 to 250 by 70. Random keys lose no observation, and drop a disputed rating only while its dispute is shown.

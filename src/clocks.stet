@@ -3,23 +3,27 @@
 import ./clearings { is_set_aside, survives }
 import ./decisions { Pair, has_join, has_mark, join_stands, mark_stands }
 import ./facts { Fact, Field }
-import ./identities { Identities }
+import ./identities
 import ./joins { Joins, is_split_by, joins_of, lapses }
 import ./lineage { follows, follows_through }
 import ./observations { Observation }
 import ./records { Record, is_contested, is_replaced, is_shown, records_of, stands }
+import ./slips { counts_in, has_seen_in }
 import ./survey { Survey }
 
 // The two lists have the same entries, and each had seen the same others and has the same author.
-// Their clocks, ids and salts may all differ.
+// Each undo is of the same one of them. Their clocks, ids and salts may all differ.
 pub spec fn are_same_entries(these: [Observation], those: [Observation]) -> Bool {
   these.size == those.size and every i in 0..these.size {
     these[i].building == those[i].building
       and these[i].other_ids == those[i].other_ids
       and these[i].fact == those[i].fact
       and these[i].stamp.author == those[i].stamp.author
+      and (these[i].fact is not :undone(_)
+        or any j in 0..these.size { these[i].undoes(these[j].id) })
       and every j in 0..these.size {
         these[i].saw.has(these[j].id) == those[i].saw.has(those[j].id)
+          and these[i].undoes(these[j].id) == those[i].undoes(those[j].id)
       }
   }
 }
@@ -37,7 +41,7 @@ spec fn has_twin(survey: Survey, joins: Joins, each: Observation) -> Bool {
   }
 }
 
-// The same IDs are one building, and the same entries replace each other.
+// The same IDs are one building, and the same entries count and replace each other.
 spec fn have_same_effect(
   these: [Observation],
   ours: Joins,
@@ -46,6 +50,7 @@ spec fn have_same_effect(
 ) -> Bool {
   identical(ours.identities, theirs.identities)
     and these.size == those.size
+    and every i in 0..these.size { ours.slips.counts(these[i]) == theirs.slips.counts(those[i]) }
     and every i in 0..these.size {
       every j in 0..these.size {
         ours.replaces(these[i], these[j]) == theirs.replaces(those[i], those[j])
@@ -131,9 +136,11 @@ proof fn joins_agree(first: Survey, these: [Observation], second: Survey, those:
   decisions_carry_over(first, these, second, those)
   decisions_carry_over(second, those, first, these)
   identities.only_decisions_matter(first.observations, second.observations)
+  undos_carry_over(first, these, second, those)
+  undos_carry_over(second, those, first, these)
   prove every i in 0..these.size { ours.has_lapsed(these[i]) == theirs.has_lapsed(those[i]) } by {
-    twin_lapses(first, these, second, those, i, ours.identities)
-    twin_lapses(second, those, first, these, i, ours.identities)
+    twin_lapses(first, these, ours, second, those, theirs, i)
+    twin_lapses(second, those, theirs, first, these, ours, i)
   }
 }
 
@@ -174,22 +181,56 @@ proof fn decisions_carry_over(
 proof fn twin_lapses(
   first: Survey,
   these: [Observation],
+  ours: Joins,
   second: Survey,
   those: [Observation],
+  theirs: Joins,
   i: Int,
-  names: Identities,
 ) {
   require holds(first, these), holds(second, those), are_same_entries(these, those)
+  require identical(ours.identities, theirs.identities)
+  require every j in 0..these.size { ours.slips.counts(these[j]) == theirs.slips.counts(those[j]) }
   require 0 <= i < these.size
 
-  claim if lapses(these[i], first.observations, names) {
-    lapses(those[i], second.observations, names)
+  claim if lapses(these[i], first.observations, ours.identities, ours.slips) {
+    lapses(those[i], second.observations, theirs.identities, theirs.slips)
   }
 
   prove every j in 0..these.size { second.observations.has(those[j]) }
   prove every later in first.observations { these.has(later) }
   prove every j in 0..these.size {
     if is_split_by(these[i], these[j]) { is_split_by(those[i], those[j]) }
+  }
+}
+
+proof fn undos_carry_over(
+  first: Survey,
+  these: [Observation],
+  second: Survey,
+  those: [Observation],
+) {
+  require holds(first, these), holds(second, those), are_same_entries(these, those)
+
+  claim every i in 0..these.size {
+    counts_in(these[i], first.observations) == counts_in(those[i], second.observations)
+  }
+
+  claim every i in 0..these.size {
+    every j in 0..these.size {
+      if has_seen_in(these[i], these[j].id, first.observations) {
+        has_seen_in(those[i], those[j].id, second.observations)
+      }
+    }
+  }
+
+  prove every j in 0..these.size {
+    first.observations.has(these[j]) and second.observations.has(those[j])
+  }
+
+  prove every undo in first.observations { these.has(undo) }
+  prove every undo in second.observations { those.has(undo) }
+  prove every i in 0..these.size {
+    counts_in(these[i], first.observations) == counts_in(those[i], second.observations)
   }
 }
 

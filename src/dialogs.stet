@@ -168,7 +168,8 @@ fn evidence(all: [Observation], joins: Joins, record: Record, observation: Obser
   is_replaced = if observation.is_decision() {
     decisions.is_replaced(observation, all)
   } else {
-    not is_shown and all.any(later => joins.replaces(later, observation))
+    joins.slips.has(observation)
+      or (not is_shown and all.any(later => joins.replaces(later, observation)))
   }
 
   show_stamped(observation, is_replaced)
@@ -181,10 +182,15 @@ fn evidence(all: [Observation], joins: Joins, record: Record, observation: Obser
     ui.text("  on {observation.building}", style: muted)
   }
 
-  seen = all
-    .filter(each => observation.saw.has(each.id))
-    .map(each => "{each.fact.label()} ({each.stamp.author})")
-  if not seen.is_empty() { ui.text("  had seen {seen.join(", ")}", style: muted) }
+  (verb, named) = if observation.is_undo() {
+    ("undid", observation.saw[..1])
+  } else {
+    ("had seen", observation.saw[..])
+  }
+
+  seen =
+    all.filter(each => named.has(each.id)).map(each => "{each.fact.label()} ({each.stamp.author})")
+  if not seen.is_empty() { ui.text("  {verb} {seen.join(", ")}", style: muted) }
   if is_shown { show_who_cleared(all, joins, record, observation) }
 }
 

@@ -6,6 +6,7 @@ import ./joins { Joins, joins_of }
 import ./lineage { follows, has_no_loops }
 import ./observations { Id, Observation, Stamp }
 import ./records { Record, is_contested, is_replaced, is_shown, records_of, stands, unreplaced }
+import ./slips { counts_in }
 import ./survey { Survey }
 
 // Neither entry was made on a joined building, so no later decision can come between them.
@@ -26,6 +27,7 @@ spec fn is_entry(entry: Observation, building: Str, all: [Observation], joins: J
       entry.saw.has(id)
         == (entry.fact is not :note(_) and any shown in all {
           shown.id == id
+            and joins.slips.counts(shown)
             and joins.building_of(shown) == building
             and shown.fact.field() == entry.fact.field()
             and not is_replaced_for_good(shown, all, joins)
@@ -53,12 +55,17 @@ fn to_replace(all: [Observation], joins: Joins, building: Str, field: Field) -> 
   claim every each: Observation {
     result.has(each)
       == (all.has(each)
+        and joins.slips.counts(each)
         and joins.building_of(each) == building
         and each.fact.field() == field
         and not is_replaced_for_good(each, all, joins))
   }
 
-  earlier = all.filter(each => each.fact.field() == field and joins.building_of(each) == building)
+  earlier = all.filter(
+    each => each.fact.field() == field
+      and joins.building_of(each) == building
+      and joins.slips.counts(each)
+  )
   alone = earlier.filter(each => each.other_ids.is_empty())
   unreplaced(alone, joins) + earlier.filter(each => not each.other_ids.is_empty())
 }
@@ -98,9 +105,11 @@ pub spec fn has_new_id(entry: Observation, all: [Observation]) -> Bool {
   not entry.saw.has(entry.id) and every other in all { not other.saw.has(entry.id) }
 }
 
-// It isn't a decision. If it's on a joined building, its id is new.
+// It isn't a decision, an undo or a slip. If it's on a joined building, its id is new.
 spec fn is_ordinary(entry: Observation, all: [Observation]) -> Bool {
-  not entry.is_decision() and (entry.other_ids.is_empty() or has_new_id(entry, all))
+  not entry.is_decision()
+    and counts_in(entry, all)
+    and (entry.other_ids.is_empty() or has_new_id(entry, all))
 }
 
 // The second list is the first with these entries, which are all in force on this building.
@@ -114,7 +123,9 @@ spec fn are_added(
   joins.name(building) == building
     and every each: Observation { more.has(each) == (all.has(each) or made.has(each)) }
     and every entry in made {
-      is_entry(entry, building, all, joins) and not joins.has_lapsed(entry)
+      is_entry(entry, building, all, joins)
+        and joins.slips.counts(entry)
+        and not joins.has_lapsed(entry)
     }
 }
 
@@ -308,7 +319,10 @@ proof fn only_the_entry_is_shown(
       not is_contested(each, more, joins)
     }
   } by {
-    if entry.fact is :damage(_) and each.fact is :damage(_) and each != entry {
+    if entry.fact is :damage(_)
+        and each.fact is :damage(_)
+        and each != entry
+        and joins.slips.counts(each) {
       rating_follows_the_rest(entry, building, all, more, joins, each)
     }
   }
@@ -326,11 +340,14 @@ proof fn rating_follows_the_rest(
     entry.fact is :damage(_),
     has_no_loops(all, joins)
   require all.has(earlier), joins.building_of(earlier) == building, earlier.fact is :damage(_)
+  require joins.slips.counts(earlier)
 
   claim follows(entry, earlier, more, joins)
 
   prove every latest in all {
-    if lineage.is_same_field(latest, earlier, joins) and not is_replaced(latest, all, joins) {
+    if joins.slips.counts(latest)
+        and lineage.is_same_field(latest, earlier, joins)
+        and not is_replaced(latest, all, joins) {
       joins.replaces(entry, latest)
     }
   }
@@ -367,6 +384,7 @@ pub proof fn replaced_while_apart(
   require fact is not :note(_), fact.field() != :identity
   require entries_for(apart, joined.building, [fact], stamp) == [replacement]
   require after.observations.has(joined), after.observations.has(replacement)
+  require was.slips.counts(joined), counts_in(replacement, after.observations)
 
   claim every alone: Observation {
     if alone.other_ids.is_empty() { not joins_of(after).replaces(joined, alone) }

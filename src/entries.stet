@@ -36,14 +36,13 @@ pub fn enter(edit app: App, building: Str, fact: Fact) {
 
   stamp = new_stamp(app)
   made = entries_for(app.survey.value, building, [fact], stamp)
-
-  // allow(slow-guard): it looks only at the answers of one field.
-  step = Undo { entry: made[0], previous: app.answers(building, field) }
+  step = Undo(made[0], app.survey.value, app.answers(building, field))
   if not save_and_show(edit app, building, made) { return }
   app.undo = step
 
   // The save may have brought in another window's rating.
-  hint = if must_settle(app, step, stamp) { "" } else { " Press z to undo." }
+  is_blocked = step.blocking_dispute(app.records.value, app.survey.value, stamp) is not none
+  hint = if is_blocked { "" } else { " Press z to undo." }
   app.notice = :done(confirmation + hint)
 }
 
@@ -62,18 +61,13 @@ pub fn undo_last(edit app: App) {
 
   building = Text(app.joins.building_of(step.entry))
   stamp = new_stamp(app)
-  if must_settle(app, step, stamp) {
-    app.select(building)
+  if step.blocking_dispute(app.records.value, app.survey.value, stamp) is some(disputed) {
+    app.select(disputed)
     app.notice =
-      :problem("Not undone, since the damage of {building} is now disputed. Press d to settle it.")
-  } else if save_and_show(edit app, building, step.entries(stamp)) {
+      :problem("Not undone, since the damage of {disputed} is now disputed. Press d to settle it.")
+  } else if save_and_show(edit app, building, [step.observation(stamp)]) {
     app.notice = :done(undo_message(app, building, step))
   }
-}
-
-fn must_settle(app: App, step: Undo, stamp: Stamp) -> Bool {
-  app.record_of(step.entry.building) is some(record)
-    and step.drops_a_disputed_rating(record, app.survey.value, stamp)
 }
 
 fn undo_message(app: App, building: Str, step: Undo) -> Text {

@@ -48,20 +48,26 @@ pub type Fact =
   | different(Sides)
   // Each of these IDs is different from all the rest.
   | separated(List<Text>)
+  // Takes back one entry, as if it had never been made.
+  | undone(Field)
 
 pub Fact is Json
 
 pub fn Fact.field(self) -> Field {
   // A field has only its own kind of fact, so an entry can't replace one of another kind.
-  claim (result == :listing) == (self is :listed | :cleared(:listing))
+  claim (result == :listing) == (self is :listed | :cleared(:listing) | :undone(:listing))
   claim (result == :identity)
-    == (self is :joined(_) | :different(_) | :separated(_) | :cleared(:identity))
-  claim (result == :damage) == (self is :damage(_) | :cleared(:damage))
-  claim (result == :access) == (self is :access(_) | :cleared(:access))
-  claim (result == :use) == (self is :use(_) | :cleared(:use))
-  claim (result == :location) == (self is :location(_) | :cleared(:location))
-  claim (result == :address) == (self is :address(_) | :cleared(:address))
-  claim (result == :notes) == (self is :note(_) | :cleared(:notes))
+    == (self is :joined(_)
+      | :different(_)
+      | :separated(_)
+      | :cleared(:identity)
+      | :undone(:identity))
+  claim (result == :damage) == (self is :damage(_) | :cleared(:damage) | :undone(:damage))
+  claim (result == :access) == (self is :access(_) | :cleared(:access) | :undone(:access))
+  claim (result == :use) == (self is :use(_) | :cleared(:use) | :undone(:use))
+  claim (result == :location) == (self is :location(_) | :cleared(:location) | :undone(:location))
+  claim (result == :address) == (self is :address(_) | :cleared(:address) | :undone(:address))
+  claim (result == :notes) == (self is :note(_) | :cleared(:notes) | :undone(:notes))
 
   match self {
     :listed => :listing
@@ -71,13 +77,15 @@ pub fn Fact.field(self) -> Field {
     :location(_) => :location
     :address(_) => :address
     :note(_) => :notes
-    :cleared(field) => field
+    :cleared(field) | :undone(field) => field
     :joined(_) | :different(_) | :separated(_) => :identity
   }
 }
 
 // Only a finding is shown on a building's form, and keeps it listed.
-pub fn Fact.is_finding(self) -> Bool { self is not :cleared(_) and @field() != :identity }
+pub fn Fact.is_finding(self) -> Bool {
+  self is not :cleared(_) | :undone(_) and @field() != :identity
+}
 
 // Returns the IDs that a decision is about. Other facts have none.
 pub fn Fact.ids(self) -> List<Text> {
@@ -108,6 +116,7 @@ pub fn Fact.label(self) -> Text {
     :location(point) => "{point.latitude}, {point.longitude}"
     :address(text) | :note(text) => text
     :cleared(_) => "(cleared)"
+    :undone(_) => "(undone)"
     :joined(join) => "joined {@ids().join(", ")}, keeping {join.kept}"
     :different(sides) => "marked {sides.these.join(", ")} different from {sides.those.join(", ")}"
     :separated(ids) => "separated {ids.join(", ")}"
@@ -142,6 +151,7 @@ pub fn Fact.sort_key(self) -> (Int, Int, Int, Str, [Text], [Text]) {
     :joined(join) => (8, 0, 0, join.kept[..], join.others[..], [])
     :different(sides) => (9, 0, 0, "", sides.these[..], sides.those[..])
     :separated(ids) => (10, 0, 0, "", ids[..], [])
+    :undone(field) => (11, Int(field), 0, "", [], [])
   }
 }
 

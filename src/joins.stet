@@ -1,11 +1,13 @@
-// What joins do to entries: which building each belongs to, and which others it replaces.
+// What joins and undos do to entries: which building each belongs to, and which others it replaces.
 import ./decisions
 import ./identities { Identities, identities_of }
 import ./observations { Id, Observation }
+import ./slips { Slips, entries_undo_nothing }
 import ./survey { Survey }
 
 pub type Joins {
   pub readonly identities: Identities,
+  pub readonly slips: Slips,
   // The entries that were made on a joined building, and no longer speak for all of it.
   lapsed: Set<Observation>,
 }
@@ -20,28 +22,38 @@ pub fn is_whole(entry: Observation, identities: Identities) -> Bool {
 // whatever becomes of the later entry's own IDs.
 pub fn is_split_by(entry: Observation, later: Observation) -> Bool {
   later.saw.has(entry.id)
+    and later.fact.field() == entry.fact.field()
     and later.was_made_on(entry.building)
     and not entry.other_ids.all(id => later.was_made_on(id))
 }
 
-pub spec fn lapses(entry: Observation, all: [Observation], identities: Identities) -> Bool {
-  not is_whole(entry, identities) or any later in all { is_split_by(entry, later) }
+pub spec fn lapses(
+  entry: Observation,
+  all: [Observation],
+  identities: Identities,
+  slips: Slips,
+) -> Bool {
+  not is_whole(entry, identities)
+    or any later in all { slips.counts(later) and is_split_by(entry, later) }
 }
 
 pub fn joins_of(survey: Survey) -> Joins {
   claim identical(result.identities, identities_of(survey.observations))
+  claim result.slips.are_those_in(survey.observations)
   claim every each: Observation {
     result.has_lapsed(each)
-      == (survey.observations.has(each) and lapses(each, survey.observations, result.identities))
+      == (survey.observations.has(each)
+        and lapses(each, survey.observations, result.identities, result.slips))
   }
 
   identities = identities_of(survey.observations)
-  Joins { lapsed: Set.of(lapsed_in(survey.observations, identities)), identities }
+  slips = Slips(survey.observations)
+  Joins { lapsed: Set.of(lapsed_in(survey.observations, identities, slips)), identities, slips }
 }
 
-fn lapsed_in(all: [Observation], identities: Identities) -> List<Observation> {
+fn lapsed_in(all: [Observation], identities: Identities, slips: Slips) -> List<Observation> {
   claim every each: Observation {
-    result.has(each) == (all.has(each) and lapses(each, all, identities))
+    result.has(each) == (all.has(each) and lapses(each, all, identities, slips))
   }
 
   // Only the entries that name one of these can split it.
@@ -50,10 +62,15 @@ fn lapsed_in(all: [Observation], identities: Identities) -> List<Observation> {
   var lapsed = on_joined.filter(each => not is_whole(each, identities))
   for at, later in all {
     invariant every each: Observation {
-      lapsed.has(each) == (all.has(each) and lapses(each, all[..at], identities))
+      lapsed.has(each) == (all.has(each) and lapses(each, all[..at], identities, slips))
     }
 
-    lapsed.append(split_by(later, by_id))
+    split = if slips.counts(later) { split_by(later, by_id) } else { [] }
+    prove every each: Observation {
+      split.has(each) == (all.has(each) and slips.counts(later) and is_split_by(each, later))
+    }
+
+    lapsed.append(split)
   }
 
   lapsed
@@ -92,7 +109,7 @@ pub fn Joins.building_of(self, entry: Observation) -> Str { @name(entry.building
 // Entries that have lapsed stay with the ID that their building went by, and replace only each
 // other.
 pub inline fn Joins.replaces(self, later: Observation, earlier: Observation) -> Bool {
-  later.saw.has(earlier.id)
+  @slips.has_seen(later, earlier.id)
     and later.fact.field() == earlier.fact.field()
     and if @has_lapsed(later) {
       @has_lapsed(earlier) and later.building == earlier.building
@@ -105,6 +122,7 @@ pub inline fn Joins.replaces(self, later: Observation, earlier: Observation) -> 
 // it, which rests on the hash.
 pub spec fn fits(entry: Observation, survey: Survey, joins: Joins) -> Bool {
   not entry.is_decision()
+    and not entry.is_undo()
     and joins.name(entry.building) == entry.building
     and every id: Text {
       entry.other_ids.has(id) == (id != entry.building and joins.name(id) == entry.building)
@@ -137,8 +155,13 @@ pub proof fn entries_change_no_join(survey: Survey, after: Survey) {
 
   claim identical(now.identities, was.identities)
   claim every each: Observation { now.has_lapsed(each) == was.has_lapsed(each) }
+  claim every each: Observation { now.slips.counts(each) == was.slips.counts(each) }
+  claim every each: Observation {
+    every id: Id { now.slips.has_seen(each, id) == was.slips.has_seen(each, id) }
+  }
 
   identities_stay(survey, after)
+  entries_undo_nothing(survey.observations, was.slips, after.observations, now.slips)
 
   prove every entry: Observation {
     if fits(entry, survey, was) { is_whole(entry, was.identities) }
@@ -149,6 +172,36 @@ pub proof fn entries_change_no_join(survey: Survey, after: Survey) {
       if fits(entry, survey, was) and is_whole(each, was.identities) {
         not is_split_by(each, entry)
       }
+    }
+  }
+}
+
+// If all that counted still does but the slip, the same entries lapse, apart from those it split.
+pub proof fn one_less_counts(
+  slip: Observation,
+  all: [Observation],
+  was: Joins,
+  more: [Observation],
+  now: Joins,
+) {
+  require identical(now.identities, was.identities)
+  require every later in more {
+    if now.slips.counts(later) { all.has(later) and was.slips.counts(later) }
+  }
+
+  require every later in all {
+    if was.slips.counts(later) and later != slip { more.has(later) and now.slips.counts(later) }
+  }
+
+  claim every each: Observation {
+    if lapses(each, more, now.identities, now.slips) {
+      lapses(each, all, was.identities, was.slips)
+    }
+  }
+
+  claim every each: Observation {
+    if lapses(each, all, was.identities, was.slips) and not is_split_by(each, slip) {
+      lapses(each, more, now.identities, now.slips)
     }
   }
 }

@@ -2,7 +2,7 @@ import ./edits { entries_for }
 import ./exports
 import ./facts { Damage, Fact, Join, Sides }
 import ./helpers { both, entered, joined, separated }
-import ./observations { Stamp }
+import ./observations { Observation, Stamp }
 import ./records { Record, records_of }
 import ./report
 import ./undo { Undo }
@@ -58,13 +58,37 @@ test "entries on a joined building replace each other, whatever it went by in be
     == ["A: light / moderate", "B: undamaged / collapsed"]
 }
 
+// Returns the survey after a rating, and the undo of that rating.
+fn slipped(survey: Survey, author: Str, building: Str, damage: Damage) -> (Survey, Observation) {
+  stamp = Stamp { author, clock: "", salt: 0 }
+  made = entries_for(survey, building, [:damage(damage)], stamp)
+  (survey.merged(made), Undo(made[0], survey, []).observation(stamp))
+}
+
 test "an undo applies after a second join, even if its entry was replaced while the IDs were apart" {
-  stamp = Stamp { author: "Cy", clock: "", salt: 0 }
-  made = entries_for(settled(), "A", [:damage(:moderate)], stamp)
-  slipped = settled().merged(made)
-  undone = slipped.merged(Undo { entry: made[0], previous: [:damage(:severe)] }.entries(stamp))
-  apart = rated(separated(slipped, "Di", ["A", "B"]), "Di", "A", :severe)
-  expect ratings(both(undone, joined(apart, "Di", ["A", "B"]))) == ["A B: severe"]
+  (survey, undo) = slipped(settled(), "Cy", "A", :moderate)
+  apart = rated(separated(survey, "Di", ["A", "B"]), "Di", "A", :severe)
+
+  // Without the slip, Di would have replaced Cy's settlement while the IDs were apart.
+  expect ratings(joined(apart, "Di", ["A", "B"]).merged([undo])) == ["A B: severe / collapsed"]
+}
+
+test "a slip while the IDs were apart doesn't stop an entry from applying again" {
+  (survey, undo) = slipped(separated(settled(), "Cy", ["A", "B"]), "Cy", "A", :moderate)
+  expect ratings(joined(survey.merged([undo]), "Cy", ["A", "B"])) == ["A B: severe"]
+}
+
+test "an entry on top of several slips follows what came before them, whichever are undone" {
+  (first, cys_undo) = slipped(twins(), "Cy", "B", :moderate)
+  (second, dis_undo) = slipped(first, "Di", "B", :severe)
+  undos = [cys_undo, dis_undo].filter(_ => each(true, false))
+  expect ratings(rated(second, "Ed", "B", :light).merged(undos)) == ["A: light", "B: light"]
+
+  // Ed's clearing sets Bo's rating aside, and Bo's own takes it back for good.
+  (author, damage) = each(("Ed", "B: light / collapsed"), ("Bo", "B: light"))
+  cleared = entered(second, author, "B", [:cleared(:damage)]).merged([cys_undo, dis_undo])
+  expect ratings(cleared) == ["A: light"]
+  expect ratings(both(cleared, rated(Survey(), "Flo", "B", :light)))[1] == damage
 }
 
 // These are in list order.
@@ -84,8 +108,14 @@ data Step { laptop: Laptop, imports: Laptop?, id: Choice, action: Action }
 // The model numbers the entries, and keeps with each one all that its laptop knew at the time.
 data Entry { went_by: Text, ids: Set<Text>, fact: Fact, author: Author, knew: Set<Int> }
 
-// What one laptop knows.
-data Model { entries: Map<Int, Entry> }
+// What one laptop knows. An entry that's undone is simply deleted.
+data Model { entries: Map<Int, Entry>, undone: Set<Int> = Set() }
+
+fn Model.learn(edit self, other: Model) {
+  for number, entry in other.entries { @entries[number] = entry }
+  @undone.add_all(other.undone)
+  for number in @undone { _ = @entries.swap_remove(number) }
+}
 
 fn Model.later(self, number: Int) -> List<Entry> {
   @entries.values().filter(entry => entry.knew.has(number))
@@ -220,48 +250,31 @@ fn compare(survey: Survey, model: Model) {
   }
 }
 
-// A laptop's last rating or clearing, with its number in the model and the model's ratings before
-// it.
-data LastEntry { undo: Undo, number: Int, previous: List<Fact> }
+// A laptop's last rating or clearing, with its number in the model.
+data LastEntry { undo: Undo, number: Int }
 
-// The old ratings are entered again, by someone who knew only the last entry and what came before.
-// Returns false if that would take a rating out of a dispute.
-fn Model.undo(edit self, last: LastEntry, first_number: Int) -> Bool {
-  undone = copy @entries[last.number]
-  restored: List<Fact> = if last.previous.is_empty() { [:cleared(:damage)] } else { last.previous }
+// Returns false if that would take a rating out of any building's dispute.
+fn Model.undo(edit self, number: Int) -> Bool {
   var after = copy self
-  for at, fact in restored {
-    after.entries[first_number + at] = Entry {
-      ..undone,
-      fact,
-      knew: undone.knew.union(Set.of([last.number])),
-    }
+  after.learn(Model { entries: Map(), undone: Set.of([number]) })
+  for id in all_ids {
+    ids = Set.of(@building(id).ids())
+    sides = @ratings(ids)
+    if sides.size > 1 and sides.any(side => not after.ratings(ids).has(side)) { return false }
   }
 
-  ids = Set.of(@building(undone.went_by).ids())
-  sides = @ratings(ids)
-  if sides.size > 1 and sides.any(side => not after.ratings(ids).has(side)) { return false }
   self = after
   true
-}
-
-fn record_of(survey: Survey, id: Str) -> Record? {
-  records_of(survey).first_where(record => record.ids().has(id))
 }
 
 // Checks each laptop against the model as it goes, and returns what the base would export.
 fn play(steps: [(Step, Moment)]) -> Text {
   var surveys = List.filled(3, Survey()), models = List.filled(3, Model { entries: Map() })
   var last_entries: List<LastEntry?> = [none, none, none]
-  for at, (step, clock) in steps {
-    // An undo may enter every rating.
-    number = at * Damage.all.size
+  for number, (step, clock) in steps {
     var survey = both(surveys[step.laptop], surveys[step.imports else step.laptop])
     var model = copy models[step.laptop]
-    for known, entry in models[step.imports else step.laptop].entries {
-      model.entries[known] = entry
-    }
-
+    model.learn(models[step.imports else step.laptop])
     compare(survey, model)
 
     own = model.building(all_ids[step.id])
@@ -271,8 +284,7 @@ fn play(steps: [(Step, Moment)]) -> Text {
       made = entries_for(survey, own.building, [fact], stamp)
       ids = Set.of(own.ids() + fact.ids())
       last_entries[step.laptop] = if fact.field() == :damage {
-        previous = record_of(survey, own.building)?.answers(:damage) else []
-        LastEntry { undo: Undo { entry: made[0], previous }, number, previous: model.ratings(ids) }
+        LastEntry { undo: Undo(made[0], survey, model.ratings(ids)), number }
       } else {
         none
       }
@@ -289,12 +301,11 @@ fn play(steps: [(Step, Moment)]) -> Text {
       compare(survey, model)
     } else if step.action == :undo and last_entries[step.laptop] is some(last) {
       stamp = Stamp { ..last.undo.entry.stamp, clock: "{clock}", salt: u32(number) }
-      is_refused = record_of(survey, last.undo.entry.building) is some(record)
-        and last.undo.drops_a_disputed_rating(record, survey, stamp)
-      is_undone = model.undo(last, number)
+      is_refused = last.undo.blocking_dispute(records_of(survey), survey, stamp) is not none
+      is_undone = model.undo(last.number)
       expect is_refused != is_undone
       if is_undone {
-        survey = survey.merged(last.undo.entries(stamp))
+        survey = survey.merged([last.undo.observation(stamp)])
         last_entries[step.laptop] = none
         compare(survey, model)
       }

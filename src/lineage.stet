@@ -12,7 +12,7 @@ pub spec fn follows(
   all: [Observation],
   joins: Joins,
 ) -> Bool {
-  claim if result { all.has(later) }
+  claim if result { all.has(later) and joins.slips.counts(later) }
 
   any steps: Steps { follows_through(later, earlier, all, steps.count, joins) }
 }
@@ -25,6 +25,7 @@ pub spec fn follows_through(
   joins: Joins,
 ) -> Bool {
   decreases max(count, 0)
+  claim if result { joins.slips.counts(later) }
 
   all.has(later)
     and if count <= 0 {

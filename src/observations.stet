@@ -23,7 +23,7 @@ pub data Observation {
   building: Text,
   fact: Fact,
   // The observations of this field that were current on the author's laptop, and any older ones
-  // that a separation could bring back.
+  // that a separation could bring back. An undo has its slip first, and then what came before that.
   saw: List<Id>,
   stamp: Stamp,
   // The other IDs of the building, if it was a joined one on the author's laptop.
@@ -47,6 +47,10 @@ pub fn Observation.new(
 pub fn Observation.is_intact(self) -> Bool { @id == @content_hash() }
 
 pub fn Observation.is_decision(self) -> Bool { @fact.field() == :identity }
+
+pub fn Observation.is_undo(self) -> Bool { @fact is :undone(_) and not @saw.is_empty() }
+
+pub fn Observation.undoes(self, id: Id) -> Bool { @is_undo() and @saw[0] == id }
 
 pub fn Observation.was_made_on(self, id: Str) -> Bool { @building == id or @other_ids.has(id) }
 

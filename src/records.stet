@@ -7,6 +7,7 @@ import ./ids
 import ./joins { Joins, joins_of }
 import ./lineage
 import ./observations { Id, Observation }
+import ./slips { has_seen_in, is_undone }
 import ./survey { Survey }
 
 pub data Record {
@@ -19,7 +20,8 @@ pub data Record {
   shown: List<Observation>,
 }
 
-// This is the only way that an observation stops standing. The clock has no part in it.
+// Unless it's undone, this is the only way that an observation stops standing. The clock has no
+// part in it.
 pub spec fn is_replaced(earlier: Observation, all: [Observation], joins: Joins) -> Bool {
   any later in all { joins.replaces(later, earlier) }
 }
@@ -27,6 +29,7 @@ pub spec fn is_replaced(earlier: Observation, all: [Observation], joins: Joins) 
 pub spec fn stands(observation: Observation, all: [Observation], joins: Joins) -> Bool {
   all.has(observation)
     and observation.fact.is_finding()
+    and joins.slips.counts(observation)
     and not is_replaced(observation, all, joins)
 }
 
@@ -34,6 +37,7 @@ pub spec fn stands(observation: Observation, all: [Observation], joins: Joins) -
 pub spec fn is_contested(rating: Observation, all: [Observation], joins: Joins) -> Bool {
   all.has(rating)
     and rating.fact is :damage(_)
+    and joins.slips.counts(rating)
     and is_set_aside(rating, all, joins)
     and any other in all {
       stands(other, all, joins)
@@ -62,10 +66,11 @@ pub fn unreplaced(all: [Observation], joins: Joins) -> List<Observation> {
             and seen_by_lapsed.has((each.building, each.fact.field(), each.id))))
     }
 
+    named = joins.slips.seen_by(later)
     if joins.has_lapsed(later) {
-      seen_by_lapsed.extend(later.saw.map(id => (copy later.building, later.fact.field(), copy id)))
+      seen_by_lapsed.extend(named.map(id => (copy later.building, later.fact.field(), copy id)))
     } else {
-      seen.extend(later.saw.map(id => (copy joins.building_of(later), later.fact.field(), copy id)))
+      seen.extend(named.map(id => (copy joins.building_of(later), later.fact.field(), copy id)))
     }
   }
 
@@ -131,10 +136,12 @@ fn contested(all: [Observation], joins: Joins) -> List<Observation> {
 fn contested_among(all: [Observation], joins: Joins) -> List<Observation> {
   claim every each: Observation { result.has(each) == is_contested(each, all, joins) }
 
-  standing = unreplaced(all, joins).filter(each => each.fact.is_finding())
+  standing =
+    unreplaced(all, joins).filter(each => each.fact.is_finding() and joins.slips.counts(each))
   prove every other: Observation { standing.has(other) == stands(other, all, joins) }
   all.filter(
     each => each.fact is :damage(_)
+      and joins.slips.counts(each)
       and standing.any(
         other => joins.building_of(other) == joins.building_of(each)
           and conflict(each.fact, other.fact)
@@ -203,7 +210,7 @@ fn shown_in(all: [Observation], joins: Joins) -> List<Observation> {
   claim every each: Observation { result.has(each) == is_shown(each, all, joins) }
 
   var shown = unreplaced(all, joins)
-  shown.retain(each => each.fact.is_finding())
+  shown.retain(each => each.fact.is_finding() and joins.slips.counts(each))
   shown.append(contested(all, joins))
   shown
 }
@@ -369,6 +376,11 @@ pub fn Record.answer_text(self, field: Field) -> Text {
   @answers(field).map(fact => fact.label()).join(" / ")
 }
 
+// It hasn't been undone, and any entry that had seen it has.
+spec fn is_unseen(rating: Observation, all: [Observation]) -> Bool {
+  not is_undone(rating, all) and every later in all { not has_seen_in(later, rating.id, all) }
+}
+
 // Two independent, differing damage ratings are both given, as a dispute.
 pub proof fn differing_ratings_stay(survey: Survey, first: Observation, second: Observation) {
   spec joins = joins_of(survey)
@@ -376,9 +388,7 @@ pub proof fn differing_ratings_stay(survey: Survey, first: Observation, second: 
   require survey.observations.has(first), survey.observations.has(second)
   require joins.building_of(first) == joins.building_of(second)
   require first.fact is :damage(a) and second.fact is :damage(b) and a != b
-  require every later in survey.observations {
-    not later.saw.has(first.id) and not later.saw.has(second.id)
-  }
+  require is_unseen(first, survey.observations), is_unseen(second, survey.observations)
 
   claim any record in records_of(survey) { record.building == joins.building_of(first) }
   claim every record in records_of(survey) {
@@ -389,6 +399,7 @@ pub proof fn differing_ratings_stay(survey: Survey, first: Observation, second: 
     }
   }
 
+  prove stands(first, survey.observations, joins) and stands(second, survey.observations, joins)
   prove conflict(first.fact, second.fact)
 }
 
@@ -404,6 +415,7 @@ pub proof fn clearings_settle_nothing(
 
   require survey.observations.has(first), survey.observations.has(second)
   require first.fact is :damage(a) and second.fact is :damage(b) and a != b
+  require joins.slips.counts(first), joins.slips.counts(second)
   require survives(first, survey.observations, joins), survives(second, survey.observations, joins)
   require records_of(survey).has(record)
   require joins.building_of(first) == record.building, joins.building_of(second) == record.building
@@ -445,12 +457,13 @@ pub proof fn clearings_settle_nothing(
   }
 }
 
-// Whatever is joined or separated, a rating that no entry has seen is given for its building.
+// Whatever is joined, separated or undone, a rating that no entry has seen is given for its
+// building.
 pub proof fn unseen_rating_stays(survey: Survey, rating: Observation) {
   spec joins = joins_of(survey)
 
   require survey.observations.has(rating), rating.fact is :damage(_)
-  require every later in survey.observations { not later.saw.has(rating.id) }
+  require is_unseen(rating, survey.observations)
 
   claim any record in records_of(survey) { record.building == joins.building_of(rating) }
   claim every record in records_of(survey) {
@@ -479,8 +492,9 @@ pub proof fn wrong_join_is_undone(
   require survey.observations.has(separation), separation.fact == :separated(apart)
   require every later in survey.observations { not later.saw.has(separation.id) }
   require survey.observations.has(alone), alone.fact.is_finding(), alone.other_ids.is_empty()
+  require not is_undone(alone, survey.observations)
   require every later in survey.observations {
-    if later.saw.has(alone.id) {
+    if has_seen_in(later, alone.id, survey.observations) {
       apart.has(later.building)
         and any id in later.other_ids { id != later.building and apart.has(id) }
     }
@@ -497,7 +511,7 @@ pub proof fn wrong_join_is_undone(
   }
 
   prove every later in survey.observations {
-    if later.saw.has(alone.id) { joins.has_lapsed(later) }
+    if joins.slips.has_seen(later, alone.id) { joins.has_lapsed(later) }
   }
 
   prove stands(alone, survey.observations, joins)

@@ -6,13 +6,15 @@ import ./facts { Field }
 import ./observations { Observation }
 import ./old_ids
 import ./survey { Survey }
+import ./undo { can_undo }
 
 data Report { damage_form: Version, checksum: Text? = none, observations: List<Observation> }
 Report is Json { is_saved = true }
 
 // Version 1 had no checksum, and versions 1 and 2 had another rule for IDs. They're still read,
-// since one may be the only copy of someone's work. Version 4 has decisions about identity.
-type Version = Int where 1 <= it <= 4
+// since one may be the only copy of someone's work. Version 4 has decisions about identity, and
+// version 5 has undos.
+type Version = Int where 1 <= it <= 5
 
 pub type Damaged =
   | unreadable(Text)
@@ -21,6 +23,7 @@ pub type Damaged =
   | wrong_checksum
   | bad_building(Text)
   | bad_decision
+  | bad_undo
 
 pub Damaged is Shown {
   fn text(self) -> Text {
@@ -31,6 +34,7 @@ pub Damaged is Shown {
       :wrong_checksum => "its checksum is wrong, so observations may be missing"
       :bad_building(id) => "\"{id}\" isn't an ID as the form writes them"
       :bad_decision => "it joins or separates IDs in a way that the form never would"
+      :bad_undo => "it undoes something that the form never would"
     }
   }
 }
@@ -43,6 +47,7 @@ pub fn encode(survey: Survey) -> Text {
 
 // An older build can read a report for as long as it has nothing new in it.
 fn version_for(observations: [Observation]) -> Version {
+  if observations.any(each => each.is_undo()) { return 5 }
   if observations.any(each => is_about_identity(each)) { 4 } else { 3 }
 }
 
@@ -68,6 +73,11 @@ pub fn decode(contents: [u8]) -> List<Observation> {
   for each in report.observations {
     if is_about_identity(each) and (report.damage_form < 4 or not has_valid_ids(each)) {
       fail Damaged.bad_decision
+    }
+
+    if each.fact is :undone(field)
+        and (report.damage_form < 5 or each.saw.is_empty() or not can_undo(field)) {
+      fail Damaged.bad_undo
     }
   }
 

@@ -1,7 +1,9 @@
+import ./edits { entries_for }
 import ./facts { Fact, Join, Sides }
 import ./helpers { at, both, entered, joined, separated }
 import ./observations { Stamp }
 import ./records
+import ./undo { Undo }
 
 fn sample() -> Survey {
   entered(Survey(), "Ann", "B-1", [
@@ -13,8 +15,8 @@ fn sample() -> Survey {
   ])
 }
 
-// A decision has IDs inside it, so those have tests of their own.
-type Entry = Fact where it.field() != :identity
+// A decision has IDs inside it, and an undo needs its slip, so those have tests of their own.
+type Entry = Fact where it.field() != :identity and it is not :undone(_)
 
 test "a report reads back as it was written" (author: Text, typed: Text, entries: List<Entry>) {
   survey = entered(Survey(), author, facts.building_id("B{typed}"), entries)
@@ -115,6 +117,51 @@ test "a report can't do without a decision that another had seen" {
   expect decode(encode(Survey().merged(rest))) fails :incomplete
 }
 
+// Returns the survey after Cy has rated B-1 and undone that.
+fn with_undo(survey: Survey) -> Survey {
+  stamp = Stamp { author: "Cy", clock: "", salt: 0 }
+  [slip] = entries_for(survey, "B-1", [:damage(:undamaged)], stamp) else panic("it's one entry")
+  survey.merged([slip, Undo(slip, survey, []).observation(stamp)])
+}
+
+test "a report with an undo reads back, and has a version that older builds refuse" {
+  survey = with_undo(each(Survey(), sample(), joined(sample(), "Cy", ["B1", "B-1"])))
+  expect decode(encode(survey)) == survey.observations
+  expect encode(survey).starts_with(`{"damage_form":5,`)
+  expect decode(encode(survey).replace(`"damage_form":5`, `"damage_form":4`)) fails :bad_undo
+
+  rest = survey.observations.filter(each => each.fact != :damage(:undamaged))
+  expect decode(encode(Survey().merged(rest))) fails :incomplete
+}
+
+test "an undo that the form wouldn't write is refused" {
+  note = sample().observations.first_where(each => each.fact is :note(_)) else panic("it has one")
+  wrong: List<(Field, List<Text>)> = [(:notes, [copy note.id]), (:damage, [])]
+  (field, saw) = each(wrong)
+  stray = Observation("B-1", :undone(field), saw, note.stamp)
+  expect decode(encode(sample().merged([stray]))) fails :bad_undo
+
+  misplaced = Observation("B-1", :undone(:damage), [copy note.id], note.stamp)
+  expect decode(encode(sample().merged([misplaced]))) fails :incomplete
+}
+
+test "an undo that an older build wrote is still an entry in its author's name" {
+  // Ann rated Bo's severe building undamaged, and pressed z.
+  older = `{"damage_form":3,"checksum":"7fc4d5e055568170dad914140c345631","observations":[`
+    + `{"id":"dc3b40d29f5765f27c21e2b35cff60cf","building":"B-1","fact":{"damage":"undamaged"},`
+    + `"saw":["0eaf4ed142b7f52c7361252f9104dbf0"],`
+    + `"stamp":{"author":"Ann","clock":"2027-01-08 02:57 UTC","salt":1434678189}},`
+    + `{"id":"cd3dafbc19708be248b06378d8f865d6","building":"B-1","fact":{"damage":"severe"},`
+    + `"saw":["dc3b40d29f5765f27c21e2b35cff60cf"],`
+    + `"stamp":{"author":"Ann","clock":"2027-01-08 02:57 UTC","salt":3489413625}},`
+    + `{"id":"0eaf4ed142b7f52c7361252f9104dbf0","building":"B-1","fact":{"damage":"severe"},`
+    + `"saw":[],"stamp":{"author":"Bo","clock":"2027-01-07 09:00 UTC","salt":1}}]}`
+  survey = Survey().merged(decode(older))
+  [record] = records.records_of(survey) else panic("there's one building")
+  expect record.shown.map(each => "{each.fact.label()} {each.stamp.author}") == ["severe Ann"]
+  expect encode(survey) == "{older}\n"
+}
+
 test "a report that's cut short is refused" {
   whole = encode(sample()).trim_end().bytes
   for size in 0..whole.size { expect decode(whole[..size]) fails :unreadable(_) }
@@ -186,7 +233,7 @@ test "other JSON, and a later version's report, are refused" {
   other = each(
     "\{}",
     "[]",
-    `{"damage_form":5,"observations":[]}`,
+    `{"damage_form":6,"observations":[]}`,
     `{"damage_form":1,"observations":[],"photos":[]}`,
   )
   expect decode(other) fails :unreadable(_)

@@ -1,14 +1,34 @@
-// Takes back an entry, by entering again what its field had before.
-import ./edits { has_new_id }
+// Takes back an entry, so that the records are as if it had never been made.
 import ./facts { Fact, Field }
-import ./joins { joins_of }
-import ./observations { Observation, Stamp }
-import ./records { Record, records_of, stands }
+import ./joins { is_split_by, joins_of }
+import ./observations { Id, Observation, Stamp }
+import ./records { Record, is_shown, records_of, stands }
+import ./slips { Slips, one_more_undo }
 import ./survey { Survey }
 
-// `previous` has the answers that the entry's field had just before it.
-pub data Undo { entry: Observation, previous: List<Fact> }
-  where previous.all(fact => fact.field() == entry.fact.field())
+pub data Undo {
+  entry: Observation,
+  // The older entries that a later one may replace by naming only this one.
+  earlier: List<Id>,
+  // The answers that the entry's field had just before it.
+  previous: List<Fact>,
+}
+
+// `before` is the survey that the entry was made on.
+pub fn Undo.new(entry: Observation, before: Survey, previous: [Fact]) -> Undo {
+  // An entry on a joined building may lapse, and so isn't relied on as a link to older ones.
+  if not entry.other_ids.is_empty() { return Undo { entry, earlier: [], previous } }
+
+  // Those that the entry names wouldn't be enough, since other laptops may undo them too.
+  slips = Slips(before.observations)
+  earlier = before.observations.filter(
+    each => each.building == entry.building
+      and each.other_ids.is_empty()
+      and each.fact.field() == entry.fact.field()
+      and slips.counts(each)
+  )
+  Undo { entry, earlier: earlier.map(each => copy each.id), previous }
+}
 
 pub table can_undo(field: Field) -> Bool {
   :damage or :access or :use or :location or :address => true
@@ -17,73 +37,93 @@ pub table can_undo(field: Field) -> Bool {
 
 pub fn Undo.field(self) -> Field { @entry.fact.field() }
 
-// It's in the entry's field and on its IDs. It has seen the entry, and nothing else that the entry
-// hadn't.
-spec fn Undo.is_done_by(self, made: Observation) -> Bool {
-  made.fact.field() == @entry.fact.field()
-    and made.building == @entry.building
-    and made.other_ids == @entry.other_ids
-    and made.saw.has(@entry.id)
-    and every id in made.saw { id == @entry.id or @entry.saw.has(id) }
-}
+pub fn Undo.observation(self, stamp: Stamp) -> Observation {
+  claim result.fact == :undone(@field()) and result.undoes(@entry.id) and result.stamp == stamp
+  claim result.building == @entry.building and result.other_ids == @entry.other_ids
+  claim every id: Id { result.saw.has(id) == (id == @entry.id or @earlier.has(id)) }
 
-// Returns a clearing, the old answer, or each side of the old dispute. They're made as if straight
-// after the entry, so they replace nothing that has come in since.
-pub fn Undo.entries(self, stamp: Stamp) -> List<Observation> {
-  claim every made in result { @is_done_by(made) and made.stamp == stamp }
-  claim if @previous.is_empty() {
-    result.size == 1 and result[0].fact == :cleared(@entry.fact.field())
-  } else {
-    result.size == @previous.size and every i, made in result { made.fact == @previous[i] }
-  }
-
-  // An entry on a joined building may lapse, and so isn't relied on as a link to older ones.
-  saw = [copy @entry.id] + if @entry.other_ids.is_empty() { [] } else { @entry.saw }
-  restored: List<Fact> = if @previous.is_empty() { [:cleared(@field())] } else { @previous }
-  restored.map(fact => Observation(@entry.building, fact, saw, stamp, @entry.other_ids))
-}
-
-// Undoing shows no dispute, so it mustn't be a way to take a rating out of one. The record is that
-// of the entry's building in this survey.
-pub fn Undo.drops_a_disputed_rating(self, record: Record, survey: Survey, stamp: Stamp) -> Bool {
-  if @field() != :damage or not record.is_disputed(:damage) { return false }
-  ratings = record.answers(:damage)
-  not records_of(survey.merged(@entries(stamp))).any(
-    after => after.building == record.building
-      and ratings.all(rating => after.answers(:damage).has(rating))
+  Observation(
+    @entry.building,
+    :undone(@field()),
+    [copy @entry.id] + @earlier,
+    stamp,
+    @entry.other_ids,
   )
 }
 
-// The survey has the entry, and may have anything else. That no other has its id rests on the hash.
+// Undoing shows no dispute, so it mustn't be a way to take a rating out of one. Returns the
+// building where it would. That may be any that has one of the entry's IDs. `shown` has the
+// survey's records.
+pub fn Undo.blocking_dispute(self, shown: [Record], survey: Survey, stamp: Stamp) -> Text? {
+  if @field() != :damage { return none }
+  disputed = shown.filter(
+    record => record.is_disputed(:damage) and record.ids().any(id => @entry.was_made_on(id))
+  )
+  if disputed.is_empty() { return none }
+
+  undone = records_of(survey.merged([@observation(stamp)]))
+  disputed.first_where(record => not keeps_ratings(undone, record))?.building
+}
+
+fn keeps_ratings(all: [Record], before: Record) -> Bool {
+  all.any(
+    after => after.building == before.building
+      and before.answers(:damage).all(rating => after.answers(:damage).has(rating))
+  )
+}
+
+// The survey has the entry, and may have anything else. That no other has its id, or that of one
+// before it, rests on the hash.
 spec fn Undo.is_in(self, survey: Survey) -> Bool {
   can_undo(@field())
     and survey.observations.has(@entry)
     and every other in survey.observations { other.id != @entry.id or other == @entry }
+    and every other in survey.observations {
+      if @earlier.has(other.id) {
+        other.building == @entry.building and other.fact.field() == @field()
+      }
+    }
 }
 
-// An undo joins and separates nothing, and makes no entry lapse.
+// An undo joins and separates nothing, and makes no entry lapse. Only one that the slip had made
+// lapse applies again.
 pub proof fn undo_changes_no_join(undo: Undo, stamp: Stamp, survey: Survey, after: Survey) {
   spec was = joins_of(survey)
   spec now = joins_of(after)
 
-  require undo.is_in(survey), after == survey.merged(undo.entries(stamp))
+  require undo.is_in(survey), after == survey.merged([undo.observation(stamp)])
 
   claim identical(now.identities, was.identities)
-  claim every each in survey.observations { now.has_lapsed(each) == was.has_lapsed(each) }
+  claim every each in survey.observations {
+    now.has_lapsed(each) == was.has_lapsed(each)
+      or (was.has_lapsed(each) and is_split_by(each, undo.entry))
+  }
 
   joins.identities_stay(survey, after)
   prove identical(now.identities, was.identities)
-  prove every made: Observation {
-    every each in survey.observations {
-      if undo.is_done_by(made) and joins.is_split_by(each, made) {
-        joins.is_split_by(each, undo.entry)
-      }
+  one_more_undo(
+    undo.observation(stamp),
+    survey.observations,
+    was.slips,
+    after.observations,
+    now.slips,
+  )
+  prove every later in after.observations {
+    if now.slips.counts(later) { survey.observations.has(later) and was.slips.counts(later) }
+  }
+
+  prove every later in survey.observations {
+    if was.slips.counts(later) and later != undo.entry {
+      after.observations.has(later) and now.slips.counts(later)
     }
   }
+
+  joins.one_less_counts(undo.entry, survey.observations, was, after.observations, now)
 }
 
-// Whatever has come in since the entry, an undo changes no other field or building. Nor does it
-// replace anything but the entry and what that had seen.
+// Whatever has come in since the entry, an undo changes no other field, and no building that has
+// none of its IDs. Nor does it change anything but the entry and what came before it, unless it
+// makes an entry on a joined building apply again.
 pub proof fn undo_leaves_the_rest(
   undo: Undo,
   stamp: Stamp,
@@ -94,47 +134,51 @@ pub proof fn undo_leaves_the_rest(
   spec was = joins_of(survey)
   spec now = joins_of(after)
 
-  require undo.is_in(survey), after == survey.merged(undo.entries(stamp))
+  require undo.is_in(survey), after == survey.merged([undo.observation(stamp)])
   require other.fact.field() != undo.field()
-    or was.building_of(other) != was.building_of(undo.entry)
-    or (survey.observations.has(other) and other != undo.entry and not undo.entry.saw.has(other.id))
+    or every id: Text {
+      not undo.entry.was_made_on(id) or was.name(id) != was.building_of(other)
+    }
+    or (other != undo.entry
+      and not was.slips.has_seen(undo.entry, other.id)
+      and not undo.earlier.has(other.id)
+      and every each in survey.observations { now.has_lapsed(each) == was.has_lapsed(each) })
 
   claim stands(other, after.observations, now) == stands(other, survey.observations, was)
 
   undo_changes_no_join(undo, stamp, survey, after)
+  one_more_undo(
+    undo.observation(stamp),
+    survey.observations,
+    was.slips,
+    after.observations,
+    now.slips,
+  )
   prove every id: Text { now.name(id) == was.name(id) }
-  prove every each in after.observations { survey.observations.has(each) or undo.is_done_by(each) }
+  prove undo.entry.was_made_on(undo.entry.building)
   if survey.observations.has(other) {
+    prove other != undo.entry and not undo.earlier.has(other.id)
+    prove now.slips.counts(other) == was.slips.counts(other)
     prove every later in survey.observations {
-      now.replaces(later, other) == was.replaces(later, other)
+      now.slips.has_seen(later, other.id)
+        == (was.slips.has_seen(later, other.id) and later != undo.entry)
     }
 
-    prove every made: Observation {
-      if undo.is_done_by(made) { not now.replaces(made, other) }
+    prove every later in survey.observations {
+      now.replaces(later, other) == was.replaces(later, other)
     }
   }
 }
 
-// Whatever has come in since, the entry no longer stands, and each answer that's put back does.
-pub proof fn undo_stands(
-  undo: Undo,
-  stamp: Stamp,
-  survey: Survey,
-  after: Survey,
-  made: Observation,
-) {
+// Whatever has come in since, or comes later, the entry isn't shown, and it replaces nothing. Nor
+// does its undo.
+pub proof fn undo_stands(undo: Undo, stamp: Stamp, after: Survey) {
   spec now = joins_of(after)
 
-  require undo.is_in(survey), after == survey.merged(undo.entries(stamp))
-  require undo.entries(stamp).has(made), has_new_id(made, after.observations)
+  require after.observations.has(undo.observation(stamp))
 
-  claim not stands(undo.entry, after.observations, now)
-  claim if made.fact.is_finding() { stands(made, after.observations, now) }
-
-  prove undo.is_done_by(made)
-    and after.observations.has(made)
-    and after.observations.has(undo.entry)
-
-  // They're on the same IDs, so if the undo has lapsed, the entry has too, and is still replaced.
-  prove joins.is_whole(made, now.identities) == joins.is_whole(undo.entry, now.identities)
+  claim not is_shown(undo.entry, after.observations, now)
+  claim every other: Observation {
+    not now.replaces(undo.entry, other) and not now.replaces(undo.observation(stamp), other)
+  }
 }

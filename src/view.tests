@@ -1224,7 +1224,7 @@ test "z puts a rating back, once, and not after a restart" {
     and not form.contains("light")
   ann.press("e")
   expect io.read_text("export/map.geojson").contains(`"damage":"severe"`)
-  expect ann.press("h").contains("light · Ann") and ann.struck_out() == ["light", "severe"]
+  expect ann.press("h").contains("light · Ann") and ann.struck_out() == ["light"]
   expect ann.press("{escape}z").contains("Nothing to undo.") and ann.saved(:damage) == "severe"
 
   ann.press("d3")
@@ -1373,6 +1373,7 @@ test "undoing a settlement brings back every side of the dispute" {
     ("nB-2\rt2", "address of B-2 back to 12 Oak St / 21 Oak St"),
   )
   laptop.press("{keys}z")
+  expect laptop.app.records.value == records.records_of(town())
   expect laptop.message() == "Put the {restored}. It's disputed." and laptop.forms() == before
   expect laptop.press("c4c1c").contains("nothing to settle")
 }
@@ -1381,7 +1382,7 @@ test "undoing a settlement brings back a side that someone had cleared" {
   clear_anns_rating("xy")
   bo_rates("2")
   var base = Laptop("Cy")
-  base.press("ia{escape}c{each(0..=5)}z")
+  expect base.press("ia{escape}c{each(0..=5)}z").contains("cleared by Di")
   expect base.saved(:damage) == "light / severe"
 }
 
@@ -1402,7 +1403,7 @@ test "z works on a disputed field if no rating leaves the dispute" {
   bo_rates("2")
   var di = Laptop("Di", entered(Survey(), "Ann", "B-12", [:damage(:severe)]))
   expect di.press("d0ia{escape}").contains("cleared by Di")
-  expect di.press("z").contains("severe · Di") and di.saved(:damage) == "light / severe"
+  expect di.press("z").contains("severe · Ann") and di.saved(:damage) == "light / severe"
   expect di.press("a1z").contains("Put the access of B-12 back to blank.")
 }
 
@@ -1412,7 +1413,7 @@ test "z keeps an entry that has come in since, and says what the field has now" 
     ("a3", "nB-1\ra1", "access of B-1 is now open."),
     ("a2a3", "nB-1\ra1", "access of B-1 is now open / restricted. It's disputed."),
     ("d4d2", "nB-1\rd2", "damage of B-1 is now light / severe. It's disputed."),
-    ("d4d2", "ia{escape}d5", "damage of B-1 is now severe / collapsed. It's disputed."),
+    ("d4d2", "ia{escape}d5", "damage of B-1 is now collapsed."),
     ("d2", "ia{escape}d5", "damage of B-1 is now collapsed."),
   )
   var ann = Laptop("Ann"), bo = Laptop("Bo")
@@ -1462,9 +1463,9 @@ test "an undo on a joined building hides nothing once its IDs are apart" {
   var base = join_twins(), cy = Laptop("Cy")
   cy.press("ia{escape}j0s")
   outcomes: List<(Text, Text)> = [
-    ("u3zia{escape}", "light, open, home"),
-    ("u3ia{escape}z", "light, open, home"),
-    ("c3zia{escape}", "!light / collapsed, open"),
+    ("u3zia{escape}", "light, open"),
+    ("u3ia{escape}z", "light, open"),
+    ("c3zia{escape}", "light, open"),
     // The separation has put this rating in a dispute, so it isn't undone.
     ("c3ia{escape}z", "!light / moderate, open"),
   ]
@@ -1499,9 +1500,14 @@ test "an undo and another window's rating at the same time both stay" {
 
   held = store.load("Cy.json")
   expect both(held, shown.survey.value) == held
-  for at, rating in ["light", "collapsed"] {
-    if notices[at] is some(:done(_)) { expect undoing.saved(:damage).contains(rating) }
+  is_undone = held.observations.any(each => each.is_undo())
+  is_rated = held.observations.any(each => each.fact == :damage(:collapsed))
+  for at, is_held in [is_undone, is_rated] {
+    if notices[at] is some(:done(_)) { expect is_held }
   }
+
+  expect undoing.saved(:damage)
+    == if is_rated { "collapsed" } else if is_undone { "light" } else { "moderate" }
 }
 
 // Returns every field that has an answer, by its building and name.
