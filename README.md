@@ -127,6 +127,7 @@ These leave out decisions. They, and the proofs about undoing, trust the hash: e
 **Undoing**
 
 These hold whatever has been imported, joined or separated since the entry.
+- If no other entry had seen the slip, the records are exactly those of the same survey without the slip and its undo, with the same authors and IDs. It's only tested that the same keys then make the same later entries.
 - An undo changes nothing that stands in another field, or in a building with none of the entry's IDs, and joins and separates nothing. In its own field, it leaves all but the entry and what came before it, unless it lets an entry on a joined building apply again.
 - The entry is never shown again, and neither it nor its undo replaces anything. It's only tested that it's your last entry, and that someone's entry on top of it replaces just what came before.
 - Asking to undo takes nothing out of the history. It saves nothing if there's nothing to undo, and uses up the step exactly when its save succeeds.

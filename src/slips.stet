@@ -73,7 +73,9 @@ pub proof fn one_more_undo(
   now: Slips,
 ) {
   require was.are_those_in(all), now.are_those_in(more), undo.is_undo()
-  require every each: Observation { more.has(each) == (all.has(each) or each == undo) }
+  require every each: Observation {
+    if each.is_undo() { more.has(each) == (all.has(each) or each == undo) }
+  }
 
   claim every each: Observation {
     now.counts(each) == (was.counts(each) and not undo.undoes(each.id))

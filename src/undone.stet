@@ -1,0 +1,189 @@
+// Proves that a slip that's undone leaves no mark on the records.
+import ./joins { Joins, joins_of }
+import ./lineage
+import ./observations { Id, Observation, Stamp }
+import ./records { Record, is_contested, is_shown, records_of, stands }
+import ./slips { one_more_undo }
+import ./survey { Survey }
+import ./undo { Undo, can_undo }
+
+// An entry that's undone straight away changes no record, whatever else the survey comes to hold.
+pub proof fn undone_slip_changes_nothing(
+  undo: Undo,
+  stamp: Stamp,
+  without: Survey,
+  slipped: Survey,
+) {
+  spec was = joins_of(without)
+  spec now = joins_of(slipped)
+
+  require can_undo(undo.field()), not undo.entry.is_undo()
+  require every each in without.observations {
+    each.id != undo.entry.id and not each.saw.has(undo.entry.id)
+  }
+
+  require slipped == without.merged([undo.entry, undo.observation(stamp)])
+
+  claim identical(now.identities, was.identities)
+  claim every record in records_of(without) {
+    any other in records_of(slipped) { are_alike(record, other) }
+  }
+
+  claim every record in records_of(slipped) {
+    any other in records_of(without) { are_alike(record, other) }
+  }
+
+  same_entries_count(undo.entry, undo.observation(stamp), without, slipped)
+  prove every record in records_of(without) {
+    any other in records_of(slipped) { are_alike(record, other) }
+  } by {
+    record_carries_over(record, without, slipped)
+  }
+
+  prove every record in records_of(slipped) {
+    any other in records_of(without) { are_alike(record, other) }
+  } by {
+    record_carries_over(record, slipped, without)
+  }
+}
+
+// They have the same IDs, and show the very same observations.
+spec fn are_alike(record: Record, other: Record) -> Bool {
+  other.building == record.building
+    and other.other_ids == record.other_ids
+    and other.disputed_ids == record.disputed_ids
+    and every each: Observation { other.shown.has(each) == record.shown.has(each) }
+}
+
+// The same entries count in both lists, and they replace each other in the same way.
+spec fn count_alike(
+  these: [Observation],
+  ours: Joins,
+  those: [Observation],
+  theirs: Joins,
+) -> Bool {
+  identical(ours.identities, theirs.identities)
+    and every each: Observation {
+      (these.has(each) and ours.slips.counts(each))
+        == (those.has(each) and theirs.slips.counts(each))
+    }
+    and every later: Observation {
+      every earlier: Observation {
+        if these.has(earlier) and ours.slips.counts(earlier) {
+          (these.has(later) and ours.replaces(later, earlier))
+            == (those.has(later) and theirs.replaces(later, earlier))
+        }
+      }
+    }
+}
+
+// The second survey is the first with an entry and its undo, and nothing else had seen that entry.
+spec fn is_undone_at_once(
+  slip: Observation,
+  undo: Observation,
+  without: Survey,
+  slipped: Survey,
+) -> Bool {
+  can_undo(slip.fact.field())
+    and not slip.is_undo()
+    and undo.fact == :undone(slip.fact.field())
+    and undo.undoes(slip.id)
+    and every each in without.observations { each.id != slip.id and not each.saw.has(slip.id) }
+    and every each: Observation {
+      slipped.observations.has(each)
+        == (without.observations.has(each) or each == slip or each == undo)
+    }
+}
+
+proof fn same_entries_count(
+  slip: Observation,
+  undo: Observation,
+  without: Survey,
+  slipped: Survey,
+) {
+  spec was = joins_of(without)
+  spec now = joins_of(slipped)
+
+  require is_undone_at_once(slip, undo, without, slipped)
+
+  claim count_alike(without.observations, was, slipped.observations, now)
+  claim count_alike(slipped.observations, now, without.observations, was)
+
+  joins.identities_stay(without, slipped)
+  prove identical(now.identities, was.identities)
+  prove every id: Text { now.name(id) == was.name(id) }
+  one_more_undo(undo, without.observations, was.slips, slipped.observations, now.slips)
+  prove every each: Observation {
+    (without.observations.has(each) and was.slips.counts(each))
+      == (slipped.observations.has(each) and now.slips.counts(each))
+  }
+
+  prove every each in without.observations { now.has_lapsed(each) == was.has_lapsed(each) }
+  prove every each in without.observations {
+    every id: Id { now.slips.has_seen(each, id) == was.slips.has_seen(each, id) }
+  }
+
+  prove every later in without.observations {
+    every earlier in without.observations {
+      now.replaces(later, earlier) == was.replaces(later, earlier)
+    }
+  }
+}
+
+proof fn record_carries_over(record: Record, first: Survey, second: Survey) {
+  spec ours = joins_of(first)
+  spec theirs = joins_of(second)
+
+  require count_alike(first.observations, ours, second.observations, theirs)
+  require count_alike(second.observations, theirs, first.observations, ours)
+  require records_of(first).has(record)
+
+  claim any other in records_of(second) { are_alike(record, other) }
+
+  prove every each: Observation {
+    is_shown(each, first.observations, ours) == is_shown(each, second.observations, theirs)
+  } by {
+    is_shown_in_both(each, first.observations, ours, second.observations, theirs)
+    is_shown_in_both(each, second.observations, theirs, first.observations, ours)
+  }
+
+  prove every each: Observation { ours.building_of(each) == theirs.building_of(each) }
+  prove record.shown.has(record.shown[0])
+  prove is_shown(record.shown[0], first.observations, ours)
+  is_shown_in_both(record.shown[0], first.observations, ours, second.observations, theirs)
+  prove any each in second.observations {
+    stands(each, second.observations, theirs) and theirs.building_of(each) == record.building
+  }
+
+  prove any other in records_of(second) { other.building == record.building }
+  prove every other in records_of(second) {
+    if other.building == record.building { are_alike(record, other) }
+  } by {
+    prove identical(ours.identities, theirs.identities)
+    prove other.other_ids == record.other_ids and other.disputed_ids == record.disputed_ids
+    prove every each: Observation { other.shown.has(each) == record.shown.has(each) }
+  }
+}
+
+proof fn is_shown_in_both(
+  shown: Observation,
+  these: [Observation],
+  ours: Joins,
+  those: [Observation],
+  theirs: Joins,
+) {
+  require count_alike(these, ours, those, theirs)
+
+  claim if is_shown(shown, these, ours) { is_shown(shown, those, theirs) }
+
+  prove every each: Observation {
+    if stands(each, these, ours) { stands(each, those, theirs) }
+  }
+
+  if is_contested(shown, these, ours) {
+    lineage.followers_are_closed(shown, these, ours)
+    lineage.has_every_follower(lineage.followers(shown, these, ours), shown, those, theirs)
+    prove every each: Observation { ours.building_of(each) == theirs.building_of(each) }
+    prove is_contested(shown, those, theirs)
+  }
+}
