@@ -1398,6 +1398,25 @@ test "z takes no rating out of a dispute that has come in since, and shows the d
   expect store.load("Ann.json") == before.value
 }
 
+test "z and x don't end a dispute that another window has saved" {
+  io.make_folders("stick")
+  bo_rates("2")
+  var first = Laptop("Ann")
+  first.press("nB-12\rd5")
+  var second = Laptop("Ann", store.load("Ann.json"))
+  second.press("ia{escape}")
+
+  (keys, refusal) = each(("z", "Not undone"), ("xy", "Settle the disputes about B-12"))
+  screen = first.press(keys)
+  expect screen.contains(refusal) and screen.contains("DISPUTED: light / collapsed")
+  for map in [first.map(), second.map()] { expect map == ["B-12: DISPUTED: light / collapsed"] }
+
+  // The refusal hasn't used up the step, and the dispute may be settled in the other window.
+  second.press("c3")
+  first.press("z")
+  expect first.message().ends_with("The damage of B-12 is now moderate.")
+}
+
 test "z works on a disputed field if no rating leaves the dispute" {
   io.make_folders("stick")
   bo_rates("2")
