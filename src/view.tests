@@ -1637,6 +1637,43 @@ test "the building that was found stays selected when the search ends" {
   expect ann.listed() == ["B-1", "B-77"] and ann.map() == ["B-1: missing", "B-77: collapsed"]
 }
 
+test "whatever another window has saved, a rating leaves the file's dispute only by d, c or j" {
+  set_time_limit(120s)
+  io.make_folders("stick")
+  var bo = Laptop("Bo", town())
+  bo.press("d5nA1\rd1s")
+  var first = Laptop("Ann", town())
+  first.press(each("d4", "d0", "a3", "nA1\rj2d3"))
+  var second = Laptop("Ann", each(town(), store.load("Ann.json")))
+  second.press(each("d1", "ia", "ia{escape}j1", "ia{escape}j0", "nA1\rd2j1"))
+  disputed = records.records_of(store.load("Ann.json")).filter(each => each.is_disputed(:damage))
+
+  first.press(each(moves.filter(keys => not "dcj".has(keys[0]))))
+  after = records.records_of(store.load("Ann.json"))
+  for before in disputed {
+    ratings = after.first_where(each => each.building == before.building)?.answers(:damage) else []
+    expect before.answers(:damage).all(rating => ratings.has(rating))
+  }
+}
+
+test "if z and another window's import come at the same time, a dispute that was shown stays" {
+  io.make_folders("stick")
+  _ = store.add_to("stick/bo.json", entered(Survey(), "Bo", "B-12", [:damage(:light)]))
+  var laptop = Laptop("Ann")
+  entries.enter(edit laptop.app, "B-12", :damage(:collapsed))
+  swap.list_sources(edit laptop.app)
+  shown = copy laptop.app
+  delay = each(0ms, 10ms, 1s)
+  saw_dispute = simulate(() => tasks.map([true, false], is_undoing => {
+    var app = copy shown
+    if is_undoing { _ = tasks.sleep(delay) }
+    if is_undoing { entries.undo_last(edit app) } else { swap.import_files(edit app, [0]) }
+    app.answers("B-12", :damage).size == 2
+  }))
+
+  if saw_dispute.has(true) { expect laptop.saved(:damage) == "light / collapsed" }
+}
+
 type Volunteer = ann | bo | cy
 
 // A volunteer goes to a building and may make a slip there, which they may share before they undo
