@@ -45,9 +45,9 @@
 - Two clearings, of one rating each, leave the damage blank, with no dispute.
 - Names match as IDs do, so Ann Lee and ANN  LEE are one volunteer, but AnnLee is another.
 - A rating that's set aside is shown only while a differing one stands. It then names everyone whose clearing follows it, and isn't struck out in the history. While the damage is blank, there's nothing to clear, even for that rating's author.
-- A building with a dispute can't be removed. A removed building keeps its history, which shows again if its ID is added.
+- A building with a dispute can't be removed, even if only another window on the same file has shown it. A removed building keeps its history, which shows again if its ID is added.
 - An entry or an import that can't be saved isn't made, and the form says so. If the disk fails but the file reads back with the change in it, the form says that it may not be kept. If it can't even be read back, "Not saved" may be wrong. Trying again is safe.
-- A second window on the same file shows the first one's entries after its own next entry, import, share or export. If that file can't be used, sharing and exporting send what's on show, with a warning.
+- A second window on the same file shows the first one's entries after its own next entry, undo, import, share or export. If that file can't be used, sharing and exporting send what's on show, with a warning.
 - Import offers the .json files directly in the swap folder, apart from hidden ones. A link is followed within that folder, and refused if it leads out. A refused file doesn't stop the others. An import can't be undone.
 - Sharing adds to NAME.json in the swap folder, so two volunteers with one name don't overwrite each other. If that file is damaged, or is of a later version, it adds to the first of NAME-2.json, NAME-3.json and so on that's missing or sound, and names them all. It fails if the folder is missing or the disk fails.
 - The program won't start on a damaged file of its own, and leaves it as it is, with no salvage. Start a new file and import the last shared copy.
@@ -69,5 +69,5 @@
 - After `z`, every laptop's records are as if the slip had never been made, through later clearings, imports, joins and separations too. What comes back has its own author and ID, and a rating that was set aside is set aside again. Undoing a settlement brings the dispute back, with its own authors.
 - It selects the building, whatever the tab or search, unless it can't be saved. If that leaves nothing to keep the building listed, it says so.
 - An entry that had seen the slip replaces what came before the slip. An independent one meets what comes back, and may be disputed. If the field then differs from what it had, `z` says what it has now.
-- If the undo would take a rating out of a dispute, even my own, `z` only selects that building, and says to settle it.
+- If the undo would take a rating out of a dispute, even my own, `z` only selects that building, and says to settle it. That goes by all that the file holds, another window's entries included.
 - An undo that an older build wrote is an ordinary entry of the old answer, in the name of whoever pressed `z`.

@@ -41,7 +41,7 @@ Type `n`, `b-12`, Enter, `d`, `4`, and import with `i`, `a`, Esc. The form shows
 
 - What comes back has its own author and ID, and a rating that was set aside is set aside again. Undoing a settlement brings back every side of the dispute.
 - An entry in that field that has come in since yours, by an import or from another window, stays. `z` then says what the field has now.
-- If your rating has since become a side of a dispute, `z` won't take that side away. It shows the building, and `d` settles it.
+- If your rating has since become a side of a dispute, even in another window, `z` won't take that side away. It shows the building, and `d` settles it.
 
 ## Clearing a rating
 Clearing the damage and removing the building follow one rule, in old reports too. An entry *follows* a rating if it had seen it, directly or through other entries.
@@ -130,12 +130,12 @@ These hold whatever has been imported, joined or separated since the entry.
 - If no other entry had seen the slip, the records are exactly those of the same survey without the slip and its undo, with the same authors and IDs. It's only tested that the same keys then make the same later entries.
 - An undo changes nothing that stands in another field, or in a building with none of the entry's IDs, and joins and separates nothing. In its own field, it leaves all but the entry and what came before it, unless it lets an entry on a joined building apply again.
 - The entry is never shown again, and neither it nor its undo replaces anything. It's only tested that it's your last entry, and that someone's entry on top of it replaces just what came before.
-- Asking to undo takes nothing out of the history. It saves nothing if there's nothing to undo, and uses up the step exactly when its save succeeds.
+- Asking to undo takes nothing out of the history. It saves nothing if there's nothing to undo, and uses up the step exactly when its save succeeds and isn't refused.
 - A message is always on show afterwards. It's only tested that it says what `z` did.
-- When `z` goes ahead and when it refuses is only tested. It should never take a rating out of a dispute, but it can if only another window has that dispute (see REVIEWS.md).
+- When `z` goes ahead and when it refuses is only tested, as is that `z` and a removal go by the disputes in the file.
 
 **Saving**
-- The records on show are always those of the survey on show, and that survey is always one that was read at the start or returned by a save that succeeded. A save returns every observation that it was given. It's only tested that the file then holds them along with what it held before, and that the survey on show is the latest one that this window saved.
+- The records on show are always those of the survey on show, and that survey is always one that was read at the start or returned by a save that succeeded. A save returns every observation that it was given, apart from an undo or a removal that it refuses. It's only tested that the file then holds them along with what it held before, and that the survey on show is the latest one that this window saved.
 - Only saving a report and exporting write any file.
 
 ## What's checked whenever a report is read

@@ -109,6 +109,11 @@ pub fn App.record_of(self, id: Str) -> read Record? {
   @records.first_where(record => record.building == building)
 }
 
+// Returns the records of a survey, which is usually the one on show.
+pub fn App.records_in(self, survey: Survey) -> Frozen<List<Record>> {
+  if survey == @survey.value { @records } else { Frozen.of(records_of(survey)) }
+}
+
 // A building that isn't listed has no answers.
 pub fn App.answers(self, id: Str, field: Field) -> List<Fact> {
   @record_of(id)?.answers(field) else []
@@ -165,7 +170,11 @@ pub fn App.open_removal(edit self) {
 
   record = @selected_record() else return
   if record.first_dispute() is none { return @open(:remove) }
-  @notice = :problem("Settle the disputes about {record.building} before you remove it.")
+  @notice = :problem(settle_before_removing(record))
+}
+
+pub fn settle_before_removing(record: Record) -> Text {
+  "Settle the disputes about {record.building} before you remove it."
 }
 
 // Opens the first dispute at or after the selected building, going round to the top.

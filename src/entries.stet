@@ -1,13 +1,15 @@
 // Makes the user's entries. Each is saved before it's shown, so there's never unsaved work. An
-// entry has seen the survey that's on the screen, and not what the file may hold by now.
+// entry has seen the survey that's on the screen, and not what the file may hold by now. But
+// whether it's refused depends on the file, where another window may have saved a dispute.
 import time
-import ./app { App, offered_text }
+import ./app { App, offered_text, settle_before_removing }
 import ./edits { entries_for }
 import ./facts { Fact, Field, Join, Sides }
 import ./ids
 import ./observations { Observation, Stamp }
 import ./records { Record }
-import ./store
+import ./store { Refusal }
+import ./survey { Survey }
 import ./undo { Undo, can_undo }
 
 pub fn add_building(edit app: App) {
@@ -25,8 +27,25 @@ pub fn add_building(edit app: App) {
 }
 
 pub fn remove_building(edit app: App, record: Record) {
-  save(edit app, record.building, record.removal(), "Removed {record.building}.")
-  app.drop_unlisted()
+  made = entries_for(app.survey.value, record.building, record.removal(), new_stamp(app))
+  if save_unless(
+    edit app,
+    record.building,
+    made,
+    (shown, held) => refusal_to_remove(shown, held, record),
+  ) {
+    app.drop_unlisted()
+    app.notice = :done("Removed {record.building}.")
+  }
+}
+
+fn refusal_to_remove(app: App, held: Survey, removed: Record) -> Refusal? {
+  all = removed.ids()
+  current = app.records_in(held)
+  disputed = try current.first_where(
+    record => record.ids().any(id => all.has(id)) and record.first_dispute() is not none
+  )
+  Refusal { building: disputed.building, message: settle_before_removing(disputed) }
 }
 
 pub fn enter(edit app: App, building: Str, fact: Fact) {
@@ -51,23 +70,30 @@ pub fn undo_last(edit app: App) {
   claim every each in (old app).survey.observations { app.survey.observations.has(each) }
 
   // There's one step, and only an undo that's saved uses it up.
-  claim if (old app).undo is none { store.add_to never called }
-  claim app.undo == if store.add_to returned _ { none } else { (old app).undo }
+  claim if (old app).undo is none { store.add_unless never called }
+  claim app.undo == if store.add_unless returned (_, none) { none } else { (old app).undo }
 
   step = app.undo else {
     app.notice = :done("Nothing to undo.")
     return
   }
 
-  building = Text(app.joins.building_of(step.entry))
   stamp = new_stamp(app)
-  if step.blocking_dispute(app.records.value, app.survey.value, stamp) is some(disputed) {
-    app.select(disputed)
-    app.notice =
-      :problem("Not undone, since the damage of {disputed} is now disputed. Press d to settle it.")
-  } else if save_and_show(edit app, building, [step.observation(stamp)]) {
-    app.notice = :done(undo_message(app, building, step))
+  made = [step.observation(stamp)]
+  if save_unless(
+    edit app,
+    step.entry.building,
+    made,
+    (shown, held) => refusal_to_undo(shown, held, step, stamp),
+  ) {
+    app.notice = :done(undo_message(app, app.joins.building_of(step.entry), step))
   }
+}
+
+fn refusal_to_undo(app: App, held: Survey, step: Undo, stamp: Stamp) -> Refusal? {
+  building = try step.blocking_dispute(app.records_in(held), held, stamp)
+  message = "Not undone, since the damage of {building} is now disputed. Press d to settle it."
+  Refusal { building, message }
 }
 
 fn undo_message(app: App, building: Str, step: Undo) -> Text {
@@ -133,17 +159,38 @@ fn save(edit app: App, building: Str, entered: [Fact], confirmation: Str) {
   if save_and_show(edit app, building, made) { app.notice = :done(confirmation) }
 }
 
-// Returns false if the save fails. The dialog then stays open, so that the user can try again.
 fn save_and_show(edit app: App, building: Str, made: [Observation]) -> Bool {
+  save_unless(edit app, building, made, (_, _) => none)
+}
+
+// Returns false if the entries are refused, given all that the file holds, or if the save fails.
+// After a failure the dialog stays open, so that the user can try again.
+fn save_unless(
+  edit app: App,
+  building: Str,
+  made: [Observation],
+  objection: readonly fn(App, Survey) -> Refusal?,
+) -> Bool {
   claim every each in (old app).survey.observations { app.survey.observations.has(each) }
 
-  saved = store.add_to(app.setup.file, app.survey.merged(made)) catch e {
+  (saved, refusal) = store.add_unless(
+    app.setup.file,
+    app.survey.value,
+    made,
+    held => objection(app, held),
+  ) catch e {
     app.notice =
       :problem(if e is store.Unconfirmed(_) { "{e}" } else { "Not saved in your file: {e}" })
     return false
   }
 
   app.close()
+  if refusal is some(refused) {
+    app.show_survey(saved, refused.building)
+    app.notice = :problem(refused.message)
+    return false
+  }
+
   app.show_survey(saved, building)
   app.undo = none
   true

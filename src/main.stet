@@ -31,10 +31,11 @@ type Name = Text where not it.is_blank(), "can't be blank"
 claim before App.show_survey(_, shown, _) {
   (any store.load(_) returned loaded { loaded == shown })
     or (any store.add_to(_, _) returned saved { saved == shown })
+    or (any store.add_unless returned saved { saved.0 == shown })
 }
 
 // A report is only ever added to, and the exports are the only other files that are written.
-claim never uses files except [files.read, store.add_to, swap.export]
+claim never uses files except [files.read, store.add_unless, swap.export]
 
 // How long the program has to finish after a signal such as SIGTERM.
 const time_to_stop = 5s

@@ -1,5 +1,6 @@
 // Reads and writes report files.
 import io
+import ./observations { Observation }
 import ./report
 import ./survey { Survey }
 
@@ -12,6 +13,9 @@ pub Unconfirmed is Shown {
   }
 }
 
+// Why an entry isn't made, and the building to show in its place.
+pub data Refusal { building: Text, message: Text }
+
 // Returns an empty survey if there's no file yet.
 pub fn load(path: Path) -> Survey {
   contents = io.read(path) catch io.Error { reason: :missing, .. } { return Survey() }
@@ -20,22 +24,37 @@ pub fn load(path: Path) -> Survey {
 
 // Adds the survey to the file, and returns all that the file then holds. It never just overwrites,
 // because another window or another laptop may have written there.
-pub fn add_to(path: Path, survey: Survey) -> Survey {
+pub fn add_to(path: Path, survey: Survey) -> Survey { add_unless(path, survey, [], _ => none).0 }
+
+// Adds the entries as well, unless `objection` returns a refusal, which is then returned too.
+// It's given all that the survey and the file hold, at a time when no other window can save.
+pub fn add_unless(
+  path: Path,
+  survey: Survey,
+  made: [Observation],
+  objection: readonly fn(Survey) -> Refusal?,
+) -> (Survey, Refusal?) {
   claim if succeeds { io.update returned _ }
   claim if succeeds {
-    every each in survey.observations { result.observations.has(each) }
+    every each in survey.observations { result.0.observations.has(each) }
   }
 
-  var saved = Survey()
+  claim if succeeds and result.1 is none {
+    every each in made { result.0.observations.has(each) }
+  }
+
+  var saved = Survey(), refusal: Refusal? = none
   io.update(path, wait: 5s, contents => {
     saved = survey.merged(if contents is some(held) { report.decode(held) } else { [] })
+    refusal = objection(saved)
+    if refusal is none and not made.is_empty() { saved = saved.merged(made) }
     report.encode(saved).into_bytes()
   }) catch io.Error(e) {
     if holds(path, saved) { fail Unconfirmed {} }
     fail e
   }
 
-  saved
+  (saved, refusal)
 }
 
 fn holds(path: Path, survey: Survey) -> Bool {
