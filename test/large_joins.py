@@ -1,5 +1,6 @@
 #!/usr/bin/env python3
-"""10,000 buildings, of which 1,000 share an address and have no location, and 1,000 pairs are joined."""
+"""10,000 buildings, of which 1,000 share an address and have no location, and 1,000 pairs are joined.
+Another 1,000 have a slip that was undone."""
 import json
 import os
 
@@ -30,12 +31,18 @@ for number in range(1, 1001):
 
 # These have one address too, but they're too far apart to be twins.
 for number in range(1, 7001):
-    survey(f"C-{number}", {"address": "Main St"}, location(number))
+    building = f"C-{number}"
+    light = survey(building, {"address": "Main St"}, location(number))
+    if number <= 1000:
+        slip = observation("Bo", building, {"damage": "collapsed"}, [light])
+        observations += [slip, observation("Bo", building, {"undone": "damage"}, [slip["id"], light])]
+    if number <= 500:
+        observations.append(observation("Di", building, {"damage": "undamaged"}, [slip["id"]]))
 
 observations += [observation(f"V{number}", "A-2", {"damage": "light"}) for number in range(24)]
 observations.append(observation("Di", "A-2", {"damage": "severe"}))
 os.mkdir("stick")
-write_report("stick/ann.json", 4, observations)
+write_report("stick/ann.json", 5, observations)
 
 base = Laptop("base.json", "--name", "Cy", "--swap", "stick")
 base.timed("import", "ia", "1 file imported, 1 building to settle")
@@ -69,3 +76,5 @@ with open("export/map.geojson") as file:
     features = json.load(file)["features"]
 assert len(features) == 9000
 assert sum(len(each["properties"]["also_known_as"]) for each in features) == 1000
+damage = [each["properties"]["damage"] for each in features if each["properties"]["building"][0] == "C"]
+assert damage == ["undamaged"] * 500 + ["light"] * 6500

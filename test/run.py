@@ -97,3 +97,17 @@ reopened.press("", "All 40")
 reopened.quit()
 with open("Di.json") as file:
     assert len(json.load(file)["observations"]) == 80
+
+# Alt edits the text, and z leaves a dispute that only another window has shown.
+gil = start("Gil")
+gil.press("nB-12\rt13 Oak St\rt\x1b[H\x1bd12\r", "12 Oak St · Gil")
+gil.press("d5", "Saved the damage")
+other = start("Gil")
+other.press("i\r", "1 file imported, 1 building to settle")
+other.close_dialog()
+gil.press("z", "Not undone")
+for window in [gil, other]:
+    window.press("e", "Wrote map.geojson")
+    [feature], _ = exported()
+    assert feature["properties"]["damage"] == "DISPUTED: light / collapsed", feature
+    window.quit()
