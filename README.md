@@ -51,7 +51,7 @@ Clearing the damage and removing the building follow one rule, in old reports to
 - If no rating stands, the damage is blank, and a removed building stays removed.
 
 ## Two IDs for one building
-Duplicates lists the buildings with a likely twin: one whose ID differs only in spaces, punctuation and leading zeros, or whose address agrees, unless their locations don't. `j` compares the selected building with a twin. There, ← → choose another twin, and `t` takes any listed ID.
+Duplicates lists the buildings with a likely twin: one whose ID has the same letters and numbers, whatever its spaces, punctuation and leading zeros, or whose address agrees, unless their locations don't. 1234-567 has two numbers, so it isn't a likely twin of 1234567. `j` compares the selected building with a twin. There, ← → choose another twin, and `t` takes any listed ID.
 
 | Key | What it decides |
 |-|-|
@@ -74,14 +74,16 @@ Duplicates lists the buildings with a likely twin: one whose ID differs only in 
 
 ## Limits
 - Two IDs for one building stay apart until someone joins them, and nothing points them out unless their IDs or addresses match. İ and I are one letter, so they can't tell two buildings apart.
-- Separating takes all of a building's IDs apart. To take out just one, join the others again.
+- Separating takes all of a building's IDs apart. To take out just one, join the others again. That can make a dispute of an update, since an entry on all three IDs no longer replaces one that was made on two.
+- A removal that applies again after a second join can blank a listed building's form. Separating the IDs brings it all back.
+- Ctrl-X in a note clears everyone's notes, with no undo. They're then only in the history.
 - "Use" is what a building is for. The form doesn't say whether one is safe, and its scales are fixed.
 - There are no accounts. Anyone may settle a dispute, under any name.
 - Only a dispute, or a missing damage, access, use or location, calls for a revisit.
 - A report of version 1 is still read, though it may have lost an observation unnoticed.
 - A laptop's own damaged file is refused, and nothing is salvaged from it. Start a new file and import the last shared copy. Entries that weren't shared have to be made again.
 - Locations agree within 0.0002°, which is 22 m from north to south, but only 10 m from east to west at 64° north.
-- revisit.csv writes an ID such as MAR12 as it is, and a spreadsheet may read that as a date. One that could be read as a formula or be changed as a number, such as E-5, gets a ' in front.
+- revisit.csv writes an ID such as MAR12 as it is, and a spreadsheet may read that as a date. One that could be read as a formula or be changed as a number, such as E-5, gets a ' in front. Under `also_known_as`, an ID such as 007 gets no '.
 - If a failing disk can't even be read back, "Not saved" may be wrong. Trying again is safe.
 
 ## What's proved
@@ -114,7 +116,8 @@ These limits apply throughout:
 - The worst damage is a rating in the building's record, and none there is worse. It's missing only if the record has no rating.
 - Asking for the next dispute opens a disputed field whenever there is one. Opening a disputed field gives the dialog for settling it, and asking to remove a building with a conflict or a disputed identity opens nothing. Asking to compare one whose identity is disputed opens that dispute. Which keys do those, and which building comes next, are only tested.
 - The revisit list has exactly the buildings with a dispute or a missing damage, access, use or location. Its order, and writing it to revisit.csv, are only tested.
-- Of the buildings that match the search, "To settle" lists exactly those with a conflict or a disputed identity, and "To revisit" those on the revisit list. Each also lists the building that was just selected or edited, but only while that has a record. Matching a search and the tabs' counts are only tested.
+- Of the buildings that match the search, "To settle" lists exactly those with a conflict or a disputed identity, and "To revisit" those on the revisit list. Each also lists the building that was just selected or edited. Matching a search and the tabs' counts are only tested.
+- Whenever the list is rebuilt, the building that it's asked to keep is still selected, even if that no longer has a record. It's only tested that each key asks to keep the right one.
 
 **Entries**
 
@@ -142,12 +145,12 @@ These hold whatever has been imported, joined or separated since the entry.
 Each observation's id matches its contents, each building ID is one that the form would write in that version, each decision is about two or more different IDs, each undo names a slip in a field that `z` undoes, all that an observation had seen is there in its own field, and the checksum matches. The checks themselves are tested, and not proved.
 
 ## What's only tested
-- The screens and keys. Disputes of up to 30 ratings, and IDs of up to 45 characters, are drawn on screens from 50 by 12 to 250 by 70. Random keys lose no observation, and drop a disputed rating only while its dispute is shown.
+- The screens and keys. Disputes of up to 30 ratings, and IDs of up to 45 characters, are drawn on screens from 50 by 12 to 250 by 70. Random keys lose no observation, and drop a disputed rating only while its dispute is shown. Each ASCII, arrow and paging key is tried with Alt, on the main screen and in the dialogs.
 - The text of the exports, and finding, reading, upgrading and writing reports.
 - Saving through power cuts and disk failures, and from several windows at once. Sharing and exporting include another window's entries.
 - That sharing leaves a damaged copy alone, and writes all of the entries to the file that it names.
 - How typed IDs and locations are read, that two spellings of an ID are one building, and the order of IDs.
 - Finding twins, which is compared with trying every pair, and that no building is joined to one whose identity is disputed.
-- Three laptops with random clocks and authors are compared with a model that has none, and with three whose clocks have stopped. Another model has them join, mark and separate IDs between their ratings, and undo those ratings.
+- Three laptops with random clocks and authors are compared with a model that has none, and with three whose clocks have stopped. Another model has them join, mark and separate IDs between their ratings, and undo those ratings. Random sessions are also compared with and without slips that are undone.
 
 With 10,000 buildings, importing 20 reports, saving an entry or undoing one takes about a third of a second, also if 1,000 share an address and 1,000 pairs are joined. If each of the 20 holds all the buildings, the import takes three seconds.

@@ -21,7 +21,7 @@ The owner has decided all seven questions. A removal no longer ends a dispute un
 I read the claims and their callers, and ran the built program on a terminal. I tried `z` after imports, removals, joins and separations, from two windows, and with the laptop's file cut short, replaced or deleted. I also tried pasted control characters, a screen of 50 by 12, 5,000 pairs that were joined twice, and 60,000 buildings, where an undo takes two seconds. In 150 random sessions of three laptops, `z` straight after an entry always restored the map, and the laptops always ended up agreeing.
 
 ### Bugs, worst first
-None is fixed yet.
+All are fixed.
 
 1. **`z` ends a dispute that another window has saved.**
    - Input: Bo adds B-1, rates it light and shares. Ann adds B-1 and rates it collapsed. She opens a second window on the same file and imports there, and it shows and exports `DISPUTED: light / collapsed`. She presses `z` in the first window.
@@ -37,17 +37,13 @@ None is fixed yet.
    - Seen: after `d`, `0`, it says only "Saved the damage of B-1. Press z to undo.", but B-1's row is gone and B-2 is selected. B-2 becomes collapsed, and B-1 is off the map.
 
 ### For the owner to decide
-These follow from the rules in NOTES.md, and from an undo's being an ordinary entry. Each could hurt.
-
-1. **Should an undone slip still bury a rating that was set aside?** Bo rates B-1 collapsed, and Cy clears it. Ann sees a blank, rates it by mistake and presses `z`. Di's independent undamaged then arrives, and the map says undamaged. Without the slip, it says `DISPUTED: undamaged / collapsed`.
-2. **Should a rating that `z` puts back count as mine?** Bo rates B-1 collapsed. Ann changes it by mistake, presses `z`, and later removes B-1. That now takes collapsed back for good, so Cy's independent undamaged is the quiet answer. Without the slip, it's a dispute. Likewise, once a settlement is undone, the settle dialog names Ann on every side, and no longer says whom to ask.
-3. **Should `z` copy a rating to a building that was wrongly joined?** B12 is undamaged, and is joined to B-12, which nobody has rated, keeping B-12. Ann rates it by mistake and presses `z`. After they're separated, B-12 is undamaged too, and its damage is no longer missing. If the separation is imported before `z`, it says "Put the damage of B-12 back to undamaged.", though B-12 alone never was.
+The owner has decided all three questions. After `z`, the records are as if the slip had never been made.
 
 ## 2027-01-08: second review, of what the first left out
 I read the code, and ran the built program on a terminal. I tried editing keys in the text dialogs, both exports of joined buildings, joins of 3 to 100 IDs and taking one out, disputes of nine IDs, and resizing down to 1 by 1 with a dialog open. I also tried odd command lines, folders that appear after the start, two windows with one through a link, killing the program around saves and shares, and 10,000 disputed buildings at one address, where nothing took over half a second. I found no new fault in merging or saving. I didn't try the three bugs above again, or check what README.md calls proved.
 
 ### Bugs, worst first
-Neither is fixed yet.
+The first is fixed. The owner has kept the second as it is, and README.md says so.
 
 1. **An editing key with Alt closes a text dialog, and the rest of the typing changes the building.**
    - Input: add B-1, rate it collapsed, and give it the address "13 Oak St". To correct the number, press `t`, Home and Alt-D (delete a word), and type `12` and Enter. Or, in a note, type "Rear exti", press Alt-Backspace (delete the last word) and type "exit stairway".
@@ -59,9 +55,4 @@ Neither is fixed yet.
    - Seen: it's `007`, which a spreadsheet would read as 7. 12E5 and the 18-digit 400638133393123456 get no ' there either.
 
 ### For the owner to decide
-1. **Should one key clear everyone's notes?** Bo notes "Gas leak" and "Person trapped". Ann imports those, starts a note, mistypes, and presses Ctrl-X, which the dialog offers as "clear the field". Both of Bo's notes leave the form and the map, with no question asked. It says "Saved the notes of B-1.", and `z` can't undo it. They're then only in the history.
-2. **Should joining again empty a form without a word?** B-12 is collapsed, with the note "Gas leak". It's joined to B12, and removed by mistake. Ann adds B-12 and separates the IDs, which brings everything back. She joins them again, from a dialog that shows collapsed. The removal applies again, as the rule says, so every field is blank. But the building stays listed, so the form says only "Joined B12 to B-12."
-3. **Should taking out one ID turn an update into a dispute?** Join B to A, and rate it moderate. Join C too, and rate it collapsed. Take C out as README.md says, by separating and joining B to A again. The map says `DISPUTED: moderate / collapsed`. The dialog says that they "were entered without seeing each other", above a line that says that collapsed "had seen moderate".
-4. **Should the selection stay when the list changes?** Find B-77 and press Esc to list all, and B-1 is selected. So a second Esc after closing a dialog sends the next rating to B-1. Going to another tab and back also selects the first row. An import that removes the selected building selects another, and doesn't say so, much as in bug 3 of the last review.
-5. **Should the arrows scroll a tall dialog?** They do nothing in a long history, or in `j` at 50 by 12, where all the choices are off the screen. Page Down works, but neither the screen nor README.md says so.
-6. **Should 1234-567 and 1234567 be likely twins?** They aren't, so light under one and collapsed under the other go unnoticed. That follows NOTES.md, which keeps B-1-2 from B-12. But README.md says that an ID that "differs only in spaces, punctuation and leading zeros" is a twin.
+The owner has decided all six questions. The selection now stays when a search ends or the building is unlisted. The rest stay as they were, and README.md says so.

@@ -556,6 +556,12 @@ test "the history keeps the ratings that were replaced, newest first" {
   expect screen.contains("had seen light (Ann), severe (Bo)")
 }
 
+test "Page Down scrolls a long history" {
+  var ann = Laptop("Ann")
+  expect not ann.press("nA\rd5{"d1".repeat(14)}h").contains("collapsed")
+  expect ann.press("\x1b[6~").contains("collapsed · Ann")
+}
+
 test "whatever keys are pressed, the screen matches the file and nothing is lost" (
   choices: List<u8>,
 ) {
@@ -1125,6 +1131,20 @@ test "joining again says so if it brings back a removal" {
   expect base.listed() == ["B-12"]
     and base.forms().is_empty()
     and base.message().contains("B-12 was removed")
+}
+
+test "a removal that applies again can blank a listed building's form, until it's separated" {
+  var base = join_twins()
+  base.press("c2xynB12\rj0jtB12\r1")
+  expect base.forms() == ["B-12 = B12: "]
+  base.press("j0")
+  expect base.forms() == ["B-12: light, open", "B12: collapsed, home"]
+}
+
+test "taking one ID out of three can make a dispute of an update" {
+  var ann = Laptop("Ann")
+  ann.press("nB\rnC\rnA\rjtB\r1d3jtC\r1d5j0jtB\r1")
+  expect ann.forms() == ["A = B: !moderate / collapsed", "C: "]
 }
 
 test "joining again doesn't bring back an entry that was replaced during another join" {
