@@ -283,12 +283,20 @@ fn App.list_rows(edit self, selecting: Text?) {
   search_id = facts.building_id(@search)
   var rows = List<Size>()
   for position, record in @records.value {
-    // The prover doesn't always find this by itself.
+    // The prover doesn't always find these by itself.
     invariant every at, each in @records.value {
       rows.has(at)
         == (at < position
           and (selecting == some(each.building)
             or (@tab.includes(each, @with_twins.value) and matches(each, search_id))))
+    }
+
+    invariant every at in 0..position {
+      if selecting == some(@records[at].building) {
+        @selected < rows.size
+          and rows[@selected] < position
+          and selecting == some(@records[rows[@selected]].building)
+      }
     }
 
     is_selected = selecting == some(record.building)

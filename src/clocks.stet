@@ -229,9 +229,6 @@ proof fn undos_carry_over(
 
   prove every undo in first.observations { these.has(undo) }
   prove every undo in second.observations { those.has(undo) }
-  prove every i in 0..these.size {
-    counts_in(these[i], first.observations) == counts_in(those[i], second.observations)
-  }
 }
 
 proof fn facts_carry_over(

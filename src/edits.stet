@@ -419,7 +419,6 @@ pub proof fn removal_leaves_no_record(
   claim every record in records_of(after) { record.building != removed.building }
 
   identities.names_are_kept(was.identities, removed.shown[0].building)
-  prove was.name(removed.building) == removed.building
   entries_are_added(survey, removed.building, made, after)
   prove every entry in made { entry.fact is :cleared(_) }
   prove every each in removed.shown {

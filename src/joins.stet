@@ -84,13 +84,7 @@ fn split_by(later: Observation, by_id: Map<Id, List<Observation>>) -> List<Obser
   }
 
   var split = List<Observation>()
-  for at, id in later.saw {
-    invariant every each: Observation {
-      split.has(each)
-        == (is_split_by(each, later)
-          and any seen in later.saw[..at] { by_id.has(seen) and by_id[seen].has(each) })
-    }
-
+  for id in later.saw {
     if by_id.get(id) is some(named) { split.append(named.filter(each => is_split_by(each, later))) }
   }
 

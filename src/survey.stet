@@ -54,6 +54,7 @@ proof fn order_is_strict(all: [Observation]) {
   claim all.strictly_sorted((a, b) => a.sort_key() < b.sort_key())
 
   prove every i in 1..all.size { all[i - 1].sort_key() < all[i].sort_key() } by {
+    // Only equal observations tie, and the repeats are gone.
     observations.keys_are_unique(all[i - 1], all[i])
   }
 }

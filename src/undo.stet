@@ -100,7 +100,6 @@ pub proof fn undo_changes_no_join(undo: Undo, stamp: Stamp, survey: Survey, afte
   }
 
   joins.identities_stay(survey, after)
-  prove identical(now.identities, was.identities)
   one_more_undo(
     undo.observation(stamp),
     survey.observations,
@@ -108,15 +107,6 @@ pub proof fn undo_changes_no_join(undo: Undo, stamp: Stamp, survey: Survey, afte
     after.observations,
     now.slips,
   )
-  prove every later in after.observations {
-    if now.slips.counts(later) { survey.observations.has(later) and was.slips.counts(later) }
-  }
-
-  prove every later in survey.observations {
-    if was.slips.counts(later) and later != undo.entry {
-      after.observations.has(later) and now.slips.counts(later)
-    }
-  }
 
   joins.one_less_counts(undo.entry, survey.observations, was, after.observations, now)
 }
@@ -155,14 +145,8 @@ pub proof fn undo_leaves_the_rest(
     now.slips,
   )
   prove every id: Text { now.name(id) == was.name(id) }
-  prove undo.entry.was_made_on(undo.entry.building)
   if survey.observations.has(other) {
-    prove other != undo.entry and not undo.earlier.has(other.id)
     prove now.slips.counts(other) == was.slips.counts(other)
-    prove every later in survey.observations {
-      now.slips.has_seen(later, other.id)
-        == (was.slips.has_seen(later, other.id) and later != undo.entry)
-    }
 
     prove every later in survey.observations {
       now.replaces(later, other) == was.replaces(later, other)

@@ -119,15 +119,6 @@ proof fn same_entries_count(
   }
 
   prove every each in without.observations { now.has_lapsed(each) == was.has_lapsed(each) }
-  prove every each in without.observations {
-    every id: Id { now.slips.has_seen(each, id) == was.slips.has_seen(each, id) }
-  }
-
-  prove every later in without.observations {
-    every earlier in without.observations {
-      now.replaces(later, earlier) == was.replaces(later, earlier)
-    }
-  }
 }
 
 proof fn record_carries_over(record: Record, first: Survey, second: Survey) {
@@ -149,18 +140,14 @@ proof fn record_carries_over(record: Record, first: Survey, second: Survey) {
 
   prove every each: Observation { ours.building_of(each) == theirs.building_of(each) }
   prove record.shown.has(record.shown[0])
-  prove is_shown(record.shown[0], first.observations, ours)
   is_shown_in_both(record.shown[0], first.observations, ours, second.observations, theirs)
   prove any each in second.observations {
     stands(each, second.observations, theirs) and theirs.building_of(each) == record.building
   }
 
-  prove any other in records_of(second) { other.building == record.building }
   prove every other in records_of(second) {
     if other.building == record.building { are_alike(record, other) }
   } by {
-    prove identical(ours.identities, theirs.identities)
-    prove other.other_ids == record.other_ids and other.disputed_ids == record.disputed_ids
     prove every each: Observation { other.shown.has(each) == record.shown.has(each) }
   }
 }
