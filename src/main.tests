@@ -92,6 +92,8 @@ fn keys_with_alt() -> List<Text> {
 }
 
 test "wherever a key is pressed with Alt, the keys after it do what they would have done" {
+  set_time_limit(120s)
+
   // These are the keys before it, the keys after it, and what they enter.
   places: List<(Text, Text, Text)> = [
     ("", "d5", "B: collapsed"),

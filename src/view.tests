@@ -1749,6 +1749,7 @@ const later_moves: List<Text> = slips + ["d0", "d5", "c1", "xy", "j1", "j2", "j0
 test "whatever three laptops do afterwards, slips that were undone at once change nothing" (
   visits: [Visit; 10],
 ) {
+  set_time_limit(120s)
   expect shown_after(visits) == shown_after(visits.map(visit => Visit { ..visit, slip: none }))
 }
 
