@@ -24,7 +24,14 @@ pub fn load(path: Path) -> Survey {
 
 // Adds the survey to the file, and returns all that the file then holds. It never just overwrites,
 // because another window or another laptop may have written there.
-pub fn add_to(path: Path, survey: Survey) -> Survey { add_unless(path, survey, [], _ => none).0 }
+pub fn add_to(path: Path, survey: Survey) -> Survey {
+  claim if succeeds { io.update returned _ }
+  claim if succeeds {
+    every each in survey.observations { result.observations.has(each) }
+  }
+
+  add_unless(path, survey, [], _ => none).0
+}
 
 // Adds the entries as well, unless `objection` returns a refusal, which is then returned too.
 // It's given all that the survey and the file hold, at a time when no other window can save.

@@ -16,6 +16,13 @@ pub data Undo {
 
 // `before` is the survey that the entry was made on.
 pub fn Undo.new(entry: Observation, before: Survey, previous: [Fact]) -> Undo {
+  claim result.entry == entry
+  claim every id in result.earlier {
+    any each in before.observations {
+      each.id == id and each.building == entry.building and each.fact.field() == entry.fact.field()
+    }
+  }
+
   // An entry on a joined building may lapse, and so isn't relied on as a link to older ones.
   if not entry.other_ids.is_empty() { return Undo { entry, earlier: [], previous } }
 
