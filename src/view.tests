@@ -8,23 +8,24 @@ import system { FakeDisk }
 import tasks
 import ./app { Setup }
 import ./exports
+import ./form_tests/key_codes {
+  clear_field, down, end_key, erase_line, escape, import_all, left, moves, page_down, right, slips,
+  up,
+}
 import ./helpers { at, both, entered, joined, separated, with_entries }
 import ./observations { Stamp }
 import ./report
 import ./store
 import ./survey { Survey }
 
-with Fs, Disk, FileInfo, FileControl = FakeDisk.new()
+with Fs, Disk, FileInfo, FileControl = disk_with_stick()
 
-const up = "\x1b[A"
-const down = "\x1b[B"
-const erase_line = "\x15"
-const clear_field = "\x18"
-const right = "\x1b[C"
-const left = "\x1b[D"
-
-// A bare Esc would be read as Alt with the next key, so this is how kitty sends it.
-const escape = "\x1b[27u"
+// Every laptop in a test swaps its reports in this one folder.
+fn disk_with_stick() -> FakeDisk {
+  var disk = FakeDisk.new()
+  disk.folders["stick"] = true
+  disk
+}
 
 type Laptop { app: App, session: ui.Session }
 
@@ -270,7 +271,7 @@ test "the whole of a problem is shown once, whatever is open and however it's sc
   laptop.session.resize(each((50, 12), (80, 24), (250, 12)))
   Fs.free_bytes = 0
   screen =
-    laptop.press(each("nZ\r", "u2", "c4", "c\x1b[6~4", "oGas\r", "lx\r", "xy", "ia", "s", "e"))
+    laptop.press(each("nZ\r", "u2", "c4", "c{page_down}4", "oGas\r", "lx\r", "xy", "ia", "s", "e"))
   some(:problem(message)) = laptop.app.notice else panic("it didn't work")
   expect without_spaces(screen).count(without_spaces(message)) == 1
 }
@@ -278,13 +279,12 @@ test "the whole of a problem is shown once, whatever is open and however it's sc
 test "an entry doesn't replace what another window saved unseen" {
   var first = Laptop("Ann"), second = Laptop("Ann")
   first.press("nA\r")
-  second.press("nB\r\x1b[A")
+  second.press("nB\r{up}")
   first.press("d2")
   expect second.press("d4").contains("DISPUTED") and second.saved(:damage) == "light / severe"
 }
 
 test "sharing and exporting include what another window has saved" {
-  io.make_folders("stick")
   var first = Laptop("Ann")
   first.press("nA\rd2")
   var second = Laptop("Ann", store.load("Ann.json"))
@@ -307,7 +307,6 @@ test "whatever two windows have done, what leaves the laptop is all that its fil
 }
 
 test "what's on show still goes out, with a warning, if the laptop's file is damaged" {
-  io.make_folders("stick")
   io.save("Cy.json", "shopping list")
   var laptop = Laptop("Cy", town())
   for key in ["s", "e"] {
@@ -361,7 +360,6 @@ test "choices that differ only at their ends can be told apart" {
   (first, some(second)) = choices.cut_text("2 Yeni") else panic("there's a second choice")
   expect first.contains(" 12") and second.contains(" 21")
 
-  io.make_folders("stick")
   for surname in ["garcia", "lopez"] {
     io.save("stick/maria_del_carmen_fernandez_{surname}.json", "")
   }
@@ -389,7 +387,6 @@ test "the search for a dispute goes round to the top" {
 
 // Ann and Bo have each rated B-1, and shared their files.
 fn fill_stick() {
-  io.make_folders("stick")
   for (author, keys) in [("Ann", "nB-1\rd2a1s"), ("Bo", "nb-1\rd4u1s")] {
     var laptop = Laptop(author)
     expect laptop.press(keys).contains("Shared")
@@ -407,7 +404,6 @@ test "imports fill in blanks quietly, and leave the disputes" {
 
 test "ratings meet if an ID was typed in Turkish capitals, or pasted with an invisible mark" {
   (anns_id, bos_id) = each(("İzmir-1", "izmir-1"), ("\u{200e}B-12", "B-12"))
-  io.make_folders("stick")
   var ann = Laptop("Ann"), bo = Laptop("Bo")
   ann.press("n\x1b[200~{anns_id}\x1b[201~\rd2s")
   bo.press("n{bos_id}\rd4ia")
@@ -418,7 +414,7 @@ test "importing in another order, or twice, gives the same file" {
   fill_stick()
   var first = Laptop("Cy"), second = Laptop("Di")
   first.press("i\r{down}\r")
-  expect second.press("i{down}\r\x1b[A\ra").count("nothing new") == 2
+  expect second.press("i{down}\r{up}\ra").count("nothing new") == 2
   expect io.read_text("Cy.json") == io.read_text("Di.json")
 }
 
@@ -457,7 +453,6 @@ fn damaged_report() -> Text {
 }
 
 test "no part of a damaged report is imported" {
-  io.make_folders("stick")
   io.save("stick/ann.json", damaged_report())
   var base = Laptop("Cy", store.add_to("Cy.json", town()))
   own_file = io.read_text("Cy.json")
@@ -467,7 +462,6 @@ test "no part of a damaged report is imported" {
 
 test "saving or sharing doesn't write over a damaged report, which would hide the damage" {
   damaged = damaged_report()
-  io.make_folders("stick")
   io.save("stick/cy.json", damaged)
   io.save("Cy.json", damaged)
   var laptop = Laptop("Cy", town())
@@ -509,6 +503,7 @@ test "two volunteers with one name don't overwrite each other's copy" {
 }
 
 test "a stick that's missing or empty is reported" {
+  io.remove("stick")
   var laptop = Laptop("Cy", town())
   expect laptop.press("i").contains("Can't read the swap folder")
   expect laptop.press("s").contains("Not shared") and not io.exists("stick")
@@ -559,7 +554,7 @@ test "the history keeps the ratings that were replaced, newest first" {
 test "Page Down scrolls a long history" {
   var ann = Laptop("Ann")
   expect not ann.press("nA\rd5{"d1".repeat(14)}h").contains("collapsed")
-  expect ann.press("\x1b[6~").contains("collapsed · Ann")
+  expect ann.press(page_down).contains("collapsed · Ann")
 }
 
 test "whatever keys are pressed, the screen matches the file and nothing is lost" (
@@ -602,10 +597,9 @@ test "whatever keys are pressed, a disputed rating goes only while the dispute i
 
 // Ann rates B-12 severe, and Di imports that and presses these keys. Both share.
 fn clear_anns_rating(keys: Str) {
-  io.make_folders("stick")
   var ann = Laptop("Ann"), di = Laptop("Di")
   expect ann.press("nB-12\rd4s").contains("Shared")
-  expect di.press("ia{escape}{keys}s").contains("Shared")
+  expect di.press("{import_all}{keys}s").contains("Shared")
 }
 
 // Bo has imported nothing.
@@ -642,8 +636,8 @@ test "a dispute with a cleared rating stays settled, by a rating or by clearing 
   bo_rates("2")
   (key, damage) = each(("2", "light"), ("0", ""))
   var base = Laptop("Cy")
-  expect base.press("ia{escape}c").contains("Settle the damage of B-12")
-  for keys in [key, "ia{escape}"] {
+  expect base.press("{import_all}c").contains("Settle the damage of B-12")
+  for keys in [key, import_all] {
     base.press("{keys}e")
     expect base.saved(:damage) == damage and base.app.tab_titles[1] == "To settle 0"
     expect io.read_text("export/revisit.csv").contains("damage is missing") == (damage == "")
@@ -653,9 +647,9 @@ test "a dispute with a cleared rating stays settled, by a rating or by clearing 
 test "a cleared rating is quiet if nobody differs" {
   clear_anns_rating("xy")
   var base = Laptop("Cy")
-  expect base.press("ia{escape}").contains("No buildings")
+  expect base.press(import_all).contains("No buildings")
   bo_rates("4")
-  screen = base.press("ia{escape}")
+  screen = base.press(import_all)
   expect base.saved(:damage) == "severe" and screen.contains("To settle 0")
   expect not screen.contains("Ann")
 }
@@ -665,16 +659,15 @@ test "a rating that comes after a clearing replaces what was cleared" {
   clear_anns_rating("xynB-12\rd{key}")
   bo_rates("2")
   var base = Laptop("Cy")
-  expect base.press("ia{escape}").contains("DISPUTED") == (damage != "light")
+  expect base.press(import_all).contains("DISPUTED") == (damage != "light")
   expect base.saved(:damage) == damage
 }
 
 test "I can take back my own rating for good" {
-  io.make_folders("stick")
   var ann = Laptop("Ann"), base = Laptop("Cy")
   ann.press("nB-12\rd4xys")
   bo_rates("2")
-  expect base.press("ia{escape}").contains("To settle 0") and base.saved(:damage) == "light"
+  expect base.press(import_all).contains("To settle 0") and base.saved(:damage) == "light"
 }
 
 fn Laptop.message(self) -> Text {
@@ -684,7 +677,6 @@ fn Laptop.message(self) -> Text {
 }
 
 test "a damaged copy on the stick doesn't stop me from handing in my work" {
-  io.make_folders("stick")
   var ann = Laptop("Ann"), bo = Laptop("Bo")
   ann.press("nB-12\rd4s")
   cut_short = io.read_text("stick/ann.json")[..100]
@@ -707,7 +699,6 @@ test "a damaged copy on the stick doesn't stop me from handing in my work" {
 type CopyState = missing | sound | damaged
 
 test "whatever is on the stick, a share adds to the first usable copy and changes no other" {
-  io.make_folders("stick")
   damaged = damaged_report()
   theirs = entered(Survey(), "CY", "Z-9", [:damage(:light)])
   names: List<Text> = ["cy.json", "cy-2.json", "cy-3.json", "cy-4.json"]
@@ -733,7 +724,6 @@ test "whatever is on the stick, a share adds to the first usable copy and change
 }
 
 test "a failing disk isn't taken for a damaged copy, and a share that's confirmed is whole" {
-  io.make_folders("stick")
   io.save("stick/cy.json", "cut short")
   var laptop = Laptop("Cy", store.add_to("Cy.json", town()))
   failing = each(0..=24)
@@ -746,7 +736,6 @@ test "a failing disk isn't taken for a damaged copy, and a share that's confirme
 }
 
 test "namesakes who share past a damaged copy at the same time lose nothing" {
-  io.make_folders("stick")
   io.save("stick/ann.json", "cut short")
   authors: List<Text> = ["Ann", "ANN"]
   laptops = simulate(() => tasks.map(authors, author => {
@@ -839,7 +828,7 @@ test "on a narrow screen, the form scrolls to who cleared a rating" {
   bo_rates("2")
   var base = Laptop("Cy")
   base.session.resize((50, 12))
-  expect base.press("ia{escape}nNORTH LOT 7A BLOCK 9\r\x1b[A").contains("│NOR…LOCK 9 revisit")
+  expect base.press("{import_all}nNORTH LOT 7A BLOCK 9\r{up}").contains("│NOR…LOCK 9 revisit")
   expect base.press("\t{down}{down}").contains(" Di ")
 }
 
@@ -913,14 +902,13 @@ test "the list, the exports and the search for a dispute go by the numbers in ID
 
 // Ann and Bo each rate the same house, under IDs of their own. The base joins them, and all share.
 fn join_twins() -> Laptop {
-  io.make_folders("stick")
   for (author, keys) in [("Ann", "nB-12\rd2a1s"), ("Bo", "nB12\rd5u1s")] {
     var laptop = Laptop(author)
     expect laptop.press(keys).contains("Shared")
   }
 
   var base = Laptop("Base")
-  expect base.press("ia{escape}j1s").contains("Shared")
+  expect base.press("{import_all}j1s").contains("Shared")
   base
 }
 
@@ -970,9 +958,9 @@ test "a disputed identity stays settled, whether it's joined or separated" {
   ]
   (keys, forms) = each(outcomes)
   var laptop = Laptop("Ed")
-  laptop.press("ia{escape}c{keys}")
+  laptop.press("{import_all}c{keys}")
   expect laptop.forms() == forms
-  laptop.press("ia{escape}")
+  laptop.press(import_all)
   expect laptop.forms() == forms
 }
 
@@ -1026,11 +1014,9 @@ test "the tab that's chosen keeps its count on a narrow screen, and so does To s
 }
 
 test "two buildings that are marked different aren't twins, on any laptop" {
-  io.make_folders("stick")
   var ann = with_lookalikes(), bo = Laptop("Bo")
   expect ann.press("nC-1\rj").contains("Is C-2 the same building?")
-  expect ann.press("3s").contains("Duplicates 3")
-    and bo.press("ia{escape}").contains("Duplicates 3")
+  expect ann.press("3s").contains("Duplicates 3") and bo.press(import_all).contains("Duplicates 3")
   expect ann.press("jtc-2\r").contains("They've been marked different")
   expect ann.press("{escape}nD-2\rl{erase_line}37.500200, 36.900000\r").contains("Duplicates 5")
 }
@@ -1078,7 +1064,7 @@ test "a removal under one ID doesn't end a joined building's dispute" {
   var base = join_twins(), di = Laptop("Di")
   di.import_each([2])
   expect di.press("xys").contains("Shared")
-  expect base.press("ia{escape}").contains("cleared by Di")
+  expect base.press(import_all).contains("cleared by Di")
   expect base.saved(:damage) == "light / collapsed"
 }
 
@@ -1086,17 +1072,17 @@ test "a joined building takes in what's entered later under any of its IDs" {
   var base = join_twins(), bo = Laptop("Bo", store.load("Bo.json"))
   base.press("c5")
   bo.press("a3s")
-  base.press("ia{escape}")
+  base.press(import_all)
   expect base.forms() == ["B-12 = B12: collapsed, !open / blocked, home"]
   bo.press("d4s")
-  base.press("ia{escape}")
+  base.press(import_all)
   expect base.forms() == ["B-12 = B12: !severe / collapsed, !open / blocked, home"]
 }
 
 test "the form stays on a building when an import gives it another ID" {
   _ = join_twins()
   var bo = Laptop("Bo", store.load("Bo.json"))
-  bo.press("nB-13\rnA-1\rnB12\ria{escape}")
+  bo.press("nB-13\rnA-1\rnB12\r{import_all}")
   expect bo.app.selected_building() == "B-12"
 }
 
@@ -1110,8 +1096,8 @@ test "a wrong join is undone, and can be made again" {
 
 test "a separation that had seen the join leaves nothing to settle" {
   var base = join_twins(), cy = Laptop("Cy")
-  cy.press("ia{escape}j0s")
-  expect base.press("ia{escape}").contains("To settle 0")
+  cy.press("{import_all}j0s")
+  expect base.press(import_all).contains("To settle 0")
   expect base.forms() == ["B-12: light, open", "B12: collapsed, home"]
 }
 
@@ -1126,8 +1112,8 @@ test "removing a joined building takes all its IDs off the list, until they're s
 
 test "joining again says so if it brings back a removal" {
   var base = join_twins(), cy = Laptop("Cy")
-  cy.press("ia{escape}j0s")
-  expect base.press("c2xyia{escape}jtB12\r1").contains("no longer listed")
+  cy.press("{import_all}j0s")
+  expect base.press("c2xy{import_all}jtB12\r1").contains("no longer listed")
   expect base.listed() == ["B-12"]
     and base.forms().is_empty()
     and base.message().contains("B-12 was removed")
@@ -1155,7 +1141,6 @@ test "joining again doesn't bring back an entry that was replaced during another
 }
 
 test "independent joins chain, and a mark across the chain disputes all of it" {
-  io.make_folders("stick")
   ids: List<Text> = ["K-2", "K-9", "K-10"]
   var survey = Survey()
   for id in ids { survey = entered(survey, "Ann", id, [:damage(:light)]) }
@@ -1178,7 +1163,7 @@ test "independent joins chain, and a mark across the chain disputes all of it" {
 test "a building can't be joined to one whose identity is disputed, but can be marked different" {
   disagree()
   var laptop = Laptop("Ed")
-  laptop.press("ia{escape}nB 12\r")
+  laptop.press("{import_all}nB 12\r")
   before = laptop.app.survey
   expect laptop.press("j12").contains("Settle the identity of B-12 before you join it.")
   expect laptop.app.survey.value == before.value
@@ -1269,28 +1254,26 @@ test "z brings back a blank, a cleared address and a location that was barely mo
 }
 
 test "what z brings back has its own author on every laptop, and can be updated quietly" {
-  io.make_folders("stick")
   var ann = Laptop("Ann"), bo = Laptop("Bo"), cy = Laptop("Cy")
   bo.press("nB-12\ru1s")
-  ann.press("ia{escape}u3s")
-  expect cy.press("ia{escape}").contains("school · Ann")
-  bo.press("{each("", "ia{escape}")}u2")
-  for form in [ann.press("zs"), cy.press("ia{escape}")] {
+  ann.press("{import_all}u3s")
+  expect cy.press(import_all).contains("school · Ann")
+  bo.press("{each("", import_all)}u2")
+  for form in [ann.press("zs"), cy.press(import_all)] {
     expect form.contains("home · Bo") and form.contains("To settle 0")
     expect not form.contains("school") and not form.contains("home · Ann")
   }
 
-  for form in [bo.press("sia{escape}"), ann.press("ia{escape}"), cy.press("ia{escape}")] {
+  for form in [bo.press("s{import_all}"), ann.press(import_all), cy.press(import_all)] {
     expect form.contains("business · Bo") and form.contains("To settle 0")
     expect not form.contains("home")
   }
 }
 
 test "an undone slip neither takes over a rating nor buries one that was set aside" {
-  io.make_folders("stick")
   bo_rates("4")
   var ann = Laptop("Ann"), cy = Laptop("Cy")
-  ann.press("ia{escape}")
+  ann.press(import_all)
   if each(true, false) {
     expect ann.press("d1z").contains("severe · Bo")
     expect ann.press("h").contains("(undone) · Ann") and ann.struck_out() == ["undamaged"]
@@ -1299,28 +1282,26 @@ test "an undone slip neither takes over a rating nor buries one that was set asi
     ann.press("d0d1zs")
   }
 
-  form = cy.press("nB-12\rd2ia{escape}")
+  form = cy.press("nB-12\rd2{import_all}")
   expect form.contains("severe · Bo") and form.contains("cleared by Ann")
   expect cy.map() == ["B-12: DISPUTED: light / severe"]
 }
 
 test "a slip that's undone on a joined building leaves each rating with its own ID" {
   (anns_keys, anns_rating) = each(("d2", "light"), ("", "missing"))
-  io.make_folders("stick")
   var ann = Laptop("Ann"), bo = Laptop("Bo"), cy = Laptop("Cy")
   ann.press("nB-12\r{anns_keys}s")
   bo.press("nB12\rd5s")
-  form = cy.press("ia{escape}j1d1z")
+  form = cy.press("{import_all}j1d1z")
   expect form.contains("collapsed · Bo") and form.contains("light · Ann") == (anns_keys != "")
   expect cy.press("j0").contains("To settle 0")
   expect cy.map() == ["B-12: {anns_rating}", "B12: collapsed"]
 }
 
 test "z selects its building after anything that isn't an entry, whatever the tab or search" {
-  io.make_folders("stick")
   io.save("stick/bo.json", report.encode(entered(Survey(), "Bo", "D-4", [:use(:home)])))
   var ann = Laptop("Ann")
-  ann.press("nC-7\rtElm\rnB-1\rd2d5/C-7\ria{escape}ed{escape}")
+  ann.press("nC-7\rtElm\rnB-1\rd2d5/C-7\r{import_all}ed{escape}")
   expect ann.app.selected_building() == "C-7"
   ann.press(each("", right, "s", "t\r", "o\r", "nD-4\r", "lx\r{escape}", "x{escape}", "j{escape}"))
   expect ann.press("z").contains("light · Ann") and ann.app.selected_building() == "B-1"
@@ -1402,15 +1383,14 @@ test "undoing a settlement brings back a side that someone had cleared" {
   clear_anns_rating("xy")
   bo_rates("2")
   var base = Laptop("Cy")
-  expect base.press("ia{escape}c{each(0..=5)}z").contains("cleared by Di")
+  expect base.press("{import_all}c{each(0..=5)}z").contains("cleared by Di")
   expect base.saved(:damage) == "light / severe"
 }
 
 test "z takes no rating out of a dispute that has come in since, and shows the dispute" {
-  io.make_folders("stick")
   bo_rates(each("4", "5"))
   var ann = Laptop("Ann")
-  ann.press("nC-7\rnB-12\r{each("", "d4")}d2ia{escape}/C-7\r")
+  ann.press("nC-7\rnB-12\r{each("", "d4")}d2{import_all}/C-7\r")
   before = ann.app.survey
   expect ann.press(each("z", "zz")).contains("DISPUTED: light / ")
   expect ann.message()
@@ -1419,12 +1399,11 @@ test "z takes no rating out of a dispute that has come in since, and shows the d
 }
 
 test "z and x don't end a dispute that another window has saved" {
-  io.make_folders("stick")
   bo_rates("2")
   var first = Laptop("Ann")
   first.press("nB-12\rd5")
   var second = Laptop("Ann", store.load("Ann.json"))
-  second.press("ia{escape}")
+  second.press(import_all)
 
   (keys, refusal) = each(("z", "Not undone"), ("xy", "Settle the disputes about B-12"))
   screen = first.press(keys)
@@ -1438,27 +1417,25 @@ test "z and x don't end a dispute that another window has saved" {
 }
 
 test "z works on a disputed field if no rating leaves the dispute" {
-  io.make_folders("stick")
   bo_rates("2")
   var di = Laptop("Di", entered(Survey(), "Ann", "B-12", [:damage(:severe)]))
-  expect di.press("d0ia{escape}").contains("cleared by Di")
+  expect di.press("d0{import_all}").contains("cleared by Di")
   expect di.press("z").contains("severe · Ann") and di.saved(:damage) == "light / severe"
   expect di.press("a1z").contains("Put the access of B-12 back to blank.")
 }
 
 test "z keeps an entry that has come in since, and says what the field has now" {
-  io.make_folders("stick")
   (anns, bos, now) = each(
     ("a3", "nB-1\ra1", "access of B-1 is now open."),
     ("a2a3", "nB-1\ra1", "access of B-1 is now open / restricted. It's disputed."),
     ("d4d2", "nB-1\rd2", "damage of B-1 is now light / severe. It's disputed."),
-    ("d4d2", "ia{escape}d5", "damage of B-1 is now collapsed."),
-    ("d2", "ia{escape}d5", "damage of B-1 is now collapsed."),
+    ("d4d2", "{import_all}d5", "damage of B-1 is now collapsed."),
+    ("d2", "{import_all}d5", "damage of B-1 is now collapsed."),
   )
   var ann = Laptop("Ann"), bo = Laptop("Bo")
   ann.press("nB-1\r{anns}s")
   bo.press("{bos}s")
-  ann.press("ia{escape}z")
+  ann.press("{import_all}z")
   expect ann.message() == "Undid your entry, but kept what has come in since. The {now}"
 }
 
@@ -1475,11 +1452,10 @@ test "each window undoes its own entry, and isn't offered an undo that would be 
 }
 
 test "z lists a building again, or says that it's no longer listed" {
-  io.make_folders("stick")
   var ann = Laptop("Ann"), bo = Laptop("Bo")
   ann.press("nB-1\rsd4")
-  bo.press("ia{escape}xys")
-  ann.press("ia{escape}")
+  bo.press("{import_all}xys")
+  ann.press(import_all)
   if each(true, false) {
     expect ann.press("d0").contains("no longer listed") and ann.press("z").contains("severe · Ann")
   } else {
@@ -1491,22 +1467,22 @@ test "z lists a building again, or says that it's no longer listed" {
 
 test "z follows its building into a join, and leaves the other ID's facts" {
   var base = join_twins(), bo = Laptop("Bo", store.load("Bo.json"))
-  bo.press("nA-1\rnB12\ra3ia{escape}nA-1\rz")
+  bo.press("nA-1\rnB12\ra3{import_all}nA-1\rz")
   expect bo.app.selected_building() == "B-12" and bo.message().ends_with("B-12 is now open.")
   bo.press("s")
-  base.press("ia{escape}nB12\rj0")
+  base.press("{import_all}nB12\rj0")
   expect base.forms() == ["A-1: ", "B-12: light, open", "B12: collapsed, home"]
 }
 
 test "an undo on a joined building hides nothing once its IDs are apart" {
   var base = join_twins(), cy = Laptop("Cy")
-  cy.press("ia{escape}j0s")
+  cy.press("{import_all}j0s")
   outcomes: List<(Text, Text)> = [
-    ("u3zia{escape}", "light, open"),
-    ("u3ia{escape}z", "light, open"),
-    ("c3zia{escape}", "light, open"),
+    ("u3z{import_all}", "light, open"),
+    ("u3{import_all}z", "light, open"),
+    ("c3z{import_all}", "light, open"),
     // The separation has put this rating in a dispute, so it isn't undone.
-    ("c3ia{escape}z", "!light / moderate, open"),
+    ("c3{import_all}z", "!light / moderate, open"),
   ]
   (keys, form) = each(outcomes)
   base.press(keys)
@@ -1559,25 +1535,19 @@ fn Laptop.fields(self) -> Map<(Text, Field), Text> {
   found.filter((_, answer) => not answer.is_empty())
 }
 
-const moves: List<Text> = [
-  "d2", "d4", "d0", "a1", "a3", "a0", "u1", "l\x151.5 2.5\r", "l\x151.5001 2.5\r", "l\x18",
-  "t\x15Elm\r", "t\x18", "oGas\r", "c1", "xy", "j1", "j0", "nA-1\r", "nA1\r", "nB-2\r", "z",
-]
-
 type Moves = List<(Bool, u8, Bool)> where it.size <= 15
 
 test "whatever two laptops have done, z straight after an entry leaves every form as it was" (
   played: Moves,
   slip: u8,
 ) {
-  io.make_folders("stick")
   var ann = Laptop("Ann", town()), bo = Laptop("Bo", town())
   for (is_ann, move, swaps) in played {
     edit laptop = if is_ann { ann } else { bo }
-    laptop.press(moves[move % moves.size] + escape + if swaps { "sia{escape}" } else { "" })
+    laptop.press(moves[move % moves.size] + escape + if swaps { "s{import_all}" } else { "" })
   }
 
-  ann.press("ia{escape}n{["A-1", "A1", "B-2"][slip % 3]}\r")
+  ann.press("{import_all}n{["A-1", "A1", "B-2"][slip % 3]}\r")
   fields = ann.fields()
   for keys in slips {
     before = ann.app.survey
@@ -1602,16 +1572,15 @@ fn Laptop.map(edit self) -> List<Text> {
 
 // Ann has added B-1 and B-2, and has B-1 selected. Bo has removed it, and shared that.
 fn before_bos_removal() -> Laptop {
-  io.make_folders("stick")
   var ann = Laptop("Ann"), bo = Laptop("Bo")
   ann.press("nB-1\rnB-2\rd1s{up}")
-  expect bo.press("ia{escape}xys").contains("Shared")
+  expect bo.press("{import_all}xys").contains("Shared")
   ann
 }
 
 test "a building that's no longer listed stays selected, and gets the next rating" {
   var ann = before_bos_removal()
-  screen = ann.press(each("d4ia{escape}d0", "ia{escape}"))
+  screen = ann.press(each("d4{import_all}d0", import_all))
   expect ann.app.selected_building() == "B-1" and ann.listed() == ["B-1", "B-2"]
   expect screen.contains("no longer listed") and screen.count("not recorded") == form_fields.size
   expect ann.app.tab_titles == ["All 1", "To settle 0", "To revisit 1", "Duplicates 0"]
@@ -1624,15 +1593,14 @@ test "a building that's no longer listed stays selected, and gets the next ratin
 
 test "an unlisted building keeps its place in the list until I move away" {
   var ann = before_bos_removal()
-  screen = ann.press("nA-1\rnB-10\rnB-1\ria{escape}")
+  screen = ann.press("nA-1\rnB-10\rnB-1\r{import_all}")
   expect list_rows(screen).map(row => without_spaces(row))
     == ["A-1revisit", "B-1", "B-2undamagedrevisit", "B-10revisit"]
 
-  end = "\x1b[F"
   leavings: List<(Text, Text)> = [
     (up, "A-1"),
     (down, "B-2"),
-    (end, "B-10"),
+    (end_key, "B-10"),
     (right + left, "A-1"),
     ("/-\r", "A-1"),
     ("nB-10\r", "B-10"),
@@ -1644,7 +1612,7 @@ test "an unlisted building keeps its place in the list until I move away" {
 
 test "an unlisted building has a history but nothing to remove, and my own x leaves no row" {
   var ann = before_bos_removal()
-  expect ann.press("ia{escape}h").contains("(cleared) · Bo")
+  expect ann.press("{import_all}h").contains("(cleared) · Bo")
   ann.session.resize((50, 12))
   expect ann.press("{escape}x{up}").contains("no longer listed") and ann.app.dialog is none
   ann.press("nB-1\rxy")
@@ -1659,13 +1627,12 @@ test "the building that was found stays selected when the search ends" {
 
 test "whatever another window has saved, a rating leaves the file's dispute only by d, c or j" {
   set_time_limit(120s)
-  io.make_folders("stick")
   var bo = Laptop("Bo", town())
   bo.press("d5nA1\rd1s")
   var first = Laptop("Ann", town())
   first.press(each("d4", "d0", "a3", "nA1\rj2d3"))
   var second = Laptop("Ann", each(town(), store.load("Ann.json")))
-  second.press(each("d1", "ia", "ia{escape}j1", "ia{escape}j0", "nA1\rd2j1"))
+  second.press(each("d1", "ia", "{import_all}j1", "{import_all}j0", "nA1\rd2j1"))
   disputed = records.records_of(store.load("Ann.json")).filter(each => each.is_disputed(:damage))
 
   first.press(each(moves.filter(keys => not "dcj".has(keys[0]))))
@@ -1677,7 +1644,6 @@ test "whatever another window has saved, a rating leaves the file's dispute only
 }
 
 test "if z and another window's import come at the same time, a dispute that was shown stays" {
-  io.make_folders("stick")
   _ = store.add_to("stick/bo.json", entered(Survey(), "Bo", "B-12", [:damage(:light)]))
   var laptop = Laptop("Ann")
   entries.enter(edit laptop.app, "B-12", :damage(:collapsed))
@@ -1727,7 +1693,7 @@ fn shown_after(visits: [Visit]) -> List<List<Text>> {
     _ = tasks.sleep(1m)
     laptop.press(escape + if visit.shares_slip { "s" } else { "" })
     move = later_moves[visit.move % later_moves.size]
-    laptop.press(move + escape + if visit.swaps { "sia{escape}" } else { "" })
+    laptop.press(move + escape + if visit.swaps { "s{import_all}" } else { "" })
     shown.push(laptop.shown())
   }
 
@@ -1743,7 +1709,6 @@ fn Laptop.shown(self) -> List<Text> {
   )
 }
 
-const slips: List<Text> = moves.filter(keys => "dault".has(keys[0]))
 const later_moves: List<Text> = slips + ["d0", "d5", "c1", "xy", "j1", "j2", "j0"]
 
 test "whatever three laptops do afterwards, slips that were undone at once change nothing" (
@@ -1755,8 +1720,28 @@ test "whatever three laptops do afterwards, slips that were undone at once chang
 
 // None of these keys asks for another building.
 const keys_that_stay: List<Text> = [
-  "d2", "d0", "a0", "u0", "l\x18", "t\x18", "o\x18", "oGas\r", "j1", "j2", "j3", "j0", "jtC-3\r2",
-  "ia", "s", "e", "h", "", "/", "/\r", "n", "x",
+  "d2",
+  "d0",
+  "a0",
+  "u0",
+  "l{clear_field}",
+  "t{clear_field}",
+  "o{clear_field}",
+  "oGas\r",
+  "j1",
+  "j2",
+  "j3",
+  "j0",
+  "jtC-3\r2",
+  "ia",
+  "s",
+  "e",
+  "h",
+  "",
+  "/",
+  "/\r",
+  "n",
+  "x",
 ]
 
 // What Bo or Ann's second window does, where Ann then looks, and what she presses there.
@@ -1764,7 +1749,6 @@ data Turn { is_bo: Bool, removes: Bool, move: u8, look: u8?, keys: u8 }
 type Turns = List<Turn> where it.size <= 12
 
 test "whatever others do, the form stays on the building that I chose" (turns: Turns) {
-  io.make_folders("stick")
   var ann = Laptop("Ann", town()), window = Laptop("Ann", town()), bo = Laptop("Bo", town())
   looks: List<Text> = [up, down, right, "/B\r", "/C\r", "nA1\r", "nC-3\r"]
   for turn in turns {
@@ -1772,7 +1756,7 @@ test "whatever others do, the form stays on the building that I chose" (turns: T
     chosen = ann.app.selected_building() else continue
     edit other = if turn.is_bo { bo } else { window }
     move = if turn.removes { "xy" } else { moves[turn.move % moves.size][..] }
-    other.press("sia{escape}n{chosen}\r{move}{escape}s")
+    other.press("s{import_all}n{chosen}\r{move}{escape}s")
 
     ann.press(keys_that_stay[turn.keys % keys_that_stay.size] + escape)
     building = Text(ann.app.joins.name(chosen))
