@@ -12,6 +12,7 @@ import ./form_tests/key_codes {
   clear_field, down, end_key, erase_line, escape, import_all, left, moves, page_down, right, slips,
   up,
 }
+import ./form_tests/laptop { Laptop, disk_with_stick, drawn_rows, without_spaces }
 import ./helpers { at, both, entered, joined, separated, with_entries }
 import ./observations { Stamp }
 import ./report
@@ -19,34 +20,6 @@ import ./store
 import ./survey { Survey }
 
 with Fs, Disk, FileInfo, FileControl = disk_with_stick()
-
-// Every laptop in a test swaps its reports in this one folder.
-fn disk_with_stick() -> FakeDisk {
-  var disk = FakeDisk.new()
-  disk.folders["stick"] = true
-  disk
-}
-
-type Laptop { app: App, session: ui.Session }
-
-fn Laptop.new(author: Str, survey: Survey = Survey()) -> Laptop {
-  setup = Setup { author, file: "./{author}.json", swap_folder: "stick", export_folder: "export" }
-  Laptop { app: App(setup, survey), session: ui.Session.new((80, 24)) }
-}
-
-// Types the keys, and returns the text on the screen.
-fn Laptop.press(edit self, keys: Str) -> ignorable Text {
-  @session.send_keys(keys)
-  @session.render((edit provider) => with ui.View = edit provider { show(edit @app) }).text()
-}
-
-// Returns a field of the selected building, as it is in the laptop's file.
-fn Laptop.saved(self, field: Field) -> Text {
-  selected = @app.selected_record() else panic("a building is selected")
-  saved = records.records_of(store.load(@app.setup.file))
-  saved.first_where(record => record.building == selected.building)?.answer_text(field)
-    else "unsaved"
-}
 
 // A-1 is complete, B-2 has disputes about its damage and address, and C-3 is only listed.
 fn town() -> Survey {
@@ -149,8 +122,8 @@ test "a new building's form is filled in, and each entry is saved at once" {
   laptop.press("n b-7 \rd4")
   expect laptop.saved(:damage) == "severe"
   screen = laptop.press("a2u3l37.5, 36.9\rt4  Elm St\roGas\roDog\r")
-  expect form_fields.map(((_, field)) => laptop.saved(field))
-    == ["severe", "restricted", "school", "37.500000, 36.900000", "4 Elm St", "Dog / Gas"]
+  expect laptop.forms(:file)
+    == ["B-7: severe, restricted, school, 37.500000, 36.900000, 4 Elm St, Dog / Gas"]
   expect screen.contains("B-7") and screen.contains("To revisit 0")
 }
 
@@ -262,8 +235,6 @@ test "a tall dialog doesn't hide that a decision wasn't saved" {
   expect laptop.press("c4").contains("Not saved")
 }
 
-fn without_spaces(text: Str) -> Text { text.words().list().join("") }
-
 test "the whole of a problem is shown once, whatever is open and however it's scrolled" {
   fill_stick()
   var laptop =
@@ -281,7 +252,7 @@ test "an entry doesn't replace what another window saved unseen" {
   first.press("nA\r")
   second.press("nB\r{up}")
   first.press("d2")
-  expect second.press("d4").contains("DISPUTED") and second.saved(:damage) == "light / severe"
+  expect second.press("d4").contains("DISPUTED") and second.saved(:damage) == "!light / severe"
 }
 
 test "sharing and exporting include what another window has saved" {
@@ -398,8 +369,7 @@ test "imports fill in blanks quietly, and leave the disputes" {
   var base = Laptop("Cy")
   screen = base.press("ia")
   expect screen.count("3 new observations") == 2 and screen.contains("1 building to settle")
-  expect [Field.damage, :access, :use].map(field => base.saved(field))
-    == ["light / severe", "open", "home"]
+  expect base.forms(:file) == ["B-1: !light / severe, open, home"]
 }
 
 test "ratings meet if an ID was typed in Turkish capitals, or pasted with an invisible mark" {
@@ -407,7 +377,7 @@ test "ratings meet if an ID was typed in Turkish capitals, or pasted with an inv
   var ann = Laptop("Ann"), bo = Laptop("Bo")
   ann.press("n\x1b[200~{anns_id}\x1b[201~\rd2s")
   bo.press("n{bos_id}\rd4ia")
-  expect bo.saved(:damage) == "light / severe"
+  expect bo.saved(:damage) == "!light / severe"
 }
 
 test "importing in another order, or twice, gives the same file" {
@@ -435,7 +405,7 @@ test "a report that's reached through a link is imported" {
   file_details.make_symlink("monday/bo.json", "stick/bo.json")
   var base = Laptop("Cy")
   base.press("ia")
-  expect base.saved(:damage) == "light / severe"
+  expect base.saved(:damage) == "!light / severe"
 }
 
 // Returns a report that has been damaged in one of the ways that are refused.
@@ -528,19 +498,15 @@ test "an export never overwrites the laptop's own file" {
   expect laptop.press("nA\rd2e").contains("didn't finish") and laptop.saved(:damage) == "light"
 }
 
-fn Laptop.listed(self) -> List<Text> {
-  List.filled_by(@app.row_count(), row => copy @app.record_at(Size(row)).building)
-}
-
 test "buildings are found by part of an ID or an address" {
   var laptop = Laptop("Cy", town())
   laptop.press("/c-\r")
-  expect laptop.listed() == ["C-3"]
+  expect laptop.rows() == ["C-3"]
   laptop.press("/21 OAK\r")
-  expect laptop.listed() == ["B-2"]
+  expect laptop.rows() == ["B-2"]
   expect laptop.press("/zz\rdxh").contains("No buildings") and laptop.app.dialog is none
   laptop.press(escape)
-  expect laptop.listed() == ["A-1", "B-2", "C-3"]
+  expect laptop.rows() == ["A-1", "B-2", "C-3"]
 }
 
 test "the history keeps the ratings that were replaced, newest first" {
@@ -608,11 +574,6 @@ fn bo_rates(key: Str) {
   expect bo.press("nB-12\rd{key}s").contains("Shared")
 }
 
-// Imports the files at these positions on the stick, one after another.
-fn Laptop.import_each(edit self, positions: [Int]) {
-  for position in positions { @press("i{down.repeat(position)}\r{escape}") }
-}
-
 test "a clearing doesn't end a dispute that its author never saw" {
   clear_anns_rating(each("xy", "d0"))
   bo_rates("2")
@@ -655,7 +616,7 @@ test "a cleared rating is quiet if nobody differs" {
 }
 
 test "a rating that comes after a clearing replaces what was cleared" {
-  (key, damage) = each(("3", "light / moderate"), ("2", "light"))
+  (key, damage) = each(("3", "!light / moderate"), ("2", "light"))
   clear_anns_rating("xynB-12\rd{key}")
   bo_rates("2")
   var base = Laptop("Cy")
@@ -668,12 +629,6 @@ test "I can take back my own rating for good" {
   ann.press("nB-12\rd4xys")
   bo_rates("2")
   expect base.press(import_all).contains("To settle 0") and base.saved(:damage) == "light"
-}
-
-fn Laptop.message(self) -> Text {
-  match @app.notice else panic("it says what happened") {
-    :done(message) | :problem(message) => message
-  }
 }
 
 test "a damaged copy on the stick doesn't stop me from handing in my work" {
@@ -689,7 +644,7 @@ test "a damaged copy on the stick doesn't stop me from handing in my work" {
 
   expect io.read_text("stick/ann.json") == cut_short and not io.exists("stick/ann-3.json")
   expect bo.press("ia").contains("1 file refused. 1 file imported")
-  expect bo.listed() == ["B-12", "B-13"] and bo.app.survey.value == ann.app.survey.value
+  expect bo.rows() == ["B-12", "B-13"] and bo.app.survey.value == ann.app.survey.value
 
   io.save("stick/ann-2.json", cut_short)
   expect ann.press("s").contains("Shared as ann-3.json")
@@ -752,19 +707,13 @@ test "namesakes who share past a damaged copy at the same time lose nothing" {
   }
 }
 
-// Returns the rows of the list, below its heading.
-fn list_rows(screen: Str) -> List<Text> {
-  rows = screen.lines().filter_map(line => line.split_text("│").get(1))
-  rows[1..].map(row => copy row.replace("┃", "").trim()).filter(row => not row.is_empty())
-}
-
 test "the list tells apart IDs that differ only at their ends" {
   var laptop = Laptop("Ann")
-  wide = list_rows(laptop.press("nPARCEL-2027-000123\rnPARCEL-2027-000124\rnB-12\r"))
+  wide = drawn_rows(laptop.press("nPARCEL-2027-000123\rnPARCEL-2027-000124\rnB-12\r"))
   expect wide.map(row => copy row.cut(' ').0)
     == ["B-12", "PARCEL-2027-000123", "PARCEL-2027-000124"]
   laptop.session.resize((50, 12))
-  narrow = list_rows(laptop.press(""))
+  narrow = drawn_rows(laptop.press(""))
   expect narrow.map(row => copy row.cut(' ').0) == ["B-12", "PAR…000123", "PAR…000124"]
 }
 
@@ -794,7 +743,7 @@ fn check_first_row(letters: [Letter], dispute: Field?, columns: Columns, rows: R
   var laptop = Laptop("Cy", survey)
   laptop.session.resize((columns, rows))
   screen = laptop.press("")
-  (row, some(_)) = list_rows(screen).join(" ").cut_text("雨0") else panic("the next is in view")
+  (row, some(_)) = drawn_rows(screen).join(" ").cut_text("雨0") else panic("the next is in view")
   expect row.contains("settle") == (dispute is not none)
 
   // What's left of the row is its ID, which has no small letters.
@@ -840,7 +789,7 @@ fn required_facts() -> List<facts.Fact> {
 fn check_revisits(survey: Survey, expected: [Text]) {
   var laptop = Laptop("Cy", survey)
   expect laptop.press("e{right}{right}").contains("To revisit {expected.size} ")
-  expect laptop.listed() == expected
+  expect laptop.rows() == expected
   rows = csv.rows(io.read_text("export/revisit.csv"), ',').list()
 
   // The file has 'E-5, since a spreadsheet could read E-5 as a number.
@@ -893,7 +842,7 @@ test "the list, the exports and the search for a dispute go by the numbers in ID
 
   var laptop = Laptop("Cy", survey)
   expect laptop.press("e{down}c").contains("Settle the damage of B-12")
-  expect laptop.listed() == ordered
+  expect laptop.rows() == ordered
   expect csv.rows(io.read_text("export/revisit.csv"), ',').map(row => copy row[0])[1..] == ordered
   map = io.read_text("export/map.geojson")
   expect ordered.sorted_by(id => map.find_bytes("\"{id}\"") else panic("it's there")) == ordered
@@ -910,17 +859,6 @@ fn join_twins() -> Laptop {
   var base = Laptop("Base")
   expect base.press("{import_all}j1s").contains("Shared")
   base
-}
-
-// Returns each building's IDs and whatever its form has, with a ! in front of what's disputed.
-fn Laptop.forms(self) -> List<Text> {
-  @app.records.map(record => {
-    fields = Field.all.filter(field => field != :listing and record.answer_text(field) != "")
-    answers = fields.map(
-      field => (if record.is_disputed(field) { "!" } else { "" }) + record.answer_text(field)
-    )
-    "{record.ids().join(" = ")}: {answers.join(", ")}"
-  })
 }
 
 // The base has joined the twins, and Cy has marked them different.
@@ -969,11 +907,11 @@ test "any of a dispute's IDs can be kept, however many it has" {
   listed = entered(Survey(), "Ann", "K-3", [:listed])
   var laptop = Laptop("Ed", both(joined(listed, "Bo", all), separated(listed, "Cy", all[..2])))
   screen = laptop.press("c")
-  expect laptop.listed() == ["K-3"] and screen.contains("type the ID to keep")
+  expect laptop.rows() == ["K-3"] and screen.contains("type the ID to keep")
   expect screen.contains("· Bo") and screen.contains("· Cy")
   expect laptop.press("tK-13\r").contains("K-13 isn't one of the IDs")
   laptop.press("{erase_line}k-11\r")
-  expect laptop.listed() == ["K-11"] and laptop.app.records[0].other_ids.size == 11
+  expect laptop.rows() == ["K-11"] and laptop.app.records[0].other_ids.size == 11
 }
 
 // Five of these buildings have a likely twin.
@@ -989,12 +927,12 @@ test "the buildings with a likely twin are listed and counted, and the form name
   var laptop = with_lookalikes()
   screen = laptop.press(right.repeat(3))
   expect screen.contains("Duplicates 5") and screen.contains("To settle 0")
-  expect laptop.listed() == ["B 012", "B-12", "B12", "C-1", "C-2"]
+  expect laptop.rows() == ["B 012", "B-12", "B12", "C-1", "C-2"]
   expect screen.contains("may be the same as B-12, B12")
 
   // C-1 keeps its row while it's being edited.
   expect laptop.press("{down.repeat(3)}t{erase_line}Ash\r").contains("Duplicates 3")
-  expect laptop.listed() == ["B 012", "B-12", "B12", "C-1"]
+  expect laptop.rows() == ["B 012", "B-12", "B12", "C-1"]
 }
 
 test "a likely twin is no reason to revisit" {
@@ -1042,8 +980,7 @@ test "j compares a building with each of its twins, or with a listed ID, and Ent
 test "a joined building has one row, form, feature and row to revisit, and is found by either ID" {
   var base = join_twins()
   screen = base.press("e")
-  expect base.forms() == ["B-12 = B12: !light / collapsed, open, home"]
-    and base.listed() == ["B-12"]
+  expect base.forms() == ["B-12 = B12: !light / collapsed, open, home"] and base.rows() == ["B-12"]
   expect screen.contains("also known as B12") and screen.contains("Duplicates 0")
   map = io.read_text("export/map.geojson")
   expect map.count(`"Feature"`) == 1 and map.contains(`"building":"B-12","also_known_as":["B12"]`)
@@ -1055,7 +992,7 @@ test "a joined building has one row, form, feature and row to revisit, and is fo
   expect base.press("nb12\r").contains("B12 (joined to B-12) is already listed")
   expect base.press("xy").contains("Settle the disputes about B-12 before")
   base.press("/b12\r")
-  expect base.listed() == ["B-12"]
+  expect base.rows() == ["B-12"]
   history = base.press("h")
   expect history.contains("joined B-12, B12, keeping B-12 · Base") and history.contains("· Bo")
 }
@@ -1065,7 +1002,7 @@ test "a removal under one ID doesn't end a joined building's dispute" {
   di.import_each([2])
   expect di.press("xys").contains("Shared")
   expect base.press(import_all).contains("cleared by Di")
-  expect base.saved(:damage) == "light / collapsed"
+  expect base.saved(:damage) == "!light / collapsed"
 }
 
 test "a joined building takes in what's entered later under any of its IDs" {
@@ -1114,7 +1051,7 @@ test "joining again says so if it brings back a removal" {
   var base = join_twins(), cy = Laptop("Cy")
   cy.press("{import_all}j0s")
   expect base.press("c2xy{import_all}jtB12\r1").contains("no longer listed")
-  expect base.listed() == ["B-12"]
+  expect base.rows() == ["B-12"]
     and base.forms().is_empty()
     and base.message().contains("B-12 was removed")
 }
@@ -1136,7 +1073,7 @@ test "taking one ID out of three can make a dispute of an update" {
 test "joining again doesn't bring back an entry that was replaced during another join" {
   var ann = Laptop("Ann")
   ann.press("nB\rd5nC\rnA\rjtB\r1d{each("2", "0")}j0jtC\r1d1j0jtB\r1")
-  expect ann.map() == ["A: DISPUTED: undamaged / collapsed", "C: missing"]
+  expect ann.forms(:map) == ["A = B: !undamaged / collapsed", "C: "]
   expect io.read_text("export/map.geojson").contains(`"worst_damage":"collapsed"`)
 }
 
@@ -1146,7 +1083,7 @@ test "independent joins chain, and a mark across the chain disputes all of it" {
   for id in ids { survey = entered(survey, "Ann", id, [:damage(:light)]) }
   for (author, keys) in [("A", "jtK-9\r2s"), ("B", "{down}jtK-10\r2s"), ("C", "jtK-10\r3s")] {
     var laptop = Laptop(author, survey)
-    expect laptop.listed() == ids and laptop.press(keys).contains("Shared")
+    expect laptop.rows() == ids and laptop.press(keys).contains("Shared")
   }
 
   var base = Laptop("Base")
@@ -1188,9 +1125,9 @@ test "at 80 by 24, j shows its choices and keys however much there is to compare
 test "a decision that can't be saved isn't made, and can be tried again" {
   var laptop = with_lookalikes()
   Fs.free_bytes = 0
-  expect laptop.press("nC-1\rj1").contains("Not saved") and laptop.listed().size == 9
+  expect laptop.press("nC-1\rj1").contains("Not saved") and laptop.rows().size == 9
   Fs.free_bytes = 1 << 20
-  expect laptop.press("1").contains("Joined C-2 to C-1.") and laptop.listed().size == 8
+  expect laptop.press("1").contains("Joined C-2 to C-1.") and laptop.rows().size == 8
 }
 
 test "two windows that decide differently at the same time make a dispute, and lose nothing" {
@@ -1211,11 +1148,6 @@ test "two windows that decide differently at the same time make a dispute, and l
   if messages == ["Joined A1 to A-1.", "Separated A-1, A1."] {
     expect records.records_of(held).count(record => record.is_disputed(:identity)) == 2
   }
-}
-
-fn Laptop.struck_out(edit self) -> List<Text> {
-  frame = @session.render((edit provider) => with ui.View = edit provider { show(edit @app) })
-  frame.runs().flat_map(row => row.filter(run => run.style.strike)).map(run => copy run.text)
 }
 
 test "z puts a rating back, once, and not after a restart" {
@@ -1284,18 +1216,18 @@ test "an undone slip neither takes over a rating nor buries one that was set asi
 
   form = cy.press("nB-12\rd2{import_all}")
   expect form.contains("severe · Bo") and form.contains("cleared by Ann")
-  expect cy.map() == ["B-12: DISPUTED: light / severe"]
+  expect cy.forms(:map) == ["B-12: !light / severe"]
 }
 
 test "a slip that's undone on a joined building leaves each rating with its own ID" {
-  (anns_keys, anns_rating) = each(("d2", "light"), ("", "missing"))
+  (anns_keys, anns_rating) = each(("d2", "light"), ("", ""))
   var ann = Laptop("Ann"), bo = Laptop("Bo"), cy = Laptop("Cy")
   ann.press("nB-12\r{anns_keys}s")
   bo.press("nB12\rd5s")
   form = cy.press("{import_all}j1d1z")
   expect form.contains("collapsed · Bo") and form.contains("light · Ann") == (anns_keys != "")
   expect cy.press("j0").contains("To settle 0")
-  expect cy.map() == ["B-12: {anns_rating}", "B12: collapsed"]
+  expect cy.forms(:map) == ["B-12: {anns_rating}", "B12: collapsed"]
 }
 
 test "z selects its building after anything that isn't an entry, whatever the tab or search" {
@@ -1384,7 +1316,7 @@ test "undoing a settlement brings back a side that someone had cleared" {
   bo_rates("2")
   var base = Laptop("Cy")
   expect base.press("{import_all}c{each(0..=5)}z").contains("cleared by Di")
-  expect base.saved(:damage) == "light / severe"
+  expect base.saved(:damage) == "!light / severe"
 }
 
 test "z takes no rating out of a dispute that has come in since, and shows the dispute" {
@@ -1408,7 +1340,7 @@ test "z and x don't end a dispute that another window has saved" {
   (keys, refusal) = each(("z", "Not undone"), ("xy", "Settle the disputes about B-12"))
   screen = first.press(keys)
   expect screen.contains(refusal) and screen.contains("DISPUTED: light / collapsed")
-  for map in [first.map(), second.map()] { expect map == ["B-12: DISPUTED: light / collapsed"] }
+  for map in [first.forms(:map), second.forms(:map)] { expect map == ["B-12: !light / collapsed"] }
 
   // The refusal hasn't used up the step, and the dispute may be settled in the other window.
   second.press("c3")
@@ -1420,7 +1352,7 @@ test "z works on a disputed field if no rating leaves the dispute" {
   bo_rates("2")
   var di = Laptop("Di", entered(Survey(), "Ann", "B-12", [:damage(:severe)]))
   expect di.press("d0{import_all}").contains("cleared by Di")
-  expect di.press("z").contains("severe · Ann") and di.saved(:damage) == "light / severe"
+  expect di.press("z").contains("severe · Ann") and di.saved(:damage) == "!light / severe"
   expect di.press("a1z").contains("Put the access of B-12 back to blank.")
 }
 
@@ -1525,16 +1457,6 @@ test "an undo and another window's rating at the same time both stay" {
     == if is_rated { "collapsed" } else if is_undone { "light" } else { "moderate" }
 }
 
-// Returns every field that has an answer, by its building and name.
-fn Laptop.fields(self) -> Map<(Text, Field), Text> {
-  var found = Map<(Text, Field), Text>()
-  for record in @app.records.value {
-    for field in Field.all { found[(record.building, field)] = record.answer_text(field) }
-  }
-
-  found.filter((_, answer) => not answer.is_empty())
-}
-
 type Moves = List<(Bool, u8, Bool)> where it.size <= 15
 
 test "whatever two laptops have done, z straight after an entry leaves every form as it was" (
@@ -1548,26 +1470,16 @@ test "whatever two laptops have done, z straight after an entry leaves every for
   }
 
   ann.press("{import_all}n{["A-1", "A1", "B-2"][slip % 3]}\r")
-  fields = ann.fields()
+  shown = ann.app.records
   for keys in slips {
     before = ann.app.survey
     ann.press(keys + escape)
     slipped = ann.app.survey
     if slipped.value == before.value { continue }
     ann.press("z")
-    expect ann.message().starts_with("Put the ") and ann.fields() == fields
+    expect ann.message().starts_with("Put the ") and ann.app.records.value == shown.value
     expect both(ann.app.survey.value, slipped.value) == store.load("Ann.json")
   }
-}
-
-// Exports, and returns each building on the map with its damage.
-fn Laptop.map(edit self) -> List<Text> {
-  expect @press("e").contains("Wrote map.geojson")
-  exported = json.parse(io.read("export/map.geojson"))
-  exported.at("features").items().map(feature => {
-    properties = feature.at("properties")
-    "{properties.at("building").text()}: {properties.at("damage").opt_text() else "missing"}"
-  })
 }
 
 // Ann has added B-1 and B-2, and has B-1 selected. Bo has removed it, and shared that.
@@ -1581,20 +1493,20 @@ fn before_bos_removal() -> Laptop {
 test "a building that's no longer listed stays selected, and gets the next rating" {
   var ann = before_bos_removal()
   screen = ann.press(each("d4{import_all}d0", import_all))
-  expect ann.app.selected_building() == "B-1" and ann.listed() == ["B-1", "B-2"]
-  expect screen.contains("no longer listed") and screen.count("not recorded") == form_fields.size
+  expect ann.app.selected_building() == "B-1" and ann.rows() == ["B-1", "B-2"]
+  expect screen.contains("no longer listed") and screen.count("not recorded") == 6
   expect ann.app.tab_titles == ["All 1", "To settle 0", "To revisit 1", "Duplicates 0"]
-  expect ann.map() == ["B-2: undamaged"]
+  expect ann.forms(:map) == ["B-2: undamaged"]
   expect not io.read_text("export/revisit.csv").contains("B-1")
 
   expect not ann.press("d5").contains("no longer listed")
-  expect ann.map() == ["B-1: collapsed", "B-2: undamaged"]
+  expect ann.forms(:map) == ["B-1: collapsed", "B-2: undamaged"]
 }
 
 test "an unlisted building keeps its place in the list until I move away" {
   var ann = before_bos_removal()
   screen = ann.press("nA-1\rnB-10\rnB-1\r{import_all}")
-  expect list_rows(screen).map(row => without_spaces(row))
+  expect drawn_rows(screen).map(row => without_spaces(row))
     == ["A-1revisit", "B-1", "B-2undamagedrevisit", "B-10revisit"]
 
   leavings: List<(Text, Text)> = [
@@ -1607,7 +1519,7 @@ test "an unlisted building keeps its place in the list until I move away" {
   ]
   (keys, next) = each(leavings)
   expect not ann.press(keys).contains("no longer listed")
-  expect ann.listed() == ["A-1", "B-2", "B-10"] and ann.app.selected_building() == next
+  expect ann.rows() == ["A-1", "B-2", "B-10"] and ann.app.selected_building() == next
 }
 
 test "an unlisted building has a history but nothing to remove, and my own x leaves no row" {
@@ -1616,13 +1528,13 @@ test "an unlisted building has a history but nothing to remove, and my own x lea
   ann.session.resize((50, 12))
   expect ann.press("{escape}x{up}").contains("no longer listed") and ann.app.dialog is none
   ann.press("nB-1\rxy")
-  expect ann.listed() == ["B-2"] and ann.app.selected_building() == "B-2"
+  expect ann.rows() == ["B-2"] and ann.app.selected_building() == "B-2"
 }
 
 test "the building that was found stays selected when the search ends" {
   var ann = Laptop("Ann")
   ann.press("nB-77\rnB-1\r/B-77\r{each(escape, "/\r")}d5")
-  expect ann.listed() == ["B-1", "B-77"] and ann.map() == ["B-1: missing", "B-77: collapsed"]
+  expect ann.rows() == ["B-1", "B-77"] and ann.forms(:map) == ["B-1: ", "B-77: collapsed"]
 }
 
 test "whatever another window has saved, a rating leaves the file's dispute only by d, c or j" {
@@ -1657,7 +1569,7 @@ test "if z and another window's import come at the same time, a dispute that was
     app.answers("B-12", :damage).size == 2
   }))
 
-  if saw_dispute.has(true) { expect laptop.saved(:damage) == "light / collapsed" }
+  if saw_dispute.has(true) { expect laptop.saved(:damage) == "!light / collapsed" }
 }
 
 type Volunteer = ann | bo | cy
@@ -1694,17 +1606,17 @@ fn shown_after(visits: [Visit]) -> List<List<Text>> {
     laptop.press(escape + if visit.shares_slip { "s" } else { "" })
     move = later_moves[visit.move % later_moves.size]
     laptop.press(move + escape + if visit.swaps { "s{import_all}" } else { "" })
-    shown.push(laptop.shown())
+    shown.push(with_authors(edit laptop))
   }
 
   for edit laptop in laptops { laptop.press("s") }
   var base = Laptop("base")
   base.press("ia")
-  shown + [base.shown()]
+  shown + [with_authors(edit base)]
 }
 
-fn Laptop.shown(self) -> List<Text> {
-  @forms() + @app.records.flat_map(
+fn with_authors(edit laptop: Laptop) -> List<Text> {
+  laptop.forms() + laptop.app.records.flat_map(
     record => record.shown.map(each => "{each.building}: {each.fact.label()} · {each.stamp.author}")
   )
 }
@@ -1762,6 +1674,6 @@ test "whatever others do, the form stays on the building that I chose" (turns: T
     building = Text(ann.app.joins.name(chosen))
     expect ann.press("d").lower_ascii().contains("damage of {building.lower_ascii()} ")
     expect ann.press(escape).contains("no longer listed") == (ann.app.record_of(chosen) is none)
-    expect ann.listed()[ann.app.selected] == building
+    expect ann.rows()[ann.app.selected] == building
   }
 }
