@@ -2,7 +2,6 @@
 import csv
 import file_details
 import io
-import json
 import sim
 import system { FakeDisk }
 import tasks
@@ -13,6 +12,10 @@ import ./form_tests/key_codes {
   up,
 }
 import ./form_tests/laptop { Laptop, disk_with_stick, drawn_rows, without_spaces }
+import ./form_tests/setups {
+  bo_rates, clear_anns_rating, damaged_report, fill_stick, join_twins, rated, required_facts, town,
+  with_lookalikes,
+}
 import ./helpers { at, both, entered, joined, separated, with_entries }
 import ./observations { Stamp }
 import ./report
@@ -21,32 +24,12 @@ import ./survey { Survey }
 
 with Fs, Disk, FileInfo, FileControl = disk_with_stick()
 
-// A-1 is complete, B-2 has disputes about its damage and address, and C-3 is only listed.
-fn town() -> Survey {
-  var ann =
-    entered(Survey(), "Ann", "A-1", [:damage(:light), :access(:open), :use(:home), at("1.5 2.5")])
-  ann = entered(ann, "Ann", "B-2", [:damage(:moderate)])
-  bo = entered(ann, "Bo", "B-2", [:damage(:severe), :address("21 Oak St"), :note("Smell of gas")])
-  ann = entered(ann, "Ann", "B-2", [:damage(:light), :address("12 Oak St")])
-  both(entered(ann, "Ann", "C-3", [:listed]), bo)
-}
-
 test "the form shows both sides of a dispute, and who saw what" {
   var laptop = Laptop("Cy", town())
   screen = laptop.press(down)
   expect screen.contains("Damage   DISPUTED")
   expect screen.contains("light · Ann") and screen.contains("severe · Bo")
   expect not screen.contains("moderate")
-}
-
-// Each rating is made on a laptop of its own.
-fn rated(ratings: [Damage], name: Str) -> Survey {
-  var survey = Survey()
-  for number, rating in ratings {
-    survey = both(survey, entered(Survey(), "{name} {number}", "B-1", [:damage(rating)]))
-  }
-
-  survey
 }
 
 test "many who agree don't push the one who differs off the screen" {
@@ -117,116 +100,10 @@ test "a screen of any size can be drawn" (columns: u8, rows: u8) {
   laptop.press(down)
 }
 
-test "a new building's form is filled in, and each entry is saved at once" {
-  var laptop = Laptop("Ann")
-  laptop.press("n b-7 \rd4")
-  expect laptop.saved(:damage) == "severe"
-  screen = laptop.press("a2u3l37.5, 36.9\rt4  Elm St\roGas\roDog\r")
-  expect laptop.forms(:file)
-    == ["B-7: severe, restricted, school, 37.500000, 36.900000, 4 Elm St, Dog / Gas"]
-  expect screen.contains("B-7") and screen.contains("To revisit 0")
-}
-
-test "an ID that's already listed goes to that building" {
-  var laptop = Laptop("Cy", town())
-  expect laptop.press("nb-2\r").contains("B-2 is already listed")
-  expect laptop.app.selected == 1 and laptop.app.survey.value == town()
-}
-
-test "Escape, a blank and an unchanged text record nothing" {
-  var laptop = Laptop("Cy", town())
-  laptop.press(
-    each("d{escape}", "n \r", "o\r", "l\r", "l{erase_line}\r", "tElm{escape}", "x{escape}")
-  )
-  expect laptop.app.dialog is none and laptop.app.survey.value == town()
-}
-
-test "a note that repeats someone else's stays when they take theirs back" {
-  ann = entered(Survey(), "Ann", "A", [:listed, :note("Gas leak")])
-  var bo = Laptop("Bo", ann)
-  bo.press("oGas leak\r")
-  _ = store.add_to("Bo.json", entered(ann, "Ann", "A", [:cleared(:notes)]))
-  expect bo.saved(:notes) == "Gas leak"
-}
-
-test "whatever a field held, what's picked or typed is saved in my name unless the dialog offered it" {
-  entries: List<(Text, facts.Fact)> = [
-    ("d2", :damage(:light)),
-    ("a1", :access(:open)),
-    ("u1", :use(:home)),
-    ("l{erase_line}1.500000, 2.500000\r", at("1.5 2.5")),
-    ("t{erase_line}Elm\r", :address("Elm")),
-    ("t{erase_line}Oak\r", :address("Oak")),
-    ("oDog\r", :note("Dog")),
-    ("oGas\r", :note("Gas")),
-    ("oDog / Gas\r", :note("Dog / Gas")),
-  ]
-  held = entries[..each(0..=entries.size)].map(((_, fact)) => copy fact)
-  (keys, fact) = each(entries)
-  var bo = Laptop("Bo", entered(Survey(), "Ann", "A", [facts.Fact.listed] + held))
-  bo.press(keys[..1])
-  was_offered = bo.app.typed == fact.label()
-  bo.press(keys[1..])
-  bos = store.load("Bo.json").observations.filter(each => each.stamp.author == "Bo")
-  expect bos.map(each => copy each.fact) == if was_offered { [] } else { [fact] }
-}
-
-test "a location that can't be read stays in the dialog, to be corrected" {
-  var laptop = Laptop("Ann")
-  expect laptop.press("nA\rl37.5\r").contains("isn't a latitude and a longitude")
-  laptop.press(" 36.9\r")
-  expect laptop.saved(:location) == "37.500000, 36.900000"
-}
-
-test "fields can be cleared, and a building removed" {
-  var laptop = Laptop("Cy", town())
-  laptop.press("d0l{clear_field}")
-  expect laptop.saved(:damage) == "" and laptop.saved(:location) == ""
-  expect laptop.press("{down}xy").contains("Settle the disputes about B-2 before")
-  expect laptop.press("c2c1xy").contains("Removed B-2")
-  expect laptop.app.records.map(record => copy record.building) == ["A-1", "C-3"]
-
-  laptop.press("nB-2\r")
-  expect laptop.saved(:listing) == "listed" and laptop.saved(:notes) == ""
-}
-
 test "the form stays on a building that no longer belongs in the tab" {
   var laptop = Laptop("Cy", town())
   laptop.press("{right}{right}{down}d1a1u1l1.0 2.0\roDone\r")
   expect laptop.app.selected_record()?.building == "C-3" and laptop.saved(:notes) == "Done"
-}
-
-test "an entry that can't be saved isn't shown as made, and can be tried again" {
-  var laptop = Laptop("Cy", town())
-  Fs.free_bytes = 0
-  expect laptop.press("oGas\r").contains("Not saved") and laptop.app.survey.value == town()
-  Fs.free_bytes = 1 << 20
-  laptop.press("\r")
-  expect laptop.saved(:notes) == "Gas"
-}
-
-test "an entry that reached the file isn't called unsaved" {
-  var laptop = Laptop("Cy", store.add_to("Cy.json", town()))
-  Disk.syncs_before_failure = 1
-  screen = laptop.press("d5")
-  expect laptop.saved(:damage) == "collapsed" and not screen.contains("Not saved")
-  expect screen.contains("may not be kept. Try again.")
-  Disk.syncs_before_failure = none
-  expect laptop.press("5").contains("Saved") and laptop.saved(:damage) == "collapsed"
-}
-
-test "wherever the disk fails, what the form says of a file is true" {
-  fill_stick()
-  var laptop = Laptop("Cy", store.add_to("Cy.json", town()))
-  (keys, path) = each(("d5", "Cy.json"), ("ia", "Cy.json"), ("s", "stick/cy.json"))
-  before = copy Fs.files.get(path)
-  Disk.failing_changes = [each(0..12)]
-  laptop.press(keys)
-  has_changed = Fs.files.get(path) != before
-  match laptop.app.notice else panic("it says what happened") {
-    :done(_) => expect has_changed
-    :problem(message) => if message.starts_with("Not ") { expect not has_changed }
-  }
 }
 
 test "a tall dialog doesn't hide that a decision wasn't saved" {
@@ -245,14 +122,6 @@ test "the whole of a problem is shown once, whatever is open and however it's sc
     laptop.press(each("nZ\r", "u2", "c4", "c{page_down}4", "oGas\r", "lx\r", "xy", "ia", "s", "e"))
   some(:problem(message)) = laptop.app.notice else panic("it didn't work")
   expect without_spaces(screen).count(without_spaces(message)) == 1
-}
-
-test "an entry doesn't replace what another window saved unseen" {
-  var first = Laptop("Ann"), second = Laptop("Ann")
-  first.press("nA\r")
-  second.press("nB\r{up}")
-  first.press("d2")
-  expect second.press("d4").contains("DISPUTED") and second.saved(:damage) == "!light / severe"
 }
 
 test "sharing and exporting include what another window has saved" {
@@ -356,14 +225,6 @@ test "the search for a dispute goes round to the top" {
   expect laptop.press("{down}{down}c").contains("Settle the damage of B-2")
 }
 
-// Ann and Bo have each rated B-1, and shared their files.
-fn fill_stick() {
-  for (author, keys) in [("Ann", "nB-1\rd2a1s"), ("Bo", "nb-1\rd4u1s")] {
-    var laptop = Laptop(author)
-    expect laptop.press(keys).contains("Shared")
-  }
-}
-
 test "imports fill in blanks quietly, and leave the disputes" {
   fill_stick()
   var base = Laptop("Cy")
@@ -408,20 +269,6 @@ test "a report that's reached through a link is imported" {
   expect base.saved(:damage) == "!light / severe"
 }
 
-// Returns a report that has been damaged in one of the ways that are refused.
-fn damaged_report() -> Text {
-  ann = entered(Survey(), "Ann", "B-12", [:damage(:light)])
-  bo = entered(Survey(), "Bo", "B-12", [:damage(:severe)])
-  whole = report.encode(both(ann, bo))
-  each(
-    whole.replace("," + json.encode(bo.observations[0]), ""),
-    whole.replace("severe", "light"),
-    whole.replace("]}\n", ""),
-    report.encode(entered(ann, "Ann", "b-12", [:damage(:severe)])),
-    "",
-  )
-}
-
 test "no part of a damaged report is imported" {
   io.save("stick/ann.json", damaged_report())
   var base = Laptop("Cy", store.add_to("Cy.json", town()))
@@ -439,20 +286,6 @@ test "saving or sharing doesn't write over a damaged report, which would hide th
     and laptop.press("d5").contains("Not saved")
   expect io.read_text("stick/cy.json") == damaged and io.read_text("Cy.json") == damaged
   expect laptop.app.survey.value == town()
-}
-
-test "whatever the form showed is still there after a power cut" {
-  fill_stick()
-  var laptop = Laptop("Cy", store.add_to("Cy.json", town()))
-  cut_after = each(0..=24)
-  Disk.power_loss_after = cut_after
-  laptop.press(each("d5", "c4", "xy", "ia"))
-  was_made = laptop.app.survey.value != town()
-  if cut_after == 0 or cut_after == 24 { expect was_made == (cut_after == 24) }
-
-  Disk.restart(each(0..3))
-  held = store.load("Cy.json")
-  expect both(held, laptop.app.survey.value) == held
 }
 
 test "an import that can't be saved changes nothing" {
@@ -509,36 +342,6 @@ test "buildings are found by part of an ID or an address" {
   expect laptop.rows() == ["A-1", "B-2", "C-3"]
 }
 
-test "the history keeps the ratings that were replaced, newest first" {
-  var laptop = Laptop("Cy", town())
-  screen = laptop.press("c5h")
-  ratings = records.history(laptop.app.survey.value, "B-2").filter(each => each.fact is :damage(_))
-  expect ratings.map(each => each.fact.label()) == ["collapsed", "light", "severe", "moderate"]
-  expect screen.contains("had seen light (Ann), severe (Bo)")
-}
-
-test "Page Down scrolls a long history" {
-  var ann = Laptop("Ann")
-  expect not ann.press("nA\rd5{"d1".repeat(14)}h").contains("collapsed")
-  expect ann.press(page_down).contains("collapsed · Ann")
-}
-
-test "whatever keys are pressed, the screen matches the file and nothing is lost" (
-  choices: List<u8>,
-) {
-  fill_stick()
-  var laptop = Laptop("Cy", store.add_to("Cy.json", town()))
-  laptop.press("")
-  for choice in choices.first_items(60) {
-    before = laptop.app.survey
-    events = laptop.session.active_events()
-    laptop.session.send_event(events[choice % events.size])
-    laptop.press("")
-    expect laptop.app.survey.value == store.load("Cy.json")
-    expect before.observations.all(observation => laptop.app.survey.observations.has(observation))
-  }
-}
-
 test "whatever keys are pressed, a disputed rating goes only while the dispute is shown" (
   choices: List<u8>,
 ) {
@@ -559,19 +362,6 @@ test "whatever keys are pressed, a disputed rating goes only while the dispute i
       expect was_shown.contains("DISPUTED: {before.answer_text(:damage)}")
     }
   }
-}
-
-// Ann rates B-12 severe, and Di imports that and presses these keys. Both share.
-fn clear_anns_rating(keys: Str) {
-  var ann = Laptop("Ann"), di = Laptop("Di")
-  expect ann.press("nB-12\rd4s").contains("Shared")
-  expect di.press("{import_all}{keys}s").contains("Shared")
-}
-
-// Bo has imported nothing.
-fn bo_rates(key: Str) {
-  var bo = Laptop("Bo")
-  expect bo.press("nB-12\rd{key}s").contains("Shared")
 }
 
 test "a clearing doesn't end a dispute that its author never saw" {
@@ -781,10 +571,6 @@ test "on a narrow screen, the form scrolls to who cleared a rating" {
   expect base.press("\t{down}{down}").contains(" Di ")
 }
 
-fn required_facts() -> List<facts.Fact> {
-  [:damage(:light), :access(:open), :use(:home), at("1.5 2.5")]
-}
-
 // Checks the tab's title, the tab's rows and revisit.csv against these buildings.
 fn check_revisits(survey: Survey, expected: [Text]) {
   var laptop = Laptop("Cy", survey)
@@ -849,18 +635,6 @@ test "the list, the exports and the search for a dispute go by the numbers in ID
   expect laptop.press("2c").contains("Settle the damage of B-100")
 }
 
-// Ann and Bo each rate the same house, under IDs of their own. The base joins them, and all share.
-fn join_twins() -> Laptop {
-  for (author, keys) in [("Ann", "nB-12\rd2a1s"), ("Bo", "nB12\rd5u1s")] {
-    var laptop = Laptop(author)
-    expect laptop.press(keys).contains("Shared")
-  }
-
-  var base = Laptop("Base")
-  expect base.press("{import_all}j1s").contains("Shared")
-  base
-}
-
 // The base has joined the twins, and Cy has marked them different.
 fn disagree() {
   _ = join_twins()
@@ -912,15 +686,6 @@ test "any of a dispute's IDs can be kept, however many it has" {
   expect laptop.press("tK-13\r").contains("K-13 isn't one of the IDs")
   laptop.press("{erase_line}k-11\r")
   expect laptop.rows() == ["K-11"] and laptop.app.records[0].other_ids.size == 11
-}
-
-// Five of these buildings have a likely twin.
-fn with_lookalikes() -> Laptop {
-  var laptop = Laptop("Ann")
-  laptop.press("nB-12\rnB12\rnB 012\rnB-1-2\rnC-1\rt12 Oak St\rnC-2\rt12 OAK st\r")
-  laptop.press("nD-1\rt3 Elm St\rl37.500000, 36.900000\rnD-2\rt3 Elm St\rl37.500201, 36.900000\r")
-  laptop.press("nF-1\rl37.500000, 36.900000\r")
-  laptop
 }
 
 test "the buildings with a likely twin are listed and counted, and the form names the twins" {
