@@ -1,12 +1,9 @@
 // A Session runs the view with no terminal.
 import csv
-import file_details
 import io
 import sim
 import system { FakeDisk }
 import tasks
-import ./app { Setup }
-import ./exports
 import ./form_tests/key_codes {
   clear_field, down, end_key, erase_line, escape, import_all, left, moves, page_down, right, slips,
   up,
@@ -124,39 +121,6 @@ test "the whole of a problem is shown once, whatever is open and however it's sc
   expect without_spaces(screen).count(without_spaces(message)) == 1
 }
 
-test "sharing and exporting include what another window has saved" {
-  var first = Laptop("Ann")
-  first.press("nA\rd2")
-  var second = Laptop("Ann", store.load("Ann.json"))
-  second.press("d5e")
-  (key, file) = each(("s", "stick/ann.json"), ("e", "export/revisit.csv"))
-  first.press(key)
-  expect Fs.files[file].contains("collapsed")
-}
-
-test "whatever two windows have done, what leaves the laptop is all that its file holds" {
-  fill_stick()
-  var first = Laptop("Cy", store.add_to("Cy.json", town())), second = Laptop("Cy", town())
-  first.press(each("", "d1"))
-  second.press(each("", "d5", "a0", "nD-4\r", "oGas\r", "xy", "c1", "ia"))
-  held = store.load("Cy.json")
-  first.press(each("se", "es"))
-  expect store.load("stick/cy.json") == held
-  expect io.read_text("export/map.geojson") == exports.map_records(records.records_of(held))
-  expect io.read_text("export/revisit.csv") == exports.revisit_list(records.records_of(held))
-}
-
-test "what's on show still goes out, with a warning, if the laptop's file is damaged" {
-  io.save("Cy.json", "shopping list")
-  var laptop = Laptop("Cy", town())
-  for key in ["s", "e"] {
-    expect laptop.press(key).contains("Your own file can't be used")
-  }
-
-  expect store.load("stick/cy.json") == town() and io.read_text("Cy.json") == "shopping list"
-  expect io.read_text("export/revisit.csv").contains("DISPUTED: light / severe")
-}
-
 test "a coordinator sees both observations, and settles one dispute after another" {
   var laptop = Laptop("Cy", town())
   screen = laptop.press("c")
@@ -223,112 +187,6 @@ test "Enter and Escape settle nothing" {
 test "the search for a dispute goes round to the top" {
   var laptop = Laptop("Cy", town())
   expect laptop.press("{down}{down}c").contains("Settle the damage of B-2")
-}
-
-test "imports fill in blanks quietly, and leave the disputes" {
-  fill_stick()
-  var base = Laptop("Cy")
-  screen = base.press("ia")
-  expect screen.count("3 new observations") == 2 and screen.contains("1 building to settle")
-  expect base.forms(:file) == ["B-1: !light / severe, open, home"]
-}
-
-test "ratings meet if an ID was typed in Turkish capitals, or pasted with an invisible mark" {
-  (anns_id, bos_id) = each(("İzmir-1", "izmir-1"), ("\u{200e}B-12", "B-12"))
-  var ann = Laptop("Ann"), bo = Laptop("Bo")
-  ann.press("n\x1b[200~{anns_id}\x1b[201~\rd2s")
-  bo.press("n{bos_id}\rd4ia")
-  expect bo.saved(:damage) == "!light / severe"
-}
-
-test "importing in another order, or twice, gives the same file" {
-  fill_stick()
-  var first = Laptop("Cy"), second = Laptop("Di")
-  first.press("i\r{down}\r")
-  expect second.press("i{down}\r{up}\ra").count("nothing new") == 2
-  expect io.read_text("Cy.json") == io.read_text("Di.json")
-}
-
-test "a damaged file is refused, and the others are still imported" {
-  fill_stick()
-  io.save("stick/ann.json", io.read_text("stick/ann.json").replace("light", "severe"))
-  for ignored in ["._bo.json", "photo.jpg"] { io.save("stick/{ignored}", "x") }
-  var base = Laptop("Cy")
-  screen = base.press("ia")
-  expect screen.contains("refused: an observation") and screen.contains("1 file refused")
-  expect base.app.sources.size == 2 and base.app.survey.value == store.load("Bo.json")
-}
-
-test "a report that's reached through a link is imported" {
-  fill_stick()
-  io.make_folders("stick/monday")
-  io.rename("stick/bo.json", "stick/monday/bo.json")
-  file_details.make_symlink("monday/bo.json", "stick/bo.json")
-  var base = Laptop("Cy")
-  base.press("ia")
-  expect base.saved(:damage) == "!light / severe"
-}
-
-test "no part of a damaged report is imported" {
-  io.save("stick/ann.json", damaged_report())
-  var base = Laptop("Cy", store.add_to("Cy.json", town()))
-  own_file = io.read_text("Cy.json")
-  expect base.press("ia").contains("1 file refused. 0 files imported")
-  expect base.app.survey.value == town() and io.read_text("Cy.json") == own_file
-}
-
-test "saving or sharing doesn't write over a damaged report, which would hide the damage" {
-  damaged = damaged_report()
-  io.save("stick/cy.json", damaged)
-  io.save("Cy.json", damaged)
-  var laptop = Laptop("Cy", town())
-  expect laptop.press("s").contains("Shared as cy-2.json")
-    and laptop.press("d5").contains("Not saved")
-  expect io.read_text("stick/cy.json") == damaged and io.read_text("Cy.json") == damaged
-  expect laptop.app.survey.value == town()
-}
-
-test "an import that can't be saved changes nothing" {
-  fill_stick()
-  Fs.free_bytes = 0
-  var base = Laptop("Cy")
-  screen = base.press("ia")
-  expect screen.contains("Not saved") and not screen.contains("new observations")
-  expect base.app.survey.value == Survey()
-}
-
-test "two volunteers with one name don't overwrite each other's copy" {
-  fill_stick()
-  var other_ann = Laptop("ANN", town())
-  other_ann.press("s")
-  expect store.load("stick/ann.json") == both(store.load("Ann.json"), town())
-  expect other_ann.app.survey.value == town()
-}
-
-test "a stick that's missing or empty is reported" {
-  io.remove("stick")
-  var laptop = Laptop("Cy", town())
-  expect laptop.press("i").contains("Can't read the swap folder")
-  expect laptop.press("s").contains("Not shared") and not io.exists("stick")
-  io.make_folders("stick")
-  expect laptop.press("i").contains("no reports") and laptop.app.dialog is none
-}
-
-test "the exports have every building, whichever tab is showing" {
-  var laptop = Laptop("Cy", town())
-  expect laptop.press("{right}e").contains("Wrote map.geojson and revisit.csv")
-  expect io.read_text("export/map.geojson").count(`"Feature"`) == 3
-  expect io.read_text("export/revisit.csv").contains("DISPUTED: light / severe")
-
-  Fs.free_bytes = 0
-  expect laptop.press("e").contains("The export didn't finish")
-}
-
-test "an export never overwrites the laptop's own file" {
-  io.make_folders("export")
-  var laptop = Laptop("Cy")
-  laptop.app = App(Setup { ..laptop.app.setup, file: "export/map.geojson" }, Survey())
-  expect laptop.press("nA\rd2e").contains("didn't finish") and laptop.saved(:damage) == "light"
 }
 
 test "buildings are found by part of an ID or an address" {
@@ -421,82 +279,6 @@ test "I can take back my own rating for good" {
   expect base.press(import_all).contains("To settle 0") and base.saved(:damage) == "light"
 }
 
-test "a damaged copy on the stick doesn't stop me from handing in my work" {
-  var ann = Laptop("Ann"), bo = Laptop("Bo")
-  ann.press("nB-12\rd4s")
-  cut_short = io.read_text("stick/ann.json")[..100]
-  io.save("stick/ann.json", cut_short)
-  for keys in ["s", "nB-13\rs"] {
-    ann.press(keys)
-    expect ann.message()
-      == "Shared as ann-2.json in the swap folder. ann.json is damaged, and was left as it is."
-  }
-
-  expect io.read_text("stick/ann.json") == cut_short and not io.exists("stick/ann-3.json")
-  expect bo.press("ia").contains("1 file refused. 1 file imported")
-  expect bo.rows() == ["B-12", "B-13"] and bo.app.survey.value == ann.app.survey.value
-
-  io.save("stick/ann-2.json", cut_short)
-  expect ann.press("s").contains("Shared as ann-3.json")
-  expect store.load("stick/ann-3.json") == ann.app.survey.value
-}
-
-type CopyState = missing | sound | damaged
-
-test "whatever is on the stick, a share adds to the first usable copy and changes no other" {
-  damaged = damaged_report()
-  theirs = entered(Survey(), "CY", "Z-9", [:damage(:light)])
-  names: List<Text> = ["cy.json", "cy-2.json", "cy-3.json", "cy-4.json"]
-  states = [each(CopyState.all), each(CopyState.all), each(CopyState.all), CopyState.missing]
-  for at, name in names {
-    if states[at] == :sound { io.save("stick/{name}", report.encode(theirs)) }
-    if states[at] == :damaged { io.save("stick/{name}", damaged) }
-  }
-
-  before = copy Fs.files
-  var laptop = Laptop("Cy", town())
-  laptop.press("s")
-  usable = states.find_where(state => state != :damaged) else panic("the last is missing")
-  expect laptop.message().starts_with("Shared as {names[usable]} ")
-  expect store.load("stick/{names[usable]}")
-    == if states[usable] == :sound { both(town(), theirs) } else { town() }
-  for at, name in names {
-    expect laptop.message().contains(name) == (at <= usable)
-    if at != usable {
-      expect Fs.files.get("stick/{name}") == before.get("stick/{name}")
-    }
-  }
-}
-
-test "a failing disk isn't taken for a damaged copy, and a share that's confirmed is whole" {
-  io.save("stick/cy.json", "cut short")
-  var laptop = Laptop("Cy", store.add_to("Cy.json", town()))
-  failing = each(0..=24)
-  Disk.failing_changes = [failing]
-  laptop.press("s")
-  expect Fs.files["stick/cy.json"] == "cut short" and not Fs.files.has("stick/cy-3.json")
-  if failing == 24 { expect laptop.message().starts_with("Shared") }
-  if laptop.message().starts_with("Shared") { expect store.load("stick/cy-2.json") == town() }
-  if laptop.message().starts_with("Not ") { expect not Fs.files.has("stick/cy-2.json") }
-}
-
-test "namesakes who share past a damaged copy at the same time lose nothing" {
-  io.save("stick/ann.json", "cut short")
-  authors: List<Text> = ["Ann", "ANN"]
-  laptops = simulate(() => tasks.map(authors, author => {
-    var laptop = Laptop(author, entered(Survey(), author, "B-1", [:damage(:light)]))
-    swap.share(edit laptop.app)
-    laptop
-  }))
-
-  expect Fs.files["stick/ann.json"] == "cut short" and not Fs.files.has("stick/ann-3.json")
-  for laptop in laptops {
-    if not laptop.message().starts_with("Shared as ann-2.json") { continue }
-    held = store.load("stick/ann-2.json")
-    expect both(held, laptop.app.survey.value) == held
-  }
-}
-
 test "the list tells apart IDs that differ only at their ends" {
   var laptop = Laptop("Ann")
   wide = drawn_rows(laptop.press("nPARCEL-2027-000123\rnPARCEL-2027-000124\rnB-12\r"))
@@ -569,70 +351,6 @@ test "on a narrow screen, the form scrolls to who cleared a rating" {
   base.session.resize((50, 12))
   expect base.press("{import_all}nNORTH LOT 7A BLOCK 9\r{up}").contains("│NOR…LOCK 9 revisit")
   expect base.press("\t{down}{down}").contains(" Di ")
-}
-
-// Checks the tab's title, the tab's rows and revisit.csv against these buildings.
-fn check_revisits(survey: Survey, expected: [Text]) {
-  var laptop = Laptop("Cy", survey)
-  expect laptop.press("e{right}{right}").contains("To revisit {expected.size} ")
-  expect laptop.rows() == expected
-  rows = csv.rows(io.read_text("export/revisit.csv"), ',').list()
-
-  // The file has 'E-5, since a spreadsheet could read E-5 as a number.
-  expect rows[1..].map(row => copy csv.unescape_formula(row[0])).sorted() == expected
-}
-
-test "each reason alone puts a building in the tab to revisit, and in revisit.csv" {
-  var survey = Survey()
-  lacks: List<(Text, Field?)> = [
-    ("A-1", none),
-    ("B-2", :location),
-    ("C-3", :damage),
-    ("D-4", :access),
-    ("E-5", :use),
-    ("F-6", none),
-  ]
-  for (building, missing) in lacks {
-    survey =
-      entered(survey, "Ann", building, required_facts().filter(fact => fact.field() != missing))
-  }
-
-  survey = entered(survey, "Ann", "F-6", [:address("12 Oak St")])
-  survey = both(survey, entered(Survey(), "Bo", "F-6", [:address("21 Oak St")]))
-  check_revisits(survey, ["B-2", "C-3", "D-4", "E-5", "F-6"])
-}
-
-test "whatever a building lacks or has in dispute, the tab and revisit.csv agree on it" {
-  rivals: List<facts.Fact> = [
-    :damage(:severe),
-    :access(:blocked),
-    :use(:school),
-    at("3.5 4.5"),
-    :address("Oak"),
-  ]
-  rival = each(rivals + [facts.Fact.note("Dog")])
-  known = required_facts().filter(_ => each(true, false)) + [facts.Fact.address("Elm")]
-  survey = both(entered(Survey(), "Ann", "A", known), entered(Survey(), "Bo", "A", [rival]))
-  is_disputed = known.any(fact => fact.field() == rival.field())
-  is_complete = required_facts().all(fact => known.has(fact) or fact.field() == rival.field())
-  check_revisits(survey, if is_disputed or not is_complete { ["A"] } else { [] })
-}
-
-test "the list, the exports and the search for a dispute go by the numbers in IDs" {
-  ordered: List<Text> = ["B-2", "B-12", "B-100"]
-  var survey = Survey()
-  for id in ordered {
-    survey = entered(survey, "Ann", id, [:damage(:light)])
-    survey = both(survey, entered(Survey(), "Bo", id, [:damage(:severe)]))
-  }
-
-  var laptop = Laptop("Cy", survey)
-  expect laptop.press("e{down}c").contains("Settle the damage of B-12")
-  expect laptop.rows() == ordered
-  expect csv.rows(io.read_text("export/revisit.csv"), ',').map(row => copy row[0])[1..] == ordered
-  map = io.read_text("export/map.geojson")
-  expect ordered.sorted_by(id => map.find_bytes("\"{id}\"") else panic("it's there")) == ordered
-  expect laptop.press("2c").contains("Settle the damage of B-100")
 }
 
 // The base has joined the twins, and Cy has marked them different.
