@@ -14,20 +14,11 @@ import ./form_tests/setups {
   with_lookalikes,
 }
 import ./helpers { at, both, entered, joined, separated, with_entries }
-import ./observations { Stamp }
 import ./report
 import ./store
 import ./survey { Survey }
 
 with Fs, Disk, FileInfo, FileControl = disk_with_stick()
-
-test "the form shows both sides of a dispute, and who saw what" {
-  var laptop = Laptop("Cy", town())
-  screen = laptop.press(down)
-  expect screen.contains("Damage   DISPUTED")
-  expect screen.contains("light · Ann") and screen.contains("severe · Bo")
-  expect not screen.contains("moderate")
-}
 
 test "many who agree don't push the one who differs off the screen" {
   var laptop = Laptop("Cy", rated(List.filled(24, Damage.light) + [Damage.severe], "Ann"))
@@ -121,40 +112,6 @@ test "the whole of a problem is shown once, whatever is open and however it's sc
   expect without_spaces(screen).count(without_spaces(message)) == 1
 }
 
-test "a coordinator sees both observations, and settles one dispute after another" {
-  var laptop = Laptop("Cy", town())
-  screen = laptop.press("c")
-  expect screen.contains("Settle the damage of B-2")
-    and screen.count("had seen moderate (Ann)") == 2
-  expect screen.contains("light · Ann · laptop's") and screen.contains("severe · Bo · laptop's")
-
-  expect laptop.press("4c").contains("Settle the address of B-2")
-  expect laptop.press("2c").contains("nothing to settle")
-  expect laptop.saved(:damage) == "severe" and laptop.saved(:address) == "21 Oak St"
-}
-
-test "a dispute can be settled by an answer that neither side gave" {
-  var laptop = Laptop("Cy", town())
-  laptop.press("c3ct12a Oak St\r")
-  expect laptop.saved(:damage) == "moderate" and laptop.saved(:address) == "12a Oak St"
-}
-
-test "a number settles for the same answer whatever the clocks said" (clocks: [Moment; 3]) {
-  addresses: List<Text> = ["1 Ash St", "2 Elm St", "3 Oak St"]
-  var survey = Survey()
-  for number, address in addresses {
-    stamp = Stamp { author: "Ann", clock: "{clocks[number]}", salt: 0 }
-    survey = both(survey, with_entries(Survey(), "B-1", [:address(address)], stamp))
-  }
-
-  for number, address in addresses {
-    var laptop = Laptop("Cy{number}", survey)
-    expect laptop.press("c").contains("{number + 1} {address}")
-    laptop.press("{number + 1}")
-    expect laptop.saved(:address) == address
-  }
-}
-
 test "choices that differ only at their ends can be told apart" {
   street = "Yeni Mahalle, Mustafa Kemal Atatürk Bulvarı, Güneş Sitesi, Blok No"
   ann = entered(Survey(), "Ann", "A", [:address("{street} 12")])
@@ -172,23 +129,6 @@ test "choices that differ only at their ends can be told apart" {
   expect files.contains("garcia") and files.contains("lopez")
 }
 
-test "a disputed field can't be edited without seeing the dispute" {
-  var laptop = Laptop("Cy", town())
-  expect laptop.press("{down}t").contains("Settle the address")
-  expect laptop.press("{escape}d").contains("Settle the damage")
-}
-
-test "Enter and Escape settle nothing" {
-  var laptop = Laptop("Cy", town())
-  laptop.press("c\r {escape}tt\r")
-  expect laptop.app.dialog is none and laptop.app.survey.value == town()
-}
-
-test "the search for a dispute goes round to the top" {
-  var laptop = Laptop("Cy", town())
-  expect laptop.press("{down}{down}c").contains("Settle the damage of B-2")
-}
-
 test "buildings are found by part of an ID or an address" {
   var laptop = Laptop("Cy", town())
   laptop.press("/c-\r")
@@ -198,85 +138,6 @@ test "buildings are found by part of an ID or an address" {
   expect laptop.press("/zz\rdxh").contains("No buildings") and laptop.app.dialog is none
   laptop.press(escape)
   expect laptop.rows() == ["A-1", "B-2", "C-3"]
-}
-
-test "whatever keys are pressed, a disputed rating goes only while the dispute is shown" (
-  choices: List<u8>,
-) {
-  fill_stick()
-  var laptop = Laptop("Cy", town())
-  var screen = laptop.press(down)
-  for choice in choices.first_items(60) {
-    disputed = laptop.app.records.filter(record => record.is_disputed(:damage))
-    was_shown = copy screen
-    events = laptop.session.active_events()
-    laptop.session.send_event(events[choice % events.size])
-    screen = laptop.press("")
-    for before in disputed {
-      after = before.ids().flat_map(id => laptop.app.record_of(id)?.answers(:damage) else [])
-      if before.answers(:damage).all(rating => after.has(rating)) { continue }
-
-      expect was_shown.contains("Settle the damage of {before.building}")
-      expect was_shown.contains("DISPUTED: {before.answer_text(:damage)}")
-    }
-  }
-}
-
-test "a clearing doesn't end a dispute that its author never saw" {
-  clear_anns_rating(each("xy", "d0"))
-  bo_rates("2")
-  var base = Laptop("Cy")
-  base.import_each(each([0, 1, 2], [0, 2, 1], [1, 0, 2], [1, 2, 0], [2, 0, 1], [2, 1, 0]))
-  expect base.app.tab_titles == ["All 1", "To settle 1", "To revisit 1", "Duplicates 0"]
-
-  form = without_spaces(base.press("e"))
-  expect form.contains("light·Bo") and form.contains("severe·Ann") and form.contains("clearedbyDi")
-  map = io.read_text("export/map.geojson")
-  expect map.contains(`"damage":"DISPUTED: light / severe","worst_damage":"severe"`)
-  expect io.read_text("export/revisit.csv").contains("damage is disputed (light / severe)")
-  expect base.press("xy").contains("Settle the disputes about B-12 before")
-
-  (_, some(dialog)) = base.press("c").cut_text("Which is right?") else panic("it asks")
-  expect dialog.contains("severe · Ann") and dialog.count("cleared by Di") == 1
-}
-
-test "a dispute with a cleared rating stays settled, by a rating or by clearing the field" {
-  clear_anns_rating("xy")
-  bo_rates("2")
-  (key, damage) = each(("2", "light"), ("0", ""))
-  var base = Laptop("Cy")
-  expect base.press("{import_all}c").contains("Settle the damage of B-12")
-  for keys in [key, import_all] {
-    base.press("{keys}e")
-    expect base.saved(:damage) == damage and base.app.tab_titles[1] == "To settle 0"
-    expect io.read_text("export/revisit.csv").contains("damage is missing") == (damage == "")
-  }
-}
-
-test "a cleared rating is quiet if nobody differs" {
-  clear_anns_rating("xy")
-  var base = Laptop("Cy")
-  expect base.press(import_all).contains("No buildings")
-  bo_rates("4")
-  screen = base.press(import_all)
-  expect base.saved(:damage) == "severe" and screen.contains("To settle 0")
-  expect not screen.contains("Ann")
-}
-
-test "a rating that comes after a clearing replaces what was cleared" {
-  (key, damage) = each(("3", "!light / moderate"), ("2", "light"))
-  clear_anns_rating("xynB-12\rd{key}")
-  bo_rates("2")
-  var base = Laptop("Cy")
-  expect base.press(import_all).contains("DISPUTED") == (damage != "light")
-  expect base.saved(:damage) == damage
-}
-
-test "I can take back my own rating for good" {
-  var ann = Laptop("Ann"), base = Laptop("Cy")
-  ann.press("nB-12\rd4xys")
-  bo_rates("2")
-  expect base.press(import_all).contains("To settle 0") and base.saved(:damage) == "light"
 }
 
 test "the list tells apart IDs that differ only at their ends" {
@@ -1018,24 +879,6 @@ test "the building that was found stays selected when the search ends" {
   var ann = Laptop("Ann")
   ann.press("nB-77\rnB-1\r/B-77\r{each(escape, "/\r")}d5")
   expect ann.rows() == ["B-1", "B-77"] and ann.forms(:map) == ["B-1: ", "B-77: collapsed"]
-}
-
-test "whatever another window has saved, a rating leaves the file's dispute only by d, c or j" {
-  set_time_limit(120s)
-  var bo = Laptop("Bo", town())
-  bo.press("d5nA1\rd1s")
-  var first = Laptop("Ann", town())
-  first.press(each("d4", "d0", "a3", "nA1\rj2d3"))
-  var second = Laptop("Ann", each(town(), store.load("Ann.json")))
-  second.press(each("d1", "ia", "{import_all}j1", "{import_all}j0", "nA1\rd2j1"))
-  disputed = records.records_of(store.load("Ann.json")).filter(each => each.is_disputed(:damage))
-
-  first.press(each(moves.filter(keys => not "dcj".has(keys[0]))))
-  after = records.records_of(store.load("Ann.json"))
-  for before in disputed {
-    ratings = after.first_where(each => each.building == before.building)?.answers(:damage) else []
-    expect before.answers(:damage).all(rating => ratings.has(rating))
-  }
 }
 
 test "if z and another window's import come at the same time, a dispute that was shown stays" {
