@@ -47,6 +47,18 @@ test "a file that isn't a report is left alone" {
   expect Log.lines.any(line => line.contains("isn't a report"))
 }
 
+test "a blank name or a missing swap folder is refused, and makes no file" {
+  mistakes: List<(List<Text>, Text)> = [
+    (["ann.json", "--name", " ", "--swap", "stick"], "--name: can't be blank"),
+    (["ann.json", "--name", "", "--swap", "stick"], "--name: can't be blank"),
+    (["ann.json", "--name", "Ann"], "--swap is needed"),
+  ]
+  (arguments, problem) = each(mistakes)
+  Env.arguments = arguments
+  expect main() == 2 and Log.lines == ["damage-form: {problem} (see --help)"]
+  expect Stdout.out.is_empty() and Fs.files.is_empty()
+}
+
 const alt = "\x1b"
 const escape = "\x1b"
 const down = "\x1b[B"

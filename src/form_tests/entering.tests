@@ -4,8 +4,8 @@ import ../helpers { at, entered }
 import ../records
 import ../store
 import ../survey { Survey }
-import ./key_codes { clear_field, down, erase_line, escape, page_down }
-import ./laptop { Laptop, disk_with_stick }
+import ./key_codes { clear_field, down, erase_line, escape, import_all, page_down }
+import ./laptop { Laptop, disk_with_stick, has_in_order }
 import ./setups { town }
 
 with Fs, Disk, FileInfo, FileControl = disk_with_stick()
@@ -40,6 +40,24 @@ test "a note that repeats someone else's stays when they take theirs back" {
   bo.press("oGas leak\r")
   _ = store.add_to("Bo.json", entered(ann, "Ann", "A", [:cleared(:notes)]))
   expect bo.saved(:notes) == "Gas leak"
+}
+
+test "clearing the notes clears everyone's, with no undo, and the history keeps them" {
+  var ann = Laptop("Ann"), bo = Laptop("Bo")
+  bo.press("nB-12\roGas leak\rs")
+  ann.press("{import_all}oDog inside\r")
+  expect ann.forms(:map) == ["B-12: Dog inside / Gas leak"]
+  ann.press("o{clear_field}")
+  expect ann.forms(:map) == ["B-12: "]
+  ann.press("z")
+  expect ann.message() == "Nothing to undo."
+  expect has_in_order(ann.press("h"), [
+    "Notes",
+    "(cleared) · Ann",
+    "had seen Dog inside (Ann), Gas leak (Bo)",
+    "Dog inside · Ann",
+    "Gas leak · Bo",
+  ])
 }
 
 test "whatever a field held, what's picked or typed is saved in my name unless the dialog offered it" {

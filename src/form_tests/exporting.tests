@@ -6,7 +6,7 @@ import ../facts { Fact, Field }
 import ../helpers { at, both, entered }
 import ../survey { Survey }
 import ./key_codes { down, right }
-import ./laptop { Laptop, disk_with_stick }
+import ./laptop { Laptop, disk_with_stick, revisit_column }
 import ./setups { required_facts, town }
 
 with Fs, Disk, FileInfo, FileControl = disk_with_stick()
@@ -16,10 +16,9 @@ fn check_revisits(survey: Survey, expected: [Text]) {
   var laptop = Laptop("Cy", survey)
   expect laptop.press("e{right}{right}").contains("To revisit {expected.size} ")
   expect laptop.rows() == expected
-  rows = csv.rows(io.read_text("export/revisit.csv"), ',').list()
 
   // The file has 'E-5, since a spreadsheet could read E-5 as a number.
-  expect rows[1..].map(row => copy csv.unescape_formula(row[0])).sorted() == expected
+  expect revisit_column("building").map(id => copy csv.unescape_formula(id)).sorted() == expected
 }
 
 test "the exports have every building, whichever tab is showing" {
@@ -86,8 +85,16 @@ test "the list, the exports and the search for a dispute go by the numbers in ID
   var laptop = Laptop("Cy", survey)
   expect laptop.press("e{down}c").contains("Settle the damage of B-12")
   expect laptop.rows() == ordered
-  expect csv.rows(io.read_text("export/revisit.csv"), ',').map(row => copy row[0])[1..] == ordered
+  expect revisit_column("building") == ordered
   map = io.read_text("export/map.geojson")
   expect ordered.sorted_by(id => map.find_bytes("\"{id}\"") else panic("it's there")) == ordered
   expect laptop.press("2c").contains("Settle the damage of B-100")
+}
+
+test "revisit.csv keeps a building's ID from being read as a number, but not its other IDs" {
+  var ann = Laptop("Ann")
+  ann.press("n007\rn7\re")
+  expect revisit_column("building") == ["'007", "7"]
+  ann.press("j1e")
+  expect revisit_column("building") == ["7"] and revisit_column("also_known_as") == ["007"]
 }

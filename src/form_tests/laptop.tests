@@ -1,4 +1,5 @@
 // A laptop that runs the form with no terminal, and the ways to read back what it has.
+import csv
 import io
 import json
 import system { FakeDisk }
@@ -98,6 +99,13 @@ fn form_of_feature(properties: json.Node) -> Form {
   Form { ids: [properties.at("building").text()] + other_ids, answers }
 }
 
+// Returns a column of the revisit.csv that was last exported.
+pub fn revisit_column(heading: Str) -> List<Text> {
+  rows = csv.rows(io.read_text("export/revisit.csv").trim_prefix("\u{feff}"), ',').list()
+  column = rows[0].find_where(each => each == heading) else panic("it has that column")
+  rows[1..].map(row => copy row[column])
+}
+
 // Returns the building in each row of the list, whether or not it's in view.
 pub fn Laptop.rows(self) -> List<Text> {
   List.filled_by(@app.row_count(), row => copy @app.record_at(Size(row)).building)
@@ -117,6 +125,12 @@ pub fn Laptop.struck_out(edit self) -> List<Text> {
 pub fn drawn_rows(screen: Str) -> List<Text> {
   rows = screen.lines().filter_map(line => line.split_text("│").get(1))
   rows[1..].map(row => copy row.replace("┃", "").trim()).filter(row => not row.is_empty())
+}
+
+pub fn has_in_order(screen: Str, texts: [Text]) -> Bool {
+  var rest = screen
+  for text in texts { rest = rest.cut_text(text).1 else return false }
+  true
 }
 
 // This finds text on the screen wherever its lines were broken.

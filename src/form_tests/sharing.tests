@@ -89,6 +89,14 @@ test "a damaged copy on the stick doesn't stop me from handing in my work" {
   expect store.load("stick/ann-3.json") == ann.app.survey.value
 }
 
+test "a share names every damaged copy that it passed over" {
+  for name in ["ann.json", "ann-2.json"] { io.save("stick/{name}", "cut short") }
+  var ann = Laptop("Ann")
+  ann.press("s")
+  expect ann.message()
+    == "Shared as ann-3.json in the swap folder. ann.json, ann-2.json are damaged, and were left as they are."
+}
+
 test "whatever is on the stick, a share adds to the first usable copy and changes no other" {
   damaged = damaged_report()
   theirs = entered(Survey(), "CY", "Z-9", [:damage(:light)])

@@ -19,6 +19,13 @@ test "the buildings with a likely twin are listed and counted, and the form name
   expect laptop.rows() == ["B 012", "B-12", "B12", "C-1"]
 }
 
+test "IDs are likely twins only if their digits make the same numbers" {
+  var ann = Laptop("Ann")
+  screen = ann.press("n1234-567\rn1234567\rn1234 0567\r")
+  expect ann.app.selected_building() == "1234 0567" and ann.app.tab_titles[3] == "Duplicates 2"
+  expect screen.contains("may be the same as 1234-567 ")
+}
+
 test "a likely twin is no reason to revisit" {
   survey = entered(entered(Survey(), "Ann", "B-1", required_facts()), "Ann", "B1", required_facts())
   expect Laptop("Cy", survey).app.tab_titles

@@ -3,6 +3,7 @@ import io
 import sim
 import tasks
 import ../entries
+import ../facts { Damage }
 import ../helpers { both, entered }
 import ../records { records_of }
 import ../report
@@ -10,7 +11,7 @@ import ../store
 import ../survey { Survey }
 import ../swap
 import ./key_codes { clear_field, erase_line, escape, import_all, right }
-import ./laptop { Laptop, disk_with_stick }
+import ./laptop { Laptop, disk_with_stick, has_in_order, revisit_column }
 import ./setups { bo_rates, clear_anns_rating, fill_stick, join_twins, town }
 
 with Fs, Disk, FileInfo, FileControl = disk_with_stick()
@@ -48,6 +49,19 @@ test "z brings back a blank, a cleared address and a location that was barely mo
   expect ann.saved(:address) == "12 Oak St"
   expect ann.press("l{erase_line}37.500100, 36.900000\r").contains("37.500100")
   expect not ann.press("z").contains("37.500100") and ann.saved(:location) == "37.500000, 36.900000"
+}
+
+test "the history has the undo, then its slip, and then what came before" {
+  bo_rates("4")
+  var ann = Laptop("Ann")
+  expect has_in_order(ann.press("{import_all}d1zh"), [
+    "│ Damage",
+    "(undone) · Ann",
+    "undid undamaged (Ann)",
+    "undamaged · Ann",
+    "had seen severe (Bo)",
+    "severe · Bo",
+  ])
 }
 
 test "z selects its building after anything that isn't an entry, whatever the tab or search" {
@@ -119,6 +133,19 @@ test "undoing a settlement brings back a side that someone had cleared" {
   var base = Laptop("Cy")
   expect base.press("{import_all}c{each(0..=5)}z").contains("cleared by Di")
   expect base.saved(:damage) == "!light / severe"
+}
+
+test "undoing a settled location takes it out of revisit.csv again" {
+  var ann = Laptop("Ann"), bo = Laptop("Bo")
+  ann.press("nB-12\rl37.5, 36.9\rs")
+  expect bo.press("nB-12\rl37.6, 36.9\r{import_all}l").contains("Settle the location of B-12")
+  bo.press("2e")
+  expect revisit_column("latitude") == ["37.600000"]
+  bo.press("z")
+  expect bo.message()
+    == "Put the location of B-12 back to 37.500000, 36.900000 / 37.600000, 36.900000. It's disputed."
+  bo.press("e")
+  expect revisit_column("latitude") == [""] and revisit_column("longitude") == [""]
 }
 
 test "an undo that can't be saved isn't made, and no failed save uses it up" {
@@ -202,6 +229,16 @@ test "z lists a building again, or says that it's no longer listed" {
     expect ann.message()
       == "Put the damage of B-1 back to blank. It has nothing else, so it isn't listed."
   }
+}
+
+test "what an undo brings back outlasts a removal that hadn't seen it" {
+  var ann = Laptop("Ann"), bo = Laptop("Bo")
+  ann.press("nB-12\rd4a1d0s")
+  expect bo.press("{import_all}xys").contains("No buildings")
+  ann.press("zs")
+  ann.press(import_all)
+  bo.press(import_all)
+  for map in [ann.forms(:map), bo.forms(:map)] { expect map == ["B-12: severe"] }
 }
 
 test "z takes no rating out of a dispute that has come in since, and shows the dispute" {
