@@ -6,6 +6,7 @@ import ./joins { Joins, joins_of }
 import ./layout
 import ./records { Record, records_of }
 import ./revisits
+import ./store { SaveError }
 import ./survey { Survey }
 import ./twins { Twins }
 import ./undo { Undo }
@@ -48,6 +49,15 @@ pub type Dialog =
   | history
 
 pub type Notice = done(Text) | problem(Text)
+
+// `not_done` begins the message, such as "Not saved", unless the change may have been kept.
+pub fn save_problem(not_done: Str, error: SaveError) -> Notice {
+  :problem(match error {
+    :damaged(reason) => "{not_done}: {reason}"
+    :file_error(reason) => "{not_done}: {reason}"
+    :unconfirmed => "The disk failed as it finished, so this may not be kept. Try again."
+  })
+}
 
 // A file in the swap folder, and what came of importing it.
 pub data Source { name: Text, outcome: Notice? = none }

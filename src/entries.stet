@@ -2,7 +2,7 @@
 // entry has seen the survey that's on the screen, and not what the file may hold by now. But
 // whether it's refused depends on the file, where another window may have saved a dispute.
 import time
-import ./app { App, offered_text, settle_before_removing }
+import ./app { App, offered_text, save_problem, settle_before_removing }
 import ./edits { entries_for }
 import ./facts { Fact, Field, Join, Sides }
 import ./ids
@@ -179,8 +179,7 @@ fn save_unless(
     made,
     held => objection(app, held),
   ) catch e {
-    app.notice =
-      :problem(if e is store.Unconfirmed(_) { "{e}" } else { "Not saved in your file: {e}" })
+    app.notice = save_problem("Not saved in your file", e)
     return false
   }
 

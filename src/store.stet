@@ -4,14 +4,11 @@ import ./observations { Observation }
 import ./report
 import ./survey { Survey }
 
-// The file has the survey, but the disk failed before that was sure to last.
-pub data Unconfirmed {}
-
-pub Unconfirmed is Shown {
-  fn text(self) -> Text {
-    "The disk failed as it finished, so this may not be kept. Try again."
-  }
-}
+pub type SaveError =
+  | damaged(report.Damaged)
+  | file_error(io.Error)
+  // The file has the survey, but the disk failed before that was sure to last.
+  | unconfirmed
 
 // Why an entry isn't made, and the building to show in its place.
 pub data Refusal { building: Text, message: Text }
@@ -56,9 +53,12 @@ pub fn add_unless(
     refusal = objection(saved)
     if refusal is none and not made.is_empty() { saved = saved.merged(made) }
     report.encode(saved).into_bytes()
-  }) catch io.Error(e) {
-    if holds(path, saved) { fail Unconfirmed {} }
-    fail e
+  }) catch e {
+    match e {
+      report.Damaged(damage) => fail SaveError.damaged(damage)
+      io.Error(_) if holds(path, saved) => fail SaveError.unconfirmed
+      io.Error(error) => fail SaveError.file_error(error)
+    }
   }
 
   (saved, refusal)

@@ -17,7 +17,7 @@ test "a save keeps what someone else put in the file" {
 test "a file that isn't a report is left alone" {
   io.save("a.json", "shopping list")
   expect load("a.json") fails :unreadable(_)
-  expect add_to("a.json", rated_by("Ann")) fails :unreadable(_)
+  expect add_to("a.json", rated_by("Ann")) fails :damaged(:unreadable(_))
   expect io.read_text("a.json") == "shopping list"
 }
 

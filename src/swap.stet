@@ -1,7 +1,7 @@
 // Moves files in and out: other laptops' reports, this one's copy and the exports.
 import io
 import unicode
-import ./app { App, Notice, Source }
+import ./app { App, Notice, Source, save_problem }
 import ./exports
 import ./report
 import ./store
@@ -46,13 +46,7 @@ pub fn import_files(edit app: App, positions: [Size]) {
   }
 
   saved = store.add_to(app.setup.file, merged) catch e {
-    app.notice = :problem(
-      if e is store.Unconfirmed(_) {
-        "{e}"
-      } else {
-        "Not saved in your file, so nothing was imported: {e}"
-      }
-    )
+    app.notice = save_problem("Not saved in your file, so nothing was imported", e)
     return
   }
 
@@ -93,13 +87,12 @@ pub fn share(edit app: App) {
   loop {
     name = shared_name(app.setup.author, damaged.size + 1)
     _ = store.add_to("{app.setup.swap_folder}/{name}", app.survey.value) catch e {
-      if e is report.Damaged(_) {
+      if e is :damaged(_) {
         damaged.push(name)
         continue
       }
 
-      app.notice =
-        :problem(if e is store.Unconfirmed(_) { "{e}" } else { "Not shared as {name}: {e}" })
+      app.notice = save_problem("Not shared as {name}", e)
       return
     }
 
