@@ -8,9 +8,12 @@ import ./facts { Fact, Field, Join, Sides }
 import ./ids
 import ./observations { Observation, Stamp }
 import ./records { Record }
-import ./store { Refusal }
+import ./store
 import ./survey { Survey }
 import ./undo { Undo, can_undo }
+
+// Why an entry isn't made, and the building to show in its place.
+pub data Refusal { building: Text, message: Text }
 
 pub fn add_building(edit app: App) {
   id = facts.building_id(app.typed)
@@ -18,7 +21,9 @@ pub fn add_building(edit app: App) {
   building = Text(app.joins.name(id))
   described = if building == id { id } else { "{id} (joined to {building})" }
   if app.record_of(id) is none {
-    return save(edit app, building, [:listed], "Added {described}.")
+    made = new_entries(app, building, [:listed])
+    if save(edit app, building, made) { app.notice = :done("Added {described}.") }
+    return
   }
 
   app.close()
@@ -27,12 +32,12 @@ pub fn add_building(edit app: App) {
 }
 
 pub fn remove_building(edit app: App, record: Record) {
-  made = entries_for(app.survey.value, record.building, record.removal(), new_stamp(app))
-  if save_unless(
+  made = new_entries(app, record.building, record.removal())
+  if save(
     edit app,
     record.building,
     made,
-    (shown, held) => refusal_to_remove(shown, held, record),
+    objection: (shown, held) => refusal_to_remove(shown, held, record),
   ) {
     app.drop_unlisted()
     app.notice = :done("Removed {record.building}.")
@@ -50,19 +55,24 @@ fn refusal_to_remove(app: App, held: Survey, removed: Record) -> Refusal? {
 
 pub fn enter(edit app: App, building: Str, fact: Fact) {
   field = fact.field()
-  confirmation = "Saved the {field.name} of {building}."
-  if not can_undo(field) { return save(edit app, building, [fact], confirmation) }
+  made = new_entries(app, building, [fact])
+  step: Undo? = if can_undo(field) {
+    Undo(made[0], app.survey.value, app.answers(building, field))
+  } else {
+    none
+  }
 
-  stamp = new_stamp(app)
-  made = entries_for(app.survey.value, building, [fact], stamp)
-  step = Undo(made[0], app.survey.value, app.answers(building, field))
-  if not save_and_show(edit app, building, made) { return }
-  app.undo = step
+  if save(edit app, building, made, undo: step) {
+    app.notice = :done("Saved the {field.name} of {building}.{undo_hint(app)}")
+  }
+}
 
-  // The save may have brought in another window's rating.
-  is_blocked = step.blocking_dispute(app.records.value, app.survey.value, stamp) is not none
-  hint = if is_blocked { "" } else { " Press z to undo." }
-  app.notice = :done(confirmation + hint)
+// An undo that would be refused isn't offered. The save may have brought in another window's
+// rating.
+fn undo_hint(app: App) -> Str {
+  step = app.undo else return ""
+  dispute = step.blocking_dispute(app.records.value, app.survey.value, step.entry.stamp)
+  if dispute is none { " Press z to undo." } else { "" }
 }
 
 pub fn undo_last(edit app: App) {
@@ -71,7 +81,7 @@ pub fn undo_last(edit app: App) {
 
   // There's one step, and only an undo that's saved uses it up.
   claim if (old app).undo is none { store.add_unless never called }
-  claim app.undo == if store.add_unless returned (_, none) { none } else { (old app).undo }
+  claim app.undo == if store.add_unless<Refusal> returned (_, none) { none } else { (old app).undo }
 
   step = app.undo else {
     app.notice = :done("Nothing to undo.")
@@ -80,11 +90,11 @@ pub fn undo_last(edit app: App) {
 
   stamp = new_stamp(app)
   made = [step.observation(stamp)]
-  if save_unless(
+  if save(
     edit app,
     step.entry.building,
     made,
-    (shown, held) => refusal_to_undo(shown, held, step, stamp),
+    objection: (shown, held) => refusal_to_undo(shown, held, step, stamp),
   ) {
     app.notice = :done(undo_message(app, app.joins.building_of(step.entry), step))
   }
@@ -115,25 +125,28 @@ fn in_words(answers: [Fact]) -> Text {
 
 pub fn join(edit app: App, kept: Str, all: [Text]) {
   others = ids.in_order(all.filter(id => id != kept))
-  save(edit app, kept, [:joined(Join { kept, others })], "Joined {others.join(", ")} to {kept}.")
-  if app.dialog is none and app.record_of(kept) is none {
-    app.notice =
-      :done("Joined them. {kept} was removed when they were last joined, so it isn't listed.")
-  }
-}
-
-pub fn mark_different(edit app: App, record: Record, other: Record) {
-  fact = Fact.different(Sides { these: record.ids(), those: other.ids() })
-  save(
-    edit app,
-    record.building,
-    [fact],
-    "Marked {record.building} and {other.building} different.",
+  made = new_entries(app, kept, [:joined(Join { kept, others })])
+  if not save(edit app, kept, made) { return }
+  app.notice = :done(
+    if app.record_of(kept) is none {
+      "Joined them. {kept} was removed when they were last joined, so it isn't listed."
+    } else {
+      "Joined {others.join(", ")} to {kept}."
+    }
   )
 }
 
+pub fn mark_different(edit app: App, record: Record, other: Record) {
+  sides = Sides { these: record.ids(), those: other.ids() }
+  made = new_entries(app, record.building, [:different(sides)])
+  if save(edit app, record.building, made) {
+    app.notice = :done("Marked {record.building} and {other.building} different.")
+  }
+}
+
 pub fn separate(edit app: App, building: Str, all: [Text]) {
-  save(edit app, building, [:separated(all)], "Separated {all.join(", ")}.")
+  made = new_entries(app, building, [:separated(all)])
+  if save(edit app, building, made) { app.notice = :done("Separated {all.join(", ")}.") }
 }
 
 // Text that's blank, or that was left as it was, isn't a new observation.
@@ -154,22 +167,17 @@ pub fn enter_typed(edit app: App, record: Record, field: Field) {
   enter(edit app, record.building, fact)
 }
 
-fn save(edit app: App, building: Str, entered: [Fact], confirmation: Str) {
-  made = entries_for(app.survey.value, building, entered, new_stamp(app))
-  if save_and_show(edit app, building, made) { app.notice = :done(confirmation) }
-}
-
-fn save_and_show(edit app: App, building: Str, made: [Observation]) -> Bool {
-  save_unless(edit app, building, made, (_, _) => none)
-}
-
-// Returns false if the entries are refused, given all that the file holds, or if the save fails.
-// After a failure the dialog stays open, so that the user can try again.
-fn save_unless(
+// Saves the entries, and then shows their building. `undo` is what z may take back after that, and
+// `objection` may refuse them, given all that the file holds.
+//
+// Returns false, with a notice that says why, if they're refused or the save fails. After a failure
+// the dialog stays open, so that the user can try again.
+fn save(
   edit app: App,
   building: Str,
   made: [Observation],
-  objection: readonly fn(App, Survey) -> Refusal?,
+  undo: Undo? = none,
+  objection: readonly fn(App, Survey) -> Refusal? = no_objection,
 ) -> Bool {
   claim every each in (old app).survey.observations { app.survey.observations.has(each) }
 
@@ -191,8 +199,14 @@ fn save_unless(
   }
 
   app.show_survey(saved, building)
-  app.undo = none
+  app.undo = undo
   true
+}
+
+fn no_objection(_shown: App, _held: Survey) -> Refusal? { none }
+
+fn new_entries(app: App, building: Str, entered: [Fact]) -> List<Observation> {
+  entries_for(app.survey.value, building, entered, new_stamp(app))
 }
 
 fn new_stamp(app: App) -> Stamp {

@@ -7,6 +7,7 @@ import screen_io { ScreenIo }
 import terminal
 import extra/term_ui as ui
 import ./app { App, Setup }
+import ./entries
 import ./facts
 import ./keys
 import ./store
@@ -31,7 +32,7 @@ type Name = Text where not it.is_blank(), "can't be blank"
 claim before App.show_survey(_, shown, _) {
   (any store.load(_) returned loaded { loaded == shown })
     or (any store.add_to(_, _) returned saved { saved == shown })
-    or (any store.add_unless returned saved { saved.0 == shown })
+    or (any store.add_unless<entries.Refusal> returned saved { saved.0 == shown })
 }
 
 // A report is only ever added to, and the exports are the only other files that are written.

@@ -10,9 +10,6 @@ pub type SaveError =
   // The file has the survey, but the disk failed before that was sure to last.
   | unconfirmed
 
-// Why an entry isn't made, and the building to show in its place.
-pub data Refusal { building: Text, message: Text }
-
 // Returns an empty survey if there's no file yet.
 pub fn load(path: Path) -> Survey {
   contents = io.read(path) catch io.Error { reason: :missing, .. } { return Survey() }
@@ -27,17 +24,17 @@ pub fn add_to(path: Path, survey: Survey) -> Survey {
     every each in survey.observations { result.observations.has(each) }
   }
 
-  add_unless(path, survey, [], _ => none).0
+  add_unless<()>(path, survey, [], _ => none).0
 }
 
-// Adds the entries as well, unless `objection` returns a refusal, which is then returned too.
+// Adds the entries as well, unless `objection` returns a reason not to, which is returned too.
 // It's given all that the survey and the file hold, at a time when no other window can save.
-pub fn add_unless(
+pub fn add_unless<Reason: Owned>(
   path: Path,
   survey: Survey,
   made: [Observation],
-  objection: readonly fn(Survey) -> Refusal?,
-) -> (Survey, Refusal?) {
+  objection: readonly fn(Survey) -> Reason?,
+) -> (Survey, Reason?) {
   claim if succeeds { io.update returned _ }
   claim if succeeds {
     every each in survey.observations { result.0.observations.has(each) }
@@ -47,7 +44,7 @@ pub fn add_unless(
     every each in made { result.0.observations.has(each) }
   }
 
-  var saved = Survey(), refusal: Refusal? = none
+  var saved = Survey(), refusal: Reason? = none
   io.update(path, wait: 5s, contents => {
     saved = survey.merged(if contents is some(held) { report.decode(held) } else { [] })
     refusal = objection(saved)
