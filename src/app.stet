@@ -2,7 +2,7 @@
 import ./facts { Fact, Field }
 import ./identities
 import ./ids
-import ./joins { Joins, joins_of }
+import ./relations { Relations, relations_of }
 import ./layout
 import ./records { Record, records_of }
 import ./revisits
@@ -67,7 +67,7 @@ pub type App {
   pub readonly setup: Setup,
   pub readonly survey: Frozen<Survey> = Frozen.of(Survey()),
   pub readonly records: Frozen<List<Record>> = Frozen.of(records_of(Survey())),
-  pub readonly joins: Frozen<Joins> = Frozen.of(joins_of(Survey())),
+  pub readonly relations: Frozen<Relations> = Frozen.of(relations_of(Survey())),
   twins: Frozen<Twins> = Frozen.of(Twins([], identities.identities_of([]))),
   // The buildings that have a likely twin.
   with_twins: Frozen<Set<Text>> = Frozen.of(Set()),
@@ -115,7 +115,7 @@ pub fn App.record_at(self, row: Size) -> read Record {
 
 // Returns the listed building that has this ID, whether or not it goes by it.
 pub fn App.record_of(self, id: Str) -> read Record? {
-  building = @joins.name(id)
+  building = @relations.name(id)
   @records.first_where(record => record.building == building)
 }
 
@@ -212,11 +212,11 @@ pub fn App.open_next_dispute(edit self) {
 
 pub fn App.show_survey(edit self, take survey: Survey, selecting: Text?) {
   claim identical(@survey.value, old survey)
-  claim if selecting is some(id) { @selected_building() == some(@joins.name(id)) }
+  claim if selecting is some(id) { @selected_building() == some(@relations.name(id)) }
 
   records = records_of(survey)
-  @joins = Frozen.of(joins_of(survey))
-  @twins = Frozen.of(Twins(records, @joins.identities))
+  @relations = Frozen.of(relations_of(survey))
+  @twins = Frozen.of(Twins(records, @relations.identities))
   var with_twins = Set<Text>()
   for position, record in records {
     if @twins.has_any(position) { with_twins.add(record.building) }
@@ -230,7 +230,7 @@ pub fn App.show_survey(edit self, take survey: Survey, selecting: Text?) {
   @survey = Frozen.of(survey)
 
   // A join may have given the building another ID.
-  @list_rows(selecting.map(building => copy @joins.name(building)))
+  @list_rows(selecting.map(building => copy @relations.name(building)))
 }
 
 pub fn App.selected_building(self) -> Text? { @selected_record()?.building }
@@ -317,7 +317,7 @@ fn App.list_rows(edit self, selecting: Text?) {
   }
 
   if selecting is some(building) and not @records.any(record => record.building == building) {
-    @unlisted = records.blank(building, @joins.value)
+    @unlisted = records.blank(building, @relations.value)
     key = ids.sort_key(building)
     @selected = rows.partition_point(position => ids.sort_key(@records[position].building) < key)
   } else {

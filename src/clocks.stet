@@ -4,7 +4,7 @@ import ./clearings { is_set_aside, survives }
 import ./decisions { Pair, has_join, has_mark, join_stands, mark_stands }
 import ./facts { Fact, Field }
 import ./identities
-import ./joins { Joins, is_split_by, joins_of, lapses }
+import ./relations { Relations, is_split_by, relations_of, lapses }
 import ./lineage { follows, follows_through }
 import ./observations { Observation }
 import ./records { Record, is_contested, is_replaced, is_shown, records_of, stands }
@@ -33,20 +33,20 @@ pub spec fn holds(survey: Survey, entries: [Observation]) -> Bool {
 }
 
 // The same fact is shown for the same building in the survey.
-spec fn has_twin(survey: Survey, joins: Joins, each: Observation) -> Bool {
+spec fn has_twin(survey: Survey, relations: Relations, each: Observation) -> Bool {
   any twin in survey.observations {
     twin.building == each.building
       and twin.fact == each.fact
-      and is_shown(twin, survey.observations, joins)
+      and is_shown(twin, survey.observations, relations)
   }
 }
 
 // The same IDs are one building, and the same entries count and replace each other.
 spec fn have_same_effect(
   these: [Observation],
-  ours: Joins,
+  ours: Relations,
   those: [Observation],
-  theirs: Joins,
+  theirs: Relations,
 ) -> Bool {
   identical(ours.identities, theirs.identities)
     and these.size == those.size
@@ -58,10 +58,11 @@ spec fn have_same_effect(
     }
 }
 
-spec fn has_what_is_shown(record: Record, survey: Survey, joins: Joins) -> Bool {
+spec fn has_what_is_shown(record: Record, survey: Survey, relations: Relations) -> Bool {
   every each: Observation {
     record.shown.has(each)
-      == (joins.building_of(each) == record.building and is_shown(each, survey.observations, joins))
+      == (relations.building_of(each) == record.building
+        and is_shown(each, survey.observations, relations))
   }
 }
 
@@ -81,8 +82,8 @@ pub proof fn clocks_decide_nothing(
   record: Record,
   field: Field,
 ) {
-  spec ours = joins_of(first)
-  spec theirs = joins_of(second)
+  spec ours = relations_of(first)
+  spec theirs = relations_of(second)
 
   require holds(first, these), holds(second, those), are_same_entries(these, those)
   require records_of(first).has(record)
@@ -126,8 +127,8 @@ pub proof fn clocks_decide_nothing(
 }
 
 proof fn joins_agree(first: Survey, these: [Observation], second: Survey, those: [Observation]) {
-  spec ours = joins_of(first)
-  spec theirs = joins_of(second)
+  spec ours = relations_of(first)
+  spec theirs = relations_of(second)
 
   require holds(first, these), holds(second, those), are_same_entries(these, those)
 
@@ -181,10 +182,10 @@ proof fn decisions_carry_over(
 proof fn twin_lapses(
   first: Survey,
   these: [Observation],
-  ours: Joins,
+  ours: Relations,
   second: Survey,
   those: [Observation],
-  theirs: Joins,
+  theirs: Relations,
   i: Int,
 ) {
   require holds(first, these), holds(second, those), are_same_entries(these, those)
@@ -234,10 +235,10 @@ proof fn undos_carry_over(
 proof fn facts_carry_over(
   first: Survey,
   these: [Observation],
-  ours: Joins,
+  ours: Relations,
   second: Survey,
   those: [Observation],
-  theirs: Joins,
+  theirs: Relations,
   record: Record,
   other: Record,
 ) {
@@ -258,10 +259,10 @@ proof fn facts_carry_over(
 proof fn twin_is_shown(
   first: Survey,
   these: [Observation],
-  ours: Joins,
+  ours: Relations,
   second: Survey,
   those: [Observation],
-  theirs: Joins,
+  theirs: Relations,
   each: Observation,
 ) {
   require holds(first, these), holds(second, those), are_same_entries(these, those)
@@ -294,10 +295,10 @@ proof fn twin_is_shown(
 proof fn twin_stands(
   first: Survey,
   these: [Observation],
-  ours: Joins,
+  ours: Relations,
   second: Survey,
   those: [Observation],
-  theirs: Joins,
+  theirs: Relations,
   i: Int,
 ) {
   require holds(first, these), holds(second, those), are_same_entries(these, those)
@@ -312,10 +313,10 @@ proof fn twin_stands(
 proof fn twin_is_set_aside(
   first: Survey,
   these: [Observation],
-  ours: Joins,
+  ours: Relations,
   second: Survey,
   those: [Observation],
-  theirs: Joins,
+  theirs: Relations,
   i: Int,
 ) {
   require holds(first, these), holds(second, those), are_same_entries(these, those)
@@ -340,10 +341,10 @@ proof fn twin_is_set_aside(
 proof fn twin_follows(
   first: Survey,
   these: [Observation],
-  ours: Joins,
+  ours: Relations,
   second: Survey,
   those: [Observation],
-  theirs: Joins,
+  theirs: Relations,
   i: Int,
   j: Int,
   count: Int,

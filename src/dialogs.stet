@@ -7,7 +7,7 @@ import ./decisions
 import ./entries
 import ./facts { Fact, Field }
 import ./identity_dialogs
-import ./joins { Joins }
+import ./relations { Relations }
 import ./observations { Observation }
 import ./records { Record }
 import ./swap
@@ -74,10 +74,15 @@ pub fn show_sides(record: Record, field: Field) {
   ui.text("DISPUTED: {record.answer_text(field)}", style: alarming)
 }
 
-pub fn show_who_cleared(all: [Observation], joins: Joins, record: Record, shown: Observation) {
+pub fn show_who_cleared(
+  all: [Observation],
+  relations: Relations,
+  record: Record,
+  shown: Observation,
+) {
   // Only such a side can have been cleared, and looking takes a pass over the survey.
   if shown.fact is not :damage(_) or not record.is_disputed(:damage) { return }
-  names = clearings.cleared_by(shown, all, joins)
+  names = clearings.cleared_by(shown, all, relations)
   if not names.is_empty() { ui.text("  cleared by {names.join(", ")}") }
 }
 
@@ -131,7 +136,7 @@ fn pick(edit state: App, record: Record, field: Field, has_room: Bool) {
     if record.has(field) {
       above_choices(has_room and not is_typed, () => {
         for each in record.in_field(field) {
-          evidence(app.survey.observations, app.joins.value, record, each)
+          evidence(app.survey.observations, app.relations.value, record, each)
         }
       })
     }
@@ -163,13 +168,13 @@ fn pick(edit state: App, record: Record, field: Field, has_room: Bool) {
 }
 
 // Shows what someone observed, when their laptop thought it was, and what they'd seen before.
-fn evidence(all: [Observation], joins: Joins, record: Record, observation: Observation) {
+fn evidence(all: [Observation], relations: Relations, record: Record, observation: Observation) {
   is_shown = record.shown.has(observation)
   is_replaced = if observation.is_decision() {
     decisions.is_replaced(observation, all)
   } else {
-    joins.slips.has(observation)
-      or (not is_shown and all.any(later => joins.replaces(later, observation)))
+    relations.slips.has(observation)
+      or (not is_shown and all.any(later => relations.replaces(later, observation)))
   }
 
   show_stamped(observation, is_replaced)
@@ -191,7 +196,7 @@ fn evidence(all: [Observation], joins: Joins, record: Record, observation: Obser
   seen =
     all.filter(each => named.has(each.id)).map(each => "{each.fact.label()} ({each.stamp.author})")
   if not seen.is_empty() { ui.text("  {verb} {seen.join(", ")}", style: muted) }
-  if is_shown { show_who_cleared(all, joins, record, observation) }
+  if is_shown { show_who_cleared(all, relations, record, observation) }
 }
 
 pub fn show_stamped(observation: Observation, is_replaced: Bool) {
@@ -270,7 +275,7 @@ fn history(edit state: App, record: Record) {
       if in_field.is_empty() { continue }
       ui.column(() => {
         ui.label(field.label, style: Style { color: :cyan, bold: true })
-        for each in in_field { evidence(all, app.joins.value, record, each) }
+        for each in in_field { evidence(all, app.relations.value, record, each) }
       })
     }
   })

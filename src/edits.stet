@@ -2,7 +2,7 @@
 import ./decisions
 import ./facts { Fact, Field }
 import ./identities
-import ./joins { Joins, joins_of }
+import ./relations { Relations, relations_of }
 import ./lineage { follows, has_no_loops }
 import ./observations { Id, Observation, Stamp }
 import ./records { Record, is_contested, is_replaced, is_shown, records_of, stands, unreplaced }
@@ -10,64 +10,84 @@ import ./slips { counts_in }
 import ./survey { Survey }
 
 // Neither entry was made on a joined building, so no later decision can come between them.
-spec fn is_replaced_for_good(earlier: Observation, all: [Observation], joins: Joins) -> Bool {
+spec fn is_replaced_for_good(
+  earlier: Observation,
+  all: [Observation],
+  relations: Relations,
+) -> Bool {
   earlier.other_ids.is_empty() and any later in all {
-    later.other_ids.is_empty() and joins.replaces(later, earlier)
+    later.other_ids.is_empty() and relations.replaces(later, earlier)
   }
 }
 
 // The entry is on all of the building's IDs, and names what the survey has in that field under any
 // of them. A note names nothing.
-spec fn is_entry(entry: Observation, building: Str, all: [Observation], joins: Joins) -> Bool {
+spec fn is_entry(
+  entry: Observation,
+  building: Str,
+  all: [Observation],
+  relations: Relations,
+) -> Bool {
   entry.building == building
     and every id: Text {
-      entry.other_ids.has(id) == (id != building and joins.name(id) == building)
+      entry.other_ids.has(id) == (id != building and relations.name(id) == building)
     }
     and every id: Id {
       entry.saw.has(id)
         == (entry.fact is not :note(_) and any shown in all {
           shown.id == id
-            and joins.slips.counts(shown)
-            and joins.building_of(shown) == building
+            and relations.slips.counts(shown)
+            and relations.building_of(shown) == building
             and shown.fact.field() == entry.fact.field()
-            and not is_replaced_for_good(shown, all, joins)
+            and not is_replaced_for_good(shown, all, relations)
         })
     }
 }
 
 // Returns an observation of this fact by someone who's looking at this survey. It replaces what
 // the survey has in that field, so it settles any dispute there.
-fn observe(survey: Survey, joins: Joins, id: Str, fact: Fact, stamp: Stamp) -> Observation {
-  claim result.fact == fact and is_entry(result, joins.name(id), survey.observations, joins)
+fn observe(survey: Survey, relations: Relations, id: Str, fact: Fact, stamp: Stamp) -> Observation {
+  claim result.fact == fact and is_entry(result, relations.name(id), survey.observations, relations)
 
-  building = joins.name(id)
+  building = relations.name(id)
   saw = if fact is :note(_) {
     []
   } else {
-    to_replace(survey.observations, joins, building, fact.field())
+    to_replace(survey.observations, relations, building, fact.field())
   }
 
-  Observation(building, fact, saw.map(each => copy each.id), stamp, joins.identities.other_ids(id))
+  Observation(
+    building,
+    fact,
+    saw.map(each => copy each.id),
+    stamp,
+    relations.identities.other_ids(id),
+  )
 }
 
 // An entry on a joined building may lapse, and so isn't relied on as a link to older ones.
-fn to_replace(all: [Observation], joins: Joins, building: Str, field: Field) -> List<Observation> {
+fn to_replace(
+  all: [Observation],
+  relations: Relations,
+  building: Str,
+  field: Field,
+) -> List<Observation> {
   claim every each: Observation {
     result.has(each)
       == (all.has(each)
-        and joins.slips.counts(each)
-        and joins.building_of(each) == building
+        and relations.slips.counts(each)
+        and relations.building_of(each) == building
         and each.fact.field() == field
-        and not is_replaced_for_good(each, all, joins))
+        and not is_replaced_for_good(each, all, relations))
   }
 
   earlier = all.filter(
     each => each.fact.field() == field
-      and joins.building_of(each) == building
-      and joins.slips.counts(each)
+      and relations.building_of(each) == building
+      and relations.slips.counts(each)
   )
   alone = earlier.filter(each => each.other_ids.is_empty())
-  unreplaced(alone, joins) + earlier.filter(each => not each.other_ids.is_empty())
+  unreplaced(alone, relations) + earlier.filter(each => not each.other_ids.is_empty())
 }
 
 // Returns a decision by someone who's looking at this survey, and at one of the IDs in it.
@@ -85,18 +105,18 @@ pub fn entries_for(
   entered: [Fact],
   stamp: Stamp,
 ) -> List<Observation> {
-  spec now = joins_of(survey)
+  spec now = relations_of(survey)
   claim result.size == entered.size
   claim every i, entry in result {
     entry.fact == entered[i]
       and (entry.is_decision() or is_entry(entry, now.name(building), survey.observations, now))
   }
 
-  joins = joins_of(survey)
+  relations = relations_of(survey)
   entered.map(fact => if fact.field() == :identity {
     decide(survey, building, fact, stamp)
   } else {
-    observe(survey, joins, building, fact, stamp)
+    observe(survey, relations, building, fact, stamp)
   })
 }
 
@@ -118,20 +138,20 @@ spec fn are_added(
   building: Str,
   all: [Observation],
   more: [Observation],
-  joins: Joins,
+  relations: Relations,
 ) -> Bool {
-  joins.name(building) == building
+  relations.name(building) == building
     and every each: Observation { more.has(each) == (all.has(each) or made.has(each)) }
     and every entry in made {
-      is_entry(entry, building, all, joins)
-        and joins.slips.counts(entry)
-        and not joins.has_lapsed(entry)
+      is_entry(entry, building, all, relations)
+        and relations.slips.counts(entry)
+        and not relations.has_lapsed(entry)
     }
 }
 
 proof fn entries_are_added(survey: Survey, building: Str, made: [Observation], after: Survey) {
-  spec was = joins_of(survey)
-  spec now = joins_of(after)
+  spec was = relations_of(survey)
+  spec now = relations_of(after)
 
   require was.name(building) == building
   require every entry in made {
@@ -146,8 +166,8 @@ proof fn entries_are_added(survey: Survey, building: Str, made: [Observation], a
       and stands(each, survey.observations, now) == stands(each, survey.observations, was)
   }
 
-  prove every entry in made { joins.fits(entry, survey, was) }
-  joins.entries_change_no_join(survey, after)
+  prove every entry in made { relations.fits(entry, survey, was) }
+  relations.entries_change_no_join(survey, after)
   prove every id: Text { now.name(id) == was.name(id) }
   prove every later: Observation {
     every earlier: Observation { now.replaces(later, earlier) == was.replaces(later, earlier) }
@@ -171,14 +191,14 @@ pub proof fn entry_replaces_its_field(
   entry: Observation,
   earlier: Observation,
 ) {
-  spec was = joins_of(survey)
+  spec was = relations_of(survey)
   spec after = survey.merged([entry])
 
   require was.name(building) == building, stands(earlier, survey.observations, was)
   require entries_for(survey, building, [fact], stamp) == [entry],
     is_ordinary(entry, survey.observations)
 
-  claim stands(earlier, after.observations, joins_of(after))
+  claim stands(earlier, after.observations, relations_of(after))
     == (was.building_of(earlier) != building
       or earlier.fact.field() != fact.field()
       or fact is :note(_))
@@ -189,7 +209,7 @@ pub proof fn entry_replaces_its_field(
     building,
     survey.observations,
     after.observations,
-    joins_of(after),
+    relations_of(after),
     earlier,
   )
 }
@@ -199,17 +219,17 @@ proof fn only_its_field_is_replaced(
   building: Str,
   all: [Observation],
   more: [Observation],
-  joins: Joins,
+  relations: Relations,
   earlier: Observation,
 ) {
-  require are_added([entry], building, all, more, joins), stands(earlier, all, joins)
+  require are_added([entry], building, all, more, relations), stands(earlier, all, relations)
 
-  claim stands(earlier, more, joins)
-    == (joins.building_of(earlier) != building
+  claim stands(earlier, more, relations)
+    == (relations.building_of(earlier) != building
       or earlier.fact.field() != entry.fact.field()
       or entry.fact is :note(_))
 
-  prove stands(earlier, more, joins) == not joins.replaces(entry, earlier)
+  prove stands(earlier, more, relations) == not relations.replaces(entry, earlier)
 }
 
 // The entry itself then stands, and its building's record gives it as an answer.
@@ -221,9 +241,9 @@ pub proof fn entry_stands(
   entry: Observation,
   after: Survey,
 ) {
-  spec now = joins_of(after)
+  spec now = relations_of(after)
 
-  require fact.is_finding(), joins_of(survey).name(building) == building
+  require fact.is_finding(), relations_of(survey).name(building) == building
   require entries_for(survey, building, [fact], stamp) == [entry],
     has_new_id(entry, survey.observations)
   require after == survey.merged([entry])
@@ -261,9 +281,9 @@ pub proof fn entry_settles(
   entry: Observation,
   after: Survey,
 ) {
-  spec now = joins_of(after)
+  spec now = relations_of(after)
 
-  require fact is not :note(_), joins_of(survey).name(building) == building
+  require fact is not :note(_), relations_of(survey).name(building) == building
   require if fact is :damage(_) { has_no_loops(survey.observations, now) }
   require entries_for(survey, building, [fact], stamp) == [entry],
     is_ordinary(entry, survey.observations)
@@ -293,37 +313,37 @@ proof fn only_the_entry_is_shown(
   building: Str,
   all: [Observation],
   more: [Observation],
-  joins: Joins,
+  relations: Relations,
 ) {
-  require are_added([entry], building, all, more, joins), entry.fact is not :note(_)
-  require if entry.fact is :damage(_) { has_no_loops(all, joins) }
+  require are_added([entry], building, all, more, relations), entry.fact is not :note(_)
+  require if entry.fact is :damage(_) { has_no_loops(all, relations) }
 
   claim every each: Observation {
-    if is_shown(each, more, joins)
-        and joins.building_of(each) == building
+    if is_shown(each, more, relations)
+        and relations.building_of(each) == building
         and each.fact.field() == entry.fact.field() {
       each == entry and entry.fact is not :cleared(_)
     }
   }
 
   prove every each in more {
-    if stands(each, more, joins)
-        and joins.building_of(each) == building
+    if stands(each, more, relations)
+        and relations.building_of(each) == building
         and each.fact.field() == entry.fact.field() {
       each == entry
     }
   }
 
   prove every each in more {
-    if joins.building_of(each) == building and entry.fact.field() == :damage {
-      not is_contested(each, more, joins)
+    if relations.building_of(each) == building and entry.fact.field() == :damage {
+      not is_contested(each, more, relations)
     }
   } by {
     if entry.fact is :damage(_)
         and each.fact is :damage(_)
         and each != entry
-        and joins.slips.counts(each) {
-      rating_follows_the_rest(entry, building, all, more, joins, each)
+        and relations.slips.counts(each) {
+      rating_follows_the_rest(entry, building, all, more, relations, each)
     }
   }
 }
@@ -333,36 +353,36 @@ proof fn rating_follows_the_rest(
   building: Str,
   all: [Observation],
   more: [Observation],
-  joins: Joins,
+  relations: Relations,
   earlier: Observation,
 ) {
-  require are_added([entry], building, all, more, joins),
+  require are_added([entry], building, all, more, relations),
     entry.fact is :damage(_),
-    has_no_loops(all, joins)
-  require all.has(earlier), joins.building_of(earlier) == building, earlier.fact is :damage(_)
-  require joins.slips.counts(earlier)
+    has_no_loops(all, relations)
+  require all.has(earlier), relations.building_of(earlier) == building, earlier.fact is :damage(_)
+  require relations.slips.counts(earlier)
 
-  claim follows(entry, earlier, more, joins)
+  claim follows(entry, earlier, more, relations)
 
   prove every latest in all {
-    if joins.slips.counts(latest)
-        and lineage.is_same_field(latest, earlier, joins)
-        and not is_replaced(latest, all, joins) {
-      joins.replaces(entry, latest)
+    if relations.slips.counts(latest)
+        and lineage.is_same_field(latest, earlier, relations)
+        and not is_replaced(latest, all, relations) {
+      relations.replaces(entry, latest)
     }
   }
 
-  if all.first_where(each => joins.replaces(each, earlier)) is some(next) {
-    lineage.ends_in_the_latest(earlier, next, all, joins)
-    lineage.follows_in_more(earlier, all, more, joins)
+  if all.first_where(each => relations.replaces(each, earlier)) is some(next) {
+    lineage.ends_in_the_latest(earlier, next, all, relations)
+    lineage.follows_in_more(earlier, all, more, relations)
     prove every latest in all {
-      if follows(latest, earlier, all, joins)
-          and lineage.is_same_field(latest, earlier, joins)
-          and not is_replaced(latest, all, joins) {
-        follows(entry, earlier, more, joins)
+      if follows(latest, earlier, all, relations)
+          and lineage.is_same_field(latest, earlier, relations)
+          and not is_replaced(latest, all, relations) {
+        follows(entry, earlier, more, relations)
       }
     } by {
-      lineage.follows_indirectly(entry, latest, earlier, more, joins)
+      lineage.follows_indirectly(entry, latest, earlier, more, relations)
     }
   }
 }
@@ -377,7 +397,7 @@ pub proof fn replaced_while_apart(
   replacement: Observation,
   after: Survey,
 ) {
-  spec was = joins_of(apart)
+  spec was = relations_of(apart)
 
   require apart.observations.has(joined), fact.field() == joined.fact.field()
   require any id in joined.other_ids { was.name(id) != was.building_of(joined) }
@@ -387,7 +407,7 @@ pub proof fn replaced_while_apart(
   require was.slips.counts(joined), counts_in(replacement, after.observations)
 
   claim every alone: Observation {
-    if alone.other_ids.is_empty() { not joins_of(after).replaces(joined, alone) }
+    if alone.other_ids.is_empty() { not relations_of(after).replaces(joined, alone) }
   }
 
   identities.names_are_kept(was.identities, joined.building)
@@ -403,8 +423,8 @@ pub proof fn removal_leaves_no_record(
   made: [Observation],
   after: Survey,
 ) {
-  spec was = joins_of(survey)
-  spec now = joins_of(after)
+  spec was = relations_of(survey)
+  spec now = relations_of(after)
 
   require records_of(survey).has(removed)
   require made == entries_for(survey, removed.building, removed.removal(), stamp)
@@ -436,38 +456,39 @@ proof fn clearings_leave_nothing(
   building: Str,
   all: [Observation],
   more: [Observation],
-  joins: Joins,
+  relations: Relations,
 ) {
-  require are_added(made, building, all, more, joins)
+  require are_added(made, building, all, more, relations)
   require every entry in made { entry.fact is :cleared(_) }
   require every each in all {
-    if stands(each, all, joins) and joins.building_of(each) == building {
+    if stands(each, all, relations) and relations.building_of(each) == building {
       any entry in made { entry.fact.field() == each.fact.field() }
     }
   }
 
   claim every each: Observation {
-    stands(each, more, joins) == (stands(each, all, joins) and joins.building_of(each) != building)
+    stands(each, more, relations)
+      == (stands(each, all, relations) and relations.building_of(each) != building)
   }
 
   claim every each: Observation {
-    if is_shown(each, more, joins) { joins.building_of(each) != building }
+    if is_shown(each, more, relations) { relations.building_of(each) != building }
   }
 
   prove every each in all {
-    if stands(each, all, joins) and joins.building_of(each) == building {
-      is_replaced(each, more, joins)
+    if stands(each, all, relations) and relations.building_of(each) == building {
+      is_replaced(each, more, relations)
     }
   } by {
-    prove not is_replaced_for_good(each, all, joins)
+    prove not is_replaced_for_good(each, all, relations)
     prove every entry in made {
-      if entry.fact.field() == each.fact.field() { joins.replaces(entry, each) }
+      if entry.fact.field() == each.fact.field() { relations.replaces(entry, each) }
     }
   }
 
   prove every entry in made {
     every each: Observation {
-      if joins.replaces(entry, each) { joins.building_of(each) == building }
+      if relations.replaces(entry, each) { relations.building_of(each) == building }
     }
   }
 }

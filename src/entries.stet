@@ -18,7 +18,7 @@ pub data Refusal { building: Text, message: Text }
 pub fn add_building(edit app: App) {
   id = facts.building_id(app.typed)
   if not facts.is_building_id(id) { return app.close() }
-  building = Text(app.joins.name(id))
+  building = Text(app.relations.name(id))
   described = if building == id { id } else { "{id} (joined to {building})" }
   if app.record_of(id) is none {
     made = new_entries(app, building, [:listed])
@@ -96,7 +96,7 @@ pub fn undo_last(edit app: App) {
     made,
     objection: (shown, held) => refusal_to_undo(shown, held, step, stamp),
   ) {
-    app.notice = :done(undo_message(app, app.joins.building_of(step.entry), step))
+    app.notice = :done(undo_message(app, app.relations.building_of(step.entry), step))
   }
 }
 

@@ -46,7 +46,7 @@ fn question(app: App, record: Record, other: Record, twins: [Text]) -> Text {
     return "{asked} It's likely twin {at + 1} of {twins.size}."
   }
 
-  is_marked = app.joins.identities.are_marked(record.ids(), other.ids())
+  is_marked = app.relations.identities.are_marked(record.ids(), other.ids())
   if is_marked { "{asked} They've been marked different." } else { asked }
 }
 

@@ -4,7 +4,7 @@ import ./decisions
 import ./facts { Damage, Fact, Field, conflict }
 import ./identities { identities_of }
 import ./ids
-import ./joins { Joins, joins_of }
+import ./relations { Relations, relations_of }
 import ./lineage
 import ./observations { Id, Observation }
 import ./slips { has_seen_in, is_undone }
@@ -22,110 +22,113 @@ pub data Record {
 
 // Unless it's undone, this is the only way that an observation stops standing. The clock has no
 // part in it.
-pub spec fn is_replaced(earlier: Observation, all: [Observation], joins: Joins) -> Bool {
-  any later in all { joins.replaces(later, earlier) }
+pub spec fn is_replaced(earlier: Observation, all: [Observation], relations: Relations) -> Bool {
+  any later in all { relations.replaces(later, earlier) }
 }
 
-pub spec fn stands(observation: Observation, all: [Observation], joins: Joins) -> Bool {
+pub spec fn stands(observation: Observation, all: [Observation], relations: Relations) -> Bool {
   all.has(observation)
     and observation.fact.is_finding()
-    and joins.slips.counts(observation)
-    and not is_replaced(observation, all, joins)
+    and relations.slips.counts(observation)
+    and not is_replaced(observation, all, relations)
 }
 
 // A rating that's set aside is contested while a differing one stands.
-pub spec fn is_contested(rating: Observation, all: [Observation], joins: Joins) -> Bool {
+pub spec fn is_contested(rating: Observation, all: [Observation], relations: Relations) -> Bool {
   all.has(rating)
     and rating.fact is :damage(_)
-    and joins.slips.counts(rating)
-    and is_set_aside(rating, all, joins)
+    and relations.slips.counts(rating)
+    and is_set_aside(rating, all, relations)
     and any other in all {
-      stands(other, all, joins)
-        and joins.building_of(other) == joins.building_of(rating)
+      stands(other, all, relations)
+        and relations.building_of(other) == relations.building_of(rating)
         and conflict(rating.fact, other.fact)
     }
 }
 
-pub spec fn is_shown(observation: Observation, all: [Observation], joins: Joins) -> Bool {
-  stands(observation, all, joins) or is_contested(observation, all, joins)
+pub spec fn is_shown(observation: Observation, all: [Observation], relations: Relations) -> Bool {
+  stands(observation, all, relations) or is_contested(observation, all, relations)
 }
 
 // Returns the observations that none of the others replaces.
-pub fn unreplaced(all: [Observation], joins: Joins) -> List<Observation> {
+pub fn unreplaced(all: [Observation], relations: Relations) -> List<Observation> {
   claim every observation: Observation {
-    result.has(observation) == (all.has(observation) and not is_replaced(observation, all, joins))
+    result.has(observation)
+      == (all.has(observation) and not is_replaced(observation, all, relations))
   }
 
   // One set is by the ID that a building goes by now, and the other by the one in the entry.
   var seen = Set<(Text, Field, Id)>(), seen_by_lapsed = Set<(Text, Field, Id)>()
   for at, later in all {
     invariant every each: Observation {
-      is_replaced(each, all[..at], joins)
-        == (seen.has((joins.building_of(each), each.fact.field(), each.id))
-          or (joins.has_lapsed(each)
+      is_replaced(each, all[..at], relations)
+        == (seen.has((relations.building_of(each), each.fact.field(), each.id))
+          or (relations.has_lapsed(each)
             and seen_by_lapsed.has((each.building, each.fact.field(), each.id))))
     }
 
-    named = joins.slips.seen_by(later)
-    if joins.has_lapsed(later) {
+    named = relations.slips.seen_by(later)
+    if relations.has_lapsed(later) {
       seen_by_lapsed.extend(named.map(id => (copy later.building, later.fact.field(), copy id)))
     } else {
-      seen.extend(named.map(id => (copy joins.building_of(later), later.fact.field(), copy id)))
+      seen.extend(named.map(id => (copy relations.building_of(later), later.fact.field(), copy id)))
     }
   }
 
   all.filter(
-    each => not seen.has((joins.building_of(each), each.fact.field(), each.id))
-      and not (joins.has_lapsed(each)
+    each => not seen.has((relations.building_of(each), each.fact.field(), each.id))
+      and not (relations.has_lapsed(each)
         and seen_by_lapsed.has((each.building, each.fact.field(), each.id)))
   )
 }
 
-fn contested(all: [Observation], joins: Joins) -> List<Observation> {
-  claim every each: Observation { result.has(each) == is_contested(each, all, joins) }
+fn contested(all: [Observation], relations: Relations) -> List<Observation> {
+  claim every each: Observation { result.has(each) == is_contested(each, all, relations) }
 
   // Few buildings have had their damage cleared, so it's much quicker to look at only those.
   cleared = Set.of(
-    all.filter(each => each.fact == :cleared(:damage)).map(each => copy joins.building_of(each))
+    all.filter(each => each.fact == :cleared(:damage)).map(each => copy relations.building_of(each))
   )
   groups = by_building(
-    all.filter(each => each.fact.field() == :damage and cleared.has(joins.building_of(each))),
-    joins,
+    all.filter(each => each.fact.field() == :damage and cleared.has(relations.building_of(each))),
+    relations,
   )
   var found = List<Observation>()
   for building, entries in groups {
     invariant every each: Observation {
       found.has(each)
-        == (is_contested(each, all, joins)
-          and groups.has(joins.building_of(each))
-          and not _rest.has(joins.building_of(each)))
+        == (is_contested(each, all, relations)
+          and groups.has(relations.building_of(each))
+          and not _rest.has(relations.building_of(each)))
     }
 
     prove every each: Observation {
       entries.has(each)
-        == (all.has(each) and joins.building_of(each) == building and each.fact.field() == :damage)
+        == (all.has(each)
+          and relations.building_of(each) == building
+          and each.fact.field() == :damage)
     }
 
     prove every each: Observation {
-      is_contested(each, entries, joins)
-        == (is_contested(each, all, joins) and joins.building_of(each) == building)
+      is_contested(each, entries, relations)
+        == (is_contested(each, all, relations) and relations.building_of(each) == building)
     } by {
-      contested_in_its_field(each, building, entries, all, joins)
+      contested_in_its_field(each, building, entries, all, relations)
     }
 
-    found.append(contested_among(entries, joins))
+    found.append(contested_among(entries, relations))
   }
 
   prove every each: Observation {
-    if is_contested(each, all, joins) { groups.has(joins.building_of(each)) }
+    if is_contested(each, all, relations) { groups.has(relations.building_of(each)) }
   } by {
     // Whatever had seen a rating that's set aside is a clearing, so no building was missed.
     prove every later in all {
-      if joins.replaces(later, each) {
-        later.fact == :cleared(:damage) and cleared.has(joins.building_of(each))
+      if relations.replaces(later, each) {
+        later.fact == :cleared(:damage) and cleared.has(relations.building_of(each))
       }
     } by {
-      lineage.follows_directly(later, each, all, joins)
+      lineage.follows_directly(later, each, all, relations)
     }
   }
 
@@ -133,20 +136,20 @@ fn contested(all: [Observation], joins: Joins) -> List<Observation> {
 }
 
 // This is slow on a long list, so it's given one building's damage at a time.
-fn contested_among(all: [Observation], joins: Joins) -> List<Observation> {
-  claim every each: Observation { result.has(each) == is_contested(each, all, joins) }
+fn contested_among(all: [Observation], relations: Relations) -> List<Observation> {
+  claim every each: Observation { result.has(each) == is_contested(each, all, relations) }
 
-  standing =
-    unreplaced(all, joins).filter(each => each.fact.is_finding() and joins.slips.counts(each))
-  prove every other: Observation { standing.has(other) == stands(other, all, joins) }
+  standing = unreplaced(all, relations)
+    .filter(each => each.fact.is_finding() and relations.slips.counts(each))
+  prove every other: Observation { standing.has(other) == stands(other, all, relations) }
   all.filter(
     each => each.fact is :damage(_)
-      and joins.slips.counts(each)
+      and relations.slips.counts(each)
       and standing.any(
-        other => joins.building_of(other) == joins.building_of(each)
+        other => relations.building_of(other) == relations.building_of(each)
           and conflict(each.fact, other.fact)
       )
-      and not clearings_of(each, all, joins).is_empty()
+      and not clearings_of(each, all, relations).is_empty()
   )
 }
 
@@ -155,26 +158,30 @@ proof fn contested_in_its_field(
   building: Str,
   entries: [Observation],
   all: [Observation],
-  joins: Joins,
+  relations: Relations,
 ) {
   require every each: Observation {
     entries.has(each)
-      == (all.has(each) and joins.building_of(each) == building and each.fact.field() == :damage)
+      == (all.has(each)
+        and relations.building_of(each) == building
+        and each.fact.field() == :damage)
   }
 
-  claim is_contested(rating, entries, joins)
-    == (is_contested(rating, all, joins) and joins.building_of(rating) == building)
+  claim is_contested(rating, entries, relations)
+    == (is_contested(rating, all, relations) and relations.building_of(rating) == building)
 
-  if joins.building_of(rating) == building and rating.fact is :damage(_) {
-    lineage.field_is_enough(rating, entries, all, joins)
+  if relations.building_of(rating) == building and rating.fact is :damage(_) {
+    lineage.field_is_enough(rating, entries, all, relations)
 
-    prove every other in entries { stands(other, entries, joins) == stands(other, all, joins) }
+    prove every other in entries {
+      stands(other, entries, relations) == stands(other, all, relations)
+    }
   }
 }
 
 // Returns a record for each building that anything stands for, in the order of their IDs.
 pub fn records_of(survey: Survey) -> List<Record> {
-  spec now = joins_of(survey)
+  spec now = relations_of(survey)
 
   // No building has two records, and one that nothing stands for has none.
   claim every i in 0..result.size {
@@ -202,50 +209,50 @@ pub fn records_of(survey: Survey) -> List<Record> {
       and record.disputed_ids == now.identities.disputed_ids(record.building)
   }
 
-  joins = joins_of(survey)
-  in_order(gathered(shown_in(survey.observations, joins), joins))
+  relations = relations_of(survey)
+  in_order(gathered(shown_in(survey.observations, relations), relations))
 }
 
-fn shown_in(all: [Observation], joins: Joins) -> List<Observation> {
-  claim every each: Observation { result.has(each) == is_shown(each, all, joins) }
+fn shown_in(all: [Observation], relations: Relations) -> List<Observation> {
+  claim every each: Observation { result.has(each) == is_shown(each, all, relations) }
 
-  var shown = unreplaced(all, joins)
-  shown.retain(each => each.fact.is_finding() and joins.slips.counts(each))
-  shown.append(contested(all, joins))
+  var shown = unreplaced(all, relations)
+  shown.retain(each => each.fact.is_finding() and relations.slips.counts(each))
+  shown.append(contested(all, relations))
   shown
 }
 
-fn by_building(all: [Observation], joins: Joins) -> Map<Text, List<Observation>> {
-  claim every each in all { result.has(joins.building_of(each)) }
+fn by_building(all: [Observation], relations: Relations) -> Map<Text, List<Observation>> {
+  claim every each in all { result.has(relations.building_of(each)) }
   claim every building, group in result {
     not group.is_empty() and every each: Observation {
-      group.has(each) == (all.has(each) and joins.building_of(each) == building)
+      group.has(each) == (all.has(each) and relations.building_of(each) == building)
     }
   }
 
-  all.group_by(each => copy joins.building_of(each))
+  all.group_by(each => copy relations.building_of(each))
 }
 
-fn gathered(all: [Observation], joins: Joins) -> List<Record> {
+fn gathered(all: [Observation], relations: Relations) -> List<Record> {
   claim result.all_distinct(record => record.building)
   claim every each in all {
-    any record in result { record.building == joins.building_of(each) }
+    any record in result { record.building == relations.building_of(each) }
   }
 
   claim every record in result {
     not record.shown.is_empty()
-      and record.other_ids == joins.identities.other_ids(record.building)
-      and record.disputed_ids == joins.identities.disputed_ids(record.building)
+      and record.other_ids == relations.identities.other_ids(record.building)
+      and record.disputed_ids == relations.identities.disputed_ids(record.building)
       and every each: Observation {
-        record.shown.has(each) == (all.has(each) and joins.building_of(each) == record.building)
+        record.shown.has(each) == (all.has(each) and relations.building_of(each) == record.building)
       }
   }
 
-  var groups = by_building(all, joins)
+  var groups = by_building(all, relations)
   var records = List<Record>()
   for building, shown in take groups {
-    other_ids = joins.identities.other_ids(building)
-    disputed_ids = joins.identities.disputed_ids(building)
+    other_ids = relations.identities.other_ids(building)
+    disputed_ids = relations.identities.disputed_ids(building)
     records.push(Record { building, other_ids, disputed_ids, shown })
   }
 
@@ -262,11 +269,11 @@ fn in_order(take all: List<Record>) -> List<Record> {
 }
 
 // Returns the form of a building that nothing stands for.
-pub fn blank(building: Str, joins: Joins) -> Record {
+pub fn blank(building: Str, relations: Relations) -> Record {
   Record {
     building,
-    other_ids: joins.identities.other_ids(building),
-    disputed_ids: joins.identities.disputed_ids(building),
+    other_ids: relations.identities.other_ids(building),
+    disputed_ids: relations.identities.disputed_ids(building),
     shown: [],
   }
 }
@@ -383,23 +390,24 @@ spec fn is_unseen(rating: Observation, all: [Observation]) -> Bool {
 
 // Two independent, differing damage ratings are both given, as a dispute.
 pub proof fn differing_ratings_stay(survey: Survey, first: Observation, second: Observation) {
-  spec joins = joins_of(survey)
+  spec relations = relations_of(survey)
 
   require survey.observations.has(first), survey.observations.has(second)
-  require joins.building_of(first) == joins.building_of(second)
+  require relations.building_of(first) == relations.building_of(second)
   require first.fact is :damage(a) and second.fact is :damage(b) and a != b
   require is_unseen(first, survey.observations), is_unseen(second, survey.observations)
 
-  claim any record in records_of(survey) { record.building == joins.building_of(first) }
+  claim any record in records_of(survey) { record.building == relations.building_of(first) }
   claim every record in records_of(survey) {
-    if record.building == joins.building_of(first) {
+    if record.building == relations.building_of(first) {
       record.is_disputed(:damage)
         and record.answers(:damage).has(first.fact)
         and record.answers(:damage).has(second.fact)
     }
   }
 
-  prove stands(first, survey.observations, joins) and stands(second, survey.observations, joins)
+  prove stands(first, survey.observations, relations)
+    and stands(second, survey.observations, relations)
   prove conflict(first.fact, second.fact)
 }
 
@@ -411,68 +419,71 @@ pub proof fn clearings_settle_nothing(
   second: Observation,
   record: Record,
 ) {
-  spec joins = joins_of(survey)
+  spec relations = relations_of(survey)
 
   require survey.observations.has(first), survey.observations.has(second)
   require first.fact is :damage(a) and second.fact is :damage(b) and a != b
-  require joins.slips.counts(first), joins.slips.counts(second)
-  require survives(first, survey.observations, joins), survives(second, survey.observations, joins)
+  require relations.slips.counts(first), relations.slips.counts(second)
+  require survives(first, survey.observations, relations),
+    survives(second, survey.observations, relations)
   require records_of(survey).has(record)
-  require joins.building_of(first) == record.building, joins.building_of(second) == record.building
+  require relations.building_of(first) == record.building,
+    relations.building_of(second) == record.building
 
   claim record.is_disputed(:damage) or not record.has(:damage)
-  claim if stands(first, survey.observations, joins) {
+  claim if stands(first, survey.observations, relations) {
     record.answers(:damage).has(first.fact) and record.answers(:damage).has(second.fact)
   }
 
   prove every other in survey.observations {
-    if stands(other, survey.observations, joins)
-        and joins.building_of(other) == record.building
+    if stands(other, survey.observations, relations)
+        and relations.building_of(other) == record.building
         and other.fact is :damage(_) {
       record.is_disputed(:damage)
     }
   } by {
     rival = if other.fact == first.fact { second } else { first }
     prove conflict(rival.fact, other.fact)
-    prove is_shown(rival, survey.observations, joins)
+    prove is_shown(rival, survey.observations, relations)
   }
 
   // A rating is shown only if one stands.
   prove every each in record.shown {
     if each.fact.field() == :damage { record.is_disputed(:damage) }
   } by {
-    prove is_shown(each, survey.observations, joins) and joins.building_of(each) == record.building
+    prove is_shown(each, survey.observations, relations)
+      and relations.building_of(each) == record.building
     prove any other in survey.observations {
-      stands(other, survey.observations, joins)
-        and joins.building_of(other) == record.building
+      stands(other, survey.observations, relations)
+        and relations.building_of(other) == record.building
         and other.fact is :damage(_)
     }
   }
 
-  prove if stands(first, survey.observations, joins) {
+  prove if stands(first, survey.observations, relations) {
     record.shown.has(second) and record.shown.has(first) and record.is_disputed(:damage)
   } by {
     prove conflict(second.fact, first.fact)
-    prove is_shown(second, survey.observations, joins)
+    prove is_shown(second, survey.observations, relations)
   }
 }
 
 // Whatever is joined, separated or undone, a rating that no entry has seen is given for its
 // building.
 pub proof fn unseen_rating_stays(survey: Survey, rating: Observation) {
-  spec joins = joins_of(survey)
+  spec relations = relations_of(survey)
 
   require survey.observations.has(rating), rating.fact is :damage(_)
   require is_unseen(rating, survey.observations)
 
-  claim any record in records_of(survey) { record.building == joins.building_of(rating) }
+  claim any record in records_of(survey) { record.building == relations.building_of(rating) }
   claim every record in records_of(survey) {
-    if record.building == joins.building_of(rating) { record.answers(:damage).has(rating.fact) }
+    if record.building == relations.building_of(rating) { record.answers(:damage).has(rating.fact) }
   }
 
-  prove stands(rating, survey.observations, joins)
+  prove stands(rating, survey.observations, relations)
   prove every record in records_of(survey) {
-    if record.building == joins.building_of(rating) { record.answers(:damage).has(rating.fact) }
+    if record.building == relations.building_of(rating) { record.answers(:damage).has(rating.fact) }
   } by {
     prove record.shown.has(rating)
     prove record.is_disputed(:damage) or record.answers(:damage)[0] == rating.fact
@@ -487,7 +498,7 @@ pub proof fn wrong_join_is_undone(
   apart: [Text],
   alone: Observation,
 ) {
-  spec joins = joins_of(survey)
+  spec relations = relations_of(survey)
 
   require survey.observations.has(separation), separation.fact == :separated(apart)
   require every later in survey.observations { not later.saw.has(separation.id) }
@@ -504,17 +515,17 @@ pub proof fn wrong_join_is_undone(
 
   prove every first in apart {
     every second in apart {
-      if first != second { joins.name(first) != joins.name(second) }
+      if first != second { relations.name(first) != relations.name(second) }
     }
   } by {
     prove decisions.mark_stands(separation, (first, second), survey.observations)
   }
 
   prove every later in survey.observations {
-    if joins.slips.has_seen(later, alone.id) { joins.has_lapsed(later) }
+    if relations.slips.has_seen(later, alone.id) { relations.has_lapsed(later) }
   }
 
-  prove stands(alone, survey.observations, joins)
+  prove stands(alone, survey.observations, relations)
 }
 
 // Returns all of a building's observations, and the decisions about its IDs, each one ahead of

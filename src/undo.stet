@@ -1,6 +1,6 @@
 // Takes back an entry, so that the records are as if it had never been made.
 import ./facts { Fact, Field }
-import ./joins { is_split_by, joins_of }
+import ./relations { is_split_by, relations_of }
 import ./observations { Id, Observation, Stamp }
 import ./records { Record, is_shown, records_of, stands }
 import ./slips { Slips, one_more_undo }
@@ -95,8 +95,8 @@ spec fn Undo.is_in(self, survey: Survey) -> Bool {
 // An undo joins and separates nothing, and makes no entry lapse. Only one that the slip had made
 // lapse applies again.
 pub proof fn undo_changes_no_join(undo: Undo, stamp: Stamp, survey: Survey, after: Survey) {
-  spec was = joins_of(survey)
-  spec now = joins_of(after)
+  spec was = relations_of(survey)
+  spec now = relations_of(after)
 
   require undo.is_in(survey), after == survey.merged([undo.observation(stamp)])
 
@@ -106,7 +106,7 @@ pub proof fn undo_changes_no_join(undo: Undo, stamp: Stamp, survey: Survey, afte
       or (was.has_lapsed(each) and is_split_by(each, undo.entry))
   }
 
-  joins.identities_stay(survey, after)
+  relations.identities_stay(survey, after)
   one_more_undo(
     undo.observation(stamp),
     survey.observations,
@@ -115,7 +115,7 @@ pub proof fn undo_changes_no_join(undo: Undo, stamp: Stamp, survey: Survey, afte
     now.slips,
   )
 
-  joins.one_less_counts(undo.entry, survey.observations, was, after.observations, now)
+  relations.one_less_counts(undo.entry, survey.observations, was, after.observations, now)
 }
 
 // Whatever has come in since the entry, an undo changes no other field, and no building that has
@@ -128,8 +128,8 @@ pub proof fn undo_leaves_the_rest(
   after: Survey,
   other: Observation,
 ) {
-  spec was = joins_of(survey)
-  spec now = joins_of(after)
+  spec was = relations_of(survey)
+  spec now = relations_of(after)
 
   require undo.is_in(survey), after == survey.merged([undo.observation(stamp)])
   require other.fact.field() != undo.field()
@@ -164,7 +164,7 @@ pub proof fn undo_leaves_the_rest(
 // Whatever has come in since, or comes later, the entry isn't shown, and it replaces nothing. Nor
 // does its undo.
 pub proof fn undo_stands(undo: Undo, stamp: Stamp, after: Survey) {
-  spec now = joins_of(after)
+  spec now = relations_of(after)
 
   require after.observations.has(undo.observation(stamp))
 

@@ -1,5 +1,5 @@
 // Proves that a slip that's undone leaves no mark on the records.
-import ./joins { Joins, joins_of }
+import ./relations { Relations, relations_of }
 import ./lineage
 import ./observations { Id, Observation, Stamp }
 import ./records { Record, is_contested, is_shown, records_of, stands }
@@ -14,8 +14,8 @@ pub proof fn undone_slip_changes_nothing(
   without: Survey,
   slipped: Survey,
 ) {
-  spec was = joins_of(without)
-  spec now = joins_of(slipped)
+  spec was = relations_of(without)
+  spec now = relations_of(slipped)
 
   require can_undo(undo.field()), not undo.entry.is_undo()
   require every each in without.observations {
@@ -58,9 +58,9 @@ spec fn are_alike(record: Record, other: Record) -> Bool {
 // The same entries count in both lists, and they replace each other in the same way.
 spec fn count_alike(
   these: [Observation],
-  ours: Joins,
+  ours: Relations,
   those: [Observation],
-  theirs: Joins,
+  theirs: Relations,
 ) -> Bool {
   identical(ours.identities, theirs.identities)
     and every each: Observation {
@@ -101,15 +101,15 @@ proof fn same_entries_count(
   without: Survey,
   slipped: Survey,
 ) {
-  spec was = joins_of(without)
-  spec now = joins_of(slipped)
+  spec was = relations_of(without)
+  spec now = relations_of(slipped)
 
   require is_undone_at_once(slip, undo, without, slipped)
 
   claim count_alike(without.observations, was, slipped.observations, now)
   claim count_alike(slipped.observations, now, without.observations, was)
 
-  joins.identities_stay(without, slipped)
+  relations.identities_stay(without, slipped)
   prove identical(now.identities, was.identities)
   prove every id: Text { now.name(id) == was.name(id) }
   one_more_undo(undo, without.observations, was.slips, slipped.observations, now.slips)
@@ -122,8 +122,8 @@ proof fn same_entries_count(
 }
 
 proof fn record_carries_over(record: Record, first: Survey, second: Survey) {
-  spec ours = joins_of(first)
-  spec theirs = joins_of(second)
+  spec ours = relations_of(first)
+  spec theirs = relations_of(second)
 
   require count_alike(first.observations, ours, second.observations, theirs)
   require count_alike(second.observations, theirs, first.observations, ours)
@@ -155,9 +155,9 @@ proof fn record_carries_over(record: Record, first: Survey, second: Survey) {
 proof fn is_shown_in_both(
   shown: Observation,
   these: [Observation],
-  ours: Joins,
+  ours: Relations,
   those: [Observation],
-  theirs: Joins,
+  theirs: Relations,
 ) {
   require count_alike(these, ours, those, theirs)
 

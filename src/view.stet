@@ -191,6 +191,6 @@ fn field_contents(app: App, record: Record, field: Field) {
       Run { text: observation.fact.label(), style: Style { color } },
       Run { text: " · {observation.stamp.author}", style: muted },
     ])
-    dialogs.show_who_cleared(app.survey.observations, app.joins.value, record, observation)
+    dialogs.show_who_cleared(app.survey.observations, app.relations.value, record, observation)
   }
 }

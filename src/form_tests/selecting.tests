@@ -141,7 +141,7 @@ test "whatever others do, the form stays on the building that I chose" (turns: T
     other.press("s{import_all}n{chosen}\r{move}{escape}s")
 
     ann.press(keys_that_stay[turn.keys % keys_that_stay.size] + escape)
-    building = Text(ann.app.joins.name(chosen))
+    building = Text(ann.app.relations.name(chosen))
     expect ann.press("d").lower_ascii().contains("damage of {building.lower_ascii()} ")
     expect ann.press(escape).contains("no longer listed") == (ann.app.record_of(chosen) is none)
     expect ann.rows()[ann.app.selected] == building

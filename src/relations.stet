@@ -1,11 +1,12 @@
-// What joins and undos do to entries: which building each belongs to, and which others it replaces.
+// How a survey's entries relate, given its decisions and undos: which building each belongs to,
+// whether it counts, and which others it replaces.
 import ./decisions
 import ./identities { Identities, identities_of }
 import ./observations { Id, Observation }
 import ./slips { Slips, entries_undo_nothing }
 import ./survey { Survey }
 
-pub type Joins {
+pub type Relations {
   pub readonly identities: Identities,
   pub readonly slips: Slips,
   // The entries that were made on a joined building, and no longer speak for all of it.
@@ -37,7 +38,7 @@ pub spec fn lapses(
     or any later in all { slips.counts(later) and is_split_by(entry, later) }
 }
 
-pub fn joins_of(survey: Survey) -> Joins {
+pub fn relations_of(survey: Survey) -> Relations {
   claim identical(result.identities, identities_of(survey.observations))
   claim result.slips.are_those_in(survey.observations)
   claim every each: Observation {
@@ -48,7 +49,7 @@ pub fn joins_of(survey: Survey) -> Joins {
 
   identities = identities_of(survey.observations)
   slips = Slips(survey.observations)
-  Joins { lapsed: Set.of(lapsed_in(survey.observations, identities, slips)), identities, slips }
+  Relations { lapsed: Set.of(lapsed_in(survey.observations, identities, slips)), identities, slips }
 }
 
 fn lapsed_in(all: [Observation], identities: Identities, slips: Slips) -> List<Observation> {
@@ -91,18 +92,18 @@ fn split_by(later: Observation, by_id: Map<Id, List<Observation>>) -> List<Obser
   split
 }
 
-pub fn Joins.has_lapsed(self, entry: Observation) -> Bool {
+pub fn Relations.has_lapsed(self, entry: Observation) -> Bool {
   not entry.other_ids.is_empty() and @lapsed.has(entry)
 }
 
-pub fn Joins.name(self, id: Str) -> Str { @identities.name(id) }
+pub fn Relations.name(self, id: Str) -> Str { @identities.name(id) }
 
 // Returns the ID that the entry's building goes by now.
-pub fn Joins.building_of(self, entry: Observation) -> Str { @name(entry.building) }
+pub fn Relations.building_of(self, entry: Observation) -> Str { @name(entry.building) }
 
 // Entries that have lapsed stay with the ID that their building went by, and replace only each
 // other.
-pub inline fn Joins.replaces(self, later: Observation, earlier: Observation) -> Bool {
+pub inline fn Relations.replaces(self, later: Observation, earlier: Observation) -> Bool {
   @slips.has_seen(later, earlier.id)
     and later.fact.field() == earlier.fact.field()
     and if @has_lapsed(later) {
@@ -114,12 +115,12 @@ pub inline fn Joins.replaces(self, later: Observation, earlier: Observation) -> 
 
 // It's an entry on a building as this survey has it. If that's a joined one, no other entry names
 // it, which rests on the hash.
-pub spec fn fits(entry: Observation, survey: Survey, joins: Joins) -> Bool {
+pub spec fn fits(entry: Observation, survey: Survey, relations: Relations) -> Bool {
   not entry.is_decision()
     and not entry.is_undo()
-    and joins.name(entry.building) == entry.building
+    and relations.name(entry.building) == entry.building
     and every id: Text {
-      entry.other_ids.has(id) == (id != entry.building and joins.name(id) == entry.building)
+      entry.other_ids.has(id) == (id != entry.building and relations.name(id) == entry.building)
     }
     and (entry.other_ids.is_empty()
       or every other in survey.observations { not other.saw.has(entry.id) })
@@ -139,8 +140,8 @@ pub proof fn identities_stay(survey: Survey, after: Survey) {
 
 // No entry that fits lapses, or makes another lapse.
 pub proof fn entries_change_no_join(survey: Survey, after: Survey) {
-  spec was = joins_of(survey)
-  spec now = joins_of(after)
+  spec was = relations_of(survey)
+  spec now = relations_of(after)
 
   require every each in survey.observations { after.observations.has(each) }
   require every each in after.observations {
@@ -174,9 +175,9 @@ pub proof fn entries_change_no_join(survey: Survey, after: Survey) {
 pub proof fn one_less_counts(
   slip: Observation,
   all: [Observation],
-  was: Joins,
+  was: Relations,
   more: [Observation],
-  now: Joins,
+  now: Relations,
 ) {
   require identical(now.identities, was.identities)
   require every later in more {
