@@ -32,12 +32,13 @@ pub spec fn holds(survey: Survey, entries: [Observation]) -> Bool {
   every each: Observation { survey.observations.has(each) == entries.has(each) }
 }
 
-// The same fact is shown for the same building in the survey.
-spec fn has_twin(survey: Survey, relations: Relations, each: Observation) -> Bool {
-  any twin in survey.observations {
-    twin.building == each.building
-      and twin.fact == each.fact
-      and is_shown(twin, survey.observations, relations)
+// An entry's counterpart is the same entry under another clock. This says that the survey shows the
+// same fact for the same building.
+spec fn has_counterpart(survey: Survey, relations: Relations, each: Observation) -> Bool {
+  any counterpart in survey.observations {
+    counterpart.building == each.building
+      and counterpart.fact == each.fact
+      and is_shown(counterpart, survey.observations, relations)
   }
 }
 
@@ -107,9 +108,10 @@ pub proof fn clocks_decide_nothing(
 
   // Something stands for the building in the second survey too.
   prove record.shown.has(record.shown[0])
-  twin_is_shown(first, these, ours, second, those, theirs, record.shown[0])
-  prove any twin in second.observations {
-    stands(twin, second.observations, theirs) and theirs.building_of(twin) == record.building
+  counterpart_is_shown(first, these, ours, second, those, theirs, record.shown[0])
+  prove any counterpart in second.observations {
+    stands(counterpart, second.observations, theirs)
+      and theirs.building_of(counterpart) == record.building
   }
 
   prove every other in records_of(second) {
@@ -140,8 +142,8 @@ proof fn joins_agree(first: Survey, these: [Observation], second: Survey, those:
   undos_carry_over(first, these, second, those)
   undos_carry_over(second, those, first, these)
   prove every i in 0..these.size { ours.has_lapsed(these[i]) == theirs.has_lapsed(those[i]) } by {
-    twin_lapses(first, these, ours, second, those, theirs, i)
-    twin_lapses(second, those, theirs, first, these, ours, i)
+    counterpart_lapses(first, these, ours, second, those, theirs, i)
+    counterpart_lapses(second, those, theirs, first, these, ours, i)
   }
 }
 
@@ -179,7 +181,7 @@ proof fn decisions_carry_over(
   }
 }
 
-proof fn twin_lapses(
+proof fn counterpart_lapses(
   first: Survey,
   these: [Observation],
   ours: Relations,
@@ -250,13 +252,13 @@ proof fn facts_carry_over(
   claim has_facts_of(other, record)
 
   prove every each in record.shown {
-    any twin in other.shown { twin.fact == each.fact }
+    any counterpart in other.shown { counterpart.fact == each.fact }
   } by {
-    twin_is_shown(first, these, ours, second, those, theirs, each)
+    counterpart_is_shown(first, these, ours, second, those, theirs, each)
   }
 }
 
-proof fn twin_is_shown(
+proof fn counterpart_is_shown(
   first: Survey,
   these: [Observation],
   ours: Relations,
@@ -269,20 +271,20 @@ proof fn twin_is_shown(
   require have_same_effect(these, ours, those, theirs)
   require is_shown(each, first.observations, ours)
 
-  claim has_twin(second, theirs, each)
+  claim has_counterpart(second, theirs, each)
 
   if these.find_where(entry => entry == each) is some(i) {
     prove second.observations.has(those[i])
     if stands(each, first.observations, ours) {
-      twin_stands(first, these, ours, second, those, theirs, i)
+      counterpart_stands(first, these, ours, second, those, theirs, i)
     } else {
-      twin_is_set_aside(first, these, ours, second, those, theirs, i)
+      counterpart_is_set_aside(first, these, ours, second, those, theirs, i)
       prove every j in 0..these.size {
         if stands(these[j], first.observations, ours) {
           stands(those[j], second.observations, theirs)
         }
       } by {
-        twin_stands(first, these, ours, second, those, theirs, j)
+        counterpart_stands(first, these, ours, second, those, theirs, j)
       }
 
       prove every j in 0..these.size { ours.building_of(these[j]) == theirs.building_of(those[j]) }
@@ -292,7 +294,7 @@ proof fn twin_is_shown(
   }
 }
 
-proof fn twin_stands(
+proof fn counterpart_stands(
   first: Survey,
   these: [Observation],
   ours: Relations,
@@ -310,7 +312,7 @@ proof fn twin_stands(
   prove every j in 0..these.size { first.observations.has(these[j]) }
 }
 
-proof fn twin_is_set_aside(
+proof fn counterpart_is_set_aside(
   first: Survey,
   these: [Observation],
   ours: Relations,
@@ -334,11 +336,11 @@ proof fn twin_is_set_aside(
       }
     }
   } by {
-    twin_follows(first, these, ours, second, those, theirs, i, j, steps.count)
+    counterpart_follows(first, these, ours, second, those, theirs, i, j, steps.count)
   }
 }
 
-proof fn twin_follows(
+proof fn counterpart_follows(
   first: Survey,
   these: [Observation],
   ours: Relations,
@@ -368,7 +370,7 @@ proof fn twin_follows(
         follows(these[j], these[i], first.observations, ours)
       }
     } by {
-      twin_follows(first, these, ours, second, those, theirs, i, k, count - 1)
+      counterpart_follows(first, these, ours, second, those, theirs, i, k, count - 1)
       lineage.follows_indirectly(these[j], these[k], these[i], first.observations, ours)
     }
   }

@@ -9,7 +9,7 @@ import extra/term_ui as ui
 import ./app { App, Setup }
 import ./entries
 import ./facts
-import ./keys
+import ./alt_escape
 import ./store
 import ./swap
 import ./view
@@ -44,7 +44,7 @@ const time_to_stop = 5s
 // Takes over the terminal, runs the view until it ends, and then puts the terminal back.
 fn run_on_screen(edit app: App) -> ui.Ending {
   (ending, received) = terminal.full_screen(time_to_stop, screen => with ScreenIo = screen.io() {
-    with ScreenIo = keys.WithoutAltEscape {} {
+    with ScreenIo = alt_escape.WithoutAltEscape {} {
       ui.run(edit app, (edit draft, edit provider) => with ui.View = edit provider {
         view.show(edit draft)
       })
