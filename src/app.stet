@@ -9,7 +9,7 @@ import ./revisits
 import ./store { SaveError }
 import ./survey { Survey }
 import ./twins { Twins }
-import ./undo { Undo }
+import ./undo_step { UndoStep }
 
 // What the command line gave.
 pub data Setup { author: Text, file: Path, swap_folder: Path, export_folder: Path }
@@ -89,7 +89,7 @@ pub type App {
   pub sources: List<Source> = [],
   pub selected_source: Size = 0,
   // This window's last entry, if it's of a kind that can be undone.
-  pub undo: Undo? = none,
+  pub undo: UndoStep? = none,
 }
   // The records that are shown and exported are never out of date.
   claim @records.value == records_of(@survey.value)

@@ -188,13 +188,12 @@ fn evidence(all: [Observation], relations: Relations, record: Record, observatio
   }
 
   (verb, named) = if observation.is_undo() {
-    ("undid", observation.saw[..1])
+    ("undid", all.filter(each => observation.undoes(each.id)))
   } else {
-    ("had seen", observation.saw[..])
+    ("had seen", all.filter(each => observation.saw.has(each.id)))
   }
 
-  seen =
-    all.filter(each => named.has(each.id)).map(each => "{each.fact.label()} ({each.stamp.author})")
+  seen = named.map(each => "{each.fact.label()} ({each.stamp.author})")
   if not seen.is_empty() { ui.text("  {verb} {seen.join(", ")}", style: muted) }
   if is_shown { show_who_cleared(all, relations, record, observation) }
 }

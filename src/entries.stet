@@ -10,7 +10,7 @@ import ./observations { Observation, Stamp }
 import ./records { Record }
 import ./store
 import ./survey { Survey }
-import ./undo { Undo, can_undo }
+import ./undo_step { UndoStep, can_undo }
 
 // Why an entry isn't made, and the building to show in its place.
 pub data Refusal { building: Text, message: Text }
@@ -56,8 +56,8 @@ fn refusal_to_remove(app: App, held: Survey, removed: Record) -> Refusal? {
 pub fn enter(edit app: App, building: Str, fact: Fact) {
   field = fact.field()
   made = new_entries(app, building, [fact])
-  step: Undo? = if can_undo(field) {
-    Undo(made[0], app.survey.value, app.answers(building, field))
+  step: UndoStep? = if can_undo(field) {
+    UndoStep(made[0], app.survey.value, app.answers(building, field))
   } else {
     none
   }
@@ -71,7 +71,7 @@ pub fn enter(edit app: App, building: Str, fact: Fact) {
 // rating.
 fn undo_hint(app: App) -> Str {
   step = app.undo else return ""
-  dispute = step.blocking_dispute(app.records.value, app.survey.value, step.entry.stamp)
+  dispute = step.blocking_dispute(app.records.value, app.survey.value, step.slip.stamp)
   if dispute is none { " Press z to undo." } else { "" }
 }
 
@@ -92,21 +92,21 @@ pub fn undo_last(edit app: App) {
   made = [step.observation(stamp)]
   if save(
     edit app,
-    step.entry.building,
+    step.slip.building,
     made,
     objection: (shown, held) => refusal_to_undo(shown, held, step, stamp),
   ) {
-    app.notice = :done(undo_message(app, app.relations.building_of(step.entry), step))
+    app.notice = :done(undo_message(app, app.relations.building_of(step.slip), step))
   }
 }
 
-fn refusal_to_undo(app: App, held: Survey, step: Undo, stamp: Stamp) -> Refusal? {
+fn refusal_to_undo(app: App, held: Survey, step: UndoStep, stamp: Stamp) -> Refusal? {
   building = try step.blocking_dispute(app.records_in(held), held, stamp)
   message = "Not undone, since the damage of {building} is now disputed. Press d to settle it."
   Refusal { building, message }
 }
 
-fn undo_message(app: App, building: Str, step: Undo) -> Text {
+fn undo_message(app: App, building: Str, step: UndoStep) -> Text {
   subject = "{step.field().name} of {building}"
   answers = app.answers(building, step.field())
   done = if answers == step.previous {
@@ -176,7 +176,7 @@ fn save(
   edit app: App,
   building: Str,
   made: [Observation],
-  undo: Undo? = none,
+  undo: UndoStep? = none,
   objection: readonly fn(App, Survey) -> Refusal? = no_objection,
 ) -> Bool {
   claim every each in (old app).survey.observations { app.survey.observations.has(each) }

@@ -50,7 +50,14 @@ pub fn Observation.is_decision(self) -> Bool { @fact.field() == :identity }
 
 pub fn Observation.is_undo(self) -> Bool { @fact is :undone(_) and not @saw.is_empty() }
 
-pub fn Observation.undoes(self, id: Id) -> Bool { @is_undo() and @saw[0] == id }
+// Returns the id of the entry that this undo takes back.
+pub fn Observation.slip_id(self) -> read Id {
+  require @is_undo()
+
+  @saw[0]
+}
+
+pub fn Observation.undoes(self, id: Id) -> Bool { @is_undo() and @slip_id() == id }
 
 pub fn Observation.was_made_on(self, id: Str) -> Bool { @building == id or @other_ids.has(id) }
 

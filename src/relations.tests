@@ -5,7 +5,7 @@ import ./helpers { both, entered, joined, separated }
 import ./observations { Observation, Stamp }
 import ./records { Record, records_of }
 import ./report
-import ./undo { Undo }
+import ./undo_step { UndoStep }
 
 // Returns each building's IDs and its damage.
 fn ratings(survey: Survey) -> List<Text> {
@@ -62,7 +62,7 @@ test "entries on a joined building replace each other, whatever it went by in be
 fn slipped(survey: Survey, author: Str, building: Str, damage: Damage) -> (Survey, Observation) {
   stamp = Stamp { author, clock: "", salt: 0 }
   made = entries_for(survey, building, [:damage(damage)], stamp)
-  (survey.merged(made), Undo(made[0], survey, []).observation(stamp))
+  (survey.merged(made), UndoStep(made[0], survey, []).observation(stamp))
 }
 
 test "an undo applies after a second join, even if its entry was replaced while the IDs were apart" {
@@ -251,7 +251,7 @@ fn compare(survey: Survey, model: Model) {
 }
 
 // A laptop's last rating or clearing, with its number in the model.
-data LastEntry { undo: Undo, number: Int }
+data LastEntry { undo: UndoStep, number: Int }
 
 // Returns false if that would take a rating out of any building's dispute.
 fn Model.undo(edit self, number: Int) -> Bool {
@@ -284,7 +284,7 @@ fn play(steps: [(Step, Moment)]) -> Text {
       made = entries_for(survey, own.building, [fact], stamp)
       ids = Set.of(own.ids() + fact.ids())
       last_entries[step.laptop] = if fact.field() == :damage {
-        LastEntry { undo: Undo(made[0], survey, model.ratings(ids)), number }
+        LastEntry { undo: UndoStep(made[0], survey, model.ratings(ids)), number }
       } else {
         none
       }
@@ -300,7 +300,7 @@ fn play(steps: [(Step, Moment)]) -> Text {
 
       compare(survey, model)
     } else if step.action == :undo and last_entries[step.laptop] is some(last) {
-      stamp = Stamp { ..last.undo.entry.stamp, clock: "{clock}", salt: u32(number) }
+      stamp = Stamp { ..last.undo.slip.stamp, clock: "{clock}", salt: u32(number) }
       is_refused = last.undo.blocking_dispute(records_of(survey), survey, stamp) is not none
       is_undone = model.undo(last.number)
       expect is_refused != is_undone

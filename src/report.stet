@@ -6,7 +6,7 @@ import ./facts { Field }
 import ./observations { Observation }
 import ./old_ids
 import ./survey { Survey }
-import ./undo { can_undo }
+import ./undo_step { can_undo }
 
 data Report { damage_form: Version, checksum: Text? = none, observations: List<Observation> }
 Report is Json { is_saved = true }

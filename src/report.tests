@@ -3,7 +3,7 @@ import ./facts { Fact, Join, Sides }
 import ./helpers { at, both, entered, joined, separated }
 import ./observations { Stamp }
 import ./records
-import ./undo { Undo }
+import ./undo_step { UndoStep }
 
 fn sample() -> Survey {
   entered(Survey(), "Ann", "B-1", [
@@ -121,7 +121,7 @@ test "a report can't do without a decision that another had seen" {
 fn with_undo(survey: Survey) -> Survey {
   stamp = Stamp { author: "Cy", clock: "", salt: 0 }
   [slip] = entries_for(survey, "B-1", [:damage(:undamaged)], stamp) else panic("it's one entry")
-  survey.merged([slip, Undo(slip, survey, []).observation(stamp)])
+  survey.merged([slip, UndoStep(slip, survey, []).observation(stamp)])
 }
 
 test "a report with an undo reads back, and has a version that older builds refuse" {

@@ -17,7 +17,7 @@ pub spec fn counts_in(entry: Observation, all: [Observation]) -> Bool {
 pub spec fn has_seen_in(entry: Observation, id: Id, all: [Observation]) -> Bool {
   counts_in(entry, all)
     and (entry.saw.has(id) or any undo in all {
-      undo.is_undo() and entry.saw.has(undo.saw[0]) and undo.saw.has(id)
+      undo.is_undo() and entry.saw.has(undo.slip_id()) and undo.saw.has(id)
     })
 }
 
@@ -31,7 +31,7 @@ pub spec fn Slips.are_those_in(self, all: [Observation]) -> Bool {
 pub fn Slips.new(all: [Observation]) -> Slips {
   claim result.are_those_in(all)
 
-  Slips { undos: all.filter(each => each.is_undo()).group_by(undo => copy undo.saw[0]) }
+  Slips { undos: all.filter(each => each.is_undo()).group_by(undo => copy undo.slip_id()) }
 }
 
 pub fn Slips.has(self, entry: Observation) -> Bool { @undos.has(entry.id) }
@@ -85,7 +85,7 @@ pub proof fn one_more_undo(
     every id: Id {
       now.has_seen(each, id)
         == (now.counts(each)
-          and (was.has_seen(each, id) or (each.saw.has(undo.saw[0]) and undo.saw.has(id))))
+          and (was.has_seen(each, id) or (each.saw.has(undo.slip_id()) and undo.saw.has(id))))
     }
   }
 }

@@ -1,4 +1,5 @@
-// Takes back an entry, so that the records are as if it had never been made.
+// What a window remembers of its last entry, so that z can make the observation that undoes it.
+// slips.stet has what that observation then does to a survey.
 import ./facts { Fact, Field }
 import ./relations { is_split_by, relations_of }
 import ./observations { Id, Observation, Stamp }
@@ -6,35 +7,38 @@ import ./records { Record, is_shown, records_of, stands }
 import ./slips { Slips, one_more_undo }
 import ./survey { Survey }
 
-pub data Undo {
-  entry: Observation,
-  // The older entries that a later one may replace by naming only this one.
-  earlier: List<Id>,
-  // The answers that the entry's field had just before it.
+pub data UndoStep {
+  slip: Observation,
+  // An entry names only the latest ones that it had seen, and relies on those to replace the rest.
+  // If Bo rates on top of Ann's slip and she undoes it, the rating before the slip would come back
+  // to dispute his. So the undo lists the older entries, and whatever had seen the slip replaces
+  // them.
+  older_ids: List<Id>,
+  // The answers that the field had just before the slip.
   previous: List<Fact>,
 }
 
-// `before` is the survey that the entry was made on.
-pub fn Undo.new(entry: Observation, before: Survey, previous: [Fact]) -> Undo {
-  claim result.entry == entry
-  claim every id in result.earlier {
+// `before` is the survey that the slip was made on.
+pub fn UndoStep.new(slip: Observation, before: Survey, previous: [Fact]) -> UndoStep {
+  claim result.slip == slip
+  claim every id in result.older_ids {
     any each in before.observations {
-      each.id == id and each.building == entry.building and each.fact.field() == entry.fact.field()
+      each.id == id and each.building == slip.building and each.fact.field() == slip.fact.field()
     }
   }
 
-  // An entry on a joined building may lapse, and so isn't relied on as a link to older ones.
-  if not entry.other_ids.is_empty() { return Undo { entry, earlier: [], previous } }
+  // An entry on top of one that was made on a joined building names the older ones itself.
+  if not slip.other_ids.is_empty() { return UndoStep { slip, older_ids: [], previous } }
 
-  // Those that the entry names wouldn't be enough, since other laptops may undo them too.
+  // This takes all of them, since those that the slip names may turn out to be slips too.
   slips = Slips(before.observations)
-  earlier = before.observations.filter(
-    each => each.building == entry.building
+  older = before.observations.filter(
+    each => each.building == slip.building
       and each.other_ids.is_empty()
-      and each.fact.field() == entry.fact.field()
+      and each.fact.field() == slip.fact.field()
       and slips.counts(each)
   )
-  Undo { entry, earlier: earlier.map(each => copy each.id), previous }
+  UndoStep { slip, older_ids: older.map(each => copy each.id), previous }
 }
 
 pub table can_undo(field: Field) -> Bool {
@@ -42,29 +46,29 @@ pub table can_undo(field: Field) -> Bool {
   :listing or :identity or :notes                     => false
 }
 
-pub fn Undo.field(self) -> Field { @entry.fact.field() }
+pub fn UndoStep.field(self) -> Field { @slip.fact.field() }
 
-pub fn Undo.observation(self, stamp: Stamp) -> Observation {
-  claim result.fact == :undone(@field()) and result.undoes(@entry.id) and result.stamp == stamp
-  claim result.building == @entry.building and result.other_ids == @entry.other_ids
-  claim every id: Id { result.saw.has(id) == (id == @entry.id or @earlier.has(id)) }
+pub fn UndoStep.observation(self, stamp: Stamp) -> Observation {
+  claim result.fact == :undone(@field()) and result.undoes(@slip.id) and result.stamp == stamp
+  claim result.building == @slip.building and result.other_ids == @slip.other_ids
+  claim every id: Id { result.saw.has(id) == (id == @slip.id or @older_ids.has(id)) }
 
   Observation(
-    @entry.building,
+    @slip.building,
     :undone(@field()),
-    [copy @entry.id] + @earlier,
+    [copy @slip.id] + @older_ids,
     stamp,
-    @entry.other_ids,
+    @slip.other_ids,
   )
 }
 
 // Undoing shows no dispute, so it mustn't be a way to take a rating out of one. Returns the
-// building where it would. That may be any that has one of the entry's IDs. `shown` has the
+// building where it would. That may be any that has one of the slip's IDs. `shown` has the
 // survey's records.
-pub fn Undo.blocking_dispute(self, shown: [Record], survey: Survey, stamp: Stamp) -> Text? {
+pub fn UndoStep.blocking_dispute(self, shown: [Record], survey: Survey, stamp: Stamp) -> Text? {
   if @field() != :damage { return none }
   disputed = shown.filter(
-    record => record.is_disputed(:damage) and record.ids().any(id => @entry.was_made_on(id))
+    record => record.is_disputed(:damage) and record.ids().any(id => @slip.was_made_on(id))
   )
   if disputed.is_empty() { return none }
 
@@ -81,20 +85,20 @@ fn keeps_ratings(all: [Record], before: Record) -> Bool {
 
 // The survey has the entry, and may have anything else. That no other has its id, or that of one
 // before it, rests on the hash.
-spec fn Undo.is_in(self, survey: Survey) -> Bool {
+spec fn UndoStep.is_in(self, survey: Survey) -> Bool {
   can_undo(@field())
-    and survey.observations.has(@entry)
-    and every other in survey.observations { other.id != @entry.id or other == @entry }
+    and survey.observations.has(@slip)
+    and every other in survey.observations { other.id != @slip.id or other == @slip }
     and every other in survey.observations {
-      if @earlier.has(other.id) {
-        other.building == @entry.building and other.fact.field() == @field()
+      if @older_ids.has(other.id) {
+        other.building == @slip.building and other.fact.field() == @field()
       }
     }
 }
 
 // An undo joins and separates nothing, and makes no entry lapse. Only one that the slip had made
 // lapse applies again.
-pub proof fn undo_changes_no_join(undo: Undo, stamp: Stamp, survey: Survey, after: Survey) {
+pub proof fn undo_changes_no_join(undo: UndoStep, stamp: Stamp, survey: Survey, after: Survey) {
   spec was = relations_of(survey)
   spec now = relations_of(after)
 
@@ -103,7 +107,7 @@ pub proof fn undo_changes_no_join(undo: Undo, stamp: Stamp, survey: Survey, afte
   claim identical(now.identities, was.identities)
   claim every each in survey.observations {
     now.has_lapsed(each) == was.has_lapsed(each)
-      or (was.has_lapsed(each) and is_split_by(each, undo.entry))
+      or (was.has_lapsed(each) and is_split_by(each, undo.slip))
   }
 
   relations.identities_stay(survey, after)
@@ -115,14 +119,14 @@ pub proof fn undo_changes_no_join(undo: Undo, stamp: Stamp, survey: Survey, afte
     now.slips,
   )
 
-  relations.one_less_counts(undo.entry, survey.observations, was, after.observations, now)
+  relations.one_less_counts(undo.slip, survey.observations, was, after.observations, now)
 }
 
 // Whatever has come in since the entry, an undo changes no other field, and no building that has
 // none of its IDs. Nor does it change anything but the entry and what came before it, unless it
 // makes an entry on a joined building apply again.
 pub proof fn undo_leaves_the_rest(
-  undo: Undo,
+  undo: UndoStep,
   stamp: Stamp,
   survey: Survey,
   after: Survey,
@@ -134,11 +138,11 @@ pub proof fn undo_leaves_the_rest(
   require undo.is_in(survey), after == survey.merged([undo.observation(stamp)])
   require other.fact.field() != undo.field()
     or every id: Text {
-      not undo.entry.was_made_on(id) or was.name(id) != was.building_of(other)
+      not undo.slip.was_made_on(id) or was.name(id) != was.building_of(other)
     }
-    or (other != undo.entry
-      and not was.slips.has_seen(undo.entry, other.id)
-      and not undo.earlier.has(other.id)
+    or (other != undo.slip
+      and not was.slips.has_seen(undo.slip, other.id)
+      and not undo.older_ids.has(other.id)
       and every each in survey.observations { now.has_lapsed(each) == was.has_lapsed(each) })
 
   claim stands(other, after.observations, now) == stands(other, survey.observations, was)
@@ -163,13 +167,13 @@ pub proof fn undo_leaves_the_rest(
 
 // Whatever has come in since, or comes later, the entry isn't shown, and it replaces nothing. Nor
 // does its undo.
-pub proof fn undo_stands(undo: Undo, stamp: Stamp, after: Survey) {
+pub proof fn slip_and_undo_count_for_nothing(undo: UndoStep, stamp: Stamp, after: Survey) {
   spec now = relations_of(after)
 
   require after.observations.has(undo.observation(stamp))
 
-  claim not is_shown(undo.entry, after.observations, now)
+  claim not is_shown(undo.slip, after.observations, now)
   claim every other: Observation {
-    not now.replaces(undo.entry, other) and not now.replaces(undo.observation(stamp), other)
+    not now.replaces(undo.slip, other) and not now.replaces(undo.observation(stamp), other)
   }
 }

@@ -1,15 +1,15 @@
 // Proves that a slip that's undone leaves no mark on the records.
-import ./relations { Relations, relations_of }
-import ./lineage
-import ./observations { Id, Observation, Stamp }
-import ./records { Record, is_contested, is_shown, records_of, stands }
-import ./slips { one_more_undo }
-import ./survey { Survey }
-import ./undo { Undo, can_undo }
+import ../relations { Relations, relations_of }
+import ../lineage
+import ../observations { Id, Observation, Stamp }
+import ../records { Record, is_contested, is_shown, records_of, stands }
+import ../slips { one_more_undo }
+import ../survey { Survey }
+import ../undo_step { UndoStep, can_undo }
 
 // An entry that's undone straight away changes no record, whatever else the survey comes to hold.
 pub proof fn undone_slip_changes_nothing(
-  undo: Undo,
+  undo: UndoStep,
   stamp: Stamp,
   without: Survey,
   slipped: Survey,
@@ -17,12 +17,12 @@ pub proof fn undone_slip_changes_nothing(
   spec was = relations_of(without)
   spec now = relations_of(slipped)
 
-  require can_undo(undo.field()), not undo.entry.is_undo()
+  require can_undo(undo.field()), not undo.slip.is_undo()
   require every each in without.observations {
-    each.id != undo.entry.id and not each.saw.has(undo.entry.id)
+    each.id != undo.slip.id and not each.saw.has(undo.slip.id)
   }
 
-  require slipped == without.merged([undo.entry, undo.observation(stamp)])
+  require slipped == without.merged([undo.slip, undo.observation(stamp)])
 
   claim identical(now.identities, was.identities)
   claim every record in records_of(without) {
@@ -33,7 +33,7 @@ pub proof fn undone_slip_changes_nothing(
     any other in records_of(without) { are_alike(record, other) }
   }
 
-  same_entries_count(undo.entry, undo.observation(stamp), without, slipped)
+  same_entries_count(undo.slip, undo.observation(stamp), without, slipped)
   prove every record in records_of(without) {
     any other in records_of(slipped) { are_alike(record, other) }
   } by {
