@@ -1,39 +1,19 @@
-// The state of the interface: the survey, the buildings that are listed, and what's open.
+// The state of the interface: the survey, the rows of the list, and what's open.
 import ./facts { Fact, Field }
 import ./identities
 import ./ids
 import ./relations { Relations, relations_of }
 import ./layout
 import ./records { Record, records_of }
-import ./revisits
+import ./rows { Rows }
 import ./store { SaveError }
 import ./survey { Survey }
+import ./tabs { Filter, Tab }
 import ./twins { Twins }
 import ./undo_step { UndoStep }
 
 // What the command line gave.
 pub data Setup { author: Text, file: Path, swap_folder: Path, export_folder: Path }
-
-pub table Tab | title: Str {
-  buildings   | "All"
-  to_settle   | "To settle"
-  to_revisit  | "To revisit"
-  duplicates  | "Duplicates"
-}
-
-fn Tab.includes(self, record: Record, with_twins: Set<Text>) -> Bool {
-  claim if self == :to_settle { result == record.has_conflict() }
-
-  // These are the buildings that `revisits.in_order` gives for revisit.csv.
-  claim if self == :to_revisit { result == not revisits.reasons(record).is_empty() }
-
-  match self {
-    :buildings => true
-    :to_settle => record.first_dispute() is not none
-    :to_revisit => revisits.is_needed(record)
-    :duplicates => with_twins.has(record.building)
-  }
-}
 
 // A dialog about a field is for the selected building.
 pub type Dialog =
@@ -75,13 +55,9 @@ pub type App {
   // The room that the list would like for its IDs. It's the same in every tab.
   pub readonly wanted_id_width: Size = 0,
   pub readonly tab: Tab = :buildings,
-  // Only buildings that have this in an ID or their address are listed.
+  // Only buildings that have this in an ID or their address have a row.
   pub readonly search: Text = "",
-  // The position in `records` of each building that's listed.
-  rows: Frozen<List<Size>> = Frozen.of([]),
-  // The blank form of the selected building, if it's no longer listed. It has an extra row.
-  unlisted: Record? = none,
-  pub readonly selected: Size = 0,
+  pub rows: Rows = Rows(),
   pub dialog: Dialog? = none,
   // The text in the dialog's input.
   pub typed: Text = "",
@@ -100,17 +76,27 @@ pub fn App.new(setup: Setup, take survey: Survey) -> App {
   app
 }
 
-pub fn App.row_count(self) -> Size {
-  @rows.size + if @unlisted is none { 0 } else { 1 }
-}
+pub fn App.show_survey(edit self, take survey: Survey, selecting: Text?) {
+  claim identical(@survey.value, old survey)
+  claim if selecting is some(id) { @selected_building() == some(@relations.name(id)) }
 
-pub fn App.record_at(self, row: Size) -> read Record {
-  if @unlisted is some(blank) {
-    if row == @selected { return blank }
-    if row > @selected { return @records[@rows[row - 1]] }
+  records = records_of(survey)
+  @relations = Frozen.of(relations_of(survey))
+  @twins = Frozen.of(Twins(records, @relations.identities))
+  var with_twins = Set<Text>()
+  for position, record in records {
+    if @twins.has_any(position) { with_twins.add(record.building) }
   }
 
-  @records[@rows[row]]
+  @tab_titles =
+    Tab.all.map(tab => "{tab.title} {records.count(record => tab.includes(record, with_twins))}")
+  @with_twins = Frozen.of(with_twins)
+  @wanted_id_width = records.map(record => layout.wanted_width(record.building)).max() else 0
+  @records = Frozen.of(records)
+  @survey = Frozen.of(survey)
+
+  // A join may have given the building another ID.
+  @rebuild_rows(selecting.map(building => copy @relations.name(building)))
 }
 
 // Returns the listed building that has this ID, whether or not it goes by it.
@@ -129,14 +115,50 @@ pub fn App.answers(self, id: Str, field: Field) -> List<Fact> {
   @record_of(id)?.answers(field) else []
 }
 
-pub fn App.selected_record(self) -> read Record? {
-  if @unlisted is not none or @selected < @rows.size { @record_at(@selected) } else { none }
-}
+pub fn App.record_at(self, row: Size) -> read Record { @rows.record_at(row, @records.value) }
+
+pub fn App.selected_record(self) -> read Record? { @rows.selected_record(@records.value) }
+
+pub fn App.selected_building(self) -> Text? { @selected_record()?.building }
 
 // Returns the IDs of the selected building's likely twins, in list order.
 pub fn App.selected_twins(self) -> List<Text> {
-  if @unlisted is not none { return [] }
-  @twins.of(@rows[@selected]).map(position => copy @records[position].building)
+  selected = @rows.selected_position() else return []
+  @twins.of(selected).map(position => copy @records[position].building)
+}
+
+pub fn App.select(edit self, building: Str) {
+  claim every record in @records.value {
+    if record.building == building { @selected_record() == record }
+  }
+
+  @rebuild_rows(building)
+}
+
+pub fn App.show_tab(edit self, tab: Tab) {
+  @tab = tab
+  @rows = Rows()
+  @rebuild_rows(none)
+}
+
+// A blank ends the search, and keeps the selection.
+pub fn App.find(edit self, typed: Str) {
+  @search = facts.tidy(typed)
+  if @search.is_empty() { @rebuild_rows(@selected_building()) } else { @show_tab(@tab) }
+}
+
+fn App.rebuild_rows(edit self, selecting: Text?) {
+  claim every position, record in @records.value {
+    @rows.has(position)
+      == (selecting == some(record.building)
+        or (@tab.includes(record, @with_twins.value)
+          and tabs.matches(record, facts.building_id(@search))))
+  }
+
+  claim if selecting is not none { @selected_building() == selecting }
+
+  filter = Filter { tab: @tab, search_id: facts.building_id(@search), with_twins: @with_twins }
+  @rows.rebuild(@records.value, @relations.value, filter, selecting)
 }
 
 pub fn App.open(edit self, dialog: Dialog, typed: Str = "") {
@@ -208,122 +230,4 @@ pub fn App.open_next_dispute(edit self) {
   @select(next.building)
   prove @selected_record() == next
   @open_field(next.first_dispute() else panic("it has a dispute"))
-}
-
-pub fn App.show_survey(edit self, take survey: Survey, selecting: Text?) {
-  claim identical(@survey.value, old survey)
-  claim if selecting is some(id) { @selected_building() == some(@relations.name(id)) }
-
-  records = records_of(survey)
-  @relations = Frozen.of(relations_of(survey))
-  @twins = Frozen.of(Twins(records, @relations.identities))
-  var with_twins = Set<Text>()
-  for position, record in records {
-    if @twins.has_any(position) { with_twins.add(record.building) }
-  }
-
-  @tab_titles =
-    Tab.all.map(tab => "{tab.title} {records.count(record => tab.includes(record, with_twins))}")
-  @with_twins = Frozen.of(with_twins)
-  @wanted_id_width = records.map(record => layout.wanted_width(record.building)).max() else 0
-  @records = Frozen.of(records)
-  @survey = Frozen.of(survey)
-
-  // A join may have given the building another ID.
-  @list_rows(selecting.map(building => copy @relations.name(building)))
-}
-
-pub fn App.selected_building(self) -> Text? { @selected_record()?.building }
-
-pub fn App.select(edit self, building: Str) {
-  claim every record in @records.value {
-    if record.building == building { @selected_record() == record }
-  }
-
-  @list_rows(building)
-}
-
-pub fn App.move_to(edit self, row: Size) {
-  if row == @selected { return }
-  @selected = if @unlisted is not none and row > @selected { row - 1 } else { row }
-  @unlisted = none
-}
-
-// If the selected building is no longer listed, this gives its row to the next one.
-pub fn App.drop_unlisted(edit self) {
-  if @unlisted is not none { @list_rows(none) }
-}
-
-pub fn App.show_tab(edit self, tab: Tab) {
-  @tab = tab
-  @selected = 0
-  @list_rows(none)
-}
-
-// A blank ends the search, and keeps the selection.
-pub fn App.find(edit self, typed: Str) {
-  @search = facts.tidy(typed)
-  if @search.is_empty() { @list_rows(@selected_building()) } else { @show_tab(@tab) }
-}
-
-fn matches(record: Record, search_id: Str) -> Bool {
-  search_id.is_empty()
-    or record.ids().any(id => id.contains(search_id))
-    or facts.building_id(record.answer_text(:address)).contains(search_id)
-}
-
-// The building to select has a row even if it no longer belongs in the tab, or has no record.
-// Otherwise the form would move to another building, which would get the next entry.
-fn App.list_rows(edit self, selecting: Text?) {
-  claim every position, record in @records.value {
-    @rows.has(position)
-      == (selecting == some(record.building)
-        or (@tab.includes(record, @with_twins.value)
-          and matches(record, facts.building_id(@search))))
-  }
-
-  claim if any record in @records.value { selecting == some(record.building) } {
-    @selected < @rows.size and selecting == some(@records[@rows[@selected]].building)
-  }
-
-  claim if selecting is not none { @selected_building() == selecting }
-  claim (@unlisted is none)
-    == (selecting is none or any record in @records.value { selecting == some(record.building) })
-
-  search_id = facts.building_id(@search)
-  var rows = List<Size>()
-  for position, record in @records.value {
-    // The prover doesn't always find these by itself.
-    invariant every at, each in @records.value {
-      rows.has(at)
-        == (at < position
-          and (selecting == some(each.building)
-            or (@tab.includes(each, @with_twins.value) and matches(each, search_id))))
-    }
-
-    invariant every at in 0..position {
-      if selecting == some(@records[at].building) {
-        @selected < rows.size
-          and rows[@selected] < position
-          and selecting == some(@records[rows[@selected]].building)
-      }
-    }
-
-    is_selected = selecting == some(record.building)
-    if is_selected { @selected = rows.size }
-    if is_selected or (@tab.includes(record, @with_twins.value) and matches(record, search_id)) {
-      rows.push(position)
-    }
-  }
-
-  if selecting is some(building) and not @records.any(record => record.building == building) {
-    @unlisted = records.blank(building, @relations.value)
-    key = ids.sort_key(building)
-    @selected = rows.partition_point(position => ids.sort_key(@records[position].building) < key)
-  } else {
-    @unlisted = none
-    @selected = min(@selected, max(rows.size - 1, 0))
-  }
-
-  @rows = Frozen.of(rows)
 }

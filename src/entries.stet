@@ -39,7 +39,7 @@ pub fn remove_building(edit app: App, record: Record) {
     made,
     objection: (shown, held) => refusal_to_remove(shown, held, record),
   ) {
-    app.drop_unlisted()
+    app.rows.drop_unlisted()
     app.notice = :done("Removed {record.building}.")
   }
 }

@@ -1,7 +1,7 @@
 // The main screen: the list of buildings, and the form for the one that's selected.
 import extra/term_ui as ui
 import extra/tui { Run, Style }
-import ./app { App, Tab }
+import ./app { App }
 import ./dialogs { alarming }
 import ./entries
 import ./facts { Damage, Field }
@@ -9,6 +9,7 @@ import ./layout { Layout }
 import ./records { Record }
 import ./revisits
 import ./swap
+import ./tabs { Tab }
 
 const muted = Style { dim: true }
 
@@ -125,8 +126,8 @@ fn building_list(edit app: App, widths: Layout) {
   chosen = ui.table_list(
     "buildings",
     columns.map(column => ui.TableColumn { title: column.title, width: column.width }),
-    app.row_count(),
-    app.selected,
+    app.rows.count(),
+    app.rows.selected,
     (row, column) => {
       record = app.record_at(row)
       match columns[column] {
@@ -141,7 +142,7 @@ fn building_list(edit app: App, widths: Layout) {
       }
     },
   )
-  app.move_to(chosen)
+  app.rows.move_to(chosen)
 }
 
 fn form(title: Str, app: App, record: Record) {

@@ -23,7 +23,7 @@ test "a new building's form is filled in, and each entry is saved at once" {
 test "an ID that's already listed goes to that building" {
   var laptop = Laptop("Cy", town())
   expect laptop.press("nb-2\r").contains("B-2 is already listed")
-  expect laptop.app.selected == 1 and laptop.app.survey.value == town()
+  expect laptop.app.rows.selected == 1 and laptop.app.survey.value == town()
 }
 
 test "Escape, a blank and an unchanged text record nothing" {

@@ -108,7 +108,7 @@ pub fn revisit_column(heading: Str) -> List<Text> {
 
 // Returns the building in each row of the list, whether or not it's in view.
 pub fn Laptop.rows(self) -> List<Text> {
-  List.filled_by(@app.row_count(), row => copy @app.record_at(Size(row)).building)
+  List.filled_by(@app.rows.count(), row => copy @app.record_at(Size(row)).building)
 }
 
 pub fn Laptop.message(self) -> Text {

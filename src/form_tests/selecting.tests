@@ -144,6 +144,6 @@ test "whatever others do, the form stays on the building that I chose" (turns: T
     building = Text(ann.app.relations.name(chosen))
     expect ann.press("d").lower_ascii().contains("damage of {building.lower_ascii()} ")
     expect ann.press(escape).contains("no longer listed") == (ann.app.record_of(chosen) is none)
-    expect ann.rows()[ann.app.selected] == building
+    expect ann.rows()[ann.app.rows.selected] == building
   }
 }
