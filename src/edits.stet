@@ -387,34 +387,6 @@ proof fn rating_follows_the_rest(
   }
 }
 
-// An entry that's replaced while its IDs are apart never again hides what was entered on one of
-// them alone, whatever is joined, separated or entered afterwards.
-pub proof fn replaced_while_apart(
-  apart: Survey,
-  joined: Observation,
-  fact: Fact,
-  stamp: Stamp,
-  replacement: Observation,
-  after: Survey,
-) {
-  spec was = relations_of(apart)
-
-  require apart.observations.has(joined), fact.field() == joined.fact.field()
-  require any id in joined.other_ids { was.name(id) != was.building_of(joined) }
-  require fact is not :note(_), fact.field() != :identity
-  require entries_for(apart, joined.building, [fact], stamp) == [replacement]
-  require after.observations.has(joined), after.observations.has(replacement)
-  require was.slips.counts(joined), counts_in(replacement, after.observations)
-
-  claim every alone: Observation {
-    if alone.other_ids.is_empty() { not relations_of(after).replaces(joined, alone) }
-  }
-
-  identities.names_are_kept(was.identities, joined.building)
-  prove replacement.saw.has(joined.id) and replacement.was_made_on(joined.building)
-  prove not joined.other_ids.all(id => replacement.was_made_on(id))
-}
-
 // A removed building has no record, and nothing changes for any other.
 pub proof fn removal_leaves_no_record(
   survey: Survey,

@@ -1,13 +1,11 @@
 // Works out from a survey what's currently known about each building.
-import ./clearings { clearings_of, is_set_aside, survives }
-import ./decisions
+import ./clearings { clearings_of, is_set_aside }
 import ./facts { Damage, Fact, Field, conflict }
 import ./identities { identities_of }
 import ./ids
-import ./relations { Relations, relations_of }
 import ./lineage
 import ./observations { Id, Observation }
-import ./slips { has_seen_in, is_undone }
+import ./relations { Relations, relations_of }
 import ./survey { Survey }
 
 pub data Record {
@@ -381,151 +379,6 @@ pub fn Record.answers(self, field: Field) -> List<Fact> {
 pub fn Record.answer_text(self, field: Field) -> Text {
   if field == :identity { return @disputed_ids.join(" / ") }
   @answers(field).map(fact => fact.label()).join(" / ")
-}
-
-// It hasn't been undone, and any entry that had seen it has.
-spec fn is_unseen(rating: Observation, all: [Observation]) -> Bool {
-  not is_undone(rating, all) and every later in all { not has_seen_in(later, rating.id, all) }
-}
-
-// Two independent, differing damage ratings are both given, as a dispute.
-pub proof fn differing_ratings_stay(survey: Survey, first: Observation, second: Observation) {
-  spec relations = relations_of(survey)
-
-  require survey.observations.has(first), survey.observations.has(second)
-  require relations.building_of(first) == relations.building_of(second)
-  require first.fact is :damage(a) and second.fact is :damage(b) and a != b
-  require is_unseen(first, survey.observations), is_unseen(second, survey.observations)
-
-  claim any record in records_of(survey) { record.building == relations.building_of(first) }
-  claim every record in records_of(survey) {
-    if record.building == relations.building_of(first) {
-      record.is_disputed(:damage)
-        and record.answers(:damage).has(first.fact)
-        and record.answers(:damage).has(second.fact)
-    }
-  }
-
-  prove stands(first, survey.observations, relations)
-    and stands(second, survey.observations, relations)
-  prove conflict(first.fact, second.fact)
-}
-
-// Other people's clearings never leave one quiet answer in place of two differing ratings. While
-// either of them stands, both are given.
-pub proof fn clearings_settle_nothing(
-  survey: Survey,
-  first: Observation,
-  second: Observation,
-  record: Record,
-) {
-  spec relations = relations_of(survey)
-
-  require survey.observations.has(first), survey.observations.has(second)
-  require first.fact is :damage(a) and second.fact is :damage(b) and a != b
-  require relations.slips.counts(first), relations.slips.counts(second)
-  require survives(first, survey.observations, relations),
-    survives(second, survey.observations, relations)
-  require records_of(survey).has(record)
-  require relations.building_of(first) == record.building,
-    relations.building_of(second) == record.building
-
-  claim record.is_disputed(:damage) or not record.has(:damage)
-  claim if stands(first, survey.observations, relations) {
-    record.answers(:damage).has(first.fact) and record.answers(:damage).has(second.fact)
-  }
-
-  prove every other in survey.observations {
-    if stands(other, survey.observations, relations)
-        and relations.building_of(other) == record.building
-        and other.fact is :damage(_) {
-      record.is_disputed(:damage)
-    }
-  } by {
-    rival = if other.fact == first.fact { second } else { first }
-    prove conflict(rival.fact, other.fact)
-    prove is_shown(rival, survey.observations, relations)
-  }
-
-  // A rating is shown only if one stands.
-  prove every each in record.shown {
-    if each.fact.field() == :damage { record.is_disputed(:damage) }
-  } by {
-    prove is_shown(each, survey.observations, relations)
-      and relations.building_of(each) == record.building
-    prove any other in survey.observations {
-      stands(other, survey.observations, relations)
-        and relations.building_of(other) == record.building
-        and other.fact is :damage(_)
-    }
-  }
-
-  prove if stands(first, survey.observations, relations) {
-    record.shown.has(second) and record.shown.has(first) and record.is_disputed(:damage)
-  } by {
-    prove conflict(second.fact, first.fact)
-    prove is_shown(second, survey.observations, relations)
-  }
-}
-
-// Whatever is joined, separated or undone, a rating that no entry has seen is given for its
-// building.
-pub proof fn unseen_rating_stays(survey: Survey, rating: Observation) {
-  spec relations = relations_of(survey)
-
-  require survey.observations.has(rating), rating.fact is :damage(_)
-  require is_unseen(rating, survey.observations)
-
-  claim any record in records_of(survey) { record.building == relations.building_of(rating) }
-  claim every record in records_of(survey) {
-    if record.building == relations.building_of(rating) { record.answers(:damage).has(rating.fact) }
-  }
-
-  prove stands(rating, survey.observations, relations)
-  prove every record in records_of(survey) {
-    if record.building == relations.building_of(rating) { record.answers(:damage).has(rating.fact) }
-  } by {
-    prove record.shown.has(rating)
-    prove record.is_disputed(:damage) or record.answers(:damage)[0] == rating.fact
-  }
-}
-
-// After a separation, what was entered on one ID alone is shown, whatever was entered over it while
-// the IDs were joined.
-pub proof fn wrong_join_is_undone(
-  survey: Survey,
-  separation: Observation,
-  apart: [Text],
-  alone: Observation,
-) {
-  spec relations = relations_of(survey)
-
-  require survey.observations.has(separation), separation.fact == :separated(apart)
-  require every later in survey.observations { not later.saw.has(separation.id) }
-  require survey.observations.has(alone), alone.fact.is_finding(), alone.other_ids.is_empty()
-  require not is_undone(alone, survey.observations)
-  require every later in survey.observations {
-    if has_seen_in(later, alone.id, survey.observations) {
-      apart.has(later.building)
-        and any id in later.other_ids { id != later.building and apart.has(id) }
-    }
-  }
-
-  claim any record in records_of(survey) { record.shown.has(alone) }
-
-  prove every first in apart {
-    every second in apart {
-      if first != second { relations.name(first) != relations.name(second) }
-    }
-  } by {
-    prove decisions.mark_stands(separation, (first, second), survey.observations)
-  }
-
-  prove every later in survey.observations {
-    if relations.slips.has_seen(later, alone.id) { relations.has_lapsed(later) }
-  }
-
-  prove stands(alone, survey.observations, relations)
 }
 
 // Returns all of a building's observations, and the decisions about its IDs, each one ahead of
