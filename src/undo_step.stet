@@ -1,10 +1,9 @@
 // What a window remembers of its last entry, so that z can make the observation that undoes it.
 // slips.stet has what that observation then does to a survey.
 import ./facts { Fact, Field }
-import ./relations { is_split_by, relations_of }
 import ./observations { Id, Observation, Stamp }
-import ./records { Record, is_shown, records_of, stands }
-import ./slips { Slips, one_more_undo }
+import ./records { Record, records_of }
+import ./slips { Slips }
 import ./survey { Survey }
 
 pub data UndoStep {
@@ -81,99 +80,4 @@ fn keeps_ratings(all: [Record], before: Record) -> Bool {
     after => after.building == before.building
       and before.answers(:damage).all(rating => after.answers(:damage).has(rating))
   )
-}
-
-// The survey has the entry, and may have anything else. That no other has its id, or that of one
-// before it, rests on the hash.
-spec fn UndoStep.is_in(self, survey: Survey) -> Bool {
-  can_undo(@field())
-    and survey.observations.has(@slip)
-    and every other in survey.observations { other.id != @slip.id or other == @slip }
-    and every other in survey.observations {
-      if @older_ids.has(other.id) {
-        other.building == @slip.building and other.fact.field() == @field()
-      }
-    }
-}
-
-// An undo joins and separates nothing, and makes no entry lapse. Only one that the slip had made
-// lapse applies again.
-pub proof fn undo_changes_no_join(undo: UndoStep, stamp: Stamp, survey: Survey, after: Survey) {
-  spec was = relations_of(survey)
-  spec now = relations_of(after)
-
-  require undo.is_in(survey), after == survey.merged([undo.observation(stamp)])
-
-  claim identical(now.identities, was.identities)
-  claim every each in survey.observations {
-    now.has_lapsed(each) == was.has_lapsed(each)
-      or (was.has_lapsed(each) and is_split_by(each, undo.slip))
-  }
-
-  relations.identities_stay(survey, after)
-  one_more_undo(
-    undo.observation(stamp),
-    survey.observations,
-    was.slips,
-    after.observations,
-    now.slips,
-  )
-
-  relations.one_less_counts(undo.slip, survey.observations, was, after.observations, now)
-}
-
-// Whatever has come in since the entry, an undo changes no other field, and no building that has
-// none of its IDs. Nor does it change anything but the entry and what came before it, unless it
-// makes an entry on a joined building apply again.
-pub proof fn undo_leaves_the_rest(
-  undo: UndoStep,
-  stamp: Stamp,
-  survey: Survey,
-  after: Survey,
-  other: Observation,
-) {
-  spec was = relations_of(survey)
-  spec now = relations_of(after)
-
-  require undo.is_in(survey), after == survey.merged([undo.observation(stamp)])
-  require other.fact.field() != undo.field()
-    or every id: Text {
-      not undo.slip.was_made_on(id) or was.name(id) != was.building_of(other)
-    }
-    or (other != undo.slip
-      and not was.slips.has_seen(undo.slip, other.id)
-      and not undo.older_ids.has(other.id)
-      and every each in survey.observations { now.has_lapsed(each) == was.has_lapsed(each) })
-
-  claim stands(other, after.observations, now) == stands(other, survey.observations, was)
-
-  undo_changes_no_join(undo, stamp, survey, after)
-  one_more_undo(
-    undo.observation(stamp),
-    survey.observations,
-    was.slips,
-    after.observations,
-    now.slips,
-  )
-  prove every id: Text { now.name(id) == was.name(id) }
-  if survey.observations.has(other) {
-    prove now.slips.counts(other) == was.slips.counts(other)
-
-    prove every later in survey.observations {
-      now.replaces(later, other) == was.replaces(later, other)
-    }
-  }
-}
-
-// Whatever has come in since, or comes later, the entry isn't shown, and it replaces nothing. Nor
-// does its undo.
-pub proof fn slip_and_undo_count_for_nothing(undo: UndoStep, stamp: Stamp, after: Survey) {
-  spec now = relations_of(after)
-
-  require after.observations.has(undo.observation(stamp))
-
-  claim not is_shown(undo.slip, after.observations, now)
-  claim every other: Observation {
-    not now.replaces(undo.slip, other) and not now.replaces(undo.observation(stamp), other)
-  }
 }

@@ -1,15 +1,36 @@
-// Proves that a slip that's undone leaves no mark on the records.
-import ../relations { Relations, relations_of }
+// Proves that an undo takes back its slip and nothing else, and leaves no mark on the records.
 import ../lineage
-import ../observations { Id, Observation, Stamp }
+import ../observations { Observation, Stamp }
 import ../records { Record, is_contested, is_shown, records_of, stands }
+import ../relations { Relations, is_split_by, relations_of }
 import ../slips { one_more_undo }
 import ../survey { Survey }
 import ../undo_step { UndoStep, can_undo }
 
+// They have the same IDs, and show the very same observations.
+spec fn are_alike(record: Record, other: Record) -> Bool {
+  other.building == record.building
+    and other.other_ids == record.other_ids
+    and other.disputed_ids == record.disputed_ids
+    and every each: Observation { other.shown.has(each) == record.shown.has(each) }
+}
+
+// The survey has the slip, and may have anything else. That no other has its id, or that of one
+// before it, rests on the hash.
+spec fn is_in(step: UndoStep, survey: Survey) -> Bool {
+  can_undo(step.field())
+    and survey.observations.has(step.slip)
+    and every other in survey.observations { other.id != step.slip.id or other == step.slip }
+    and every other in survey.observations {
+      if step.older_ids.has(other.id) {
+        other.building == step.slip.building and other.fact.field() == step.field()
+      }
+    }
+}
+
 // An entry that's undone straight away changes no record, whatever else the survey comes to hold.
 pub proof fn undone_slip_changes_nothing(
-  undo: UndoStep,
+  step: UndoStep,
   stamp: Stamp,
   without: Survey,
   slipped: Survey,
@@ -17,12 +38,12 @@ pub proof fn undone_slip_changes_nothing(
   spec was = relations_of(without)
   spec now = relations_of(slipped)
 
-  require can_undo(undo.field()), not undo.slip.is_undo()
+  require can_undo(step.field()), not step.slip.is_undo()
   require every each in without.observations {
-    each.id != undo.slip.id and not each.saw.has(undo.slip.id)
+    each.id != step.slip.id and not each.saw.has(step.slip.id)
   }
 
-  require slipped == without.merged([undo.slip, undo.observation(stamp)])
+  require slipped == without.merged([step.slip, step.observation(stamp)])
 
   claim identical(now.identities, was.identities)
   claim every record in records_of(without) {
@@ -33,7 +54,7 @@ pub proof fn undone_slip_changes_nothing(
     any other in records_of(without) { are_alike(record, other) }
   }
 
-  same_entries_count(undo.slip, undo.observation(stamp), without, slipped)
+  same_entries_count(step.slip, step.observation(stamp), without, slipped)
   prove every record in records_of(without) {
     any other in records_of(slipped) { are_alike(record, other) }
   } by {
@@ -47,13 +68,89 @@ pub proof fn undone_slip_changes_nothing(
   }
 }
 
-// They have the same IDs, and show the very same observations.
-spec fn are_alike(record: Record, other: Record) -> Bool {
-  other.building == record.building
-    and other.other_ids == record.other_ids
-    and other.disputed_ids == record.disputed_ids
-    and every each: Observation { other.shown.has(each) == record.shown.has(each) }
+// An undo joins and separates nothing, and makes no entry lapse. Only one that the slip had made
+// lapse applies again.
+pub proof fn undo_changes_no_join(step: UndoStep, stamp: Stamp, survey: Survey, after: Survey) {
+  spec was = relations_of(survey)
+  spec now = relations_of(after)
+
+  require is_in(step, survey), after == survey.merged([step.observation(stamp)])
+
+  claim identical(now.identities, was.identities)
+  claim every each in survey.observations {
+    now.has_lapsed(each) == was.has_lapsed(each)
+      or (was.has_lapsed(each) and is_split_by(each, step.slip))
+  }
+
+  relations.identities_stay(survey, after)
+  one_more_undo(
+    step.observation(stamp),
+    survey.observations,
+    was.slips,
+    after.observations,
+    now.slips,
+  )
+
+  relations.one_less_counts(step.slip, survey.observations, was, after.observations, now)
 }
+
+// Whatever has come in since the slip, an undo changes no other field, and no building that has
+// none of its IDs. Nor does it change anything but the slip and what came before it, unless it
+// makes an entry on a joined building apply again.
+pub proof fn undo_leaves_the_rest(
+  step: UndoStep,
+  stamp: Stamp,
+  survey: Survey,
+  after: Survey,
+  other: Observation,
+) {
+  spec was = relations_of(survey)
+  spec now = relations_of(after)
+
+  require is_in(step, survey), after == survey.merged([step.observation(stamp)])
+  require other.fact.field() != step.field()
+    or every id: Text {
+      not step.slip.was_made_on(id) or was.name(id) != was.building_of(other)
+    }
+    or (other != step.slip
+      and not was.slips.has_seen(step.slip, other.id)
+      and not step.older_ids.has(other.id)
+      and every each in survey.observations { now.has_lapsed(each) == was.has_lapsed(each) })
+
+  claim stands(other, after.observations, now) == stands(other, survey.observations, was)
+
+  undo_changes_no_join(step, stamp, survey, after)
+  one_more_undo(
+    step.observation(stamp),
+    survey.observations,
+    was.slips,
+    after.observations,
+    now.slips,
+  )
+  prove every id: Text { now.name(id) == was.name(id) }
+  if survey.observations.has(other) {
+    prove now.slips.counts(other) == was.slips.counts(other)
+
+    prove every later in survey.observations {
+      now.replaces(later, other) == was.replaces(later, other)
+    }
+  }
+}
+
+// Whatever has come in since, or comes later, the slip isn't shown, and it replaces nothing. Nor
+// does its undo.
+pub proof fn slip_and_undo_count_for_nothing(step: UndoStep, stamp: Stamp, after: Survey) {
+  spec now = relations_of(after)
+
+  require after.observations.has(step.observation(stamp))
+
+  claim not is_shown(step.slip, after.observations, now)
+  claim every other: Observation {
+    not now.replaces(step.slip, other) and not now.replaces(step.observation(stamp), other)
+  }
+}
+
+// ---- Lemmas, which only the proofs above rely on.
 
 // The same entries count in both lists, and they replace each other in the same way.
 spec fn count_alike(

@@ -1,6 +1,6 @@
-import ./exports
-import ./helpers { at, both, with_entries }
-import ./observations { Stamp }
+import ../exports
+import ../helpers { at, both, with_entries }
+import ../observations { Stamp }
 
 // There are few of each, so that entries often meet. Some of the facts agree without being equal.
 type Laptop = Int where 0 <= it <= 2

@@ -1,19 +1,19 @@
 // Proves that a wrong clock decides nothing. A clock is part of an observation's id, and so of the
 // order of a survey, which is why that doesn't go without saying.
-import ./clearings { is_set_aside, survives }
-import ./decisions { Pair, has_join, has_mark, join_stands, mark_stands }
-import ./facts { Fact, Field }
-import ./identities
-import ./relations { Relations, is_split_by, relations_of, lapses }
-import ./lineage { follows, follows_through }
-import ./observations { Observation }
-import ./records { Record, is_contested, is_replaced, is_shown, records_of, stands }
-import ./slips { counts_in, has_seen_in }
-import ./survey { Survey }
+import ../clearings { is_set_aside }
+import ../decisions { Pair, has_join, has_mark, join_stands, mark_stands }
+import ../facts { Fact, Field }
+import ../identities
+import ../lineage { follows, follows_through }
+import ../observations { Observation }
+import ../records { Record, is_contested, is_shown, records_of, stands }
+import ../relations { Relations, is_split_by, lapses, relations_of }
+import ../slips { counts_in, has_seen_in }
+import ../survey { Survey }
 
 // The two lists have the same entries, and each had seen the same others and has the same author.
 // Each undo is of the same one of them. Their clocks, ids and salts may all differ.
-pub spec fn are_same_entries(these: [Observation], those: [Observation]) -> Bool {
+spec fn are_same_entries(these: [Observation], those: [Observation]) -> Bool {
   these.size == those.size and every i in 0..these.size {
     these[i].building == those[i].building
       and these[i].other_ids == those[i].other_ids
@@ -28,49 +28,8 @@ pub spec fn are_same_entries(these: [Observation], those: [Observation]) -> Bool
   }
 }
 
-pub spec fn holds(survey: Survey, entries: [Observation]) -> Bool {
+spec fn holds(survey: Survey, entries: [Observation]) -> Bool {
   every each: Observation { survey.observations.has(each) == entries.has(each) }
-}
-
-// An entry's counterpart is the same entry under another clock. This says that the survey shows the
-// same fact for the same building.
-spec fn has_counterpart(survey: Survey, relations: Relations, each: Observation) -> Bool {
-  any counterpart in survey.observations {
-    counterpart.building == each.building
-      and counterpart.fact == each.fact
-      and is_shown(counterpart, survey.observations, relations)
-  }
-}
-
-// The same IDs are one building, and the same entries count and replace each other.
-spec fn have_same_effect(
-  these: [Observation],
-  ours: Relations,
-  those: [Observation],
-  theirs: Relations,
-) -> Bool {
-  identical(ours.identities, theirs.identities)
-    and these.size == those.size
-    and every i in 0..these.size { ours.slips.counts(these[i]) == theirs.slips.counts(those[i]) }
-    and every i in 0..these.size {
-      every j in 0..these.size {
-        ours.replaces(these[i], these[j]) == theirs.replaces(those[i], those[j])
-      }
-    }
-}
-
-spec fn has_what_is_shown(record: Record, survey: Survey, relations: Relations) -> Bool {
-  every each: Observation {
-    record.shown.has(each)
-      == (relations.building_of(each) == record.building
-        and is_shown(each, survey.observations, relations))
-  }
-}
-
-spec fn has_facts_of(record: Record, other: Record) -> Bool {
-  every theirs in other.shown {
-    any ours in record.shown { ours.fact == theirs.fact }
-  }
 }
 
 // Whatever the clocks said, the same buildings have records, with the same IDs, the same disputes,
@@ -125,6 +84,49 @@ pub proof fn clocks_decide_nothing(
     facts_carry_over(first, these, ours, second, those, theirs, record, other)
     facts_carry_over(second, those, theirs, first, these, ours, other, record)
     only_facts_matter(record, other, field)
+  }
+}
+
+// ---- Lemmas, which only the proofs above rely on.
+
+// An entry's counterpart is the same entry under another clock. This says that the survey shows the
+// same fact for the same building.
+spec fn has_counterpart(survey: Survey, relations: Relations, each: Observation) -> Bool {
+  any counterpart in survey.observations {
+    counterpart.building == each.building
+      and counterpart.fact == each.fact
+      and is_shown(counterpart, survey.observations, relations)
+  }
+}
+
+// The same IDs are one building, and the same entries count and replace each other.
+spec fn have_same_effect(
+  these: [Observation],
+  ours: Relations,
+  those: [Observation],
+  theirs: Relations,
+) -> Bool {
+  identical(ours.identities, theirs.identities)
+    and these.size == those.size
+    and every i in 0..these.size { ours.slips.counts(these[i]) == theirs.slips.counts(those[i]) }
+    and every i in 0..these.size {
+      every j in 0..these.size {
+        ours.replaces(these[i], these[j]) == theirs.replaces(those[i], those[j])
+      }
+    }
+}
+
+spec fn has_what_is_shown(record: Record, survey: Survey, relations: Relations) -> Bool {
+  every each: Observation {
+    record.shown.has(each)
+      == (relations.building_of(each) == record.building
+        and is_shown(each, survey.observations, relations))
+  }
+}
+
+spec fn has_facts_of(record: Record, other: Record) -> Bool {
+  every theirs in other.shown {
+    any ours in record.shown { ours.fact == theirs.fact }
   }
 }
 
