@@ -2,9 +2,9 @@
 import ./facts { Fact, Field }
 import ./identities
 import ./ids
-import ./relations { Relations, relations_of }
 import ./layout
 import ./records { Record, records_of }
+import ./relations { Relations, relations_of }
 import ./rows { Rows }
 import ./store { SaveError }
 import ./survey { Survey }

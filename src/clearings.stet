@@ -1,9 +1,9 @@
 // What a clearing does to a damage rating. Only its own author's takes it back for good. Anyone
 // else's sets it aside, and it's a side of a dispute again whenever a differing rating stands.
 import ./facts { match_key }
-import ./relations { Relations }
 import ./lineage { follows }
 import ./observations { Observation }
+import ./relations { Relations }
 
 // No rating follows it, and no clearing in its own author's name.
 pub spec fn survives(rating: Observation, all: [Observation], relations: Relations) -> Bool {

@@ -6,10 +6,11 @@ import ./clearings
 import ./decisions
 import ./entries
 import ./facts { Fact, Field }
+import ./history
 import ./identity_dialogs
-import ./relations { Relations }
 import ./observations { Observation }
 import ./records { Record }
+import ./relations { Relations }
 import ./swap
 
 pub const muted = Style { dim: true }
@@ -53,7 +54,7 @@ pub fn show(edit app: App, rows: Size) {
     :remove => remove(edit app, selected(app))
     :sources => sources(edit app)
     :find => find(edit app)
-    :history => history(edit app, selected(app))
+    :history => show_history(edit app, selected(app))
   }
 
   // This goes on top, since a dialog may fill the screen.
@@ -266,8 +267,8 @@ fn find(edit state: App) {
   })
 }
 
-fn history(edit state: App, record: Record) {
-  all = records.history(state.survey.value, record.building)
+fn show_history(edit state: App, record: Record) {
+  all = history.newest_first(state.survey.value, record.building)
   frame(edit state, "history", "History of {record.building}", (edit app) => {
     for field in Field.all {
       in_field = all.filter(each => each.fact.field() == field)

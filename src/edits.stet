@@ -3,8 +3,8 @@
 import ./decisions
 import ./facts { Fact, Field }
 import ./observations { Id, Observation, Stamp }
-import ./records { unreplaced }
 import ./relations { Relations, relations_of }
+import ./standing { unreplaced }
 import ./survey { Survey }
 
 // Neither entry was made on a joined building, so no later decision can come between them.

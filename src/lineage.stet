@@ -1,7 +1,7 @@
 // Says what it is for one entry to follow another, and proves what the claims need of that. Nothing
 // here runs.
-import ./relations { Relations }
 import ./observations { Observation }
+import ./relations { Relations }
 
 pub spec data Steps { count: Int }
 

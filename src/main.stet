@@ -6,10 +6,10 @@ import io
 import screen_io { ScreenIo }
 import terminal
 import extra/term_ui as ui
+import ./alt_escape
 import ./app { App, Setup }
 import ./entries
 import ./facts
-import ./alt_escape
 import ./store
 import ./swap
 import ./view

@@ -2,8 +2,8 @@
 // observations to the ID that the form makes today.
 import unicode
 import ./facts
+import ./history
 import ./observations { Id, Observation }
-import ./records
 import ./survey { Survey }
 
 // Returns true if the builds that wrote those reports could have made this ID.
@@ -19,7 +19,7 @@ pub fn upgraded(all: [Observation]) -> List<Observation> {
     if building == old_id {
       current.extend(of_building)
     } else {
-      current.append(moved(records.history(Survey().merged(of_building), old_id), building))
+      current.append(moved(history.newest_first(Survey().merged(of_building), old_id), building))
     }
   }
 

@@ -1,6 +1,5 @@
 // How a survey's entries relate, given its decisions and undos: which building each belongs to,
 // whether it counts, and which others it replaces.
-import ./decisions
 import ./identities { Identities, identities_of }
 import ./observations { Id, Observation }
 import ./slips { Slips, entries_undo_nothing }

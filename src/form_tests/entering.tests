@@ -1,7 +1,7 @@
 // Adding and removing buildings, filling in their forms, and the history of that.
 import ../facts { Fact }
 import ../helpers { at, entered }
-import ../records
+import ../history
 import ../store
 import ../survey { Survey }
 import ./key_codes { clear_field, down, erase_line, escape, import_all, page_down }
@@ -104,7 +104,8 @@ test "fields can be cleared, and a building removed" {
 test "the history keeps the ratings that were replaced, newest first" {
   var laptop = Laptop("Cy", town())
   screen = laptop.press("c5h")
-  ratings = records.history(laptop.app.survey.value, "B-2").filter(each => each.fact is :damage(_))
+  ratings =
+    history.newest_first(laptop.app.survey.value, "B-2").filter(each => each.fact is :damage(_))
   expect ratings.map(each => each.fact.label()) == ["collapsed", "light", "severe", "moderate"]
   expect screen.contains("had seen light (Ann), severe (Bo)")
 }

@@ -6,9 +6,10 @@ import ../facts { Fact, Field }
 import ../identities
 import ../lineage { follows, follows_through }
 import ../observations { Observation }
-import ../records { Record, is_contested, is_shown, records_of, stands }
+import ../records { Record, records_of }
 import ../relations { Relations, is_split_by, lapses, relations_of }
 import ../slips { counts_in, has_seen_in }
+import ../standing { is_contested, is_shown, stands }
 import ../survey { Survey }
 
 // The two lists have the same entries, and each had seen the same others and has the same author.

@@ -4,9 +4,10 @@ import ../facts { Fact }
 import ../identities
 import ../lineage { follows, has_no_loops }
 import ../observations { Observation, Stamp }
-import ../records { Record, is_contested, is_replaced, is_shown, records_of, stands }
+import ../records { Record, records_of }
 import ../relations { Relations, relations_of }
 import ../slips { counts_in }
+import ../standing { is_contested, is_replaced, is_shown, stands }
 import ../survey { Survey }
 
 // The hash is what makes this true of an entry, so the proofs assume it.

@@ -4,9 +4,10 @@ import ../edits { entries_for }
 import ../facts { Fact }
 import ../identities
 import ../observations { Observation, Stamp }
-import ../records { records_of, stands }
+import ../records { records_of }
 import ../relations { relations_of }
 import ../slips { counts_in, has_seen_in, is_undone }
+import ../standing { stands }
 import ../survey { Survey }
 
 // After a separation, what was entered on one ID alone is shown, whatever was entered over it while

@@ -2,9 +2,10 @@
 import ../clearings { survives }
 import ../facts { conflict }
 import ../observations { Observation }
-import ../records { Record, is_shown, records_of, stands }
+import ../records { Record, records_of }
 import ../relations { relations_of }
 import ../slips { has_seen_in, is_undone }
+import ../standing { is_shown, stands }
 import ../survey { Survey }
 
 // It hasn't been undone, and any entry that had seen it has.

@@ -1,9 +1,10 @@
 // Proves that an undo takes back its slip and nothing else, and leaves no mark on the records.
 import ../lineage
 import ../observations { Observation, Stamp }
-import ../records { Record, is_contested, is_shown, records_of, stands }
+import ../records { Record, records_of }
 import ../relations { Relations, is_split_by, relations_of }
 import ../slips { one_more_undo }
+import ../standing { is_contested, is_shown, stands }
 import ../survey { Survey }
 import ../undo_step { UndoStep, can_undo }
 
