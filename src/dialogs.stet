@@ -1,8 +1,6 @@
 // The dialogs that open over the main screen.
 import extra/term_ui as ui
-import extra/tui { Run, Style }
-import ./app { App, Notice }
-import ./clearings
+import ./app { App }
 import ./decisions
 import ./entries
 import ./facts { Fact, Field }
@@ -11,11 +9,12 @@ import ./identity_dialogs
 import ./observations { Observation }
 import ./records { Record }
 import ./relations { Relations }
+import ./styles { accented, muted }
 import ./swap
-
-pub const muted = Style { dim: true }
-pub const alarming = Style { color: :magenta, bold: true }
-pub const choice_keys: List<Char> = ['1', '2', '3', '4', '5', '6', '7', '8', '9']
+import ./widgets {
+  above_choices, choice_keys, frame, is_chosen, show_notice, show_sides, show_stamped,
+  show_who_cleared,
+}
 
 // In this many, the longest scale leaves four rows for the observations.
 const roomy_rows = 20
@@ -63,56 +62,7 @@ pub fn show(edit app: App, rows: Size) {
   }
 }
 
-pub fn show_notice(notice: Notice) {
-  match notice {
-    :done(message) => ui.text(message, style: Style { color: :green })
-    :problem(message) => ui.text(message, style: Style { color: :red, bold: true })
-  }
-}
-
-// This goes above a dispute's observations, since many that agree could fill the screen.
-pub fn show_sides(record: Record, field: Field) {
-  ui.text("DISPUTED: {record.answer_text(field)}", style: alarming)
-}
-
-pub fn show_who_cleared(
-  all: [Observation],
-  relations: Relations,
-  record: Record,
-  shown: Observation,
-) {
-  // Only such a side can have been cleared, and looking takes a pass over the survey.
-  if shown.fact is not :damage(_) or not record.is_disputed(:damage) { return }
-  names = clearings.cleared_by(shown, all, relations)
-  if not names.is_empty() { ui.text("  cleared by {names.join(", ")}") }
-}
-
 fn selected(app: App) -> Record { app.selected_record() else panic("a building is selected") }
-
-// Draws a dialog that Escape closes.
-pub fn frame(edit app: App, name: Str, title: Str, contents: fn(edit App)) {
-  ui.dialog(name, title, width: :fixed(70), gap: 1, () => {
-    contents(edit app)
-    if ui.is_pressed(:escape, help: "close") { app.close() }
-    ui.key_help()
-  })
-}
-
-// If there's room, this part scrolls by itself, and the choices below it stay in view. Otherwise
-// the whole dialog scrolls.
-pub fn above_choices(has_room: Bool, contents: fn()) {
-  if has_room { ui.scroll("observations", contents) } else { ui.column(contents) }
-}
-
-// Shows a choice beside its key, and returns true if that's pressed.
-pub fn is_chosen(key: Char, text: Str) -> Bool {
-  ui.row(gap: 1, () => {
-    ui.label("{key}", style: Style { color: :cyan, bold: true })
-    ui.text(text, width: :fill)
-  })
-
-  ui.is_pressed(:char(key))
-}
 
 fn new_building(edit state: App) {
   frame(edit state, "new", "New building", (edit app) => {
@@ -145,17 +95,8 @@ fn pick(edit state: App, record: Record, field: Field, has_room: Bool) {
     choices = if is_typed { record.answers(field) } else { field.choices() }
     ui.column(
       () => for number, fact in choices.first_items(choice_keys.size) {
-        ui.row(gap: 1, () => {
-          ui.label("{choice_keys[number]}", style: Style { color: :cyan, bold: true })
-          if is_typed {
-            ui.text(fact.label(), width: :fill)
-          } else {
-            ui.label(fact.label().pad_end(10))
-            ui.label(meaning(fact), style: muted)
-          }
-        })
-
-        if ui.is_pressed(:char(choice_keys[number])) {
+        explanation: Str? = if is_typed { none } else { meaning(fact) }
+        if is_chosen(choice_keys[number], fact.label(), explanation) {
           entries.enter(edit app, record.building, fact)
         }
       }
@@ -197,17 +138,6 @@ fn evidence(all: [Observation], relations: Relations, record: Record, observatio
   seen = named.map(each => "{each.fact.label()} ({each.stamp.author})")
   if not seen.is_empty() { ui.text("  {verb} {seen.join(", ")}", style: muted) }
   if is_shown { show_who_cleared(all, relations, record, observation) }
-}
-
-pub fn show_stamped(observation: Observation, is_replaced: Bool) {
-  ui.styled_text([
-    Run {
-      text: observation.fact.label(),
-      style: Style { bold: not is_replaced, strike: is_replaced },
-    },
-    Run { text: " · {observation.stamp.author}" },
-    Run { text: " · laptop's clock {observation.stamp.clock}", style: muted },
-  ])
 }
 
 fn write(edit state: App, record: Record, field: Field) {
@@ -274,7 +204,7 @@ fn show_history(edit state: App, record: Record) {
       in_field = all.filter(each => each.fact.field() == field)
       if in_field.is_empty() { continue }
       ui.column(() => {
-        ui.label(field.label, style: Style { color: :cyan, bold: true })
+        ui.label(field.label, style: accented)
         for each in in_field { evidence(all, app.relations.value, record, each) }
       })
     }

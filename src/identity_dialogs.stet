@@ -3,10 +3,11 @@ import extra/term_ui as ui
 import extra/tui
 import ./app { App }
 import ./decisions
-import ./dialogs { above_choices, alarming, choice_keys, frame, is_chosen, muted }
 import ./entries
 import ./facts { Field }
 import ./records { Record }
+import ./styles { alarming, muted }
+import ./widgets { above_choices, choice_keys, frame, is_chosen, show_sides, show_stamped }
 
 // No choice is selected in advance, so a stray Enter decides nothing.
 pub fn compare(edit state: App, record: Record, other_id: Text?, has_room: Bool) {
@@ -65,7 +66,7 @@ fn answers(record: Record, field: Field) {
   }
 
   if record.is_disputed(field) {
-    dialogs.show_sides(record, field)
+    show_sides(record, field)
   } else if record.has(field) {
     ui.text(record.answer_text(field))
   }
@@ -111,14 +112,12 @@ pub fn settle(edit state: App, record: Record, has_room: Bool) {
   ids = record.disputed_ids
   frame(edit state, "identity", "Settle the identity of {record.building}", (edit app) => {
     ui.column(() => {
-      dialogs.show_sides(record, :identity)
+      show_sides(record, :identity)
       ui.text("These were decided without seeing each other. Which is right?")
     })
 
     above_choices(has_room, () => {
-      for each in decisions.in_dispute(app.survey.observations, ids) {
-        dialogs.show_stamped(each, false)
-      }
+      for each in decisions.in_dispute(app.survey.observations, ids) { show_stamped(each, false) }
     })
 
     ui.column(() => {

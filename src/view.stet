@@ -2,16 +2,16 @@
 import extra/term_ui as ui
 import extra/tui { Run, Style }
 import ./app { App }
-import ./dialogs { alarming }
+import ./dialogs
 import ./entries
 import ./facts { Damage, Field }
 import ./layout { Layout }
 import ./records { Record }
 import ./revisits
+import ./styles { alarming, muted }
 import ./swap
 import ./tabs { Tab }
-
-const muted = Style { dim: true }
+import ./widgets { beside_key, show_notice, show_sides, show_who_cleared }
 
 // The fields of the form, each with the key that edits it.
 const form_fields: List<(Char, Field)> = [
@@ -44,11 +44,7 @@ fn screen(edit app: App, columns: Size, rows: Size) {
   header(edit app, columns)
   list_and_form(edit app, Layout(columns, app.wanted_id_width))
 
-  if app.dialog is none and app.notice is some(notice) {
-    dialogs.show_notice(notice)
-  } else {
-    ui.label("")
-  }
+  if app.dialog is none and app.notice is some(notice) { show_notice(notice) } else { ui.label("") }
 
   shortcuts(edit app)
   if app.dialog is none { ui.key_help() } else { ui.label("") }
@@ -160,8 +156,7 @@ fn form(title: Str, app: App, record: Record) {
 }
 
 fn form_row(key: Char, field: Field, contents: fn()) {
-  ui.row(gap: 1, () => {
-    ui.label("{key}", style: Style { color: :cyan, bold: true })
+  beside_key(key, () => {
     ui.label(field.label, width: :fixed(8))
     ui.column(width: :fill, contents)
   })
@@ -170,7 +165,7 @@ fn form_row(key: Char, field: Field, contents: fn()) {
 }
 
 fn identity(record: Record, twins: [Text]) {
-  if record.is_disputed(:identity) { dialogs.show_sides(record, :identity) }
+  if record.is_disputed(:identity) { show_sides(record, :identity) }
   if not record.other_ids.is_empty() { ui.text("also known as {record.other_ids.join(", ")}") }
   if not twins.is_empty() { ui.text("may be the same as {twins.join(", ")}") }
   if twins.is_empty() and record.other_ids.is_empty() and not record.is_disputed(:identity) {
@@ -180,7 +175,7 @@ fn identity(record: Record, twins: [Text]) {
 
 fn field_contents(app: App, record: Record, field: Field) {
   if not record.has(field) { return ui.label("not recorded", style: muted) }
-  if record.is_disputed(field) { dialogs.show_sides(record, field) }
+  if record.is_disputed(field) { show_sides(record, field) }
   for observation in record.in_field(field) {
     color: tui.Color = if observation.fact is :damage(damage) {
       damage_color(damage)
@@ -192,6 +187,6 @@ fn field_contents(app: App, record: Record, field: Field) {
       Run { text: observation.fact.label(), style: Style { color } },
       Run { text: " · {observation.stamp.author}", style: muted },
     ])
-    dialogs.show_who_cleared(app.survey.observations, app.relations.value, record, observation)
+    show_who_cleared(app.survey.observations, app.relations.value, record, observation)
   }
 }
