@@ -1,19 +1,16 @@
 // The dialogs that open over the main screen.
 import extra/term_ui as ui
 import ./app { App }
-import ./decisions
 import ./entries
+import ./evidence { Evidence }
 import ./facts { Fact, Field }
 import ./history
 import ./identity_dialogs
-import ./observations { Observation }
 import ./records { Record }
-import ./relations { Relations }
-import ./styles { accented, muted }
+import ./styles { accented }
 import ./swap
 import ./widgets {
-  above_choices, choice_keys, frame, is_chosen, show_notice, show_sides, show_stamped,
-  show_who_cleared,
+  above_choices, choice_keys, frame, is_chosen, show_evidence, show_notice, show_sides,
 }
 
 // In this many, the longest scale leaves four rows for the observations.
@@ -87,7 +84,10 @@ fn pick(edit state: App, record: Record, field: Field, has_room: Bool) {
     if record.has(field) {
       above_choices(has_room and not is_typed, () => {
         for each in record.in_field(field) {
-          evidence(app.survey.observations, app.relations.value, record, each)
+          show_evidence(
+            record,
+            Evidence(each, record, app.survey.observations, app.relations.value),
+          )
         }
       })
     }
@@ -107,37 +107,6 @@ fn pick(edit state: App, record: Record, field: Field, has_room: Bool) {
       entries.enter(edit app, record.building, :cleared(field))
     }
   })
-}
-
-// Shows what someone observed, when their laptop thought it was, and what they'd seen before.
-fn evidence(all: [Observation], relations: Relations, record: Record, observation: Observation) {
-  is_shown = record.shown.has(observation)
-  is_replaced = if observation.is_decision() {
-    decisions.is_replaced(observation, all)
-  } else {
-    relations.slips.has(observation)
-      or (not is_shown and all.any(later => relations.replaces(later, observation)))
-  }
-
-  show_stamped(observation, is_replaced)
-  if not observation.other_ids.is_empty() {
-    ui.text(
-      "  on {observation.building}, joined with {observation.other_ids.join(", ")}",
-      style: muted,
-    )
-  } else if not record.other_ids.is_empty() and not observation.is_decision() {
-    ui.text("  on {observation.building}", style: muted)
-  }
-
-  (verb, named) = if observation.is_undo() {
-    ("undid", all.filter(each => observation.undoes(each.id)))
-  } else {
-    ("had seen", all.filter(each => observation.saw.has(each.id)))
-  }
-
-  seen = named.map(each => "{each.fact.label()} ({each.stamp.author})")
-  if not seen.is_empty() { ui.text("  {verb} {seen.join(", ")}", style: muted) }
-  if is_shown { show_who_cleared(all, relations, record, observation) }
 }
 
 fn write(edit state: App, record: Record, field: Field) {
@@ -205,7 +174,9 @@ fn show_history(edit state: App, record: Record) {
       if in_field.is_empty() { continue }
       ui.column(() => {
         ui.label(field.label, style: accented)
-        for each in in_field { evidence(all, app.relations.value, record, each) }
+        for each in in_field {
+          show_evidence(record, Evidence(each, record, all, app.relations.value))
+        }
       })
     }
   })

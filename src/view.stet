@@ -4,6 +4,7 @@ import extra/tui { Run, Style }
 import ./app { App }
 import ./dialogs
 import ./entries
+import ./evidence
 import ./facts { Damage, Field }
 import ./layout { Layout }
 import ./records { Record }
@@ -187,6 +188,7 @@ fn field_contents(app: App, record: Record, field: Field) {
       Run { text: observation.fact.label(), style: Style { color } },
       Run { text: " · {observation.stamp.author}", style: muted },
     ])
-    show_who_cleared(app.survey.observations, app.relations.value, record, observation)
+    names = evidence.who_cleared(observation, record, app.survey.observations, app.relations.value)
+    show_who_cleared(names)
   }
 }

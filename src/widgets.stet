@@ -2,11 +2,10 @@
 import extra/term_ui as ui
 import extra/tui { Run, Style }
 import ./app { App, Notice }
-import ./clearings
+import ./evidence { Evidence }
 import ./facts { Field }
 import ./observations { Observation }
 import ./records { Record }
-import ./relations { Relations }
 import ./styles { accented, alarming, muted }
 
 pub const choice_keys: List<Char> = ['1', '2', '3', '4', '5', '6', '7', '8', '9']
@@ -58,25 +57,36 @@ pub fn show_sides(record: Record, field: Field) {
   ui.text("DISPUTED: {record.answer_text(field)}", style: alarming)
 }
 
-pub fn show_stamped(observation: Observation, is_replaced: Bool) {
+// Shows what someone observed, when their laptop thought it was, and what they'd seen before.
+pub fn show_evidence(record: Record, evidence: Evidence) {
+  observation = evidence.observation
+  show_stamped(observation, evidence.is_struck_out)
+  if not observation.other_ids.is_empty() {
+    ui.text(
+      "  on {observation.building}, joined with {observation.other_ids.join(", ")}",
+      style: muted,
+    )
+  } else if not record.other_ids.is_empty() and not observation.is_decision() {
+    ui.text("  on {observation.building}", style: muted)
+  }
+
+  verb = if observation.is_undo() { "undid" } else { "had seen" }
+  named = evidence.named.map(each => "{each.fact.label()} ({each.stamp.author})")
+  if not named.is_empty() { ui.text("  {verb} {named.join(", ")}", style: muted) }
+  show_who_cleared(evidence.cleared_by)
+}
+
+pub fn show_who_cleared(names: [Text]) {
+  if not names.is_empty() { ui.text("  cleared by {names.join(", ")}") }
+}
+
+pub fn show_stamped(observation: Observation, is_struck_out: Bool) {
   ui.styled_text([
     Run {
       text: observation.fact.label(),
-      style: Style { bold: not is_replaced, strike: is_replaced },
+      style: Style { bold: not is_struck_out, strike: is_struck_out },
     },
     Run { text: " · {observation.stamp.author}" },
     Run { text: " · laptop's clock {observation.stamp.clock}", style: muted },
   ])
-}
-
-pub fn show_who_cleared(
-  all: [Observation],
-  relations: Relations,
-  record: Record,
-  shown: Observation,
-) {
-  // Only such a side can have been cleared, and looking takes a pass over the survey.
-  if shown.fact is not :damage(_) or not record.is_disputed(:damage) { return }
-  names = clearings.cleared_by(shown, all, relations)
-  if not names.is_empty() { ui.text("  cleared by {names.join(", ")}") }
 }
