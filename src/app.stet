@@ -20,6 +20,9 @@ pub type Dialog =
   | new_building
   | pick(Field)
   | write(Field)
+  | settle(Field)
+  // This settles an identity that has more IDs than there are keys.
+  | type_kept_id
   // This has the ID of the other building, if one has been chosen.
   | compare(Text?)
   | type_other_id
@@ -170,11 +173,12 @@ pub fn App.close(edit self) { (@dialog, @notice) = (none, none) }
 // A disputed field always opens with its observations, so nobody can type over them unseen.
 pub fn App.open_field(edit self, field: Field) {
   claim if (old self).selected_record() is some(record) and record.is_disputed(field) {
-    @dialog == :pick(field) and @selected_record() == record
+    @dialog == :settle(field) and @selected_record() == record
   }
 
   record = @selected_record() else return
-  if record.is_disputed(field) or not field.choices().is_empty() { return @open(:pick(field)) }
+  if record.is_disputed(field) { return @open(:settle(field)) }
+  if not field.choices().is_empty() { return @open(:pick(field)) }
   @open(:write(field), offered_text(record, field))
 }
 
@@ -186,7 +190,7 @@ pub fn offered_text(record: Record, field: Field) -> Text {
 // A building whose identity is disputed can't be joined to another, so this opens its dispute.
 pub fn App.open_comparison(edit self) {
   claim if (old self).selected_record() is some(record) and record.is_disputed(:identity) {
-    @dialog == :pick(:identity)
+    @dialog == :settle(:identity)
   }
 
   record = @selected_record() else return
@@ -212,7 +216,7 @@ pub fn settle_before_removing(record: Record) -> Text {
 // Opens the first dispute at or after the selected building, going round to the top.
 pub fn App.open_next_dispute(edit self) {
   claim if any record in @records.value { record.has_conflict() } {
-    @dialog is some(:pick(field))
+    @dialog is some(:settle(field))
       and @selected_record() is some(record)
       and record.is_disputed(field)
   } else {

@@ -1,39 +1,20 @@
-// The dialogs that open over the main screen.
+// Draws whichever dialog is open. The larger ones are in field_dialogs.stet and
+// identity_dialogs.stet.
 import extra/term_ui as ui
 import ./app { App }
 import ./entries
 import ./evidence { Evidence }
-import ./facts { Fact, Field }
+import ./facts { Field }
+import ./field_dialogs
 import ./history
 import ./identity_dialogs
 import ./records { Record }
 import ./styles { accented }
 import ./swap
-import ./widgets {
-  above_choices, choice_keys, frame, is_chosen, show_evidence, show_notice, show_sides,
-}
+import ./widgets { frame, show_evidence, show_notice }
 
 // In this many, the longest scale leaves four rows for the observations.
 const roomy_rows = 20
-
-// Volunteers who read the same words are likelier to give the same answer.
-table meaning(fact: Fact) -> Str {
-  :damage(:undamaged)  => "nothing to see"
-  :damage(:light)      => "hairline cracks, fallen plaster"
-  :damage(:moderate)   => "cracks in many walls, fallen chimneys"
-  :damage(:severe)     => "failed walls or columns, or leaning"
-  :damage(:collapsed)  => "wholly or partly down"
-  :access(:open)       => "a vehicle can reach it"
-  :access(:restricted) => "on foot or with an escort only"
-  :access(:blocked)    => "it can't be reached"
-  else                 => ""
-}
-
-table hint(field: Field) -> Str {
-  :location => "Latitude and longitude, such as 37.5753, 36.9228"
-  :notes    => "A note to add to the others"
-  else      => ""
-}
 
 // `rows` is the height of the screen.
 pub fn show(edit app: App, rows: Size) {
@@ -41,10 +22,11 @@ pub fn show(edit app: App, rows: Size) {
   has_room = rows >= roomy_rows
   match dialog {
     :new_building => new_building(edit app)
-    :pick(:identity) => identity_dialogs.settle(edit app, selected(app), has_room)
-    :pick(field) => pick(edit app, selected(app), field, has_room)
-    :write(:identity) => identity_dialogs.type_kept_id(edit app, selected(app))
-    :write(field) => write(edit app, selected(app), field)
+    :pick(field) => field_dialogs.pick(edit app, selected(app), field, has_room)
+    :write(field) => field_dialogs.write(edit app, selected(app), field)
+    :settle(:identity) => identity_dialogs.settle(edit app, selected(app), has_room)
+    :settle(field) => field_dialogs.settle(edit app, selected(app), field, has_room)
+    :type_kept_id => identity_dialogs.type_kept_id(edit app, selected(app))
     :compare(other) => identity_dialogs.compare(edit app, selected(app), other, has_room)
     :type_other_id => identity_dialogs.type_other_id(edit app, selected(app))
     :remove => remove(edit app, selected(app))
@@ -65,59 +47,6 @@ fn new_building(edit state: App) {
   frame(edit state, "new", "New building", (edit app) => {
     ui.text("Type the ID that every volunteer uses for it, such as its parcel number.")
     if ui.text_input("id", edit app.typed) { entries.add_building(edit app) }
-  })
-}
-
-// No choice is selected in advance, so a stray Enter decides nothing.
-fn pick(edit state: App, record: Record, field: Field, has_room: Bool) {
-  is_disputed = record.is_disputed(field)
-  is_typed = field.choices().is_empty()
-  title = if is_disputed { "Settle the {field.name}" } else { "{field.label}" }
-  frame(edit state, "pick", "{title} of {record.building}", (edit app) => {
-    if is_disputed {
-      ui.column(() => {
-        show_sides(record, field)
-        ui.text("These were entered without seeing each other. Which is right?")
-      })
-    }
-
-    if record.has(field) {
-      above_choices(has_room and not is_typed, () => {
-        for each in record.in_field(field) {
-          show_evidence(
-            record,
-            Evidence(each, record, app.survey.observations, app.relations.value),
-          )
-        }
-      })
-    }
-
-    choices = if is_typed { record.answers(field) } else { field.choices() }
-    ui.column(
-      () => for number, fact in choices.first_items(choice_keys.size) {
-        explanation: Str? = if is_typed { none } else { meaning(fact) }
-        if is_chosen(choice_keys[number], fact.label(), explanation) {
-          entries.enter(edit app, record.building, fact)
-        }
-      }
-    )
-
-    if is_typed and ui.is_pressed(:char('t'), help: "type another") { app.open(:write(field)) }
-    if record.has(field) and ui.is_pressed(:char('0'), help: "clear the field") {
-      entries.enter(edit app, record.building, :cleared(field))
-    }
-  })
-}
-
-fn write(edit state: App, record: Record, field: Field) {
-  frame(edit state, "write", "{field.label} of {record.building}", (edit app) => {
-    if ui.text_input("text", edit app.typed, placeholder: hint(field)) {
-      entries.enter_typed(edit app, record, field)
-    }
-
-    if record.has(field) and ui.is_pressed(:char('x'), mods: :ctrl, help: "clear the field") {
-      entries.enter(edit app, record.building, :cleared(field))
-    }
   })
 }
 

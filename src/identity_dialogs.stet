@@ -131,7 +131,7 @@ pub fn settle(edit state: App, record: Record, has_room: Bool) {
     })
 
     if ids.size > choice_keys.size and ui.is_pressed(:char('t'), help: "type the ID to keep") {
-      app.open(:write(:identity))
+      app.open(:type_kept_id)
     }
   })
 }
