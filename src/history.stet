@@ -11,7 +11,7 @@ pub fn newest_first(survey: Survey, building: Str) -> List<Observation> {
     each => identities.name(each.building) == building
       or each.fact.ids().any(id => identities.name(id) == building)
   )
-  var listed = List<Observation>()
+  var ordered = List<Observation>()
   while not left.is_empty() {
     seen = Set.of(left.flat_map(each => copy each.saw))
     newest = left.filter(each => not seen.has(each.id))
@@ -20,8 +20,8 @@ pub fn newest_first(survey: Survey, building: Str) -> List<Observation> {
     }
 
     left.retain(each => seen.has(each.id))
-    listed.append(newest)
+    ordered.append(newest)
   }
 
-  listed
+  ordered
 }

@@ -41,12 +41,10 @@ pub fn Rows.rebuild(
   claim @all.any(row => row is :unlisted(_))
     == (selecting is not none and every record in records { selecting != some(record.building) })
 
-  positions = List
-    .filled_by(records.size, position => Size(position))
-    .filter(
-      position => selecting == some(records[position].building)
-        or filter.includes(records[position])
-    )
+  every_position = List.filled_by(records.size, position => Size(position))
+  positions = every_position.filter(
+    position => selecting == some(records[position].building) or filter.includes(records[position])
+  )
   var all = positions.map(position => Row.listed(position))
   if positions.find_where(position => selecting == some(records[position].building)) is some(row) {
     @selected = row

@@ -130,6 +130,13 @@ test "an unlisted building has a history but nothing to remove, and my own x lea
   expect ann.rows() == ["B-2"] and ann.app.selected_building() == "B-2"
 }
 
+test "after my own x, the next building is selected, or else the last" {
+  var ann = Laptop("Ann")
+  (removed, next) = each(("A", "B"), ("B", "C"), ("C", "B"))
+  ann.press("nA\rnB\rnC\rn{removed}\rxy")
+  expect ann.rows().size == 2 and ann.app.selected_building() == next
+}
+
 test "whatever others do, the form stays on the building that I chose" (turns: Turns) {
   var ann = Laptop("Ann", town()), window = Laptop("Ann", town()), bo = Laptop("Bo", town())
   looks: List<Text> = [up, down, right, "/B\r", "/C\r", "nA1\r", "nC-3\r"]

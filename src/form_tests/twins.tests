@@ -7,7 +7,7 @@ import ./setups { required_facts, with_lookalikes }
 
 with Fs, Disk, FileInfo, FileControl = disk_with_stick()
 
-test "the buildings with a likely twin are listed and counted, and the form names the twins" {
+test "the buildings with a likely twin have a row and are counted, and the form names the twins" {
   var laptop = with_lookalikes()
   screen = laptop.press(right.repeat(3))
   expect screen.contains("Duplicates 5") and screen.contains("To settle 0")
