@@ -27,6 +27,7 @@
 - Picking a choice again confirms it, as a new observation that can conflict. Text that's blank or left unchanged records nothing.
 - A disputed field always opens with its observations, and Enter alone never settles it or decides an identity. Any answer may settle it, even one that neither side gave. Two coordinators who decide differently make a new dispute.
 - Someone else's independent entry outlasts a clearing or a removal, and keeps the building listed. Only in the damage can that make a dispute.
+- A later rating, or its own author's clearing, takes a rating back for good even if it had seen that only through other entries. Clearings in old reports follow the same rules.
 - A rating that's set aside is shown only while a differing one stands. It then names everyone whose clearing follows it, and isn't struck out in the history. While the damage is blank, there's nothing to clear, even for that rating's author.
 - A building with a dispute can't be removed, even if only another window on the same file has shown it. A removed building keeps its history, which shows again if any of its IDs is added.
 
